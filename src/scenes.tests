@@ -1,0 +1,30 @@
+// Helpers for the tests that run the real server on a simulated network, disk and clock.
+import server/scenarios { Reply, TestClient, anonymous, as_user }
+import ./main
+
+pub fn with_server(scene: fn()) {
+  scenarios.run(main.main, settings: ["ADMIN_NAME=admin", "ADMIN_PASSWORD=admin password"], scene)
+}
+
+pub fn try_login(name: Str, password: Str) -> Reply {
+  anonymous().post("/login", "name={name}&password={password}", :form)
+}
+
+pub fn log_in(name: Str) -> TestClient {
+  as_user(name).with_login(try_login(name, "{name}+password"))
+}
+
+// Turns single quotes into double ones, so that JSON can be written in an ordinary string.
+pub fn quoted(body: Str) -> Text { body.replace("'", "\"") }
+
+pub fn add_person(admin: TestClient, name: Str, role: Str) -> Reply {
+  admin.post(
+    "/people",
+    quoted("\{'name':'{name}','password':'{name} password','roles':['{role}']}"),
+  )
+}
+
+pub fn hire(admin: TestClient, name: Str, role: Str) -> TestClient {
+  expect add_person(admin, name, role).status() == 201
+  log_in(name)
+}
