@@ -12,6 +12,9 @@ pub State is store.Tables
 
 pub const database = saved_state.Database<State>.new()
 
+// An admin has no row here until they give themselves a role.
+pub fn State.roles_of(self, member_id: Str) -> List<Role> { @roles.get(member_id) else [] }
+
 pub State is saved_state.Stored {
   keeps_members = true
 

@@ -18,3 +18,44 @@ test "only the admin adds people, and their accounts survive a crash" {
     expect try_login("bo", "bo+password").status() == 401
   })
 }
+
+test "the admin changes a person's roles, resets their password and shuts them out" {
+  with_server(() => {
+    admin = log_in("admin")
+    ann = hire(admin, "ann", "engineer")
+    path = "/people/{ann.get("/me").text_at("id")}"
+    expect ann.patch(path, `{"roles":["reviewer"]}`).status() == 403
+    expect admin.patch(path, `{"roles":["reviewer"]}`).status() == 200
+    expect ann.get("/me").json_at("roles") == `["reviewer"]`
+    expect admin.patch("/people/nobody", `{"roles":[]}`).status() == 404
+
+    expect admin.patch(path, `{"disabled":true}`).status() == 200
+    expect ann.get("/me").status() == 401
+    expect try_login("ann", "ann+password").status() == 403
+    expect admin.get("/people").json_at("people.1.disabled") == "true"
+
+    expect admin.patch(path, `{"disabled":false,"password":"another password"}`).status() == 200
+    expect try_login("ann", "another+password").status() == 200
+  })
+}
+
+test "the admin can't shut themselves out" {
+  with_server(() => {
+    admin = log_in("admin")
+    path = "/people/{admin.get("/me").text_at("id")}"
+    expect admin.patch(path, `{"disabled":true}`).status() == 403
+  })
+}
+
+test "a person changes their own password" {
+  with_server(() => {
+    ann = hire(log_in("admin"), "ann", "engineer")
+    expect ann.put("/me/password", "current_password=guess&password=a+new+password", :form).status()
+      == 403
+    expect ann.put("/me/password", "current_password=ann+password&password=a+new+password", :form)
+        .status()
+      == 200
+    expect try_login("ann", "ann+password").status() == 401
+    expect try_login("ann", "a+new+password").status() == 200
+  })
+}
