@@ -1,6 +1,9 @@
 // Who may do what. Everyone who is signed in works for the same maker, and may read everything
 // but the list of people.
+import error
 import json { Json }
+import server/saved_state { Tx }
+import ./state { State }
 
 // A person can have several roles, or none.
 pub type Role = regulatory | engineer | reviewer
@@ -8,3 +11,13 @@ pub Role is Json
 
 // The server library's role for those who manage accounts. It gives none of the roles above.
 pub const admin_rank = 1
+
+// Whether the person that this change is made for has the role.
+pub fn acts_as(state: State, tx: Tx, role: Role) -> Bool { state.roles_of(tx.user_id).has(role) }
+
+// Call this inside the change, so that a role which has just been taken away doesn't count.
+pub fn permit(state: State, tx: Tx, role: Role) {
+  if not acts_as(state, tx, role) {
+    fail error.forbidden("this needs the {role} role", code: "needs_role")
+  }
+}

@@ -12,10 +12,12 @@ import server/members
 import server/saved_state
 import ./access
 import ./routes/accounts
+import ./routes/definitions
 import ./state { database }
 
 fn add_routes(edit router: http.Router<Text>) {
   accounts.add_routes(edit router)
+  definitions.add_routes(edit router)
   router.health("/healthz", () => true)
 }
 
@@ -32,7 +34,7 @@ fn main() {
   http_config = http.Config {
     max_body: 262_144,
     staff_role: access.admin_rank,
-    logged_params: ["id"],  // The log shows each write's :id, so it mustn't be a secret.
+    logged_params: ["id", "name"],  // The log shows these parts of a write's path.
   }
 
   // Check the settings first, since opening the data may upgrade it, and that can't be undone.

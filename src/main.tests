@@ -2,14 +2,24 @@
 import server/access_test { Customer }
 import server/request_search
 import server/scenarios
-import ./scenes { hire, log_in, with_server }
+import ./scenes { Team, hire, log_in, set_up_team, with_server }
 
 fn set_up(name: Str) -> Customer {
-  admin = log_in("admin")
-  engineer = hire(admin, "{name}-engineer", "engineer")
-  spare = log_in("{name}-engineer")
-  _ = spare.post("/logout", "")
-  Customer { people: [engineer], staff: [admin], staff_only: ["/people/*"] }
+  Team { admin, regulatory, engineer, reviewer } = set_up_team(name)
+  spare = hire(admin, "{name}spare", "engineer")
+  _ = spare.put(
+    "/me/password",
+    "current_password={name}spare+password&password={name}+secret",
+    :form,
+  )
+  _ = log_in("{name}eng").post("/logout", "")
+
+  Customer {
+    people: [regulatory, engineer, reviewer],
+    staff: [admin],
+    staff_only: ["/people/*"],
+    refused: [(engineer, "PUT DELETE /variants/*"), (reviewer, "PUT DELETE /item-types/*")],
+  }
 }
 
 test "each route refuses strangers, and those who lack its role" with scenarios {

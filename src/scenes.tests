@@ -28,3 +28,32 @@ pub fn hire(admin: TestClient, name: Str, role: Str) -> TestClient {
   expect add_person(admin, name, role).status() == 201
   log_in(name)
 }
+
+pub data Team {
+  admin: TestClient,
+  regulatory: TestClient,
+  engineer: TestClient,
+  reviewer: TestClient,
+}
+
+// Hires one person for each role, and has regulatory staff define an infusion pump's model.
+pub fn set_up_team(prefix: Str = "") -> Team {
+  admin = log_in("admin")
+  regulatory = hire(admin, "{prefix}reg", "regulatory")
+  for (path, body) in pump_model { expect regulatory.put(path, body).status() == 200 }
+
+  Team {
+    admin,
+    regulatory,
+    engineer: hire(admin, "{prefix}eng", "engineer"),
+    reviewer: hire(admin, "{prefix}rev", "reviewer"),
+  }
+}
+
+const pump_model: List<(Text, Text)> = [
+  ("/variants/home", `{"title":"Home pump"}`),
+  ("/variants/clinic", `{"title":"Clinic pump"}`),
+  ("/item-types/need", `{"fields":{"text":{"required":true},"owner":{}}}`),
+  ("/item-types/requirement", `{"fields":{"text":{"required":true},"owner":{}}}`),
+  ("/item-types/test", `{"fields":{"text":{},"result":{"choices":["pass","fail"]}}}`),
+]

@@ -1,6 +1,14 @@
 // These tests break each rule in `State.rules` on purpose. The routes never do, so nothing else
 // would notice if a rule were weakened or removed.
 
+import ./model { Variant }
+
+fn with_people() -> State {
+  var state = State {}
+  for role in Role.all { state.roles.put(role.name, [role]) }
+  state
+}
+
 // Returns the name of the rule that stops this edit, or "" if it's allowed.
 fn broken_rule(before: State, user_id: Str, make_edit: fn(edit State)) -> Text {
   rank = if user_id == "admin" { access.admin_rank } else { 0 }
@@ -14,4 +22,23 @@ test "only an admin gives out roles" {
   expect broken_rule(State {}, "admin", state => state.roles.put("ann", [:reviewer])) == ""
   expect broken_rule(State {}, "ann", state => state.roles.put("ann", [:reviewer]))
     .contains("only an admin")
+}
+
+fn add_variants(edit state: State, count: Int) {
+  for n in 0..count { state.model.variants.put("v{n}", Variant { title: "Pump" }) }
+}
+
+test "only regulatory staff change the model" {
+  expect broken_rule(with_people(), "regulatory", state => add_variants(edit state, 1)) == ""
+  expect broken_rule(
+    with_people(),
+    each("engineer", "reviewer", "admin"),
+    state => add_variants(edit state, 1),
+  ).contains("only regulatory staff")
+}
+
+test "the model has at most 200 definitions of a kind" {
+  expect broken_rule(with_people(), "regulatory", state => add_variants(edit state, 200)) == ""
+  expect broken_rule(with_people(), "regulatory", state => add_variants(edit state, 201))
+    .contains("too many")
 }
