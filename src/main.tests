@@ -18,7 +18,12 @@ fn set_up(name: Str) -> Customer {
     people: [regulatory, engineer, reviewer],
     staff: [admin],
     staff_only: ["/people/*"],
-    refused: [(engineer, "PUT DELETE /variants/*"), (reviewer, "PUT DELETE /item-types/*")],
+    refused: [
+      (engineer, "PUT DELETE /variants/*"),
+      (reviewer, "PUT DELETE /item-types/*"),
+      (engineer, "PUT DELETE /link-types/*"),
+      (reviewer, "PUT DELETE /chains/*"),
+    ],
   }
 }
 

@@ -2,6 +2,7 @@
 // required chains of evidence.
 import json { Json }
 import server/store
+import ./refusal
 
 // Names appear in paths, so they're kept to characters that need no escaping. Case matters.
 pub type Name = Text
@@ -38,23 +39,111 @@ pub type Fields = Map<Name, Field> where it.size <= max_fields
 pub data ItemType { fields: Fields }
 pub ItemType is Json
 
+pub type FieldNames = List<Name> where it.size <= max_fields
+
+// The fields that matter to a link, at each of its ends.
+pub data Watches { from: FieldNames = [], to: FieldNames = [] }
+
+// Allows links from items of one type to items of another, or of the same type.
+pub data LinkType { from: Name, to: Name, watches: Watches }
+pub LinkType is Json
+
+// Values that an item has to have, by field, such as a test's passing result.
+pub type Conditions = Map<Name, Title> where it.size <= max_fields
+
+// A step follows a link to the next item of a chain, or against the link's arrow if it's backward.
+pub data Step { link: Name, backward: Bool = false, requires: Conditions = Map() }
+
+pub type Steps = List<Step> where 1 <= it.size <= 10
+
+// The evidence that every item of the type `start` has to lead to.
+pub data Chain { start: Name, steps: Steps }
+pub Chain is Json
+
 // The most definitions of each kind.
 pub const max_definitions = 200
 
 pub type Model {
   pub variants: store.Table<Name, Variant> = store.Table(),
   pub item_types: store.Table<Name, ItemType> = store.Table(),
+  pub link_types: store.Table<Name, LinkType> = store.Table(),
+  pub chains: store.Table<Name, Chain> = store.Table(),
 }
 
 pub Model is store.Tables
 
 pub fn Model.is_within_quota(self) -> Bool {
-  Model { variants, item_types } = self
-  [variants.size(), item_types.size()].all(size => size <= max_definitions)
+  Model { variants, item_types, link_types, chains } = self
+  [variants.size(), item_types.size(), link_types.size(), chains.size()].all(
+    size => size <= max_definitions
+  )
 }
 
 pub fn Model.is_unchanged(self, before: Model) -> Bool {
-  Model { variants, item_types } = self
+  Model { variants, item_types, link_types, chains } = self
   variants.all_changes(before.variants, (_, _, _) => false)
     and item_types.all_changes(before.item_types, (_, _, _) => false)
+    and link_types.all_changes(before.link_types, (_, _, _) => false)
+    and chains.all_changes(before.chains, (_, _, _) => false)
+}
+
+// Returns the item type, or refuses the input at `path` that named it.
+pub fn Model.item_type(self, name: Name, path: Str) -> ItemType {
+  @item_types.get(name) else fail refusal.invalid(path, "isn't an item type")
+}
+
+pub fn ItemType.check_value(self, name: Name, value: Str, path: Str) {
+  field = @fields.get(name) else fail refusal.invalid(path, "isn't a field of this item type")
+  if not field.allows(value) {
+    fail refusal.invalid(path, "isn't one of the field's choices")
+  }
+}
+
+fn ItemType.check_watched(self, names: [Name], path: Str) {
+  for at, name in names {
+    if not @fields.has(name) {
+      fail refusal.invalid("{path}[{at}]", "isn't a field of this item type")
+    }
+  }
+}
+
+pub fn Model.check_link_type(self, link_type: LinkType) {
+  @item_type(link_type.from, "from").check_watched(link_type.watches.from, "watches.from")
+  @item_type(link_type.to, "to").check_watched(link_type.watches.to, "watches.to")
+}
+
+// Each step has to begin at the item type where the one before it ended.
+pub fn Model.check_chain(self, chain: Chain) {
+  _ = @item_type(chain.start, "start")
+  var reached = chain.start
+  for at, step in chain.steps {
+    path = "steps[{at}]"
+    LinkType { from, to, .. } =
+      @link_types.get(step.link) else fail refusal.invalid("{path}.link", "isn't a link type")
+    (near, far) = if step.backward { (to, from) } else { (from, to) }
+    if near != reached {
+      fail refusal.invalid(
+        "{path}.link",
+        "doesn't begin at the item type that the chain has reached",
+      )
+    }
+
+    item_type = @item_type(far, "{path}.link")
+    for name, value in step.requires {
+      item_type.check_value(name, value, "{path}.requires.{name}")
+    }
+
+    reached = far
+  }
+}
+
+// Call this after changing a definition. It fails if another one relied on what was changed.
+pub fn Model.check_references(self) {
+  for row in @link_types.all() {
+    @check_link_type(row.value()) catch _ { fail refusal.in_use("link-types/{row.key()}") }
+  }
+
+  for row in @chains.all() {
+    @check_chain(row.value()) catch _ { fail refusal.in_use("chains/{row.key()}") }
+  }
 }

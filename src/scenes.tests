@@ -56,4 +56,16 @@ const pump_model: List<(Text, Text)> = [
   ("/item-types/need", `{"fields":{"text":{"required":true},"owner":{}}}`),
   ("/item-types/requirement", `{"fields":{"text":{"required":true},"owner":{}}}`),
   ("/item-types/test", `{"fields":{"text":{},"result":{"choices":["pass","fail"]}}}`),
+  (
+    "/link-types/leads-to",
+    `{"from":"need","to":"requirement","watches":{"from":["text"],"to":["text"]}}`,
+  ),
+  ("/link-types/verifies", `{"from":"test","to":"requirement","watches":{"to":["text"]}}`),
+  (
+    "/chains/verified",
+    `{"start":"need","steps":[{"link":"leads-to"},{"link":"verifies","backward":true,"requires":{"result":"pass"}}]}`,
+  ),
 ]
+
+// A refusal's status and the field that it names, as in "400 steps[0].link".
+pub fn refused(reply: Reply) -> Text { "{reply.status()} {reply.text_at("field")}" }

@@ -4,7 +4,7 @@ import json { Json }
 import server/http { Request, Response, SignedIn }
 import server/verbs { Verbs }
 import ../access
-import ../model { ItemType, Model, Name, Variant }
+import ../model { Chain, ItemType, LinkType, Model, Name, Variant }
 import ../state { database, State }
 
 pub fn add_routes(edit router: http.Router<Text>) {
@@ -17,14 +17,32 @@ pub fn add_routes(edit router: http.Router<Text>) {
   // allow(mass-assignment): regulatory staff set every field of a definition.
   router.write("PUT /item-types/:name", put_item_type)
   router.write("DELETE /item-types/:name", delete_item_type)
+
+  // allow(mass-assignment): regulatory staff set every field of a definition.
+  router.write("PUT /link-types/:name", put_link_type)
+  router.write("DELETE /link-types/:name", delete_link_type)
+
+  // allow(mass-assignment): regulatory staff set every field of a definition.
+  router.write("PUT /chains/:name", put_chain)
+  router.write("DELETE /chains/:name", delete_chain)
 }
 
-data ModelView is Json { variants: Map<Name, Variant>, item_types: Map<Name, ItemType> }
+data ModelView is Json {
+  variants: Map<Name, Variant>,
+  item_types: Map<Name, ItemType>,
+  link_types: Map<Name, LinkType>,
+  chains: Map<Name, Chain>,
+}
 
 fn show_model(_: SignedIn<Text>, request: Request) -> ModelView {
   database.read(request, state => {
-    Model { variants, item_types } = state.model
-    ModelView { variants: variants.all().to_map(), item_types: item_types.all().to_map() }
+    Model { variants, item_types, link_types, chains } = state.model
+    ModelView {
+      variants: variants.all().to_map(),
+      item_types: item_types.all().to_map(),
+      link_types: link_types.all().to_map(),
+      chains: chains.all().to_map(),
+    }
   })
 }
 
@@ -54,6 +72,7 @@ fn put_item_type(
   database.write(request, caller, (state, tx) => {
     access.permit(state, tx, :regulatory)
     state.model.item_types.put(name, item_type)
+    state.model.check_references()
     http.json_of(200, item_type)
   })
 }
@@ -63,6 +82,50 @@ fn delete_item_type(caller: SignedIn<Text>, request: Request, name: Name) -> Res
     access.permit(state, tx, :regulatory)
     _ = error.found(state.model.item_types.get(name))
     state.model.item_types.remove(name)
+    state.model.check_references()
+    http.empty(204)
+  })
+}
+
+fn put_link_type(
+  caller: SignedIn<Text>,
+  request: Request,
+  name: Name,
+  link_type: LinkType,
+) -> Response {
+  database.write(request, caller, (state, tx) => {
+    access.permit(state, tx, :regulatory)
+    state.model.check_link_type(link_type)
+    state.model.link_types.put(name, link_type)
+    state.model.check_references()
+    http.json_of(200, link_type)
+  })
+}
+
+fn delete_link_type(caller: SignedIn<Text>, request: Request, name: Name) -> Response {
+  database.write(request, caller, (state, tx) => {
+    access.permit(state, tx, :regulatory)
+    _ = error.found(state.model.link_types.get(name))
+    state.model.link_types.remove(name)
+    state.model.check_references()
+    http.empty(204)
+  })
+}
+
+fn put_chain(caller: SignedIn<Text>, request: Request, name: Name, chain: Chain) -> Response {
+  database.write(request, caller, (state, tx) => {
+    access.permit(state, tx, :regulatory)
+    state.model.check_chain(chain)
+    state.model.chains.put(name, chain)
+    http.json_of(200, chain)
+  })
+}
+
+fn delete_chain(caller: SignedIn<Text>, request: Request, name: Name) -> Response {
+  database.write(request, caller, (state, tx) => {
+    access.permit(state, tx, :regulatory)
+    _ = error.found(state.model.chains.get(name))
+    state.model.chains.remove(name)
     http.empty(204)
   })
 }

@@ -1,0 +1,12 @@
+// The errors that name what they're about. The client gets that name as "field".
+import error
+
+// The input at `path` doesn't fit the model.
+pub fn invalid(path: Str, take reason: error.Sentence) -> error.Error {
+  error.with_field(error.bad_request(reason, code: "invalid"), path)
+}
+
+// The change would break `user`, which is the path of something stored, such as "chains/verified".
+pub fn in_use(user: Str) -> error.Error {
+  error.with_field(error.conflict("relies on what this would change", code: "in_use"), user)
+}
