@@ -3,6 +3,7 @@
 import error
 import json { Json }
 import server/saved_state { Tx }
+import ./item { Stamp }
 import ./state { State }
 
 // A person can have several roles, or none.
@@ -20,4 +21,10 @@ pub fn permit(state: State, tx: Tx, role: Role) {
   if not acts_as(state, tx, role) {
     fail error.forbidden("this needs the {role} role", code: "needs_role")
   }
+}
+
+// Signs a change with the name of the person that it's made for.
+pub fn stamp(tx: Tx) -> Stamp {
+  member = tx.members.get(tx.user_id) else panic("accounts are never deleted")
+  Stamp { by: member.name, at: tx.now }
 }

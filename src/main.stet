@@ -13,11 +13,13 @@ import server/saved_state
 import ./access
 import ./routes/accounts
 import ./routes/definitions
+import ./routes/items
 import ./state { database }
 
 fn add_routes(edit router: http.Router<Text>) {
   accounts.add_routes(edit router)
   definitions.add_routes(edit router)
+  items.add_routes(edit router)
   router.health("/healthz", () => true)
 }
 

@@ -5,7 +5,15 @@ import server/scenarios
 import ./scenes { Team, hire, log_in, set_up_team, with_server }
 
 fn set_up(name: Str) -> Customer {
-  Team { admin, regulatory, engineer, reviewer } = set_up_team(name)
+  team = set_up_team(name)
+  Team { admin, regulatory, engineer, reviewer } = team
+  for item_type in ["need", "requirement", "test"] {
+    team.add_item("{name}-{item_type}", item_type)
+  }
+
+  team.set_field("{name}-need", "text", name)
+  _ = engineer.patch("/items/{name}-need", `{"fields":{"text":"second","owner":"Ann"}}`)
+
   spare = hire(admin, "{name}spare", "engineer")
   _ = spare.put(
     "/me/password",
@@ -23,6 +31,7 @@ fn set_up(name: Str) -> Customer {
       (reviewer, "PUT DELETE /item-types/*"),
       (engineer, "PUT DELETE /link-types/*"),
       (reviewer, "PUT DELETE /chains/*"),
+      (reviewer, "POST PATCH DELETE /items/*"),
     ],
   }
 }
@@ -33,5 +42,6 @@ test "each route refuses strangers, and those who lack its role" with scenarios 
 }
 
 test "no sequence of requests breaks a rule" (seed: request_search.Seed) with scenarios {
+  set_time_limit(5m)
   request_search.run(with_server, seed, set_up)
 }

@@ -92,19 +92,18 @@ pub fn Model.item_type(self, name: Name, path: Str) -> ItemType {
   @item_types.get(name) else fail refusal.invalid(path, "isn't an item type")
 }
 
+pub fn ItemType.field(self, name: Name, path: Str) -> read Field {
+  @fields.get(name) else fail refusal.invalid(path, "isn't a field of this item type")
+}
+
 pub fn ItemType.check_value(self, name: Name, value: Str, path: Str) {
-  field = @fields.get(name) else fail refusal.invalid(path, "isn't a field of this item type")
-  if not field.allows(value) {
+  if not @field(name, path).allows(value) {
     fail refusal.invalid(path, "isn't one of the field's choices")
   }
 }
 
 fn ItemType.check_watched(self, names: [Name], path: Str) {
-  for at, name in names {
-    if not @fields.has(name) {
-      fail refusal.invalid("{path}[{at}]", "isn't a field of this item type")
-    }
-  }
+  for at, name in names { _ = @field(name, "{path}[{at}]") }
 }
 
 pub fn Model.check_link_type(self, link_type: LinkType) {

@@ -69,3 +69,15 @@ const pump_model: List<(Text, Text)> = [
 
 // A refusal's status and the field that it names, as in "400 steps[0].link".
 pub fn refused(reply: Reply) -> Text { "{reply.status()} {reply.text_at("field")}" }
+
+// Adds an item for the home pump. A test starts with a passing result.
+pub fn Team.add_item(self, id: Str, item_type: Str) {
+  result = if item_type == "test" { ",'result':'pass'" } else { "" }
+  body = "\{'id':'{id}','item_type':'{item_type}','variants':['home'],'fields':\{'text':'first'{result}}}"
+  expect @engineer.post("/items", quoted(body)).status() == 201
+}
+
+pub fn Team.set_field(self, id: Str, field: Str, value: Str) {
+  expect @engineer.patch("/items/{id}", quoted("\{'fields':\{'{field}':'{value}'}}")).status()
+    == 200
+}

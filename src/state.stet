@@ -1,13 +1,25 @@
 // The stored data, and the rules that every change to it has to pass. Rows are kept in memory, and
 // each change is synced to a log on disk before its response is sent.
+import error
 import server/saved_state { Tx }
 import server/store
 import ./access { Role }
-import ./model { Model }
+import ./item { Content, Item, Revision, Stamp }
+import ./model { Model, Name }
+
+const max_items = 50_000
+
+pub data ItemIndexes { item_type: store.Index<Name> }
+
+pub ItemIndexes is store.Indexes<Name, Item> {
+  fn add_keys(edit self, _id: Name, stored: Item) { @item_type.add(stored.item_type) }
+}
 
 pub type State {
   pub roles: store.Table<Text, List<Role>> = store.Table(),  // by member id
   pub model: Model = Model {},
+  pub items: store.Table<Name, Item, store.InMemory, ItemIndexes> = store.Table(),
+  pub history: store.Table<(Name, Int), Revision> = store.Table(),  // by item and revision
 }
 
 pub State is store.Tables
@@ -17,13 +29,34 @@ pub const database = saved_state.Database<State>.new()
 // An admin has no row here until they give themselves a role.
 pub fn State.roles_of(self, member_id: Str) -> List<Role> { @roles.get(member_id) else [] }
 
+pub fn State.add_item(edit self, id: Name, created: Item, made: Stamp) {
+  @items.insert(id, created)
+  @history.insert((id, created.revision), Revision { made, content: created.content })
+}
+
+// Saving the same content again isn't a revision.
+pub fn State.revise_item(edit self, id: Name, content: Content, made: Stamp) {
+  current = error.found(@items.get(id))
+  if content == current.content { return }
+
+  revised = Item { ..current, revision: current.revision + 1, content }
+  @items.put(id, revised)
+  @history.insert((id, revised.revision), Revision { made, content })
+}
+
+pub fn State.remove_item(edit self, id: Name, made: Stamp) {
+  current = error.found(@items.get(id))
+  @items.remove(id)
+  @history.insert((id, current.revision + 1), Revision { made, content: none })
+}
+
 pub State is saved_state.Stored {
   keeps_members = true
 
   // Routes refuse a bad request themselves. These rules are for the day that one has a bug.
   fn rules(before: State, after: State, edit tx: Tx) {
     // A new table won't compile until it's listed here.
-    State { roles, model: definitions } = after
+    State { roles, model: definitions, items, history } = after
 
     roles_kept = roles.all_changes(before.roles, (_, _, _) => false)
     tx.guard_rule("only an admin gives out roles", roles_kept or tx.role >= access.admin_rank)
@@ -35,6 +68,25 @@ pub State is saved_state.Stored {
       "the model is within its quota",
       definitions.is_within_quota(),
       message: "There are too many definitions of this kind.",
+    )
+
+    may_write = items.all_changes(before.items, (_, _, _) => access.acts_as(before, tx, :engineer))
+    tx.guard_rule("only engineers write items", may_write)
+
+    is_recorded = items.all_changes(before.items, (id, old_item, new_item) => {
+      revision = (old_item?.revision else 0) + 1
+      history.get((id, revision)) is some(entry)
+        and entry.content == new_item?.content
+        and (new_item?.revision else revision) == revision
+    })
+
+    tx.guard_rule("every change to an item is in its history", is_recorded)
+    tx.guard_rule("history is never rewritten", history.all_old_rows(before.history, _ => false))
+
+    tx.guard_rule(
+      "the items are within their quota",
+      items.size() <= max_items,
+      message: "There are too many items.",
     )
   }
 }

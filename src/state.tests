@@ -3,6 +3,8 @@
 
 import ./model { Variant }
 
+const signed = Stamp { by: "ann", at: Moment.epoch() }
+
 fn with_people() -> State {
   var state = State {}
   for role in Role.all { state.roles.put(role.name, [role]) }
@@ -10,7 +12,7 @@ fn with_people() -> State {
 }
 
 // Returns the name of the rule that stops this edit, or "" if it's allowed.
-fn broken_rule(before: State, user_id: Str, make_edit: fn(edit State)) -> Text {
+fn broken_rule(before: State, user_id: Str, make_edit: fn(edit State) fails error.Error) -> Text {
   rank = if user_id == "admin" { access.admin_rank } else { 0 }
   var after = copy before, tx = saved_state.fake_tx(user_id, Moment.epoch(), rank)
   make_edit(edit after)
@@ -41,4 +43,34 @@ test "the model has at most 200 definitions of a kind" {
   expect broken_rule(with_people(), "regulatory", state => add_variants(edit state, 200)) == ""
   expect broken_rule(with_people(), "regulatory", state => add_variants(edit state, 201))
     .contains("too many")
+}
+
+fn saying(text: Str) -> Content { Content(["home"], Map.of_pairs([("text", text)])) }
+
+fn add_need(edit state: State, id: Name) {
+  state.add_item(id, Item { item_type: "need", revision: 1, content: saying("first") }, signed)
+}
+
+test "only engineers write items" {
+  expect broken_rule(with_people(), "engineer", state => add_need(edit state, "N1")) == ""
+  expect broken_rule(
+    with_people(),
+    each("regulatory", "reviewer", "admin"),
+    state => add_need(edit state, "N1"),
+  ).contains("only engineers")
+}
+
+test "every change to an item is in its history, for good" {
+  var before = with_people()
+  add_need(edit before, "N1")
+  expect broken_rule(before, "engineer", state => state.revise_item("N1", saying("second"), signed))
+    == ""
+  expect broken_rule(before, "engineer", state => state.items.remove("N1"))
+    .contains("in its history")
+  expect broken_rule(before, "engineer", state => {
+    _ = state.items.update("N1", need => { need.content = saying("second") })
+  }).contains("in its history")
+
+  expect broken_rule(before, "engineer", state => state.history.remove(("N1", 1)))
+    .contains("never rewritten")
 }

@@ -1,0 +1,55 @@
+// What engineers write, and whether it fits the model.
+import ./model { ItemType, Model, Name }
+import ./refusal
+
+pub type Value = Text where not it.is_blank(), "can't be blank"
+
+// A field with no value has no entry.
+pub type Values = Map<Name, Value>
+
+// The most bytes in all of an item's values together.
+const max_bytes = 100_000
+
+// The part of an item that can be edited.
+pub data Content { variants: List<Name>, fields: Values }
+
+// The variants are sorted, so that listing them in another order isn't an edit.
+pub fn Content.new(variants: [Name], take fields: Values) -> Content {
+  var sorted = variants.sorted()
+  sorted.dedup()
+  Content { variants: sorted, fields }
+}
+
+pub data Item { item_type: Name, revision: Int, content: Content }
+
+// Who did something, by their name, and when.
+pub data Stamp { by: Text, at: Moment }
+
+// An entry in an item's history. It has no content if the item was deleted.
+pub data Revision { made: Stamp, content: Content? }
+
+pub fn Content.check(self, definitions: Model, item_type: Name) {
+  // An item with no variant would be missing from every coverage table.
+  if @variants.is_empty() {
+    fail refusal.invalid("variants", "needs at least one variant")
+  }
+
+  if not @variants.all(name => definitions.variants.has(name)) {
+    fail refusal.invalid("variants", "has a name that isn't a variant")
+  }
+
+  definition = definitions.item_type(item_type, "item_type")
+  for name in definition.fields.keys() + @fields.keys() { @check_field(definition, name) }
+
+  if @fields.map((_, value) => value.size).sum() > max_bytes {
+    fail refusal.invalid("fields", "can have at most {max_bytes} bytes in all")
+  }
+}
+
+pub fn Content.check_field(self, definition: ItemType, name: Name) {
+  if @fields.get(name) is some(value) {
+    definition.check_value(name, value, "fields.{name}")
+  } else if definition.fields.get(name) is some(field) and field.required {
+    fail refusal.invalid("fields.{name}", "is required")
+  }
+}
