@@ -14,6 +14,11 @@ fn set_up(name: Str) -> Customer {
   team.set_field("{name}-need", "text", name)
   _ = engineer.patch("/items/{name}-need", `{"fields":{"text":"second","owner":"Ann"}}`)
 
+  for _ in 0..2 {
+    _ = regulatory.delete("/item-types/{name}")
+    _ = regulatory.put("/item-types/{name}", `{"fields":{"level":{"choices":["low","high"]}}}`)
+  }
+
   spare = hire(admin, "{name}spare", "engineer")
   _ = spare.put(
     "/me/password",

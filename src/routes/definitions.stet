@@ -5,6 +5,7 @@ import server/http { Request, Response, SignedIn }
 import server/verbs { Verbs }
 import ../access
 import ../model { Chain, ItemType, LinkType, Model, Name, Variant }
+import ../refusal
 import ../state { database, State }
 
 pub fn add_routes(edit router: http.Router<Text>) {
@@ -58,9 +59,29 @@ fn delete_variant(caller: SignedIn<Text>, request: Request, name: Name) -> Respo
   database.write(request, caller, (state, tx) => {
     access.permit(state, tx, :regulatory)
     _ = error.found(state.model.variants.get(name))
+    for row in state.items.all() {
+      if row.value().content.variants.has(name) { fail refusal.in_use("items/{row.key()}") }
+    }
+
     state.model.variants.remove(name)
     http.empty(204)
   })
+}
+
+// Fails if an existing item wouldn't fit its type's new definition. Other writers wait for this, so
+// it looks only at the fields whose definition differs.
+fn check_items_fit(state: State, name: Name, definition: ItemType) {
+  previous = state.model.item_types.get(name) else return
+  names = Set.of(previous.fields.keys() + definition.fields.keys()).keys()
+  redefined = names.filter(field => previous.fields.get(field) != definition.fields.get(field))
+
+  for row in state.items.all_with_key(it => it.item_type, name) {
+    for field in redefined {
+      row.value().content.check_field(definition, field) catch _ {
+        fail refusal.in_use("items/{row.key()}")
+      }
+    }
+  }
 }
 
 fn put_item_type(
@@ -71,6 +92,7 @@ fn put_item_type(
 ) -> Response {
   database.write(request, caller, (state, tx) => {
     access.permit(state, tx, :regulatory)
+    check_items_fit(state, name, item_type)
     state.model.item_types.put(name, item_type)
     state.model.check_references()
     http.json_of(200, item_type)
@@ -81,6 +103,10 @@ fn delete_item_type(caller: SignedIn<Text>, request: Request, name: Name) -> Res
   database.write(request, caller, (state, tx) => {
     access.permit(state, tx, :regulatory)
     _ = error.found(state.model.item_types.get(name))
+    for row in state.items.all_with_key(it => it.item_type, name) {
+      fail refusal.in_use("items/{row.key()}")
+    }
+
     state.model.item_types.remove(name)
     state.model.check_references()
     http.empty(204)

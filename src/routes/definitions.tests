@@ -89,3 +89,25 @@ test "a definition can't be changed from under one that relies on it" {
     }
   })
 }
+
+test "a definition can't be changed from under an item" {
+  with_server(() => {
+    team = set_up_team()
+    regulatory = team.regulatory
+    team.add_item("N1", "need")
+    team.set_field("N1", "owner", "Ann")
+    expect refused(regulatory.delete("/variants/home")) == "409 items/N1"
+    expect refused(regulatory.delete("/item-types/need")) == "409 items/N1"
+    for body in [
+      `{"fields":{"text":{}}}`,
+      `{"fields":{"text":{},"owner":{"choices":["Bo"]}}}`,
+      `{"fields":{"text":{},"owner":{},"source":{"required":true}}}`,
+    ] {
+      expect refused(regulatory.put("/item-types/need", body)) == "409 items/N1"
+    }
+
+    fitting = `{"fields":{"text":{},"owner":{"required":true,"choices":["Ann"]},"source":{}}}`
+    expect regulatory.put("/item-types/need", fitting).status() == 200
+    expect regulatory.delete("/variants/clinic").status() == 204
+  })
+}
