@@ -1,4 +1,5 @@
 // What engineers write, and whether it fits the model.
+import json { Json }
 import ./model { ItemType, Model, Name }
 import ./refusal
 
@@ -24,6 +25,7 @@ pub data Item { item_type: Name, revision: Int, content: Content }
 
 // Who did something, by their name, and when.
 pub data Stamp { by: Text, at: Moment }
+pub Stamp is Json
 
 // An entry in an item's history. It has no content if the item was deleted.
 pub data Revision { made: Stamp, content: Content? }

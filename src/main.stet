@@ -14,12 +14,14 @@ import ./access
 import ./routes/accounts
 import ./routes/definitions
 import ./routes/items
+import ./routes/links
 import ./state { database }
 
 fn add_routes(edit router: http.Router<Text>) {
   accounts.add_routes(edit router)
   definitions.add_routes(edit router)
   items.add_routes(edit router)
+  links.add_routes(edit router)
   router.health("/healthz", () => true)
 }
 
@@ -36,7 +38,8 @@ fn main() {
   http_config = http.Config {
     max_body: 262_144,
     staff_role: access.admin_rank,
-    logged_params: ["id", "name"],  // The log shows these parts of a write's path.
+    // The log shows these parts of a write's path.
+    logged_params: ["id", "name", "link_type", "from", "to"],
   }
 
   // Check the settings first, since opening the data may upgrade it, and that can't be undone.

@@ -7,16 +7,18 @@ import ./scenes { Team, hire, log_in, set_up_team, with_server }
 fn set_up(name: Str) -> Customer {
   team = set_up_team(name)
   Team { admin, regulatory, engineer, reviewer } = team
-  for item_type in ["need", "requirement", "test"] {
-    team.add_item("{name}-{item_type}", item_type)
-  }
-
-  team.set_field("{name}-need", "text", name)
-  _ = engineer.patch("/items/{name}-need", `{"fields":{"text":"second","owner":"Ann"}}`)
+  team.add_chain(name)
+  team.add_item("{name}X", "need")
+  _ = team.try_link("leads-to", "{name}X", "{name}R")
+  _ = engineer.delete("/links/leads-to/{name}X/{name}R")
+  _ = engineer.patch("/items/{name}N", `{"fields":{"text":"second","owner":"Ann"}}`)
 
   for _ in 0..2 {
     _ = regulatory.delete("/item-types/{name}")
-    _ = regulatory.put("/item-types/{name}", `{"fields":{"level":{"choices":["low","high"]}}}`)
+    _ = regulatory.put(
+      "/item-types/{name}",
+      `{"fields":{"level":{"required":true,"choices":["low","high"]}}}`,
+    )
   }
 
   spare = hire(admin, "{name}spare", "engineer")
@@ -37,6 +39,7 @@ fn set_up(name: Str) -> Customer {
       (engineer, "PUT DELETE /link-types/*"),
       (reviewer, "PUT DELETE /chains/*"),
       (reviewer, "POST PATCH DELETE /items/*"),
+      (regulatory, "POST DELETE /links/*"),
     ],
   }
 }

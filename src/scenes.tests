@@ -81,3 +81,16 @@ pub fn Team.set_field(self, id: Str, field: Str, value: Str) {
   expect @engineer.patch("/items/{id}", quoted("\{'fields':\{'{field}':'{value}'}}")).status()
     == 200
 }
+
+pub fn Team.try_link(self, link_type: Str, from: Str, to: Str) -> Reply {
+  @engineer.post("/links", quoted("\{'link_type':'{link_type}','from':'{from}','to':'{to}'}"))
+}
+
+// Adds the need {prefix}N, which leads to the requirement {prefix}R, which {prefix}T verifies.
+pub fn Team.add_chain(self, prefix: Str = "") {
+  @add_item("{prefix}N", "need")
+  @add_item("{prefix}R", "requirement")
+  @add_item("{prefix}T", "test")
+  expect @try_link("leads-to", "{prefix}N", "{prefix}R").status() == 201
+  expect @try_link("verifies", "{prefix}T", "{prefix}R").status() == 201
+}

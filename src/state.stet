@@ -5,9 +5,14 @@ import server/saved_state { Tx }
 import server/store
 import ./access { Role }
 import ./item { Content, Item, Revision, Stamp }
+import ./link { Link, LinkKey }
 import ./model { Model, Name }
 
 const max_items = 50_000
+const max_links = 200_000
+
+// An edit marks all of an item's links in one change, which other writers wait for.
+const max_links_per_item = 5_000
 
 pub data ItemIndexes { item_type: store.Index<Name> }
 
@@ -15,11 +20,22 @@ pub ItemIndexes is store.Indexes<Name, Item> {
   fn add_keys(edit self, _id: Name, stored: Item) { @item_type.add(stored.item_type) }
 }
 
+pub data LinkIndexes { link_type: store.Index<Name>, item: store.Index<Name> }
+
+pub LinkIndexes is store.Indexes<LinkKey, Link> {
+  fn add_keys(edit self, key: LinkKey, _link: Link) {
+    @link_type.add(key.link_type)
+    @item.add(key.from)
+    @item.add(key.to)
+  }
+}
+
 pub type State {
   pub roles: store.Table<Text, List<Role>> = store.Table(),  // by member id
   pub model: Model = Model {},
   pub items: store.Table<Name, Item, store.InMemory, ItemIndexes> = store.Table(),
   pub history: store.Table<(Name, Int), Revision> = store.Table(),  // by item and revision
+  pub links: store.Table<LinkKey, Link, store.InMemory, LinkIndexes> = store.Table(),
 }
 
 pub State is store.Tables
@@ -50,13 +66,22 @@ pub fn State.remove_item(edit self, id: Name, made: Stamp) {
   @history.insert((id, current.revision + 1), Revision { made, content: none })
 }
 
+fn State.link_count(self, id: Name) -> Int { @links.count_by(it => it.item, id) }
+
+// Whether both of the link's items exist, and its type allows a link between theirs.
+fn State.allows_link(self, key: LinkKey) -> Bool {
+  allowed = @model.link_types.get(key.link_type) else return false
+  @items.read(key.from, found => found.item_type == allowed.from) == true
+    and @items.read(key.to, found => found.item_type == allowed.to) == true
+}
+
 pub State is saved_state.Stored {
   keeps_members = true
 
   // Routes refuse a bad request themselves. These rules are for the day that one has a bug.
   fn rules(before: State, after: State, edit tx: Tx) {
     // A new table won't compile until it's listed here.
-    State { roles, model: definitions, items, history } = after
+    State { roles, model: definitions, items, history, links } = after
 
     roles_kept = roles.all_changes(before.roles, (_, _, _) => false)
     tx.guard_rule("only an admin gives out roles", roles_kept or tx.role >= access.admin_rank)
@@ -87,6 +112,34 @@ pub State is saved_state.Stored {
       "the items are within their quota",
       items.size() <= max_items,
       message: "There are too many items.",
+    )
+
+    may_connect = links.all_changes(
+      before.links,
+      (_, old_link, _) => old_link is not none or access.acts_as(before, tx, :engineer),
+    )
+    tx.guard_rule("only engineers connect items", may_connect)
+
+    is_allowed = links.all_changes(
+      before.links,
+      (key, _, new_link) => new_link is none or after.allows_link(key),
+    )
+    none_dangle = items.all_changes(
+      before.items,
+      (id, _, new_item) => new_item is not none or after.link_count(id) == 0,
+    )
+    tx.guard_rule("a link joins existing items of the allowed types", is_allowed and none_dangle)
+
+    within_quota = links.size() <= max_links
+      and links.all_changes(before.links, (key, old_link, _) => {
+        old_link is not none
+          or max(after.link_count(key.from), after.link_count(key.to)) <= max_links_per_item
+      })
+
+    tx.guard_rule(
+      "the links are within their quota",
+      within_quota,
+      message: "There are too many links, in all or on one of these items.",
     )
   }
 }

@@ -1,7 +1,7 @@
 // These tests break each rule in `State.rules` on purpose. The routes never do, so nothing else
 // would notice if a rule were weakened or removed.
 
-import ./model { Variant }
+import ./model { LinkType, Variant, Watches }
 
 const signed = Stamp { by: "ann", at: Moment.epoch() }
 
@@ -73,4 +73,60 @@ test "every change to an item is in its history, for good" {
 
   expect broken_rule(before, "engineer", state => state.history.remove(("N1", 1)))
     .contains("never rewritten")
+}
+
+const refines = LinkKey { link_type: "refines", from: "N1", to: "N2" }
+
+// There are two needs, and one need may refine another.
+fn with_needs() -> State {
+  var state = with_people()
+  state.model.link_types.put("refines", LinkType {
+    from: "need",
+    to: "need",
+    watches: Watches { from: ["text"] },
+  })
+
+  add_need(edit state, "N1")
+  add_need(edit state, "N2")
+  state
+}
+
+fn connect(edit state: State, key: LinkKey) { state.links.put(key, Link { made: signed }) }
+
+test "only engineers connect items" {
+  expect broken_rule(with_needs(), "engineer", state => connect(edit state, refines)) == ""
+  expect broken_rule(
+    with_needs(),
+    each("regulatory", "reviewer", "admin"),
+    state => connect(edit state, refines),
+  ).contains("only engineers")
+}
+
+test "a link joins existing items of the allowed types" {
+  var before = with_needs()
+  before.add_item("T1", Item { item_type: "test", revision: 1, content: saying("first") }, signed)
+  connect(edit before, refines)
+  for key in [
+    LinkKey { ..refines, to: "N3" },
+    LinkKey { ..refines, from: "T1" },
+    LinkKey { ..refines, link_type: "other" },
+  ] {
+    expect broken_rule(before, "engineer", state => connect(edit state, key))
+      .contains("joins existing")
+  }
+
+  expect broken_rule(before, "engineer", state => state.remove_item("N2", signed))
+    .contains("joins existing")
+}
+
+test "an item has at most 5,000 links" {
+  var before = with_needs()
+  for n in 0..4_999 {
+    add_need(edit before, "M{n}")
+    connect(edit before, LinkKey { ..refines, from: "M{n}" })
+  }
+
+  expect broken_rule(before, "engineer", state => connect(edit state, refines)) == ""
+  connect(edit before, LinkKey { ..refines, from: "N2", to: "N1" })
+  expect broken_rule(before, "engineer", state => connect(edit state, refines)).contains("too many")
 }

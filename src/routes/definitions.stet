@@ -113,6 +113,12 @@ fn delete_item_type(caller: SignedIn<Text>, request: Request, name: Name) -> Res
   })
 }
 
+fn check_has_no_links(state: State, link_type: Name) {
+  for row in state.links.all_with_key(it => it.link_type, link_type) {
+    fail refusal.in_use(row.key().path())
+  }
+}
+
 fn put_link_type(
   caller: SignedIn<Text>,
   request: Request,
@@ -122,6 +128,11 @@ fn put_link_type(
   database.write(request, caller, (state, tx) => {
     access.permit(state, tx, :regulatory)
     state.model.check_link_type(link_type)
+    if state.model.link_types.get(name) is some(previous)
+        and (previous.from, previous.to) != (link_type.from, link_type.to) {
+      check_has_no_links(state, name)
+    }
+
     state.model.link_types.put(name, link_type)
     state.model.check_references()
     http.json_of(200, link_type)
@@ -132,6 +143,7 @@ fn delete_link_type(caller: SignedIn<Text>, request: Request, name: Name) -> Res
   database.write(request, caller, (state, tx) => {
     access.permit(state, tx, :regulatory)
     _ = error.found(state.model.link_types.get(name))
+    check_has_no_links(state, name)
     state.model.link_types.remove(name)
     state.model.check_references()
     http.empty(204)

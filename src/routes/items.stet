@@ -6,6 +6,7 @@ import server/verbs { Verbs }
 import ../access
 import ../item { Content, Item, Value, Values }
 import ../model { Name }
+import ../refusal
 import ../state { database }
 import ./paging { Paging }
 
@@ -112,6 +113,8 @@ fn update(caller: SignedIn<Text>, request: Request, id: Name, change: Edit) -> R
 fn delete(caller: SignedIn<Text>, request: Request, id: Name) -> Response {
   database.write(request, caller, (state, tx) => {
     access.permit(state, tx, :engineer)
+    for row in state.links.all_with_key(it => it.item, id) { fail refusal.in_use(row.key().path()) }
+
     state.remove_item(id, access.stamp(tx))
     http.empty(204)
   })

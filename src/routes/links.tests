@@ -1,0 +1,58 @@
+import tasks
+import server/scenarios
+import ../scenes { refused, set_up_team, with_server }
+
+with scenarios
+
+test "engineers connect items, as the link types allow" {
+  with_server(() => {
+    team = set_up_team()
+    team.add_chain()
+    expect refused(team.try_link("mitigates", "N", "R")) == "400 link_type"
+    expect refused(team.try_link("leads-to", "R", "N")) == "400 from"
+    expect refused(team.try_link("leads-to", "N", "T")) == "400 to"
+    expect refused(team.try_link("leads-to", "N", "R2")) == "400 to"
+    expect team.try_link("leads-to", "N", "R").status() == 409
+
+    _ = team.regulatory.put("/link-types/refines", `{"from":"need","to":"need","watches":{}}`)
+    expect refused(team.try_link("refines", "N", "N")) == "400 to"
+
+    expect team.reviewer.get("/links/leads-to/N/R").text_at("made.by") == "eng"
+    expect team.reviewer.get("/links?item=R").int_at("links.size") == 2
+    expect team.reviewer.get("/links?item=T").int_at("links.size") == 1
+    expect team.reviewer.get("/links?link_type=verifies").text_at("links.0.from") == "T"
+  })
+}
+
+test "nothing that a link relies on can be removed until the link is" {
+  with_server(() => {
+    team = set_up_team()
+    team.add_chain()
+    _ = team.regulatory.delete("/chains/verified")
+    reversed = `{"from":"requirement","to":"test","watches":{}}`
+    expect refused(team.engineer.delete("/items/T")) == "409 links/verifies/T/R"
+    expect refused(team.regulatory.delete("/link-types/verifies")) == "409 links/verifies/T/R"
+    expect refused(team.regulatory.put("/link-types/verifies", reversed))
+      == "409 links/verifies/T/R"
+
+    expect team.engineer.delete("/links/verifies/T/R").status() == 204
+    expect team.engineer.delete("/items/T").status() == 204
+    expect team.regulatory.put("/link-types/verifies", reversed).status() == 200
+  })
+}
+
+test "an item that's linked and deleted at the same time is only one of the two" {
+  with_server(() => {
+    team = set_up_team()
+    team.add_item("N", "need")
+    team.add_item("R", "requirement")
+    statuses = simulate(
+      only: [],
+      () => tasks.all(
+        () => team.try_link("leads-to", "N", "R").status(),
+        () => team.engineer.delete("/items/R").status(),
+      ),
+    )
+    expect statuses is (201, 409) | (400, 204)
+  })
+}
