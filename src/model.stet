@@ -44,6 +44,16 @@ pub type FieldNames = List<Name> where it.size <= max_fields
 // The fields that matter to a link, at each of its ends.
 pub data Watches { from: FieldNames = [], to: FieldNames = [] }
 
+pub type End = from | to
+pub End is Json
+
+pub fn Watches.at(self, end: End) -> [Name] {
+  match end {
+    :from => @from
+    :to => @to
+  }
+}
+
 // Allows links from items of one type to items of another, or of the same type.
 pub data LinkType { from: Name, to: Name, watches: Watches }
 pub LinkType is Json

@@ -94,3 +94,9 @@ pub fn Team.add_chain(self, prefix: Str = "") {
   expect @try_link("leads-to", "{prefix}N", "{prefix}R").status() == 201
   expect @try_link("verifies", "{prefix}T", "{prefix}R").status() == 201
 }
+
+// The statuses of the two links that `add_chain` makes, as in "current suspect".
+pub fn Team.link_statuses(self, prefix: Str = "") -> Text {
+  paths = ["/links/leads-to/{prefix}N/{prefix}R", "/links/verifies/{prefix}T/{prefix}R"]
+  paths.map(path => @reviewer.get(path).text_at("status")).join(" ")
+}

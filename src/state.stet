@@ -6,7 +6,7 @@ import server/store
 import ./access { Role }
 import ./item { Content, Item, Revision, Stamp }
 import ./link { Link, LinkKey }
-import ./model { Model, Name }
+import ./model { End, Model, Name }
 
 const max_items = 50_000
 const max_links = 200_000
@@ -50,6 +50,7 @@ pub fn State.add_item(edit self, id: Name, created: Item, made: Stamp) {
   @history.insert((id, created.revision), Revision { made, content: created.content })
 }
 
+// Saves an edit, and marks the links that watch a field which it changes.
 // Saving the same content again isn't a revision.
 pub fn State.revise_item(edit self, id: Name, content: Content, made: Stamp) {
   current = error.found(@items.get(id))
@@ -58,6 +59,17 @@ pub fn State.revise_item(edit self, id: Name, content: Content, made: Stamp) {
   revised = Item { ..current, revision: current.revision + 1, content }
   @items.put(id, revised)
   @history.insert((id, revised.revision), Revision { made, content })
+
+  changed = item.changed_fields(current.content.fields, content.fields)
+  for key in @links.all_with_key(it => it.item, id).keys() {
+    link_type = @model.link_types.get(key.link_type) else panic("a link's type can't be deleted")
+    for end in End.all {
+      watched = link_type.watches.at(end).filter(name => changed.has(name))
+      if key.item_at(end) == id and not watched.is_empty() {
+        _ = @links.update(key, affected => affected.mark(end, revised.revision, watched))
+      }
+    }
+  }
 }
 
 pub fn State.remove_item(edit self, id: Name, made: Stamp) {
@@ -73,6 +85,23 @@ fn State.allows_link(self, key: LinkKey) -> Bool {
   allowed = @model.link_types.get(key.link_type) else return false
   @items.read(key.from, found => found.item_type == allowed.from) == true
     and @items.read(key.to, found => found.item_type == allowed.to) == true
+}
+
+fn is_suspect(row: Link?) -> Bool { row is some(stored) and stored.is_suspect() }
+
+// Whether a field that the link watches has a different value in the two states.
+fn has_watched_edit(before: State, after: State, key: LinkKey) -> Bool {
+  link_type = after.model.link_types.get(key.link_type) else return false
+  End.all.any(end => {
+    id = key.item_at(end)
+    before.items.read(
+      id,
+      was => after.items.read(id, now => {
+        link_type.watches.at(end)
+          .any(name => was.content.fields.get(name) != now.content.fields.get(name))
+      }) == true,
+    ) == true
+  })
 }
 
 pub State is saved_state.Stored {
@@ -129,6 +158,20 @@ pub State is saved_state.Stored {
       (id, _, new_item) => new_item is not none or after.link_count(id) == 0,
     )
     tx.guard_rule("a link joins existing items of the allowed types", is_allowed and none_dangle)
+
+    all_marked = items.all_changes(before.items, (id, _, _) => {
+      links.all_with_key(it => it.item, id).to_list().all(((key, stored)) => {
+        stored.is_suspect() or not has_watched_edit(before, after, key)
+      })
+    })
+
+    tx.guard_rule("a change to a watched field makes its link suspect", all_marked)
+
+    only_watched = links.all_changes(before.links, (key, old_link, new_link) => {
+      not is_suspect(new_link) or is_suspect(old_link) or has_watched_edit(before, after, key)
+    })
+
+    tx.guard_rule("nothing else makes a link suspect", only_watched)
 
     within_quota = links.size() <= max_links
       and links.all_changes(before.links, (key, old_link, _) => {

@@ -119,6 +119,31 @@ test "a link joins existing items of the allowed types" {
     .contains("joins existing")
 }
 
+fn with_link() -> State {
+  var state = with_needs()
+  connect(edit state, refines)
+  state
+}
+
+test "a change to a watched field makes its link suspect" {
+  expect broken_rule(
+    with_link(),
+    "engineer",
+    state => state.revise_item("N1", saying("second"), signed),
+  ) == ""
+  expect broken_rule(with_link(), "engineer", state => {
+    state.revise_item("N1", saying("second"), signed)
+    connect(edit state, refines)
+  }).contains("makes its link suspect")
+}
+
+test "nothing else makes a link suspect" {
+  expect broken_rule(with_link(), "engineer", state => {
+    state.revise_item("N2", saying("second"), signed)
+    _ = state.links.update(refines, stored => stored.mark(:to, 2, ["text"]))
+  }).contains("nothing else")
+}
+
 test "an item has at most 5,000 links" {
   var before = with_needs()
   for n in 0..4_999 {

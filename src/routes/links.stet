@@ -18,17 +18,30 @@ pub fn add_routes(edit router: http.Router<Text>) {
   router.write("DELETE /links/:link_type/:from/:to", delete)
 }
 
-data LinkView is Json { link_type: Name, from: Name, to: Name, made: Stamp }
+type Status = current | suspect
 
-fn view(key: LinkKey, stored: Link) -> LinkView {
-  LinkView { link_type: key.link_type, from: key.from, to: key.to, made: stored.made }
+fn status_of(stored: Link) -> Status {
+  if stored.is_suspect() { :suspect } else { :current }
 }
 
-data Filter is http.Query { link_type: Name?, item: Name? }
+data LinkView is Json { link_type: Name, from: Name, to: Name, status: Status, made: Stamp }
+
+fn view(key: LinkKey, stored: Link) -> LinkView {
+  LinkView {
+    link_type: key.link_type,
+    from: key.from,
+    to: key.to,
+    status: status_of(stored),
+    made: stored.made,
+  }
+}
+
+data Filter is http.Query { link_type: Name?, item: Name?, status: Status? }
 data Links is Json { links: List<LinkView>, next: Text? }
 
 fn Filter.view_if_kept(self, key: LinkKey, stored: Link) -> LinkView? {
   if @link_type is some(wanted) and key.link_type != wanted { return none }
+  if @status is some(wanted) and status_of(stored) != wanted { return none }
   view(key, stored)
 }
 

@@ -56,3 +56,60 @@ test "an item that's linked and deleted at the same time is only one of the two"
     expect statuses is (201, 409) | (400, 204)
   })
 }
+
+test "an edit casts suspicion on exactly the links that watch what it changed" {
+  with_server(() => {
+    team = set_up_team()
+    team.add_chain("other")
+    for at, (id, change, expected) in [
+      ("N", `{"fields":{"text":"second"}}`, "suspect current"),
+      ("R", `{"fields":{"text":"second"}}`, "suspect suspect"),
+      ("R", `{"fields":{"text":"first"}}`, "current current"),
+      ("R", `{"fields":{"text":"first","owner":"Ann"}}`, "current current"),
+      ("R", `{"variants":["clinic"]}`, "current current"),
+      ("T", `{"fields":{"text":"second"}}`, "current current"),  // It's watched at the other end.
+    ] {
+      team.add_chain("{at}")
+      expect team.engineer.patch("/items/{at}{id}", change).status() == 200
+      expect team.link_statuses("{at}") == expected
+    }
+
+    expect team.link_statuses("other") == "current current"
+    expect team.reviewer.get("/links?status=suspect").int_at("links.size") == 3
+  })
+}
+
+test "giving a watched field a value, or clearing it, is a change" {
+  with_server(() => {
+    team = set_up_team()
+    _ = team.regulatory.put(
+      "/link-types/verifies",
+      `{"from":"test","to":"requirement","watches":{"from":["result"],"to":["owner"]}}`,
+    )
+    for prefix in ["a", "b"] { team.add_chain(prefix) }
+    team.set_field("aR", "owner", "Ann")
+    _ = team.engineer.patch("/items/bT", `{"fields":{"result":null}}`)
+    expect team.link_statuses("a") == "current suspect"
+      and team.link_statuses("b") == "current suspect"
+  })
+}
+
+test "undoing an edit or changing what's watched neither lifts suspicion nor casts it" {
+  with_server(() => {
+    team = set_up_team()
+    team.add_chain()
+    team.set_field("N", "text", "second")
+    team.set_field("N", "text", "first")
+    team.set_field("T", "text", "second")
+    for (path, body) in [
+      ("/link-types/leads-to", `{"from":"need","to":"requirement","watches":{}}`),
+      ("/link-types/verifies", `{"from":"test","to":"requirement","watches":{"from":["text"]}}`),
+    ] {
+      expect team.regulatory.put(path, body).status() == 200
+    }
+
+    expect team.link_statuses() == "suspect current"
+    team.set_field("T", "text", "third")
+    expect team.link_statuses() == "suspect suspect"
+  })
+}
