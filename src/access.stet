@@ -4,6 +4,7 @@ import error
 import json { Json }
 import server/saved_state { Tx }
 import ./item { Stamp }
+import ./link { Link }
 import ./state { State }
 
 // A person can have several roles, or none.
@@ -21,6 +22,11 @@ pub fn permit(state: State, tx: Tx, role: Role) {
   if not acts_as(state, tx, role) {
     fail error.forbidden("this needs the {role} role", code: "needs_role")
   }
+}
+
+// An engineer who could remove a suspect link could make it again as a current one.
+pub fn role_to_remove(stored: Link) -> Role {
+  if stored.is_suspect() { :reviewer } else { :engineer }
 }
 
 // Signs a change with the name of the person that it's made for.

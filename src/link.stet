@@ -1,4 +1,5 @@
 // A link between two items, and the suspicion that edits cast on it.
+import json { Json }
 import ./item { Stamp }
 import ./model { End, Name }
 
@@ -19,7 +20,12 @@ pub fn LinkKey.item_at(self, end: End) -> Name {
 // them made these revisions of that item.
 pub data Changes { first_revision: Int, latest_revision: Int, fields: List<Name> }
 
-pub data Link { made: Stamp, from_changes: Changes? = none, to_changes: Changes? = none }
+pub data Link {
+  made: Stamp,
+  confirmed: Stamp? = none,
+  from_changes: Changes? = none,
+  to_changes: Changes? = none,
+}
 
 pub fn Link.is_suspect(self) -> Bool { @from_changes is not none or @to_changes is not none }
 
@@ -42,4 +48,27 @@ pub fn Link.mark(edit self, end: End, revision: Int, fields: [Name]) {
   changes.latest_revision = revision
   for name in fields { changes.fields.push_unique(name) }
   slot = changes
+}
+
+// A revision of each of a link's two items.
+pub data Revisions { from: Int, to: Int }
+pub Revisions is Json
+
+// Makes the link current on a reviewer's word. Returns false if a watched field has changed since
+// the revisions that they saw.
+pub fn Link.confirm(edit self, seen: Revisions, by: Stamp) -> Bool {
+  claim result
+    == (not is_later((old self).from_changes, seen.from)
+      and not is_later((old self).to_changes, seen.to))
+  claim if result { not @is_suspect() and @confirmed == by } else { self == old self }
+
+  if @from_changes is some(changes) and changes.latest_revision > seen.from { return false }
+  if @to_changes is some(changes) and changes.latest_revision > seen.to { return false }
+
+  self = Link { made: @made, confirmed: by }
+  true
+}
+
+spec fn is_later(changes: Changes?, revision: Int) -> Bool {
+  changes is some(unreviewed) and revision < unreviewed.latest_revision
 }

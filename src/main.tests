@@ -2,7 +2,7 @@
 import server/access_test { Customer }
 import server/request_search
 import server/scenarios
-import ./scenes { Team, hire, log_in, set_up_team, with_server }
+import ./scenes { Team, confirm_at, hire, log_in, set_up_team, with_server }
 
 fn set_up(name: Str) -> Customer {
   team = set_up_team(name)
@@ -12,6 +12,8 @@ fn set_up(name: Str) -> Customer {
   _ = team.try_link("leads-to", "{name}X", "{name}R")
   _ = engineer.delete("/links/leads-to/{name}X/{name}R")
   _ = engineer.patch("/items/{name}N", `{"fields":{"text":"second","owner":"Ann"}}`)
+  _ = confirm_at(reviewer, "/links/leads-to/{name}N/{name}R", 2, 1)
+  team.set_field("{name}R", "text", name)
 
   for _ in 0..2 {
     _ = regulatory.delete("/item-types/{name}")
@@ -40,6 +42,7 @@ fn set_up(name: Str) -> Customer {
       (reviewer, "PUT DELETE /chains/*"),
       (reviewer, "POST PATCH DELETE /items/*"),
       (regulatory, "POST DELETE /links/*"),
+      (engineer, "POST /links/:link_type/:from/:to/confirm"),
     ],
   }
 }

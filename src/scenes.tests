@@ -100,3 +100,7 @@ pub fn Team.link_statuses(self, prefix: Str = "") -> Text {
   paths = ["/links/leads-to/{prefix}N/{prefix}R", "/links/verifies/{prefix}T/{prefix}R"]
   paths.map(path => @reviewer.get(path).text_at("status")).join(" ")
 }
+
+pub fn confirm_at(client: TestClient, path: Str, from: Int, to: Int) -> Reply {
+  client.post("{path}/confirm", quoted("\{'revisions':\{'from':{from},'to':{to}}}"))
+}

@@ -173,6 +173,12 @@ pub State is saved_state.Stored {
 
     tx.guard_rule("nothing else makes a link suspect", only_watched)
 
+    is_reviewed = links.all_changes(before.links, (_, old_link, new_link) => {
+      is_suspect(new_link) or not is_suspect(old_link) or access.acts_as(before, tx, :reviewer)
+    })
+
+    tx.guard_rule("only a reviewer lifts suspicion", is_reviewed)
+
     within_quota = links.size() <= max_links
       and links.all_changes(before.links, (key, old_link, _) => {
         old_link is not none

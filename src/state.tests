@@ -144,6 +144,17 @@ test "nothing else makes a link suspect" {
   }).contains("nothing else")
 }
 
+test "only a reviewer lifts suspicion" {
+  var before = with_link()
+  before.revise_item("N1", saying("second"), signed)
+  other = each("engineer", "regulatory", "admin")
+  expect broken_rule(before, "reviewer", state => connect(edit state, refines)) == ""
+  expect broken_rule(before, other, state => connect(edit state, refines))
+    .contains("only a reviewer")
+  expect broken_rule(before, other, state => state.links.remove(refines))
+    .contains("only a reviewer")
+}
+
 test "an item has at most 5,000 links" {
   var before = with_needs()
   for n in 0..4_999 {

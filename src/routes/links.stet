@@ -1,12 +1,13 @@
-// The routes by which engineers connect items.
+// The routes by which engineers connect items, and reviewers deal with suspect links.
 import error
+import format
 import json { Json }
 import server/http { Created, Request, Response, SignedIn }
 import server/verbs { Verbs }
 import ../access
-import ../item { Stamp }
-import ../link { Link, LinkKey }
-import ../model { Name }
+import ../item { Item, Stamp }
+import ../link { Changes, Link, LinkKey, Revisions }
+import ../model { End, Name }
 import ../refusal
 import ../state { database, State }
 import ./paging { Paging }
@@ -16,6 +17,7 @@ pub fn add_routes(edit router: http.Router<Text>) {
   router.write("POST /links", create)
   router.read("GET /links/:link_type/:from/:to", show)
   router.write("DELETE /links/:link_type/:from/:to", delete)
+  router.write("POST /links/:link_type/:from/:to/confirm", confirm)
 }
 
 type Status = current | suspect
@@ -24,7 +26,14 @@ fn status_of(stored: Link) -> Status {
   if stored.is_suspect() { :suspect } else { :current }
 }
 
-data LinkView is Json { link_type: Name, from: Name, to: Name, status: Status, made: Stamp }
+data LinkView is Json {
+  link_type: Name,
+  from: Name,
+  to: Name,
+  status: Status,
+  made: Stamp,
+  confirmed: Stamp?,
+}
 
 fn view(key: LinkKey, stored: Link) -> LinkView {
   LinkView {
@@ -33,6 +42,7 @@ fn view(key: LinkKey, stored: Link) -> LinkView {
     to: key.to,
     status: status_of(stored),
     made: stored.made,
+    confirmed: stored.confirmed,
   }
 }
 
@@ -60,9 +70,55 @@ fn list(_: SignedIn<Text>, request: Request, filter: Filter, wanted: Paging) -> 
   })
 }
 
-fn show(_: SignedIn<Text>, link_type: Name, from: Name, to: Name) -> LinkView {
-  key = LinkKey { link_type, from, to }
-  view(key, error.found(database.state().links.get(key)))
+// `was` is the value before the first unreviewed edit to this item. No value is null.
+data FieldChange { item: Name, field: Name, was: Text?, now: Text? }
+FieldChange is Json { writes_null = true }
+
+// All that a reviewer needs to decide on a link.
+data LinkDetail is Json {
+  link: format.Flat<LinkView>,
+  revisions: Revisions,
+  changes: List<FieldChange>,
+}
+
+fn linked_item(state: State, id: Name) -> Item {
+  state.items.get(id) else panic("a linked item can't be deleted")
+}
+
+fn current_revisions(state: State, key: LinkKey) -> Revisions {
+  Revisions { from: linked_item(state, key.from).revision, to: linked_item(state, key.to).revision }
+}
+
+fn field_changes(state: State, id: Name, changes: Changes) -> List<FieldChange> {
+  earlier = state.history.get((id, changes.first_revision - 1))?.content
+    else panic("history has every revision")
+  current = linked_item(state, id).content
+  changes.fields.map(field => FieldChange {
+    item: id,
+    field,
+    was: earlier.fields.get(field),
+    now: current.fields.get(field),
+  })
+}
+
+fn detail(state: State, key: LinkKey) -> LinkDetail {
+  stored = error.found(state.links.get(key))
+  var changes = List<FieldChange>()
+  for end in End.all {
+    if stored.changes_at(end) is some(unreviewed) {
+      changes.append(field_changes(state, key.item_at(end), unreviewed))
+    }
+  }
+
+  LinkDetail {
+    link: format.Flat(view(key, stored)),
+    revisions: current_revisions(state, key),
+    changes,
+  }
+}
+
+fn show(_: SignedIn<Text>, link_type: Name, from: Name, to: Name) -> LinkDetail {
+  detail(database.state(), LinkKey { link_type, from, to })
 }
 
 data NewLink is Json { link_type: Name, from: Name, to: Name }
@@ -104,10 +160,39 @@ fn delete(
   to: Name,
 ) -> Response {
   database.write(request, caller, (state, tx) => {
-    access.permit(state, tx, :engineer)
     key = LinkKey { link_type, from, to }
-    _ = error.found(state.links.get(key))
+    access.permit(state, tx, access.role_to_remove(error.found(state.links.get(key))))
     state.links.remove(key)
     http.empty(204)
+  })
+}
+
+data Confirmation is Json { revisions: Revisions }
+
+fn confirm(
+  caller: SignedIn<Text>,
+  request: Request,
+  link_type: Name,
+  from: Name,
+  to: Name,
+  confirmation: Confirmation,
+) -> Response {
+  database.write(request, caller, (state, tx) => {
+    access.permit(state, tx, :reviewer)
+    key = LinkKey { link_type, from, to }
+    var stored = error.found(state.links.get(key))
+
+    // A revision from the future would pass for having seen every edit.
+    (seen, current) = (confirmation.revisions, current_revisions(state, key))
+    if not (1 <= seen.from <= current.from and 1 <= seen.to <= current.to) {
+      fail refusal.invalid("revisions", "names a revision that doesn't exist")
+    }
+
+    if not stored.confirm(seen, access.stamp(tx)) {
+      fail error.conflict("a watched field has changed since those revisions", code: "stale")
+    }
+
+    state.links.put(key, stored)
+    http.json_of(200, detail(state, key))
   })
 }

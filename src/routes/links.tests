@@ -1,6 +1,6 @@
 import tasks
 import server/scenarios
-import ../scenes { refused, set_up_team, with_server }
+import ../scenes { confirm_at, refused, set_up_team, with_server }
 
 with scenarios
 
@@ -111,5 +111,93 @@ test "undoing an edit or changing what's watched neither lifts suspicion nor cas
     expect team.link_statuses() == "suspect current"
     team.set_field("T", "text", "third")
     expect team.link_statuses() == "suspect suspect"
+  })
+}
+
+const need_link = "/links/leads-to/N/R"
+
+test "a reviewer sees what changed, and confirms one link at a time" {
+  with_server(() => {
+    team = set_up_team()
+    team.add_chain()
+    for text in ["second", "third"] { team.set_field("R", "text", text) }
+    team.set_field("R", "owner", "Ann")
+
+    shown = team.reviewer.get(need_link)
+    expect shown.json_at("changes") == `[{"item":"R","field":"text","was":"first","now":"third"}]`
+    expect shown.json_at("revisions") == `{"from":1,"to":4}`
+    expect confirm_at(team.engineer, need_link, 1, 4).status() == 403
+    expect confirm_at(team.reviewer, need_link, 1, 4).text_at("confirmed.by") == "rev"
+    expect team.link_statuses() == "current suspect"
+
+    team.set_field("R", "text", "fourth")
+    expect team.reviewer.get(need_link).text_at("changes.0.was") == "third"
+  })
+}
+
+test "a confirmation has to cover every watched change, and no other" {
+  with_server(() => {
+    team = set_up_team()
+    team.add_chain()
+    for id in ["N", "R"] {
+      for text in ["second", "third"] { team.set_field(id, "text", text) }
+      team.set_field(id, "owner", "Ann")
+    }
+
+    for (from, to, status) in [
+      (2, 3, 409),
+      (3, 2, 409),
+      (5, 3, 400),
+      (3, 5, 400),
+      (0, 3, 400),
+      (3, 3, 200),
+    ] {
+      expect team.link_statuses() == "suspect suspect"
+      expect confirm_at(team.reviewer, need_link, from, to).status() == status
+    }
+
+    expect team.link_statuses() == "current suspect"
+  })
+}
+
+test "an engineer can't shake off suspicion by making the link again" {
+  with_server(() => {
+    team = set_up_team()
+    team.add_chain()
+    expect team.reviewer.delete(need_link).status() == 403
+    team.set_field("N", "text", "second")
+    expect team.try_link("leads-to", "N", "R").status() == 409
+    expect team.engineer.delete(need_link).status() == 403
+    expect team.link_statuses() == "suspect current"
+    expect team.reviewer.delete(need_link).status() == 204
+  })
+}
+
+test "an edit that races with a confirmation leaves the link suspect" {
+  with_server(() => {
+    team = set_up_team()
+    team.add_chain()
+    team.set_field("N", "text", "second")
+    _ = simulate(
+      only: [],
+      () => tasks.all(
+        () => confirm_at(team.reviewer, need_link, 2, 1),
+        () => team.set_field("N", "text", "third"),
+      ),
+    )
+    expect team.link_statuses() == "suspect current"
+  })
+}
+
+test "whatever fails, an edit and the suspicion that it casts are saved together" {
+  set_time_limit(120s)
+  with_server(() => {
+    team = set_up_team()
+    team.add_chain()
+    reply = simulate(() => team.engineer.patch("/items/R", `{"fields":{"text":"second"}}`))
+
+    is_saved = team.reviewer.get("/items/R").text_at("fields.text") == "second"
+    if reply.end is :status(200) { expect is_saved }
+    expect team.link_statuses() == if is_saved { "suspect suspect" } else { "current current" }
   })
 }
