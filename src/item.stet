@@ -1,6 +1,6 @@
 // What engineers write, and whether it fits the model.
 import json { Json }
-import ./model { ItemType, Model, Name }
+import ./model { Conditions, ItemType, Model, Name }
 import ./refusal
 
 pub type Value = Text where not it.is_blank(), "can't be blank"
@@ -22,6 +22,12 @@ pub fn Content.new(variants: [Name], take fields: Values) -> Content {
 }
 
 pub data Item { item_type: Name, revision: Int, content: Content }
+
+pub fn Item.applies_to(self, variant: Name) -> Bool { @content.variants.has(variant) }
+
+pub fn Item.meets(self, conditions: Conditions) -> Bool {
+  conditions.all((name, value) => @content.fields.get(name) == value)
+}
 
 // Who did something, by their name, and when.
 pub data Stamp { by: Text, at: Moment }

@@ -1,7 +1,7 @@
 // A link between two items, and the suspicion that edits cast on it.
 import json { Json }
 import ./item { Stamp }
-import ./model { End, Name }
+import ./model { End, Name, Step }
 
 // Two items can have only one link of each type in each direction.
 pub data LinkKey { link_type: Name, from: Name, to: Name }
@@ -14,6 +14,11 @@ pub fn LinkKey.item_at(self, end: End) -> Name {
     :from => @from
     :to => @to
   }
+}
+
+// The item that the step leaves by this link, and the one that it reaches.
+pub fn LinkKey.ends_along(self, step: Step) -> (Name, Name) {
+  if step.backward { (@to, @from) } else { (@from, @to) }
 }
 
 // The unreviewed edits to the watched fields of one of a link's items. The first and the latest of

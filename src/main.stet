@@ -15,6 +15,7 @@ import ./routes/accounts
 import ./routes/definitions
 import ./routes/items
 import ./routes/links
+import ./routes/tables
 import ./state { database }
 
 fn add_routes(edit router: http.Router<Text>) {
@@ -22,6 +23,7 @@ fn add_routes(edit router: http.Router<Text>) {
   definitions.add_routes(edit router)
   items.add_routes(edit router)
   links.add_routes(edit router)
+  tables.add_routes(edit router)
   router.health("/healthz", () => true)
 }
 

@@ -15,6 +15,8 @@ fn set_up(name: Str) -> Customer {
   _ = confirm_at(reviewer, "/links/leads-to/{name}N/{name}R", 2, 1)
   team.set_field("{name}R", "text", name)
 
+  _ = reviewer.get("/coverage/verified/home")
+
   for _ in 0..2 {
     _ = regulatory.delete("/item-types/{name}")
     _ = regulatory.put(

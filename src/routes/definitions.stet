@@ -60,7 +60,7 @@ fn delete_variant(caller: SignedIn<Text>, request: Request, name: Name) -> Respo
     access.permit(state, tx, :regulatory)
     _ = error.found(state.model.variants.get(name))
     for row in state.items.all() {
-      if row.value().content.variants.has(name) { fail refusal.in_use("items/{row.key()}") }
+      if row.value().applies_to(name) { fail refusal.in_use("items/{row.key()}") }
     }
 
     state.model.variants.remove(name)

@@ -37,7 +37,7 @@ data Items is Json { items: List<ItemView>, next: Text? }
 
 fn Filter.keeps(self, stored: Item) -> Bool {
   if @item_type is some(wanted) and stored.item_type != wanted { return false }
-  if @variant is some(wanted) { stored.content.variants.has(wanted) } else { true }
+  if @variant is some(wanted) { stored.applies_to(wanted) } else { true }
 }
 
 fn list(_: SignedIn<Text>, request: Request, filter: Filter, wanted: Paging) -> Items {

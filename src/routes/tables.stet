@@ -1,0 +1,48 @@
+// The route that gives reviewers a coverage table.
+import error
+import json { Json }
+import server/http { Request, SignedIn }
+import server/verbs { Verbs }
+import ../coverage { Status, Totals }
+import ../model { Name }
+import ../state { database }
+import ./paging { Paging }
+
+pub fn add_routes(edit router: http.Router<Text>) {
+  // The totals take a pass over the links for each step of the chain.
+  router.with(http.Options { cpu: 20s }, group => group.read("GET /coverage/:chain/:variant", show))
+}
+
+// The filter narrows the rows, and leaves the totals alone.
+data Filter is http.Query { status: Status? }
+
+data Row is Json { item: Name, status: Status }
+data Table is Json { chain: Name, variant: Name, totals: Totals, rows: List<Row>, next: Text? }
+
+fn show(
+  _: SignedIn<Text>,
+  request: Request,
+  chain: Name,
+  variant: Name,
+  filter: Filter,
+  wanted: Paging,
+) -> Table {
+  database.read(request, state => {
+    definition = error.found(state.model.chains.get(chain))
+    _ = error.found(state.model.variants.get(variant))
+    grades = coverage.grade_items(state, definition, variant)
+
+    var page = Table { chain, variant, totals: coverage.add_up(grades), rows: [], next: none }
+    for grade in grades {
+      if grade.id <= wanted.cursor or (filter.status else grade.status) != grade.status { continue }
+      if page.rows.size == wanted.limit {
+        page.next = page.rows.last()?.item
+        break
+      }
+
+      page.rows.push(Row { item: grade.id, status: grade.status })
+    }
+
+    page
+  })
+}

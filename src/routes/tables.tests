@@ -1,0 +1,76 @@
+import server/scenarios { kill, start }
+import ../scenes { Team, confirm_at, set_up_team, with_server }
+
+with scenarios
+
+fn status_of_need(team: Team, variant: Str = "home") -> Text {
+  team.reviewer.get("/coverage/verified/{variant}").text_at("rows.0.status")
+}
+
+fn set_variants(team: Team, id: Str, variants: Str) {
+  expect team.engineer.patch("/items/{id}", "\{\"variants\":{variants}}").status() == 200
+}
+
+test "a need is covered only by current links that end at a passing test" {
+  with_server(() => {
+    team = set_up_team()
+    team.add_chain()
+    expect status_of_need(team) == "covered"
+
+    team.set_field("R", "owner", "Ann")
+    expect status_of_need(team) == "covered"
+
+    team.set_field("R", "text", "second")
+    expect status_of_need(team) == "suspect"
+    _ = confirm_at(team.reviewer, "/links/leads-to/N/R", 1, 3)
+    kill()
+    start([])
+    expect status_of_need(team) == "suspect"
+    _ = confirm_at(team.reviewer, "/links/verifies/T/R", 1, 3)
+    expect status_of_need(team) == "covered"
+
+    team.set_field("T", "result", "fail")
+    expect status_of_need(team) == "uncovered"
+  })
+}
+
+test "every item of a chain has to apply to the same variant" {
+  with_server(() => {
+    team = set_up_team()
+    team.add_chain()
+
+    // Each link's two items share a variant, but all three don't.
+    set_variants(team, "R", `["home","clinic"]`)
+    set_variants(team, "T", `["clinic"]`)
+    expect status_of_need(team, "home") == "uncovered"
+    expect team.reviewer.get("/coverage/verified/clinic").int_at("totals.total") == 0
+
+    set_variants(team, "N", `["home","clinic"]`)
+    expect status_of_need(team, "home") == "uncovered"
+      and status_of_need(team, "clinic") == "covered"
+
+    set_variants(team, "R", `["home"]`)
+    expect status_of_need(team, "clinic") == "uncovered"
+  })
+}
+
+test "the totals count every need, whichever rows are asked for" {
+  with_server(() => {
+    team = set_up_team()
+    for prefix in ["a", "b", "c"] { team.add_chain(prefix) }
+    team.add_item("dN", "need")
+    team.set_field("bN", "text", "second")
+
+    path = "/coverage/verified/home?status=covered&limit=1"
+    first = team.reviewer.get(path)
+    second = team.reviewer.get("{path}&cursor={first.text_at("next")}")
+    expect first.text_at("rows.0.item") == "aN" and second.text_at("rows.0.item") == "cN"
+    expect not second.body.contains(`"next"`)
+    for page in [first, second] {
+      expect page.json_at("totals") == `{"total":4,"covered":2,"suspect":1,"uncovered":1}`
+    }
+
+    expect team.reviewer.get("/coverage/verified/mars").status() == 404
+    expect team.reviewer.get("/coverage/validated/home").status() == 404
+  })
+}
