@@ -78,7 +78,7 @@ pub fn State.remove_item(edit self, id: Name, made: Stamp) {
   @history.insert((id, current.revision + 1), Revision { made, content: none })
 }
 
-fn State.link_count(self, id: Name) -> Int { @links.count_by(it => it.item, id) }
+pub fn State.link_count(self, id: Name) -> Int { @links.count_by(it => it.item, id) }
 
 // Whether both of the link's items exist, and its type allows a link between theirs.
 fn State.allows_link(self, key: LinkKey) -> Bool {

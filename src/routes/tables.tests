@@ -74,3 +74,55 @@ test "the totals count every need, whichever rows are asked for" {
     expect team.reviewer.get("/coverage/validated/home").status() == 404
   })
 }
+
+fn stops_of_need(team: Team) -> Text {
+  team.reviewer.get("/coverage/verified/home").json_at("rows.0.stops")
+}
+
+test "a row shows where its chain stops, until the chain is complete" {
+  with_server(() => {
+    team = set_up_team()
+    for (id, item_type) in [("N", "need"), ("R", "requirement"), ("T", "test")] {
+      team.add_item(id, item_type)
+    }
+
+    expect stops_of_need(team) == `[{"path":["N"],"link_type":"leads-to","reason":"no_link"}]`
+
+    _ = team.try_link("leads-to", "N", "R")
+    expect stops_of_need(team) == `[{"path":["N","R"],"link_type":"verifies","reason":"no_link"}]`
+
+    _ = team.try_link("verifies", "T", "R")
+    set_variants(team, "T", `["clinic"]`)
+    team.set_field("T", "result", "fail")
+    expect stops_of_need(team)
+      == `[{"path":["N","R"],"link_type":"verifies","reason":"other_variant","linked_item":"T"}]`
+
+    set_variants(team, "T", `["home"]`)
+    expect stops_of_need(team)
+      == `[{"path":["N","R"],"link_type":"verifies","reason":"condition_not_met","linked_item":"T"}]`
+
+    team.set_field("T", "result", "pass")
+    team.set_field("N", "text", "second")
+    expect stops_of_need(team)
+      == `[{"path":["N"],"link_type":"leads-to","reason":"suspect_link","linked_item":"R"}]`
+
+    _ = confirm_at(team.reviewer, "/links/leads-to/N/R", 2, 1)
+    expect team.reviewer.get("/coverage/verified/home").json_at("rows.0")
+      == `{"item":"N","status":"covered","evidence":["N","R","T"],"stops":[],"has_more_stops":false}`
+  })
+}
+
+test "a covered row still shows its incomplete chains, but not other variants' links" {
+  with_server(() => {
+    team = set_up_team()
+    team.add_chain()
+    for id in ["R2", "R3"] {
+      team.add_item(id, "requirement")
+      _ = team.try_link("leads-to", "N", id)
+    }
+
+    set_variants(team, "R3", `["clinic"]`)
+    expect status_of_need(team) == "covered"
+    expect stops_of_need(team) == `[{"path":["N","R2"],"link_type":"verifies","reason":"no_link"}]`
+  })
+}
