@@ -1,0 +1,228 @@
+// Compares suspicion, grades and traces with a plain model, which lists every chain one by one.
+import random
+import ./coverage { Status }
+import ./item { Content, Item, Stamp }
+import ./link { Link, LinkKey, Revisions }
+import ./model { Chain, LinkType, Watches }
+
+const signed = Stamp { by: "ann", at: Moment.epoch() }
+
+// All the items have one type, so that chains can meet, branch and go round in circles.
+const ids: List<Name> = ["a", "b", "c", "d", "e"]
+const link_types: List<Name> = ["refines", "verifies"]
+
+data PlainItem { variants: List<Name>, text: Text, result: Text }
+data PlainLink { kind: Name, from: Name, to: Name, suspect: Bool }
+data Plain { items: Map<Name, PlainItem> = Map(), links: List<PlainLink> = [] }
+
+// "refines" watches the text at both ends, and "verifies" only the result at its start.
+fn Plain.save(edit self, id: Name, new: PlainItem) {
+  if @items.get(id) is some(was) {
+    for edit joined in @links {
+      text_matters = joined.kind == "refines" and (joined.from == id or joined.to == id)
+      result_matters = joined.kind == "verifies" and joined.from == id
+      if text_matters and was.text != new.text { joined.suspect = true }
+      if result_matters and was.result != new.result { joined.suspect = true }
+    }
+  }
+
+  @items[id] = new
+}
+
+data PlainChain { path: List<Name>, suspect: Bool }
+
+// Returns the complete chains from `start`, and each distinct stop as a line of text.
+fn Plain.chains(self, steps: [Step], variant: Name, start: Name) -> (List<PlainChain>, Set<Text>) {
+  var chains: List<PlainChain> = [PlainChain { path: [start], suspect: false }], stops = Set<Text>()
+  for at, step in steps {
+    var longer = List<PlainChain>()
+    for chain in chains {
+      here = chain.path[at]
+      var linked = List<Name>(), any_applies = false
+      for joined in @links {
+        if joined.kind != step.link
+            or (if step.backward { joined.to } else { joined.from }) != here {
+          continue
+        }
+
+        there = if step.backward { joined.from } else { joined.to }
+        found = @items.get(there) else panic("no such item")
+        linked.push(there)
+        if not found.variants.has(variant) { continue }
+
+        any_applies = true
+        if not step.requires.is_empty() and found.result != "pass" {
+          stops.add("{at} {here} condition_not_met {there}")
+          continue
+        }
+
+        if joined.suspect { stops.add("{at} {here} suspect_link {there}") }
+        longer.push(PlainChain {
+          path: chain.path + [there],
+          suspect: chain.suspect or joined.suspect,
+        })
+      }
+
+      if linked.is_empty() { stops.add("{at} {here} no_link ") }
+      if not any_applies {
+        for there in linked { stops.add("{at} {here} other_variant {there}") }
+      }
+    }
+
+    chains = longer
+  }
+
+  (chains, stops)
+}
+
+fn pick<T: Copy + Owned>(edit rng: random.Rng, choices: [T]) -> T {
+  choices[rng.below(choices.size)]
+}
+
+fn any_item(edit rng: random.Rng) -> PlainItem {
+  variants: List<List<Name>> = [["home"], ["clinic"], ["home", "clinic"], ["home", "clinic"]]
+  PlainItem {
+    variants: pick(edit rng, variants),
+    text: if rng.below(4) == 0 { "second" } else { "first" },
+    result: if rng.below(4) == 0 { "fail" } else { "pass" },
+  }
+}
+
+fn content_of(plain: PlainItem) -> Content {
+  Content(plain.variants, Map.of_pairs([("text", plain.text), ("result", plain.result)]))
+}
+
+fn any_chain(edit rng: random.Rng) -> Chain {
+  var steps = List<Step>()
+  for _ in 0..=rng.below(4) {
+    var step = Step { link: pick(edit rng, link_types), backward: rng.below(2) == 0 }
+    if rng.below(3) == 0 { step.requires["result"] = "pass" }
+    steps.push(step)
+  }
+
+  Chain { start: "part", steps }
+}
+
+fn with_link_types() -> State {
+  var state = State {}
+  for (name, watches) in [
+    ("refines", Watches { from: ["text"], to: ["text"] }),
+    ("verifies", Watches { from: ["result"] }),
+  ] {
+    state.model.link_types.put(name, LinkType { from: "part", to: "part", watches })
+  }
+
+  state
+}
+
+// Edits an item, or makes, confirms or removes a link, in both the state and the model.
+fn act(edit rng: random.Rng, edit state: State, edit plain: Plain) {
+  (kind, from, to) = (pick(edit rng, link_types), pick(edit rng, ids), pick(edit rng, ids))
+  key = LinkKey { link_type: kind, from, to }
+  if from == to {
+    edited = any_item(edit rng)
+    plain.save(from, edited)
+    state.revise_item(from, content_of(edited), signed)
+  } else if plain.links.find_where(
+    joined => (joined.kind, joined.from, joined.to) == (kind, from, to)
+  ) is some(at) {
+    if rng.below(3) == 0 {
+      plain.links.remove(at)
+      state.links.remove(key)
+    } else {
+      plain.links[at].suspect = false
+      expect state.links.update(key, stored => {
+        _ = stored.confirm(Revisions { from: 99, to: 99 }, signed)
+      })
+    }
+  } else {
+    plain.links.push(PlainLink { kind, from, to, suspect: false })
+    state.links.insert(key, Link { made: signed })
+  }
+}
+
+fn compare_tables(state: State, plain: Plain, chain: Chain, variant: Name) {
+  grades = coverage.grade_items(state, chain, variant)
+  expect grades.map(grade => grade.id)
+    == plain.items.filter_map((id, found) => if found.variants.has(variant) {
+      some(id)
+    } else {
+      none
+    })
+
+  for grade in grades {
+    (chains, stops) = plain.chains(chain.steps, variant, grade.id)
+    current = chains.filter(found => not found.suspect)
+    expected: Status = if chains.is_empty() {
+      :uncovered
+    } else if current.is_empty() {
+      :suspect
+    } else {
+      :covered
+    }
+
+    expect grade.status == expected
+
+    traced = trace_item(state, chain.steps, variant, grade.id)
+    best = if current.is_empty() { chains } else { current }
+    expect if traced.evidence is some(path) {
+      best.any(found => found.path == path)
+    } else {
+      best.is_empty()
+    }
+
+    shown = traced.stops.map(stop => {
+      at = stop.path.size - 1
+      expect stop.link_type == chain.steps[at].link
+      expect plain.chains(chain.steps[..at], variant, grade.id).0
+        .any(found => found.path == stop.path)
+      "{at} {stop.path[at]} {stop.reason} {stop.linked_item else ""}"
+    })
+
+    expect shown.sorted() == stops.keys().sorted()
+    expect expected == :covered or not shown.is_empty()
+  }
+}
+
+test "suspicion, grades and traces agree with a plain model" (seed: u32) {
+  set_time_limit(120s)
+  var rng = random.new(seed), state = with_link_types(), plain = Plain {}
+  for id in ids {
+    added = any_item(edit rng)
+    plain.save(id, added)
+    state.add_item(id, Item { item_type: "part", revision: 1, content: content_of(added) }, signed)
+  }
+
+  for turn in 1..=60 {
+    act(edit rng, edit state, edit plain)
+    for PlainLink { kind, from, to, suspect } in plain.links {
+      expect state.links.get(LinkKey { link_type: kind, from, to })?.is_suspect() == suspect
+    }
+
+    if turn % 5 == 0 {
+      compare_tables(
+        state,
+        plain,
+        any_chain(edit rng),
+        if turn % 2 == 0 { "home" } else { "clinic" },
+      )
+    }
+  }
+}
+
+test "a row with over 1,000 stops says that it has more" {
+  count = each(1_000, 1_001)
+  var state = with_link_types()
+  part = Item { item_type: "part", revision: 1, content: Content(["home"], Map()) }
+  state.add_item("hub", part, signed)
+  for n in 0..count {
+    state.add_item("p{n}", part, signed)
+    state.links.insert(
+      LinkKey { link_type: "refines", from: "hub", to: "p{n}" },
+      Link { made: signed },
+    )
+  }
+
+  traced = trace_item(state, [Step { link: "refines" }, Step { link: "verifies" }], "home", "hub")
+  expect traced.stops.size == 1_000 and traced.has_more_stops == (count > 1_000)
+}
