@@ -53,7 +53,7 @@ fn complete_from(state: State, steps: [Step], variant: Name, allows_suspect: Boo
     if row.value().is_suspect() and not allows_suspect { continue }
 
     (near, far) = row.key().ends_along(step)
-    if not is_last and not onward.has(far) { continue }
+    if starts.has(near) or (not is_last and not onward.has(far)) { continue }
     if state.items.read(far, found => found.applies_to(variant) and found.meets(step.requires))
         == true {
       starts.add(near)

@@ -11,7 +11,7 @@ import ./paging { Paging }
 
 pub fn add_routes(edit router: http.Router<Text>) {
   // The totals take a pass over the links for each step of the chain.
-  router.with(http.Options { cpu: 20s }, group => group.read("GET /coverage/:chain/:variant", show))
+  router.with(http.Options { cpu: 30s }, group => group.read("GET /coverage/:chain/:variant", show))
 }
 
 // The filter narrows the rows, and leaves the totals alone.
