@@ -1,5 +1,6 @@
 // Which items lead to the evidence that a chain requires, for one product variant.
 import json { Json }
+import ./link { Link, LinkKey }
 import ./model { Chain, Name, Step }
 import ./state { State }
 
@@ -10,63 +11,186 @@ pub Status is Json
 
 pub data Grade { id: Name, status: Status }
 
+// What the claims mean by a complete chain. These call none of the code that they judge, so keep
+// them apart from it.
+spec fn has_chain(
+  state: State,
+  steps: [Step],
+  variant: Name,
+  allows_suspect: Bool,
+  id: Name,
+) -> Bool {
+  step = steps.first() else return true
+  any key: LinkKey {
+    can_follow(state, step, variant, allows_suspect, key)
+      and (if step.backward { key.to } else { key.from }) == id
+      and has_chain(
+        state,
+        steps[1..],
+        variant,
+        allows_suspect,
+        if step.backward { key.from } else { key.to },
+      )
+  }
+}
+
+spec fn can_follow(
+  state: State,
+  step: Step,
+  variant: Name,
+  allows_suspect: Bool,
+  key: LinkKey,
+) -> Bool {
+  stored = state.links.row(key) else return false
+  reached = state.items.row(if step.backward { key.from } else { key.to }) else return false
+  key.link_type == step.link
+    and (allows_suspect or (stored.from_changes is none and stored.to_changes is none))
+    and reached.content.variants.has(variant)
+    and every name, value in step.requires { reached.content.fields.get(name) == value }
+}
+
+// The harm, however the links run: a variant is never passed with no final evidence of its own,
+// such as a passing test.
+pub proof fn no_chain_without_evidence(state: State, steps: [Step], variant: Name, id: Name) {
+  require steps.size > 0
+  require every other: Name {
+    not is_evidence(state, steps[steps.size - 1], variant, other)
+  }
+
+  claim not has_chain(state, steps, variant, false, id)
+
+  if steps.size > 1 {
+    prove every next: Name { not has_chain(state, steps[1..], variant, false, next) } by {
+      no_chain_without_evidence(state, steps[1..], variant, next)
+    }
+  } else {
+    prove every key: LinkKey {
+      not is_evidence(state, steps[0], variant, key.from)
+        and not is_evidence(state, steps[0], variant, key.to)
+    }
+  }
+}
+
+spec fn is_evidence(state: State, last_step: Step, variant: Name, id: Name) -> Bool {
+  found = state.items.row(id) else return false
+  found.content.variants.has(variant)
+    and every name, value in last_step.requires { found.content.fields.get(name) == value }
+}
+
+spec fn belongs_in_table(state: State, chain: Chain, variant: Name, id: Name) -> Bool {
+  state.items.row(id) is some(found)
+    and found.item_type == chain.start
+    and found.content.variants.has(variant)
+}
+
 // Grades each item that has the chain's first type and applies to the variant, in order of id.
 pub fn grade_items(state: State, chain: Chain, variant: Name) -> List<Grade> {
+  claim every grade in result {
+    (grade.status == :covered) == has_chain(state, chain.steps, variant, false, grade.id)
+  }
+
+  claim every grade in result {
+    (grade.status == :suspect)
+      == (has_chain(state, chain.steps, variant, true, grade.id)
+        and not has_chain(state, chain.steps, variant, false, grade.id))
+  }
+
+  // No item is left out of the table, or counted twice.
+  claim every id: Name {
+    result.any(grade => grade.id == id) == belongs_in_table(state, chain, variant, id)
+  }
+
+  claim every i in 0..result.size {
+    every j in 0..i { result[j].id != result[i].id }
+  }
+
   by_current_links = complete_from(state, chain.steps, variant, allows_suspect: false)
   by_any_links = complete_from(state, chain.steps, variant, allows_suspect: true)
 
-  state.items.all()
-    .keys()
-    .filter(
-      id => state.items.read(
-        id,
-        found => found.item_type == chain.start and found.applies_to(variant),
-      ) == true
-    )
-    .map(id => Grade {
-      id,
-      status: if by_current_links.has(id) {
-        :covered
-      } else if by_any_links.has(id) {
-        :suspect
-      } else {
-        :uncovered
-      },
-    })
+  state.items.all().keys().filter(id => is_listed(state, chain, variant, id)).map(id => Grade {
+    id,
+    status: if by_current_links.has(id) {
+      :covered
+    } else if by_any_links.has(id) {
+      :suspect
+    } else {
+      :uncovered
+    },
+  })
+}
+
+fn is_listed(state: State, chain: Chain, variant: Name, id: Name) -> Bool {
+  claim result == belongs_in_table(state, chain, variant, id)
+
+  state.items.read(id, found => found.item_type == chain.start and found.applies_to(variant))
+    == true
 }
 
 // Returns the items from which all of `steps` can be followed. It works back from the last step,
 // so each step looks at a link once, however many chains pass through it.
 fn complete_from(state: State, steps: [Step], variant: Name, allows_suspect: Bool) -> Set<Name> {
   require not steps.is_empty()
+  claim terminates
+  claim every id: Name {
+    result.has(id) == has_chain(state, steps, variant, allows_suspect, id)
+  }
 
   step = steps[0]
   is_last = steps.size == 1
   onward = if is_last {
     Set<Name>()
   } else {
+    // allow(deep-input): a chain has at most 10 steps.
     complete_from(state, steps[1..], variant, allows_suspect)
   }
 
   var starts = Set<Name>()
-  for row in state.links.all_with_key(it => it.link_type, step.link) {
-    if row.value().is_suspect() and not allows_suspect { continue }
+  keys = state.links.all_with_key(it => it.link_type, step.link).keys()
+  prove every key in keys { key.link_type == step.link }
+  prove every key: LinkKey {
+    if can_follow(state, step, variant, allows_suspect, key) { keys.has(key) }
+  }
 
-    (near, far) = row.key().ends_along(step)
-    if starts.has(near) or (not is_last and not onward.has(far)) { continue }
-    if state.items.read(far, found => found.applies_to(variant) and found.meets(step.requires))
-        == true {
-      starts.add(near)
+  for done, key in keys {
+    invariant every id in starts { has_chain(state, steps, variant, allows_suspect, id) }
+    invariant every earlier in keys[..done] {
+      if can_follow(state, step, variant, allows_suspect, earlier)
+          and has_chain(
+            state,
+            steps[1..],
+            variant,
+            allows_suspect,
+            if step.backward { earlier.from } else { earlier.to },
+          ) {
+        starts.has(if step.backward { earlier.to } else { earlier.from })
+      }
     }
+
+    (near, far) = key.ends_along(step)
+    if starts.has(near) or (not is_last and not onward.has(far)) { continue }
+    if is_usable(state, step, variant, allows_suspect, key) { starts.add(near) }
   }
 
   starts
+}
+
+fn is_usable(state: State, step: Step, variant: Name, allows_suspect: Bool, key: LinkKey) -> Bool {
+  claim if key.link_type == step.link {
+    result == can_follow(state, step, variant, allows_suspect, key)
+  }
+
+  (_, far) = key.ends_along(step)
+  state.links.read(key, stored => allows_suspect or not stored.is_suspect()) == true
+    and state.items.read(far, found => found.applies_to(variant) and found.meets(step.requires))
+      == true
 }
 
 pub data Totals { total: Int, covered: Int, suspect: Int, uncovered: Int }
 pub Totals is Json
 
 pub fn add_up(grades: [Grade]) -> Totals {
+  claim result.covered + result.suspect + result.uncovered == result.total == grades.size
+
   Totals {
     total: grades.size,
     covered: grades.count(grade => grade.status == :covered),
