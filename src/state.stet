@@ -7,6 +7,7 @@ import ./access { Role }
 import ./item { Content, Item, Revision, Stamp }
 import ./link { Link, LinkKey }
 import ./model { End, Model, Name }
+import ./suspicion
 
 const max_items = 50_000
 const max_links = 200_000
@@ -30,12 +31,14 @@ pub LinkIndexes is store.Indexes<LinkKey, Link> {
   }
 }
 
+pub type Links = store.Table<LinkKey, Link, store.InMemory, LinkIndexes>
+
 pub type State {
   pub roles: store.Table<Text, List<Role>> = store.Table(),  // by member id
   pub model: Model = Model {},
   pub items: store.Table<Name, Item, store.InMemory, ItemIndexes> = store.Table(),
   pub history: store.Table<(Name, Int), Revision> = store.Table(),  // by item and revision
-  pub links: store.Table<LinkKey, Link, store.InMemory, LinkIndexes> = store.Table(),
+  pub links: Links = store.Table(),
 }
 
 pub State is store.Tables
@@ -50,26 +53,41 @@ pub fn State.add_item(edit self, id: Name, created: Item, made: Stamp) {
   @history.insert((id, created.revision), Revision { made, content: created.content })
 }
 
-// Saves an edit, and marks the links that watch a field which it changes.
-// Saving the same content again isn't a revision.
+// Saves an edit, and marks the links that watch a field which it changes. Saving the same content
+// again isn't a revision.
 pub fn State.revise_item(edit self, id: Name, content: Content, made: Stamp) {
+  claim fails == ((old self).items.row(id) is none)
+  claim if succeeds { @items.row(id) is some(saved) and saved.content == content }
+
+  // Each end of each link is marked with the new revision if it watches a value that has changed,
+  // and is otherwise left as it was.
+  claim if (old self).items.row(id) is some(was) {
+    every key: LinkKey {
+      every end: End {
+        suspicion.is_marked_if(
+          suspicion.is_affected((old self).model, key, end, id, was.content, content),
+          (old self).links.row(key),
+          @links.row(key),
+          end,
+          was.revision + 1,
+        )
+      }
+    }
+  }
+
   current = error.found(@items.get(id))
   if content == current.content { return }
 
   revised = Item { ..current, revision: current.revision + 1, content }
   @items.put(id, revised)
   @history.insert((id, revised.revision), Revision { made, content })
-
-  changed = item.changed_fields(current.content.fields, content.fields)
-  for key in @links.all_with_key(it => it.item, id).keys() {
-    link_type = @model.link_types.get(key.link_type) else panic("a link's type can't be deleted")
-    for end in End.all {
-      watched = link_type.watches.at(end).filter(name => changed.has(name))
-      if key.item_at(end) == id and not watched.is_empty() {
-        _ = @links.update(key, affected => affected.mark(end, revised.revision, watched))
-      }
-    }
-  }
+  suspicion.mark_links(
+    edit @links,
+    @model,
+    id,
+    revised.revision,
+    item.changed_fields(current.content.fields, content.fields),
+  )
 }
 
 pub fn State.remove_item(edit self, id: Name, made: Stamp) {
