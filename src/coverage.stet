@@ -63,11 +63,6 @@ pub proof fn no_chain_without_evidence(state: State, steps: [Step], variant: Nam
     prove every next: Name { not has_chain(state, steps[1..], variant, false, next) } by {
       no_chain_without_evidence(state, steps[1..], variant, next)
     }
-  } else {
-    prove every key: LinkKey {
-      not is_evidence(state, steps[0], variant, key.from)
-        and not is_evidence(state, steps[0], variant, key.to)
-    }
   }
 }
 
