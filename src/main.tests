@@ -12,12 +12,14 @@ fn set_up(name: Str) -> Customer {
   _ = team.try_link("leads-to", "{name}X", "{name}R")
   _ = engineer.delete("/links/leads-to/{name}X/{name}R")
   _ = engineer.patch("/items/{name}N", `{"fields":{"text":"second","owner":"Ann"}}`)
-  _ = confirm_at(reviewer, "/links/leads-to/{name}N/{name}R", 2, 1)
   team.set_field("{name}R", "text", name)
-
+  _ = confirm_at(reviewer, "/links/leads-to/{name}N/{name}R", 2, 2)
   _ = reviewer.get("/coverage/verified/home")
 
+  // The second round deletes what the first one defined, and leaves it there to be deleted again.
   for _ in 0..2 {
+    _ = regulatory.delete("/link-types/{name}")
+    _ = regulatory.put("/link-types/{name}", `{"from":"need","to":"test","watches":{}}`)
     _ = regulatory.delete("/item-types/{name}")
     _ = regulatory.put(
       "/item-types/{name}",
