@@ -59,8 +59,10 @@ fn delete_variant(caller: SignedIn<Text>, request: Request, name: Name) -> Respo
   database.write(request, caller, (state, tx) => {
     access.permit(state, tx, :regulatory)
     _ = error.found(state.model.variants.get(name))
-    for row in state.items.all() {
-      if row.value().applies_to(name) { fail refusal.in_use("items/{row.key()}") }
+    for id in state.items.all().keys() {
+      if state.items.read(id, stored => stored.applies_to(name)) == true {
+        fail refusal.in_use("items/{id}")
+      }
     }
 
     state.model.variants.remove(name)
@@ -75,11 +77,11 @@ fn check_items_fit(state: State, name: Name, definition: ItemType) {
   names = Set.of(previous.fields.keys() + definition.fields.keys()).keys()
   redefined = names.filter(field => previous.fields.get(field) != definition.fields.get(field))
 
-  for row in state.items.all_with_key(it => it.item_type, name) {
-    for field in redefined {
-      row.value().content.check_field(definition, field) catch _ {
-        fail refusal.in_use("items/{row.key()}")
-      }
+  for id in state.items.all_with_key(it => it.item_type, name).keys() {
+    _ = state.items.read(id, stored => {
+      for field in redefined { stored.content.check_field(definition, field) }
+    }) catch _ {
+      fail refusal.in_use("items/{id}")
     }
   }
 }
