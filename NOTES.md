@@ -20,3 +20,25 @@
 5. Covered, suspect and uncovered items add up exactly to the total.
 6. Every item that isn't covered shows where its chains stop.
 7. Only regulatory staff change the model, and only engineers write and connect items.
+
+## Other rules
+- Everyone who is signed in can read the model, items, links and tables.
+- A person can hold several roles, and one who is both engineer and reviewer can confirm their own edit.
+- The admin sets first and forgotten passwords, and so could log in as anyone. Accounts are disabled,
+  and never deleted.
+- Names and ids have 1 to 64 ASCII letters, digits or `-_.`, and begin with a letter or digit. Case
+  matters in them, and in values. A path with any other name gets 404.
+- An item applies to at least one variant, and its type never changes. A value can't be blank.
+- Giving a watched field a value, or clearing it, is a change. Saving the same content isn't.
+- Undoing an edit doesn't lift suspicion. Changing what a link type watches affects only later edits.
+- A confirmation isn't held up by later edits to fields that the link doesn't watch.
+- An item can't be linked to itself, or deleted while it has links. A deleted item keeps its history,
+  and its id can't be used again.
+- Only items have a history. A link shows who made it and who last confirmed it.
+- A change to the model is refused with 409 if an item, a link or another definition would no longer fit.
+- Each page of a table is worked out afresh, so an edit between two pages can change the totals.
+- A row lists its first 1,000 stops, and says if it has more. Chains that meet are traced as one.
+- The quotas are 50,000 items, 200,000 links, 5,000 links on one item, and 200 definitions of each
+  kind. An item type has up to 50 fields, a field 100 choices, and a chain 10 steps. An item's values
+  take up to 100,000 bytes, a title, choice or required value 200, and a request 256 KiB.
+- History is kept in memory with the rest and has no quota. Writes get 507 when memory runs short.
