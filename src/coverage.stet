@@ -185,6 +185,9 @@ pub Totals is Json
 
 pub fn add_up(grades: [Grade]) -> Totals {
   claim result.covered + result.suspect + result.uncovered == result.total == grades.size
+  claim result.covered == grades.count(grade => grade.status == :covered)
+  claim result.suspect == grades.count(grade => grade.status == :suspect)
+  claim result.uncovered == grades.count(grade => grade.status == :uncovered)
 
   Totals {
     total: grades.size,

@@ -58,7 +58,7 @@ test "the totals count every need, whichever rows are asked for" {
   with_server(() => {
     team = set_up_team()
     for prefix in ["a", "b", "c"] { team.add_chain(prefix) }
-    team.add_item("dN", "need")
+    for id in ["dN", "eN", "fN"] { team.add_item(id, "need") }
     team.set_field("bN", "text", "second")
 
     path = "/coverage/verified/home?status=covered&limit=1"
@@ -67,7 +67,7 @@ test "the totals count every need, whichever rows are asked for" {
     expect first.text_at("rows.0.item") == "aN" and second.text_at("rows.0.item") == "cN"
     expect not second.body.contains(`"next"`)
     for page in [first, second] {
-      expect page.json_at("totals") == `{"total":4,"covered":2,"suspect":1,"uncovered":1}`
+      expect page.json_at("totals") == `{"total":6,"covered":2,"suspect":1,"uncovered":3}`
     }
 
     expect team.reviewer.get("/coverage/verified/mars").status() == 404
