@@ -41,8 +41,29 @@ pub fn Link.changes_at(self, end: End) -> Changes? {
   }
 }
 
+pub spec fn changes_of(stored: Link, end: End) -> Changes? {
+  if end == :from { stored.from_changes } else { stored.to_changes }
+}
+
+// `after` has the unreviewed edits in `before`, and one more, which changed `fields` at `revision`.
+pub spec fn adds_edit(before: Changes?, after: Changes?, fields: [Name], revision: Int) -> Bool {
+  now = after else return false
+  now.first_revision == (before?.first_revision else revision)
+    and now.latest_revision == revision
+    and every name: Name {
+      now.fields.has(name) == (fields.has(name) or (before is some(was) and was.fields.has(name)))
+    }
+}
+
 // Records that `revision` of the item at one end changed these watched fields.
 pub fn Link.mark(edit self, end: End, revision: Int, fields: [Name]) {
+  claim adds_edit(changes_of(old self, end), changes_of(self, end), fields, revision)
+  claim every other: End {
+    other == end or changes_of(self, other) == changes_of(old self, other)
+  }
+
+  claim @made == old @made and @confirmed == old @confirmed
+
   edit slot = match end {
     :from => @from_changes
     :to => @to_changes

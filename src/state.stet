@@ -59,13 +59,13 @@ pub fn State.revise_item(edit self, id: Name, content: Content, made: Stamp) {
   claim fails == ((old self).items.row(id) is none)
   claim if succeeds { @items.row(id) is some(saved) and saved.content == content }
 
-  // Each end of each link is marked with the new revision if it watches a value that has changed,
-  // and is otherwise left as it was.
+  // Each end of each link adds the changed fields that it watches to its unreviewed edits. If it
+  // watches none of them, it's left as it was.
   claim if (old self).items.row(id) is some(was) {
     every key: LinkKey {
       every end: End {
-        suspicion.is_marked_if(
-          suspicion.is_affected((old self).model, key, end, id, was.content, content),
+        suspicion.is_marked_with(
+          suspicion.edited_fields((old self).model, key, end, id, was.content, content),
           (old self).links.row(key),
           @links.row(key),
           end,

@@ -1,7 +1,7 @@
 // Which links an edit casts suspicion on. The spec functions say what that means, for the claims
 // here and on `State.revise_item`. They call none of the code that they judge.
 import ./item { Content }
-import ./link { Changes, Link, LinkKey }
+import ./link { Link, LinkKey, adds_edit, changes_of }
 import ./model { End, Model, Name }
 import ./state { Links }
 
@@ -9,33 +9,39 @@ spec fn item_of(key: LinkKey, end: End) -> Name {
   if end == :from { key.from } else { key.to }
 }
 
-spec fn changes_of(stored: Link, end: End) -> Changes? {
-  if end == :from { stored.from_changes } else { stored.to_changes }
-}
-
 spec fn watched_at(definitions: Model, key: LinkKey, end: End) -> [Name] {
   link_type = definitions.link_types.row(key.link_type) else return []
   if end == :from { link_type.watches.from } else { link_type.watches.to }
 }
 
-// Whether the item is at this end of the link, and its edit changes a value that's watched there.
-pub spec fn is_affected(
+// The fields that the link watches at this end, and that an edit of the item `id` changes.
+pub spec fn edited_fields(
   definitions: Model,
   key: LinkKey,
   end: End,
   id: Name,
   before: Content,
   after: Content,
-) -> Bool {
-  item_of(key, end) == id and any name in watched_at(definitions, key, end) {
-    before.fields.get(name) != after.fields.get(name)
-  }
+) -> [Name] {
+  watched_at(definitions, key, end)
+    .filter(name => item_of(key, end) == id and before.fields.get(name) != after.fields.get(name))
 }
 
-// This end of the link now has an unreviewed change at `revision` if it should, and is otherwise as
-// it was. No link comes or goes.
-pub spec fn is_marked_if(
-  should_mark: Bool,
+// Like `edited_fields`, given the names of the fields that changed.
+spec fn hit_fields(
+  definitions: Model,
+  key: LinkKey,
+  end: End,
+  id: Name,
+  changed: [Name],
+) -> [Name] {
+  watched_at(definitions, key, end).filter(name => item_of(key, end) == id and changed.has(name))
+}
+
+// This end of the link has gained an unreviewed edit of `fields`, or is as it was if there are
+// none. No link comes or goes.
+pub spec fn is_marked_with(
+  fields: [Name],
   before: Link?,
   after: Link?,
   end: End,
@@ -43,24 +49,21 @@ pub spec fn is_marked_if(
 ) -> Bool {
   was = before else return after is none
   now = after else return false
-  if should_mark {
-    changes_of(now, end) is some(changes) and changes.latest_revision == revision
-  } else {
-    changes_of(now, end) == changes_of(was, end)
-  }
-}
-
-// Like `is_affected`, given the names of the fields that changed.
-spec fn is_hit(definitions: Model, key: LinkKey, end: End, id: Name, changed: [Name]) -> Bool {
-  item_of(key, end) == id and any name in watched_at(definitions, key, end) { changed.has(name) }
+  now.made == was.made
+    and now.confirmed == was.confirmed
+    and if fields.is_empty() {
+      changes_of(now, end) == changes_of(was, end)
+    } else {
+      adds_edit(changes_of(was, end), changes_of(now, end), fields, revision)
+    }
 }
 
 // Marks the links that watch any of the fields which this revision of the item changed.
 pub fn mark_links(edit links: Links, definitions: Model, id: Name, revision: Int, changed: [Name]) {
   claim every key: LinkKey {
     every end: End {
-      is_marked_if(
-        is_hit(definitions, key, end, id, changed),
+      is_marked_with(
+        hit_fields(definitions, key, end, id, changed),
         (old links).row(key),
         links.row(key),
         end,
@@ -77,8 +80,12 @@ pub fn mark_links(edit links: Links, definitions: Model, id: Name, revision: Int
   for done, key in keys {
     invariant every other: LinkKey {
       every end: End {
-        is_marked_if(
-          keys[..done].has(other) and is_hit(definitions, other, end, id, changed),
+        is_marked_with(
+          if keys[..done].has(other) {
+            hit_fields(definitions, other, end, id, changed)
+          } else {
+            []
+          },
           (old links).row(other),
           links.row(other),
           end,
@@ -101,8 +108,8 @@ fn mark_link(
 ) {
   claim links.differs_only_at(old links, key)
   claim every end: End {
-    is_marked_if(
-      is_hit(definitions, key, end, id, changed),
+    is_marked_with(
+      hit_fields(definitions, key, end, id, changed),
       (old links).row(key),
       links.row(key),
       end,

@@ -135,6 +135,26 @@ test "a reviewer sees what changed, and confirms one link at a time" {
   })
 }
 
+test "a later edit doesn't hide an earlier one from the reviewer" {
+  with_server(() => {
+    team = set_up_team()
+    _ = team.regulatory.put(
+      "/link-types/leads-to",
+      `{"from":"need","to":"requirement","watches":{"from":["text","owner"],"to":["text"]}}`,
+    )
+    team.add_chain()
+    team.set_field("N", "text", "second")
+    team.set_field("R", "text", "third")
+    team.set_field("N", "owner", "Ann")
+
+    shown = team.reviewer.get(need_link)
+    expect shown.int_at("changes.size") == 3
+    expect shown.json_at("changes.0") == `{"item":"N","field":"text","was":"first","now":"second"}`
+    expect shown.json_at("changes.1") == `{"item":"N","field":"owner","was":null,"now":"Ann"}`
+    expect shown.json_at("changes.2") == `{"item":"R","field":"text","was":"first","now":"third"}`
+  })
+}
+
 test "a confirmation has to cover every watched change, and no other" {
   with_server(() => {
     team = set_up_team()
