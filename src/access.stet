@@ -15,7 +15,12 @@ pub Role is Json
 pub const admin_rank = 1
 
 // Whether the person that this change is made for has the role.
-pub fn acts_as(state: State, tx: Tx, role: Role) -> Bool { state.roles_of(tx.user_id).has(role) }
+pub fn acts_as(state: State, tx: Tx, role: Role) -> Bool {
+  // The routes and the rules both call this, so their proof wouldn't notice a mistake in it.
+  claim result == (state.roles.row(tx.user_id) is some(held) and held.has(role))
+
+  state.roles_of(tx.user_id).has(role)
+}
 
 // Call this inside the change, so that a role which has just been taken away doesn't count.
 pub fn permit(state: State, tx: Tx, role: Role) {

@@ -125,16 +125,20 @@ fn has_watched_edit(before: State, after: State, key: LinkKey) -> Bool {
 pub State is saved_state.Stored {
   keeps_members = true
 
-  // Routes refuse a bad request themselves. These rules are for the day that one has a bug.
+  // Routes refuse a bad request themselves. These rules are for the day that one has a bug. Each is
+  // checked as a change is saved, and one that has `proved require` is proved for every route too.
   fn rules(before: State, after: State, edit tx: Tx) {
     // A new table won't compile until it's listed here.
     State { roles, model: definitions, items, history, links } = after
 
-    roles_kept = roles.all_changes(before.roles, (_, _, _) => false)
-    tx.guard_rule("only an admin gives out roles", roles_kept or tx.role >= access.admin_rank)
+    same_roles = roles.all_changes(before.roles, (_, _, _) => false)
+    kept_roles =
+      tx.keeps_rule("only an admin gives out roles", same_roles or tx.role >= access.admin_rank)
+    proved require kept_roles
 
     may_define = definitions.is_unchanged(before.model) or access.acts_as(before, tx, :regulatory)
-    tx.guard_rule("only regulatory staff change the model", may_define)
+    kept_may_define = tx.keeps_rule("only regulatory staff change the model", may_define)
+    proved require kept_may_define
 
     tx.guard_rule(
       "the model is within its quota",
@@ -142,8 +146,11 @@ pub State is saved_state.Stored {
       message: "There are too many definitions of this kind.",
     )
 
-    may_write = items.all_changes(before.items, (_, _, _) => access.acts_as(before, tx, :engineer))
-    tx.guard_rule("only engineers write items", may_write)
+    is_engineer = access.acts_as(before, tx, :engineer)
+    may_write = items.all_changes(before.items, (_, _, _) => is_engineer)
+      and history.all_changes(before.history, (_, _, _) => is_engineer)
+    kept_may_write = tx.keeps_rule("only engineers write items", may_write)
+    proved require kept_may_write
 
     is_recorded = items.all_changes(before.items, (id, old_item, new_item) => {
       revision = (old_item?.revision else 0) + 1
@@ -152,8 +159,12 @@ pub State is saved_state.Stored {
         and (new_item?.revision else revision) == revision
     })
 
-    tx.guard_rule("every change to an item is in its history", is_recorded)
-    tx.guard_rule("history is never rewritten", history.all_old_rows(before.history, _ => false))
+    kept_is_recorded = tx.keeps_rule("every change to an item is in its history", is_recorded)
+    proved require kept_is_recorded
+
+    kept_history =
+      tx.keeps_rule("history is never rewritten", history.all_old_rows(before.history, _ => false))
+    proved require kept_history
 
     tx.guard_rule(
       "the items are within their quota",
@@ -161,11 +172,13 @@ pub State is saved_state.Stored {
       message: "There are too many items.",
     )
 
-    may_connect = links.all_changes(
-      before.links,
-      (_, old_link, _) => old_link is not none or access.acts_as(before, tx, :engineer),
-    )
-    tx.guard_rule("only engineers connect items", may_connect)
+    // Removing a suspect link is left to the rule on who lifts suspicion.
+    may_connect = links.all_changes(before.links, (_, old_link, new_link) => {
+      is_engineer or (old_link is some(was) and (new_link is not none or was.is_suspect()))
+    })
+
+    kept_may_connect = tx.keeps_rule("only engineers connect items", may_connect)
+    proved require kept_may_connect
 
     is_allowed = links.all_changes(
       before.links,

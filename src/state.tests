@@ -1,7 +1,7 @@
 // These tests break each rule in `State.rules` on purpose. The routes never do, so nothing else
 // would notice if a rule were weakened or removed.
 
-import ./model { LinkType, Variant, Watches }
+import ./model { Chain, ItemType, LinkType, Step, Variant, Watches }
 
 const signed = Stamp { by: "ann", at: Moment.epoch() }
 
@@ -30,12 +30,23 @@ fn add_variants(edit state: State, count: Int) {
   for n in 0..count { state.model.variants.put("v{n}", Variant { title: "Pump" }) }
 }
 
+// Adds one definition, to the table that `kind` names.
+fn define(edit state: State, kind: Str) {
+  match kind {
+    "variant" => add_variants(edit state, 1)
+    "item type" => state.model.item_types.put("risk", ItemType { fields: Map() })
+    "link type" => state.model.link_types.put("repeats", refining)
+    else => state.model.chains.put("refined", refined)
+  }
+}
+
 test "only regulatory staff change the model" {
-  expect broken_rule(with_people(), "regulatory", state => add_variants(edit state, 1)) == ""
+  kind = each("variant", "item type", "link type", "chain")
+  expect broken_rule(with_needs(), "regulatory", state => define(edit state, kind)) == ""
   expect broken_rule(
-    with_people(),
+    with_needs(),
     each("engineer", "reviewer", "admin"),
-    state => add_variants(edit state, 1),
+    state => define(edit state, kind),
   ).contains("only regulatory staff")
 }
 
@@ -60,6 +71,12 @@ test "only engineers write items" {
   ).contains("only engineers")
 }
 
+test "only engineers add to an item's history" {
+  expect broken_rule(with_needs(), each("regulatory", "reviewer", "admin"), state => {
+    state.history.insert(("N1", 2), Revision { made: signed, content: saying("second") })
+  }).contains("only engineers")
+}
+
 test "every change to an item is in its history, for good" {
   var before = with_people()
   add_need(edit before, "N1")
@@ -76,16 +93,13 @@ test "every change to an item is in its history, for good" {
 }
 
 const refines = LinkKey { link_type: "refines", from: "N1", to: "N2" }
+const refining = LinkType { from: "need", to: "need", watches: Watches { from: ["text"] } }
+const refined = Chain { start: "need", steps: [Step { link: "refines" }] }
 
 // There are two needs, and one need may refine another.
 fn with_needs() -> State {
   var state = with_people()
-  state.model.link_types.put("refines", LinkType {
-    from: "need",
-    to: "need",
-    watches: Watches { from: ["text"] },
-  })
-
+  state.model.link_types.put("refines", refining)
   add_need(edit state, "N1")
   add_need(edit state, "N2")
   state
@@ -123,6 +137,15 @@ fn with_link() -> State {
   var state = with_needs()
   connect(edit state, refines)
   state
+}
+
+test "only engineers remove a current link" {
+  expect broken_rule(with_link(), "engineer", state => state.links.remove(refines)) == ""
+  expect broken_rule(
+    with_link(),
+    each("regulatory", "reviewer", "admin"),
+    state => state.links.remove(refines),
+  ).contains("only engineers")
 }
 
 test "a change to a watched field makes its link suspect" {
