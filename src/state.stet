@@ -8,6 +8,7 @@ import ./item { Content, Item, Revision, Stamp }
 import ./link { Link, LinkKey }
 import ./model { End, Model, Name }
 import ./suspicion
+import ./suspicion_rules
 
 const max_items = 50_000
 const max_links = 200_000
@@ -59,6 +60,8 @@ pub fn State.revise_item(edit self, id: Name, content: Content, made: Stamp) {
   claim fails == ((old self).items.row(id) is none)
   claim if succeeds { @items.row(id) is some(saved) and saved.content == content }
 
+  claim @items.differs_only_at((old self).items, id)
+
   // Each end of each link adds the changed fields that it watches to its unreviewed edits. If it
   // watches none of them, it's left as it was.
   claim if (old self).items.row(id) is some(was) {
@@ -74,6 +77,10 @@ pub fn State.revise_item(edit self, id: Name, content: Content, made: Stamp) {
       }
     }
   }
+
+  // These are what `State.rules` needs of an edit.
+  claim suspicion_rules.marks_watched_edits(old self, self)
+  claim suspicion_rules.marks_nothing_else(old self, self)
 
   current = error.found(@items.get(id))
   if content == current.content { return }
@@ -109,6 +116,12 @@ fn is_suspect(row: Link?) -> Bool { row is some(stored) and stored.is_suspect() 
 
 // Whether a field that the link watches has a different value in the two states.
 fn has_watched_edit(before: State, after: State, key: LinkKey) -> Bool {
+  claim if identical(before.model, after.model) {
+    result == any end: End {
+      any name: Name { suspicion_rules.is_edited(before, after, key, end, name) }
+    }
+  }
+
   link_type = after.model.link_types.get(key.link_type) else return false
   End.all.any(end => {
     id = key.item_at(end)
@@ -196,13 +209,16 @@ pub State is saved_state.Stored {
       })
     })
 
-    tx.guard_rule("a change to a watched field makes its link suspect", all_marked)
+    kept_all_marked =
+      tx.keeps_rule("a change to a watched field makes its link suspect", all_marked)
+    proved require kept_all_marked
 
     only_watched = links.all_changes(before.links, (key, old_link, new_link) => {
       not is_suspect(new_link) or is_suspect(old_link) or has_watched_edit(before, after, key)
     })
 
-    tx.guard_rule("nothing else makes a link suspect", only_watched)
+    kept_only_watched = tx.keeps_rule("nothing else makes a link suspect", only_watched)
+    proved require kept_only_watched
 
     is_reviewed = links.all_changes(before.links, (_, old_link, new_link) => {
       is_suspect(new_link) or not is_suspect(old_link) or access.acts_as(before, tx, :reviewer)
@@ -221,5 +237,11 @@ pub State is saved_state.Stored {
       within_quota,
       message: "There are too many links, in all or on one of these items.",
     )
+
+    // These are only proved. The tests that break a rule on purpose skip them.
+    if not tx.skips_proof {
+      proved require suspicion_rules.marks_watched_edits(before, after)
+      proved require suspicion_rules.marks_nothing_else(before, after)
+    }
   }
 }

@@ -5,11 +5,11 @@ import ./link { Link, LinkKey, adds_edit, changes_of }
 import ./model { End, Model, Name }
 import ./state { Links }
 
-spec fn item_of(key: LinkKey, end: End) -> Name {
+pub spec fn item_of(key: LinkKey, end: End) -> Name {
   if end == :from { key.from } else { key.to }
 }
 
-spec fn watched_at(definitions: Model, key: LinkKey, end: End) -> [Name] {
+pub spec fn watched_at(definitions: Model, key: LinkKey, end: End) -> [Name] {
   link_type = definitions.link_types.row(key.link_type) else return []
   if end == :from { link_type.watches.from } else { link_type.watches.to }
 }
