@@ -4,6 +4,7 @@ import error
 import server/saved_state { Tx }
 import server/store
 import ./access { Role }
+import ./consistency
 import ./item { Content, Item, Revision, Stamp }
 import ./link { Link, LinkKey }
 import ./model { End, Model, Name }
@@ -201,7 +202,21 @@ pub State is saved_state.Stored {
       before.items,
       (id, _, new_item) => new_item is not none or after.link_count(id) == 0,
     )
-    tx.guard_rule("a link joins existing items of the allowed types", is_allowed and none_dangle)
+    same_ends = definitions.link_types.all_changes(before.model.link_types, (name, was, now) => {
+      was is none
+        or (was?.from == now?.from and was?.to == now?.to)
+        or links.count_by(it => it.link_type, name) == 0
+    })
+
+    links_allowed = is_allowed and none_dangle and same_ends
+    tx.guard_rule("a link joins existing items of the allowed types", links_allowed)
+
+    same_types = items.all_changes(before.items, (_, old_item, new_item) => {
+      old_item is none or new_item is none or old_item?.item_type == new_item?.item_type
+    })
+
+    kept_same_types = tx.keeps_rule("an item's type never changes", same_types)
+    proved require kept_same_types
 
     all_marked = items.all_changes(before.items, (id, _, _) => {
       links.all_with_key(it => it.item, id).to_list().all(((key, stored)) => {
@@ -240,6 +255,8 @@ pub State is saved_state.Stored {
 
     // These are only proved. The tests that break a rule on purpose skip them.
     if not tx.skips_proof {
+      proved require if consistency.links_fit(before) { consistency.links_fit(after) }
+      proved require if consistency.links_fit(before) { links_allowed }
       proved require suspicion_rules.marks_watched_edits(before, after)
       proved require suspicion_rules.marks_nothing_else(before, after)
     }

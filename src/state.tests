@@ -139,6 +139,34 @@ fn with_link() -> State {
   state
 }
 
+test "a link type's ends can't change from under a link" {
+  for changed in [LinkType { ..refining, from: "test" }, LinkType { ..refining, to: "test" }] {
+    expect broken_rule(
+      with_needs(),
+      "regulatory",
+      state => state.model.link_types.put("refines", changed),
+    ) == ""
+    expect broken_rule(
+      with_link(),
+      "regulatory",
+      state => state.model.link_types.put("refines", changed),
+    ).contains("joins existing")
+  }
+
+  expect broken_rule(with_link(), "regulatory", state => state.model.link_types.remove("refines"))
+    .contains("joins existing")
+  expect broken_rule(with_link(), "regulatory", state => {
+    state.model.link_types.put("refines", LinkType { ..refining, watches: Watches {} })
+  }) == ""
+}
+
+test "an item's type never changes" {
+  expect broken_rule(with_link(), "engineer", state => {
+    state.revise_item("N2", saying("second"), signed)
+    _ = state.items.update("N2", need => { need.item_type = "test" })
+  }).contains("type never changes")
+}
+
 test "only engineers remove a current link" {
   expect broken_rule(with_link(), "engineer", state => state.links.remove(refines)) == ""
   expect broken_rule(
