@@ -1,5 +1,6 @@
 // What engineers write, and whether it fits the model.
 import json { Json }
+import ./consistency
 import ./model { Conditions, ItemType, Model, Name }
 import ./refusal
 
@@ -37,6 +38,8 @@ pub Stamp is Json
 pub data Revision { made: Stamp, content: Content? }
 
 pub fn Content.check(self, definitions: Model, item_type: Name) {
+  claim if succeeds { consistency.content_fits(definitions, item_type, self) }
+
   // An item with no variant would be missing from every coverage table.
   if @variants.is_empty() {
     fail refusal.invalid("variants", "needs at least one variant")
@@ -55,6 +58,8 @@ pub fn Content.check(self, definitions: Model, item_type: Name) {
 }
 
 pub fn Content.check_field(self, definition: ItemType, name: Name) {
+  claim succeeds == consistency.field_fits(definition, self, name)
+
   if @fields.get(name) is some(value) {
     definition.check_value(name, value, "fields.{name}")
   } else if definition.fields.get(name) is some(field) and field.required {

@@ -4,6 +4,7 @@ import json { Json }
 import server/http { Request, Response, SignedIn }
 import server/verbs { Verbs }
 import ../access
+import ../consistency
 import ../model { Chain, ItemType, LinkType, Model, Name, Variant }
 import ../refusal
 import ../state { database, State }
@@ -73,11 +74,34 @@ fn delete_variant(caller: SignedIn<Text>, request: Request, name: Name) -> Respo
 // Fails if an existing item wouldn't fit its type's new definition. Other writers wait for this, so
 // it looks only at the fields whose definition differs.
 fn check_items_fit(state: State, name: Name, definition: ItemType) {
+  claim if succeeds and consistency.items_fit(state) {
+    every id: Name {
+      if state.items.row(id) is some(found) and found.item_type == name {
+        every field: Name { consistency.field_fits(definition, found.content, field) }
+      }
+    }
+  }
+
   previous = state.model.item_types.get(name) else return
   names = Set.of(previous.fields.keys() + definition.fields.keys()).keys()
   redefined = names.filter(field => previous.fields.get(field) != definition.fields.get(field))
 
-  for id in state.items.all_with_key(it => it.item_type, name).keys() {
+  prove every field: Name {
+    redefined.has(field) or previous.fields.get(field) == definition.fields.get(field)
+  }
+
+  ids = state.items.all_with_key(it => it.item_type, name).keys()
+  prove every id: Name {
+    if state.items.row(id) is some(found) and found.item_type == name { ids.has(id) }
+  }
+
+  for done, id in ids {
+    invariant every earlier in ids[..done] {
+      if state.items.row(earlier) is some(found) {
+        every field in redefined { consistency.field_fits(definition, found.content, field) }
+      }
+    }
+
     _ = state.items.read(id, stored => {
       for field in redefined { stored.content.check_field(definition, field) }
     }) catch _ {
