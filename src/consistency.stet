@@ -2,7 +2,7 @@
 // has it proved that no route changes that. These call none of the code that they judge.
 import ./item { Content }
 import ./link { LinkKey }
-import ./model { ItemType, Model, Name }
+import ./model { Chain, ItemType, LinkType, Model, Name, Step }
 import ./state { State }
 
 // Both of the link's items exist, and its type allows a link between theirs.
@@ -48,7 +48,53 @@ pub spec fn items_fit(state: State) -> Bool {
   }
 }
 
+spec fn has_fields(definitions: Model, item_type: Name, names: [Name]) -> Bool {
+  definition = definitions.item_types.row(item_type) else return false
+  every name in names { definition.fields.has(name) }
+}
+
+// Its item types exist, and have the fields that it watches.
+pub spec fn link_type_fits(definitions: Model, link_type: LinkType) -> Bool {
+  has_fields(definitions, link_type.from, link_type.watches.from)
+    and has_fields(definitions, link_type.to, link_type.watches.to)
+}
+
+// The item type that the first `count` steps of the chain lead to.
+pub spec fn type_after(definitions: Model, chain: Chain, count: Int) -> Name? {
+  step = chain.steps.get(count - 1) else return chain.start
+  link_type = try definitions.link_types.row(step.link)
+  if step.backward { link_type.from } else { link_type.to }
+}
+
+// The step begins where the one before it ended, and requires only values that are possible.
+pub spec fn step_fits(definitions: Model, chain: Chain, at: Int) -> Bool {
+  step = chain.steps.get(at) else return false
+  link_type = definitions.link_types.row(step.link) else return false
+  (near, far) = if step.backward {
+    (link_type.to, link_type.from)
+  } else {
+    (link_type.from, link_type.to)
+  }
+
+  definition = definitions.item_types.row(far) else return false
+  type_after(definitions, chain, at) == near
+    and every name, value in step.requires { allows_value(definition, name, value) }
+}
+
+pub spec fn chain_fits(definitions: Model, chain: Chain) -> Bool {
+  definitions.item_types.row(chain.start) is not none
+    and every at in 0..chain.steps.size { step_fits(definitions, chain, at) }
+}
+
+pub spec fn definitions_fit(definitions: Model) -> Bool {
+  every name: Name {
+    (if definitions.link_types.row(name) is some(found) { link_type_fits(definitions, found) })
+      and (if definitions.chains.row(name) is some(found) { chain_fits(definitions, found) })
+  }
+}
+
 pub proof fn new_state_fits() {
   claim links_fit(State {})
   claim items_fit(State {})
+  claim definitions_fit(State {}.model)
 }

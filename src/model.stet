@@ -2,6 +2,7 @@
 // required chains of evidence.
 import json { Json }
 import server/store
+import ./consistency
 import ./refusal
 
 // Names appear in paths, so they're kept to characters that need no escaping. Case matters.
@@ -117,15 +118,22 @@ fn ItemType.check_watched(self, names: [Name], path: Str) {
 }
 
 pub fn Model.check_link_type(self, link_type: LinkType) {
+  claim succeeds == consistency.link_type_fits(self, link_type)
+
   @item_type(link_type.from, "from").check_watched(link_type.watches.from, "watches.from")
   @item_type(link_type.to, "to").check_watched(link_type.watches.to, "watches.to")
 }
 
 // Each step has to begin at the item type where the one before it ended.
 pub fn Model.check_chain(self, chain: Chain) {
+  claim succeeds == consistency.chain_fits(self, chain)
+
   _ = @item_type(chain.start, "start")
   var reached = chain.start
   for at, step in chain.steps {
+    invariant consistency.type_after(self, chain, at) == reached
+    invariant every earlier in 0..at { consistency.step_fits(self, chain, earlier) }
+
     path = "steps[{at}]"
     LinkType { from, to, .. } =
       @link_types.get(step.link) else fail refusal.invalid("{path}.link", "isn't a link type")
@@ -148,11 +156,27 @@ pub fn Model.check_chain(self, chain: Chain) {
 
 // Call this after changing a definition. It fails if another one relied on what was changed.
 pub fn Model.check_references(self) {
-  for row in @link_types.all() {
-    @check_link_type(row.value()) catch _ { fail refusal.in_use("link-types/{row.key()}") }
+  claim succeeds == consistency.definitions_fit(self)
+
+  link_types = @link_types.all().to_list()
+  for done, (name, link_type) in link_types {
+    invariant every (_, earlier) in link_types[..done] { consistency.link_type_fits(self, earlier) }
+
+    @check_link_type(link_type) catch _ { fail refusal.in_use("link-types/{name}") }
   }
 
-  for row in @chains.all() {
-    @check_chain(row.value()) catch _ { fail refusal.in_use("chains/{row.key()}") }
+  prove every name: Name {
+    if @link_types.row(name) is some(found) { consistency.link_type_fits(self, found) }
+  }
+
+  chains = @chains.all().to_list()
+  for done, (name, chain) in chains {
+    invariant every (_, earlier) in chains[..done] { consistency.chain_fits(self, earlier) }
+
+    @check_chain(chain) catch _ { fail refusal.in_use("chains/{name}") }
+  }
+
+  prove every name: Name {
+    if @chains.row(name) is some(found) { consistency.chain_fits(self, found) }
   }
 }

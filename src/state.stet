@@ -255,6 +255,10 @@ pub State is saved_state.Stored {
 
     // These are only proved. The tests that break a rule on purpose skip them.
     if not tx.skips_proof {
+      proved require if consistency.definitions_fit(before.model) {
+        consistency.definitions_fit(after.model)
+      }
+
       proved require if consistency.items_fit(before) { consistency.items_fit(after) }
       proved require if consistency.links_fit(before) { consistency.links_fit(after) }
       proved require if consistency.links_fit(before) { links_allowed }
