@@ -30,6 +30,7 @@ pub data Link {
   confirmed: Stamp? = none,
   from_changes: Changes? = none,
   to_changes: Changes? = none,
+  reviewed: Revisions? = none,  // what the reviewer who last confirmed it had seen
 }
 
 pub fn Link.is_suspect(self) -> Bool { @from_changes is not none or @to_changes is not none }
@@ -62,7 +63,7 @@ pub fn Link.mark(edit self, end: End, revision: Int, fields: [Name]) {
     other == end or changes_of(self, other) == changes_of(old self, other)
   }
 
-  claim @made == old @made and @confirmed == old @confirmed
+  claim @made == old @made and @confirmed == old @confirmed and @reviewed == old @reviewed
 
   edit slot = match end {
     :from => @from_changes
@@ -80,18 +81,29 @@ pub fn Link.mark(edit self, end: End, revision: Int, fields: [Name]) {
 pub data Revisions { from: Int, to: Int }
 pub Revisions is Json
 
+pub fn Revisions.at(self, end: End) -> Int {
+  match end {
+    :from => @from
+    :to => @to
+  }
+}
+
 // Makes the link current on a reviewer's word. Returns false if a watched field has changed since
 // the revisions that they saw.
 pub fn Link.confirm(edit self, seen: Revisions, by: Stamp) -> Bool {
   claim result
     == (not is_later((old self).from_changes, seen.from)
       and not is_later((old self).to_changes, seen.to))
-  claim if result { not @is_suspect() and @confirmed == by } else { self == old self }
+  claim if result {
+    not @is_suspect() and @confirmed == by and @reviewed == seen
+  } else {
+    self == old self
+  }
 
   if @from_changes is some(changes) and changes.latest_revision > seen.from { return false }
   if @to_changes is some(changes) and changes.latest_revision > seen.to { return false }
 
-  self = Link { made: @made, confirmed: by }
+  self = Link { made: @made, confirmed: by, reviewed: seen }
   true
 }
 

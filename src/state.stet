@@ -82,6 +82,10 @@ pub fn State.revise_item(edit self, id: Name, content: Content, made: Stamp) {
   // These are what `State.rules` needs of an edit.
   claim suspicion_rules.marks_watched_edits(old self, self)
   claim suspicion_rules.marks_nothing_else(old self, self)
+  claim if suspicion_rules.marks_fit(old self) {
+    suspicion_rules.marks_fit(self)
+      and suspicion_rules.keeps_unreviewed_changes(old self, self, false)
+  }
 
   current = error.found(@items.get(id))
   if content == current.content { return }
@@ -133,6 +137,14 @@ fn has_watched_edit(before: State, after: State, key: LinkKey) -> Bool {
           .any(name => was.content.fields.get(name) != now.content.fields.get(name))
       }) == true,
     ) == true
+  })
+}
+
+fn clears_only_seen(before: Link, after: Link) -> Bool {
+  End.all.all(end => {
+    changes = before.changes_at(end) else return true
+    after.changes_at(end) is not none
+      or (after.reviewed is some(seen) and seen.at(end) >= changes.latest_revision)
   })
 }
 
@@ -235,11 +247,20 @@ pub State is saved_state.Stored {
     kept_only_watched = tx.keeps_rule("nothing else makes a link suspect", only_watched)
     proved require kept_only_watched
 
+    is_reviewer = access.acts_as(before, tx, :reviewer)
     is_reviewed = links.all_changes(before.links, (_, old_link, new_link) => {
-      is_suspect(new_link) or not is_suspect(old_link) or access.acts_as(before, tx, :reviewer)
+      is_suspect(new_link) or not is_suspect(old_link) or is_reviewer
     })
 
-    tx.guard_rule("only a reviewer lifts suspicion", is_reviewed)
+    kept_is_reviewed = tx.keeps_rule("only a reviewer lifts suspicion", is_reviewed)
+    proved require kept_is_reviewed
+
+    was_seen = links.all_changes(before.links, (_, old_link, new_link) => {
+      clears_only_seen(old_link else return true, new_link else return true)
+    })
+
+    kept_was_seen = tx.keeps_rule("a confirmation clears only what the reviewer saw", was_seen)
+    proved require kept_was_seen
 
     within_quota = links.size() <= max_links
       and links.all_changes(before.links, (key, old_link, _) => {
@@ -264,6 +285,10 @@ pub State is saved_state.Stored {
       proved require if consistency.links_fit(before) { links_allowed }
       proved require suspicion_rules.marks_watched_edits(before, after)
       proved require suspicion_rules.marks_nothing_else(before, after)
+      proved require if suspicion_rules.marks_fit(before) {
+        suspicion_rules.marks_fit(after)
+          and suspicion_rules.keeps_unreviewed_changes(before, after, is_reviewer)
+      }
     }
   }
 }

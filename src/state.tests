@@ -1,6 +1,7 @@
 // These tests break each rule in `State.rules` on purpose. The routes never do, so nothing else
 // would notice if a rule were weakened or removed.
 
+import ./link { Revisions }
 import ./model { Chain, ItemType, LinkType, Step, Variant, Watches }
 
 const signed = Stamp { by: "ann", at: Moment.epoch() }
@@ -195,15 +196,36 @@ test "nothing else makes a link suspect" {
   }).contains("nothing else")
 }
 
+// The link waits for a review of N1's second revision.
+fn with_suspect_link() -> State {
+  var state = with_link()
+  state.revise_item("N1", saying("second"), signed)
+  state
+}
+
+// Makes the link current, whether or not that revision of N1 is the one that it waits for.
+fn clear_at(edit state: State, revision: Int) {
+  reviewed = Revisions { from: revision, to: 1 }
+  state.links.put(refines, Link { made: signed, confirmed: signed, reviewed })
+}
+
 test "only a reviewer lifts suspicion" {
-  var before = with_link()
-  before.revise_item("N1", saying("second"), signed)
+  before = with_suspect_link()
   other = each("engineer", "regulatory", "admin")
-  expect broken_rule(before, "reviewer", state => connect(edit state, refines)) == ""
+  expect broken_rule(before, "reviewer", state => clear_at(edit state, 2)) == ""
+  expect broken_rule(before, "reviewer", state => state.links.remove(refines)) == ""
+  expect broken_rule(before, other, state => clear_at(edit state, 2)).contains("only a reviewer")
   expect broken_rule(before, other, state => connect(edit state, refines))
     .contains("only a reviewer")
   expect broken_rule(before, other, state => state.links.remove(refines))
     .contains("only a reviewer")
+}
+
+test "a confirmation clears only what the reviewer saw" {
+  before = with_suspect_link()
+  expect broken_rule(before, "reviewer", state => clear_at(edit state, 1)).contains("reviewer saw")
+  expect broken_rule(before, "reviewer", state => connect(edit state, refines))
+    .contains("reviewer saw")
 }
 
 test "an item has at most 5,000 links" {

@@ -51,6 +51,7 @@ pub spec fn is_marked_with(
   now = after else return false
   now.made == was.made
     and now.confirmed == was.confirmed
+    and now.reviewed == was.reviewed
     and if fields.is_empty() {
       changes_of(now, end) == changes_of(was, end)
     } else {

@@ -48,3 +48,48 @@ pub spec fn marks_nothing_else(before: State, after: State) -> Bool {
     }
   }
 }
+
+// No link waits for the review of a revision that its item hasn't reached. Rule 4 relies on this.
+pub spec fn marks_fit(state: State) -> Bool {
+  every key: LinkKey {
+    every end: End {
+      if unreviewed(state, key, end) is some(changes) {
+        state.items.row(item_of(key, end)) is some(found)
+          and changes.latest_revision <= found.revision
+      }
+    }
+  }
+}
+
+pub proof fn new_state_has_no_marks() { claim marks_fit(State {}) }
+
+spec fn includes(now: Changes, was: Changes) -> Bool {
+  now.first_revision == was.first_revision
+    and now.latest_revision >= was.latest_revision
+    and every name in was.fields { now.fields.has(name) }
+}
+
+// The link is gone, or it's confirmed at a revision that exists and has all of these changes.
+spec fn is_dealt_with(after: State, key: LinkKey, end: End, changes: Changes) -> Bool {
+  stored = after.links.row(key) else return true
+  reviewed = stored.reviewed else return false
+  found = after.items.row(item_of(key, end)) else return false
+  changes.latest_revision
+    <= (if end == :from { reviewed.from } else { reviewed.to })
+    <= found.revision
+}
+
+// Rule 4. An unreviewed change stays on its link until a reviewer deals with it.
+pub spec fn keeps_unreviewed_changes(before: State, after: State, by_reviewer: Bool) -> Bool {
+  every key: LinkKey {
+    every end: End {
+      if unreviewed(before, key, end) is some(was) {
+        if unreviewed(after, key, end) is some(now) {
+          includes(now, was)
+        } else {
+          by_reviewer and is_dealt_with(after, key, end, was)
+        }
+      }
+    }
+  }
+}

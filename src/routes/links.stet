@@ -177,6 +177,9 @@ fn confirm(
   to: Name,
   confirmation: Confirmation,
 ) -> Response {
+  // What counts as seen is what the reviewer sent, and never what's current.
+  claim before Link.confirm(_, named, _) { named == confirmation.revisions }
+
   database.write(request, caller, (state, tx) => {
     access.permit(state, tx, :reviewer)
     key = LinkKey { link_type, from, to }
