@@ -26,52 +26,41 @@ pub data Trace {
 // How a chain got to an item, and whether all of its links were current.
 data Arrival { previous: Name?, is_current: Bool }
 
-// `reached[n]` has the items that chains get to in n steps.
-type Tracer { variant: Name, reached: List<Map<Name, Arrival>>, found: Trace = Trace {} }
+// The items that chains get to in some number of steps.
+type Arrivals = Map<Name, Arrival>
 
 pub fn trace_item(state: State, steps: [Step], variant: Name, start: Name) -> Trace {
-  var tracer = Tracer {
-    variant,
-    reached: [Map.of_pairs([(start, Arrival { previous: none, is_current: true })])],
+  // `reached[n]` has the items that chains get to in n steps.
+  var reached: List<Arrivals> = [
+    Map.of_pairs([(start, Arrival { previous: none, is_current: true })]),
+  ]
+  var found = Trace {}
+  for at, step in steps {
+    Progress { arrivals, obstacles, links_read } = take_step(state, step, variant, reached[at])
+    found.links_read += links_read
+    found.add_stops(reached, step, obstacles)
+    reached.push(arrivals)
   }
 
-  for step in steps { tracer.take_step(state, step) }
-
-  ends = tracer.reached[steps.size].entry_list()
-  best = ends.first_where(end => end.value.is_current) else ends.first()
-  Trace { ..tracer.found, evidence: best.map(end => tracer.path_to(end.key)) }
+  found.evidence = best_arrival(reached[steps.size]).map(id => path_to(reached, id))
+  found
 }
 
-fn Tracer.take_step(edit self, state: State, step: Step) {
-  var next = Map<Name, Arrival>()
-  for MapEntry { key: id, value: arrival } in @reached[@reached.size - 1].entry_list() {
-    @found.links_read += state.link_count(id)
-    hops = hops_from(state, id, step, @variant)
-    if hops.is_empty() { @add_stop(id, step, :no_link, none) }
+// A stop at the item `at`, before its path is worked out.
+data Obstacle { at: Name, reason: Reason, linked_item: Name? }
 
-    // Links to other variants' items are normal, so they're only shown if there's no other.
-    has_variant = hops.any(hop => hop.has_variant)
-    for hop in hops {
-      if not hop.has_variant {
-        if not has_variant { @add_stop(id, step, :other_variant, hop.to) }
-      } else if not hop.meets_conditions {
-        @add_stop(id, step, :condition_not_met, hop.to)
-      } else {
-        if hop.is_suspect { @add_stop(id, step, :suspect_link, hop.to) }
+data Progress { arrivals: Arrivals = Map(), obstacles: List<Obstacle> = [], links_read: Int = 0 }
 
-        is_current = arrival.is_current and not hop.is_suspect
-        is_better = if next.get(hop.to) is some(earlier) {
-          is_current and not earlier.is_current
-        } else {
-          true
-        }
-
-        if is_better { next[hop.to] = Arrival { previous: id, is_current } }
-      }
-    }
+fn take_step(state: State, step: Step, variant: Name, from: Arrivals) -> Progress {
+  var progress = Progress {}
+  for id, arrival in from {
+    hops = hops_from(state, id, step, variant)
+    progress.links_read += state.link_count(id)
+    progress.obstacles.append(obstacles_among(id, hops))
+    follow_hops(edit progress.arrivals, id, arrival.is_current, hops)
   }
 
-  @reached.push(next)
+  progress
 }
 
 // A link that a step could follow, and what it finds at the far end.
@@ -97,19 +86,64 @@ fn hops_from(state: State, id: Name, step: Step, variant: Name) -> List<Hop> {
   hops
 }
 
-fn Tracer.add_stop(edit self, id: Name, step: Step, reason: Reason, linked_item: Name?) {
-  if @found.stops.size == max_stops {
-    @found.has_more_stops = true
-  } else {
-    @found.stops.push(Stop { path: @path_to(id), link_type: step.link, reason, linked_item })
+fn obstacles_among(at: Name, hops: [Hop]) -> List<Obstacle> {
+  if hops.is_empty() {
+    return [Obstacle { at, reason: :no_link, linked_item: none }]
+  }
+
+  // Links to other variants' items are normal, so they're only shown if there's no other.
+  if not hops.any(hop => hop.has_variant) {
+    return hops.map(hop => Obstacle { at, reason: :other_variant, linked_item: hop.to })
+  }
+
+  hops
+    .filter(hop => hop.has_variant and (hop.is_suspect or not hop.meets_conditions))
+    .map(hop => Obstacle {
+      at,
+      reason: if hop.meets_conditions { :suspect_link } else { :condition_not_met },
+      linked_item: hop.to,
+    })
+}
+
+// Adds the items that the hops lead to. A chain of current links replaces one that has a suspect
+// link.
+fn follow_hops(edit arrivals: Arrivals, from: Name, was_current: Bool, hops: [Hop]) {
+  for hop in hops {
+    if not hop.has_variant or not hop.meets_conditions { continue }
+
+    is_current = was_current and not hop.is_suspect
+    is_better = if arrivals.get(hop.to) is some(earlier) {
+      is_current and not earlier.is_current
+    } else {
+      true
+    }
+
+    if is_better { arrivals[hop.to] = Arrival { previous: from, is_current } }
   }
 }
 
+fn Trace.add_stops(edit self, reached: [Arrivals], step: Step, obstacles: [Obstacle]) {
+  for Obstacle { at, reason, linked_item } in obstacles {
+    if @stops.size == max_stops {
+      @has_more_stops = true
+      return
+    }
+
+    @stops.push(Stop { path: path_to(reached, at), link_type: step.link, reason, linked_item })
+  }
+}
+
+// An item that a chain of current links gets to, or else one that any chain does.
+fn best_arrival(arrivals: Arrivals) -> Name? {
+  ends = arrivals.entry_list()
+  (ends.first_where(end => end.value.is_current) else ends.first())?.key
+}
+
 // The chain from the start to an item that the latest step reached.
-fn Tracer.path_to(self, id: Name) -> List<Name> {
+fn path_to(reached: [Arrivals], id: Name) -> List<Name> {
   var path = List<Name>(), at: Name? = id
-  for _, arrivals in reverse @reached {
-    here = at else break
+  for _, arrivals in reverse reached {
+    here = at else panic("only the start has no item before it")
     path.push(here)
     at = (arrivals.get(here) else panic("each step leaves from an item that was reached")).previous
   }
