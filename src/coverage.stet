@@ -13,7 +13,7 @@ pub data Grade { id: Name, status: Status }
 
 // What the claims mean by a complete chain. These call none of the code that they judge, so keep
 // them apart from it.
-spec fn has_chain(
+pub spec fn has_chain(
   state: State,
   steps: [Step],
   variant: Name,
@@ -34,7 +34,7 @@ spec fn has_chain(
   }
 }
 
-spec fn can_follow(
+pub spec fn can_follow(
   state: State,
   step: Step,
   variant: Name,

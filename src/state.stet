@@ -87,6 +87,14 @@ pub fn State.revise_item(edit self, id: Name, content: Content, made: Stamp) {
       and suspicion_rules.keeps_unreviewed_changes(old self, self, false)
   }
 
+  claim every key: LinkKey {
+    if (old self).links.row(key) is some(was) {
+      is_suspect(@links.row(key)) == (was.is_suspect() or has_watched_edit(old self, self, key))
+    } else {
+      @links.row(key) is none
+    }
+  }
+
   current = error.found(@items.get(id))
   if content == current.content { return }
 

@@ -1,7 +1,11 @@
 // Follows the chains from one item, to show its evidence and where each incomplete chain stops.
+part tracing_proof
+
 import json { Json }
+import ./coverage { has_chain }
 import ./model { Name, Step }
 import ./state { State }
+import ./trace_rules { can_step, is_path, is_right_evidence, key_along }
 
 pub type Reason =
   | no_link            // The item has no link for this step.
@@ -30,19 +34,25 @@ data Arrival { previous: Name?, is_current: Bool }
 type Arrivals = Map<Name, Arrival>
 
 pub fn trace_item(state: State, steps: [Step], variant: Name, start: Name) -> Trace {
+  claim is_right_evidence(state, steps, variant, start, result.evidence)
+
   // `reached[n]` has the items that chains get to in n steps.
   var reached: List<Arrivals> = [
     Map.of_pairs([(start, Arrival { previous: none, is_current: true })]),
   ]
   var found = Trace {}
   for at, step in steps {
+    invariant reached.size == at + 1 and is_search(state, steps, variant, start, reached)
+
     Progress { arrivals, obstacles, links_read } = take_step(state, step, variant, reached[at])
     found.links_read += links_read
     found.add_stops(reached, step, obstacles)
     reached.push(arrivals)
   }
 
-  found.evidence = best_arrival(reached[steps.size]).map(id => path_to(reached, id))
+  best = best_arrival(reached[steps.size])
+  found.evidence = best.map(id => path_to(reached, id))
+  proof best_way_back_is_evidence(state, steps, variant, start, reached, best, found.evidence)
   found
 }
 
@@ -52,8 +62,15 @@ data Obstacle { at: Name, reason: Reason, linked_item: Name? }
 data Progress { arrivals: Arrivals = Map(), obstacles: List<Obstacle> = [], links_read: Int = 0 }
 
 fn take_step(state: State, step: Step, variant: Name, from: Arrivals) -> Progress {
+  claim is_next(state, step, variant, from, result.arrivals)
+
   var progress = Progress {}
   for id, arrival in from {
+    invariant is_sound(state, step, variant, from, progress.arrivals)
+    invariant every near: Name {
+      _rest.has(near) or is_followed(state, step, variant, from, progress.arrivals, near)
+    }
+
     hops = hops_from(state, id, step, variant)
     progress.links_read += state.link_count(id)
     progress.obstacles.append(obstacles_among(id, hops))
@@ -67,8 +84,17 @@ fn take_step(state: State, step: Step, variant: Name, from: Arrivals) -> Progres
 data Hop { to: Name, is_suspect: Bool, has_variant: Bool, meets_conditions: Bool }
 
 fn hops_from(state: State, id: Name, step: Step, variant: Name) -> List<Hop> {
+  claim lists_hops(state, step, variant, id, result)
+
   var hops = List<Hop>()
   for row in state.links.all_with_key(it => it.item, id) {
+    invariant every hop in hops { hop_between(state, step, variant, id, hop.to) == hop }
+    invariant every far: Name {
+      if hop_between(state, step, variant, id, far) is some(hop) {
+        hops.has(hop) or _rest.rows_left().has(key_along(step, id, far))
+      }
+    }
+
     key = row.key()
     (near, far) = key.ends_along(step)
     if key.link_type != step.link or near != id { continue }
@@ -108,7 +134,11 @@ fn obstacles_among(at: Name, hops: [Hop]) -> List<Obstacle> {
 // Adds the items that the hops lead to. A chain of current links replaces one that has a suspect
 // link.
 fn follow_hops(edit arrivals: Arrivals, from: Name, was_current: Bool, hops: [Hop]) {
-  for hop in hops {
+  claim adds_arrivals(old arrivals, arrivals, from, was_current, hops)
+
+  for done, hop in hops {
+    invariant adds_arrivals(old arrivals, arrivals, from, was_current, hops[..done])
+
     if not hop.has_variant or not hop.meets_conditions { continue }
 
     is_current = was_current and not hop.is_suspect
@@ -135,18 +165,25 @@ fn Trace.add_stops(edit self, reached: [Arrivals], step: Step, obstacles: [Obsta
 
 // An item that a chain of current links gets to, or else one that any chain does.
 fn best_arrival(arrivals: Arrivals) -> Name? {
+  claim is_best(arrivals, result)
+
   ends = arrivals.entry_list()
   (ends.first_where(end => end.value.is_current) else ends.first())?.key
 }
 
 // The chain from the start to an item that the latest step reached.
 fn path_to(reached: [Arrivals], id: Name) -> List<Name> {
-  var path = List<Name>(), at: Name? = id
-  for _, arrivals in reverse reached {
-    here = at else panic("only the start has no item before it")
-    path.push(here)
-    at = (arrivals.get(here) else panic("each step leaves from an item that was reached")).previous
+  require not reached.is_empty()
+  claim is_way_back(reached, id, result)
+
+  var path = List.filled(reached.size, id)
+  for n in reverse 1..reached.size {
+    invariant path.size == reached.size and path[path.size - 1] == id
+    invariant every i in n..path.size { reached[i].get(path[i])?.previous == path[i - 1] }
+
+    path[n - 1] =
+      reached[n].get(path[n])?.previous else panic("each step leaves from an item that was reached")
   }
 
-  path.reversed()
+  path
 }

@@ -1,0 +1,240 @@
+// What the tracer's own values mean, and the lemmas that lead from there to `trace_item`'s claims.
+part of tracing
+
+// The hop that leaves `near` for `far`, if they're linked.
+spec fn hop_between(state: State, step: Step, variant: Name, near: Name, far: Name) -> Hop? {
+  stored = try state.links.row(key_along(step, near, far))
+  found = try state.items.row(far)
+  Hop {
+    to: far,
+    is_suspect: stored.from_changes is not none or stored.to_changes is not none,
+    has_variant: found.content.variants.has(variant),
+    meets_conditions: every name, value in step.requires {
+      found.content.fields.get(name) == value
+    },
+  }
+}
+
+spec fn lists_hops(state: State, step: Step, variant: Name, near: Name, hops: [Hop]) -> Bool {
+  (every hop in hops { hop_between(state, step, variant, near, hop.to) == hop })
+    and every far: Name {
+      if hop_between(state, step, variant, near, far) is some(hop) { hops.has(hop) }
+    }
+}
+
+// Whether a chain gets to the item, by current links alone unless suspect ones are allowed.
+spec fn gets_to(arrivals: Arrivals, allows_suspect: Bool, id: Name) -> Bool {
+  arrivals.get(id) is some(arrival) and (allows_suspect or arrival.is_current)
+}
+
+// `after` has all that `before` has, what the hops from `near` lead to, and nothing else.
+spec fn adds_arrivals(
+  before: Arrivals,
+  after: Arrivals,
+  near: Name,
+  was_current: Bool,
+  hops: [Hop],
+) -> Bool {
+  (every far: Name {
+    every allows_suspect: Bool {
+      if gets_to(before, allows_suspect, far) { gets_to(after, allows_suspect, far) }
+    }
+  })
+    and (every hop in hops {
+      if hop.has_variant and hop.meets_conditions {
+        gets_to(after, not was_current or hop.is_suspect, hop.to)
+      }
+    })
+    and every far: Name {
+      if after.get(far) is some(arrival) and before.get(far) != arrival {
+        arrival.previous == near and any hop in hops {
+          hop.to == far
+            and hop.has_variant
+            and hop.meets_conditions
+            and arrival.is_current == (was_current and not hop.is_suspect)
+        }
+      }
+    }
+}
+
+// Each arrival in `next` comes by the step from one in `from`.
+spec fn is_sound(state: State, step: Step, variant: Name, from: Arrivals, next: Arrivals) -> Bool {
+  every far: Name {
+    if next.get(far) is some(arrival) {
+      arrival.previous is some(near)
+        and from.has(near)
+        and can_step(state, step, variant, true, near, far)
+        and (if arrival.is_current {
+          gets_to(from, false, near) and can_step(state, step, variant, false, near, far)
+        })
+    }
+  }
+}
+
+// `next` has every item that the step leads to from `near`.
+spec fn is_followed(
+  state: State,
+  step: Step,
+  variant: Name,
+  from: Arrivals,
+  next: Arrivals,
+  near: Name,
+) -> Bool {
+  every far: Name {
+    every allows_suspect: Bool {
+      if gets_to(from, allows_suspect, near)
+          and can_step(state, step, variant, allows_suspect, near, far) {
+        gets_to(next, allows_suspect, far)
+      }
+    }
+  }
+}
+
+spec fn is_next(state: State, step: Step, variant: Name, from: Arrivals, next: Arrivals) -> Bool {
+  is_sound(state, step, variant, from, next)
+    and every near: Name { is_followed(state, step, variant, from, next, near) }
+}
+
+// `reached[n]` has just the items that chains from `start` get to in n steps.
+spec fn is_search(
+  state: State,
+  steps: [Step],
+  variant: Name,
+  start: Name,
+  reached: [Arrivals],
+) -> Bool {
+  1 <= reached.size <= steps.size + 1
+    and gets_to(reached[0], false, start)
+    and (every id: Name {
+      if reached[0].has(id) { id == start }
+    })
+    and every n in 0..reached.size - 1 {
+      is_next(state, steps[n], variant, reached[n], reached[n + 1])
+    }
+}
+
+// `path` is what you get by going back from `id` to the item before it, and so on.
+spec fn is_way_back(reached: [Arrivals], id: Name, path: [Name]) -> Bool {
+  path.size == reached.size >= 1
+    and path[path.size - 1] == id
+    and every i in 1..path.size { reached[i].get(path[i])?.previous == path[i - 1] }
+}
+
+proof fn way_back_is_path(
+  state: State,
+  steps: [Step],
+  variant: Name,
+  allows_suspect: Bool,
+  start: Name,
+  reached: [Arrivals],
+  id: Name,
+  path: [Name],
+) {
+  require is_search(state, steps, variant, start, reached), is_way_back(reached, id, path)
+  require gets_to(reached[reached.size - 1], allows_suspect, id)
+  claim is_path(state, steps, variant, allows_suspect, start, path)
+
+  last = path.size - 1
+  if last > 0 {
+    prove is_next(state, steps[last - 1], variant, reached[last - 1], reached[last])
+    way_back_is_path(
+      state,
+      steps,
+      variant,
+      allows_suspect,
+      start,
+      reached[..last],
+      path[last - 1],
+      path[..last],
+    )
+  }
+}
+
+proof fn whole_path_is_chain(
+  state: State,
+  steps: [Step],
+  variant: Name,
+  allows_suspect: Bool,
+  start: Name,
+  path: [Name],
+) {
+  require is_path(state, steps, variant, allows_suspect, start, path), path.size == steps.size + 1
+  claim has_chain(state, steps, variant, allows_suspect, start)
+
+  if steps.size > 0 {
+    whole_path_is_chain(state, steps[1..], variant, allows_suspect, path[1], path[1..])
+    prove can_step(state, steps[0], variant, allows_suspect, start, path[1])
+  }
+}
+
+// If a chain goes on to the end from an item that was reached, then so does the search.
+proof fn chain_is_found(
+  state: State,
+  steps: [Step],
+  variant: Name,
+  allows_suspect: Bool,
+  start: Name,
+  reached: [Arrivals],
+  n: Int,
+  id: Name,
+) {
+  require is_search(state, steps, variant, start, reached), reached.size == steps.size + 1
+  require 0 <= n <= steps.size, gets_to(reached[n], allows_suspect, id)
+  require every end: Name { not gets_to(reached[steps.size], allows_suspect, end) }
+  claim not has_chain(state, steps[n..], variant, allows_suspect, id)
+  decreases steps.size - n
+
+  if n < steps.size {
+    prove is_followed(state, steps[n], variant, reached[n], reached[n + 1], id)
+    prove every far: Name {
+      if can_step(state, steps[n], variant, allows_suspect, id, far) {
+        not has_chain(state, steps[n..][1..], variant, allows_suspect, far)
+      }
+    } by {
+      chain_is_found(state, steps, variant, allows_suspect, start, reached, n + 1, far)
+    }
+  }
+}
+
+spec fn is_best(arrivals: Arrivals, best: Name?) -> Bool {
+  id = best else return every other: Name { not arrivals.has(other) }
+  arrivals.has(id) and every other: Name {
+    if gets_to(arrivals, false, other) { gets_to(arrivals, false, id) }
+  }
+}
+
+proof fn best_way_back_is_evidence(
+  state: State,
+  steps: [Step],
+  variant: Name,
+  start: Name,
+  reached: [Arrivals],
+  best: Name?,
+  evidence: List<Name>?,
+) {
+  require is_search(state, steps, variant, start, reached), reached.size == steps.size + 1
+  require is_best(reached[steps.size], best)
+  require if best is some(id) {
+    evidence is some(path) and is_way_back(reached, id, path)
+  } else {
+    evidence is none
+  }
+
+  claim is_right_evidence(state, steps, variant, start, evidence)
+
+  if best is some(id) and evidence is some(path) {
+    way_back_is_path(state, steps, variant, true, start, reached, id, path)
+    whole_path_is_chain(state, steps, variant, true, start, path)
+    if gets_to(reached[steps.size], false, id) {
+      way_back_is_path(state, steps, variant, false, start, reached, id, path)
+    } else {
+      chain_is_found(state, steps, variant, false, start, reached, 0, start)
+    }
+
+    if is_path(state, steps, variant, false, start, path) {
+      whole_path_is_chain(state, steps, variant, false, start, path)
+    }
+  } else {
+    chain_is_found(state, steps, variant, true, start, reached, 0, start)
+  }
+}
