@@ -1,9 +1,10 @@
-// What a row's evidence has to be, in the terms that define its status. These call none of the code
-// that they judge.
+// What a row's evidence and stops have to be, in the terms that define its status. These call none
+// of the code that they judge.
 import ./coverage { can_follow, has_chain }
 import ./link { LinkKey }
 import ./model { Name, Step }
 import ./state { State }
+import ./tracing { Reason, Stop }
 
 // The link by which the step would go from one item to another.
 pub spec fn key_along(step: Step, near: Name, far: Name) -> LinkKey {
@@ -54,4 +55,98 @@ pub spec fn is_right_evidence(
     and is_path(state, steps, variant, true, start, path)
     and is_path(state, steps, variant, false, start, path)
       == has_chain(state, steps, variant, false, start)
+}
+
+spec fn is_linked(state: State, step: Step, near: Name, far: Name) -> Bool {
+  state.links.row(key_along(step, near, far)) is not none and state.items.row(far) is not none
+}
+
+spec fn has_variant(state: State, id: Name, variant: Name) -> Bool {
+  state.items.row(id) is some(found) and found.content.variants.has(variant)
+}
+
+// Whether this is a reason that a chain which has got to `near` can't take the step as it should.
+pub spec fn stops_at(
+  state: State,
+  step: Step,
+  variant: Name,
+  near: Name,
+  reason: Reason,
+  linked_item: Name?,
+) -> Bool {
+  far = linked_item
+    else return reason == :no_link and every other: Name { not is_linked(state, step, near, other) }
+  is_linked(state, step, near, far) and match reason {
+    :no_link => false
+    :other_variant => every other: Name {
+      not (is_linked(state, step, near, other) and has_variant(state, other, variant))
+    }
+    :condition_not_met =>
+      has_variant(state, far, variant) and not can_step(state, step, variant, true, near, far)
+    :suspect_link => can_step(state, step, variant, true, near, far)
+      and not can_step(state, step, variant, false, near, far)
+  }
+}
+
+// A chain from `start` takes the stop's path, and its next step is held up for the stop's reason.
+pub spec fn is_true_stop(
+  state: State,
+  steps: [Step],
+  variant: Name,
+  start: Name,
+  stop: Stop,
+) -> Bool {
+  taken = stop.path.size - 1
+  step = steps.get(taken) else return false
+  is_path(state, steps, variant, true, start, stop.path)
+    and stop.link_type == step.link
+    and stops_at(state, step, variant, stop.path[taken], stop.reason, stop.linked_item)
+}
+
+pub spec fn has_stop(
+  stops: [Stop],
+  taken: Int,
+  near: Name,
+  reason: Reason,
+  linked_item: Name?,
+) -> Bool {
+  any stop in stops {
+    stop.path.size == taken + 1
+      and stop.path.get(taken) == near
+      and stop.reason == reason
+      and stop.linked_item == linked_item
+  }
+}
+
+// `stops` has every reason that holds up a chain which has got to `near` in `taken` steps.
+pub spec fn has_stops_at(
+  state: State,
+  step: Step,
+  variant: Name,
+  stops: [Stop],
+  taken: Int,
+  near: Name,
+) -> Bool {
+  every reason: Reason {
+    every linked_item: Name? {
+      if stops_at(state, step, variant, near, reason, linked_item) {
+        has_stop(stops, taken, near, reason, linked_item)
+      }
+    }
+  }
+}
+
+// `stops` shows where each incomplete chain from `start` stops.
+pub spec fn has_every_stop(
+  state: State,
+  steps: [Step],
+  variant: Name,
+  start: Name,
+  stops: [Stop],
+) -> Bool {
+  every path: List<Name> {
+    if is_path(state, steps, variant, true, start, path) and path.size <= steps.size {
+      has_stops_at(state, steps[path.size - 1], variant, stops, path.size - 1, path[path.size - 1])
+    }
+  }
 }

@@ -5,7 +5,10 @@ import json { Json }
 import ./coverage { has_chain }
 import ./model { Name, Step }
 import ./state { State }
-import ./trace_rules { can_step, is_path, is_right_evidence, key_along }
+import ./trace_rules {
+  can_step, has_every_stop, has_stop, has_stops_at, is_path, is_right_evidence, is_true_stop,
+  key_along, stops_at,
+}
 
 pub type Reason =
   | no_link            // The item has no link for this step.
@@ -35,6 +38,16 @@ type Arrivals = Map<Name, Arrival>
 
 pub fn trace_item(state: State, steps: [Step], variant: Name, start: Name) -> Trace {
   claim is_right_evidence(state, steps, variant, start, result.evidence)
+  claim every stop in result.stops { is_true_stop(state, steps, variant, start, stop) }
+  claim if result.has_more_stops {
+    result.stops.size == 1_000
+  } else {
+    has_every_stop(state, steps, variant, start, result.stops)
+  }
+
+  // The harm, whatever counts as a stop: an item is never left short of covered with no reason
+  // given.
+  claim has_chain(state, steps, variant, false, start) or not result.stops.is_empty()
 
   // `reached[n]` has the items that chains get to in n steps.
   var reached: List<Arrivals> = [
@@ -43,11 +56,41 @@ pub fn trace_item(state: State, steps: [Step], variant: Name, start: Name) -> Tr
   var found = Trace {}
   for at, step in steps {
     invariant reached.size == at + 1 and is_search(state, steps, variant, start, reached)
+    invariant every stop in found.stops { is_true_stop(state, steps, variant, start, stop) }
+    invariant if found.has_more_stops {
+      found.stops.size == max_stops
+    } else {
+      has_stops_before(state, steps, variant, reached, found.stops, at)
+    }
 
     Progress { arrivals, obstacles, links_read } = take_step(state, step, variant, reached[at])
     found.links_read += links_read
+    spec earlier = found.stops
     found.add_stops(reached, step, obstacles)
+    prove every stop in found.stops {
+      earlier.has(stop) or is_true_stop(state, steps, variant, start, stop)
+    } by {
+      if not earlier.has(stop) {
+        way_back_is_path(state, steps, variant, true, start, reached, stop.path[at], stop.path)
+      }
+    }
+
+    prove found.has_more_stops or every id: Name {
+      if reached[at].has(id) { has_stops_at(state, step, variant, found.stops, at, id) }
+    }
+
+    prove found.has_more_stops or has_stops_before(state, steps, variant, reached, found.stops, at)
     reached.push(arrivals)
+  }
+
+  prove if not found.has_more_stops {
+    has_every_stop(state, steps, variant, start, found.stops)
+  } by {
+    search_finds_every_stop(state, steps, variant, start, reached, found.stops)
+  }
+
+  prove if found.stops.is_empty() { has_chain(state, steps, variant, false, start) } by {
+    no_stop_means_chain(state, steps, variant, start, reached, 0, start)
   }
 
   best = best_arrival(reached[steps.size])
@@ -63,6 +106,10 @@ data Progress { arrivals: Arrivals = Map(), obstacles: List<Obstacle> = [], link
 
 fn take_step(state: State, step: Step, variant: Name, from: Arrivals) -> Progress {
   claim is_next(state, step, variant, from, result.arrivals)
+  claim every obstacle: Obstacle {
+    result.obstacles.has(obstacle)
+      == (from.has(obstacle.at) and is_real(state, step, variant, obstacle))
+  }
 
   var progress = Progress {}
   for id, arrival in from {
@@ -71,7 +118,15 @@ fn take_step(state: State, step: Step, variant: Name, from: Arrivals) -> Progres
       _rest.has(near) or is_followed(state, step, variant, from, progress.arrivals, near)
     }
 
+    invariant every obstacle: Obstacle {
+      progress.obstacles.has(obstacle)
+        == (from.has(obstacle.at)
+          and not _rest.has(obstacle.at)
+          and is_real(state, step, variant, obstacle))
+    }
+
     hops = hops_from(state, id, step, variant)
+    proof hops_show_obstacles(state, step, variant, id, hops)
     progress.links_read += state.link_count(id)
     progress.obstacles.append(obstacles_among(id, hops))
     follow_hops(edit progress.arrivals, id, arrival.is_current, hops)
@@ -113,6 +168,10 @@ fn hops_from(state: State, id: Name, step: Step, variant: Name) -> List<Hop> {
 }
 
 fn obstacles_among(at: Name, hops: [Hop]) -> List<Obstacle> {
+  claim every obstacle: Obstacle {
+    result.has(obstacle) == (obstacle.at == at and is_among(hops, obstacle))
+  }
+
   if hops.is_empty() {
     return [Obstacle { at, reason: :no_link, linked_item: none }]
   }
@@ -153,7 +212,24 @@ fn follow_hops(edit arrivals: Arrivals, from: Name, was_current: Bool, hops: [Ho
 }
 
 fn Trace.add_stops(edit self, reached: [Arrivals], step: Step, obstacles: [Obstacle]) {
-  for Obstacle { at, reason, linked_item } in obstacles {
+  require not reached.is_empty()
+  claim adds_stops(old @stops, @stops, reached, step, obstacles)
+  claim if old @has_more_stops and (old @stops).size == max_stops {
+    @has_more_stops and @stops.size == max_stops
+  }
+
+  claim if not old @has_more_stops {
+    if @has_more_stops {
+      @stops.size == max_stops
+    } else {
+      shows_all(@stops, reached.size - 1, obstacles)
+    }
+  }
+
+  for done, Obstacle { at, reason, linked_item } in obstacles {
+    invariant adds_stops(old @stops, @stops, reached, step, obstacles)
+    invariant shows_all(@stops, reached.size - 1, obstacles[..done])
+
     if @stops.size == max_stops {
       @has_more_stops = true
       return

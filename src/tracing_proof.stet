@@ -238,3 +238,152 @@ proof fn best_way_back_is_evidence(
     chain_is_found(state, steps, variant, true, start, reached, 0, start)
   }
 }
+
+spec fn is_real(state: State, step: Step, variant: Name, obstacle: Obstacle) -> Bool {
+  stops_at(state, step, variant, obstacle.at, obstacle.reason, obstacle.linked_item)
+}
+
+// Like `is_real`, given the hops from the obstacle's item.
+spec fn is_among(hops: [Hop], obstacle: Obstacle) -> Bool {
+  far = obstacle.linked_item else return obstacle.reason == :no_link and hops.is_empty()
+  any hop in hops {
+    hop.to == far and match obstacle.reason {
+      :no_link => false
+      :other_variant => every other in hops { not other.has_variant }
+      :condition_not_met => hop.has_variant and not hop.meets_conditions
+      :suspect_link => hop.has_variant and hop.meets_conditions and hop.is_suspect
+    }
+  }
+}
+
+proof fn hops_show_obstacles(state: State, step: Step, variant: Name, near: Name, hops: [Hop]) {
+  require lists_hops(state, step, variant, near, hops)
+  claim every obstacle: Obstacle {
+    if obstacle.at == near {
+      is_among(hops, obstacle) == is_real(state, step, variant, obstacle)
+    }
+  }
+}
+
+// `after` has the stops in `before`, and each of its others is one of the obstacles.
+spec fn adds_stops(
+  before: [Stop],
+  after: [Stop],
+  reached: [Arrivals],
+  step: Step,
+  obstacles: [Obstacle],
+) -> Bool {
+  (every stop in before { after.has(stop) }) and every stop in after {
+    before.has(stop) or any obstacle in obstacles {
+      is_way_back(reached, obstacle.at, stop.path)
+        and stop.link_type == step.link
+        and stop.reason == obstacle.reason
+        and stop.linked_item == obstacle.linked_item
+    }
+  }
+}
+
+spec fn shows_all(stops: [Stop], taken: Int, obstacles: [Obstacle]) -> Bool {
+  every obstacle in obstacles {
+    has_stop(stops, taken, obstacle.at, obstacle.reason, obstacle.linked_item)
+  }
+}
+
+// `stops` has all that hold up one of the first `count` steps.
+spec fn has_stops_before(
+  state: State,
+  steps: [Step],
+  variant: Name,
+  reached: [Arrivals],
+  stops: [Stop],
+  count: Int,
+) -> Bool {
+  count <= steps.size and count <= reached.size and every n in 0..count {
+    every id: Name {
+      if reached[n].has(id) { has_stops_at(state, steps[n], variant, stops, n, id) }
+    }
+  }
+}
+
+proof fn path_is_reached(
+  state: State,
+  steps: [Step],
+  variant: Name,
+  start: Name,
+  reached: [Arrivals],
+  path: [Name],
+  n: Int,
+) {
+  require is_search(state, steps, variant, start, reached), reached.size == steps.size + 1
+  require is_path(state, steps, variant, true, start, path), 0 <= n < path.size
+  claim reached[n].has(path[n])
+
+  if n > 0 {
+    path_is_reached(state, steps, variant, start, reached, path, n - 1)
+    prove is_followed(state, steps[n - 1], variant, reached[n - 1], reached[n], path[n - 1])
+    prove gets_to(reached[n], true, path[n])
+  }
+}
+
+proof fn search_finds_every_stop(
+  state: State,
+  steps: [Step],
+  variant: Name,
+  start: Name,
+  reached: [Arrivals],
+  stops: [Stop],
+) {
+  require is_search(state, steps, variant, start, reached), reached.size == steps.size + 1
+  require has_stops_before(state, steps, variant, reached, stops, steps.size)
+  claim has_every_stop(state, steps, variant, start, stops)
+
+  prove every path: List<Name> {
+    if is_path(state, steps, variant, true, start, path) {
+      reached[path.size - 1].has(path[path.size - 1])
+    }
+  } by {
+    path_is_reached(state, steps, variant, start, reached, path, path.size - 1)
+  }
+}
+
+// With nothing to hold it up, a chain can take the step by a current link.
+proof fn no_stop_means_step(state: State, step: Step, variant: Name, taken: Int, near: Name) {
+  require has_stops_at(state, step, variant, [], taken, near)
+  claim any far: Name { can_step(state, step, variant, false, near, far) }
+
+  prove not stops_at(state, step, variant, near, :no_link, none)
+  prove every far: Name {
+    not stops_at(state, step, variant, near, :other_variant, far)
+      and not stops_at(state, step, variant, near, :condition_not_met, far)
+      and not stops_at(state, step, variant, near, :suspect_link, far)
+  }
+}
+
+proof fn no_stop_means_chain(
+  state: State,
+  steps: [Step],
+  variant: Name,
+  start: Name,
+  reached: [Arrivals],
+  n: Int,
+  id: Name,
+) {
+  require is_search(state, steps, variant, start, reached), reached.size == steps.size + 1
+  require has_stops_before(state, steps, variant, reached, [], steps.size)
+  require 0 <= n <= steps.size, reached[n].has(id)
+  claim has_chain(state, steps[n..], variant, false, id)
+  decreases steps.size - n
+
+  if n < steps.size {
+    no_stop_means_step(state, steps[n], variant, n, id)
+    prove is_followed(state, steps[n], variant, reached[n], reached[n + 1], id)
+    prove every far: Name {
+      if can_step(state, steps[n], variant, false, id, far) {
+        has_chain(state, steps[n..][1..], variant, false, far)
+      }
+    } by {
+      prove gets_to(reached[n + 1], true, far)
+      no_stop_means_chain(state, steps, variant, start, reached, n + 1, far)
+    }
+  }
+}
