@@ -49,6 +49,22 @@ pub spec fn can_follow(
     and every name, value in step.requires { reached.content.fields.get(name) == value }
 }
 
+pub proof fn current_chain_is_complete(state: State, steps: [Step], variant: Name, id: Name) {
+  claim if has_chain(state, steps, variant, false, id) {
+    has_chain(state, steps, variant, true, id)
+  }
+
+  if steps.size > 0 {
+    prove every next: Name {
+      if has_chain(state, steps[1..], variant, false, next) {
+        has_chain(state, steps[1..], variant, true, next)
+      }
+    } by {
+      current_chain_is_complete(state, steps[1..], variant, next)
+    }
+  }
+}
+
 // The harm, however the links run: a variant is never passed with no final evidence of its own,
 // such as a passing test.
 pub proof fn no_chain_without_evidence(state: State, steps: [Step], variant: Name, id: Name) {
@@ -72,7 +88,7 @@ spec fn is_evidence(state: State, last_step: Step, variant: Name, id: Name) -> B
     and every name, value in last_step.requires { found.content.fields.get(name) == value }
 }
 
-spec fn belongs_in_table(state: State, chain: Chain, variant: Name, id: Name) -> Bool {
+pub spec fn belongs_in_table(state: State, chain: Chain, variant: Name, id: Name) -> Bool {
   state.items.row(id) is some(found)
     and found.item_type == chain.start
     and found.content.variants.has(variant)
@@ -90,13 +106,13 @@ pub fn grade_items(state: State, chain: Chain, variant: Name) -> List<Grade> {
         and not has_chain(state, chain.steps, variant, false, grade.id))
   }
 
-  // No item is left out of the table, or counted twice.
+  // No item is left out of the table or counted twice, and they come in order.
   claim every id: Name {
     result.any(grade => grade.id == id) == belongs_in_table(state, chain, variant, id)
   }
 
   claim every i in 0..result.size {
-    every j in 0..i { result[j].id != result[i].id }
+    every j in 0..i { result[j].id < result[i].id }
   }
 
   by_current_links = complete_from(state, chain.steps, variant, allows_suspect: false)

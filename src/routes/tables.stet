@@ -3,9 +3,10 @@ import error
 import json { Json }
 import server/http { Request, SignedIn }
 import server/verbs { Verbs }
-import ../coverage { Status, Totals }
-import ../model { Name }
-import ../state { database }
+import ../coverage { Status, Totals, belongs_in_table, has_chain }
+import ../model { Chain, Name }
+import ../state { database, State }
+import ../trace_rules { has_every_stop, is_path, is_right_evidence, is_true_stop }
 import ../tracing { Stop }
 import ./paging { Paging }
 
@@ -42,31 +43,105 @@ fn show(
   database.read(request, state => {
     definition = error.found(state.model.chains.get(chain))
     _ = error.found(state.model.variants.get(variant))
-    grades = coverage.grade_items(state, definition, variant)
+    Page { totals, rows, next } = take page_of(state, definition, variant, filter, wanted)
+    Table { chain, variant, totals, rows, next }
+  })
+}
 
-    var page = Table { chain, variant, totals: coverage.add_up(grades), rows: [], next: none }
-    var stop_count = 0, links_read = 0
-    for grade in grades {
-      if grade.id <= wanted.cursor or (filter.status else grade.status) != grade.status { continue }
-      if page.rows.size == wanted.limit
-          or stop_count >= stops_per_page
-          or links_read >= links_per_page {
-        page.next = page.rows.last()?.item
-        break
-      }
+data Page { totals: Totals, rows: List<Row>, next: Text? }
 
-      traced = tracing.trace_item(state, definition.steps, variant, grade.id)
-      stop_count += traced.stops.size
-      links_read += traced.links_read
-      page.rows.push(Row {
-        item: grade.id,
-        status: grade.status,
-        evidence: traced.evidence,
-        stops: traced.stops,
-        has_more_stops: traced.has_more_stops,
-      })
+spec fn status_of(state: State, chain: Chain, variant: Name, id: Name) -> Status {
+  if has_chain(state, chain.steps, variant, false, id) { return :covered }
+  if has_chain(state, chain.steps, variant, true, id) { :suspect } else { :uncovered }
+}
+
+// The row's status is right, and its evidence and its stops both bear that out.
+spec fn is_right_row(state: State, chain: Chain, variant: Name, row: Row) -> Bool {
+  Row { item, status, evidence, stops, has_more_stops } = row
+  status == status_of(state, chain, variant, item)
+    and is_right_evidence(state, chain.steps, variant, item, evidence)
+    and (status == :uncovered) == (evidence is none)
+    and (status == :covered)
+      == (evidence is some(path) and is_path(state, chain.steps, variant, false, item, path))
+    and (status == :covered or not stops.is_empty())
+    and (every stop in stops { is_true_stop(state, chain.steps, variant, item, stop) })
+    and (has_more_stops or has_every_stop(state, chain.steps, variant, item, stops))
+}
+
+spec fn is_asked_for(
+  state: State,
+  chain: Chain,
+  variant: Name,
+  filter: Filter,
+  wanted: Paging,
+  id: Name,
+) -> Bool {
+  belongs_in_table(state, chain, variant, id)
+    and id > wanted.cursor
+    and (filter.status is none or filter.status == status_of(state, chain, variant, id))
+}
+
+fn page_of(state: State, chain: Chain, variant: Name, filter: Filter, wanted: Paging) -> Page {
+  claim result.totals == coverage.add_up(coverage.grade_items(state, chain, variant))
+  claim every row in result.rows { is_right_row(state, chain, variant, row) }
+
+  // It has each row that's asked for, once, up to where the next page begins.
+  claim every id: Name {
+    result.rows.any(row => row.item == id)
+      == (is_asked_for(state, chain, variant, filter, wanted, id) and id <= (result.next else id))
+  }
+
+  claim every i in 0..result.rows.size {
+    every j in 0..i { result.rows[j].item < result.rows[i].item }
+  }
+
+  claim if result.next is some(next) { next > wanted.cursor }
+
+  grades = coverage.grade_items(state, chain, variant)
+  totals = coverage.add_up(grades)
+  var rows = List<Row>(), stop_count = 0, links_read = 0
+  for done, grade in grades {
+    invariant if rows.is_empty() { stop_count == 0 and links_read == 0 }
+    invariant every row in rows { is_right_row(state, chain, variant, row) }
+    invariant every row in rows {
+      is_asked_for(state, chain, variant, filter, wanted, row.item)
+        and done > 0
+        and row.item <= grades[done - 1].id
     }
 
-    page
-  })
+    invariant every earlier in grades[..done] {
+      if is_asked_for(state, chain, variant, filter, wanted, earlier.id) {
+        rows.any(row => row.item == earlier.id)
+      }
+    }
+
+    invariant every i in 0..rows.size {
+      every j in 0..i { rows[j].item < rows[i].item }
+    }
+
+    if grade.id <= wanted.cursor or (filter.status else grade.status) != grade.status { continue }
+    if rows.size == wanted.limit or stop_count >= stops_per_page or links_read >= links_per_page {
+      next = rows.last()?.item
+      return Page { totals, rows, next }
+    }
+
+    traced = tracing.trace_item(state, chain.steps, variant, grade.id)
+    stop_count += traced.stops.size
+    links_read += traced.links_read
+    row = Row {
+      item: grade.id,
+      status: grade.status,
+      evidence: traced.evidence,
+      stops: traced.stops,
+      has_more_stops: traced.has_more_stops,
+    }
+
+    prove is_right_row(state, chain, variant, row) by {
+      coverage.current_chain_is_complete(state, chain.steps, variant, grade.id)
+    }
+
+    rows.push(row)
+  }
+
+  Page { totals, rows, next: none }
 }
