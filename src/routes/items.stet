@@ -79,6 +79,16 @@ data Edit { revision: Int?, variants: List<Name>?, fields: Map<Name, Value?> = M
 Edit is Json { null_is_none = false }
 
 fn Edit.applied_to(self, content: Content) -> Content {
+  // A slip here could change a watched field that the engineer never named.
+  claim every name: Name {
+    result.fields.get(name)
+      == if @fields.get(name) is some(value) { value } else { content.fields.get(name) }
+  }
+
+  claim every name: Name {
+    result.variants.has(name) == (@variants else content.variants).has(name)
+  }
+
   var fields = copy content.fields
   for name, value in @fields {
     if value is some(text) {

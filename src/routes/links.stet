@@ -6,10 +6,11 @@ import server/http { Created, Request, Response, SignedIn }
 import server/verbs { Verbs }
 import ../access
 import ../item { Item, Stamp }
-import ../link { Changes, Link, LinkKey, Revisions }
+import ../link { Changes, Link, LinkKey, Revisions, changes_of }
 import ../model { End, Name }
 import ../refusal
 import ../state { database, State }
+import ../suspicion { item_of }
 import ./paging { Paging }
 
 pub fn add_routes(edit router: http.Router<Text>) {
@@ -101,7 +102,37 @@ fn field_changes(state: State, id: Name, changes: Changes) -> List<FieldChange> 
   })
 }
 
+// `shown` has each of these fields, with its value before the first of the edits and its value now.
+spec fn shows_changes(shown: [FieldChange], state: State, id: Name, changes: Changes) -> Bool {
+  earlier = state.history.row((id, changes.first_revision - 1))?.content else return false
+  current = state.items.row(id) else return false
+  every name in changes.fields {
+    any change in shown {
+      change.item == id
+        and change.field == name
+        and change.was == earlier.fields.get(name)
+        and change.now == current.content.fields.get(name)
+    }
+  }
+}
+
 fn detail(state: State, key: LinkKey) -> LinkDetail {
+  claim fails == (state.links.row(key) is none)
+
+  // A reviewer who confirms the revisions that they're given has been shown all that this clears.
+  claim if succeeds and state.links.row(key) is some(stored) {
+    every end: End {
+      if changes_of(stored, end) is some(unreviewed) {
+        shows_changes(result.changes, state, item_of(key, end), unreviewed)
+      }
+    }
+  }
+
+  claim if succeeds {
+    state.items.row(key.from)?.revision == result.revisions.from
+      and state.items.row(key.to)?.revision == result.revisions.to
+  }
+
   stored = error.found(state.links.get(key))
   var changes = List<FieldChange>()
   for end in End.all {
