@@ -22,6 +22,7 @@ test "an edit changes only what it names, and history keeps every revision" {
 
     expect team.engineer.delete("/items/N1").status() == 204
     expect team.reviewer.get("/items/N1").status() == 404
+    expect team.reviewer.get("/items/N2/history").status() == 404
     history = team.reviewer.get("/items/N1/history")
     expect history.int_at("revisions.size") == 4
     expect history.text_at("revisions.1.fields.owner") == "Ann"

@@ -1,3 +1,4 @@
+import tasks
 import server/scenarios { kill, start }
 import ../scenes { Team, confirm_at, set_up_team, with_server }
 
@@ -124,5 +125,26 @@ test "a covered row still shows its incomplete chains, but not other variants' l
     set_variants(team, "R3", `["clinic"]`)
     expect status_of_need(team) == "covered"
     expect stops_of_need(team) == `[{"path":["N","R2"],"link_type":"verifies","reason":"no_link"}]`
+  })
+}
+
+test "a table that's read during two edits shows the data of one moment" {
+  with_server(() => {
+    team = set_up_team()
+    team.add_chain()
+    (page, _, _) = simulate(
+      only: [],
+      () => tasks.all(
+        () => team.reviewer.get("/coverage/verified/home"),
+        () => team.set_field("N", "text", "second"),
+        () => team.set_field("T", "result", "fail"),
+      ),
+    )
+
+    status = page.text_at("rows.0.status")
+    expect page.int_at("totals.{status}") == 1 and page.int_at("totals.total") == 1
+    expect page.contains(`"evidence"`) == (status != "uncovered")
+    expect (page.int_at("rows.0.stops.size") == 0) == (status == "covered")
+    expect status_of_need(team) == "uncovered"
   })
 }
