@@ -1,5 +1,6 @@
-import server/scenarios { kill, start }
-import ../scenes { add_person, hire, log_in, try_login, with_server }
+import server/scenarios { anonymous, kill, start }
+import server/two_worlds
+import ../scenes { add_person, confirm_at, hire, log_in, try_login, with_server }
 
 with scenarios
 
@@ -57,5 +58,36 @@ test "a person changes their own password" {
       == 200
     expect try_login("ann", "ann+password").status() == 401
     expect try_login("ann", "a+new+password").status() == 200
+  })
+}
+
+test "nobody but the admin can tell which password and role another person was given" {
+  set_time_limit(5m)
+  two_worlds.run(with_server, worlds => {
+    admin = log_in("admin")
+    bo = hire(admin, "bo", "engineer")
+    _ = admin.patch("/people/{admin.get("/me").text_at("id")}", `{"roles":["regulatory"]}`)
+    _ = admin.put("/variants/home", `{"title":"home"}`)
+    _ = admin.put("/item-types/need", `{"fields":{}}`)
+    _ = admin.put("/link-types/need", `{"from":"need","to":"need","watches":{}}`)
+
+    path = "/people/{add_person(admin, "ann", "engineer").text_at("id")}"
+    _ = worlds.secretly_either(
+      owner: admin,
+      outsiders: [bo, anonymous()],
+      () => admin.patch(path, `{"roles":["engineer"],"password":"the first secret"}`),
+      () => admin.patch(path, `{"roles":["reviewer"],"password":"the other secret"}`),
+    )
+
+    // The test can't make up these requests by itself.
+    _ = bo.post("/items", `{"id":"N","item_type":"need","variants":["home"]}`)
+    _ = bo.post("/items", `{"id":"M","item_type":"need","variants":["home"]}`)
+    expect bo.post("/links", `{"link_type":"need","from":"N","to":"M"}`).status() == 201
+    _ = confirm_at(bo, "/links/need/N/M", 1, 1)
+    for used in ["/variants/home", "/item-types/need", "/link-types/need", "/items/N"] {
+      _ = bo.delete(used)
+    }
+
+    _ = bo.put("/me/password", "current_password=the+first+secret&password=a+new+password", :form)
   })
 }
