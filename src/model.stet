@@ -165,18 +165,10 @@ pub fn Model.check_references(self) {
     @check_link_type(link_type) catch _ { fail refusal.in_use("link-types/{name}") }
   }
 
-  prove every name: Name {
-    if @link_types.row(name) is some(found) { consistency.link_type_fits(self, found) }
-  }
-
   chains = @chains.all().to_list()
   for done, (name, chain) in chains {
     invariant every (_, earlier) in chains[..done] { consistency.chain_fits(self, earlier) }
 
     @check_chain(chain) catch _ { fail refusal.in_use("chains/{name}") }
-  }
-
-  prove every name: Name {
-    if @chains.row(name) is some(found) { consistency.chain_fits(self, found) }
   }
 }

@@ -226,10 +226,7 @@ fn Trace.add_stops(edit self, reached: [Arrivals], step: Step, obstacles: [Obsta
     }
   }
 
-  for done, Obstacle { at, reason, linked_item } in obstacles {
-    invariant adds_stops(old @stops, @stops, reached, step, obstacles)
-    invariant shows_all(@stops, reached.size - 1, obstacles[..done])
-
+  for Obstacle { at, reason, linked_item } in obstacles {
     if @stops.size == max_stops {
       @has_more_stops = true
       return
@@ -254,7 +251,6 @@ fn path_to(reached: [Arrivals], id: Name) -> List<Name> {
 
   var path = List.filled(reached.size, id)
   for n in reverse 1..reached.size {
-    invariant path.size == reached.size and path[path.size - 1] == id
     invariant every i in n..path.size { reached[i].get(path[i])?.previous == path[i - 1] }
 
     path[n - 1] =

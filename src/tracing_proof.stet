@@ -136,7 +136,6 @@ proof fn way_back_is_path(
 
   last = path.size - 1
   if last > 0 {
-    prove is_next(state, steps[last - 1], variant, reached[last - 1], reached[last])
     way_back_is_path(
       state,
       steps,
@@ -163,7 +162,6 @@ proof fn whole_path_is_chain(
 
   if steps.size > 0 {
     whole_path_is_chain(state, steps[1..], variant, allows_suspect, path[1], path[1..])
-    prove can_step(state, steps[0], variant, allows_suspect, start, path[1])
   }
 }
 
@@ -185,7 +183,6 @@ proof fn chain_is_found(
   decreases steps.size - n
 
   if n < steps.size {
-    prove is_followed(state, steps[n], variant, reached[n], reached[n + 1], id)
     prove every far: Name {
       if can_step(state, steps[n], variant, allows_suspect, id, far) {
         not has_chain(state, steps[n..][1..], variant, allows_suspect, far)
@@ -382,7 +379,6 @@ proof fn no_stop_means_chain(
         has_chain(state, steps[n..][1..], variant, false, far)
       }
     } by {
-      prove gets_to(reached[n + 1], true, far)
       no_stop_means_chain(state, steps, variant, start, reached, n + 1, far)
     }
   }

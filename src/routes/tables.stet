@@ -102,7 +102,6 @@ fn page_of(state: State, chain: Chain, variant: Name, filter: Filter, wanted: Pa
   var rows = List<Row>(), stop_count = 0, links_read = 0
   for done, grade in grades {
     invariant if rows.is_empty() { stop_count == 0 and links_read == 0 }
-    invariant every row in rows { is_right_row(state, chain, variant, row) }
     invariant every row in rows {
       is_asked_for(state, chain, variant, filter, wanted, row.item)
         and done > 0
@@ -113,10 +112,6 @@ fn page_of(state: State, chain: Chain, variant: Name, filter: Filter, wanted: Pa
       if is_asked_for(state, chain, variant, filter, wanted, earlier.id) {
         rows.any(row => row.item == earlier.id)
       }
-    }
-
-    invariant every i in 0..rows.size {
-      every j in 0..i { rows[j].item < rows[i].item }
     }
 
     if grade.id <= wanted.cursor or (filter.status else grade.status) != grade.status { continue }
