@@ -20,6 +20,8 @@
 5. Covered, suspect and uncovered items add up exactly to the total.
 6. Every item that isn't covered shows where its chains stop.
 7. Only regulatory staff change the model, and only engineers write and connect items.
+8. Every stored item, link, link type and chain fits the model as it is now.
+9. Every change to an item is in its history, which is never rewritten.
 
 ## Other rules
 - Everyone who is signed in can read the model, items, links and tables.

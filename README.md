@@ -106,21 +106,59 @@ page's `next`. A page may be short, so read on until there's no `next`. An error
 and a `message`, and its `field` names the bad input, or what relies on the thing being changed.
 
 ## What's proved, and what's tested
-Proved, taking the store's tables to work as documented:
+The numbers are those of the rules in NOTES.md. Every proof takes the store's tables to work as
+documented, and says nothing of a request that panics or runs out of time.
+
+### Proved for every route, including any that's added later
+- Changing a watched field marks that end of the link with the field and the item's new revision (2).
+  Nothing else marks a link, and no other field is listed (3).
+- An unreviewed change stays on its link, whatever is edited later, until a reviewer removes the link
+  or confirms it at a revision that exists and has that change (4).
+- Only regulatory staff change the model. Only engineers write items, make links and remove current
+  ones (7). Only an admin gives out roles.
+- Every item fits its type and has at least one variant, all of which exist. Its type never changes.
+  Every link joins two different items of the types that it allows. Every link type and chain names
+  only types, fields and values that exist, and a chain's steps join up (8).
+- Every change to an item is in its history, which is never rewritten (9).
+
+These are about what's saved. They trust the login to say who is calling, and a server that refused
+every write would keep them too. Rules 4 and 8 are proved by showing that a new server's data is
+sound and that each change keeps it so. Nothing rechecks the data that's already on disk.
+
+### Proved of the functions that work out a reply or an edit
 - An item is graded covered exactly if it has a complete chain of current links within the variant,
-  and suspect exactly if it has a complete chain but none of current links. It has no such chain if
-  the variant has no item with the values that the last step requires.
-- Each item of the starting type and the variant is graded once, and no other is. The covered,
-  suspect and uncovered counts add up to the number that were graded.
-- Saving an item's new content marks each link that watches a changed field at that item's end, and
-  leaves the suspicion on every other link as it was.
-- Confirming a link makes it current, unless it's marked with a later revision than the reviewer
-  named. Then it's refused, and the link is unchanged.
+  and suspect exactly if it has a complete chain but none of current links. It isn't covered if the
+  variant has no item with the values that the last step requires (1).
+- Each item of the starting type and the variant is graded once, and no other is. Each total counts
+  the items with that status, and the three add up to the number that were graded (5).
+- A row has `evidence` exactly if it isn't uncovered. That's a complete chain from its item, and all
+  of its links are current exactly if the row is covered.
+- A row that isn't covered has at least one stop. Each stop has a real path and a true reason, and
+  none is missing unless the row has 1,000 and says that it has more (6).
+- A page of a table has each row that was asked for, once and in order, from its cursor up to its
+  `next`. That's of one page, since the data may change before the next is read.
+- A suspect link shows each unreviewed field, with its value now and in the revision before the
+  first unreviewed edit at that end. The revisions that it gives are those of the values shown (4).
+- A confirmation is judged by the revisions that the reviewer sent. It's refused as stale, and the
+  link is unchanged, exactly if the link is marked with a later one (4).
+- An edit sets or clears the fields that it names, and leaves the others as they were.
 
-Checked at run time, on every change that's saved: who may change roles, the model and items, make
-links and lift suspicion; that links join existing items of the allowed types; that only a watched
-edit makes a link suspect, and always does; and that history has every revision and is never rewritten.
+These stop at the functions' answers. Reading the request, looking up the chain that it names and
+writing the JSON are only tested.
 
-Only tested: the routes that feed those functions and send their answers, paging, and validation.
-A row's `evidence` and `stops` are compared with a plain model on random graphs. Simulations try
-races, crashes and disk faults, and test/run.stet fills the built server to its quotas and kills it.
+### Checked at run time, on every change that's saved
+The quotas on items, links and definitions are only checked, and not proved. These are checked as
+well as proved: who may change what, history, that an item keeps its type, that links join existing
+items of the allowed types, that a watched edit and nothing else makes a link suspect, and that a
+confirmation names revisions as late as the changes that it clears.
+
+### Only tested
+- That a valid request is accepted, and which error an invalid one gets.
+- Logins, and the names and times in a history or on a link.
+- That no reply gives away another person's password or roles, unless it's to the admin.
+- That a row lists no stop twice, and says that it has more only if it does. Grades, evidence and
+  stops are also compared with a plain model on random graphs, and edits and reviews with another
+  over HTTP.
+- A page's size, the lists of items, revisions and links, and the limit on an item's size.
+- Races, crashes and disk faults, in simulations. test/run.stet fills the built server to its quotas
+  and kills it.
