@@ -138,9 +138,9 @@ sound and that each change keeps it so. Nothing rechecks the data that's already
 - A page of a table has each row that was asked for, once and in order, from its cursor up to its
   `next`. That's of one page, since the data may change before the next is read.
 - A suspect link shows each unreviewed field, with its value now and in the revision before the
-  first unreviewed edit at that end. The revisions that it gives are those of the values shown (4).
-- A confirmation is judged by the revisions that the reviewer sent. It's refused as stale, and the
-  link is unchanged, exactly if the link is marked with a later one (4).
+  first unreviewed edit at that end. It gives the revisions that its items have at that moment (4).
+- A confirmation is judged by the revisions that the reviewer sent. If they exist, it makes the link
+  current unless the link is marked with a later one, and then it leaves the link unchanged (4).
 - An edit sets or clears the fields that it names, and leaves the others as they were.
 
 These stop at the functions' answers. Reading the request, looking up the chain that it names and
