@@ -1,6 +1,6 @@
 import tasks
 import server/scenarios
-import ../scenes { confirm_at, refused, set_up_team, with_server }
+import ../scenes { confirm_at, hire, refused, set_up_team, with_server }
 
 with scenarios
 
@@ -177,6 +177,32 @@ test "a confirmation has to cover every watched change, and no other" {
     }
 
     expect team.link_statuses() == "current suspect"
+  })
+}
+
+test "a stale confirmation is refused after another reviewer has dealt with the change" {
+  with_server(() => {
+    team = set_up_team()
+    late = hire(team.admin, "late", "reviewer")
+    team.add_chain()
+    for text in ["second", "third"] { team.set_field("N", "text", text) }
+
+    expect confirm_at(team.reviewer, need_link, 3, 1).status() == 200
+    expect confirm_at(late, need_link, 2, 1).status() == 409
+    expect late.get(need_link).text_at("confirmed.by") == "rev"
+  })
+}
+
+test "a stale confirmation is refused after the link has been made again" {
+  with_server(() => {
+    team = set_up_team()
+    team.add_chain()
+    expect team.engineer.delete(need_link).status() == 204
+    team.set_field("R", "text", "second")
+    expect team.try_link("leads-to", "N", "R").status() == 201
+
+    expect confirm_at(team.reviewer, need_link, 1, 1).status() == 409
+    expect not team.reviewer.get(need_link).contains("confirmed")
   })
 }
 
