@@ -6,7 +6,7 @@ import server/store
 import ./access { Role }
 import ./consistency
 import ./item { Content, Item, Revision, Stamp }
-import ./link { Link, LinkKey }
+import ./link { Link, LinkKey, Revisions }
 import ./model { End, Model, Name }
 import ./suspicion
 import ./suspicion_rules
@@ -123,6 +123,17 @@ fn State.allows_link(self, key: LinkKey) -> Bool {
   allowed = @model.link_types.get(key.link_type) else return false
   @items.read(key.from, found => found.item_type == allowed.from) == true
     and @items.read(key.to, found => found.item_type == allowed.to) == true
+}
+
+// Whether each field that the link watches has the value that it had in these revisions.
+pub fn State.is_as_seen(self, key: LinkKey, seen: Revisions) -> Bool {
+  link_type = @model.link_types.get(key.link_type) else return false
+  End.all.all(end => {
+    id = key.item_at(end)
+    was = @history.get((id, seen.at(end)))?.content else return false
+    now = @items.get(id)?.content else return false
+    link_type.watches.at(end).all(name => was.fields.get(name) == now.fields.get(name))
+  })
 }
 
 fn is_suspect(row: Link?) -> Bool { row is some(stored) and stored.is_suspect() }
@@ -269,6 +280,16 @@ pub State is saved_state.Stored {
 
     kept_was_seen = tx.keeps_rule("a confirmation clears only what the reviewer saw", was_seen)
     proved require kept_was_seen
+
+    is_fairly_signed = links.all_changes(before.links, (key, old_link, new_link) => {
+      now = new_link else return true
+      (now.confirmed == old_link?.confirmed and now.reviewed == old_link?.reviewed)
+        or (is_reviewer and now.reviewed is some(seen) and after.is_as_seen(key, seen))
+    })
+
+    kept_is_fairly_signed =
+      tx.keeps_rule("a link is signed only by a reviewer who saw its values", is_fairly_signed)
+    proved require kept_is_fairly_signed
 
     within_quota = links.size() <= max_links
       and links.all_changes(before.links, (key, old_link, _) => {

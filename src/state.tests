@@ -1,7 +1,6 @@
 // These tests break each rule in `State.rules` on purpose. The routes never do, so nothing else
 // would notice if a rule were weakened or removed.
 
-import ./link { Revisions }
 import ./model { Chain, ItemType, LinkType, Step, Variant, Watches }
 
 const signed = Stamp { by: "ann", at: Moment.epoch() }
@@ -226,6 +225,18 @@ test "a confirmation clears only what the reviewer saw" {
   expect broken_rule(before, "reviewer", state => clear_at(edit state, 1)).contains("reviewer saw")
   expect broken_rule(before, "reviewer", state => connect(edit state, refines))
     .contains("reviewer saw")
+}
+
+test "a link is signed only by a reviewer who saw its values" {
+  var before = with_suspect_link()
+  clear_at(edit before, 2)
+  before.revise_item("N2", saying("second"), signed)  // The link doesn't watch this end.
+  before.revise_item("N1", Content(["clinic"], saying("second").fields), signed)
+
+  expect broken_rule(before, "reviewer", state => clear_at(edit state, 3)) == ""
+  expect broken_rule(before, "reviewer", state => clear_at(edit state, each(1, 4)))
+    .contains("signed only")
+  expect broken_rule(before, "engineer", state => clear_at(edit state, 3)).contains("signed only")
 }
 
 test "an item has at most 5,000 links" {
