@@ -16,7 +16,7 @@
 2. Changing a field that a link watches always makes that link suspect.
 3. Editing a field that a link doesn't watch never makes it suspect.
 4. A link stays suspect until a reviewer has dealt with it, and a confirmation never clears a
-   change that the reviewer hadn't seen.
+   change that the reviewer hadn't seen, or puts their name to a watched value that they hadn't.
 5. Covered, suspect and uncovered items add up exactly to the total.
 6. Every item that isn't covered shows where its chains stop.
 7. Only regulatory staff change the model, and only engineers write and connect items.
@@ -32,8 +32,9 @@
   matters in them, and in values. A path with any other name gets 404.
 - An item applies to at least one variant, and its type never changes. A value can't be blank.
 - Giving a watched field a value, or clearing it, is a change. Saving the same content isn't.
-- Undoing an edit doesn't lift suspicion. Changing what a link type watches affects only later edits.
-- A confirmation isn't held up by later edits to fields that the link doesn't watch.
+- Undoing an edit doesn't lift suspicion. Changing what a link type watches neither lifts nor casts it.
+- A confirmation gets 409 if a field that the link now watches differs from what the reviewer saw,
+  even if the link is current. It isn't held up by later edits to other fields.
 - An item can't be linked to itself, or deleted while it has links. A deleted item keeps its history,
   and its id can't be used again.
 - Only items have a history. A link shows who made it and who last confirmed it.

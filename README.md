@@ -114,6 +114,8 @@ documented, and says nothing of a request that panics or runs out of time.
   Nothing else marks a link, and no other field is listed (3).
 - An unreviewed change stays on its link, whatever is edited later, until a reviewer removes the link
   or confirms it at a revision that exists and has that change (4).
+- Only a reviewer confirms a link, even a current one, and only if each watched field still has the
+  value that it had in the revisions which they name (4).
 - Only regulatory staff change the model. Only engineers write items, make links and remove current
   ones (7). Only an admin gives out roles.
 - Every item fits its type and has at least one variant, all of which exist. Its type never changes.
@@ -139,8 +141,8 @@ sound and that each change keeps it so. Nothing rechecks the data that's already
   `next`. That's of one page, since the data may change before the next is read.
 - A suspect link shows each unreviewed field, with its value now and in the revision before the
   first unreviewed edit at that end. It gives the revisions that its items have at that moment (4).
-- A confirmation is judged by the revisions that the reviewer sent. If they exist, it makes the link
-  current unless the link is marked with a later one, and then it leaves the link unchanged (4).
+- A confirmation is judged by the revisions that the reviewer sent. It either makes the link current
+  or leaves it unchanged, and it always leaves it if the link is marked with a later revision (4).
 - An edit sets or clears the fields that it names, and leaves the others as they were.
 
 These stop at the functions' answers. Reading the request, looking up the chain that it names and
@@ -150,7 +152,7 @@ writing the JSON are only tested.
 The quotas on items, links and definitions are only checked, and not proved. These are checked as
 well as proved: who may change what, history, that an item keeps its type, that links join existing
 items of the allowed types, that a watched edit and nothing else makes a link suspect, and that a
-confirmation names revisions as late as the changes that it clears.
+confirmation names revisions that have the watched values and the changes that it clears.
 
 ### Only tested
 - That a valid request is accepted, and which error an invalid one gets.

@@ -222,7 +222,8 @@ fn confirm(
       fail refusal.invalid("revisions", "names a revision that doesn't exist")
     }
 
-    if not stored.confirm(seen, access.stamp(tx)) {
+    // A current link has no marks to go by, but may have been confirmed or made again since then.
+    if not (state.is_as_seen(key, seen) and stored.confirm(seen, access.stamp(tx))) {
       fail error.conflict("a watched field has changed since those revisions", code: "stale")
     }
 
