@@ -48,6 +48,23 @@ test "the admin can't shut themselves out" {
   })
 }
 
+// Restarts the server with this name in ADMIN_NAME.
+fn start_with_admin(name: Str) {
+  start(["ADMIN_NAME={name}", "ADMIN_PASSWORD={name} password"])
+}
+
+test "a new admin shuts out one who has left" {
+  with_server(() => {
+    former = log_in("admin")
+    path = "/people/{former.get("/me").text_at("id")}"
+    start_with_admin("successor")
+
+    expect log_in("successor").patch(path, `{"disabled":true}`).status() == 200
+    expect former.patch(path, `{"roles":["reviewer"]}`).status() == 401
+    expect try_login("admin", "admin+password").status() == 403
+  })
+}
+
 test "a person changes their own password" {
   with_server(() => {
     ann = hire(log_in("admin"), "ann", "engineer")
