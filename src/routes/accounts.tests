@@ -65,6 +65,33 @@ test "a new admin shuts out one who has left" {
   })
 }
 
+// "ann" is an engineer, whom a start with her name mustn't make an admin.
+type AdminName = admin | ann | bo | cy
+type Starts = List<AdminName> where it.size <= 4
+
+test "after any starts, an admin manages earlier admins and no later one" (starts: Starts) {
+  set_time_limit(120s)
+  with_server(() => {
+    ann = hire(log_in("admin"), "ann", "engineer")
+    var admins: List<AdminName> = [:admin]
+    for name in starts {
+      start_with_admin(name.name)
+      if name != :ann { admins.push_unique(name) }
+    }
+
+    expect ann.get("/people").status() == 403
+
+    clients = admins.map(name => log_in(name.name))
+    paths = clients.map(client => "/people/{client.get("/me").text_at("id")}")
+    for at, client in clients {
+      for other, path in paths {
+        expect client.patch(path, `{"disabled":true}`).status()
+          == if other < at { 200 } else { 403 }
+      }
+    }
+  })
+}
+
 test "a person changes their own password" {
   with_server(() => {
     ann = hire(log_in("admin"), "ann", "engineer")
