@@ -15,6 +15,9 @@ NOTES.md has the rules, and the questions that the brief left open.
 It listens on 127.0.0.1:8080 (`HOST`, `PORT`), and keeps its data in data/ (`DATA`). One server holds
 one maker's model. If it's reached by a domain name, list that in `HOSTS`.
 
+To replace an admin, start the server with a new `ADMIN_NAME` and `ADMIN_PASSWORD`. The new admin can
+disable any earlier one, or set their password. No admin can do either to a later one.
+
 ## A tour
 The admin logs in. Here they take every role, though they'd usually add people instead.
 

@@ -2,6 +2,7 @@
 // but the list of people.
 import error
 import json { Json }
+import server/members { Members }
 import server/saved_state { Tx }
 import ./item { Stamp }
 import ./link { Link }
@@ -11,8 +12,14 @@ import ./state { State }
 pub type Role = regulatory | engineer | reviewer
 pub Role is Json
 
-// The server library's role for those who manage accounts. It gives none of the roles above.
+// The server library's lowest role that manages accounts. It gives none of the roles above.
 pub const admin_rank = 1
+
+// Staff can disable only those of a lower rank, so each new admin outranks everyone before them.
+pub fn new_admin_rank(people: Members) -> Int {
+  highest = people.list().items.map(member => member.role).max() else return admin_rank
+  highest + 1
+}
 
 // Whether the person that this change is made for has the role.
 pub fn acts_as(state: State, tx: Tx, role: Role) -> Bool {
