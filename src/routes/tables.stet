@@ -65,7 +65,11 @@ spec fn is_right_row(state: State, chain: Chain, variant: Name, row: Row) -> Boo
       == (evidence is some(path) and is_path(state, chain.steps, variant, false, item, path))
     and (status == :covered or not stops.is_empty())
     and (every stop in stops { is_true_stop(state, chain.steps, variant, item, stop) })
-    and (has_more_stops or has_every_stop(state, chain.steps, variant, item, stops))
+    and if has_more_stops {
+      stops.size == 1_000
+    } else {
+      has_every_stop(state, chain.steps, variant, item, stops)
+    }
 }
 
 spec fn is_asked_for(
