@@ -3,12 +3,20 @@
 ## Open questions for the owner
 - **Is one complete chain enough?** A need with two requirements is covered once either of them
   leads to a passing test. The other branch is still listed among the row's stops. To demand a test
-  for every requirement, define a second chain that starts at requirements.
+  for every requirement, define a second chain that starts at requirements. But no chain can demand
+  that every test passes: a requirement with one passing and one failing test is covered.
 - **Should a new link need a review?** It starts as current, on the word of the engineer who made
   it. So an engineer can remove a current link, edit an item and link it again with no review.
+  Its need stays covered, and nothing in the API shows that there was an earlier link.
 - **Should a change of variants cast suspicion?** It doesn't, since only fields can be watched. So
   adding a variant to a passing test makes it count for that variant at once.
-- **May an item appear twice in a chain?** It may, if the chain passes through its type twice.
+- **May an item appear twice in a chain?** It may, if the chain passes through its type twice. So
+  a chain that goes along a link type and back again is complete with a single link.
+- **Should history have a quota, or move to disk?** Each revision keeps the whole item in memory, for
+  good. About 3,000 small edits to an item of the largest size fill a server that has 512 MB. Then
+  no edit is saved, not even a failed test's result, until it's given more (`STET_MEMORY`).
+- **Should a list refuse a filter that names nothing?** It's just empty, so a misspelled `link_type`
+  in `GET /links?status=suspect` reads as if nothing needed a review. A table gets 404 instead.
 
 ## Rules that must always hold
 1. A chain counts only if every link in it is current, and every item in it applies to the same
