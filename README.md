@@ -159,7 +159,7 @@ confirmation names revisions that have the watched values and the changes that i
 
 ### Only tested
 - That a valid request is accepted, and which error an invalid one gets.
-- Logins, and the names and times in a history or on a link.
+- Logins, which admin can disable whom, and the names and times in a history or on a link.
 - That no reply gives away another person's password or roles, unless it's to the admin.
 - That a row lists no stop twice, and says that it has more only if it does. Grades, evidence and
   stops are also compared with a plain model on random graphs, and edits and reviews with another
