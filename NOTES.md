@@ -1,17 +1,8 @@
 # Notes
 
 ## Open questions for the owner
-- **Is one complete chain enough?** A need with two requirements is covered once either of them
-  leads to a passing test. The other branch is still listed among the row's stops. To demand a test
-  for every requirement, define a second chain that starts at requirements. But no chain can demand
-  that every test passes: a requirement with one passing and one failing test is covered.
-- **Should a new link need a review?** It starts as current, on the word of the engineer who made
-  it. So an engineer can remove a current link, edit an item and link it again with no review.
-  Its need stays covered, and nothing in the API shows that there was an earlier link.
-- **Should a change of variants cast suspicion?** It doesn't, since only fields can be watched. So
-  adding a variant to a passing test makes it count for that variant at once.
-- **May an item appear twice in a chain?** It may, if the chain passes through its type twice. So
-  a chain that goes along a link type and back again is complete with a single link.
+- **Should a link that's made again need a review?** An engineer can remove a current link, edit an
+  item and link it again with no review.
 - **Should history have a quota, or move to disk?** Each revision keeps the whole item in memory, for
   good. About 3,000 small edits to an item of the largest size fill a server that has 512 MB. Then
   no edit is saved, not even a failed test's result, until it's given more (`STET_MEMORY`).
@@ -39,6 +30,12 @@
 - Names and ids have 1 to 64 ASCII letters, digits or `-_.`, and begin with a letter or digit. Case
   matters in them, and in values. A path with any other name gets 404.
 - An item applies to at least one variant, and its type never changes. A value can't be blank.
+- One complete chain is enough to cover an item, so a requirement with one passing and one failing
+  test is covered. The other branches are still listed among the row's stops.
+- An item may appear twice in a chain, so one that goes along a link type and back again is complete
+  with a single link.
+- A link that has never existed starts current.
+- Changing an item's variants casts no suspicion, so a passing test counts for a new variant at once.
 - Giving a watched field a value, or clearing it, is a change. Saving the same content isn't.
 - Undoing an edit doesn't lift suspicion. Changing what a link type watches neither lifts nor casts it.
 - A confirmation gets 409 if a field that the link now watches differs from what the reviewer saw,
