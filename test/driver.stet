@@ -7,10 +7,10 @@ import web
 
 const password = "a long password"
 
-// Starts the server, and waits until it says that it's ready.
-pub fn start() -> exec.Child {
+// Starts the server, and waits until it says that it's ready. `memory` is a limit, such as "512M".
+pub fn start(memory: Str? = none) -> exec.Child {
   program = settings.program("PROGRAM") else panic("PROGRAM isn't set")
-  options = exec.Start {
+  var options = exec.Start {
     output: :pipe,
     env: [
       exec.Variable { name: "ADMIN_NAME", value: "admin" },
@@ -18,6 +18,8 @@ pub fn start() -> exec.Child {
     ],
     overrides: exec.any_environment(),
   }
+
+  if memory is some(value) { options.env.push(exec.Variable { name: "STET_MEMORY", value }) }
 
   :started(server) = exec.start(program, options) else panic("the server didn't start")
   if Exec.stream(server, :output)?.next() is none { panic("the server didn't start") }
@@ -60,4 +62,38 @@ pub fn timed<E>(label: Str, f: fn() fails E) {
   began = Clock.monotonic()
   f()
   Log.line("{label}: {Clock.monotonic() - began}")
+}
+
+// Defines a test that has a long `protocol`, and a `run` that's set every night.
+pub fn define_test_type(api: web.Client) {
+  send(api, "PUT", "/variants/home", `{'title':'Home pump'}`, 200)
+  send(api, "PUT", "/item-types/test", `{'fields':{'protocol':{},'run':{},'result':{}}}`, 200)
+}
+
+pub fn add_test(api: web.Client, id: Str, protocol: Str) {
+  body = "\{'id':'{id}','item_type':'test','variants':['home'],'fields':\{'protocol':'{protocol}'}}"
+  send(api, "POST", "/items", body, 201)
+}
+
+pub fn set_field(api: web.Client, id: Str, field: Str, value: Str) {
+  send(api, "PATCH", "/items/{id}", "\{'fields':\{'{field}':'{value}'}}", 200)
+}
+
+pub data Revision { revision: Int, fields: Map<Text, Text> = Map() }
+data History is Json { revisions: List<Revision>, next: Text? }
+
+// Reads an item's whole history, which has to have `count` revisions, in order and each right.
+pub fn check_history(api: web.Client, id: Str, count: Int, is_right: fn(Revision) -> Bool) {
+  var cursor = "", seen = 0
+  loop {
+    page = api.get_json<History>("/items/{id}/history?limit=500&cursor={cursor}")
+    for entry in page.revisions {
+      seen += 1
+      if entry.revision != seen or not is_right(entry) { panic("{id}'s revision {seen} is wrong") }
+    }
+
+    cursor = page.next else break
+  }
+
+  if seen != count { panic("{id} has {seen} revisions, and not {count}") }
 }
