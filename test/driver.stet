@@ -19,7 +19,9 @@ pub fn start(memory: Str? = none) -> exec.Child {
     overrides: exec.any_environment(),
   }
 
-  if memory is some(value) { options.env.push(exec.Variable { name: "STET_MEMORY", value }) }
+  if memory is some(value) {
+    options.env.push(exec.Variable { name: "STET_MEMORY", value })
+  }
 
   :started(server) = exec.start(program, options) else panic("the server didn't start")
   if Exec.stream(server, :output)?.next() is none { panic("the server didn't start") }

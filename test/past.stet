@@ -1,0 +1,76 @@
+// The past is limited by the disk, and not by memory. This repeats each kind of work that leaves
+// the present no larger, until what it left behind would have filled a small server's memory.
+import exec
+import web
+import ./driver {
+  add_test, check_history, define_test_type, in_parallel, log_in, send, set_field, start,
+}
+
+// About 13 MB of this is free for rows.
+const memory = "32M"
+
+const protocol = "a".repeat(20_000)
+const rounds = 1_000
+
+fn edit_a_field(api: web.Client) {
+  add_test(api, "edited", protocol)
+  for n in 0..rounds { set_field(api, "edited", "run", "{n + 2}") }
+}
+
+fn change_variants(api: web.Client) {
+  send(api, "PUT", "/variants/clinic", `{'title':'Clinic pump'}`, 200)
+  add_test(api, "moved", protocol)
+  for n in 0..rounds {
+    variant = if n % 2 == 0 { "clinic" } else { "home" }
+    send(api, "PATCH", "/items/moved", "\{'variants':['{variant}']}", 200)
+  }
+}
+
+fn delete_items(api: web.Client) {
+  for n in 0..rounds {
+    add_test(api, "deleted{n}", protocol)
+    send(api, "DELETE", "/items/deleted{n}", "", 204)
+  }
+}
+
+// Each link joins another pair of items, and all of its names are as long as they may be.
+fn remove_links(api: web.Client) {
+  link_type = "a".repeat(64)
+  send(api, "PUT", "/link-types/{link_type}", `{'from':'test','to':'test','watches':{}}`, 200)
+  ids = List.filled_by(280, n => n.zero_pad(64))
+  for id in ids { add_test(api, id, "short") }
+
+  in_parallel(ids.size, n => {
+    from = ids[n]
+    for to in ids.filter(id => id != from) {
+      send(api, "POST", "/links", "\{'link_type':'{link_type}','from':'{from}','to':'{to}'}", 201)
+      send(api, "DELETE", "/links/{link_type}/{from}/{to}", "", 204)
+    }
+  })
+}
+
+fn has_protocol(entry: driver.Revision) -> Bool { entry.fields.get("protocol") == protocol }
+
+fn main() {
+  var server = start(memory)
+  api = log_in()
+  define_test_type(api)
+  edit_a_field(api)
+  change_variants(api)
+  delete_items(api)
+  remove_links(api)
+
+  _ = exec.stop(server, :kill, 0s)
+  server = start(memory)
+  check_history(api, "edited", rounds + 1, entry => {
+    has_protocol(entry) and (entry.revision == 1 or entry.fields.get("run") == "{entry.revision}")
+  })
+
+  check_history(api, "moved", rounds + 1, has_protocol)
+  for n in 0..rounds {
+    check_history(api, "deleted{n}", 2, entry => has_protocol(entry) == (entry.revision == 1))
+  }
+
+  set_field(api, "edited", "result", "fail")
+  _ = exec.stop(server, :kill, 0s)
+}
