@@ -3,9 +3,6 @@
 ## Open questions for the owner
 - **Should a link that's made again need a review?** An engineer can remove a current link, edit an
   item and link it again with no review.
-- **Should history have a quota, or move to disk?** Each revision keeps the whole item in memory, for
-  good. About 3,000 small edits to an item of the largest size fill a server that has 512 MB. Then
-  no edit is saved, not even a failed test's result, until it's given more (`STET_MEMORY`).
 - **Should a list refuse a filter that names nothing?** It's just empty, so a misspelled `link_type`
   in `GET /links?status=suspect` reads as if nothing needed a review. A table gets 404 instead.
 
@@ -20,7 +17,8 @@
 6. Every item that isn't covered shows where its chains stop.
 7. Only regulatory staff change the model, and only engineers write and connect items.
 8. Every stored item, link, link type and chain fits the model as it is now.
-9. Every change to an item is in its history, which is never rewritten.
+9. Every change to an item is in its history, which is never rewritten. Every revision ever saved can
+   still be read, unchanged.
 
 ## Other rules
 - Everyone who is signed in can read the model, items, links and tables.
@@ -49,4 +47,5 @@
 - The quotas are 50,000 items, 200,000 links, 5,000 links on one item, and 200 definitions of each
   kind. An item type has up to 50 fields, a field 100 choices, and a chain 10 steps. An item's values
   take up to 100,000 bytes, a title, choice or required value 200, and a request 256 KiB.
-- History is kept in memory with the rest and has no quota. Writes get 507 when memory runs short.
+- History has no quota, and is limited by the disk and not by memory. Writes get 507 when the disk is
+  full, or when the items and links that exist now fill the memory.

@@ -15,6 +15,10 @@ NOTES.md has the rules, and the questions that the brief left open.
 It listens on 127.0.0.1:8080 (`HOST`, `PORT`), and keeps its data in data/ (`DATA`). One server holds
 one maker's model. If it's reached by a domain name, list that in `HOSTS`.
 
+The model, items and links are held in memory (`STET_MEMORY`). History is read from the disk, where
+each revision has the whole item, and up to 350 MB more is held in reserve. The first start on data
+whose history was in memory moves it, and going back to such a build then takes a backup.
+
 To replace an admin, start the server with a new `ADMIN_NAME` and `ADMIN_PASSWORD`. The new admin can
 disable any earlier one, or set their password. No admin can do either to a later one.
 
@@ -167,3 +171,5 @@ confirmation names revisions that have the watched values and the changes that i
 - A page's size, the lists of items, revisions and links, and the limit on an item's size.
 - Races, crashes and disk faults, in simulations. test/run.stet fills the built server to its quotas
   and kills it.
+- That the past doesn't fill the memory, and reads back after a crash (9). test/past.stet tries that
+  on a small server, and `slow/run.sh`, which the gate doesn't run, on one with 512 MB.

@@ -10,6 +10,7 @@ import server/config
 import server/http
 import server/members
 import server/saved_state
+import server/saved_state_disk
 import ./access
 import ./routes/accounts
 import ./routes/definitions
@@ -46,7 +47,7 @@ fn main() {
 
   // Check the settings first, since opening the data may upgrade it, and that can't be undone.
   http_config.validate(host)
-  with saved_state.Store = database.open() {
+  with saved_state.Store = saved_state_disk.open(database) {
     rank = access.new_admin_rank(database.members())
     members.add_admin_from_env("ADMIN_NAME", "ADMIN_PASSWORD", database, rank)
     cores.each(config.core_count(port), _ => {

@@ -1,5 +1,6 @@
-// The stored data, and the rules that every change to it has to pass. Rows are kept in memory, and
-// each change is synced to a log on disk before its response is sent.
+// The stored data, and the rules that every change to it has to pass. Each change is synced to a
+// log on disk before its response is sent. The present is kept in memory. The past has no quota, so
+// its tables have to be on disk.
 import error
 import server/saved_state { Tx }
 import server/store
@@ -39,7 +40,8 @@ pub type State {
   pub roles: store.Table<Text, List<Role>> = store.Table(),  // by member id
   pub model: Model = Model {},
   pub items: store.Table<Name, Item, store.InMemory, ItemIndexes> = store.Table(),
-  pub history: store.Table<(Name, Int), Revision> = store.Table(),  // by item and revision
+  // By item and revision.
+  pub history: store.Table<(Name, Int), Revision, store.OnDisk> = store.Table(),
   pub links: Links = store.Table(),
 }
 

@@ -6,10 +6,10 @@ import ./driver {
   add_test, check_history, define_test_type, in_parallel, log_in, send, set_field, start,
 }
 
-// About 13 MB of this is free for rows.
-const memory = "32M"
+// The server asks for eight times the size of its program. About 75 MB of this is free for rows.
+const memory = "128M"
 
-const protocol = "a".repeat(20_000)
+const protocol = "a".repeat(99_000)
 const rounds = 1_000
 
 fn edit_a_field(api: web.Client) {
@@ -33,19 +33,42 @@ fn delete_items(api: web.Client) {
   }
 }
 
-// Each link joins another pair of items, and all of its names are as long as they may be.
+// Each link is removed with as many unreviewed fields as it can have, whose names take 6 KB.
 fn remove_links(api: web.Client) {
-  link_type = "a".repeat(64)
-  send(api, "PUT", "/link-types/{link_type}", `{'from':'test','to':'test','watches':{}}`, 200)
-  ids = List.filled_by(280, n => n.zero_pad(64))
-  for id in ids { add_test(api, id, "short") }
+  names = List.filled_by(50, n => "'{n.zero_pad(64)}'")
+  fields = names.map(name => "{name}:\{}").join(",")
+  send(api, "PUT", "/item-types/wide", "\{'fields':\{{fields}}}", 200)
+  ids = List.filled_by(32, n => "wide{n}")
+  for id in ids {
+    send(api, "POST", "/items", "\{'id':'{id}','item_type':'wide','variants':['home']}", 201)
+  }
 
-  in_parallel(ids.size, n => {
-    from = ids[n]
-    for to in ids.filter(id => id != from) {
+  watches = "\{'from':[{names.join(",")}],'to':[{names.join(",")}]}"
+  for round in 0..16 {
+    link_type = "type{round}"
+    send(
+      api,
+      "PUT",
+      "/link-types/{link_type}",
+      "\{'from':'wide','to':'wide','watches':{watches}}",
+      200,
+    )
+    for_each_pair(ids, (from, to) => {
       send(api, "POST", "/links", "\{'link_type':'{link_type}','from':'{from}','to':'{to}'}", 201)
-      send(api, "DELETE", "/links/{link_type}/{from}/{to}", "", 204)
+    })
+
+    values = names.map(name => "{name}:'{round}'").join(",")
+    for id in ids {
+      send(api, "PATCH", "/items/{id}", "\{'fields':\{{values}}}", 200)
     }
+
+    for_each_pair(ids, (from, to) => send(api, "DELETE", "/links/{link_type}/{from}/{to}", "", 204))
+  }
+}
+
+fn for_each_pair(ids: [Text], f: fn(Str, Str)) {
+  in_parallel(ids.size, n => {
+    for other in ids.filter(id => id != ids[n]) { f(ids[n], other) }
   })
 }
 

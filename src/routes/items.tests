@@ -88,3 +88,19 @@ test "of two edits to the same revision, one is refused" {
     expect statuses.sorted() == [200, 409]
   })
 }
+
+test "whatever fails, history keeps its revisions, and has an edit exactly if the item does" {
+  set_time_limit(120s)
+  with_server(() => {
+    team = set_up_team()
+    team.add_item("N1", "need")
+    first = team.reviewer.get("/items/N1/history").json_at("revisions.0")
+    _ = simulate(() => team.engineer.patch("/items/N1", `{"fields":{"text":"second"}}`))
+
+    (current, history) = (team.reviewer.get("/items/N1"), team.reviewer.get("/items/N1/history"))
+    count = history.int_at("revisions.size")
+    expect count == current.int_at("revision")
+    expect history.json_at("revisions.0") == first
+    expect history.json_at("revisions.{count - 1}.fields") == current.json_at("fields")
+  })
+}

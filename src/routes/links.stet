@@ -148,8 +148,8 @@ fn detail(state: State, key: LinkKey) -> LinkDetail {
   }
 }
 
-fn show(_: SignedIn<Text>, link_type: Name, from: Name, to: Name) -> LinkDetail {
-  detail(database.state(), LinkKey { link_type, from, to })
+fn show(_: SignedIn<Text>, request: Request, link_type: Name, from: Name, to: Name) -> LinkDetail {
+  database.read(request, state => detail(state, LinkKey { link_type, from, to }))
 }
 
 data NewLink is Json { link_type: Name, from: Name, to: Name }
