@@ -1,0 +1,98 @@
+// Links that are removed and made again, on the model in README.md's tour.
+import server/scenarios { kill, start }
+import ./scenes { Team, confirm_at, quoted, set_up_team, with_server }
+
+with scenarios
+
+const link_path = "/links/verifies/T-1/R-1"
+
+fn set_up_tour() -> Team {
+  team = set_up_team()
+  leads_to = `{"from":"need","to":"requirement","watches":{"from":["text"]}}`
+  expect team.regulatory.put("/link-types/leads-to", leads_to).status() == 200
+  team.add_item("N-1", "need")
+  team.add_item("T-1", "test")
+  requirement =
+    `{"id":"R-1","item_type":"requirement","variants":["home"],"fields":{"text":"Alarm in 60 s"}}`
+  expect team.engineer.post("/items", requirement).status() == 201
+  expect team.try_link("leads-to", "N-1", "R-1").status() == 201
+  expect make_link(team) == "current"
+  team
+}
+
+// Returns the status that the link starts with.
+fn make_link(team: Team) -> Text {
+  reply = team.try_link("verifies", "T-1", "R-1")
+  expect reply.status() == 201 and not reply.contains("confirmed")
+  reply.text_at("status")
+}
+
+// The link's changes, with single quotes in place of double ones.
+fn changes(team: Team) -> Text {
+  team.reviewer.get(link_path).json_at("changes").replace("\"", "'")
+}
+
+fn need_status(team: Team) -> Text {
+  team.reviewer.get("/coverage/verified/home").text_at("rows.0.status")
+}
+
+test "a link that's made again waits for a review of what changed" {
+  with_server(() => {
+    team = set_up_tour()
+    Team { regulatory, engineer, reviewer, .. } = team
+
+    // A watched field is edited while the link is away.
+    expect engineer.delete(link_path).status() == 204
+    team.set_field("R-1", "text", "Alarm in 30 s")
+    expect make_link(team) == "suspect"
+    expect reviewer.get(link_path).json_at("revisions") == `{"from":1,"to":2}`
+    expect changes(team)
+      == `[{'item':'R-1','field':'text','was':'Alarm in 60 s','now':'Alarm in 30 s'}]`
+    expect reviewer.get("/coverage/verified/home").json_at("totals")
+      == `{"total":1,"covered":0,"suspect":1,"uncovered":0}`
+    expect engineer.delete(link_path).status() == 403
+    expect confirm_at(reviewer, link_path, 1, 1).status() == 409
+    expect confirm_at(reviewer, link_path, 1, 2).status() == 200
+    expect need_status(team) == "covered"
+
+    // It's removed while it's suspect, twice, and the edit is undone.
+    team.set_field("R-1", "text", "Alarm in 10 s")
+    expect reviewer.delete(link_path).status() == 204
+    expect need_status(team) == "uncovered"
+    expect make_link(team) == "suspect"
+    expect reviewer.delete(link_path).status() == 204
+    team.set_field("R-1", "text", "Alarm in 30 s")
+    expect make_link(team) == "suspect"
+    expect changes(team)
+      == `[{'item':'R-1','field':'text','was':'Alarm in 30 s','now':'Alarm in 30 s'}]`
+    expect confirm_at(reviewer, link_path, 1, 3).status() == 409
+    expect confirm_at(reviewer, link_path, 1, 4).status() == 200
+
+    // It was current, and its watched values are the same again.
+    expect engineer.delete(link_path).status() == 204
+    team.set_field("R-1", "owner", "Ann")
+    for text in ["Draft", "Alarm in 30 s"] { team.set_field("R-1", "text", text) }
+    expect make_link(team) == "current"
+    expect changes(team) == "[]" and not reviewer.get(link_path).contains("confirmed")
+    expect need_status(team) == "covered"
+
+    // The field that changed only comes to be watched afterward.
+    expect engineer.delete(link_path).status() == 204
+    team.set_field("T-1", "result", "fail")
+    verifies = `{"from":"test","to":"requirement","watches":{"from":["result"],"to":["text"]}}`
+    expect regulatory.put("/link-types/verifies", verifies).status() == 200
+    kill()
+    start([])
+    expect make_link(team) == "suspect"
+    expect changes(team) == `[{'item':'T-1','field':'result','was':'pass','now':'fail'}]`
+    expect need_status(team) == "uncovered"
+
+    // A link that has never existed starts current, and once removed is in nobody's way.
+    team.add_item("T-2", "test")
+    expect team.try_link("verifies", "T-2", "R-1").text_at("status") == "current"
+    expect need_status(team) == "covered"
+    expect engineer.delete("/links/verifies/T-2/R-1").status() == 204
+    expect reviewer.get("/links?item=T-2").body == `{"links":[]}`
+    expect engineer.delete("/items/T-2").status() == 204
+  })
+}
