@@ -7,8 +7,9 @@ import server/store
 import ./access { Role }
 import ./consistency
 import ./item { Content, Item, Revision, Stamp }
-import ./link { Link, LinkKey, Revisions }
+import ./link { Link, LinkKey, RemovedLink, Revisions }
 import ./model { End, Model, Name }
+import ./relink_rules
 import ./suspicion
 import ./suspicion_rules
 
@@ -43,6 +44,8 @@ pub type State {
   // By item and revision.
   pub history: store.Table<(Name, Int), Revision, store.OnDisk> = store.Table(),
   pub links: Links = store.Table(),
+  // Each link's last removal, even if it has been made again since.
+  pub removed_links: store.Table<LinkKey, RemovedLink, store.OnDisk> = store.Table(),
 }
 
 pub State is store.Tables
@@ -176,7 +179,7 @@ pub State is saved_state.Stored {
   // checked as a change is saved, and one that has `proved require` is proved for every route too.
   fn rules(before: State, after: State, edit tx: Tx) {
     // A new table won't compile until it's listed here.
-    State { roles, model: definitions, items, history, links } = after
+    State { roles, model: definitions, items, history, links, removed_links: _ } = after
 
     same_roles = roles.all_changes(before.roles, (_, _, _) => false)
     kept_roles =
@@ -316,6 +319,8 @@ pub State is saved_state.Stored {
       proved require if consistency.links_fit(before) { links_allowed }
       proved require suspicion_rules.marks_watched_edits(before, after)
       proved require suspicion_rules.marks_nothing_else(before, after)
+      proved require relink_rules.remembers_removals(before, after)
+      proved require relink_rules.marks_new_links(before, after)
       proved require if suspicion_rules.marks_fit(before) {
         suspicion_rules.marks_fit(after)
           and suspicion_rules.keeps_unreviewed_changes(before, after, is_reviewer)

@@ -5,11 +5,11 @@ import ./model { End, Name }
 import ./state { State }
 import ./suspicion { item_of, watched_at }
 
-spec fn unreviewed(state: State, key: LinkKey, end: End) -> Changes? {
+pub spec fn unreviewed(state: State, key: LinkKey, end: End) -> Changes? {
   changes_of(try state.links.row(key), end)
 }
 
-spec fn lists(changes: Changes?, name: Name) -> Bool {
+pub spec fn lists(changes: Changes?, name: Name) -> Bool {
   changes is some(found) and found.fields.has(name)
 }
 

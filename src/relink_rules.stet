@@ -1,0 +1,69 @@
+// What any change to the stored data has to do when it removes a link or makes one. `State.rules`
+// has these proved for every route. They call none of the code that they judge.
+import ./item { Value }
+import ./link { Changes, LinkKey, RemovedLink, changes_of }
+import ./model { End, Name }
+import ./state { State }
+import ./suspicion { item_of, watched_at }
+import ./suspicion_rules { lists }
+
+spec fn revision_of(removed: RemovedLink, end: End) -> Int {
+  if end == :from { removed.revisions.from } else { removed.revisions.to }
+}
+
+spec fn value_now(state: State, id: Name, name: Name) -> Value? {
+  (try state.items.row(id)).content.fields.get(name)
+}
+
+spec fn value_at(state: State, id: Name, revision: Int, name: Name) -> Value? {
+  (try state.history.row((id, revision))?.content).fields.get(name)
+}
+
+// A link that's removed is kept as it stood, and nothing else touches what's kept.
+pub spec fn remembers_removals(before: State, after: State) -> Bool {
+  every key: LinkKey {
+    if before.links.row(key) is some(was) and after.links.row(key) is none {
+      after.removed_links.row(key) is some(removed)
+        and removed.link == was
+        and before.items.row(key.from)?.revision == removed.revisions.from
+        and before.items.row(key.to)?.revision == removed.revisions.to
+    } else {
+      after.removed_links.row(key) == before.removed_links.row(key)
+    }
+  }
+}
+
+// Whether the link now watches this field at this end, and it had another value at the removal.
+spec fn differs(state: State, key: LinkKey, removed: RemovedLink, end: End, name: Name) -> Bool {
+  id = item_of(key, end)
+  watched_at(state.model, key, end).has(name)
+    and value_at(state, id, revision_of(removed, end), name) != value_now(state, id, name)
+}
+
+// `changes` has the fields that were unreviewed at the link's last removal and those that differ
+// since, and no others. It goes back to the first unreviewed edit, or else to the removal.
+pub spec fn is_right_start(state: State, key: LinkKey, end: End, changes: Changes?) -> Bool {
+  removed = state.removed_links.row(key) else return changes is none
+  was = changes_of(removed.link, end)
+  (every name: Name {
+    lists(changes, name) == (lists(was, name) or differs(state, key, removed, end, name))
+  })
+    and match (was, changes) {
+      (none, none) => true
+      (none, some(now)) =>
+        not now.fields.is_empty() and now.first_revision == revision_of(removed, end) + 1
+      (some(_), none) => false
+      (some(earlier), some(now)) => now.first_revision == earlier.first_revision
+        and now.latest_revision >= earlier.latest_revision
+    }
+}
+
+// Rules 10 and 11. A link starts with just the changes that need a review, and no confirmation.
+pub spec fn marks_new_links(before: State, after: State) -> Bool {
+  every key: LinkKey {
+    if before.links.row(key) is none and after.links.row(key) is some(made) {
+      made.confirmed is none
+        and every end: End { is_right_start(before, key, end, changes_of(made, end)) }
+    }
+  }
+}
