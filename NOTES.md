@@ -1,8 +1,6 @@
 # Notes
 
 ## Open questions for the owner
-- **Should a link that's made again need a review?** An engineer can remove a current link, edit an
-  item and link it again with no review.
 - **Should a list refuse a filter that names nothing?** It's just empty, so a misspelled `link_type`
   in `GET /links?status=suspect` reads as if nothing needed a review. A table gets 404 instead.
 
@@ -19,6 +17,9 @@
 8. Every stored item, link, link type and chain fits the model as it is now.
 9. Every change to an item is in its history, which is never rewritten. Every revision ever saved can
    still be read, unchanged.
+10. Removing a link and making it again never gets an unreviewed change to a watched field past a
+    reviewer, whoever removed it and however often.
+11. A link that was current when removed, and whose watched values are the same, comes back current.
 
 ## Other rules
 - Everyone who is signed in can read the model, items, links and tables.
@@ -35,17 +36,19 @@
 - A link that has never existed starts current.
 - Changing an item's variants casts no suspicion, so a passing test counts for a new variant at once.
 - Giving a watched field a value, or clearing it, is a change. Saving the same content isn't.
-- Undoing an edit doesn't lift suspicion. Changing what a link type watches neither lifts nor casts it.
+- Undoing an edit doesn't lift suspicion. Changing what a link type watches neither lifts nor casts it
+  on the links that exist.
 - A confirmation gets 409 if a field that the link now watches differs from what the reviewer saw,
   even if the link is current. It isn't held up by later edits to other fields.
 - An item can't be linked to itself, or deleted while it has links. A deleted item keeps its history,
   and its id can't be used again.
-- Only items have a history. A link shows who made it and who last confirmed it.
+- Only items have a history. A link shows who made it and who last confirmed it. Its last removal
+  is kept for good, even if its link type is deleted and defined again.
 - A change to the model is refused with 409 if an item, a link or another definition would no longer fit.
 - Each page of a table is worked out afresh, so an edit between two pages can change the totals.
 - A row lists its first 1,000 stops, and says if it has more. Chains that meet are traced as one.
 - The quotas are 50,000 items, 200,000 links, 5,000 links on one item, and 200 definitions of each
   kind. An item type has up to 50 fields, a field 100 choices, and a chain 10 steps. An item's values
   take up to 100,000 bytes, a title, choice or required value 200, and a request 256 KiB.
-- History has no quota, and is limited by the disk and not by memory. Writes get 507 when the disk is
-  full, or when the items and links that exist now fill the memory.
+- History and removed links have no quota, and are limited by the disk and not by memory. Writes get
+  507 when the disk is full, or when the items and links that exist now fill the memory.

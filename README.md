@@ -15,9 +15,9 @@ NOTES.md has the rules, and the questions that the brief left open.
 It listens on 127.0.0.1:8080 (`HOST`, `PORT`), and keeps its data in data/ (`DATA`). One server holds
 one maker's model. If it's reached by a domain name, list that in `HOSTS`.
 
-The model, items and links are held in memory (`STET_MEMORY`). History is read from the disk, where
-each revision has the whole item, and up to 350 MB more is held in reserve. The first start on data
-whose history was in memory moves it, and going back to such a build then takes a backup.
+The model, items and links are held in memory (`STET_MEMORY`). History and removed links are read from
+the disk, where each revision has the whole item, and up to 350 MB more is held in reserve. The first
+start on data whose history was in memory moves it, and going back to such a build then takes a backup.
 
 To replace an admin, start the server with a new `ADMIN_NAME` and `ADMIN_PASSWORD`. The new admin can
 disable any earlier one, or set their password. No admin can do either to a later one.
@@ -87,6 +87,18 @@ complete chain, and `stops` says where the incomplete ones end, even in a covere
 | `condition_not_met` | is linked to an item that lacks a required value, such as a failed test |
 | `suspect_link` | has a link that needs a review. What lies beyond it is traced too |
 
+## Making a link again
+A link is made again if one with the same link type name, `from` and `to` was removed before. It has
+its new maker and no confirmation. It starts suspect exactly if it was suspect when it was last
+removed, or a field that its type now watches has a different value than it had then. Gaining or losing
+a value counts. From then on it's like any other link.
+
+Its `changes` list the fields that were unreviewed and those that differ. `was` is from before the
+item's first unreviewed edit, or if it had none, from the removal.
+
+A removed link is in no list, table or quota, and blocks no deletion or change to the model. Links that
+were removed before the server began to keep removals count as never made.
+
 ## Routes
 All but `/login` and `/healthz` need the bearer token from a login.
 
@@ -118,9 +130,13 @@ documented, and says nothing of a request that panics or runs out of time.
 
 ### Proved for every route, including any that's added later
 - Changing a watched field marks that end of the link with the field and the item's new revision (2).
-  Nothing else marks a link, and no other field is listed (3).
+  Nothing else marks a link that exists, and no other field is listed (3).
 - An unreviewed change stays on its link, whatever is edited later, until a reviewer removes the link
   or confirms it at a revision that exists and has that change (4).
+- A link that's removed is kept as it stood, with its items' revisions, until it's next removed. A link
+  that's made has no confirmation, and lists exactly the fields that were unreviewed at its last removal
+  and the watched ones that differ since. With no removal, it's current (10, 11). No revision that
+  would clear it lacks the value that a differing field had when it was made (4).
 - Only a reviewer confirms a link, even a current one, and only if each watched field still has the
   value that it had in the revisions which they name (4).
 - Only regulatory staff change the model. Only engineers write items, make links and remove current
@@ -147,7 +163,8 @@ sound and that each change keeps it so. Nothing rechecks the data that's already
 - A page of a table has each row that was asked for, once and in order, from its cursor up to its
   `next`. That's of one page, since the data may change before the next is read.
 - A suspect link shows each unreviewed field, with its value now and in the revision before the
-  first unreviewed edit at that end. It gives the revisions that its items have at that moment (4).
+  first unreviewed edit at that end, or at its removal if that came first. It gives the revisions that
+  its items have at that moment (4).
 - A confirmation is judged by the revisions that the reviewer sent. It either makes the link current
   or leaves it unchanged, and it always leaves it if the link is marked with a later revision (4).
 - An edit sets or clears the fields that it names, and leaves the others as they were.
@@ -158,8 +175,9 @@ writing the JSON are only tested.
 ### Checked at run time, on every change that's saved
 The quotas on items, links and definitions are only checked, and not proved. These are checked as
 well as proved: who may change what, history, that an item keeps its type, that links join existing
-items of the allowed types, that a watched edit and nothing else makes a link suspect, and that a
-confirmation names revisions that have the watched values and the changes that it clears.
+items of the allowed types, that a watched edit and nothing else makes an existing link suspect, that a
+removed link is kept, which status a link starts with, and that a confirmation names revisions that
+have the watched values and the changes that it clears.
 
 ### Only tested
 - That a valid request is accepted, and which error an invalid one gets.

@@ -36,7 +36,7 @@ pub fn permit(state: State, tx: Tx, role: Role) {
   }
 }
 
-// An engineer who could remove a suspect link could make it again as a current one.
+// A suspect link waits for a reviewer, so an engineer can't take it off their list.
 pub fn role_to_remove(stored: Link) -> Role {
   if stored.is_suspect() { :reviewer } else { :engineer }
 }

@@ -22,7 +22,8 @@ pub fn LinkKey.ends_along(self, step: Step) -> (Name, Name) {
 }
 
 // The unreviewed edits to the watched fields of one of a link's items. The first and the latest of
-// them made these revisions of that item.
+// them made these revisions of that item. If they began while the link was removed, the first is
+// the revision after its removal.
 pub data Changes { first_revision: Int, latest_revision: Int, fields: List<Name> }
 
 pub data Link {

@@ -5,7 +5,7 @@ import ./link { Changes, LinkKey, RemovedLink, changes_of }
 import ./model { End, Name }
 import ./state { State }
 import ./suspicion { item_of, watched_at }
-import ./suspicion_rules { lists }
+import ./suspicion_rules { lists, unreviewed }
 
 spec fn revision_of(removed: RemovedLink, end: End) -> Int {
   if end == :from { removed.revisions.from } else { removed.revisions.to }
@@ -34,7 +34,13 @@ pub spec fn remembers_removals(before: State, after: State) -> Bool {
 }
 
 // Whether the link now watches this field at this end, and it had another value at the removal.
-spec fn differs(state: State, key: LinkKey, removed: RemovedLink, end: End, name: Name) -> Bool {
+pub spec fn differs(
+  state: State,
+  key: LinkKey,
+  removed: RemovedLink,
+  end: End,
+  name: Name,
+) -> Bool {
   id = item_of(key, end)
   watched_at(state.model, key, end).has(name)
     and value_at(state, id, revision_of(removed, end), name) != value_now(state, id, name)
@@ -67,3 +73,70 @@ pub spec fn marks_new_links(before: State, after: State) -> Bool {
     }
   }
 }
+
+// The item has reached this revision, or is deleted. Its history keeps its id from being used
+// again.
+spec fn has_reached(state: State, id: Name, revision: Int) -> Bool {
+  state.history.row((id, 1)) is not none
+    and if state.items.row(id) is some(found) { revision <= found.revision }
+}
+
+// The field has had its present value in this revision and every later one.
+spec fn is_same_since(state: State, id: Name, name: Name, revision: Int) -> Bool {
+  found = state.items.row(id) else return true
+  every later: Int {
+    if revision <= later <= found.revision {
+      value_at(state, id, later, name) == found.content.fields.get(name)
+    }
+  }
+}
+
+// The changes wait for a revision that exists. No revision which would clear them lacks the present
+// value of a field that differs since the removal.
+pub spec fn waits_for_values(state: State, key: LinkKey, end: End, changes: Changes) -> Bool {
+  removed = state.removed_links.row(key) else return false
+  id = item_of(key, end)
+  has_reached(state, id, changes.latest_revision) and every name: Name {
+    if differs(state, key, removed, end, name) {
+      is_same_since(state, id, name, changes.latest_revision)
+    }
+  }
+}
+
+// Rule 4, for what changed while a link was removed.
+pub spec fn new_links_wait(before: State, after: State) -> Bool {
+  every key: LinkKey {
+    every end: End {
+      if before.links.row(key) is none and unreviewed(after, key, end) is some(changes) {
+        waits_for_values(before, key, end, changes)
+      }
+    }
+  }
+}
+
+// What's kept of the past agrees with the items as they are now.
+pub spec fn past_fits(state: State) -> Bool {
+  (every id: Name {
+    if state.items.row(id) is some(found) {
+      state.history.row((id, 1)) is not none
+        and state.history.row((id, found.revision))?.content == found.content
+    }
+  })
+    and (every key: LinkKey {
+      every end: End {
+        if state.removed_links.row(key) is some(removed)
+            and changes_of(removed.link, end) is some(changes) {
+          has_reached(state, item_of(key, end), changes.latest_revision)
+        }
+      }
+    })
+    and every id: Name {
+      every name: Name {
+        if state.last_edits.row((id, name)) is some(edited) {
+          has_reached(state, id, edited) and is_same_since(state, id, name, edited)
+        }
+      }
+    }
+}
+
+pub proof fn new_state_has_no_past() { claim past_fits(State {}) }

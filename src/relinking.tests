@@ -1,6 +1,7 @@
 // Links that are removed and made again, on the model in README.md's tour.
+import tasks
 import server/scenarios { kill, start }
-import ./scenes { Team, confirm_at, quoted, set_up_team, with_server }
+import ./scenes { Team, confirm_at, hire, set_up_team, with_server }
 
 with scenarios
 
@@ -94,5 +95,56 @@ test "a link that's made again waits for a review of what changed" {
     expect engineer.delete("/links/verifies/T-2/R-1").status() == 204
     expect reviewer.get("/links?item=T-2").body == `{"links":[]}`
     expect engineer.delete("/items/T-2").status() == 204
+  })
+}
+
+test "a removed link blocks no change to the model, and outlasts its link type" {
+  with_server(() => {
+    team = set_up_tour()
+    expect team.engineer.delete(link_path).status() == 204
+    for path in ["/chains/verified", "/link-types/verifies"] {
+      expect team.regulatory.delete(path).status() == 204
+    }
+
+    team.set_field("R-1", "owner", "Ann")
+    verifies = `{"from":"test","to":"requirement","watches":{"to":["owner","owner"]}}`
+    for name in ["verifies", "checks"] {
+      expect team.regulatory.put("/link-types/{name}", verifies).status() == 200
+    }
+
+    expect team.try_link("checks", "T-1", "R-1").text_at("status") == "current"
+    expect make_link(Team { ..team, engineer: hire(team.admin, "bo", "engineer") }) == "suspect"
+    expect team.reviewer.get(link_path).text_at("made.by") == "bo"
+    expect changes(team) == `[{'item':'R-1','field':'owner','was':null,'now':'Ann'}]`
+  })
+}
+
+test "an edit that races with removing a link and making it again leaves it suspect" {
+  with_server(() => {
+    team = set_up_tour()
+    _ = simulate(
+      only: [],
+      () => tasks.all(
+        () => team.engineer.delete(link_path),
+        () => team.try_link("verifies", "T-1", "R-1"),
+        () => team.set_field("R-1", "text", "Alarm in 30 s"),
+      ),
+    )
+
+    _ = team.try_link("verifies", "T-1", "R-1")  // The removal may have come last.
+    expect changes(team)
+      == `[{'item':'R-1','field':'text','was':'Alarm in 60 s','now':'Alarm in 30 s'}]`
+  })
+}
+
+test "whatever fails, a suspect link that's removed is remembered" {
+  set_time_limit(120s)
+  with_server(() => {
+    team = set_up_tour()
+    team.set_field("R-1", "text", "Alarm in 30 s")
+    _ = simulate(() => team.reviewer.delete(link_path))
+
+    _ = team.try_link("verifies", "T-1", "R-1")
+    expect need_status(team) == "suspect"
   })
 }

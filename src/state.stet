@@ -7,7 +7,7 @@ import server/store
 import ./access { Role }
 import ./consistency
 import ./item { Content, Item, Revision, Stamp }
-import ./link { Link, LinkKey, RemovedLink, Revisions }
+import ./link { Changes, Link, LinkKey, RemovedLink, Revisions }
 import ./model { End, Model, Name }
 import ./relink_rules
 import ./suspicion
@@ -37,12 +37,17 @@ pub LinkIndexes is store.Indexes<LinkKey, Link> {
 
 pub type Links = store.Table<LinkKey, Link, store.InMemory, LinkIndexes>
 
+// By item and field, the revision that last changed it. It has no edits from before removed links
+// were kept.
+pub type LastEdits = store.Table<(Name, Name), Int, store.OnDisk>
+
 pub type State {
   pub roles: store.Table<Text, List<Role>> = store.Table(),  // by member id
   pub model: Model = Model {},
   pub items: store.Table<Name, Item, store.InMemory, ItemIndexes> = store.Table(),
   // By item and revision.
   pub history: store.Table<(Name, Int), Revision, store.OnDisk> = store.Table(),
+  pub last_edits: LastEdits = store.Table(),
   pub links: Links = store.Table(),
   // Each link's last removal, even if it has been made again since.
   pub removed_links: store.Table<LinkKey, RemovedLink, store.OnDisk> = store.Table(),
@@ -87,6 +92,7 @@ pub fn State.revise_item(edit self, id: Name, content: Content, made: Stamp) {
   // These are what `State.rules` needs of an edit.
   claim suspicion_rules.marks_watched_edits(old self, self)
   claim suspicion_rules.marks_nothing_else(old self, self)
+  claim if relink_rules.past_fits(old self) { relink_rules.past_fits(self) }
   claim if suspicion_rules.marks_fit(old self) {
     suspicion_rules.marks_fit(self)
       and suspicion_rules.keeps_unreviewed_changes(old self, self, false)
@@ -106,19 +112,104 @@ pub fn State.revise_item(edit self, id: Name, content: Content, made: Stamp) {
   revised = Item { ..current, revision: current.revision + 1, content }
   @items.put(id, revised)
   @history.insert((id, revised.revision), Revision { made, content })
-  suspicion.mark_links(
-    edit @links,
-    @model,
-    id,
-    revised.revision,
-    item.changed_fields(current.content.fields, content.fields),
-  )
+
+  changed = item.changed_fields(current.content.fields, content.fields)
+  record_edits(edit @last_edits, id, changed, revised.revision)
+  suspicion.mark_links(edit @links, @model, id, revised.revision, changed)
+}
+
+fn record_edits(edit last_edits: LastEdits, id: Name, changed: [Name], revision: Int) {
+  claim every other: Name {
+    every name: Name {
+      last_edits.row((other, name))
+        == if other == id and changed.has(name) {
+          some(revision)
+        } else {
+          (old last_edits).row((other, name))
+        }
+    }
+  }
+
+  for name in changed { last_edits.put((id, name), revision) }
 }
 
 pub fn State.remove_item(edit self, id: Name, made: Stamp) {
   current = error.found(@items.get(id))
   @items.remove(id)
   @history.insert((id, current.revision + 1), Revision { made, content: none })
+}
+
+pub fn State.linked_item(self, id: Name) -> Item {
+  @items.get(id) else panic("a linked item can't be deleted")
+}
+
+pub fn State.current_revisions(self, key: LinkKey) -> Revisions {
+  Revisions { from: @linked_item(key.from).revision, to: @linked_item(key.to).revision }
+}
+
+pub fn State.content_at(self, id: Name, revision: Int) -> Content {
+  @history.get((id, revision))?.content else panic("history has every revision")
+}
+
+// Makes a link, which starts suspect if it was removed before and now needs a review.
+pub fn State.add_link(edit self, key: LinkKey, made: Stamp) -> Link {
+  created = Link {
+    made,
+    from_changes: @starting_changes(key, :from),
+    to_changes: @starting_changes(key, :to),
+  }
+
+  @links.insert(key, created)
+  created
+}
+
+// What was unreviewed at this end when the link was last removed, and the watched fields that
+// differ since then.
+fn State.starting_changes(self, key: LinkKey, end: End) -> Changes? {
+  claim relink_rules.is_right_start(self, key, end, result)
+  claim if relink_rules.past_fits(self) and result is some(changes) {
+    relink_rules.waits_for_values(self, key, end, changes)
+  }
+
+  removed = try @removed_links.get(key)
+  link_type = @model.link_types.get(key.link_type) else panic("a link's type has to exist")
+  (id, removed_at) = (key.item_at(end), removed.revisions.at(end))
+  (was, now) = (@content_at(id, removed_at), @linked_item(id).content)
+
+  unreviewed = removed.link.changes_at(end)
+  differing = link_type.watches.at(end).filter(name => was.fields.get(name) != now.fields.get(name))
+  prove every name: Name {
+    differing.has(name) == relink_rules.differs(self, key, removed, end, name)
+  }
+
+  if differing.is_empty() { return unreviewed }
+
+  // This isn't the item's revision, since later edits to other fields mustn't hold up a
+  // confirmation.
+  edited = @last_edit_of(id, differing)
+  var changes = unreviewed
+    else Changes { first_revision: removed_at + 1, latest_revision: edited, fields: [] }
+  changes.latest_revision = max(changes.latest_revision, edited)
+  for name in differing { changes.fields.push_unique(name) }
+  changes
+}
+
+// The last revision that changed any of these fields, each of which is in `last_edits`.
+fn State.last_edit_of(self, id: Name, names: [Name]) -> Int {
+  require not names.is_empty()
+  claim any name in names { @last_edits.row((id, name)) == result }
+  claim every name in names {
+    @last_edits.row((id, name)) is some(edited) and edited <= result
+  }
+
+  revisions = names.map(name => @last_edits.get((id, name)) else panic("the edit was recorded"))
+  revisions.max() else panic("there's a name")
+}
+
+pub fn State.remove_link(edit self, key: LinkKey) {
+  stored = error.found(@links.get(key))
+  @removed_links.put(key, RemovedLink { link: stored, revisions: @current_revisions(key) })
+  @links.remove(key)
 }
 
 pub fn State.link_count(self, id: Name) -> Int { @links.count_by(it => it.item, id) }
@@ -139,6 +230,12 @@ pub fn State.is_as_seen(self, key: LinkKey, seen: Revisions) -> Bool {
     now = @items.get(id)?.content else return false
     link_type.watches.at(end).all(name => was.fields.get(name) == now.fields.get(name))
   })
+}
+
+// Whether the link has been removed, and was suspect then or now watches a value that differs.
+fn State.is_owed_review(self, key: LinkKey) -> Bool {
+  removed = @removed_links.get(key) else return false
+  removed.link.is_suspect() or not @is_as_seen(key, removed.revisions)
 }
 
 fn is_suspect(row: Link?) -> Bool { row is some(stored) and stored.is_suspect() }
@@ -179,7 +276,7 @@ pub State is saved_state.Stored {
   // checked as a change is saved, and one that has `proved require` is proved for every route too.
   fn rules(before: State, after: State, edit tx: Tx) {
     // A new table won't compile until it's listed here.
-    State { roles, model: definitions, items, history, links, removed_links: _ } = after
+    State { roles, model: definitions, items, history, last_edits: _, links, removed_links } = after
 
     same_roles = roles.all_changes(before.roles, (_, _, _) => false)
     kept_roles =
@@ -264,8 +361,26 @@ pub State is saved_state.Stored {
       tx.keeps_rule("a change to a watched field makes its link suspect", all_marked)
     proved require kept_all_marked
 
+    is_remembered = links.all_changes(before.links, (key, old_link, new_link) => {
+      new_link is not none or removed_links.get(key)?.link == old_link
+    })
+
+    kept_is_remembered = tx.keeps_rule("a removed link is kept as it stood", is_remembered)
+    proved require kept_is_remembered
+
+    starts_rightly = links.all_changes(before.links, (key, old_link, new_link) => {
+      old_link is not none or is_suspect(new_link) == before.is_owed_review(key)
+    })
+
+    kept_starts_rightly =
+      tx.keeps_rule("a link starts suspect exactly if it's owed a review", starts_rightly)
+    proved require kept_starts_rightly
+
     only_watched = links.all_changes(before.links, (key, old_link, new_link) => {
-      not is_suspect(new_link) or is_suspect(old_link) or has_watched_edit(before, after, key)
+      old_link is none
+        or not is_suspect(new_link)
+        or is_suspect(old_link)
+        or has_watched_edit(before, after, key)
     })
 
     kept_only_watched = tx.keeps_rule("nothing else makes a link suspect", only_watched)
@@ -322,8 +437,15 @@ pub State is saved_state.Stored {
       proved require relink_rules.remembers_removals(before, after)
       proved require relink_rules.marks_new_links(before, after)
       proved require if suspicion_rules.marks_fit(before) {
-        suspicion_rules.marks_fit(after)
-          and suspicion_rules.keeps_unreviewed_changes(before, after, is_reviewer)
+        suspicion_rules.keeps_unreviewed_changes(before, after, is_reviewer)
+      }
+
+      proved require if relink_rules.past_fits(before) and suspicion_rules.marks_fit(before) {
+        relink_rules.past_fits(after) and suspicion_rules.marks_fit(after)
+      }
+
+      proved require if relink_rules.past_fits(before) {
+        relink_rules.new_links_wait(before, after)
       }
     }
   }

@@ -168,11 +168,11 @@ test "an item's type never changes" {
 }
 
 test "only engineers remove a current link" {
-  expect broken_rule(with_link(), "engineer", state => state.links.remove(refines)) == ""
+  expect broken_rule(with_link(), "engineer", state => state.remove_link(refines)) == ""
   expect broken_rule(
     with_link(),
     each("regulatory", "reviewer", "admin"),
-    state => state.links.remove(refines),
+    state => state.remove_link(refines),
   ).contains("only engineers")
 }
 
@@ -212,12 +212,11 @@ test "only a reviewer lifts suspicion" {
   before = with_suspect_link()
   other = each("engineer", "regulatory", "admin")
   expect broken_rule(before, "reviewer", state => clear_at(edit state, 2)) == ""
-  expect broken_rule(before, "reviewer", state => state.links.remove(refines)) == ""
+  expect broken_rule(before, "reviewer", state => state.remove_link(refines)) == ""
   expect broken_rule(before, other, state => clear_at(edit state, 2)).contains("only a reviewer")
   expect broken_rule(before, other, state => connect(edit state, refines))
     .contains("only a reviewer")
-  expect broken_rule(before, other, state => state.links.remove(refines))
-    .contains("only a reviewer")
+  expect broken_rule(before, other, state => state.remove_link(refines)).contains("only a reviewer")
 }
 
 test "a confirmation clears only what the reviewer saw" {
@@ -237,6 +236,38 @@ test "a link is signed only by a reviewer who saw its values" {
   expect broken_rule(before, "reviewer", state => clear_at(edit state, each(1, 4)))
     .contains("signed only")
   expect broken_rule(before, "engineer", state => clear_at(edit state, 3)).contains("signed only")
+}
+
+test "a removed link is kept as it stood" {
+  expect broken_rule(with_link(), "engineer", state => state.links.remove(refines))
+    .contains("is kept")
+  expect broken_rule(with_suspect_link(), "reviewer", state => {
+    connect(edit state, refines)
+    state.remove_link(refines)
+  }).contains("is kept")
+}
+
+test "a link that's owed a review can't come back current" {
+  var suspect = with_suspect_link(), edited = with_link()
+  suspect.remove_link(refines)
+  edited.remove_link(refines)
+  edited.revise_item("N1", saying("second"), signed)
+  for before in [suspect, edited] {
+    expect broken_rule(before, "engineer", state => { _ = state.add_link(refines, signed) }) == ""
+    expect broken_rule(before, "engineer", state => connect(edit state, refines))
+      .contains("owed a review")
+  }
+}
+
+test "a link that's owed no review can't start suspect" {
+  var removed = with_link()
+  removed.remove_link(refines)
+  for before in [with_needs(), removed] {
+    expect broken_rule(before, "engineer", state => {
+      connect(edit state, refines)
+      _ = state.links.update(refines, stored => stored.mark(:from, 1, ["text"]))
+    }).contains("owed a review")
+  }
 }
 
 test "an item has at most 5,000 links" {

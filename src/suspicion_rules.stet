@@ -37,10 +37,13 @@ pub spec fn marks_watched_edits(before: State, after: State) -> Bool {
 }
 
 // Rule 3. Only an edit of a watched field marks an end of a link, and no other field is listed.
+// relink_rules.stet says what a link starts with.
 pub spec fn marks_nothing_else(before: State, after: State) -> Bool {
   every key: LinkKey {
     every end: End {
-      if unreviewed(after, key, end) is some(now) and unreviewed(before, key, end) != now {
+      if before.links.row(key) is not none
+          and unreviewed(after, key, end) is some(now)
+          and unreviewed(before, key, end) != now {
         (any name: Name { is_edited(before, after, key, end, name) }) and every name in now.fields {
           lists(unreviewed(before, key, end), name) or is_edited(before, after, key, end, name)
         }

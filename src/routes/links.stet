@@ -5,7 +5,7 @@ import json { Json }
 import server/http { Created, Request, Response, SignedIn }
 import server/verbs { Verbs }
 import ../access
-import ../item { Item, Stamp }
+import ../item { Stamp }
 import ../link { Changes, Link, LinkKey, Revisions, changes_of }
 import ../model { End, Name }
 import ../refusal
@@ -71,7 +71,8 @@ fn list(_: SignedIn<Text>, request: Request, filter: Filter, wanted: Paging) -> 
   })
 }
 
-// `was` is the value before the first unreviewed edit to this item. No value is null.
+// `was` is the value before the first unreviewed edit to this item, or at the link's removal if
+// that came first. No value is null.
 data FieldChange { item: Name, field: Name, was: Text?, now: Text? }
 FieldChange is Json { writes_null = true }
 
@@ -82,18 +83,9 @@ data LinkDetail is Json {
   changes: List<FieldChange>,
 }
 
-fn linked_item(state: State, id: Name) -> Item {
-  state.items.get(id) else panic("a linked item can't be deleted")
-}
-
-fn current_revisions(state: State, key: LinkKey) -> Revisions {
-  Revisions { from: linked_item(state, key.from).revision, to: linked_item(state, key.to).revision }
-}
-
 fn field_changes(state: State, id: Name, changes: Changes) -> List<FieldChange> {
-  earlier = state.history.get((id, changes.first_revision - 1))?.content
-    else panic("history has every revision")
-  current = linked_item(state, id).content
+  earlier = state.content_at(id, changes.first_revision - 1)
+  current = state.linked_item(id).content
   changes.fields.map(field => FieldChange {
     item: id,
     field,
@@ -143,7 +135,7 @@ fn detail(state: State, key: LinkKey) -> LinkDetail {
 
   LinkDetail {
     link: format.Flat(view(key, stored)),
-    revisions: current_revisions(state, key),
+    revisions: state.current_revisions(key),
     changes,
   }
 }
@@ -177,8 +169,7 @@ fn create(caller: SignedIn<Text>, request: Request, new: NewLink) -> Response {
       fail error.conflict("those items are already linked", code: "taken")
     }
 
-    created = Link { made: access.stamp(tx) }
-    state.links.insert(key, created)
+    created = state.add_link(key, access.stamp(tx))
     Created(view(key, created)).respond()
   })
 }
@@ -193,7 +184,7 @@ fn delete(
   database.write(request, caller, (state, tx) => {
     key = LinkKey { link_type, from, to }
     access.permit(state, tx, access.role_to_remove(error.found(state.links.get(key))))
-    state.links.remove(key)
+    state.remove_link(key)
     http.empty(204)
   })
 }
@@ -217,7 +208,7 @@ fn confirm(
     var stored = error.found(state.links.get(key))
 
     // A revision from the future would pass for having seen every edit.
-    (seen, current) = (confirmation.revisions, current_revisions(state, key))
+    (seen, current) = (confirmation.revisions, state.current_revisions(key))
     if not (1 <= seen.from <= current.from and 1 <= seen.to <= current.to) {
       fail refusal.invalid("revisions", "names a revision that doesn't exist")
     }
