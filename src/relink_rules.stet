@@ -69,7 +69,7 @@ pub spec fn marks_new_links(before: State, after: State) -> Bool {
   every key: LinkKey {
     if before.links.row(key) is none and after.links.row(key) is some(made) {
       made.confirmed is none
-        and every end: End { is_right_start(before, key, end, changes_of(made, end)) }
+        and every end: End { is_right_start(after, key, end, changes_of(made, end)) }
     }
   }
 }
@@ -108,7 +108,7 @@ pub spec fn new_links_wait(before: State, after: State) -> Bool {
   every key: LinkKey {
     every end: End {
       if before.links.row(key) is none and unreviewed(after, key, end) is some(changes) {
-        waits_for_values(before, key, end, changes)
+        waits_for_values(after, key, end, changes)
       }
     }
   }
@@ -140,3 +140,45 @@ pub spec fn past_fits(state: State) -> Bool {
 }
 
 pub proof fn new_state_has_no_past() { claim past_fits(State {}) }
+
+// The harm, with no mention of what's kept. One change takes `linked` to `unlinked`, and a later
+// one takes `away` to `back`. Those between leave the link removed, and never rewrite history.
+pub proof fn relinking_skips_no_review(
+  linked: State,
+  unlinked: State,
+  away: State,
+  back: State,
+  key: LinkKey,
+) {
+  require linked.links.row(key) is not none and unlinked.links.row(key) is none
+  require away.links.row(key) is none and back.links.row(key) is not none
+  require past_fits(linked) and remembers_removals(linked, unlinked)
+  require away.removed_links.row(key) == unlinked.removed_links.row(key)
+  require remembers_removals(away, back) and marks_new_links(away, back)
+  require every at: (Name, Int) {
+    if linked.history.row(at) is not none { back.history.row(at) == linked.history.row(at) }
+  }
+
+  // An end comes back current exactly if it left current, and has the watched values that it left
+  // with.
+  claim every end: End {
+    (unreviewed(back, key, end) is none)
+      == (unreviewed(linked, key, end) is none and every name in watched_at(back.model, key, end) {
+        value_now(back, item_of(key, end), name) == value_now(linked, item_of(key, end), name)
+      })
+  }
+
+  removed = back.removed_links.row(key) else return
+  prove every end: End {
+    every name: Name {
+      value_at(back, item_of(key, end), revision_of(removed, end), name)
+        == value_now(linked, item_of(key, end), name)
+    }
+  }
+
+  prove every end: End {
+    if unreviewed(back, key, end) is some(now) and not now.fields.is_empty() {
+      lists(now, now.fields[0])
+    }
+  }
+}

@@ -369,7 +369,7 @@ pub State is saved_state.Stored {
     proved require kept_is_remembered
 
     starts_rightly = links.all_changes(before.links, (key, old_link, new_link) => {
-      old_link is not none or is_suspect(new_link) == before.is_owed_review(key)
+      old_link is not none or is_suspect(new_link) == after.is_owed_review(key)
     })
 
     kept_starts_rightly =
