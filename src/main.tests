@@ -9,8 +9,9 @@ fn set_up(name: Str) -> Customer {
   Team { admin, regulatory, engineer, reviewer } = team
   team.add_chain(name)
   team.add_item("{name}X", "need")
-  _ = team.try_link("leads-to", "{name}X", "{name}R")
-  _ = engineer.delete("/links/leads-to/{name}X/{name}R")
+  team.add_item("{name}Y", "requirement")
+  _ = team.try_link("leads-to", "{name}X", "{name}Y")
+  _ = engineer.delete("/links/leads-to/{name}X/{name}Y")
   _ = engineer.patch("/items/{name}N", `{"fields":{"text":"second","owner":"Ann"}}`)
   team.set_field("{name}R", "text", name)
   _ = confirm_at(reviewer, "/links/leads-to/{name}N/{name}R", 2, 2)
