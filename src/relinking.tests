@@ -95,6 +95,21 @@ test "a link that's made again waits for a review of what changed" {
     expect engineer.delete("/links/verifies/T-2/R-1").status() == 204
     expect reviewer.get("/links?item=T-2").body == `{"links":[]}`
     expect engineer.delete("/items/T-2").status() == 204
+
+    // No filter that names nothing can hide the link that's still suspect.
+    for (path, field) in [
+      ("/links?link_type=verifys&status=suspect", "link_type"),
+      ("/links?item=T-2", "item"),
+      ("/items?item_type=nead", "item_type"),
+      ("/items?variant=hom", "variant"),
+    ] {
+      reply = reviewer.get(path)
+      expect reply.status() == 400
+      expect reply.text_at("error") == "invalid" and reply.text_at("field") == field
+    }
+
+    expect reviewer.get("/links?link_type=leads-to&status=suspect").body == `{"links":[]}`
+    expect reviewer.get("/items/T-2/history").int_at("revisions.size") == 2
   })
 }
 
