@@ -1,8 +1,7 @@
 # Notes
 
 ## Open questions for the owner
-- **Should a list refuse a filter that names nothing?** It's just empty, so a misspelled `link_type`
-  in `GET /links?status=suspect` reads as if nothing needed a review. A table gets 404 instead.
+None.
 
 ## Rules that must always hold
 1. A chain counts only if every link in it is current, and every item in it applies to the same

@@ -124,6 +124,9 @@ Lists of items, revisions, links and rows take `limit` (up to 500) and `cursor`,
 page's `next`. A page may be short, so read on until there's no `next`. An error has an `error` code
 and a `message`, and its `field` names the bad input, or what relies on the thing being changed.
 
+A `link_type`, `item`, `item_type` or `variant` filter gets 400 `invalid` if nothing of that kind has
+its name. A deleted item counts as no item. A real name that matches nothing gives an empty list.
+
 ## What's proved, and what's tested
 The numbers are those of the rules in NOTES.md. Every proof takes the store's tables to work as
 documented, and says nothing of a request that panics or runs out of time.
@@ -135,8 +138,9 @@ documented, and says nothing of a request that panics or runs out of time.
   or confirms it at a revision that exists and has that change (4).
 - A link that's removed is kept as it stood, with its items' revisions, until it's next removed. A link
   that's made has no confirmation, and lists exactly the fields that were unreviewed at its last removal
-  and the watched ones that differ since. With no removal, it's current (10, 11). No revision that
-  would clear it lacks the value that a differing field had when it was made (4).
+  and the watched ones that differ since. With no removal, it's current. So a link comes back current
+  exactly if it left current and its watched values are the same (10, 11). No revision that would clear
+  it is from before a differing field got the value that it came back with (4).
 - Only a reviewer confirms a link, even a current one, and only if each watched field still has the
   value that it had in the revisions which they name (4).
 - Only regulatory staff change the model. Only engineers write items, make links and remove current
@@ -147,8 +151,8 @@ documented, and says nothing of a request that panics or runs out of time.
 - Every change to an item is in its history, which is never rewritten (9).
 
 These are about what's saved. They trust the login to say who is calling, and a server that refused
-every write would keep them too. Rules 4 and 8 are proved by showing that a new server's data is
-sound and that each change keeps it so. Nothing rechecks the data that's already on disk.
+every write would keep them too. Rules 4, 8, 10 and 11 are proved by showing that a new server's
+data is sound and that each change keeps it so. Nothing rechecks the data that's already on disk.
 
 ### Proved of the functions that work out a reply or an edit
 - An item is graded covered exactly if it has a complete chain of current links within the variant,
@@ -186,7 +190,7 @@ have the watched values and the changes that it clears.
 - That a row lists no stop twice, and says that it has more only if it does. Grades, evidence and
   stops are also compared with a plain model on random graphs, and edits and reviews with another
   over HTTP.
-- A page's size, the lists of items, revisions and links, and the limit on an item's size.
+- A page's size, the lists of items, revisions and links, their filters, and the limit on an item's size.
 - Races, crashes and disk faults, in simulations. test/run.stet fills the built server to its quotas
   and kills it.
 - That the past doesn't fill the memory, and reads back after a crash (9). test/past.stet tries that

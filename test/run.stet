@@ -11,6 +11,7 @@ const requirement_count = 40_000
 
 fn define_model(api: web.Client) {
   send(api, "PUT", "/variants/home", `{'title':'Home pump'}`, 200)
+  send(api, "PUT", "/variants/other", `{'title':'A pump with no items'}`, 200)
   for name in ["need", "requirement", "test"] {
     send(api, "PUT", "/item-types/{name}", `{'fields':{'text':{},'result':{}}}`, 200)
   }

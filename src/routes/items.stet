@@ -5,7 +5,7 @@ import server/http { Created, Request, Response, SignedIn }
 import server/verbs { Verbs }
 import ../access
 import ../item { Content, Item, Value, Values }
-import ../model { Name }
+import ../model { Model, Name }
 import ../refusal
 import ../state { database }
 import ./paging { Paging }
@@ -35,6 +35,14 @@ fn view(id: Name, stored: Item) -> ItemView {
 data Filter is http.Query { item_type: Name?, variant: Name? }
 data Items is Json { items: List<ItemView>, next: Text? }
 
+// A misspelled name would otherwise read as an empty list.
+fn Filter.check(self, definitions: Model) {
+  if @item_type is some(name) { _ = definitions.item_type(name, "item_type") }
+  if @variant is some(name) and not definitions.variants.has(name) {
+    fail refusal.invalid("variant", "isn't a variant")
+  }
+}
+
 fn Filter.keeps(self, stored: Item) -> Bool {
   if @item_type is some(wanted) and stored.item_type != wanted { return false }
   if @variant is some(wanted) { stored.applies_to(wanted) } else { true }
@@ -42,6 +50,7 @@ fn Filter.keeps(self, stored: Item) -> Bool {
 
 fn list(_: SignedIn<Text>, request: Request, filter: Filter, wanted: Paging) -> Items {
   database.read(request, state => {
+    filter.check(state.model)
     page = state.items.all().page(wanted.cursor, wanted.limit, (id, stored) => {
       if filter.keeps(stored) { some(view(id, stored)) } else { none }
     })

@@ -50,6 +50,15 @@ fn view(key: LinkKey, stored: Link) -> LinkView {
 data Filter is http.Query { link_type: Name?, item: Name?, status: Status? }
 data Links is Json { links: List<LinkView>, next: Text? }
 
+// A misspelled name would otherwise read as nothing to review.
+fn Filter.check(self, state: State) {
+  if @link_type is some(name) and not state.model.link_types.has(name) {
+    fail refusal.invalid("link_type", "isn't a link type")
+  }
+
+  if @item is some(id) and not state.items.has(id) { fail refusal.invalid("item", "isn't an item") }
+}
+
 fn Filter.view_if_kept(self, key: LinkKey, stored: Link) -> LinkView? {
   if @link_type is some(wanted) and key.link_type != wanted { return none }
   if @status is some(wanted) and status_of(stored) != wanted { return none }
@@ -58,6 +67,7 @@ fn Filter.view_if_kept(self, key: LinkKey, stored: Link) -> LinkView? {
 
 fn list(_: SignedIn<Text>, request: Request, filter: Filter, wanted: Paging) -> Links {
   database.read(request, state => {
+    filter.check(state)
     page = if filter.item is some(id) {
       state.links
         .all_with_key(it => it.item, id)
