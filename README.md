@@ -5,7 +5,7 @@ it requires. Regulatory staff define item types, allowed links and required chai
 and connect items for several product variants. An edit marks the links that watch what it changed
 as suspect, and reviewers get a coverage table that shows where each incomplete chain stops.
 
-NOTES.md has the rules, and the questions that the brief left open.
+NOTES.md has the rules.
 
 ## Running it
 
@@ -184,13 +184,15 @@ removed link is kept, which status a link starts with, and that a confirmation n
 have the watched values and the changes that it clears.
 
 ### Only tested
-- That a valid request is accepted, and which error an invalid one gets.
+- That a valid request is accepted, and which error an invalid one gets. That includes a confirmation
+  of a link that was made again, if only other fields were edited after the revisions that it names.
 - Logins, which admin can disable whom, and the names and times in a history or on a link.
 - That no reply gives away another person's password or roles, unless it's to the admin.
 - That a row lists no stop twice, and says that it has more only if it does. Grades, evidence and
   stops are also compared with a plain model on random graphs, and edits and reviews with another
   over HTTP.
-- A page's size, the lists of items, revisions and links, their filters, and the limit on an item's size.
+- A page's size, the lists of items, revisions and links, their filters, and the limit on an item's
+  size.
 - Races, crashes and disk faults, in simulations. test/run.stet fills the built server to its quotas
   and kills it.
 - That the past doesn't fill the memory, and reads back after a crash (9). test/past.stet tries that
