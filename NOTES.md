@@ -1,7 +1,9 @@
 # Notes
 
 ## Open questions for the owner
-None.
+- Should removing a link that was open a moment ago need a reviewer? Each request is judged by the
+  data before it, as the ticket says. So an engineer can set a failed test to "pass", remove its link
+  and set it back to "fail". The test's history shows both edits, but no table shows the failure.
 
 ## Rules that must always hold
 1. A chain counts only if every link in it is current, and every item in it applies to the same
@@ -19,6 +21,13 @@ None.
 10. Removing a link and making it again never gets an unreviewed change to a watched field past a
     reviewer, whoever removed it and however often.
 11. A link that was current when removed, and whose watched values are the same, comes back current.
+12. An `every` step is covered only if it has a covered branch, and all its others are covered or
+    waived for that variant.
+13. A waiver never stands in for evidence, lifts suspicion, counts in another variant or comes back
+    once ended.
+14. No engineer's request takes away an open branch that a reviewer hasn't waived.
+15. Only a reviewer gives or withdraws a waiver, and every waiver ever given can still be read as
+    it was given.
 
 ## Other rules
 - Everyone who is signed in can read the model, items, links and tables.
@@ -28,8 +37,16 @@ None.
 - Names and ids have 1 to 64 ASCII letters, digits or `-_.`, and begin with a letter or digit. Case
   matters in them, and in values. A path with any other name gets 404.
 - An item applies to at least one variant, and its type never changes. A value can't be blank.
-- One complete chain is enough to cover an item, so a requirement with one passing and one failing
-  test is covered. The other branches are still listed among the row's stops.
+- One branch is enough for a step without `every`, so a requirement with one passing and one failing
+  test is covered. With `every` it's uncovered until that test passes or its link is waived. Either
+  way, the failure is listed among the row's stops.
+- Whether a link is open depends on the waivers further along the chain, as a row's status does.
+- A waiver belongs to a link and a variant, and so counts in every chain, even one that's defined later.
+- A waiver ends when its link is removed or turns suspect, either item leaves its variant, or an edit
+  changes a field that a step along its link type `requires` of that item. That's any step of any
+  chain as it's defined at the time of the edit, with or without `every`, which reaches that end of
+  the link. Confirming a link or changing the model ends none.
+- An edit that doesn't fit the model gets its 400 before any 409 `open_branch`.
 - An item may appear twice in a chain, so one that goes along a link type and back again is complete
   with a single link.
 - A link that has never existed starts current.
@@ -49,5 +66,7 @@ None.
 - The quotas are 50,000 items, 200,000 links, 5,000 links on one item, and 200 definitions of each
   kind. An item type has up to 50 fields, a field 100 choices, and a chain 10 steps. An item's values
   take up to 100,000 bytes, a title, choice or required value 200, and a request 256 KiB.
-- History and removed links have no quota, and are limited by the disk and not by memory. Writes get
-  507 when the disk is full, or when the items and links that exist now fill the memory.
+  A waiver's reason takes up to 2,000 bytes.
+- History, removed links and ended waivers have no quota, and are limited by the disk and not by
+  memory. Writes get 507 when the disk is full, or when the items, links and active waivers that exist
+  now fill the memory.
