@@ -1,11 +1,12 @@
 // Which items lead to the evidence that a chain requires, for one product variant.
 import json { Json }
+import ./branches
 import ./link { Link, LinkKey }
 import ./model { Chain, Name, Step }
 import ./state { State }
 
 // An item is covered if it has a complete chain of current links, and suspect if each of its
-// complete chains has a suspect link.
+// complete chains has a suspect link. A step with `every` asks for more (branches.stet).
 pub type Status = covered | suspect | uncovered
 pub Status is Json
 
@@ -115,10 +116,14 @@ pub fn grade_items(state: State, chain: Chain, variant: Name) -> List<Grade> {
     every j in 0..i { result[j].id < result[i].id }
   }
 
+  ids = state.items.all().keys().filter(id => is_listed(state, chain, variant, id))
+  if chain.has_every_step() { return branches.grade(state, chain.steps, variant, ids) }
+
+  // One complete chain is enough, and sets of items find that faster.
   by_current_links = complete_from(state, chain.steps, variant, allows_suspect: false)
   by_any_links = complete_from(state, chain.steps, variant, allows_suspect: true)
 
-  state.items.all().keys().filter(id => is_listed(state, chain, variant, id)).map(id => Grade {
+  ids.map(id => Grade {
     id,
     status: if by_current_links.has(id) {
       :covered

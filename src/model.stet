@@ -63,13 +63,21 @@ pub LinkType is Json
 pub type Conditions = Map<Name, Title> where it.size <= max_fields
 
 // A step follows a link to the next item of a chain, or against the link's arrow if it's backward.
-pub data Step { link: Name, backward: Bool = false, requires: Conditions = Map() }
+// It's as good as its best branch, or with `every`, as its worst.
+pub data Step {
+  link: Name,
+  backward: Bool = false,
+  requires: Conditions = Map(),
+  every: Bool = false,
+}
 
 pub type Steps = List<Step> where 1 <= it.size <= 10
 
 // The evidence that every item of the type `start` has to lead to.
 pub data Chain { start: Name, steps: Steps }
 pub Chain is Json
+
+pub fn Chain.has_every_step(self) -> Bool { @steps.any(step => step.every) }
 
 // The most definitions of each kind.
 pub const max_definitions = 200

@@ -1,5 +1,6 @@
 // Compares suspicion, grades and traces with a plain model, which lists every chain one by one.
 import random
+import ./branches
 import ./coverage { Status }
 import ./item { Content, Item, Stamp }
 import ./link { Link, LinkKey, Revisions }
@@ -75,6 +76,32 @@ fn Plain.chains(self, steps: [Step], variant: Name, start: Name) -> (List<PlainC
   (chains, stops)
 }
 
+// The branches of the first step at `here`, as the item that each reaches and its status.
+fn Plain.branches(self, steps: [Step], variant: Name, here: Name) -> List<(Name, Status)> {
+  step = steps[0]
+  @links.filter_map(joined => {
+    (near, far) = if step.backward { (joined.to, joined.from) } else { (joined.from, joined.to) }
+    found = @items.get(far) else panic("no such item")
+    if joined.kind != step.link or near != here or not found.variants.has(variant) { return none }
+    if not step.requires.is_empty() and found.result != "pass" { return (far, Status.uncovered) }
+
+    status = @status(steps[1..], variant, far)
+    (far, if joined.suspect and status == :covered { Status.suspect } else { status })
+  })
+}
+
+fn Plain.status(self, steps: [Step], variant: Name, here: Name) -> Status {
+  step = steps.first() else return :covered
+  statuses = @branches(steps, variant, here).map(branch => branch.1).sorted_by(badness)
+  (if step.every { statuses.last() } else { statuses.first() }) else :uncovered
+}
+
+table badness(status: Status) -> Int {
+  :covered   => 0
+  :suspect   => 1
+  :uncovered => 2
+}
+
 fn pick<T: Copy + Owned>(edit rng: random.Rng, choices: [T]) -> T {
   choices[rng.below(choices.size)]
 }
@@ -101,6 +128,15 @@ fn any_chain(edit rng: random.Rng) -> Chain {
   }
 
   Chain { start: "part", steps }
+}
+
+// The same chain, with `every` on one of its steps or more.
+fn stricter(edit rng: random.Rng, take chain: Chain) -> Chain {
+  var steps = take chain.steps
+  for edit step in steps { step.every = rng.below(2) == 0 }
+  at = rng.below(steps.size)
+  steps[at].every = true
+  Chain { start: chain.start, steps }
 }
 
 fn with_link_types() -> State {
@@ -184,6 +220,30 @@ fn compare_tables(state: State, plain: Plain, chain: Chain, variant: Name) {
   }
 }
 
+fn compare_branches(state: State, plain: Plain, chain: Chain, variant: Name) {
+  steps = chain.steps
+  grades = coverage.grade_items(state, chain, variant)
+  expect grades.map(grade => grade.id)
+    == plain.items.keys().filter(id => plain.items.get(id)?.variants.has(variant) == true)
+
+  var known = branches.Known()
+  for grade in grades {
+    expect grade.status == plain.status(steps, variant, grade.id)
+    expect grade.status == :covered
+      or not trace_item(state, steps, variant, grade.id).stops.is_empty()
+
+    evidence = branches.evidence_from(state, steps, variant, grade.id, edit known)
+    expect (evidence is none) == (grade.status == :uncovered)
+    path = evidence else continue
+    expect plain.chains(steps, variant, grade.id).0
+      .any(found => found.path == path and found.suspect == (grade.status == :suspect))
+    for at in 0..steps.size {
+      expect plain.branches(steps[at..], variant, path[at])
+        .any(((far, status)) => far == path[at + 1] and badness(status) <= badness(grade.status))
+    }
+  }
+}
+
 test "suspicion, grades and traces agree with a plain model" (seed: u32) {
   set_time_limit(120s)
   var rng = random.new(seed), state = with_link_types(), plain = Plain {}
@@ -200,12 +260,10 @@ test "suspicion, grades and traces agree with a plain model" (seed: u32) {
     }
 
     if turn % 5 == 0 {
-      compare_tables(
-        state,
-        plain,
-        any_chain(edit rng),
-        if turn % 2 == 0 { "home" } else { "clinic" },
-      )
+      chain = any_chain(edit rng)
+      variant: Name = if turn % 2 == 0 { "home" } else { "clinic" }
+      compare_tables(state, plain, chain, variant)
+      compare_branches(state, plain, stricter(edit rng, chain), variant)
     }
   }
 }

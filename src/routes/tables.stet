@@ -3,6 +3,7 @@ import error
 import json { Json }
 import server/http { Request, SignedIn }
 import server/verbs { Verbs }
+import ../branches
 import ../coverage { Status, Totals, belongs_in_table, has_chain }
 import ../model { Chain, Name }
 import ../state { database, State }
@@ -103,7 +104,7 @@ fn page_of(state: State, chain: Chain, variant: Name, filter: Filter, wanted: Pa
 
   grades = coverage.grade_items(state, chain, variant)
   totals = coverage.add_up(grades)
-  var rows = List<Row>(), stop_count = 0, links_read = 0
+  var rows = List<Row>(), stop_count = 0, links_read = 0, known = branches.Known()
   for done, grade in grades {
     invariant if rows.is_empty() { stop_count == 0 and links_read == 0 }
     invariant every row in rows {
@@ -127,10 +128,18 @@ fn page_of(state: State, chain: Chain, variant: Name, filter: Filter, wanted: Pa
     traced = tracing.trace_item(state, chain.steps, variant, grade.id)
     stop_count += traced.stops.size
     links_read += traced.links_read
+
+    // The tracer finds the best complete chain, which under `every` may not show the row's status.
+    evidence = if chain.has_every_step() {
+      branches.evidence_from(state, chain.steps, variant, grade.id, edit known)
+    } else {
+      traced.evidence
+    }
+
     row = Row {
       item: grade.id,
       status: grade.status,
-      evidence: traced.evidence,
+      evidence,
       stops: traced.stops,
       has_more_stops: traced.has_more_stops,
     }

@@ -1,0 +1,127 @@
+// Grades an item by its branches, for the chains in which some step needs every one of them.
+import ./coverage { Grade, Status }
+import ./link { LinkKey }
+import ./model { Name, Step }
+import ./state { State }
+
+// The statuses that have been worked out, by the number of steps taken and the item reached. With
+// these, each step looks at a link once, however many chains pass through it.
+pub type Known = Map<(Int, Name), Status>
+
+fn better(a: Status, b: Status) -> Status {
+  if a == :covered or b == :uncovered { a } else { b }
+}
+
+fn worse(a: Status, b: Status) -> Status {
+  if a == :covered or b == :uncovered { b } else { a }
+}
+
+// The links by which the step leaves this item.
+fn links_from(state: State, step: Step, id: Name) -> List<LinkKey> {
+  state.links
+    .all_with_key(it => it.item, id)
+    .keys()
+    .filter(key => key.link_type == step.link and key.ends_along(step).0 == id)
+}
+
+// The item's status over the steps from `at` on.
+fn item_status(
+  state: State,
+  steps: [Step],
+  variant: Name,
+  at: Int,
+  id: Name,
+  edit known: Known,
+) -> Status {
+  if at == steps.size { return :covered }
+  if known.get((at, id)) is some(status) { return status }
+
+  step = steps[at]
+  var best = Status.uncovered, worst = Status.covered
+  for key in links_from(state, step, id) {
+    // allow(deep-input): a chain has at most 10 steps.
+    branch = branch_status(state, steps, variant, at, key, edit known) else continue
+    best = better(best, branch)
+    worst = worse(worst, branch)
+    is_settled = if step.every { worst == :uncovered } else { best == :covered }
+    if is_settled { break }
+  }
+
+  // With no branch, it's `best` that is uncovered.
+  status = if step.every { worse(best, worst) } else { best }
+  known[(at, id)] = status
+  status
+}
+
+// The status of the branch that step `at` has along this link. There's none if the item that it
+// reaches doesn't apply to the variant.
+fn branch_status(
+  state: State,
+  steps: [Step],
+  variant: Name,
+  at: Int,
+  key: LinkKey,
+  edit known: Known,
+) -> Status? {
+  step = steps[at]
+  (_, far) = key.ends_along(step)
+  (applies, meets) = state.items.read(
+    far,
+    found => (found.applies_to(variant), found.meets(step.requires)),
+  ) else panic("a linked item can't be deleted")
+  if not applies { return none }
+  if not meets { return :uncovered }
+
+  onward = item_status(state, steps, variant, at + 1, far, edit known)
+  if state.links.read(key, stored => stored.is_suspect()) == true {
+    worse(onward, :suspect)
+  } else {
+    onward
+  }
+}
+
+pub fn grade(state: State, steps: [Step], variant: Name, ids: [Name]) -> List<Grade> {
+  var known = Known(), grades = List<Grade>()
+  for id in ids {
+    grades.push(Grade { id, status: item_status(state, steps, variant, 0, id, edit known) })
+  }
+
+  grades
+}
+
+// A complete chain from the item, unless it's uncovered. At each item it takes a branch that has
+// that item's own status, so a suspect row's evidence leads to a suspect link.
+pub fn evidence_from(
+  state: State,
+  steps: [Step],
+  variant: Name,
+  start: Name,
+  edit known: Known,
+) -> List<Name>? {
+  if item_status(state, steps, variant, 0, start, edit known) == :uncovered { return none }
+
+  var path: List<Name> = [start]
+  for at in 0..steps.size {
+    path.push(next_item(state, steps, variant, at, path[at], edit known))
+  }
+
+  path
+}
+
+fn next_item(
+  state: State,
+  steps: [Step],
+  variant: Name,
+  at: Int,
+  id: Name,
+  edit known: Known,
+) -> Name {
+  status = item_status(state, steps, variant, at, id, edit known)
+  for key in links_from(state, steps[at], id) {
+    if branch_status(state, steps, variant, at, key, edit known) == status {
+      return key.ends_along(steps[at]).1
+    }
+  }
+
+  panic("an item that isn't uncovered has the status of one of its branches")
+}
