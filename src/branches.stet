@@ -1,8 +1,14 @@
 // Grades an item by its branches, for the chains in which some step needs every one of them.
+import server/http
 import ./coverage { Grade, Status }
 import ./link { LinkKey }
 import ./model { Name, Step }
 import ./state { State }
+import ./waiver { WaiverKey }
+
+// For the routes that ask whether a link is open, which can take a pass over the links for each
+// later step of a chain.
+pub const route_options = http.Options { cpu: 30s }
 
 // The statuses that have been worked out, by the number of steps taken and the item reached. With
 // these, each step looks at a link once, however many chains pass through it.
@@ -124,4 +130,48 @@ fn next_item(
   }
 
   panic("an item that isn't uncovered has the status of one of its branches")
+}
+
+// One of these links that's open in one of these variants, and has no active waiver there.
+pub fn find_unwaived(state: State, keys: [LinkKey], variants: [Name]) -> LinkKey? {
+  for chain in state.model.chains.all().values() {
+    if not chain.has_every_step() { continue }
+
+    for variant in variants {
+      if find_unwaived_in(state, chain.steps, variant, keys) is some(key) { return key }
+    }
+  }
+
+  none
+}
+
+fn find_unwaived_in(state: State, steps: [Step], variant: Name, keys: [LinkKey]) -> LinkKey? {
+  var known = Known()
+  for key in keys {
+    if not is_waived(state, key, variant) and is_open_in(state, steps, variant, key, edit known) {
+      return key
+    }
+  }
+
+  none
+}
+
+// Whether the link is a branch, not covered, of one of these steps that has `every`.
+fn is_open_in(state: State, steps: [Step], variant: Name, key: LinkKey, edit known: Known) -> Bool {
+  for at, step in steps {
+    if not step.every or step.link != key.link_type { continue }
+
+    (near, _) = key.ends_along(step)
+    if state.items.read(near, found => found.applies_to(variant)) == true
+        and branch_status(state, steps, variant, at, key, edit known) is some(status)
+        and status != :covered {
+      return true
+    }
+  }
+
+  false
+}
+
+fn is_waived(state: State, key: LinkKey, variant: Name) -> Bool {
+  state.active_waivers.has(WaiverKey { link: key, variant })
 }

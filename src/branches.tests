@@ -1,6 +1,6 @@
 // Steps that need every branch, on the model in README.md's tour.
-import server/scenarios { Reply }
-import ./scenes { Team, confirm_at, quoted, set_up_team, with_server }
+import server/scenarios { Reply, TestClient }
+import ./scenes { Team, confirm_at, quoted, refused, set_up_team, with_server }
 
 with scenarios
 
@@ -92,5 +92,110 @@ test "a suspect row's evidence has a suspect link, even beside a chain of curren
 
     expect confirm_at(team.reviewer, failing, 2, 2).status() == 200
     expect need(team) == "covered N-1 R-1 T-1"
+  })
+}
+
+// A request for a waiver. Its revisions are the present ones, unless it gives others.
+data Ask {
+  path: Text = failing,
+  variant: Text = "home",
+  reason: Text = "The rig was faulty",
+  revisions: Text? = none,
+}
+
+fn waive(client: TestClient, ask: Ask = Ask {}) -> Reply {
+  [_, _, link_type, from, to] = ask.path.split('/').list() else panic("not a link's path")
+  revisions = ask.revisions else client.get(ask.path).json_at("revisions")
+  link = "'link_type':'{link_type}','from':'{from}','to':'{to}'"
+  body = "\{{link},'variant':'{ask.variant}','reason':'{ask.reason}','revisions':{revisions}}"
+  client.post("/waivers", quoted(body))
+}
+
+// A refusal's status and code, as in "409 stale".
+fn code_of(reply: Reply) -> Text { "{reply.status()} {reply.text_at("error")}" }
+
+// One field of each waiver in a list, read a waiver at a time.
+fn listed(team: Team, field: Str = "status", query: Str = "") -> List<Text> {
+  var found = List<Text>(), cursor = ""
+  loop {
+    shown = team.engineer.get("/waivers?limit=1&cursor={cursor}&{query}")
+    if shown.int_at("waivers.size") == 1 { found.push(shown.text_at("waivers.0.{field}")) }
+    if not shown.body.contains(`"next"`) { return found }
+    cursor = shown.text_at("next")
+  }
+}
+
+test "only a reviewer waives a link, if it's current, open and as they saw it" {
+  with_server(() => {
+    team = set_up_cases()
+    reviewer = team.reviewer
+    for other in [team.engineer, team.regulatory, team.admin] {
+      expect waive(other).status() == 403
+    }
+
+    for reason in ["", " ", "a".repeat(2_001), "é".repeat(1_001)] {
+      expect refused(waive(reviewer, Ask { reason })) == "400 reason"
+    }
+
+    first = `{"from":1,"to":1}`
+    expect refused(waive(reviewer, Ask { variant: "hom" })) == "400 variant"
+    for path in ["/links/verifies/R-1/T-2", "/links/verifies/T-9/R-1", "/links/checks/T-2/R-1"] {
+      expect code_of(waive(reviewer, Ask { path, revisions: first })) == "400 invalid"
+    }
+
+    expect code_of(waive(reviewer, Ask { path: passing })) == "409 not_open"
+    expect code_of(waive(reviewer, Ask { variant: "clinic" })) == "409 not_open"
+    team.set_field("R-1", "owner", "Ann")
+    for revisions in [first, `{"from":2,"to":2}`, `{"from":0,"to":2}`] {
+      expect code_of(waive(reviewer, Ask { revisions })) == "409 stale"
+    }
+
+    team.set_field("R-1", "text", "Alarm in 30 s")
+    expect code_of(waive(reviewer)) == "409 suspect_link"
+    expect confirm_at(reviewer, failing, 1, 3).status() == 200
+    expect listed(team).is_empty()
+
+    reason = "a".repeat(2_000)
+    given = waive(reviewer, Ask { reason })
+    expect given.status() == 201
+      and team.regulatory.get("/waivers").json_at("waivers.0") == given.body
+    fields = ["link_type", "from", "to", "variant", "reason", "made.by", "status"]
+    expect fields.map(field => given.text_at(field)).join(" ")
+      == "verifies T-2 R-1 home {reason} rev active"
+    expect given.json_at("revisions") == `{"from":1,"to":3}` and given.is_time_near("made.at", 0s)
+    expect code_of(waive(reviewer)) == "409 taken"
+  })
+}
+
+test "waivers are listed oldest first, by variant and status, and withdrawn one by one" {
+  with_server(() => {
+    team = set_up_cases()
+    reviewer = team.reviewer
+    first = waive(reviewer).text_at("id")
+    second = waive(reviewer, Ask { variant: "icu" }).text_at("id")
+    expect team.engineer.delete("/waivers/{first}").status() == 403
+    expect reviewer.delete("/waivers/nothing").status() == 404
+    expect reviewer.delete("/waivers/{first}").status() == 204
+
+    // The ended one doesn't stand for the one that takes its place.
+    third = waive(reviewer).text_at("id")
+    expect code_of(reviewer.delete("/waivers/{first}")) == "409 ended"
+    expect listed(team) == ["ended", "active", "active"]
+
+    cases: List<(Text, List<Text>)> = [
+      ("", [first, second, third]),
+      ("status=active", [second, third]),
+      ("status=ended", [first]),
+      ("variant=home", [first, third]),
+      ("variant=home&status=active", [third]),
+      ("variant=home&status=ended", [first]),
+      ("variant=icu&status=ended", []),
+      ("variant=clinic", []),
+    ]
+
+    for (query, ids) in cases { expect listed(team, "id", query) == ids }
+    for query in ["variant=hom", "variant=hom&status=active"] {
+      expect code_of(reviewer.get("/waivers?{query}")) == "400 invalid"
+    }
   })
 }

@@ -17,6 +17,7 @@ import ./routes/definitions
 import ./routes/items
 import ./routes/links
 import ./routes/tables
+import ./routes/waivers
 import ./state { database }
 
 fn add_routes(edit router: http.Router<Text>) {
@@ -24,6 +25,7 @@ fn add_routes(edit router: http.Router<Text>) {
   definitions.add_routes(edit router)
   items.add_routes(edit router)
   links.add_routes(edit router)
+  waivers.add_routes(edit router)
   tables.add_routes(edit router)
   router.health("/healthz", () => true)
 }

@@ -2,7 +2,7 @@
 import server/access_test { Customer }
 import server/request_search
 import server/scenarios
-import ./scenes { Team, confirm_at, hire, log_in, set_up_team, with_server }
+import ./scenes { Team, confirm_at, hire, log_in, quoted, set_up_team, with_server }
 
 fn set_up(name: Str) -> Customer {
   team = set_up_team(name)
@@ -16,6 +16,16 @@ fn set_up(name: Str) -> Customer {
   team.set_field("{name}R", "text", name)
   _ = confirm_at(reviewer, "/links/leads-to/{name}N/{name}R", 2, 2)
   _ = reviewer.get("/coverage/verified/home")
+
+  // A need with a requirement that no test verifies has an open link, which is waived twice.
+  strict = `{"start":"need","steps":[{"link":"leads-to","every":true},{"link":"verifies","backward":true}]}`
+  _ = regulatory.put("/chains/strict", strict)
+  team.add_item("{name}Z", "need")
+  _ = team.try_link("leads-to", "{name}Z", "{name}Y")
+  link = "'link_type':'leads-to','from':'{name}Z','to':'{name}Y'"
+  waiver = quoted("\{{link},'variant':'home','reason':'{name}','revisions':\{'from':1,'to':1}}")
+  _ = reviewer.delete("/waivers/{reviewer.post("/waivers", waiver).text_at("id")}")
+  _ = reviewer.post("/waivers", waiver)
 
   // The second round deletes what the first one defined, and leaves it there to be deleted again.
   for _ in 0..2 {
@@ -48,6 +58,7 @@ fn set_up(name: Str) -> Customer {
       (reviewer, "POST PATCH DELETE /items/*"),
       (regulatory, "POST DELETE /links/*"),
       (engineer, "POST /links/:link_type/:from/:to/confirm"),
+      (engineer, "POST DELETE /waivers/*"),
     ],
   }
 }

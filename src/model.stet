@@ -111,6 +111,11 @@ pub fn Model.item_type(self, name: Name, path: Str) -> ItemType {
   @item_types.get(name) else fail refusal.invalid(path, "isn't an item type")
 }
 
+// Refuses a `variant` input that names none.
+pub fn Model.check_variant(self, name: Name) {
+  if not @variants.has(name) { fail refusal.invalid("variant", "isn't a variant") }
+}
+
 pub fn ItemType.field(self, name: Name, path: Str) -> read Field {
   @fields.get(name) else fail refusal.invalid(path, "isn't a field of this item type")
 }

@@ -12,6 +12,7 @@ import ./model { End, Model, Name }
 import ./relink_rules
 import ./suspicion
 import ./suspicion_rules
+import ./waiver { Waiver, WaiverKey }
 
 const max_items = 50_000
 const max_links = 200_000
@@ -41,6 +42,25 @@ pub type Links = store.Table<LinkKey, Link, store.InMemory, LinkIndexes>
 // were kept.
 pub type LastEdits = store.Table<(Name, Name), Int, store.OnDisk>
 
+pub data WaiverIndexes { variant: store.Index<Name> }
+
+pub WaiverIndexes is store.Indexes<Text, Waiver> {
+  fn add_keys(edit self, _id: Text, stored: Waiver) { @variant.add(stored.key.variant) }
+}
+
+pub data ActiveIndexes { id: store.Index<Text>, item: store.Index<Name> }
+
+pub ActiveIndexes is store.Indexes<WaiverKey, Text> {
+  fn add_keys(edit self, key: WaiverKey, id: Text) {
+    @id.add(id)
+    @item.add(key.link.from)
+    @item.add(key.link.to)
+  }
+}
+
+// The id of each waiver that hasn't ended. A waiver is ended by removing its row here.
+pub type ActiveWaivers = store.Table<WaiverKey, Text, store.InMemory, ActiveIndexes>
+
 pub type State {
   pub roles: store.Table<Text, List<Role>> = store.Table(),  // by member id
   pub model: Model = Model {},
@@ -51,6 +71,9 @@ pub type State {
   pub links: Links = store.Table(),
   // Each link's last removal, even if it has been made again since.
   pub removed_links: store.Table<LinkKey, RemovedLink, store.OnDisk> = store.Table(),
+  // Every waiver ever given, by id. Later ones have greater ids.
+  pub waivers: store.Table<Text, Waiver, store.OnDisk, WaiverIndexes> = store.Table(),
+  pub active_waivers: ActiveWaivers = store.Table(),
 }
 
 pub State is store.Tables
@@ -212,6 +235,15 @@ pub fn State.remove_link(edit self, key: LinkKey) {
   @links.remove(key)
 }
 
+pub fn State.add_waiver(edit self, id: Str, given: Waiver) {
+  @waivers.insert(id, given)
+  @active_waivers.insert(given.key, id)
+}
+
+pub fn State.is_active(self, id: Str, stored: Waiver) -> Bool {
+  @active_waivers.get(stored.key) == id
+}
+
 pub fn State.link_count(self, id: Name) -> Int { @links.count_by(it => it.item, id) }
 
 // Whether both of the link's items exist, and its type allows a link between theirs.
@@ -276,7 +308,17 @@ pub State is saved_state.Stored {
   // checked as a change is saved, and one that has `proved require` is proved for every route too.
   fn rules(before: State, after: State, edit tx: Tx) {
     // A new table won't compile until it's listed here.
-    State { roles, model: definitions, items, history, last_edits: _, links, removed_links } = after
+    State {
+      roles,
+      model: definitions,
+      items,
+      history,
+      last_edits: _,
+      links,
+      removed_links,
+      waivers,
+      active_waivers,
+    } = after
 
     same_roles = roles.all_changes(before.roles, (_, _, _) => false)
     kept_roles =
@@ -422,6 +464,22 @@ pub State is saved_state.Stored {
       within_quota,
       message: "There are too many links, in all or on one of these items.",
     )
+
+    may_waive = waivers.all_changes(before.waivers, (_, _, _) => is_reviewer)
+    kept_may_waive = tx.keeps_rule("only a reviewer gives a waiver", may_waive)
+    proved require kept_may_waive
+
+    kept_waivers =
+      tx.keeps_rule("a waiver is never rewritten", waivers.all_old_rows(before.waivers, _ => false))
+    proved require kept_waivers
+
+    are_new = active_waivers.all_changes(before.active_waivers, (key, _, new_id) => {
+      id = new_id else return true
+      not before.waivers.has(id) and waivers.get(id)?.key == key
+    })
+
+    kept_are_new = tx.keeps_rule("a waiver becomes active only as it's given", are_new)
+    proved require kept_are_new
 
     // These are only proved. The tests that break a rule on purpose skip them.
     if not tx.skips_proof {

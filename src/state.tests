@@ -281,3 +281,43 @@ test "an item has at most 5,000 links" {
   connect(edit before, LinkKey { ..refines, from: "N2", to: "N1" })
   expect broken_rule(before, "engineer", state => connect(edit state, refines)).contains("too many")
 }
+
+const at_home = WaiverKey { link: refines, variant: "home" }
+
+const accepted = Waiver {
+  key: at_home,
+  reason: "Harmless",
+  revisions: Revisions { from: 1, to: 1 },
+  made: signed,
+}
+
+test "only a reviewer gives a waiver" {
+  expect broken_rule(with_link(), "reviewer", state => state.add_waiver("w1", accepted)) == ""
+  expect broken_rule(
+    with_link(),
+    each("regulatory", "engineer", "admin"),
+    state => state.add_waiver("w1", accepted),
+  ).contains("gives a waiver")
+}
+
+test "a waiver is kept as it was given, and can't come back or move" {
+  var ended = with_link()
+  ended.add_waiver("w1", accepted)
+  ended.active_waivers.remove(at_home)
+  expect broken_rule(ended, "reviewer", state => state.add_waiver("w2", accepted)) == ""
+  expect broken_rule(ended, "reviewer", state => state.waivers.remove("w1"))
+    .contains("never rewritten")
+  expect broken_rule(ended, "reviewer", state => {
+    state.waivers.put("w1", Waiver { ..accepted, reason: "Minor" })
+  }).contains("never rewritten")
+
+  expect broken_rule(
+    ended,
+    "reviewer",
+    state => state.active_waivers.put(at_home, each("w1", "w2")),
+  ).contains("only as it's given")
+  expect broken_rule(ended, "reviewer", state => {
+    state.add_waiver("w2", accepted)
+    state.active_waivers.put(WaiverKey { ..at_home, variant: "clinic" }, "w2")
+  }).contains("only as it's given")
+}

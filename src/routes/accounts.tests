@@ -128,6 +128,10 @@ test "nobody but the admin can tell which password and role another person was g
     _ = bo.post("/items", `{"id":"M","item_type":"need","variants":["home"]}`)
     expect bo.post("/links", `{"link_type":"need","from":"N","to":"M"}`).status() == 201
     _ = confirm_at(bo, "/links/need/N/M", 1, 1)
+    _ = bo.post(
+      "/waivers",
+      `{"link_type":"need","from":"N","to":"M","variant":"home","reason":"Why","revisions":{"from":1,"to":1}}`,
+    )
     for used in ["/variants/home", "/item-types/need", "/link-types/need", "/items/N"] {
       _ = bo.delete(used)
     }

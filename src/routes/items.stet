@@ -38,9 +38,7 @@ data Items is Json { items: List<ItemView>, next: Text? }
 // A misspelled name would otherwise read as an empty list.
 fn Filter.check(self, definitions: Model) {
   if @item_type is some(name) { _ = definitions.item_type(name, "item_type") }
-  if @variant is some(name) and not definitions.variants.has(name) {
-    fail refusal.invalid("variant", "isn't a variant")
-  }
+  if @variant is some(name) { definitions.check_variant(name) }
 }
 
 fn Filter.keeps(self, stored: Item) -> Bool {
