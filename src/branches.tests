@@ -1,9 +1,10 @@
 // Steps that need every branch, on the model in README.md's tour.
-import server/scenarios { Reply, TestClient }
+import server/scenarios { Reply, TestClient, kill, start }
 import ./scenes { Team, confirm_at, quoted, refused, set_up_team, with_server }
 
 with scenarios
 
+const leading = "/links/leads-to/N-1/R-1"
 const passing = "/links/verifies/T-1/R-1"
 const failing = "/links/verifies/T-2/R-1"
 
@@ -197,5 +198,101 @@ test "waivers are listed oldest first, by variant and status, and withdrawn one 
     for query in ["variant=hom", "variant=hom&status=active"] {
       expect code_of(reviewer.get("/waivers?{query}")) == "400 invalid"
     }
+  })
+}
+
+test "an edit ends just the waivers that relied on what it changed, for good" {
+  (id, change, undo, expected) = each(
+    ("T-2", `{"fields":{"result":"pass"}}`, `{"fields":{"result":"fail"}}`, "ended ended active"),
+    ("T-2", `{"fields":{"result":null}}`, `{"fields":{"result":"fail"}}`, "ended ended active"),
+    ("T-2", `{"fields":{"result":"fail","text":"Again"}}`, `{}`, "active active active"),
+    ("T-2", `{"variants":["icu"]}`, `{"variants":["home","icu"]}`, "ended active active"),
+    ("T-1", `{"fields":{"result":"fail"}}`, `{}`, "active active active"),
+    (
+      "R-1",
+      `{"fields":{"owner":"Ann"},"variants":["clinic","home","icu"]}`,
+      `{}`,
+      "active active active",
+    ),
+    (
+      "R-1",
+      `{"fields":{"text":"30 s"}}`,
+      `{"fields":{"text":"Alarm in 60 s"}}`,
+      "ended ended active",
+    ),
+    ("R-1", `{"variants":["home"]}`, `{"variants":["home","icu"]}`, "active ended ended"),
+    ("N-1", `{"fields":{"text":"Warn"}}`, `{}`, "active active ended"),
+  )
+
+  with_server(() => {
+    team = set_up_cases()
+    for ask in [Ask {}, Ask { path: leading, variant: "icu" }] {
+      expect waive(team.reviewer, ask).status() == 201
+    }
+
+    expect waive(team.reviewer, Ask { variant: "icu" }).status() == 201
+    for body in [change, undo] {
+      expect team.engineer.patch("/items/{id}", body).status() == 200
+      [home, upper, icu] = listed(team) else panic("three were given")
+      expect "{home} {icu} {upper}" == expected
+    }
+  })
+}
+
+test "a field ends a waiver if any chain now requires it of that end of the link" {
+  with_server(() => {
+    team = set_up_cases()
+    expect waive(team.reviewer).status() == 201
+
+    // These require text of a requirement, and an owner along another link type.
+    for (name, body) in [
+      ("forward", `{"start":"test","steps":[{"link":"verifies","requires":{"text":"x"}}]}`),
+      ("owned", `{"start":"need","steps":[{"link":"leads-to","requires":{"owner":"Ann"}}]}`),
+    ] {
+      expect team.regulatory.put("/chains/{name}", body).status() == 200
+    }
+
+    team.set_field("T-2", "text", "Again")
+    team.set_field("R-1", "owner", "Ann")
+    expect confirm_at(team.reviewer, failing, 2, 2).status() == 200
+    for name in ["loose", "mixed", "strict", "verified"] {
+      expect team.regulatory.delete("/chains/{name}").status() == 204
+    }
+
+    team.set_field("T-2", "result", "pass")
+    owned = `{"start":"test","steps":[{"link":"verifies","requires":{"owner":"Ann"}}]}`
+    expect team.regulatory.put("/chains/owned", owned).status() == 200
+    expect listed(team) == ["active"]
+    team.set_field("R-1", "owner", "Bo")
+    expect listed(team) == ["ended"]
+  })
+}
+
+test "removing a link ends its waivers, which are kept and block nothing" {
+  with_server(() => {
+    team = set_up_cases()
+    expect waive(team.reviewer, Ask { path: leading }).status() == 201
+    for variant in ["home", "icu"] { expect waive(team.reviewer, Ask { variant }).status() == 201 }
+    expect team.engineer.delete(failing).status() == 204
+    expect listed(team) == ["active", "ended", "ended"]
+
+    for path in [leading, passing] { expect team.engineer.delete(path).status() == 204 }
+
+    for id in ["N-1", "R-1", "T-1", "T-2"] {
+      expect team.engineer.delete("/items/{id}").status() == 204
+    }
+
+    for name in ["loose", "mixed", "strict", "verified"] {
+      expect team.regulatory.delete("/chains/{name}").status() == 204
+    }
+
+    for path in ["/variants/icu", "/link-types/verifies"] {
+      expect team.regulatory.delete(path).status() == 204
+    }
+
+    kill()
+    start([])
+    expect listed(team) == ["ended", "ended", "ended"]
+    expect listed(team, "variant") == ["home", "home", "icu"]
   })
 }

@@ -48,11 +48,16 @@ pub WaiverIndexes is store.Indexes<Text, Waiver> {
   fn add_keys(edit self, _id: Text, stored: Waiver) { @variant.add(stored.key.variant) }
 }
 
-pub data ActiveIndexes { id: store.Index<Text>, item: store.Index<Name> }
+pub data ActiveIndexes {
+  id: store.Index<Text>,
+  link: store.Index<LinkKey>,
+  item: store.Index<Name>,
+}
 
 pub ActiveIndexes is store.Indexes<WaiverKey, Text> {
   fn add_keys(edit self, key: WaiverKey, id: Text) {
     @id.add(id)
+    @link.add(key.link)
     @item.add(key.link.from)
     @item.add(key.link.to)
   }
@@ -88,8 +93,8 @@ pub fn State.add_item(edit self, id: Name, created: Item, made: Stamp) {
   @history.insert((id, created.revision), Revision { made, content: created.content })
 }
 
-// Saves an edit, and marks the links that watch a field which it changes. Saving the same content
-// again isn't a revision.
+// Saves an edit, marks the links that watch a field which it changes, and ends the waivers that
+// relied on what it changes. Saving the same content again isn't a revision.
 pub fn State.revise_item(edit self, id: Name, content: Content, made: Stamp) {
   claim fails == ((old self).items.row(id) is none)
   claim if succeeds { @items.row(id) is some(saved) and saved.content == content }
@@ -139,6 +144,7 @@ pub fn State.revise_item(edit self, id: Name, content: Content, made: Stamp) {
   changed = item.changed_fields(current.content.fields, content.fields)
   record_edits(edit @last_edits, id, changed, revised.revision)
   suspicion.mark_links(edit @links, @model, id, revised.revision, changed)
+  waiver.end_for_edit(edit @active_waivers, @links, @model, id, content, changed)
 }
 
 fn record_edits(edit last_edits: LastEdits, id: Name, changed: [Name], revision: Int) {
@@ -233,6 +239,7 @@ pub fn State.remove_link(edit self, key: LinkKey) {
   stored = error.found(@links.get(key))
   @removed_links.put(key, RemovedLink { link: stored, revisions: @current_revisions(key) })
   @links.remove(key)
+  waiver.end_for_link(edit @active_waivers, key)
 }
 
 pub fn State.add_waiver(edit self, id: Str, given: Waiver) {
