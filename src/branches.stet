@@ -30,15 +30,21 @@ fn links_from(state: State, step: Step, id: Name) -> List<LinkKey> {
     .filter(key => key.link_type == step.link and key.ends_along(step).0 == id)
 }
 
-// The item's status over the steps from `at` on.
+// The item's status over the steps from `at` on. Leaving out an uncovered branch can't change which
+// is best, so waivers matter only to a step with `every`.
 fn item_status(
   state: State,
   steps: [Step],
   variant: Name,
+  uses_waivers: Bool,
   at: Int,
   id: Name,
   edit known: Known,
 ) -> Status {
+  require 0 <= at <= steps.size
+  claim terminates
+  decreases (steps.size - at, 1)
+
   if at == steps.size { return :covered }
   if known.get((at, id)) is some(status) { return status }
 
@@ -46,14 +52,16 @@ fn item_status(
   var best = Status.uncovered, worst = Status.covered
   for key in links_from(state, step, id) {
     // allow(deep-input): a chain has at most 10 steps.
-    branch = branch_status(state, steps, variant, at, key, edit known) else continue
+    branch = branch_status(state, steps, variant, uses_waivers, at, key, edit known) else continue
+    if branch == :uncovered and uses_waivers and is_waived(state, key, variant) { continue }
+
     best = better(best, branch)
     worst = worse(worst, branch)
     is_settled = if step.every { worst == :uncovered } else { best == :covered }
     if is_settled { break }
   }
 
-  // With no branch, it's `best` that is uncovered.
+  // With no branch left, it's `best` that is uncovered.
   status = if step.every { worse(best, worst) } else { best }
   known[(at, id)] = status
   status
@@ -65,10 +73,14 @@ fn branch_status(
   state: State,
   steps: [Step],
   variant: Name,
+  uses_waivers: Bool,
   at: Int,
   key: LinkKey,
   edit known: Known,
 ) -> Status? {
+  require 0 <= at < steps.size
+  decreases (steps.size - at, 0)
+
   step = steps[at]
   (_, far) = key.ends_along(step)
   (applies, meets) = state.items.read(
@@ -78,7 +90,7 @@ fn branch_status(
   if not applies { return none }
   if not meets { return :uncovered }
 
-  onward = item_status(state, steps, variant, at + 1, far, edit known)
+  onward = item_status(state, steps, variant, uses_waivers, at + 1, far, edit known)
   if state.links.read(key, stored => stored.is_suspect()) == true {
     worse(onward, :suspect)
   } else {
@@ -87,9 +99,14 @@ fn branch_status(
 }
 
 pub fn grade(state: State, steps: [Step], variant: Name, ids: [Name]) -> List<Grade> {
-  var known = Known(), grades = List<Grade>()
+  var known = Known(), known_unwaived = Known(), grades = List<Grade>()
   for id in ids {
-    grades.push(Grade { id, status: item_status(state, steps, variant, 0, id, edit known) })
+    status = item_status(state, steps, variant, true, 0, id, edit known)
+
+    // Waivers never make a status worse, so one that differs without them is worse.
+    waived = status != :uncovered
+      and status != item_status(state, steps, variant, false, 0, id, edit known_unwaived)
+    grades.push(Grade { id, status, waived })
   }
 
   grades
@@ -104,7 +121,7 @@ pub fn evidence_from(
   start: Name,
   edit known: Known,
 ) -> List<Name>? {
-  if item_status(state, steps, variant, 0, start, edit known) == :uncovered { return none }
+  if item_status(state, steps, variant, true, 0, start, edit known) == :uncovered { return none }
 
   var path: List<Name> = [start]
   for at in 0..steps.size {
@@ -122,9 +139,9 @@ fn next_item(
   id: Name,
   edit known: Known,
 ) -> Name {
-  status = item_status(state, steps, variant, at, id, edit known)
+  status = item_status(state, steps, variant, true, at, id, edit known)
   for key in links_from(state, steps[at], id) {
-    if branch_status(state, steps, variant, at, key, edit known) == status {
+    if branch_status(state, steps, variant, true, at, key, edit known) == status {
       return key.ends_along(steps[at]).1
     }
   }
@@ -163,7 +180,7 @@ fn is_open_in(state: State, steps: [Step], variant: Name, key: LinkKey, edit kno
 
     (near, _) = key.ends_along(step)
     if state.items.read(near, found => found.applies_to(variant)) == true
-        and branch_status(state, steps, variant, at, key, edit known) is some(status)
+        and branch_status(state, steps, variant, true, at, key, edit known) is some(status)
         and status != :covered {
       return true
     }

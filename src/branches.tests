@@ -45,10 +45,11 @@ fn set_up_cases() -> Team {
 
 fn page(team: Team, path: Str = "strict/home") -> Reply { team.reviewer.get("/coverage/{path}") }
 
-// N-1's status and evidence, as in "covered N-1 R-1 T-1".
+// N-1's status and evidence, as in "covered N-1 R-1 T-1" or "suspect waived N-1 R-1 T-1".
 fn need(team: Team, path: Str = "strict/home") -> Text {
   shown = page(team, path)
   var words: List<Text> = [shown.text_at("rows.0.status")]
+  if shown.json_at("rows.0.waived") != "false" { words.push("waived") }
   if shown.contains(`"evidence"`) {
     for at in 0..shown.int_at("rows.0.evidence.size") {
       words.push(shown.text_at("rows.0.evidence.{at}"))
@@ -74,7 +75,8 @@ test "one failed test leaves a need uncovered, if its step needs every branch" {
     }
 
     expect need(team) == "uncovered"
-    expect page(team).json_at("totals") == `{"total":1,"covered":0,"suspect":0,"uncovered":1}`
+    expect page(team).json_at("totals")
+      == `{"total":1,"covered":0,"suspect":0,"uncovered":1,"waived":0}`
     expect need(team, "loose/home") == "covered N-1 R-1 T-1"
     for path in ["strict/home", "loose/home"] {
       expect page(team, path).json_at("rows.0.stops") == "[{failed_stop}]"
@@ -294,5 +296,120 @@ test "removing a link ends its waivers, which are kept and block nothing" {
     start([])
     expect listed(team) == ["ended", "ended", "ended"]
     expect listed(team, "variant") == ["home", "home", "icu"]
+  })
+}
+
+// The reviewer waives the failed test, which covers the need in that variant alone.
+fn waive_the_failure(team: Team) {
+  given = waive(team.reviewer)
+  expect given.status() == 201 and given.text_at("status") == "active"
+  for round in 0..2 {
+    if round == 1 {
+      kill()
+      start([])
+    }
+
+    expect waive(team.reviewer).status() == 409
+    expect need(team) == "covered waived N-1 R-1 T-1"
+    expect page(team).json_at("rows.0.stops") == "[{failed_stop}]"
+    expect page(team).json_at("totals")
+      == `{"total":1,"covered":1,"suspect":0,"uncovered":0,"waived":1}`
+    expect need(team, "loose/home") == "covered N-1 R-1 T-1"
+    expect need(team, "strict/icu") == "uncovered"
+  }
+}
+
+fn change_the_result(team: Team) {
+  team.set_field("R-1", "owner", "Ann")
+  expect need(team) == "covered waived N-1 R-1 T-1"
+  team.set_field("T-2", "result", "pass")
+  expect listed(team) == ["ended"] and need(team) == "covered N-1 R-1 T-1"
+  team.set_field("T-2", "result", "fail")
+  expect need(team) == "uncovered"
+  expect waive(team.reviewer, Ask { revisions: `{"from":1,"to":1}` }).status() == 409
+  expect waive(team.reviewer, Ask { revisions: `{"from":3,"to":2}` }).status() == 201
+  expect need(team) == "covered waived N-1 R-1 T-1"
+}
+
+fn change_the_requirement(team: Team) {
+  reviewer = team.reviewer
+  team.set_field("R-1", "text", "Alarm in 30 s")
+  for path in [passing, failing] { expect reviewer.get(path).text_at("status") == "suspect" }
+  expect listed(team) == ["ended", "ended"] and need(team) == "uncovered"
+  expect waive(reviewer).status() == 409
+  expect confirm_at(reviewer, failing, 3, 3).status() == 200
+  expect need(team) == "uncovered"
+  expect waive(reviewer).status() == 201
+  expect need(team) == "suspect waived N-1 R-1 T-1"
+  expect confirm_at(reviewer, passing, 1, 3).status() == 200
+  expect need(team) == "covered waived N-1 R-1 T-1"
+}
+
+// A waiver isn't evidence.
+fn remove_the_pass(team: Team) {
+  expect team.engineer.delete(passing).status() == 204
+  expect need(team) == "uncovered" and listed(team) == ["ended", "ended", "active"]
+  connect(team, "verifies", "T-1", "R-1")
+  expect need(team) == "covered waived N-1 R-1 T-1"
+}
+
+fn add_a_requirement(team: Team) {
+  path = "/links/leads-to/N-1/R-2"
+  add(team, "R-2", "requirement", "['home']", `{'text':'Stop the flow'}`)
+  connect(team, "leads-to", "N-1", "R-2")
+  expect need(team) == "uncovered"
+  expect page(team).json_at("rows.0.stops")
+    == "[{failed_stop}," + `{"path":["N-1","R-2"],"link_type":"verifies","reason":"no_link"}]`
+  expect need(team, "mixed/home") == "covered waived N-1 R-1 T-1"
+
+  expect waive(team.reviewer, Ask { path }).status() == 201
+  expect need(team) == "covered waived N-1 R-1 T-1"
+  expect team.engineer.delete(path).status() == 204
+  connect(team, "leads-to", "N-1", "R-2")
+  expect listed(team) == ["ended", "ended", "active", "ended"] and need(team) == "uncovered"
+}
+
+fn withdraw_the_waiver(team: Team) {
+  path = "/waivers/{listed(team, "id")[2]}"
+  for status in [204, 409] { expect team.reviewer.delete(path).status() == status }
+  add(team, "T-3", "test", "['home']", `{'result':'pass'}`)
+  connect(team, "verifies", "T-3", "R-2")
+  expect need(team) == "uncovered" and need(team, "mixed/home") == "covered N-1 R-2 T-3"
+
+  expect listed(team) == ["ended", "ended", "ended", "ended"]
+  expect listed(team, "from") == ["T-2", "T-2", "T-2", "N-1"]
+  for query in ["status=active", "variant=icu"] {
+    expect team.engineer.get("/waivers?{query}").body == `{"waivers":[]}`
+  }
+
+  expect code_of(team.engineer.get("/waivers?variant=hom")) == "400 invalid"
+}
+
+test "a failure counts until it's fixed or waived" {
+  with_server(() => {
+    team = set_up_cases()
+    waive_the_failure(team)
+    change_the_result(team)
+    change_the_requirement(team)
+    remove_the_pass(team)
+    add_a_requirement(team)
+    withdraw_the_waiver(team)
+  })
+}
+
+test "a waived branch is left out only while it's uncovered, whatever changes further along" {
+  with_server(() => {
+    team = set_up_cases()
+    add(team, "R-2", "requirement", "['home']", `{'text':'Stop the flow'}`)
+    connect(team, "leads-to", "N-1", "R-2")
+    connect(team, "verifies", "T-1", "R-2")
+    expect waive(team.reviewer, Ask { path: leading }).status() == 201
+    expect need(team) == "covered waived N-1 R-2 T-1"
+
+    team.set_field("T-2", "result", "pass")
+    team.set_field("R-1", "text", "Alarm in 30 s")
+    expect need(team) == "suspect N-1 R-1 T-1"
+    team.set_field("T-2", "result", "fail")
+    expect need(team) == "covered waived N-1 R-2 T-1" and listed(team) == ["active"]
   })
 }

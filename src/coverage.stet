@@ -10,7 +10,8 @@ import ./state { State }
 pub type Status = covered | suspect | uncovered
 pub Status is Json
 
-pub data Grade { id: Name, status: Status }
+// It's `waived` if its status would be worse with no waivers.
+pub data Grade { id: Name, status: Status, waived: Bool = false }
 
 // What the claims mean by a complete chain. These call none of the code that they judge, so keep
 // them apart from it.
@@ -201,7 +202,8 @@ fn is_usable(state: State, step: Step, variant: Name, allows_suspect: Bool, key:
       == true
 }
 
-pub data Totals { total: Int, covered: Int, suspect: Int, uncovered: Int }
+// The waived items count under their status too.
+pub data Totals { total: Int, covered: Int, suspect: Int, uncovered: Int, waived: Int }
 pub Totals is Json
 
 pub fn add_up(grades: [Grade]) -> Totals {
@@ -209,11 +211,13 @@ pub fn add_up(grades: [Grade]) -> Totals {
   claim result.covered == grades.count(grade => grade.status == :covered)
   claim result.suspect == grades.count(grade => grade.status == :suspect)
   claim result.uncovered == grades.count(grade => grade.status == :uncovered)
+  claim result.waived == grades.count(grade => grade.waived)
 
   Totals {
     total: grades.size,
     covered: grades.count(grade => grade.status == :covered),
     suspect: grades.count(grade => grade.status == :suspect),
     uncovered: grades.count(grade => grade.status == :uncovered),
+    waived: grades.count(grade => grade.waived),
   }
 }

@@ -50,7 +50,7 @@ test "a link that's made again waits for a review of what changed" {
     expect changes(team)
       == `[{'item':'R-1','field':'text','was':'Alarm in 60 s','now':'Alarm in 30 s'}]`
     expect reviewer.get("/coverage/verified/home").json_at("totals")
-      == `{"total":1,"covered":0,"suspect":1,"uncovered":0}`
+      == `{"total":1,"covered":0,"suspect":1,"uncovered":0,"waived":0}`
     expect engineer.delete(link_path).status() == 403
     expect confirm_at(reviewer, link_path, 1, 1).status() == 409
     expect confirm_at(reviewer, link_path, 1, 2).status() == 200

@@ -5,6 +5,7 @@ import ./coverage { Status }
 import ./item { Content, Item, Stamp }
 import ./link { Link, LinkKey, Revisions }
 import ./model { Chain, LinkType, Watches }
+import ./waiver { WaiverKey }
 
 const signed = Stamp { by: "ann", at: Moment.epoch() }
 
@@ -13,8 +14,10 @@ const ids: List<Name> = ["a", "b", "c", "d", "e"]
 const link_types: List<Name> = ["refines", "verifies"]
 
 data PlainItem { variants: List<Name>, text: Text, result: Text }
-data PlainLink { kind: Name, from: Name, to: Name, suspect: Bool }
+data PlainLink { kind: Name, from: Name, to: Name, suspect: Bool, waived_in: List<Name> = [] }
 data Plain { items: Map<Name, PlainItem> = Map(), links: List<PlainLink> = [] }
+
+fn PlainLink.key(self) -> LinkKey { LinkKey { link_type: @kind, from: @from, to: @to } }
 
 // "refines" watches the text at both ends, and "verifies" only the result at its start.
 fn Plain.save(edit self, id: Name, new: PlainItem) {
@@ -76,24 +79,49 @@ fn Plain.chains(self, steps: [Step], variant: Name, start: Name) -> (List<PlainC
   (chains, stops)
 }
 
-// The branches of the first step at `here`, as the item that each reaches and its status.
-fn Plain.branches(self, steps: [Step], variant: Name, here: Name) -> List<(Name, Status)> {
+data PlainBranch { far: Name, status: Status, waived: Bool }
+
+// The branches of the first step at `here`.
+fn Plain.branches(self, steps: [Step], variant: Name, here: Name) -> List<PlainBranch> {
   step = steps[0]
   @links.filter_map(joined => {
     (near, far) = if step.backward { (joined.to, joined.from) } else { (joined.from, joined.to) }
     found = @items.get(far) else panic("no such item")
     if joined.kind != step.link or near != here or not found.variants.has(variant) { return none }
-    if not step.requires.is_empty() and found.result != "pass" { return (far, Status.uncovered) }
 
-    status = @status(steps[1..], variant, far)
-    (far, if joined.suspect and status == :covered { Status.suspect } else { status })
+    var status = @status(steps[1..], variant, far)
+    if joined.suspect and status == :covered { status = :suspect }
+    if not step.requires.is_empty() and found.result != "pass" { status = :uncovered }
+    PlainBranch { far, status, waived: joined.waived_in.has(variant) }
   })
 }
 
 fn Plain.status(self, steps: [Step], variant: Name, here: Name) -> Status {
   step = steps.first() else return :covered
-  statuses = @branches(steps, variant, here).map(branch => branch.1).sorted_by(badness)
+  statuses = @branches(steps, variant, here)
+    .filter(branch => not (step.every and branch.waived and branch.status == :uncovered))
+    .map(branch => branch.status)
+    .sorted_by(badness)
   (if step.every { statuses.last() } else { statuses.first() }) else :uncovered
+}
+
+fn Plain.is_open(self, steps: [Step], variant: Name, joined: PlainLink) -> Bool {
+  for at, step in steps {
+    (near, far) = if step.backward { (joined.to, joined.from) } else { (joined.from, joined.to) }
+    if step.every
+        and step.link == joined.kind
+        and @applies(near, variant)
+        and @branches(steps[at..], variant, near)
+          .any(branch => branch.far == far and branch.status != :covered) {
+      return true
+    }
+  }
+
+  false
+}
+
+fn Plain.applies(self, id: Name, variant: Name) -> Bool {
+  @items.get(id) is some(found) and found.variants.has(variant)
 }
 
 table badness(status: Status) -> Int {
@@ -197,7 +225,7 @@ fn compare_tables(state: State, plain: Plain, chain: Chain, variant: Name) {
       :covered
     }
 
-    expect grade.status == expected
+    expect grade.status == expected and not grade.waived
 
     traced = trace_item(state, chain.steps, variant, grade.id)
     best = if current.is_empty() { chains } else { current }
@@ -220,15 +248,40 @@ fn compare_tables(state: State, plain: Plain, chain: Chain, variant: Name) {
   }
 }
 
-fn compare_branches(state: State, plain: Plain, chain: Chain, variant: Name) {
+// Adds the chain to copies of the two, and waives some links in each variant, open or not.
+fn compare_branches(
+  edit rng: random.Rng,
+  bare: State,
+  unwaived: Plain,
+  chain: Chain,
+  variant: Name,
+) {
+  var state = copy bare, plain = copy unwaived
+  state.model.chains.put("strict", chain)
+  for edit joined in plain.links {
+    for name in ["home", "clinic"] {
+      if rng.below(2) == 0 { continue }
+
+      joined.waived_in.push(name)
+      state.active_waivers.put(WaiverKey { link: joined.key(), variant: name }, "id")
+    }
+  }
+
   steps = chain.steps
+  for joined in plain.links {
+    expect (branches.find_unwaived(state, [joined.key()], [variant]) is not none)
+      == (plain.is_open(steps, variant, joined) and not joined.waived_in.has(variant))
+  }
+
   grades = coverage.grade_items(state, chain, variant)
   expect grades.map(grade => grade.id)
-    == plain.items.keys().filter(id => plain.items.get(id)?.variants.has(variant) == true)
+    == plain.items.keys().filter(id => plain.applies(id, variant))
 
   var known = branches.Known()
   for grade in grades {
     expect grade.status == plain.status(steps, variant, grade.id)
+    expect grade.waived
+      == (badness(unwaived.status(steps, variant, grade.id)) > badness(grade.status))
     expect grade.status == :covered
       or not trace_item(state, steps, variant, grade.id).stops.is_empty()
 
@@ -238,8 +291,9 @@ fn compare_branches(state: State, plain: Plain, chain: Chain, variant: Name) {
     expect plain.chains(steps, variant, grade.id).0
       .any(found => found.path == path and found.suspect == (grade.status == :suspect))
     for at in 0..steps.size {
-      expect plain.branches(steps[at..], variant, path[at])
-        .any(((far, status)) => far == path[at + 1] and badness(status) <= badness(grade.status))
+      expect plain.branches(steps[at..], variant, path[at]).any(
+        branch => branch.far == path[at + 1] and badness(branch.status) <= badness(grade.status)
+      )
     }
   }
 }
@@ -255,7 +309,7 @@ test "suspicion, grades and traces agree with a plain model" (seed: u32) {
 
   for turn in 1..=60 {
     act(edit rng, edit state, edit plain)
-    for PlainLink { kind, from, to, suspect } in plain.links {
+    for PlainLink { kind, from, to, suspect, .. } in plain.links {
       expect state.links.get(LinkKey { link_type: kind, from, to })?.is_suspect() == suspect
     }
 
@@ -263,7 +317,8 @@ test "suspicion, grades and traces agree with a plain model" (seed: u32) {
       chain = any_chain(edit rng)
       variant: Name = if turn % 2 == 0 { "home" } else { "clinic" }
       compare_tables(state, plain, chain, variant)
-      compare_branches(state, plain, stricter(edit rng, chain), variant)
+      strict = stricter(edit rng, chain)
+      compare_branches(edit rng, state, plain, strict, variant)
     }
   }
 }

@@ -22,6 +22,7 @@ data Filter is http.Query { status: Status? }
 data Row is Json {
   item: Name,
   status: Status,
+  waived: Bool,
   evidence: List<Name>?,
   stops: List<Stop>,
   has_more_stops: Bool,
@@ -58,7 +59,7 @@ spec fn status_of(state: State, chain: Chain, variant: Name, id: Name) -> Status
 
 // The row's status is right, and its evidence and its stops both bear that out.
 spec fn is_right_row(state: State, chain: Chain, variant: Name, row: Row) -> Bool {
-  Row { item, status, evidence, stops, has_more_stops } = row
+  Row { item, status, waived: _, evidence, stops, has_more_stops } = row
   status == status_of(state, chain, variant, item)
     and is_right_evidence(state, chain.steps, variant, item, evidence)
     and (status == :uncovered) == (evidence is none)
@@ -139,6 +140,7 @@ fn page_of(state: State, chain: Chain, variant: Name, filter: Filter, wanted: Pa
     row = Row {
       item: grade.id,
       status: grade.status,
+      waived: grade.waived,
       evidence,
       stops: traced.stops,
       has_more_stops: traced.has_more_stops,

@@ -68,7 +68,8 @@ test "the totals count every need, whichever rows are asked for" {
     expect first.text_at("rows.0.item") == "aN" and second.text_at("rows.0.item") == "cN"
     expect not second.body.contains(`"next"`)
     for page in [first, second] {
-      expect page.json_at("totals") == `{"total":6,"covered":2,"suspect":1,"uncovered":3}`
+      expect page.json_at("totals")
+        == `{"total":6,"covered":2,"suspect":1,"uncovered":3,"waived":0}`
     }
 
     expect team.reviewer.get("/coverage/verified/mars").status() == 404
@@ -109,7 +110,7 @@ test "a row shows where its chain stops, until the chain is complete" {
 
     _ = confirm_at(team.reviewer, "/links/leads-to/N/R", 2, 1)
     expect team.reviewer.get("/coverage/verified/home").json_at("rows.0")
-      == `{"item":"N","status":"covered","evidence":["N","R","T"],"stops":[],"has_more_stops":false}`
+      == `{"item":"N","status":"covered","waived":false,"evidence":["N","R","T"],"stops":[],"has_more_stops":false}`
   })
 }
 
