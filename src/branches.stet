@@ -3,6 +3,7 @@ import server/http
 import ./coverage { Grade, Status }
 import ./link { LinkKey }
 import ./model { Name, Step }
+import ./refusal
 import ./state { State }
 import ./waiver { WaiverKey }
 
@@ -147,6 +148,11 @@ fn next_item(
   }
 
   panic("an item that isn't uncovered has the status of one of its branches")
+}
+
+// Fails unless an engineer may take these links out of these variants.
+pub fn check_can_take(state: State, keys: [LinkKey], variants: [Name]) {
+  if find_unwaived(state, keys, variants) is some(key) { fail refusal.open_branch(key.path()) }
 }
 
 // One of these links that's open in one of these variants, and has no active waiver there.

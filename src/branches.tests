@@ -1,6 +1,6 @@
 // Steps that need every branch, on the model in README.md's tour.
 import server/scenarios { Reply, TestClient, kill, start }
-import ./scenes { Team, confirm_at, quoted, refused, set_up_team, with_server }
+import ./scenes { Team, confirm_at, hire, quoted, refused, set_up_team, with_server }
 
 with scenarios
 
@@ -299,6 +299,25 @@ test "removing a link ends its waivers, which are kept and block nothing" {
   })
 }
 
+// The path of the open link that a request was refused for.
+fn blocker(reply: Reply) -> Text {
+  expect code_of(reply) == "409 open_branch"
+  "/{reply.text_at("field")}"
+}
+
+fn try_to_hide_the_failure(team: Team) {
+  engineer = team.engineer
+  expect blocker(engineer.delete(failing)) == failing
+  expect blocker(engineer.patch("/items/T-2", `{"variants":["home"]}`)) == failing
+  expect [leading, failing].has(blocker(engineer.patch("/items/R-1", `{"variants":["home"]}`)))
+  expect blocker(engineer.patch("/items/N-1", `{"variants":["home"]}`)) == leading
+  expect blocker(engineer.patch("/items/T-2", `{"variants":["home"],"fields":{"result":"pass"}}`))
+    == failing
+  for id in ["N-1", "R-1", "T-1", "T-2"] {
+    expect engineer.get("/items/{id}").int_at("revision") == 1
+  }
+}
+
 // The reviewer waives the failed test, which covers the need in that variant alone.
 fn waive_the_failure(team: Team) {
   given = waive(team.reviewer)
@@ -316,6 +335,7 @@ fn waive_the_failure(team: Team) {
       == `{"total":1,"covered":1,"suspect":0,"uncovered":0,"waived":1}`
     expect need(team, "loose/home") == "covered N-1 R-1 T-1"
     expect need(team, "strict/icu") == "uncovered"
+    expect blocker(team.engineer.delete(failing)) == failing
   }
 }
 
@@ -362,6 +382,7 @@ fn add_a_requirement(team: Team) {
     == "[{failed_stop}," + `{"path":["N-1","R-2"],"link_type":"verifies","reason":"no_link"}]`
   expect need(team, "mixed/home") == "covered waived N-1 R-1 T-1"
 
+  expect blocker(team.engineer.delete(path)) == path
   expect waive(team.reviewer, Ask { path }).status() == 201
   expect need(team) == "covered waived N-1 R-1 T-1"
   expect team.engineer.delete(path).status() == 204
@@ -388,6 +409,7 @@ fn withdraw_the_waiver(team: Team) {
 test "a failure counts until it's fixed or waived" {
   with_server(() => {
     team = set_up_cases()
+    try_to_hide_the_failure(team)
     waive_the_failure(team)
     change_the_result(team)
     change_the_requirement(team)
@@ -411,5 +433,53 @@ test "a waived branch is left out only while it's uncovered, whatever changes fu
     expect need(team) == "suspect N-1 R-1 T-1"
     team.set_field("T-2", "result", "fail")
     expect need(team) == "covered waived N-1 R-2 T-1" and listed(team) == ["active"]
+  })
+}
+
+test "an open link is held even if no row reaches it, and only a reviewer removes a suspect one" {
+  with_server(() => {
+    team = set_up_cases()
+    Team { regulatory, engineer, reviewer, .. } = team
+    expect regulatory.delete("/chains/strict").status() == 204
+    expect engineer.delete(leading).status() == 204
+    expect reviewer.delete(failing).status() == 403
+    expect blocker(engineer.delete(failing)) == failing
+    expect engineer.patch("/items/T-2", `{"variants":[]}`).status() == 400
+
+    // Being a reviewer too is no way round a waiver.
+    id = engineer.get("/me").text_at("id")
+    expect team.admin.patch("/people/{id}", `{"roles":["engineer","reviewer"]}`).status() == 200
+    expect blocker(engineer.delete(failing)) == failing
+
+    // A branch that's only suspect is open too.
+    team.set_field("R-1", "text", "Alarm in 30 s")
+    expect blocker(engineer.patch("/items/T-1", `{"variants":["icu"]}`)) == passing
+    expect hire(team.admin, "bo", "engineer").delete(failing).status() == 403
+    expect reviewer.delete(failing).status() == 204
+  })
+}
+
+test "a variant that only one of a link's items has holds nothing" {
+  with_server(() => {
+    team = set_up_cases()
+    for id in ["T-2", "R-1"] {
+      for variants in [`["clinic","home","icu"]`, `["home","icu"]`] {
+        expect team.engineer.patch("/items/{id}", "\{\"variants\":{variants}}").status() == 200
+      }
+    }
+  })
+}
+
+test "whatever fails, an edit and the end of its waiver are saved together" {
+  set_time_limit(120s)
+  with_server(() => {
+    team = set_up_cases()
+    expect waive(team.reviewer).status() == 201
+    reply = simulate(() => team.engineer.patch("/items/T-2", `{"fields":{"result":null}}`))
+
+    is_saved = team.reviewer.get("/items/T-2").int_at("revision") == 2
+    if reply.end is :status(200) { expect is_saved }
+    expect listed(team) == [if is_saved { "ended" } else { "active" }]
+    expect need(team) == if is_saved { "uncovered" } else { "covered waived N-1 R-1 T-1" }
   })
 }

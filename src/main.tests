@@ -17,13 +17,14 @@ fn set_up(name: Str) -> Customer {
   _ = confirm_at(reviewer, "/links/leads-to/{name}N/{name}R", 2, 2)
   _ = reviewer.get("/coverage/verified/home")
 
-  // A need with a requirement that no test verifies has an open link, which is waived twice.
-  strict = `{"start":"need","steps":[{"link":"leads-to","every":true},{"link":"verifies","backward":true}]}`
+  // X leads nowhere, so a link to it is open. That's waived twice. The step has a link type of its
+  // own, or it would stop the second customer from removing X's link above.
+  _ = regulatory.put("/link-types/refines", `{"from":"need","to":"need","watches":{}}`)
+  strict = `{"start":"need","steps":[{"link":"refines","every":true},{"link":"leads-to"}]}`
   _ = regulatory.put("/chains/strict", strict)
-  team.add_item("{name}Z", "need")
-  _ = team.try_link("leads-to", "{name}Z", "{name}Y")
-  link = "'link_type':'leads-to','from':'{name}Z','to':'{name}Y'"
-  waiver = quoted("\{{link},'variant':'home','reason':'{name}','revisions':\{'from':1,'to':1}}")
+  _ = team.try_link("refines", "{name}N", "{name}X")
+  link = "'link_type':'refines','from':'{name}N','to':'{name}X'"
+  waiver = quoted("\{{link},'variant':'home','reason':'{name}','revisions':\{'from':2,'to':1}}")
   _ = reviewer.delete("/waivers/{reviewer.post("/waivers", waiver).text_at("id")}")
   _ = reviewer.post("/waivers", waiver)
 

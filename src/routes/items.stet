@@ -4,6 +4,7 @@ import json { Json }
 import server/http { Created, Request, Response, SignedIn }
 import server/verbs { Verbs }
 import ../access
+import ../branches
 import ../item { Content, Item, Value, Values }
 import ../model { Model, Name }
 import ../refusal
@@ -14,7 +15,7 @@ pub fn add_routes(edit router: http.Router<Text>) {
   router.read("GET /items", list)
   router.write("POST /items", create)
   router.read("GET /items/:id", show)
-  router.write("PATCH /items/:id", update)
+  router.with(branches.route_options, group => group.write("PATCH /items/:id", update))
   router.write("DELETE /items/:id", delete)
   router.read("GET /items/:id/history", show_history)
 }
@@ -122,6 +123,11 @@ fn update(caller: SignedIn<Text>, request: Request, id: Name, change: Edit) -> R
 
     content = change.applied_to(current.content)
     content.check(state.model, current.item_type)
+    lost = current.content.variants.filter(name => not content.variants.has(name))
+    if not lost.is_empty() {
+      branches.check_can_take(state, state.links.all_with_key(it => it.item, id).keys(), lost)
+    }
+
     state.revise_item(id, content, access.stamp(tx))
     http.json_of(200, view(id, error.found(state.items.get(id))))
   })

@@ -5,6 +5,7 @@ import json { Json }
 import server/http { Created, Request, Response, SignedIn }
 import server/verbs { Verbs }
 import ../access
+import ../branches
 import ../item { Stamp }
 import ../link { Changes, Link, LinkKey, Revisions, changes_of }
 import ../model { End, Name }
@@ -17,7 +18,10 @@ pub fn add_routes(edit router: http.Router<Text>) {
   router.read("GET /links", list)
   router.write("POST /links", create)
   router.read("GET /links/:link_type/:from/:to", show)
-  router.write("DELETE /links/:link_type/:from/:to", delete)
+  router.with(
+    branches.route_options,
+    group => group.write("DELETE /links/:link_type/:from/:to", delete),
+  )
   router.write("POST /links/:link_type/:from/:to/confirm", confirm)
 }
 
@@ -193,7 +197,12 @@ fn delete(
 ) -> Response {
   database.write(request, caller, (state, tx) => {
     key = LinkKey { link_type, from, to }
-    access.permit(state, tx, access.role_to_remove(error.found(state.links.get(key))))
+    stored = error.found(state.links.get(key))
+    access.permit(state, tx, access.role_to_remove(stored))
+    if not stored.is_suspect() {
+      branches.check_can_take(state, [key], state.linked_item(from).content.variants)
+    }
+
     state.remove_link(key)
     http.empty(204)
   })
