@@ -1,7 +1,7 @@
 // Links that are removed and made again, on the model in README.md's tour.
 import tasks
 import server/scenarios { kill, start }
-import ./scenes { Team, confirm_at, hire, set_up_team, with_server }
+import ./scenes { Rerun, Team, confirm_at, hire, set_up_team, with_server }
 
 with scenarios
 
@@ -134,7 +134,7 @@ test "a removed link blocks no change to the model, and outlasts its link type" 
   })
 }
 
-test "an edit that races with removing a link and making it again leaves it suspect" {
+test "an edit that races with removing a link and making it again leaves it suspect" (_: Rerun) {
   with_server(() => {
     team = set_up_tour()
     _ = simulate(

@@ -6,6 +6,11 @@ pub fn with_server(scene: fn()) {
   scenarios.run(main.main, settings: ["ADMIN_NAME=admin", "ADMIN_PASSWORD=admin password"], scene)
 }
 
+// A parameter for a race's test. Starting the server uses up so much of a plain test's allowance
+// that its tasks run in only about 20 orders. With a parameter, each value is run in an order of
+// its own.
+pub type Rerun = u8
+
 pub fn try_login(name: Str, password: Str) -> Reply {
   anonymous().post("/login", "name={name}&password={password}", :form)
 }

@@ -1,6 +1,6 @@
 import tasks
 import server/scenarios
-import ../scenes { quoted, refused, set_up_team, with_server }
+import ../scenes { Rerun, quoted, refused, set_up_team, with_server }
 
 with scenarios
 
@@ -77,7 +77,7 @@ test "items are listed in pages, by type and variant" {
   })
 }
 
-test "of two edits to the same revision, one is refused" {
+test "of two edits to the same revision, one is refused" (_: Rerun) {
   with_server(() => {
     team = set_up_team()
     team.add_item("N1", "need")

@@ -1,6 +1,6 @@
 import tasks
 import server/scenarios
-import ../scenes { confirm_at, hire, refused, set_up_team, with_server }
+import ../scenes { Rerun, confirm_at, hire, refused, set_up_team, with_server }
 
 with scenarios
 
@@ -41,7 +41,7 @@ test "nothing that a link relies on can be removed until the link is" {
   })
 }
 
-test "an item that's linked and deleted at the same time is only one of the two" {
+test "an item that's linked and deleted at the same time is only one of the two" (_: Rerun) {
   with_server(() => {
     team = set_up_team()
     team.add_item("N", "need")
@@ -219,7 +219,7 @@ test "an engineer can't shake off suspicion by making the link again" {
   })
 }
 
-test "an edit that races with a confirmation leaves the link suspect" {
+test "an edit that races with a confirmation leaves the link suspect" (_: Rerun) {
   with_server(() => {
     team = set_up_team()
     team.add_chain()

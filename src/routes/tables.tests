@@ -1,6 +1,6 @@
 import tasks
 import server/scenarios { kill, start }
-import ../scenes { Team, confirm_at, set_up_team, with_server }
+import ../scenes { Rerun, Team, confirm_at, set_up_team, with_server }
 
 with scenarios
 
@@ -129,7 +129,7 @@ test "a covered row still shows its incomplete chains, but not other variants' l
   })
 }
 
-test "a table that's read during two edits shows the data of one moment" {
+test "a table that's read during two edits shows the data of one moment" (_: Rerun) {
   with_server(() => {
     team = set_up_team()
     team.add_chain()
