@@ -1,6 +1,7 @@
 // Steps that need every branch, on the model in README.md's tour.
+import tasks
 import server/scenarios { Reply, TestClient, kill, start }
-import ./scenes { Team, confirm_at, hire, quoted, refused, set_up_team, with_server }
+import ./scenes { Rerun, Team, confirm_at, hire, quoted, refused, set_up_team, with_server }
 
 with scenarios
 
@@ -481,5 +482,42 @@ test "whatever fails, an edit and the end of its waiver are saved together" {
     if reply.end is :status(200) { expect is_saved }
     expect listed(team) == [if is_saved { "ended" } else { "active" }]
     expect need(team) == if is_saved { "uncovered" } else { "covered waived N-1 R-1 T-1" }
+  })
+}
+
+const at_first = Ask { revisions: `{"from":1,"to":1}` }
+
+test "waivers that race with an edit and each other leave none active" (_: Rerun) {
+  with_server(() => {
+    team = set_up_cases()
+    (first, second, _) = simulate(
+      only: [],
+      () => tasks.all(
+        () => waive(team.reviewer, at_first).status(),
+        () => waive(team.reviewer, at_first).status(),
+        () => team.set_field("R-1", "text", "Alarm in 30 s"),
+      ),
+    )
+
+    expect (first, second) is (201, 409) | (409, 201) | (409, 409)
+    expect listed(team) == List.filled([first, second].count(status => status == 201), "ended")
+    expect need(team) == "uncovered"
+  })
+}
+
+test "a removal that races with a withdrawal works only if it comes first" (_: Rerun) {
+  with_server(() => {
+    team = set_up_cases()
+    id = waive(team.reviewer, at_first).text_at("id")
+    expect waive(team.reviewer, Ask { ..at_first, variant: "icu" }).status() == 201
+    statuses = simulate(
+      only: [],
+      () => tasks.all(
+        () => team.engineer.delete(failing).status(),
+        () => team.reviewer.delete("/waivers/{id}").status(),
+      ),
+    )
+
+    expect (statuses, need(team)) is ((204, 409), "covered N-1 R-1 T-1") | ((409, 204), "uncovered")
   })
 }

@@ -298,8 +298,8 @@ fn compare_branches(
   }
 }
 
-test "suspicion, grades and traces agree with a plain model" (seed: u32) {
-  set_time_limit(120s)
+// Takes random actions, and now and then calls `compare` with a random chain and a variant.
+fn play(seed: u32, compare: fn(edit random.Rng, State, Plain, Chain, Name)) {
   var rng = random.new(seed), state = with_link_types(), plain = Plain {}
   for id in ids {
     added = any_item(edit rng)
@@ -315,12 +315,22 @@ test "suspicion, grades and traces agree with a plain model" (seed: u32) {
 
     if turn % 5 == 0 {
       chain = any_chain(edit rng)
-      variant: Name = if turn % 2 == 0 { "home" } else { "clinic" }
-      compare_tables(state, plain, chain, variant)
-      strict = stricter(edit rng, chain)
-      compare_branches(edit rng, state, plain, strict, variant)
+      compare(edit rng, state, plain, chain, if turn % 2 == 0 { "home" } else { "clinic" })
     }
   }
+}
+
+test "suspicion, grades and traces agree with a plain model" (seed: u32) {
+  set_time_limit(120s)
+  play(seed, (_, state, plain, chain, variant) => compare_tables(state, plain, chain, variant))
+}
+
+test "branches, waivers and open links agree with a plain model" (seed: u32) {
+  set_time_limit(120s)
+  play(seed, (rng, state, plain, chain, variant) => {
+    strict = stricter(edit rng, chain)
+    compare_branches(edit rng, state, plain, strict, variant)
+  })
 }
 
 test "a row with over 1,000 stops says that it has more" {
