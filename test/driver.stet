@@ -81,6 +81,28 @@ pub fn set_field(api: web.Client, id: Str, field: Str, value: Str) {
   send(api, "PATCH", "/items/{id}", "\{'fields':\{'{field}':'{value}'}}", 200)
 }
 
+data Waiver is Json { id: Text }
+
+// Waives a link, whose `from` item is at this revision and whose `to` item is at its first. Returns
+// the waiver's id.
+pub fn waive(
+  api: web.Client,
+  link_type: Str,
+  from: Str,
+  to: Str,
+  revision: Int,
+  reason: Str,
+) -> Text {
+  body = json.object()
+    .put("link_type", link_type)
+    .put("from", from)
+    .put("to", to)
+    .put("variant", "home")
+    .put("reason", reason)
+    .object("revisions", json.object().put("from", revision).put("to", 1))
+  api.post_json<Waiver>("/waivers", body.finish()).id catch e { panic("{from} wasn't waived: {e}") }
+}
+
 pub data Revision { revision: Int, fields: Map<Text, Text> = Map() }
 data History is Json { revisions: List<Revision>, next: Text? }
 

@@ -1,9 +1,10 @@
 // The past is limited by the disk, and not by memory. This repeats each kind of work that leaves
 // the present no larger, until what it left behind would have filled a small server's memory.
 import exec
+import json { Json }
 import web
 import ./driver {
-  add_test, check_history, define_test_type, in_parallel, log_in, send, set_field, start,
+  add_test, check_history, define_test_type, in_parallel, log_in, send, set_field, start, waive,
 }
 
 // The server asks for eight times the size of its program. About 75 MB of this is free for rows.
@@ -72,6 +73,39 @@ fn for_each_pair(ids: [Text], f: fn(Str, Str)) {
   })
 }
 
+const reason = "a".repeat(2_000)
+const waiver_count = 50_000
+
+// Each caller has a failed test of its own, whose link it waives and withdraws over and over.
+fn end_waivers(api: web.Client) {
+  send(api, "PUT", "/link-types/repeats", `{'from':'test','to':'test','watches':{}}`, 200)
+  step = `{'link':'repeats','backward':true,'requires':{'result':'pass'},'every':true}`
+  send(api, "PUT", "/chains/repeated", "\{'start':'test','steps':[{step}]}", 200)
+  add_test(api, "original", "a")
+  in_parallel(50, n => {
+    id = "repeat{n}"
+    add_test(api, id, "a")
+    send(api, "POST", "/links", "\{'link_type':'repeats','from':'{id}','to':'original'}", 201)
+    for _ in 0..waiver_count / 50 {
+      send(api, "DELETE", "/waivers/{waive(api, "repeats", id, "original", 1, reason)}", "", 204)
+    }
+  })
+}
+
+data Waiver { reason: Text, status: Text }
+data Waivers is Json { waivers: List<Waiver>, next: Text? }
+
+fn check_waivers(api: web.Client) {
+  var cursor = "", seen = 0
+  loop {
+    page = api.get_json<Waivers>("/waivers?limit=500&cursor={cursor}")
+    seen += page.waivers.count(given => given == Waiver { reason, status: "ended" })
+    cursor = page.next else break
+  }
+
+  if seen != waiver_count { panic("{seen} waivers read back, and not {waiver_count}") }
+}
+
 fn has_protocol(entry: driver.Revision) -> Bool { entry.fields.get("protocol") == protocol }
 
 fn main() {
@@ -82,6 +116,7 @@ fn main() {
   change_variants(api)
   delete_items(api)
   remove_links(api)
+  end_waivers(api)
 
   _ = exec.stop(server, :kill, 0s)
   server = start(memory)
@@ -94,6 +129,7 @@ fn main() {
     check_history(api, "deleted{n}", 2, entry => has_protocol(entry) == (entry.revision == 1))
   }
 
+  check_waivers(api)
   set_field(api, "edited", "result", "fail")
   _ = exec.stop(server, :kill, 0s)
 }

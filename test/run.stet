@@ -3,7 +3,7 @@
 import exec
 import json { Json }
 import web
-import ./driver { in_parallel, log_in, send, start, timed }
+import ./driver { in_parallel, log_in, send, set_field, start, timed, waive }
 
 // With as many tests, and four links to each requirement, these fill both quotas.
 const need_count = 5_000
@@ -31,13 +31,19 @@ fn define_model(api: web.Client) {
     200,
   )
 
-  there = `{'link':'leads-to'},{'link':'verifies','backward':true,'requires':{'result':'pass'}}`
-  back = `{'link':'verifies'},{'link':'leads-to','backward':true}`
-  send(api, "PUT", "/chains/verified", "\{'start':'need','steps':[{there}]}", 200)
+  define_chains(api, "verified", "longest", every: false)
+}
+
+// Defines a chain of two steps, and one of ten that goes there and back.
+fn define_chains(api: web.Client, short: Str, long: Str, every: Bool) {
+  rule = "'every':{every}"
+  there = "\{'link':'leads-to',{rule}},\{'link':'verifies','backward':true,'requires':\{'result':'pass'},{rule}}"
+  back = "\{'link':'verifies',{rule}},\{'link':'leads-to','backward':true,{rule}}"
+  send(api, "PUT", "/chains/{short}", "\{'start':'need','steps':[{there}]}", 200)
   send(
     api,
     "PUT",
-    "/chains/longest",
+    "/chains/{long}",
     "\{'start':'need','steps':[{there},{back},{there},{back},{there}]}",
     200,
   )
@@ -52,6 +58,10 @@ fn add_link(api: web.Client, link_type: Str, from: Str, to: Str, expected: Int =
   send(api, "POST", "/links", "\{'link_type':'{link_type}','from':'{from}','to':'{to}'}", expected)
 }
 
+fn need_of(requirement: Int) -> Text {
+  if requirement < 5_000 { "N0" } else { "N{1 + requirement % (need_count - 2)}" }
+}
+
 // The first need has the most links that an item may have, and the last has none.
 fn fill(api: web.Client) {
   in_parallel(need_count, n => {
@@ -61,7 +71,7 @@ fn fill(api: web.Client) {
 
   in_parallel(requirement_count, n => {
     add_item(api, "R{n}", "requirement")
-    add_link(api, "leads-to", if n < 5_000 { "N0" } else { "N{1 + n % (need_count - 2)}" }, "R{n}")
+    add_link(api, "leads-to", need_of(n), "R{n}")
     for k in 0..4 {
       add_link(api, "verifies", "T{(n + k * 1_237) % need_count}", "R{n}")
     }
@@ -71,22 +81,60 @@ fn fill(api: web.Client) {
   add_link(api, "leads-to", "N1", "R0", expected: 409)
 }
 
-data Totals is Json { total: Int, covered: Int, suspect: Int, uncovered: Int }
+data Totals is Json { total: Int, covered: Int, suspect: Int, uncovered: Int, waived: Int }
 data Row is Json { item: Text }
 data Page is Json { totals: Totals, rows: List<Row>, next: Text? }
 
 // Reads a whole table, whose pages have to have each need once.
-fn check_table(api: web.Client, suspect: Int) {
-  expected = Totals { total: need_count, covered: need_count - 1 - suspect, suspect, uncovered: 1 }
+fn check_table(
+  api: web.Client,
+  suspect: Int,
+  chain: Str = "verified",
+  uncovered: Int = 1,
+  waived: Int = 0,
+) {
+  covered = need_count - uncovered - suspect
+  expected = Totals { total: need_count, covered, suspect, uncovered, waived }
   var cursor = "", listed = List<Text>()
   loop {
-    page = api.get_json<Page>("/coverage/verified/home?limit=500&cursor={cursor}")
+    page = api.get_json<Page>("/coverage/{chain}/home?limit=500&cursor={cursor}")
     if page.totals != expected { panic("wrong totals: {page.totals}") }
     listed.append(page.rows.map(row => row.item))
     cursor = page.next else break
   }
 
   if listed.size != need_count or Set.of(listed).size != need_count { panic("wrong rows") }
+}
+
+// N0's links are suspect, and the longest chain gets to them from anywhere. So in that chain it
+// takes all of the links to tell that one is open.
+fn check_every_branch(api: web.Client) {
+  define_chains(api, "strict", "strictest", every: true)
+  timed("the whole strict table", () => check_table(api, suspect: 1, chain: "strict"))
+  timed("a page of the strictest chain", () => {
+    _ = api.get("/coverage/strictest/home?limit=500")
+  })
+
+  timed("holding a link", () => send(api, "DELETE", "/links/leads-to/N4/R5001", "", 409))
+  timed("holding a variant", () => send(api, "PATCH", "/items/N4", `{'variants':['other']}`, 409))
+  timed("waiving", () => {
+    _ = waive(api, "leads-to", "N4", "R5001", 1, "a".repeat(2_000))
+  })
+
+  send(api, "DELETE", "/links/leads-to/N4/R5001", "", 204)
+  send(api, "DELETE", "/chains/strictest", "", 204)
+
+  set_field(api, "T0", "result", "fail")
+  failed = List
+    .filled_by(requirement_count, n => n)
+    .filter(n => [0, 1, 2, 3].any(k => (n + k * 1_237) % need_count == 0))
+  needs = Set.of(failed.map(n => need_of(n))).size
+  check_table(api, suspect: 0, chain: "strict", uncovered: 1 + needs)
+  for n in failed {
+    _ = waive(api, "verifies", "T0", "R{n}", 2, "The rig was faulty")
+  }
+
+  check_table(api, suspect: 1, chain: "strict", waived: needs)
 }
 
 fn main() {
@@ -117,5 +165,6 @@ fn main() {
   _ = exec.stop(server, :kill, 0s)
   timed("restarting", () => { server = start() })
   check_table(api, suspect: 1)
+  check_every_branch(api)
   if exec.stop(server, :term, 20s) is not :exited(0) { panic("the server didn't stop cleanly") }
 }
