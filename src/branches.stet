@@ -1,10 +1,15 @@
 // Grades an item by its branches, for the chains in which some step needs every one of them.
 import server/http
+import ./branch_rules {
+  bears_out_status, branch_passes, is_held, is_open_along, is_open_at, has_status, has_waiver,
+  is_branch, near_item, is_right_grade, passes, waivers_never_worsen,
+}
 import ./coverage { Grade, Status }
 import ./link { LinkKey }
 import ./model { Name, Step }
 import ./refusal
 import ./state { State }
+import ./trace_rules { can_step, key_along }
 import ./waiver { WaiverKey }
 
 // For the routes that ask whether a link is open, which can take a pass over the links for each
@@ -14,6 +19,26 @@ pub const route_options = http.Options { cpu: 30s }
 // The statuses that have been worked out, by the number of steps taken and the item reached. With
 // these, each step looks at a link once, however many chains pass through it.
 pub type Known = Map<(Int, Name), Status>
+
+pub spec fn is_right(
+  known: Known,
+  state: State,
+  steps: [Step],
+  variant: Name,
+  uses_waivers: Bool,
+) -> Bool {
+  every at: Int {
+    every id: Name {
+      if known.get((at, id)) is some(status) {
+        has_status(state, steps, variant, uses_waivers, at, id, status)
+      }
+    }
+  }
+}
+
+spec fn is_enough(status: Status, allows_suspect: Bool) -> Bool {
+  status == :covered or (allows_suspect and status == :suspect)
+}
 
 fn better(a: Status, b: Status) -> Status {
   if a == :covered or b == :uncovered { a } else { b }
@@ -25,6 +50,13 @@ fn worse(a: Status, b: Status) -> Status {
 
 // The links by which the step leaves this item.
 fn links_from(state: State, step: Step, id: Name) -> List<LinkKey> {
+  claim every key: LinkKey {
+    result.has(key)
+      == (state.links.row(key) is not none
+        and key.link_type == step.link
+        and near_item(step, key) == id)
+  }
+
   state.links
     .all_with_key(it => it.item, id)
     .keys()
@@ -43,6 +75,9 @@ fn item_status(
   edit known: Known,
 ) -> Status {
   require 0 <= at <= steps.size
+  proved require is_right(known, state, steps, variant, uses_waivers)
+  claim is_right(known, state, steps, variant, uses_waivers)
+  claim has_status(state, steps, variant, uses_waivers, at, id, result)
   claim terminates
   decreases (steps.size - at, 1)
 
@@ -51,7 +86,25 @@ fn item_status(
 
   step = steps[at]
   var best = Status.uncovered, worst = Status.covered
-  for key in links_from(state, step, id) {
+  keys = links_from(state, step, id)
+  for done, key in keys {
+    invariant is_right(known, state, steps, variant, uses_waivers)
+    invariant every allows_suspect: Bool {
+      is_enough(best, allows_suspect) == any earlier in keys[..done] {
+        branch_passes(state, steps, variant, uses_waivers, allows_suspect, at, earlier)
+      }
+    }
+
+    invariant every allows_suspect: Bool {
+      is_enough(worst, allows_suspect) == every earlier in keys[..done] {
+        not is_branch(state, step, variant, earlier)
+          or branch_passes(state, steps, variant, uses_waivers, allows_suspect, at, earlier)
+          or (uses_waivers
+            and has_waiver(state, earlier, variant)
+            and not branch_passes(state, steps, variant, uses_waivers, true, at, earlier))
+      }
+    }
+
     // allow(deep-input): a chain has at most 10 steps.
     branch = branch_status(state, steps, variant, uses_waivers, at, key, edit known) else continue
     if branch == :uncovered and uses_waivers and is_waived(state, key, variant) { continue }
@@ -80,6 +133,16 @@ fn branch_status(
   edit known: Known,
 ) -> Status? {
   require 0 <= at < steps.size
+  proved require is_right(known, state, steps, variant, uses_waivers)
+  claim is_right(known, state, steps, variant, uses_waivers)
+  claim if key.link_type == steps[at].link and state.links.row(key) is not none {
+    (result is not none) == is_branch(state, steps[at], variant, key)
+      and every allows_suspect: Bool {
+        is_enough(result else :uncovered, allows_suspect)
+          == branch_passes(state, steps, variant, uses_waivers, allows_suspect, at, key)
+      }
+  }
+
   decreases (steps.size - at, 0)
 
   step = steps[at]
@@ -100,11 +163,21 @@ fn branch_status(
 }
 
 pub fn grade(state: State, steps: [Step], variant: Name, ids: [Name]) -> List<Grade> {
+  claim result.size == ids.size and every i in 0..ids.size { result[i].id == ids[i] }
+  claim every graded in result { is_right_grade(state, steps, variant, graded) }
+
   var known = Known(), known_unwaived = Known(), grades = List<Grade>()
-  for id in ids {
+  for done, id in ids {
+    invariant is_right(known, state, steps, variant, true)
+    invariant is_right(known_unwaived, state, steps, variant, false)
+    invariant grades.size == done and every i in 0..done { grades[i].id == ids[i] }
+    invariant every graded in grades { is_right_grade(state, steps, variant, graded) }
+
     status = item_status(state, steps, variant, true, 0, id, edit known)
 
     // Waivers never make a status worse, so one that differs without them is worse.
+    proof waivers_never_worsen(state, steps, variant, false, 0, id)
+    proof waivers_never_worsen(state, steps, variant, true, 0, id)
     waived = status != :uncovered
       and status != item_status(state, steps, variant, false, 0, id, edit known_unwaived)
     grades.push(Grade { id, status, waived })
@@ -122,10 +195,36 @@ pub fn evidence_from(
   start: Name,
   edit known: Known,
 ) -> List<Name>? {
+  proved require is_right(known, state, steps, variant, true)
+  claim is_right(known, state, steps, variant, true)
+  claim bears_out_status(state, steps, variant, start, result)
+
   if item_status(state, steps, variant, true, 0, start, edit known) == :uncovered { return none }
 
   var path: List<Name> = [start]
+  spec is_covered = passes(state, steps, variant, true, false, 0, start)
   for at in 0..steps.size {
+    invariant is_right(known, state, steps, variant, true)
+    invariant path.size == at + 1 and path[0] == start
+    invariant passes(state, steps, variant, true, true, at, path[at])
+    invariant is_covered
+      == (passes(state, steps, variant, true, false, at, path[at]) and every i in 0..at {
+        can_step(state, steps[i], variant, false, path[i], path[i + 1])
+      })
+
+    invariant every i in 0..at {
+      can_step(state, steps[i], variant, true, path[i], path[i + 1])
+        and branch_passes(
+          state,
+          steps,
+          variant,
+          true,
+          not is_covered,
+          i,
+          key_along(steps[i], path[i], path[i + 1]),
+        )
+    }
+
     path.push(next_item(state, steps, variant, at, path[at], edit known))
   }
 
@@ -140,8 +239,18 @@ fn next_item(
   id: Name,
   edit known: Known,
 ) -> Name {
+  require 0 <= at < steps.size
+  proved require is_right(known, state, steps, variant, true)
+  claim is_right(known, state, steps, variant, true)
+  claim every allows_suspect: Bool {
+    branch_passes(state, steps, variant, true, allows_suspect, at, key_along(steps[at], id, result))
+      == passes(state, steps, variant, true, allows_suspect, at, id)
+  }
+
   status = item_status(state, steps, variant, true, at, id, edit known)
   for key in links_from(state, steps[at], id) {
+    invariant is_right(known, state, steps, variant, true)
+
     if branch_status(state, steps, variant, true, at, key, edit known) == status {
       return key.ends_along(steps[at]).1
     }
@@ -152,12 +261,29 @@ fn next_item(
 
 // Fails unless an engineer may take these links out of these variants.
 pub fn check_can_take(state: State, keys: [LinkKey], variants: [Name]) {
+  claim succeeds == every key in keys {
+    every variant in variants { not is_held(state, key, variant) }
+  }
+
   if find_unwaived(state, keys, variants) is some(key) { fail refusal.open_branch(key.path()) }
 }
 
 // One of these links that's open in one of these variants, and has no active waiver there.
 pub fn find_unwaived(state: State, keys: [LinkKey], variants: [Name]) -> LinkKey? {
-  for chain in state.model.chains.all().values() {
+  claim if result is some(key) {
+    keys.has(key) and any variant in variants { is_held(state, key, variant) }
+  } else {
+    every key in keys {
+      every variant in variants { not is_held(state, key, variant) }
+    }
+  }
+
+  chains = state.model.chains.all().to_list()
+  for done, (_, chain) in chains {
+    invariant every (_, earlier) in chains[..done] {
+      every variant in variants { all_are_free(state, earlier.steps, variant, keys) }
+    }
+
     if not chain.has_every_step() { continue }
 
     for variant in variants {
@@ -168,9 +294,26 @@ pub fn find_unwaived(state: State, keys: [LinkKey], variants: [Name]) -> LinkKey
   none
 }
 
+spec fn all_are_free(state: State, steps: [Step], variant: Name, keys: [LinkKey]) -> Bool {
+  every key in keys {
+    has_waiver(state, key, variant) or not is_open_along(state, steps, variant, key)
+  }
+}
+
 fn find_unwaived_in(state: State, steps: [Step], variant: Name, keys: [LinkKey]) -> LinkKey? {
+  claim if result is some(key) {
+    keys.has(key)
+      and not has_waiver(state, key, variant)
+      and is_open_along(state, steps, variant, key)
+  } else {
+    all_are_free(state, steps, variant, keys)
+  }
+
   var known = Known()
-  for key in keys {
+  for done, key in keys {
+    invariant is_right(known, state, steps, variant, true)
+    invariant all_are_free(state, steps, variant, keys[..done])
+
     if not is_waived(state, key, variant) and is_open_in(state, steps, variant, key, edit known) {
       return key
     }
@@ -181,7 +324,16 @@ fn find_unwaived_in(state: State, steps: [Step], variant: Name, keys: [LinkKey])
 
 // Whether the link is a branch, not covered, of one of these steps that has `every`.
 fn is_open_in(state: State, steps: [Step], variant: Name, key: LinkKey, edit known: Known) -> Bool {
+  proved require is_right(known, state, steps, variant, true)
+  claim is_right(known, state, steps, variant, true)
+  claim result == is_open_along(state, steps, variant, key)
+
+  if not state.links.has(key) { return false }
+
   for at, step in steps {
+    invariant is_right(known, state, steps, variant, true)
+    invariant every earlier in 0..at { not is_open_at(state, steps, variant, earlier, key) }
+
     if not step.every or step.link != key.link_type { continue }
 
     (near, _) = key.ends_along(step)

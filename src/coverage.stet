@@ -1,5 +1,6 @@
 // Which items lead to the evidence that a chain requires, for one product variant.
 import json { Json }
+import ./branch_rules { is_right_grade, passes }
 import ./branches
 import ./link { Link, LinkKey }
 import ./model { Chain, Name, Step }
@@ -98,11 +99,13 @@ pub spec fn belongs_in_table(state: State, chain: Chain, variant: Name, id: Name
 
 // Grades each item that has the chain's first type and applies to the variant, in order of id.
 pub fn grade_items(state: State, chain: Chain, variant: Name) -> List<Grade> {
-  claim every grade in result {
+  claim every grade in result { is_right_grade(state, chain.steps, variant, grade) }
+
+  claim chain.has_every_step() or every grade in result {
     (grade.status == :covered) == has_chain(state, chain.steps, variant, false, grade.id)
   }
 
-  claim every grade in result {
+  claim chain.has_every_step() or every grade in result {
     (grade.status == :suspect)
       == (has_chain(state, chain.steps, variant, true, grade.id)
         and not has_chain(state, chain.steps, variant, false, grade.id))
@@ -123,6 +126,18 @@ pub fn grade_items(state: State, chain: Chain, variant: Name) -> List<Grade> {
   // One complete chain is enough, and sets of items find that faster.
   by_current_links = complete_from(state, chain.steps, variant, allows_suspect: false)
   by_any_links = complete_from(state, chain.steps, variant, allows_suspect: true)
+
+  prove every id: Name {
+    every uses_waivers: Bool {
+      passes(state, chain.steps, variant, uses_waivers, false, 0, id) == by_current_links.has(id)
+        and passes(state, chain.steps, variant, uses_waivers, true, 0, id)
+          == (by_current_links.has(id) or by_any_links.has(id))
+    }
+  } by {
+    branch_rules.status_rests_on_a_chain(state, chain.steps, variant, uses_waivers, false, 0, id)
+    branch_rules.status_rests_on_a_chain(state, chain.steps, variant, uses_waivers, true, 0, id)
+    current_chain_is_complete(state, chain.steps, variant, id)
+  }
 
   ids.map(id => Grade {
     id,

@@ -77,7 +77,11 @@ pub type Steps = List<Step> where 1 <= it.size <= 10
 pub data Chain { start: Name, steps: Steps }
 pub Chain is Json
 
-pub fn Chain.has_every_step(self) -> Bool { @steps.any(step => step.every) }
+pub fn Chain.has_every_step(self) -> Bool {
+  claim result == any step in @steps { step.every }
+
+  @steps.any(step => step.every)
+}
 
 // The most definitions of each kind.
 pub const max_definitions = 200

@@ -344,7 +344,7 @@ proof fn search_finds_every_stop(
 }
 
 // With nothing to hold it up, a chain can take the step by a current link.
-proof fn no_stop_means_step(state: State, step: Step, variant: Name, taken: Int, near: Name) {
+pub proof fn no_stop_means_step(state: State, step: Step, variant: Name, taken: Int, near: Name) {
   require has_stops_at(state, step, variant, [], taken, near)
   claim any far: Name { can_step(state, step, variant, false, near, far) }
 

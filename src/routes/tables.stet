@@ -3,6 +3,7 @@ import error
 import json { Json }
 import server/http { Request, SignedIn }
 import server/verbs { Verbs }
+import ../branch_rules { bears_out_status, needs_waivers, passes }
 import ../branches
 import ../coverage { Status, Totals, belongs_in_table, has_chain }
 import ../model { Chain, Name }
@@ -53,15 +54,26 @@ fn show(
 data Page { totals: Totals, rows: List<Row>, next: Text? }
 
 spec fn status_of(state: State, chain: Chain, variant: Name, id: Name) -> Status {
+  if passes(state, chain.steps, variant, true, false, 0, id) { return :covered }
+  if passes(state, chain.steps, variant, true, true, 0, id) { :suspect } else { :uncovered }
+}
+
+spec fn best_chain_status(state: State, chain: Chain, variant: Name, id: Name) -> Status {
   if has_chain(state, chain.steps, variant, false, id) { return :covered }
   if has_chain(state, chain.steps, variant, true, id) { :suspect } else { :uncovered }
 }
 
 // The row's status is right, and its evidence and its stops both bear that out.
 spec fn is_right_row(state: State, chain: Chain, variant: Name, row: Row) -> Bool {
-  Row { item, status, waived: _, evidence, stops, has_more_stops } = row
+  Row { item, status, waived, evidence, stops, has_more_stops } = row
   status == status_of(state, chain, variant, item)
-    and is_right_evidence(state, chain.steps, variant, item, evidence)
+    and waived == needs_waivers(state, chain.steps, variant, item)
+    and (if chain.has_every_step() {
+      bears_out_status(state, chain.steps, variant, item, evidence)
+    } else {
+      status == best_chain_status(state, chain, variant, item)
+        and is_right_evidence(state, chain.steps, variant, item, evidence)
+    })
     and (status == :uncovered) == (evidence is none)
     and (status == :covered)
       == (evidence is some(path) and is_path(state, chain.steps, variant, false, item, path))
@@ -107,6 +119,7 @@ fn page_of(state: State, chain: Chain, variant: Name, filter: Filter, wanted: Pa
   totals = coverage.add_up(grades)
   var rows = List<Row>(), stop_count = 0, links_read = 0, known = branches.Known()
   for done, grade in grades {
+    invariant branches.is_right(known, state, chain.steps, variant, true)
     invariant if rows.is_empty() { stop_count == 0 and links_read == 0 }
     invariant every row in rows {
       is_asked_for(state, chain, variant, filter, wanted, row.item)
@@ -148,6 +161,9 @@ fn page_of(state: State, chain: Chain, variant: Name, filter: Filter, wanted: Pa
 
     prove is_right_row(state, chain, variant, row) by {
       coverage.current_chain_is_complete(state, chain.steps, variant, grade.id)
+      if row.stops.is_empty() {
+        branch_rules.no_stop_means_covered(state, chain.steps, variant, grade.id, [grade.id])
+      }
     }
 
     rows.push(row)

@@ -1,0 +1,285 @@
+// What a status means once steps may have `every`, and when a link is open. These call none of the
+// code that they judge.
+import ./coverage { Grade, Status, can_follow, has_chain }
+import ./link { LinkKey }
+import ./model { Name, Step }
+import ./state { State }
+import ./trace_rules { has_every_stop, has_stops_at, is_path, key_along, stops_at }
+import ./tracing
+import ./waiver { WaiverKey }
+
+pub spec fn near_item(step: Step, key: LinkKey) -> Name {
+  if step.backward { key.to } else { key.from }
+}
+
+pub spec fn far_item(step: Step, key: LinkKey) -> Name {
+  if step.backward { key.from } else { key.to }
+}
+
+pub spec fn applies(state: State, id: Name, variant: Name) -> Bool {
+  state.items.row(id) is some(found) and found.content.variants.has(variant)
+}
+
+pub spec fn has_waiver(state: State, key: LinkKey, variant: Name) -> Bool {
+  state.active_waivers.row(WaiverKey { link: key, variant }) is not none
+}
+
+pub spec fn is_branch(state: State, step: Step, variant: Name, key: LinkKey) -> Bool {
+  key.link_type == step.link
+    and state.links.row(key) is not none
+    and applies(state, far_item(step, key), variant)
+}
+
+// Whether the item is covered over the steps from `at` on, or at least suspect if that's allowed.
+pub spec fn passes(
+  state: State,
+  steps: [Step],
+  variant: Name,
+  uses_waivers: Bool,
+  allows_suspect: Bool,
+  at: Int,
+  id: Name,
+) -> Bool {
+  decreases (max(steps.size - at, 0), 1)
+
+  step = steps.get(at) else return true
+  (any key: LinkKey {
+    near_item(step, key) == id
+      and branch_passes(state, steps, variant, uses_waivers, allows_suspect, at, key)
+  })
+    and (not step.every or every key: LinkKey {
+      if near_item(step, key) == id and is_branch(state, step, variant, key) {
+        branch_passes(state, steps, variant, uses_waivers, allows_suspect, at, key)
+          or (uses_waivers
+            and has_waiver(state, key, variant)
+            and not branch_passes(state, steps, variant, uses_waivers, true, at, key))
+      }
+    })
+}
+
+// The same for the branch that step `at` has along this link.
+pub spec fn branch_passes(
+  state: State,
+  steps: [Step],
+  variant: Name,
+  uses_waivers: Bool,
+  allows_suspect: Bool,
+  at: Int,
+  key: LinkKey,
+) -> Bool {
+  decreases (max(steps.size - at, 0), 0)
+
+  step = steps.get(at) else return false
+  can_follow(state, step, variant, allows_suspect, key)
+    and passes(state, steps, variant, uses_waivers, allows_suspect, at + 1, far_item(step, key))
+}
+
+pub spec fn has_status(
+  state: State,
+  steps: [Step],
+  variant: Name,
+  uses_waivers: Bool,
+  at: Int,
+  id: Name,
+  status: Status,
+) -> Bool {
+  (status == :covered) == passes(state, steps, variant, uses_waivers, false, at, id)
+    and (status != :uncovered) == passes(state, steps, variant, uses_waivers, true, at, id)
+}
+
+// Whether the item's status would be worse with no waivers.
+pub spec fn needs_waivers(state: State, steps: [Step], variant: Name, id: Name) -> Bool {
+  any allows_suspect: Bool {
+    passes(state, steps, variant, true, allows_suspect, 0, id)
+      and not passes(state, steps, variant, false, allows_suspect, 0, id)
+  }
+}
+
+pub spec fn is_right_grade(state: State, steps: [Step], variant: Name, grade: Grade) -> Bool {
+  has_status(state, steps, variant, true, 0, grade.id, grade.status)
+    and grade.waived == needs_waivers(state, steps, variant, grade.id)
+}
+
+// There's evidence exactly if the item isn't uncovered. It's a complete chain that takes no branch
+// which is worse than the item, and all of its links are current exactly if the item is covered.
+pub spec fn bears_out_status(
+  state: State,
+  steps: [Step],
+  variant: Name,
+  start: Name,
+  evidence: List<Name>?,
+) -> Bool {
+  path = evidence else return not passes(state, steps, variant, true, true, 0, start)
+  is_covered = passes(state, steps, variant, true, false, 0, start)
+  passes(state, steps, variant, true, true, 0, start)
+    and path.size == steps.size + 1
+    and is_path(state, steps, variant, true, start, path)
+    and is_path(state, steps, variant, false, start, path) == is_covered
+    and every at in 0..steps.size {
+      branch_passes(
+        state,
+        steps,
+        variant,
+        true,
+        not is_covered,
+        at,
+        key_along(steps[at], path[at], path[at + 1]),
+      )
+    }
+}
+
+// Step `at` has `every`, and the link is a branch of it that isn't covered.
+pub spec fn is_open_at(state: State, steps: [Step], variant: Name, at: Int, key: LinkKey) -> Bool {
+  step = steps.get(at) else return false
+  step.every
+    and applies(state, near_item(step, key), variant)
+    and is_branch(state, step, variant, key)
+    and not branch_passes(state, steps, variant, true, false, at, key)
+}
+
+pub spec fn is_open_along(state: State, steps: [Step], variant: Name, key: LinkKey) -> Bool {
+  any at in 0..steps.size { is_open_at(state, steps, variant, at, key) }
+}
+
+// The link is open in the variant, by any chain, and has no active waiver there.
+pub spec fn is_held(state: State, key: LinkKey, variant: Name) -> Bool {
+  not has_waiver(state, key, variant) and any name: Name {
+    state.model.chains.row(name) is some(chain) and is_open_along(state, chain.steps, variant, key)
+  }
+}
+
+pub proof fn waivers_never_worsen(
+  state: State,
+  steps: [Step],
+  variant: Name,
+  allows_suspect: Bool,
+  at: Int,
+  id: Name,
+) {
+  require 0 <= at <= steps.size
+  claim if passes(state, steps, variant, false, allows_suspect, at, id) {
+    passes(state, steps, variant, true, allows_suspect, at, id)
+  }
+
+  decreases steps.size - at
+
+  if at < steps.size {
+    prove every far: Name {
+      if passes(state, steps, variant, false, allows_suspect, at + 1, far) {
+        passes(state, steps, variant, true, allows_suspect, at + 1, far)
+      }
+    } by {
+      waivers_never_worsen(state, steps, variant, allows_suspect, at + 1, far)
+    }
+  }
+}
+
+// Rules 1 and 13. Whatever is waived, a covered item has a complete chain of current links, and a
+// suspect one has a complete chain. With no `every`, that's all that it takes.
+pub proof fn status_rests_on_a_chain(
+  state: State,
+  steps: [Step],
+  variant: Name,
+  uses_waivers: Bool,
+  allows_suspect: Bool,
+  at: Int,
+  id: Name,
+) {
+  require 0 <= at <= steps.size
+  claim agrees_with_chain(state, steps, variant, uses_waivers, allows_suspect, at, id)
+  decreases steps.size - at
+
+  if at < steps.size {
+    prove identical(steps[at..][1..], steps[at + 1..])
+    prove every far: Name {
+      agrees_with_chain(state, steps, variant, uses_waivers, allows_suspect, at + 1, far)
+    } by {
+      status_rests_on_a_chain(state, steps, variant, uses_waivers, allows_suspect, at + 1, far)
+    }
+  }
+}
+
+pub spec fn agrees_with_chain(
+  state: State,
+  steps: [Step],
+  variant: Name,
+  uses_waivers: Bool,
+  allows_suspect: Bool,
+  at: Size,
+  id: Name,
+) -> Bool {
+  at <= steps.size
+    and if passes(state, steps, variant, uses_waivers, allows_suspect, at, id) {
+      has_chain(state, steps[at..], variant, allows_suspect, id)
+    } else {
+      not has_chain(state, steps[at..], variant, allows_suspect, id)
+        or any step in steps { step.every }
+    }
+}
+
+// Rule 13. Other variants' waivers make no difference.
+pub proof fn waivers_stay_in_their_variant(
+  one: State,
+  other: State,
+  steps: [Step],
+  variant: Name,
+  at: Int,
+  id: Name,
+) {
+  require identical(one.items, other.items) and identical(one.links, other.links)
+  require every key: LinkKey {
+    has_waiver(one, key, variant) == has_waiver(other, key, variant)
+  }
+
+  require 0 <= at <= steps.size
+  claim every allows_suspect: Bool {
+    passes(one, steps, variant, true, allows_suspect, at, id)
+      == passes(other, steps, variant, true, allows_suspect, at, id)
+  }
+
+  decreases steps.size - at
+
+  if at < steps.size {
+    prove every far: Name {
+      every allows_suspect: Bool {
+        passes(one, steps, variant, true, allows_suspect, at + 1, far)
+          == passes(other, steps, variant, true, allows_suspect, at + 1, far)
+      }
+    } by {
+      waivers_stay_in_their_variant(one, other, steps, variant, at + 1, far)
+    }
+  }
+}
+
+// Rule 6. With no stop on any of its chains, the item at the end of `path` is covered from there
+// on.
+pub proof fn no_stop_means_covered(
+  state: State,
+  steps: [Step],
+  variant: Name,
+  start: Name,
+  path: List<Name>,
+) {
+  require steps.size <= 10 and has_every_stop(state, steps, variant, start, [])
+  require is_path(state, steps, variant, true, start, path)
+  claim passes(state, steps, variant, true, false, path.size - 1, path[path.size - 1])
+  decreases steps.size + 1 - path.size
+
+  at = path.size - 1
+  if at < steps.size {
+    (step, id) = (steps[at], path[at])
+    prove has_stops_at(state, step, variant, [], at, id)
+    tracing.no_stop_means_step(state, step, variant, at, id)
+    prove every key: LinkKey {
+      if near_item(step, key) == id and is_branch(state, step, variant, key) {
+        branch_passes(state, steps, variant, true, false, at, key)
+      }
+    } by {
+      far = far_item(step, key)
+      prove key == key_along(step, id, far)
+      prove not stops_at(state, step, variant, id, :condition_not_met, far)
+      prove not stops_at(state, step, variant, id, :suspect_link, far)
+      no_stop_means_covered(state, steps, variant, start, path + [far])
+    }
+  }
+}
