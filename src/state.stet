@@ -13,6 +13,7 @@ import ./relink_rules
 import ./suspicion
 import ./suspicion_rules
 import ./waiver { Waiver, WaiverKey }
+import ./waiver_rules
 
 const max_items = 50_000
 const max_links = 200_000
@@ -126,6 +127,15 @@ pub fn State.revise_item(edit self, id: Name, content: Content, made: Stamp) {
       and suspicion_rules.keeps_unreviewed_changes(old self, self, false)
   }
 
+  claim if waiver_rules.waivers_fit(old self) {
+    waiver_rules.waivers_fit(self) and waiver_rules.ends_rightly(old self, self, false)
+  }
+
+  claim every key: WaiverKey {
+    @active_waivers.row(key) is none
+      or @active_waivers.row(key) == (old self).active_waivers.row(key)
+  }
+
   claim every key: LinkKey {
     if (old self).links.row(key) is some(was) {
       is_suspect(@links.row(key)) == (was.is_suspect() or has_watched_edit(old self, self, key))
@@ -219,7 +229,16 @@ fn State.starting_changes(self, key: LinkKey, end: End) -> Changes? {
   var changes = unreviewed
     else Changes { first_revision: removed_at + 1, latest_revision: edited, fields: [] }
   changes.latest_revision = max(changes.latest_revision, edited)
-  for name in differing { changes.fields.push_unique(name) }
+  for done, name in differing {
+    invariant every other: Name {
+      changes.fields.has(other)
+        == (suspicion_rules.lists(removed.link.changes_at(end), other)
+          or differing[..done].has(other))
+    }
+
+    changes.fields.push_unique(name)
+  }
+
   changes
 }
 
@@ -511,6 +530,12 @@ pub State is saved_state.Stored {
 
       proved require if relink_rules.past_fits(before) {
         relink_rules.new_links_wait(before, after)
+      }
+
+      proved require waiver_rules.gives_rightly(before, after)
+      proved require waiver_rules.keeps_open_branches(before, after, is_reviewer)
+      proved require if consistency.links_fit(before) and waiver_rules.waivers_fit(before) {
+        waiver_rules.waivers_fit(after) and waiver_rules.ends_rightly(before, after, is_reviewer)
       }
     }
   }

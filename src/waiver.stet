@@ -1,8 +1,9 @@
 // A reviewer's written acceptance of a branch that isn't covered, for one product variant.
 import ./item { Content, Stamp }
 import ./link { LinkKey, Revisions }
-import ./model { End, Model, Name }
+import ./model { Chain, End, Model, Name }
 import ./state { ActiveWaivers, Links }
+import ./waiver_rules { is_required }
 
 // A link has at most one active waiver in each variant.
 pub data WaiverKey { link: LinkKey, variant: Name }
@@ -16,7 +17,22 @@ pub data Waiver { key: WaiverKey, reason: Reason, revisions: Revisions, made: St
 
 // Ends the link's waivers, in every variant.
 pub fn end_for_link(edit active: ActiveWaivers, link: LinkKey) {
-  for key in active.all_with_key(it => it.link, link).keys() { active.remove(key) }
+  claim every key: WaiverKey {
+    active.row(key) == if key.link == link { none } else { (old active).row(key) }
+  }
+
+  keys = active.all_with_key(it => it.link, link).keys()
+  prove every key: WaiverKey {
+    keys.has(key) == (active.row(key) is not none and key.link == link)
+  }
+
+  for done, key in keys {
+    invariant every other: WaiverKey {
+      active.row(other) == if keys[..done].has(other) { none } else { (old active).row(other) }
+    }
+
+    active.remove(key)
+  }
 }
 
 // Ends the waivers that don't outlast an edit of the item `id`, which has marked its links.
@@ -28,31 +44,99 @@ pub fn end_for_edit(
   content: Content,
   changed: [Name],
 ) {
+  claim every key: WaiverKey {
+    active.row(key)
+      == if is_ended_by(links, definitions, id, content, changed, key) {
+        none
+      } else {
+        (old active).row(key)
+      }
+  }
+
   keys = active.all_with_key(it => it.item, id).keys()
+  prove every key: WaiverKey {
+    keys.has(key) == (active.row(key) is not none and (key.link.from == id or key.link.to == id))
+  }
+
   if keys.is_empty() { return }
 
   required = ends_requiring(definitions, changed)
-  for key in keys {
+  for done, key in keys {
+    invariant every other: WaiverKey {
+      active.row(other)
+        == if keys[..done].has(other)
+            and is_ended_by(links, definitions, id, content, changed, other) {
+              none
+            } else {
+              (old active).row(other)
+            }
+    }
+
+    link = key.link
     if not content.variants.has(key.variant)
-        or links.read(key.link, stored => stored.is_suspect()) == true
-        or End.all.any(
-          end => key.link.item_at(end) == id and required.has((key.link.link_type, end))
-        ) {
+        or links.read(link, stored => stored.is_suspect()) == true
+        or End.all.any(end => link.item_at(end) == id and required.has((link.link_type, end))) {
       active.remove(key)
     }
   }
 }
 
+spec fn is_ended_by(
+  links: Links,
+  definitions: Model,
+  id: Name,
+  content: Content,
+  changed: [Name],
+  key: WaiverKey,
+) -> Bool {
+  (key.link.from == id or key.link.to == id)
+    and (not content.variants.has(key.variant)
+      or (links.row(key.link) is some(stored) and stored.is_suspect())
+      or any field in changed { is_required(definitions, key.link, id, field) })
+}
+
+spec fn requires_at(chain: Chain, fields: [Name], link_type: Name, end: End) -> Bool {
+  any step in chain.steps {
+    step.link == link_type
+      and step.backward == (end == :from)
+      and any field in fields { step.requires.has(field) }
+  }
+}
+
 // The link types along which some step requires one of these fields, each with the end it reaches.
 fn ends_requiring(definitions: Model, fields: [Name]) -> Set<(Name, End)> {
-  var ends = Set<(Name, End)>()
-  for chain in definitions.chains.all().values() {
-    for step in chain.steps {
-      if fields.any(name => step.requires.has(name)) {
-        ends.add((step.link, if step.backward { End.from } else { End.to }))
+  claim every link_type: Name {
+    every end: End {
+      result.has((link_type, end)) == any name: Name {
+        definitions.chains.row(name) is some(chain) and requires_at(chain, fields, link_type, end)
       }
     }
   }
 
+  var ends = Set<(Name, End)>()
+  chains = definitions.chains.all().to_list()
+  for done, (_, chain) in chains {
+    invariant every link_type: Name {
+      every end: End {
+        ends.has((link_type, end))
+          == any (_, earlier) in chains[..done] { requires_at(earlier, fields, link_type, end) }
+      }
+    }
+
+    ends.extend(chain_ends_requiring(chain, fields))
+  }
+
   ends
+}
+
+fn chain_ends_requiring(chain: Chain, fields: [Name]) -> List<(Name, End)> {
+  claim every link_type: Name {
+    every end: End {
+      result.has((link_type, end)) == requires_at(chain, fields, link_type, end)
+    }
+  }
+
+  chain.steps
+    .filter(step => fields.any(name => step.requires.has(name)))
+    .map(step => (step.link, if step.backward { End.from } else { End.to }))
 }
