@@ -15,9 +15,10 @@ NOTES.md has the rules.
 It listens on 127.0.0.1:8080 (`HOST`, `PORT`), and keeps its data in data/ (`DATA`). One server holds
 one maker's model. If it's reached by a domain name, list that in `HOSTS`.
 
-The model, items and links are held in memory (`STET_MEMORY`). History and removed links are read from
-the disk, where each revision has the whole item, and up to 350 MB more is held in reserve. The first
-start on data whose history was in memory moves it, and going back to such a build then takes a backup.
+The model, items and links are held in memory (`STET_MEMORY`), along with which waivers are active.
+History, removed links and the waivers themselves are read from the disk, where each revision has the
+whole item, and up to 350 MB more is held in reserve. The first start on data whose history was in
+memory moves it, and going back to such a build then takes a backup.
 
 To replace an admin, start the server with a new `ADMIN_NAME` and `ADMIN_PASSWORD`. The new admin can
 disable any earlier one, or set their password. No admin can do either to a later one.
@@ -61,14 +62,16 @@ api GET /coverage/verified/home
 The first of those two tables is:
 
 ```json
-{"chain":"verified","variant":"home","totals":{"total":1,"covered":0,"suspect":1,"uncovered":0},
- "rows":[{"item":"N-1","status":"suspect","evidence":["N-1","R-1","T-1"],
+{"chain":"verified","variant":"home",
+ "totals":{"total":1,"covered":0,"suspect":1,"uncovered":0,"waived":0},
+ "rows":[{"item":"N-1","status":"suspect","waived":false,"evidence":["N-1","R-1","T-1"],
    "stops":[{"path":["N-1","R-1"],"link_type":"verifies","reason":"suspect_link","linked_item":"T-1"}],
    "has_more_stops":false}]}
 ```
 
 ## The coverage table
-It has a row for each item that has the chain's `start` type and applies to the variant.
+It has a row for each item that has the chain's `start` type and applies to the variant. Unless a step
+has `every` (below), the statuses are these.
 
 | Status | The item has |
 |-|-|
@@ -86,6 +89,55 @@ complete chain, and `stops` says where the incomplete ones end, even in a covere
 | `other_variant` | has such links, but only to items of other variants |
 | `condition_not_met` | is linked to an item that lacks a required value, such as a failed test |
 | `suspect_link` | has a link that needs a review. What lies beyond it is traced too |
+
+## Needing every branch
+A step's *branches* at an item are its links to items that apply to the variant. A branch is uncovered
+if the item that it reaches lacks a required value. Otherwise it has that item's status over the
+remaining steps, but is at best suspect if its link is. A step gives its best branch's status, or with
+`"every":true` its worst. With no branch, it's uncovered. `evidence` takes no branch that's worse than
+its row, and its links are all current exactly if the row is covered. Stops are the same either way.
+
+A link is *open* in a variant if both its items apply to that variant and it's a branch, not covered,
+of an `every` step in any chain, even if no row reaches it. Unless it has an active waiver there, an
+engineer can't remove it or take that variant from either item. That gets 409 `open_branch`, whose
+`field` names the link. A reviewer still removes suspect links.
+
+To tell whether a link is open, the server follows the rest of each such chain in each variant, while
+other writes wait. That usually takes a millisecond. At the quotas, a ten-step chain that leads from
+the link to every item takes about half a second for each variant. With dozens of those to follow, the
+request can run out of time, and then changes nothing.
+
+## Waivers
+A reviewer accepts an open branch in writing, for one variant. To go on with the tour:
+
+```sh
+api PUT /chains/strict '{"start":"need","steps":[{"link":"leads-to","every":true},
+  {"link":"verifies","backward":true,"requires":{"result":"pass"},"every":true}]}'
+api POST /items '{"id":"T-2","item_type":"test","variants":["home"],"fields":{"result":"fail"}}'
+api POST /links '{"link_type":"verifies","from":"T-2","to":"R-1"}'
+api GET /coverage/strict/home   # N-1 is uncovered.
+api POST /waivers '{"link_type":"verifies","from":"T-2","to":"R-1","variant":"home",
+  "reason":"The rig was faulty","revisions":{"from":1,"to":3}}'
+api GET /coverage/strict/home   # N-1 is covered, with `waived` true.
+```
+
+An unknown link or variant gets 400. A 409 says that the link is suspect (`suspect_link`), has an active
+waiver there (`taken`) or isn't open there (`not_open`), or that `revisions` aren't the present ones
+(`stale`). A waiver shows what was sent, its `id`, who gave it and when (`made`), and its `status`.
+
+In its variant, `every` steps leave out a waived branch while it's uncovered. If none is left, the step
+is uncovered. Other steps ignore waivers. A row is `waived` if its status would be worse with no waivers.
+The totals count such rows under `waived`, and under their status too.
+
+A waiver ends for good when:
+- a reviewer withdraws it;
+- its link is removed or turns suspect;
+- either item leaves the variant; or
+- an edit changes a field that any step along its link type `requires` of that item.
+
+**Nothing else ends it, even a change further along the chain.** So a waiver of a need's link to a
+requirement also accepts a test of that requirement which fails later. Ended waivers are kept like
+history, and block nothing.
 
 ## Making a link again
 A link is made again if one with the same link type name, `from` and `to` was removed before. It has
@@ -118,9 +170,12 @@ All but `/login` and `/healthz` need the bearer token from a login.
 | `GET /links`, `/links/:link_type/:from/:to` | any | `?status=suspect&item=&link_type=` on the list |
 | `DELETE /links/:link_type/:from/:to` | engineer, or reviewer if it's suspect | |
 | `POST /links/:link_type/:from/:to/confirm` | reviewer | `revisions`, as the link showed them |
+| `POST /waivers` | reviewer | `link_type`, `from`, `to`, `variant`, `reason`, `revisions` |
+| `DELETE /waivers/:id` | reviewer | It gets 409 if the waiver has ended |
+| `GET /waivers` | any | `?status=&variant=`. It lists `active` and `ended` ones, oldest first |
 | `GET /coverage/:chain/:variant` | any | `?status=`, which doesn't change the totals |
 
-Lists of items, revisions, links and rows take `limit` (up to 500) and `cursor`, which is the last
+Lists of items, revisions, links, waivers and rows take `limit` (up to 500) and `cursor`, which is the last
 page's `next`. A page may be short, so read on until there's no `next`. An error has an `error` code
 and a `message`, and its `field` names the bad input, or what relies on the thing being changed.
 
@@ -149,19 +204,34 @@ documented, and says nothing of a request that panics or runs out of time.
   Every link joins two different items of the types that it allows. Every link type and chain names
   only types, fields and values that exist, and a chain's steps join up (8).
 - Every change to an item is in its history, which is never rewritten (9).
+- A link that's open in a variant, with no active waiver there, isn't removed unless it's suspect and a
+  reviewer removes it, and neither of its items leaves that variant (14). That's of one request, judged
+  by the data before it.
+- Only a reviewer gives a waiver, and only for a link that's current, open in that variant and without
+  an active waiver there, at its items' present revisions. What was given is never changed or removed (15).
+- A waiver ends with each change listed under Waivers, and otherwise only by a reviewer's request (15).
+  It's never active again (13).
 
 These are about what's saved. They trust the login to say who is calling, and a server that refused
-every write would keep them too. Rules 4, 8, 10 and 11 are proved by showing that a new server's
-data is sound and that each change keeps it so. Nothing rechecks the data that's already on disk.
+every write would keep them too. Rules 4, 8, 10 and 11, that a waived link is current, and when a waiver
+ends are proved by showing that a new server's data is sound and that each change keeps it so. Nothing
+rechecks the data that's already on disk.
 
 ### Proved of the functions that work out a reply or an edit
-- An item is graded covered exactly if it has a complete chain of current links within the variant,
-  and suspect exactly if it has a complete chain but none of current links. It isn't covered if the
-  variant has no item with the values that the last step requires (1).
+- In a chain without `every`, an item is graded covered exactly if it has a complete chain of current
+  links within the variant, and suspect exactly if it has a complete chain but none of current links (1).
+- In any chain, an item has the status that its branches give it. An `every` step is covered exactly if
+  it has a covered branch, and each other one is covered, or uncovered and waived in that variant (12).
+- Whatever is waived, a covered item has a complete chain of current links, and a suspect one has a
+  complete chain. So it isn't covered if the variant has no item with the values that the last step
+  requires. Other variants' waivers make no difference to a status (1, 13).
+- A row is `waived` exactly if its status would be worse with no waivers, and that total counts those.
+- The check for `open_branch` refuses exactly if one of the links that it's given is open, with no
+  active waiver, in one of the variants that it's given.
 - Each item of the starting type and the variant is graded once, and no other is. Each total counts
   the items with that status, and the three add up to the number that were graded (5).
 - A row has `evidence` exactly if it isn't uncovered. That's a complete chain from its item, and all
-  of its links are current exactly if the row is covered.
+  of its links are current exactly if the row is covered. It takes no branch that's worse than the row.
 - A row that isn't covered has at least one stop. Each stop has a real path and a true reason, and
   none is missing unless the row has 1,000 and says that it has more (6).
 - A page of a table has each row that was asked for, once and in order, from its cursor up to its
@@ -180,19 +250,22 @@ writing the JSON are only tested.
 The quotas on items, links and definitions are only checked, and not proved. These are checked as
 well as proved: who may change what, history, that an item keeps its type, that links join existing
 items of the allowed types, that a watched edit and nothing else makes an existing link suspect, that a
-removed link is kept, which status a link starts with, and that a confirmation names revisions that
-have the watched values and the changes that it clears.
+removed link is kept, which status a link starts with, that a confirmation names revisions that have
+the watched values and the changes that it clears, and that a waiver is never rewritten and becomes
+active only as it's given. Who may withdraw a waiver is proved, but not checked again.
 
 ### Only tested
 - That a valid request is accepted, and which error an invalid one gets. That includes a confirmation
   of a link that was made again, if only other fields were edited after the revisions that it names.
-- Logins, which admin can disable whom, and the names and times in a history or on a link.
+- Logins, which admin can disable whom, and the names and times in a history, on a link or on a waiver.
+- That a waiver is for the link, variant, reason and revisions that were sent, and that a withdrawal
+  ends just the one that it names.
 - That no reply gives away another person's password or roles, unless it's to the admin.
-- That a row lists no stop twice, and says that it has more only if it does. Grades, evidence and
-  stops are also compared with a plain model on random graphs, and edits and reviews with another
-  over HTTP.
-- A page's size, the lists of items, revisions and links, their filters, and the limit on an item's
-  size.
+- That a row lists no stop twice, and says that it has more only if it does. Grades, evidence, stops
+  and open links are also compared with a plain model on random graphs, and edits and reviews with
+  another over HTTP.
+- A page's size, the lists of items, revisions, links and waivers, their filters, and the limit on an
+  item's size.
 - Races, crashes and disk faults, in simulations. test/run.stet fills the built server to its quotas
   and kills it.
 - That the past doesn't fill the memory, and reads back after a crash (9). test/past.stet tries that
