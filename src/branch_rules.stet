@@ -190,7 +190,6 @@ pub proof fn status_rests_on_a_chain(
   decreases steps.size - at
 
   if at < steps.size {
-    prove identical(steps[at..][1..], steps[at + 1..])
     prove every far: Name {
       agrees_with_chain(state, steps, variant, uses_waivers, allows_suspect, at + 1, far)
     } by {
@@ -268,7 +267,6 @@ pub proof fn no_stop_means_covered(
   at = path.size - 1
   if at < steps.size {
     (step, id) = (steps[at], path[at])
-    prove has_stops_at(state, step, variant, [], at, id)
     tracing.no_stop_means_step(state, step, variant, at, id)
     prove every key: LinkKey {
       if near_item(step, key) == id and is_branch(state, step, variant, key) {
@@ -276,7 +274,6 @@ pub proof fn no_stop_means_covered(
       }
     } by {
       far = far_item(step, key)
-      prove key == key_along(step, id, far)
       prove not stops_at(state, step, variant, id, :condition_not_met, far)
       prove not stops_at(state, step, variant, id, :suspect_link, far)
       no_stop_means_covered(state, steps, variant, start, path + [far])

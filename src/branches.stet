@@ -167,17 +167,11 @@ pub fn grade(state: State, steps: [Step], variant: Name, ids: [Name]) -> List<Gr
   claim every graded in result { is_right_grade(state, steps, variant, graded) }
 
   var known = Known(), known_unwaived = Known(), grades = List<Grade>()
-  for done, id in ids {
-    invariant is_right(known, state, steps, variant, true)
-    invariant is_right(known_unwaived, state, steps, variant, false)
-    invariant grades.size == done and every i in 0..done { grades[i].id == ids[i] }
-    invariant every graded in grades { is_right_grade(state, steps, variant, graded) }
-
+  for id in ids {
     status = item_status(state, steps, variant, true, 0, id, edit known)
 
     // Waivers never make a status worse, so one that differs without them is worse.
     proof waivers_never_worsen(state, steps, variant, false, 0, id)
-    proof waivers_never_worsen(state, steps, variant, true, 0, id)
     waived = status != :uncovered
       and status != item_status(state, steps, variant, false, 0, id, edit known_unwaived)
     grades.push(Grade { id, status, waived })
@@ -204,7 +198,6 @@ pub fn evidence_from(
   var path: List<Name> = [start]
   spec is_covered = passes(state, steps, variant, true, false, 0, start)
   for at in 0..steps.size {
-    invariant is_right(known, state, steps, variant, true)
     invariant path.size == at + 1 and path[0] == start
     invariant passes(state, steps, variant, true, true, at, path[at])
     invariant is_covered
@@ -249,8 +242,6 @@ fn next_item(
 
   status = item_status(state, steps, variant, true, at, id, edit known)
   for key in links_from(state, steps[at], id) {
-    invariant is_right(known, state, steps, variant, true)
-
     if branch_status(state, steps, variant, true, at, key, edit known) == status {
       return key.ends_along(steps[at]).1
     }
@@ -310,10 +301,7 @@ fn find_unwaived_in(state: State, steps: [Step], variant: Name, keys: [LinkKey])
   }
 
   var known = Known()
-  for done, key in keys {
-    invariant is_right(known, state, steps, variant, true)
-    invariant all_are_free(state, steps, variant, keys[..done])
-
+  for key in keys {
     if not is_waived(state, key, variant) and is_open_in(state, steps, variant, key, edit known) {
       return key
     }
@@ -331,7 +319,6 @@ fn is_open_in(state: State, steps: [Step], variant: Name, key: LinkKey, edit kno
   if not state.links.has(key) { return false }
 
   for at, step in steps {
-    invariant is_right(known, state, steps, variant, true)
     invariant every earlier in 0..at { not is_open_at(state, steps, variant, earlier, key) }
 
     if not step.every or step.link != key.link_type { continue }

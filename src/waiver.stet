@@ -22,10 +22,6 @@ pub fn end_for_link(edit active: ActiveWaivers, link: LinkKey) {
   }
 
   keys = active.all_with_key(it => it.link, link).keys()
-  prove every key: WaiverKey {
-    keys.has(key) == (active.row(key) is not none and key.link == link)
-  }
-
   for done, key in keys {
     invariant every other: WaiverKey {
       active.row(other) == if keys[..done].has(other) { none } else { (old active).row(other) }

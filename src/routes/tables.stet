@@ -119,7 +119,6 @@ fn page_of(state: State, chain: Chain, variant: Name, filter: Filter, wanted: Pa
   totals = coverage.add_up(grades)
   var rows = List<Row>(), stop_count = 0, links_read = 0, known = branches.Known()
   for done, grade in grades {
-    invariant branches.is_right(known, state, chain.steps, variant, true)
     invariant if rows.is_empty() { stop_count == 0 and links_read == 0 }
     invariant every row in rows {
       is_asked_for(state, chain, variant, filter, wanted, row.item)
