@@ -1,9 +1,10 @@
 # Notes
 
 ## Open questions for the owner
-- Should removing a link that was open a moment ago need a reviewer? Each request is judged by the
-  data before it, as the ticket says. So an engineer can set a failed test to "pass", remove its link
-  and set it back to "fail". The test's history shows both edits, but no table shows the failure.
+- Should a move be able to carry a suspect or an open link over to the replacement? The ticket moves
+  "each link", but rules 4 and 14 don't let an engineer remove those, and it doesn't lift them. So the
+  whole move is refused, as removing that link would be, until a reviewer has dealt with it. That's so
+  even if the replacement has the link already, or its new link would be open too.
 
 ## Rules that must always hold
 1. A chain counts only if every link in it is current, and every item in it applies to the same
@@ -25,9 +26,14 @@
     waived for that variant.
 13. A waiver never stands in for evidence, lifts suspicion, counts in another variant or comes back
     once ended.
-14. No engineer's request takes away an open branch that a reviewer hasn't waived.
+14. No engineer's request takes away an open branch that a reviewer hasn't waived. A request is judged
+    by the data before it.
 15. Only a reviewer gives or withdraws a waiver, and every waiver ever given can still be read as
     it was given.
+16. A move of an item's links happens whole or not at all.
+17. After a move, every other item that was linked to the old one is linked to the replacement in the
+    same way.
+18. A move changes no item, and no existing link that the old item wasn't part of.
 
 ## Other rules
 - Everyone who is signed in can read the model, items, links and tables.
@@ -50,6 +56,11 @@
 - An item may appear twice in a chain, so one that goes along a link type and back again is complete
   with a single link.
 - A link that has never existed starts current.
+- A move removes links and makes others, under the rules for doing that by hand. So only an engineer
+  who is also a reviewer can move a suspect link, an old link's waivers end and don't pass to the new
+  one, and a new link that was removed before may start suspect.
+- A move's 404 and 400 come before any refusal over one of its links. Then a suspect link's 403 comes
+  before 409 `open_branch`, and the quotas come last.
 - Changing an item's variants casts no suspicion, so a passing test counts for a new variant at once.
 - Giving a watched field a value, or clearing it, is a change. Saving the same content isn't.
 - Undoing an edit doesn't lift suspicion. Changing what a link type watches neither lifts nor casts it
