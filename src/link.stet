@@ -16,6 +16,15 @@ pub fn LinkKey.item_at(self, end: End) -> Name {
   }
 }
 
+// This link of the item `id`, with `replacement` in that item's place.
+pub fn LinkKey.replacing(self, id: Name, replacement: Name) -> LinkKey {
+  if @from == id {
+    LinkKey { ..self, from: replacement }
+  } else {
+    LinkKey { ..self, to: replacement }
+  }
+}
+
 // The item that the step leaves by this link, and the one that it reaches.
 pub fn LinkKey.ends_along(self, step: Step) -> (Name, Name) {
   if step.backward { (@to, @from) } else { (@from, @to) }

@@ -2,7 +2,7 @@
 import server/access_test { Customer }
 import server/request_search
 import server/scenarios
-import ./scenes { Team, confirm_at, hire, log_in, quoted, set_up_team, with_server }
+import ./scenes { Team, confirm_at, hire, log_in, move_links, quoted, set_up_team, with_server }
 
 fn set_up(name: Str) -> Customer {
   team = set_up_team(name)
@@ -17,6 +17,12 @@ fn set_up(name: Str) -> Customer {
   _ = confirm_at(reviewer, "/links/leads-to/{name}N/{name}R", 2, 2)
   _ = reviewer.get("/coverage/verified/home")
 
+  // U's link moves to V, and back.
+  for id in ["U", "V"] { team.add_item("{name}{id}", "test") }
+  _ = team.try_link("verifies", "{name}U", "{name}Y")
+  _ = move_links(engineer, "{name}U", "{name}V")
+  _ = move_links(engineer, "{name}V", "{name}U")
+
   // X leads nowhere, so a link to it is open. That's waived twice. The step has a link type of its
   // own, or it would stop the second customer from removing X's link above.
   _ = regulatory.put("/link-types/refines", `{"from":"need","to":"need","watches":{}}`)
@@ -30,6 +36,8 @@ fn set_up(name: Str) -> Customer {
 
   // The second round deletes what the first one defined, and leaves it there to be deleted again.
   for _ in 0..2 {
+    _ = regulatory.delete("/chains/{name}")
+    _ = regulatory.put("/chains/{name}", `{"start":"need","steps":[{"link":"leads-to"}]}`)
     _ = regulatory.delete("/link-types/{name}")
     _ = regulatory.put("/link-types/{name}", `{"from":"need","to":"test","watches":{}}`)
     _ = regulatory.delete("/item-types/{name}")

@@ -109,3 +109,7 @@ pub fn Team.link_statuses(self, prefix: Str = "") -> Text {
 pub fn confirm_at(client: TestClient, path: Str, from: Int, to: Int) -> Reply {
   client.post("{path}/confirm", quoted("\{'revisions':\{'from':{from},'to':{to}}}"))
 }
+
+pub fn move_links(client: TestClient, id: Str, replacement: Str) -> Reply {
+  client.post("/items/{id}/move-links", quoted("\{'replacement':'{replacement}'}"))
+}

@@ -3,12 +3,14 @@ import error
 import format
 import json { Json }
 import server/http { Created, Request, Response, SignedIn }
+import server/saved_state { Tx }
 import server/verbs { Verbs }
 import ../access
 import ../branches
 import ../item { Stamp }
 import ../link { Changes, Link, LinkKey, Revisions, changes_of }
 import ../model { End, Name }
+import ../moving
 import ../refusal
 import ../state { database, State }
 import ../suspicion { item_of }
@@ -18,10 +20,11 @@ pub fn add_routes(edit router: http.Router<Text>) {
   router.read("GET /links", list)
   router.write("POST /links", create)
   router.read("GET /links/:link_type/:from/:to", show)
-  router.with(
-    branches.route_options,
-    group => group.write("DELETE /links/:link_type/:from/:to", delete),
-  )
+  router.with(branches.route_options, group => {
+    group.write("DELETE /links/:link_type/:from/:to", delete)
+    group.write("POST /items/:id/move-links", move_links)
+  })
+
   router.write("POST /links/:link_type/:from/:to/confirm", confirm)
 }
 
@@ -188,6 +191,21 @@ fn create(caller: SignedIn<Text>, request: Request, new: NewLink) -> Response {
   })
 }
 
+// Fails unless these links of the item `id` exist, and the caller may remove them all. A reviewer
+// may remove a suspect link even if it's open.
+fn check_can_remove(state: State, tx: Tx, id: Name, keys: [LinkKey]) {
+  var current = List<LinkKey>()
+  for key in keys {
+    stored = error.found(state.links.get(key))
+    access.permit(state, tx, access.role_to_remove(stored))
+    if not stored.is_suspect() { current.push(key) }
+  }
+
+  if not current.is_empty() {
+    branches.check_can_take(state, current, state.linked_item(id).content.variants)
+  }
+}
+
 fn delete(
   caller: SignedIn<Text>,
   request: Request,
@@ -197,14 +215,39 @@ fn delete(
 ) -> Response {
   database.write(request, caller, (state, tx) => {
     key = LinkKey { link_type, from, to }
-    stored = error.found(state.links.get(key))
-    access.permit(state, tx, access.role_to_remove(stored))
-    if not stored.is_suspect() {
-      branches.check_can_take(state, [key], state.linked_item(from).content.variants)
-    }
-
+    check_can_remove(state, tx, from, [key])
     state.remove_link(key)
     http.empty(204)
+  })
+}
+
+// This isn't a Name, so that one which no item could have is refused like any other unknown one.
+data Move is Json { replacement: Text }
+
+// The id that the move gives, if that item can replace the item `id`.
+fn Move.replacement_for(self, state: State, id: Name) -> Name {
+  replaced = error.found(state.items.get(id))
+  replacement = Name.of(@replacement) else fail refusal.invalid("replacement", "isn't an item")
+  found = state.items.get(replacement) else fail refusal.invalid("replacement", "isn't an item")
+  if found.item_type != replaced.item_type {
+    fail refusal.invalid("replacement", "has another item type")
+  }
+
+  if replacement == id {
+    fail refusal.invalid("replacement", "can't be the item itself")
+  }
+
+  replacement
+}
+
+fn move_links(caller: SignedIn<Text>, request: Request, id: Name, move: Move) -> Response {
+  database.write(request, caller, (state, tx) => {
+    access.permit(state, tx, :engineer)
+    replacement = move.replacement_for(state, id)
+
+    // They're all judged before any goes, since removing one can change whether another is open.
+    check_can_remove(state, tx, id, moving.leaving_links(state, id, replacement))
+    http.json_of(200, moving.move_links(edit state, id, replacement, access.stamp(tx)))
   })
 }
 

@@ -1,0 +1,219 @@
+// Moving an item's links to its replacement, on the model in README.md's tour.
+import server/scenarios { Reply, TestClient, kill, start, wait }
+import ./scenes { Team, confirm_at, hire, move_links, quoted, set_up_team, with_server }
+
+with scenarios
+
+// N-1 leads to R-1, which T-1 and T-2 verify, and R-2 and R-3 refine. T-2 also verifies R-2.
+fn set_up_cases() -> Team {
+  team = set_up_team()
+  for (path, body) in [
+    ("/variants/icu", `{"title":"ICU pump"}`),
+    ("/link-types/leads-to", `{"from":"need","to":"requirement","watches":{"from":["text"]}}`),
+    ("/link-types/refines", `{"from":"requirement","to":"requirement","watches":{}}`),
+  ] {
+    expect team.regulatory.put(path, body).status() == 200
+  }
+
+  team.add_item("N-1", "need")
+  for_icu = `{"id":"N-2","item_type":"need","variants":["icu"],"fields":{"text":"first"}}`
+  expect team.engineer.post("/items", for_icu).status() == 201
+  for n in 1..=3 {
+    team.add_item("R-{n}", "requirement")
+    team.add_item("T-{n}", "test")
+  }
+
+  for (link_type, from, to) in [
+    ("leads-to", "N-1", "R-1"),
+    ("verifies", "T-1", "R-1"),
+    ("verifies", "T-2", "R-1"),
+    ("verifies", "T-2", "R-2"),
+    ("refines", "R-2", "R-1"),
+    ("refines", "R-3", "R-1"),
+  ] {
+    expect team.try_link(link_type, from, to).status() == 201
+  }
+
+  for id in ["R-1", "R-2"] { team.set_field(id, "text", "second") }
+  for ends in ["T-1/R-1", "T-2/R-1", "T-2/R-2"] {
+    expect confirm_at(team.reviewer, "/links/verifies/{ends}", 1, 2).status() == 200
+  }
+
+  team
+}
+
+// The links that match the query, each as in "verifies/T-1/R-1".
+fn links(team: Team, query: Str = "") -> List<Text> {
+  shown = team.reviewer.get("/links?{query}")
+  List.filled_by(shown.int_at("links.size"), at => {
+    ["link_type", "from", "to"].map(field => shown.text_at("links.{at}.{field}")).join("/")
+  })
+}
+
+// All the items, links and waivers, with their makers and times.
+fn snapshot(team: Team) -> Text {
+  ["/items", "/links", "/waivers"].map(path => team.reviewer.get(path).body).join("\n")
+}
+
+// A refusal's status, code and field, as in "400 invalid replacement".
+fn refusal(reply: Reply) -> Text {
+  "{reply.status()} {reply.text_at("error")} {reply.text_at("field")}"
+}
+
+const moved_links: List<Text> = [
+  "leads-to/N-1/R-2",
+  "refines/R-2/R-1",
+  "refines/R-3/R-2",
+  "verifies/T-1/R-2",
+  "verifies/T-2/R-2",
+]
+
+test "an engineer moves an item's links to its replacement" {
+  with_server(() => {
+    team = set_up_cases()
+    reviewer = team.reviewer
+    bo = hire(team.admin, "bo", "engineer")
+    wait(1m)
+
+    // A refused move changes nothing.
+    at_first = snapshot(team)
+    for other in [reviewer, team.regulatory, team.admin] {
+      for id in ["R-1", "R-9"] { expect move_links(other, id, "R-2").status() == 403 }
+    }
+
+    expect move_links(bo, "R-9", "R-2").status() == 404
+    for replacement in ["R-9", "T-1", "R-1", "", "not a name"] {
+      expect refusal(move_links(bo, "R-1", replacement)) == "400 invalid replacement"
+    }
+
+    expect snapshot(team) == at_first
+
+    // Three links move, one merges, and the one between the two items stays.
+    kept = ["/links/verifies/T-2/R-2", "/links/refines/R-2/R-1", "/items"]
+    as_they_were = kept.map(path => reviewer.get(path).body)
+    reply = move_links(bo, "R-1", "R-2")
+    expect reply.status() == 200 and reply.body == `{"moved":3,"merged":1}`
+    expect links(team) == moved_links and links(team, "status=current") == moved_links
+    made = reviewer.get("/links/verifies/T-1/R-2")
+    expect made.text_at("made.by") == "bo" and made.is_time_near("made.at", 0s)
+    expect not made.contains("confirmed")
+    expect kept.map(path => reviewer.get(path).body) == as_they_were
+
+    // The evidence has moved and no item was edited, before a restart and after it.
+    once_moved = snapshot(team)
+    for restarts in [false, true] {
+      if restarts {
+        kill()
+        start([])
+      }
+
+      page = bo.get("/coverage/verified/home")
+      expect page.text_at("rows.0.status") == "covered" and page.json_at("rows.0.stops") == "[]"
+      expect page.json_at("rows.0.evidence") == `["N-1","R-2","T-1"]`
+      for id in ["R-1", "R-2"] {
+        expect bo.get("/items/{id}").int_at("revision") == 2
+        expect bo.get("/items/{id}/history").int_at("revisions.size") == 2
+      }
+
+      expect snapshot(team) == once_moved
+    }
+
+    expect move_links(bo, "R-1", "R-2").body == `{"moved":0,"merged":0}`
+    expect snapshot(team) == once_moved
+
+    // An item that has been replaced can be deleted, and is then on neither side of a move.
+    expect move_links(bo, "T-1", "T-3").body == `{"moved":1,"merged":0}`
+    expect links(team, "item=T-3") == ["verifies/T-3/R-2"]
+    expect bo.delete("/items/T-1").status() == 204
+    expect refusal(move_links(bo, "T-3", "T-1")) == "400 invalid replacement"
+    expect move_links(bo, "T-1", "T-3").status() == 404
+
+    // The replacement may be for another variant.
+    expect move_links(bo, "N-1", "N-2").body == `{"moved":1,"merged":0}`
+    for (variant, stop) in [
+      ("home", `{"path":["N-1"],"link_type":"leads-to","reason":"no_link"}`),
+      (
+        "icu",
+        `{"path":["N-2"],"link_type":"leads-to","reason":"other_variant","linked_item":"R-2"}`,
+      ),
+    ] {
+      page = bo.get("/coverage/verified/{variant}")
+      expect page.text_at("rows.0.status") == "uncovered"
+      expect page.json_at("rows.0.stops") == "[{stop}]"
+    }
+
+    // The links now watch the replacement.
+    second = Team { ..team, engineer: bo }
+    second.set_field("R-1", "text", "third")
+    expect links(team, "status=suspect").is_empty()
+    second.set_field("R-2", "text", "third")
+    expect links(team, "status=suspect") == ["verifies/T-2/R-2", "verifies/T-3/R-2"]
+  })
+}
+
+test "a suspect link stops an engineer's move, whether it would move or merge" {
+  with_server(() => {
+    team = set_up_cases()
+    (first, last) = each(("T-1", "T-2"), ("T-2", "T-1"))
+    team.set_field("R-1", "text", "third")
+    expect confirm_at(team.reviewer, "/links/verifies/{first}/R-1", 1, 3).status() == 200
+
+    at_first = snapshot(team)
+    reply = move_links(team.engineer, "R-1", "R-2")
+    expect reply.status() == 403 and reply.text_at("error") == "needs_role"
+    expect move_links(team.engineer, "R-1", "R-9").status() == 400
+    expect snapshot(team) == at_first
+
+    expect confirm_at(team.reviewer, "/links/verifies/{last}/R-1", 1, 3).status() == 200
+    expect move_links(team.engineer, "R-1", "R-2").body == `{"moved":3,"merged":1}`
+  })
+}
+
+// Makes the link of each test that's failed or suspect an open one.
+fn need_every_test(team: Team) {
+  step = `{'link':'verifies','backward':true,'requires':{'result':'pass'},'every':true}`
+  body = quoted("\{'start':'requirement','steps':[{step}]}")
+  expect team.regulatory.put("/chains/strict", body).status() == 200
+}
+
+test "an open link stops a move, whether it would move or merge" {
+  with_server(() => {
+    team = set_up_cases()
+    need_every_test(team)
+    failed = each("T-1", "T-2")
+    team.set_field(failed, "result", "fail")
+
+    at_first = snapshot(team)
+    for (id, replacement) in [("R-1", "R-2"), (failed, "T-3")] {
+      expect refusal(move_links(team.engineer, id, replacement))
+        == "409 open_branch links/verifies/{failed}/R-1"
+    }
+
+    expect snapshot(team) == at_first
+    team.set_field("N-1", "text", "second")
+    expect move_links(team.engineer, "R-1", "R-2").status() == 403
+  })
+}
+
+test "an engineer who is also a reviewer moves suspect links, but no current one that's open" {
+  with_server(() => {
+    team = set_up_cases()
+    id = team.engineer.get("/me").text_at("id")
+    expect team.admin.patch("/people/{id}", `{"roles":["engineer","reviewer"]}`).status() == 200
+    need_every_test(team)
+    team.set_field("T-1", "result", "fail")
+    team.set_field("N-1", "text", "second")
+    expect refusal(move_links(team.engineer, "R-1", "R-2"))
+      == "409 open_branch links/verifies/T-1/R-1"
+
+    team.set_field("R-1", "text", "third")
+    expect move_links(team.engineer, "R-1", "R-2").body == `{"moved":3,"merged":1}`
+    expect links(team, "status=current") == moved_links
+
+    // What was unreviewed is still owed a review, if the links come back.
+    team.set_field("T-1", "result", "pass")
+    expect move_links(team.engineer, "R-2", "R-1").body == `{"moved":4,"merged":0}`
+    expect links(team, "status=suspect")
+      == ["leads-to/N-1/R-1", "verifies/T-1/R-1", "verifies/T-2/R-1"]
+  })
+}
