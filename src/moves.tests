@@ -1,6 +1,7 @@
 // Moving an item's links to its replacement, on the model in README.md's tour.
+import tasks
 import server/scenarios { Reply, TestClient, kill, start, wait }
-import ./scenes { Team, confirm_at, hire, move_links, quoted, set_up_team, with_server }
+import ./scenes { Rerun, Team, confirm_at, hire, move_links, quoted, set_up_team, with_server }
 
 with scenarios
 
@@ -215,5 +216,141 @@ test "an engineer who is also a reviewer moves suspect links, but no current one
     expect move_links(team.engineer, "R-2", "R-1").body == `{"moved":4,"merged":0}`
     expect links(team, "status=suspect")
       == ["leads-to/N-1/R-1", "verifies/T-1/R-1", "verifies/T-2/R-1"]
+  })
+}
+
+// Waives the link for `home`, at its items' present revisions.
+fn waive(team: Team, link_type: Str, from: Str, to: Str) {
+  revisions = team.reviewer.get("/links/{link_type}/{from}/{to}").json_at("revisions")
+  link = "'link_type':'{link_type}','from':'{from}','to':'{to}'"
+  body = quoted("\{{link},'variant':'home','reason':'The rig was faulty','revisions':{revisions}}")
+  expect team.reviewer.post("/waivers", body).status() == 201
+}
+
+test "a waived link moves without its waiver, and the replacement keeps its own" {
+  with_server(() => {
+    team = set_up_cases()
+    need_every_test(team)
+    for id in ["T-1", "T-2"] {
+      team.set_field(id, "result", "fail")
+      waive(team, "verifies", id, "R-1")
+    }
+
+    waive(team, "verifies", "T-2", "R-2")
+    expect move_links(team.engineer, "R-1", "R-2").body == `{"moved":3,"merged":1}`
+    shown = team.reviewer.get("/waivers")
+    expect List.filled_by(shown.int_at("waivers.size"), at => shown.text_at("waivers.{at}.status"))
+      == ["ended", "ended", "active"]
+    expect refusal(move_links(team.engineer, "R-2", "R-1"))
+      == "409 open_branch links/verifies/T-1/R-2"
+  })
+}
+
+test "a link that's waived in one variant and open in another stops a move" {
+  with_server(() => {
+    team = set_up_cases()
+    need_every_test(team)
+    team.set_field("T-1", "result", "fail")
+    for id in ["T-1", "R-1"] {
+      expect team.engineer.patch("/items/{id}", `{"variants":["home","icu"]}`).status() == 200
+    }
+
+    waive(team, "verifies", "T-1", "R-1")
+    expect refusal(move_links(team.engineer, "R-1", "R-2"))
+      == "409 open_branch links/verifies/T-1/R-1"
+  })
+}
+
+test "the links that stay stop no move, even if they're suspect and open" {
+  with_server(() => {
+    team = set_up_cases()
+    need_every_test(team)
+    for (path, body) in [
+      (
+        "/link-types/refines",
+        `{"from":"requirement","to":"requirement","watches":{"from":["text"]}}`,
+      ),
+      ("/chains/refined", `{"start":"requirement","steps":[{"link":"refines","every":true}]}`),
+    ] {
+      expect team.regulatory.put(path, body).status() == 200
+    }
+
+    expect team.try_link("refines", "R-1", "R-2").status() == 201
+    team.set_field("R-2", "text", "third")
+    kept = links(team, "item=R-2").map(path => (path, team.reviewer.get("/links/{path}").body))
+    expect move_links(team.engineer, "R-1", "R-2").body == `{"moved":3,"merged":1}`
+    expect links(team, "status=suspect") == ["refines/R-2/R-1", "verifies/T-2/R-2"]
+    for (path, body) in kept { expect team.reviewer.get("/links/{path}").body == body }
+  })
+}
+
+test "moving links away and back gets no edit past a reviewer" {
+  with_server(() => {
+    team = set_up_cases()
+    field = each("text", "owner")
+    expect move_links(team.engineer, "R-1", "R-2").status() == 200
+    team.set_field("R-1", field, "third")
+    expect move_links(team.engineer, "R-2", "R-1").body == `{"moved":4,"merged":0}`
+
+    shown = team.reviewer.get("/links/verifies/T-1/R-1")
+    expect not shown.contains("confirmed")
+    expect shown.json_at("changes")
+      == if field == "text" {
+        `[{"item":"R-1","field":"text","was":"second","now":"third"}]`
+      } else {
+        "[]"
+      }
+  })
+}
+
+test "of two moves at the same time, one gets all of the links" (_: Rerun) {
+  with_server(() => {
+    team = set_up_cases()
+    replies = simulate(
+      only: [],
+      () => tasks.all(
+        () => move_links(team.engineer, "T-2", "T-1").body,
+        () => move_links(team.engineer, "T-2", "T-3").body,
+      ),
+    )
+
+    nothing = `{"moved":0,"merged":0}`
+    verifying = links(team, "link_type=verifies")
+    if replies.1 == nothing {
+      expect replies.0 == `{"moved":1,"merged":1}`
+      expect verifying == ["verifies/T-1/R-1", "verifies/T-1/R-2"]
+    } else {
+      expect replies.0 == nothing and replies.1 == `{"moved":2,"merged":0}`
+      expect verifying == ["verifies/T-1/R-1", "verifies/T-3/R-1", "verifies/T-3/R-2"]
+    }
+  })
+}
+
+test "an edit that races with a move leaves the old link or the new one suspect" (_: Rerun) {
+  with_server(() => {
+    team = set_up_cases()
+    (status, _) = simulate(
+      only: [],
+      () => tasks.all(
+        () => move_links(team.engineer, "R-1", "R-2").status(),
+        () => team.set_field("N-1", "text", "second"),
+      ),
+    )
+
+    expect (status, links(team, "status=suspect").join(" ")) is (200, "leads-to/N-1/R-2")
+      | (403, "leads-to/N-1/R-1")
+  })
+}
+
+test "whatever fails, a move happens whole or not at all" {
+  set_time_limit(120s)
+  with_server(() => {
+    team = set_up_cases()
+    at_first = snapshot(team)
+    reply = simulate(() => move_links(team.engineer, "R-1", "R-2"))
+
+    is_saved = links(team) == moved_links
+    if reply.end is :status(200) { expect is_saved }
+    expect is_saved or snapshot(team) == at_first
   })
 }
