@@ -106,6 +106,31 @@ fn check_table(
   if listed.size != need_count or Set.of(listed).size != need_count { panic("wrong rows") }
 }
 
+data Counts is Json { moved: Int, merged: Int }
+
+fn move_links(api: web.Client, id: Str, replacement: Str, expected: Counts) {
+  body = json.object().put("replacement", replacement).finish()
+  counts = api.post_json<Counts>("/items/{id}/move-links", body)
+  if counts != expected { panic("wrong counts: {counts}") }
+}
+
+// With both quotas on links full, N0's go to the need that has none, and come back.
+fn check_moves(api: web.Client) {
+  spare = "N{need_count - 1}"
+  send(api, "POST", "/items/N0/move-links", `{'replacement':'N1'}`, 409)
+  send(api, "POST", "/items/N1/move-links", `{'replacement':'N0'}`, 409)
+  timed("moving 5,000 links", () => move_links(api, "N0", spare, Counts {
+    moved: 5_000,
+    merged: 0,
+  }))
+
+  // The two needs have 5,001 links between them, but the move leaves 5,000.
+  send(api, "DELETE", "/links/verifies/T0/R0", "", 204)
+  add_link(api, "leads-to", "N0", "R0")
+  timed("moving them back", () => move_links(api, spare, "N0", Counts { moved: 4_999, merged: 1 }))
+  add_link(api, "verifies", "T0", "R0")
+}
+
 // N0's links are suspect, and the longest chain gets to them from anywhere. So in that chain it
 // takes all of the links to tell that one is open.
 fn check_every_branch(api: web.Client) {
@@ -117,6 +142,10 @@ fn check_every_branch(api: web.Client) {
 
   timed("holding a link", () => send(api, "DELETE", "/links/leads-to/N4/R5001", "", 409))
   timed("holding a variant", () => send(api, "PATCH", "/items/N4", `{'variants':['other']}`, 409))
+  timed(
+    "holding a move",
+    () => send(api, "POST", "/items/N4/move-links", `{'replacement':'N5'}`, 409),
+  )
   timed("waiving", () => {
     _ = waive(api, "leads-to", "N4", "R5001", 1, "a".repeat(2_000))
   })
@@ -142,6 +171,7 @@ fn main() {
   api = log_in()
   define_model(api)
   timed("filling", () => fill(api))
+  check_moves(api)
   timed("the whole table", () => check_table(api, suspect: 0))
   timed("a page of the longest chain", () => { _ = api.get("/coverage/longest/home?limit=500") })
 
