@@ -16,12 +16,12 @@ pub fn LinkKey.item_at(self, end: End) -> Name {
   }
 }
 
-// This link of the item `id`, with `replacement` in that item's place.
+// The same link, with `replacement` in place of the item `id`.
 pub fn LinkKey.replacing(self, id: Name, replacement: Name) -> LinkKey {
-  if @from == id {
-    LinkKey { ..self, from: replacement }
-  } else {
-    LinkKey { ..self, to: replacement }
+  LinkKey {
+    link_type: @link_type,
+    from: if @from == id { replacement } else { @from },
+    to: if @to == id { replacement } else { @to },
   }
 }
 

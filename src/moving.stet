@@ -1,9 +1,12 @@
 // Moves an item's links to the item that replaces it.
 import json { Json }
 import ./item { Stamp }
-import ./link { LinkKey }
-import ./model { Name }
+import ./link { LinkKey, changes_of }
+import ./model { End, Name }
+import ./move_rules { changes_only_links, have_given_way, leaves, swapped }
+import ./relink_rules { is_newly_made }
 import ./state { State }
+import ./waiver { WaiverKey }
 
 // `moved` links gave way to a new one, and `merged` links to one that the replacement had already.
 pub data Counts { moved: Int, merged: Int }
@@ -11,6 +14,9 @@ pub Counts is Json
 
 // The links that a move removes: all of the item's, but for any that join it to its replacement.
 pub fn leaving_links(state: State, id: Name, replacement: Name) -> List<LinkKey> {
+  claim every key: LinkKey { result.has(key) == leaves(state, id, replacement, key) }
+  claim every at in 0..result.size { not result[..at].has(result[at]) }
+
   state.links
     .all_with_key(it => it.item, id)
     .keys()
@@ -18,18 +24,109 @@ pub fn leaving_links(state: State, id: Name, replacement: Name) -> List<LinkKey>
 }
 
 pub fn move_links(edit state: State, id: Name, replacement: Name, made: Stamp) -> Counts {
-  keys = leaving_links(state, id, replacement)
-  var counts = Counts { moved: 0, merged: 0 }
-  for key in keys {
-    state.remove_link(key)
-    successor = key.replacing(id, replacement)
-    if state.links.has(successor) {
-      counts.merged += 1
-    } else {
-      _ = state.add_link(successor, made)
-      counts.moved += 1
+  spec leaving = leaving_links(old state, id, replacement)
+  claim succeeds
+  claim have_given_way(old state, state, leaving, id, replacement, made)
+  claim move_rules.loses_no_link(old state, state, id, replacement)
+  claim move_rules.spares_the_rest(old state, state, id)
+  claim if succeeds {
+    result.moved + result.merged == leaving.size
+      and result.moved
+        == leaving.count(key => (old state).links.row(swapped(key, id, replacement)) is none)
+  }
+
+  // These are what `State.rules` needs of a move.
+  claim if relink_rules.past_fits(old state) { relink_rules.new_links_wait(old state, state) }
+  claim every key: LinkKey {
+    if (old state).links.row(key) is none and state.links.row(key) is some(created) {
+      created.is_suspect() == relink_rules.needs_review(state, key)
     }
   }
 
-  counts
+  claim relink_rules.remembers_removals(old state, state)
+  claim every key: WaiverKey {
+    state.active_waivers.row(key)
+      == if leaving.has(key.link) { none } else { (old state).active_waivers.row(key) }
+  }
+
+  keys = leaving_links(state, id, replacement)
+  missing = keys
+    .filter(key => not state.links.has(key.replacing(id, replacement)))
+    .map(key => key.replacing(id, replacement))
+  prove every key in keys {
+    key.replacing(id, replacement) == swapped(key, id, replacement)
+  }
+
+  prove every key: LinkKey {
+    swapped(swapped(key, id, replacement), id, replacement) == key
+  }
+
+  prove every key: LinkKey {
+    missing.has(key) == (state.links.row(key) is none and keys.has(swapped(key, id, replacement)))
+  }
+
+  prove missing.size == keys.count(key => state.links.row(swapped(key, id, replacement)) is none)
+
+  add_links(edit state, missing, made)
+  remove_links(edit state, keys)
+  prove every key: LinkKey {
+    if (old state).links.row(key) is none and state.links.row(key) is some(created) {
+      created.is_suspect() == relink_rules.needs_review(state, key) and every end: End {
+        if relink_rules.past_fits(old state) and changes_of(created, end) is some(changes) {
+          relink_rules.waits_for_values(state, key, end, changes)
+        }
+      }
+    }
+  } by {
+    move_rules.starts_alike(old state, state, key)
+  }
+
+  Counts { moved: missing.size, merged: keys.size - missing.size }
+}
+
+fn add_links(edit state: State, keys: [LinkKey], made: Stamp) {
+  claim are_added(old state, state, keys, made)
+
+  for done, key in keys {
+    invariant are_added(old state, state, keys[..done], made)
+
+    proof move_rules.starts_alike(old state, state, key)
+    _ = state.add_link(key, made)
+  }
+}
+
+spec fn are_added(before: State, after: State, keys: [LinkKey], made: Stamp) -> Bool {
+  identical(after, State { ..before, links: after.links }) and every key: LinkKey {
+    if keys.has(key) {
+      after.links.row(key) is some(created) and is_newly_made(before, key, created, made)
+    } else {
+      after.links.row(key) == before.links.row(key)
+    }
+  }
+}
+
+fn remove_links(edit state: State, keys: [LinkKey]) {
+  proved require every at in 0..keys.size {
+    state.links.row(keys[at]) is not none and not keys[..at].has(keys[at])
+  }
+
+  claim succeeds and are_removed(old state, state, keys)
+
+  for done, key in keys {
+    invariant are_removed(old state, state, keys[..done])
+
+    state.remove_link(key)
+  }
+}
+
+spec fn are_removed(before: State, after: State, keys: [LinkKey]) -> Bool {
+  changes_only_links(before, after)
+    and relink_rules.remembers_removals(before, after)
+    and (every key: LinkKey {
+      after.links.row(key) == if keys.has(key) { none } else { before.links.row(key) }
+    })
+    and every key: WaiverKey {
+      after.active_waivers.row(key)
+        == if keys.has(key.link) { none } else { before.active_waivers.row(key) }
+    }
 }

@@ -1,7 +1,7 @@
 // What any change to the stored data has to do when it removes a link or makes one. `State.rules`
 // has these proved for every route. They call none of the code that they judge.
-import ./item { Value }
-import ./link { Changes, LinkKey, RemovedLink, changes_of }
+import ./item { Stamp, Value }
+import ./link { Changes, Link, LinkKey, RemovedLink, changes_of }
 import ./model { End, Name }
 import ./state { State }
 import ./suspicion { item_of, watched_at }
@@ -112,6 +112,38 @@ pub spec fn new_links_wait(before: State, after: State) -> Bool {
       }
     }
   }
+}
+
+// The link's type exists, and so does the item at this end, both now and as it was at the removal.
+pub spec fn can_compare(state: State, key: LinkKey, removed: RemovedLink, end: End) -> Bool {
+  id = item_of(key, end)
+  state.model.link_types.row(key.link_type) is not none
+    and state.items.row(id) is not none
+    and state.history.row((id, revision_of(removed, end)))?.content is not none
+}
+
+// The link has been removed, and was suspect then or isn't known to have the same watched values.
+pub spec fn needs_review(state: State, key: LinkKey) -> Bool {
+  removed = state.removed_links.row(key) else return false
+  any end: End {
+    changes_of(removed.link, end) is not none
+      or not can_compare(state, key, removed, end)
+      or any name: Name { differs(state, key, removed, end, name) }
+  }
+}
+
+// The link has this maker and no confirmation, and starts as the rules above require.
+pub spec fn is_newly_made(state: State, key: LinkKey, created: Link, made: Stamp) -> Bool {
+  created.made == made
+    and created.confirmed is none
+    and created.reviewed is none
+    and created.is_suspect() == needs_review(state, key)
+    and every end: End {
+      is_right_start(state, key, end, changes_of(created, end))
+        and if past_fits(state) and changes_of(created, end) is some(changes) {
+          waits_for_values(state, key, end, changes)
+        }
+    }
 }
 
 // What's kept of the past agrees with the items as they are now.

@@ -192,6 +192,9 @@ pub fn State.content_at(self, id: Name, revision: Int) -> Content {
 
 // Makes a link, which starts suspect if it was removed before and now needs a review.
 pub fn State.add_link(edit self, key: LinkKey, made: Stamp) -> Link {
+  claim relink_rules.is_newly_made(old self, key, result, made)
+  claim @links.row(key) == result and @links.differs_only_at((old self).links, key)
+
   created = Link {
     made,
     from_changes: @starting_changes(key, :from),
@@ -209,6 +212,8 @@ fn State.starting_changes(self, key: LinkKey, end: End) -> Changes? {
   claim if relink_rules.past_fits(self) and result is some(changes) {
     relink_rules.waits_for_values(self, key, end, changes)
   }
+
+  claim if @removed_links.row(key) is some(last) { relink_rules.can_compare(self, key, last, end) }
 
   removed = try @removed_links.get(key)
   link_type = @model.link_types.get(key.link_type) else panic("a link's type has to exist")
@@ -292,6 +297,8 @@ pub fn State.is_as_seen(self, key: LinkKey, seen: Revisions) -> Bool {
 
 // Whether the link has been removed, and was suspect then or now watches a value that differs.
 fn State.is_owed_review(self, key: LinkKey) -> Bool {
+  claim result == relink_rules.needs_review(self, key)
+
   removed = @removed_links.get(key) else return false
   removed.link.is_suspect() or not @is_as_seen(key, removed.revisions)
 }

@@ -6,6 +6,7 @@ import server/http { Created, Request, Response, SignedIn }
 import server/saved_state { Tx }
 import server/verbs { Verbs }
 import ../access
+import ../branch_rules { applies, is_held }
 import ../branches
 import ../item { Stamp }
 import ../link { Changes, Link, LinkKey, Revisions, changes_of }
@@ -194,8 +195,25 @@ fn create(caller: SignedIn<Text>, request: Request, new: NewLink) -> Response {
 // Fails unless these links of the item `id` exist, and the caller may remove them all. A reviewer
 // may remove a suspect link even if it's open.
 fn check_can_remove(state: State, tx: Tx, id: Name, keys: [LinkKey]) {
+  claim if succeeds {
+    every key in keys {
+      state.links.row(key) is some(stored)
+        and if stored.is_suspect() {
+          access.acts_as(state, tx, :reviewer)
+        } else {
+          access.acts_as(state, tx, :engineer) and every variant: Name {
+            if applies(state, id, variant) { not is_held(state, key, variant) }
+          }
+        }
+    }
+  }
+
   var current = List<LinkKey>()
-  for key in keys {
+  for done, key in keys {
+    invariant every earlier in keys[..done] {
+      state.links.row(earlier) is some(found) and (found.is_suspect() or current.has(earlier))
+    }
+
     stored = error.found(state.links.get(key))
     access.permit(state, tx, access.role_to_remove(stored))
     if not stored.is_suspect() { current.push(key) }

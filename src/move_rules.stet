@@ -1,0 +1,93 @@
+// What moving the links of the item `id` has to do. These call none of the code that they judge.
+import ./item { Stamp }
+import ./link { Changes, LinkKey }
+import ./model { End, Name }
+import ./relink_rules { is_newly_made, is_right_start, needs_review, waits_for_values }
+import ./state { State }
+
+// The link exists, and joins the item to one that isn't its replacement.
+pub spec fn leaves(before: State, id: Name, replacement: Name, key: LinkKey) -> Bool {
+  before.links.row(key) is not none
+    and (key.from == id or key.to == id)
+    and key.from != replacement
+    and key.to != replacement
+}
+
+// The link with each of the two items in the other's place.
+pub spec fn swapped(key: LinkKey, a: Name, b: Name) -> LinkKey {
+  LinkKey {
+    link_type: key.link_type,
+    from: if key.from == a { b } else if key.from == b { a } else { key.from },
+    to: if key.to == a { b } else if key.to == b { a } else { key.to },
+  }
+}
+
+// Each link in `gone` has given way to the replacement's, which is new unless it was there already.
+// Every other link is as it was.
+pub spec fn have_given_way(
+  before: State,
+  after: State,
+  gone: [LinkKey],
+  id: Name,
+  replacement: Name,
+  made: Stamp,
+) -> Bool {
+  every key: LinkKey {
+    if gone.has(key) {
+      after.links.row(key) is none
+    } else if before.links.row(key) is none and gone.has(swapped(key, id, replacement)) {
+      after.links.row(key) is some(created) and is_newly_made(before, key, created, made)
+    } else {
+      after.links.row(key) == before.links.row(key)
+    }
+  }
+}
+
+// Rule 17. Every other item that was linked to the old one is linked to the replacement in the
+// same way.
+pub spec fn loses_no_link(before: State, after: State, id: Name, replacement: Name) -> Bool {
+  every key: LinkKey {
+    if before.links.row(key) is not none and key.from != key.to {
+      (if key.from == id and key.to != replacement {
+        after.links.row(LinkKey { ..key, from: replacement }) is not none
+      })
+        and if key.to == id and key.from != replacement {
+          after.links.row(LinkKey { ..key, to: replacement }) is not none
+        }
+    }
+  }
+}
+
+// Nothing differs but the links, what's kept of removed ones, and which waivers are active.
+pub spec fn changes_only_links(before: State, after: State) -> Bool {
+  identical(after, State {
+    ..before,
+    links: after.links,
+    removed_links: after.removed_links,
+    active_waivers: after.active_waivers,
+  })
+}
+
+// How a link starts doesn't depend on the other links that have come or gone.
+pub proof fn starts_alike(before: State, after: State, key: LinkKey) {
+  require changes_only_links(before, after)
+  claim if after.removed_links.row(key) == before.removed_links.row(key) {
+    needs_review(after, key) == needs_review(before, key) and every end: End {
+      (every changes: Changes? {
+        is_right_start(after, key, end, changes) == is_right_start(before, key, end, changes)
+      })
+        and every changes: Changes {
+          waits_for_values(after, key, end, changes) == waits_for_values(before, key, end, changes)
+        }
+    }
+  }
+}
+
+// Rule 18. No item changes, and no existing link that the old item wasn't part of.
+pub spec fn spares_the_rest(before: State, after: State, id: Name) -> Bool {
+  changes_only_links(before, after) and every key: LinkKey {
+    if before.links.row(key) is not none and key.from != id and key.to != id {
+      after.links.row(key) == before.links.row(key)
+    }
+  }
+}
