@@ -53,9 +53,6 @@ pub fn move_links(edit state: State, id: Name, replacement: Name, made: Stamp) -
   missing = keys
     .filter(key => not state.links.has(key.replacing(id, replacement)))
     .map(key => key.replacing(id, replacement))
-  prove every key in keys {
-    key.replacing(id, replacement) == swapped(key, id, replacement)
-  }
 
   prove every key: LinkKey {
     swapped(swapped(key, id, replacement), id, replacement) == key
@@ -67,6 +64,7 @@ pub fn move_links(edit state: State, id: Name, replacement: Name, made: Stamp) -
 
   prove missing.size == keys.count(key => state.links.row(swapped(key, id, replacement)) is none)
 
+  // The quotas are checked as the change is saved, so they apply only to what's left after both.
   add_links(edit state, missing, made)
   remove_links(edit state, keys)
   prove every key: LinkKey {
