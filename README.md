@@ -102,6 +102,10 @@ of an `every` step in any chain, even if no row reaches it. Unless it has an act
 engineer can't remove it or take that variant from either item. That gets 409 `open_branch`, whose
 `field` names the link. A reviewer still removes suspect links.
 
+Each request is judged by the data before it. So an engineer can set a failed test to "pass", remove or
+move its link, and set it back to "fail". No table then shows that failure, and the test's history is
+the only record of the two edits.
+
 To tell whether a link is open, the server follows the rest of each such chain in each variant, while
 other writes wait. That usually takes a millisecond. At the quotas, a ten-step chain that leads from
 the link to every item takes about half a second for each variant. With dozens of those to follow, the
@@ -151,6 +155,36 @@ item's first unreviewed edit, or if it had none, from the removal.
 A removed link is in no list, table or quota, and blocks no deletion or change to the model. Links that
 were removed before the server began to keep removals count as never made.
 
+## Moving an item's links
+When an item is superseded, an engineer moves all of its links in one call. To go on with the tour:
+
+```sh
+api POST /items '{"id":"R-2","item_type":"requirement","variants":["home"],"fields":{"text":"Alarm in 20 s"}}'
+api POST /items/R-1/move-links '{"replacement":"R-2"}'   # {"moved":3,"merged":0}
+```
+
+Each link of the old item gives way to one of the same type and direction, with the replacement in the
+old item's place. That's `moved` if it's new, and then has the caller as its maker and no confirmation.
+It's `merged` if the replacement had it already, and then stays as it is. A link between the two items
+stays too, and isn't counted. No item changes, and the two needn't have the same variants or values.
+
+A move happens whole or not at all. These refuse it, in this order:
+
+| Reply | If |
+|-|-|
+| 403 `needs_role` | the caller isn't an engineer |
+| 404 | the old item is unknown or deleted |
+| 400 `invalid` | the `replacement` is unknown, deleted, of another item type or the old item itself |
+| 403 `needs_role` | a link that would go is suspect, and the caller isn't also a reviewer. `GET /links?item=R-1&status=suspect` lists the item's suspect links |
+| 409 `open_branch` | a current link that would go is open in a variant, with no waiver there |
+| 409 | it would leave more than 5,000 links on the replacement |
+
+As when that's done by hand, an old link's waivers end and don't pass to the new one, and a new link
+that was removed before is made again, so it may start suspect. Any other new link starts current.
+
+Other writes wait for a move. One of 5,000 links takes about 0.2 s, or about 1 s between items of the
+largest size, besides the time to tell whether they're open.
+
 ## Routes
 All but `/login` and `/healthz` need the bearer token from a login.
 
@@ -167,6 +201,7 @@ All but `/login` and `/healthz` need the bearer token from a login.
 | `PATCH /items/:id` | engineer | any of `variants`, `fields` (null clears one), and the `revision` that it must still have |
 | `GET /items`, `/items/:id`, `/items/:id/history` | any | `?item_type=&variant=` on the list |
 | `POST /links` | engineer | `link_type`, `from`, `to` |
+| `POST /items/:id/move-links` | engineer, and reviewer too if a link is suspect | `replacement` |
 | `GET /links`, `/links/:link_type/:from/:to` | any | `?status=suspect&item=&link_type=` on the list |
 | `DELETE /links/:link_type/:from/:to` | engineer, or reviewer if it's suspect | |
 | `POST /links/:link_type/:from/:to/confirm` | reviewer | `revisions`, as the link showed them |
@@ -242,6 +277,12 @@ rechecks the data that's already on disk.
 - A confirmation is judged by the revisions that the reviewer sent. It either makes the link current
   or leaves it unchanged, and it always leaves it if the link is marked with a later revision (4).
 - An edit sets or clears the fields that it names, and leaves the others as they were.
+- After a move, every other item that was linked to the old one is linked to the replacement in the
+  same way (17). The old item keeps just its links with the replacement, as they were. No item or
+  history changes, nor any existing link that the old item wasn't part of (18).
+- A move makes just the links that the replacement lacked, and counts those as `moved`, and the rest
+  of the ones that went as `merged`. It ends the waivers of the links that went, and no others. Once
+  it has passed the route's checks, it isn't refused partway (16).
 
 These stop at the functions' answers. Reading the request, looking up the chain that it names and
 writing the JSON are only tested.
@@ -260,6 +301,8 @@ active only as it's given. Who may withdraw a waiver is proved, but not checked 
 - Logins, which admin can disable whom, and the names and times in a history, on a link or on a waiver.
 - That a waiver is for the link, variant, reason and revisions that were sent, and that a withdrawal
   ends just the one that it names.
+- That a move is saved whole or not at all, even if it's over a quota, the disk fails or the server
+  crashes (16). It's one change to the store.
 - That no reply gives away another person's password or roles, unless it's to the admin.
 - That a row lists no stop twice, and says that it has more only if it does. Grades, evidence, stops
   and open links are also compared with a plain model on random graphs, and edits and reviews with
