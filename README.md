@@ -183,7 +183,7 @@ As when that's done by hand, an old link's waivers end and don't pass to the new
 that was removed before is made again, so it may start suspect. Any other new link starts current.
 
 Other writes wait for a move. One of 5,000 links takes about 0.2 s, or about 1 s between items of the
-largest size, besides the time to tell whether they're open.
+largest size, besides the time to tell whether they're open. Ending 200,000 waivers takes about 3 s.
 
 ## Routes
 All but `/login` and `/healthz` need the bearer token from a login.
