@@ -219,18 +219,18 @@ its name. A deleted item counts as no item. A real name that matches nothing giv
 
 ## What's proved, and what's tested
 The numbers are those of the rules in NOTES.md. Every proof takes the store's tables to work as
-documented, and says nothing of a request that panics or runs out of time.
+documented, and says nothing of a request that panics, or runs out of time or memory.
 
 ### Proved for every route, including any that's added later
-- Changing a watched field marks that end of the link with the field and the item's new revision (2).
-  Nothing else marks a link that exists, and no other field is listed (3).
+- Changing a watched field makes the link suspect, and lists that field as unreviewed (2). Nothing else
+  makes an existing link suspect, or adds to that list (3).
 - An unreviewed change stays on its link, whatever is edited later, until a reviewer removes the link
   or confirms it at a revision that exists and has that change (4).
-- A link that's removed is kept as it stood, with its items' revisions, until it's next removed. A link
-  that's made has no confirmation, and lists exactly the fields that were unreviewed at its last removal
-  and the watched ones that differ since. With no removal, it's current. So a link comes back current
-  exactly if it left current and its watched values are the same (10, 11). No revision that would clear
-  it is from before a differing field got the value that it came back with (4).
+- A link is made with no confirmation. It starts current if it has never existed, even when a move
+  makes it.
+- A removed link comes back current exactly if it left current and its watched values are the same.
+  Otherwise it lists the fields that were unreviewed when it left, and the watched ones that now differ
+  (10, 11). Confirming a revision from before they got those values doesn't clear it (4).
 - Only a reviewer confirms a link, even a current one, and only if each watched field still has the
   value that it had in the revisions which they name (4).
 - Only regulatory staff change the model. Only engineers write items, make links and remove current
@@ -239,18 +239,19 @@ documented, and says nothing of a request that panics or runs out of time.
   Every link joins two different items of the types that it allows. Every link type and chain names
   only types, fields and values that exist, and a chain's steps join up (8).
 - Every change to an item is in its history, which is never rewritten (9).
-- A link that's open in a variant, with no active waiver there, isn't removed unless it's suspect and a
-  reviewer removes it, and neither of its items leaves that variant (14). That's of one request, judged
-  by the data before it.
+- While a link is open in a variant and isn't waived there, neither of its items can leave that variant.
+  Nor can the link be removed, except by a reviewer if it's suspect (14). An engineer can still cover
+  the branch for a moment, by an edit or by linking a passing test, and remove it then. If they did
+  that by a link, no item's history shows it.
 - Only a reviewer gives a waiver, and only for a link that's current, open in that variant and without
   an active waiver there, at its items' present revisions. What was given is never changed or removed (15).
-- A waiver ends with each change listed under Waivers, and otherwise only by a reviewer's request (15).
-  It's never active again (13).
+- A waiver ends when its link is removed or turns suspect, either item leaves the variant, or a field
+  that a step along its link type `requires` of either item changes. Otherwise only a reviewer can end
+  it (15). It's never active again (13). That withdrawing a waiver does end it is only tested.
 
 These are about what's saved. They trust the login to say who is calling, and a server that refused
-every write would keep them too. Rules 4, 8, 10 and 11, that a waived link is current, and when a waiver
-ends are proved by showing that a new server's data is sound and that each change keeps it so. Nothing
-rechecks the data that's already on disk.
+every write would keep them too. Several of the proofs show that a new server's data is sound, and that
+each change keeps it so. Nothing rechecks the data that's already on disk.
 
 ### Proved of the functions that work out a reply or an edit
 - In a chain without `every`, an item is graded covered exactly if it has a complete chain of current
@@ -261,8 +262,8 @@ rechecks the data that's already on disk.
   complete chain. So it isn't covered if the variant has no item with the values that the last step
   requires. Other variants' waivers make no difference to a status (1, 13).
 - A row is `waived` exactly if its status would be worse with no waivers, and that total counts those.
-- The check for `open_branch` refuses exactly if one of the links that it's given is open, with no
-  active waiver, in one of the variants that it's given.
+- The check for `open_branch` refuses exactly if a link that it's asked about is open and isn't waived,
+  in a variant that it's asked about.
 - Each item of the starting type and the variant is graded once, and no other is. Each total counts
   the items with that status, and the three add up to the number that were graded (5).
 - A row has `evidence` exactly if it isn't uncovered. That's a complete chain from its item, and all
@@ -270,37 +271,39 @@ rechecks the data that's already on disk.
 - A row that isn't covered has at least one stop. Each stop has a real path and a true reason, and
   none is missing unless the row has 1,000 and says that it has more (6).
 - A page of a table has each row that was asked for, once and in order, from its cursor up to its
-  `next`. That's of one page, since the data may change before the next is read.
-- A suspect link shows each unreviewed field, with its value now and in the revision before the
-  first unreviewed edit at that end, or at its removal if that came first. It gives the revisions that
-  its items have at that moment (4).
+  `next`. The data may change before the next page is read.
+- A suspect link shows its items' present revisions, and each unreviewed field with its old and present
+  values (4). The old one is from before that item's first unreviewed edit, or from the link's removal
+  if that came first.
 - A confirmation is judged by the revisions that the reviewer sent. It either makes the link current
-  or leaves it unchanged, and it always leaves it if the link is marked with a later revision (4).
+  or changes nothing. It changes nothing if the link has an unreviewed edit later than those (4).
 - An edit sets or clears the fields that it names, and leaves the others as they were.
 - After a move, every other item that was linked to the old one is linked to the replacement in the
   same way (17). The old item keeps just its links with the replacement, as they were. No item or
   history changes, nor any existing link that the old item wasn't part of (18).
 - A move makes just the links that the replacement lacked, and counts those as `moved`, and the rest
-  of the ones that went as `merged`. It ends the waivers of the links that went, and no others. Once
-  it has passed the route's checks, it isn't refused partway (16).
+  of the ones that went as `merged`. It ends the waivers of the links that went, and no others. It can
+  still be refused as it's saved, as by a quota, and that it then changes nothing is only tested (16).
 
-These stop at the functions' answers. Reading the request, looking up the chain that it names and
-writing the JSON are only tested.
+These stop at the functions' answers. It's only tested that a route reads the request rightly, gives
+them the chain, items or edit that it names, and saves or sends what they return.
 
 ### Checked at run time, on every change that's saved
-The quotas on items, links and definitions are only checked, and not proved. These are checked as
-well as proved: who may change what, history, that an item keeps its type, that links join existing
-items of the allowed types, that a watched edit and nothing else makes an existing link suspect, that a
-removed link is kept, which status a link starts with, that a confirmation names revisions that have
-the watched values and the changes that it clears, and that a waiver is never rewritten and becomes
-active only as it's given. Who may withdraw a waiver is proved, but not checked again.
+The quotas on items, links and definitions are only checked, and not proved. These are both:
+- Who may change what, except who may withdraw a waiver, which is only proved.
+- History is kept, an item keeps its type, and links join existing items of the allowed types.
+- A watched edit makes an existing link suspect, and nothing else does.
+- A removed link is remembered, and a new one starts suspect exactly if it needs a review.
+- A confirmation's revisions have the present watched values, and the changes that it clears.
+- A waiver is never rewritten, and becomes active only as it's given.
 
 ### Only tested
 - That a valid request is accepted, and which error an invalid one gets. That includes a confirmation
   of a link that was made again, if only other fields were edited after the revisions that it names.
 - Logins, which admin can disable whom, and the names and times in a history, on a link or on a waiver.
 - That a waiver is for the link, variant, reason and revisions that were sent, and that a withdrawal
-  ends just the one that it names.
+  ends the one that it names, and no other.
+- The `status` that a reply shows for a link or a waiver.
 - That a move is saved whole or not at all, even if it's over a quota, the disk fails or the server
   crashes (16). It's one change to the store.
 - That no reply gives away another person's password or roles, unless it's to the admin.
