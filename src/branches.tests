@@ -1,7 +1,10 @@
 // Steps that need every branch, on the model in README.md's tour.
 import tasks
 import server/scenarios { Reply, TestClient, kill, start }
-import ./scenes { Rerun, Team, confirm_at, hire, quoted, refused, set_up_team, with_server }
+import ./scenes {
+  Rerun, Team, confirm_at, hire, move_links, quoted, refused, set_up_strict_tour, set_up_team,
+  with_server,
+}
 
 with scenarios
 
@@ -519,5 +522,91 @@ test "a removal that races with a withdrawal works only if it comes first" (_: R
     )
 
     expect (statuses, need(team)) is ((204, 409), "covered N-1 R-1 T-1") | ((409, 204), "uncovered")
+  })
+}
+
+const untested = "/links/leads-to/N-1/R-2"
+const failed_later = "/links/verifies/T-2/R-2"
+const every_test = `{'link':'verifies','backward':true,'requires':{'result':'pass'},'every':true}`
+
+// N-1 also leads to R-2, which has no test, and that link is waived.
+fn waive_an_untested_requirement(team: Team) {
+  team.add_with("R-2", "requirement", `{'text':'Stop the flow'}`)
+  connect(team, "leads-to", "N-1", "R-2")
+  expect waive(team.reviewer, Ask { path: untested, reason: "Not tested yet" }).status() == 201
+}
+
+fn add_test(team: Team, id: Str, result: Str, requirement: Str) {
+  team.add_with(id, "test", "\{'result':'{result}','run':'1'}")
+  connect(team, "verifies", id, requirement)
+}
+
+test "a waiver doesn't hide a test that fails later" {
+  with_server(() => {
+    team = set_up_strict_tour()
+    waive_an_untested_requirement(team)
+    expect need(team) == "covered waived N-1 R-1 T-1"
+
+    add_test(team, "T-2", "fail", "R-2")
+    expect need(team) == "uncovered"
+    expect page(team).json_at("rows.0.stops") == "[{failed_stop.replace("R-1", "R-2")}]"
+    expect listed(team) == ["active"]
+    expect code_of(waive(team.reviewer, Ask { path: untested })) == "409 taken"
+    expect blocker(team.engineer.delete(untested)) == untested
+    expect blocker(team.engineer.patch("/items/N-1", `{"variants":["icu"]}`)) == untested
+    team.add_item("N-2", "need")
+    expect blocker(move_links(team.engineer, "N-1", "N-2")) == untested
+
+    expect waive(team.reviewer, Ask { path: failed_later }).status() == 201
+    expect need(team) == "covered waived N-1 R-1 T-1"
+    expect team.engineer.delete(untested).status() == 204
+  })
+}
+
+test "a waiver accepts what fails later only where the next step has no `every`" {
+  with_server(() => {
+    team = set_up_strict_tour()
+    steps = `{'link':'leads-to','every':true},` + every_test.replace(",'every':true", "")
+    body = quoted("\{'start':'need','steps':[{steps}]}")
+    expect team.regulatory.put("/chains/first", body).status() == 200
+    waive_an_untested_requirement(team)
+    add_test(team, "T-2", "fail", "R-2")
+    expect need(team, "first/home") == "covered waived N-1 R-1 T-1"
+    expect blocker(team.engineer.delete(untested)) == untested
+
+    add_test(team, "T-3", "pass", "R-2")
+    expect need(team, "first/home") == "covered N-1 R-1 T-1" and need(team) == "uncovered"
+    expect waive(team.reviewer, Ask { path: failed_later }).status() == 201
+    expect need(team) == "covered waived N-1 R-1 T-1"
+  })
+}
+
+test "a waiver doesn't hide what fails later behind another that doesn't count" {
+  with_server(() => {
+    team = set_up_strict_tour()
+    steps = `{'link':'leads-to','every':true},{'link':'needs','every':true},` + every_test
+    for (path, body) in [
+      ("/link-types/needs", quoted(`{'from':'requirement','to':'requirement','watches':{}}`)),
+      ("/chains/deep", quoted("\{'start':'need','steps':[{steps}]}")),
+    ] {
+      expect team.regulatory.put(path, body).status() == 200
+    }
+
+    for n in 2..=4 { team.add_item("R-{n}", "requirement") }
+    connect(team, "needs", "R-1", "R-3")
+    connect(team, "verifies", "T-1", "R-3")
+    connect(team, "leads-to", "N-1", "R-2")
+    connect(team, "needs", "R-2", "R-4")
+    add_test(team, "T-2", "fail", "R-4")
+
+    expect waive(team.reviewer, Ask { path: untested }).status() == 201
+    second = waive(team.reviewer, Ask { path: "/links/needs/R-2/R-4" }).text_at("id")
+    expect need(team, "deep/home") == "uncovered"
+    expect waive(team.reviewer, Ask { path: "/links/verifies/T-2/R-4" }).status() == 201
+    expect need(team, "deep/home") == "covered waived N-1 R-1 R-3 T-1"
+
+    expect team.reviewer.delete("/waivers/{second}").status() == 204
+    expect need(team, "deep/home") == "uncovered" and need(team) == "covered waived N-1 R-1 T-1"
+    expect blocker(team.engineer.delete(untested)) == untested
   })
 }

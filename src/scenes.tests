@@ -113,3 +113,32 @@ pub fn confirm_at(client: TestClient, path: Str, from: Int, to: Int) -> Reply {
 pub fn move_links(client: TestClient, id: Str, replacement: Str) -> Reply {
   client.post("/items/{id}/move-links", quoted("\{'replacement':'{replacement}'}"))
 }
+
+// Adds an item for the home pump, with fields such as `{'result':'fail'}`.
+pub fn Team.add_with(self, id: Str, item_type: Str, fields: Str) {
+  body = "\{'id':'{id}','item_type':'{item_type}','variants':['home'],'fields':{fields}}"
+  expect @engineer.post("/items", quoted(body)).status() == 201
+}
+
+// README.md's tour before any edit, with its `strict` chain, the variant `icu` and a test's `run`.
+pub fn set_up_strict_tour() -> Team {
+  team = set_up_team()
+  for (path, body) in [
+    ("/variants/icu", `{"title":"ICU pump"}`),
+    ("/item-types/test", `{"fields":{"result":{"choices":["pass","fail"]},"run":{}}}`),
+    ("/link-types/leads-to", `{"from":"need","to":"requirement","watches":{"from":["text"]}}`),
+    (
+      "/chains/strict",
+      `{"start":"need","steps":[{"link":"leads-to","every":true},{"link":"verifies","backward":true,"requires":{"result":"pass"},"every":true}]}`,
+    ),
+  ] {
+    expect team.regulatory.put(path, body).status() == 200
+  }
+
+  team.add_with("N-1", "need", `{'text':'Warn of a blockage'}`)
+  team.add_with("R-1", "requirement", `{'text':'Alarm in 60 s'}`)
+  team.add_with("T-1", "test", `{'result':'pass'}`)
+  expect team.try_link("leads-to", "N-1", "R-1").status() == 201
+  expect team.try_link("verifies", "T-1", "R-1").status() == 201
+  team
+}
