@@ -34,6 +34,8 @@
 17. After a move, every other item that was linked to the old one is linked to the replacement in the
     same way.
 18. A move changes no item, and no existing link that the old item wasn't part of.
+19. In a chain with `every` on each step, a covered row reaches no failed test whose own link isn't
+    waived.
 
 ## Other rules
 - Everyone who is signed in can read the model, items, links and tables.

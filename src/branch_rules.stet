@@ -216,6 +216,36 @@ pub spec fn agrees_with_chain(
     }
 }
 
+// Wherever a chain from this item gets to one that lacks a required value, such as a failed test,
+// the link to that one is itself waived.
+pub spec fn failures_are_waived(
+  state: State,
+  steps: [Step],
+  variant: Name,
+  at: Int,
+  id: Name,
+) -> Bool {
+  decreases max(steps.size - at, 0)
+
+  step = steps.get(at) else return true
+  every key: LinkKey {
+    if near_item(step, key) == id and is_branch(state, step, variant, key) {
+      if can_follow(state, step, variant, true, key) {
+        failures_are_waived(state, steps, variant, at + 1, far_item(step, key))
+      } else {
+        has_waiver(state, key, variant)
+      }
+    }
+  }
+}
+
+// Rule 19, which is the harm, however waivers are counted.
+pub proof fn covered_hides_no_failure(state: State, steps: [Step], variant: Name, id: Name) {
+  require every step in steps { step.every }
+  require passes(state, steps, variant, true, false, 0, id)
+  claim failures_are_waived(state, steps, variant, 0, id)
+}
+
 // Rule 13. Other variants' waivers make no difference.
 pub proof fn waivers_stay_in_their_variant(
   one: State,

@@ -120,6 +120,17 @@ fn Plain.is_open(self, steps: [Step], variant: Name, joined: PlainLink) -> Bool 
   false
 }
 
+fn Plain.is_unwaived_failure(self, steps: [Step], variant: Name, stop: Stop) -> Bool {
+  at = stop.path.size - 1
+  far = stop.linked_item else return false
+  ends = if steps[at].backward { (far, stop.path[at]) } else { (stop.path[at], far) }
+  stop.reason == :condition_not_met and not @links.any(joined => {
+    joined.kind == stop.link_type
+      and (joined.from, joined.to) == ends
+      and joined.waived_in.has(variant)
+  })
+}
+
 fn Plain.applies(self, id: Name, variant: Name) -> Bool {
   @items.get(id) is some(found) and found.variants.has(variant)
 }
@@ -282,8 +293,12 @@ fn compare_branches(
     expect grade.status == plain.status(steps, variant, grade.id)
     expect grade.waived
       == (badness(unwaived.status(steps, variant, grade.id)) > badness(grade.status))
-    expect grade.status == :covered
-      or not trace_item(state, steps, variant, grade.id).stops.is_empty()
+
+    stops = trace_item(state, steps, variant, grade.id).stops
+    expect grade.status == :covered or not stops.is_empty()
+    if grade.status == :covered and steps.all(step => step.every) {
+      expect not stops.any(stop => plain.is_unwaived_failure(steps, variant, stop))
+    }
 
     evidence = branches.evidence_from(state, steps, variant, grade.id, edit known)
     expect (evidence is none) == (grade.status == :uncovered)
