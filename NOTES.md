@@ -23,10 +23,10 @@
     reviewer, whoever removed it and however often.
 11. A link that was current when removed, and whose watched values are the same, comes back current.
 12. An `every` step is covered only if it has a covered branch, and all its others are covered or
-    waived for that variant.
+    have a waiver that counts, for that variant.
 13. A waiver never stands in for evidence, lifts suspicion, counts in another variant or comes back
     once ended.
-14. No engineer's request takes away an open branch that a reviewer hasn't waived. A request is judged
+14. No engineer's request takes away an open branch that has no waiver that counts. A request is judged
     by the data before it.
 15. Only a reviewer gives or withdraws a waiver, and every waiver ever given can still be read as
     it was given.
@@ -49,7 +49,9 @@
   test is covered. With `every` it's uncovered until that test passes or its link is waived. Either
   way, the failure is listed among the row's stops.
 - Whether a link is open depends on the waivers further along the chain, as a row's status does.
-- A waiver belongs to a link and a variant, and so counts in every chain, even one that's defined later.
+- A waiver belongs to a link and a variant, and so applies in every chain, even one that's defined later.
+  Whether it counts is decided step by step. A link is held by `open_branch` if any step of any chain
+  finds it open with no waiver that counts, even if the waiver counts at another.
 - A waiver ends when its link is removed or turns suspect, either item leaves its variant, or an edit
   changes a field that a step along its link type `requires` of that item. That's any step of any
   chain as it's defined at the time of the edit, with or without `every`, which reaches that end of

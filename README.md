@@ -98,9 +98,9 @@ remaining steps, but is at best suspect if its link is. A step gives its best br
 its row, and its links are all current exactly if the row is covered. Stops are the same either way.
 
 A link is *open* in a variant if both its items apply to that variant and it's a branch, not covered,
-of an `every` step in any chain, even if no row reaches it. Unless it has an active waiver there, an
-engineer can't remove it or take that variant from either item. That gets 409 `open_branch`, whose
-`field` names the link. A reviewer still removes suspect links.
+of an `every` step in any chain, even if no row reaches it. Unless it has a waiver that counts at each
+such step, an engineer can't remove it or take that variant from either item. That gets 409
+`open_branch`, whose `field` names the link. A reviewer still removes suspect links.
 
 Each request is judged by the data before it. So an engineer can set a failed test to "pass", remove or
 move its link, and set it back to "fail". No table then shows that failure, and the test's history is
@@ -133,15 +133,24 @@ In its variant, `every` steps leave out a waived branch while it's uncovered. If
 is uncovered. Other steps ignore waivers. A row is `waived` if its status would be worse with no waivers.
 The totals count such rows under `waived`, and under their status too.
 
+At a step, an active waiver *doesn't count* while:
+- the item that its link reaches has the required values;
+- the next step has `every`; and
+- that next step has an uncovered branch at that item, with no waiver that counts.
+
+It stays active, but the step treats its link as unwaived, for statuses and for `open_branch`. So in
+`strict`, a waiver of a need's link to an untested requirement doesn't accept a test that fails later,
+until that test's link is waived too. **Where the next step has no `every`, a waiver still accepts
+whatever fails beyond it.**
+
 A waiver ends for good when:
 - a reviewer withdraws it;
 - its link is removed or turns suspect;
 - either item leaves the variant; or
 - an edit changes a field that any step along its link type `requires` of that item.
 
-**Nothing else ends it, even a change further along the chain.** So a waiver of a need's link to a
-requirement also accepts a test of that requirement which fails later. Ended waivers are kept like
-history, and block nothing.
+Nothing else ends it, even a change further along the chain. Ended waivers are kept like history, and
+block nothing.
 
 ## Making a link again
 A link is made again if one with the same link type name, `from` and `to` was removed before. It has

@@ -50,8 +50,7 @@ pub spec fn passes(
     and (not step.every or every key: LinkKey {
       if near_item(step, key) == id and is_branch(state, step, variant, key) {
         branch_passes(state, steps, variant, uses_waivers, allows_suspect, at, key)
-          or (uses_waivers
-            and has_waiver(state, key, variant)
+          or (waiver_counts(state, steps, variant, uses_waivers, at, key)
             and not branch_passes(state, steps, variant, uses_waivers, true, at, key))
       }
     })
@@ -72,6 +71,45 @@ pub spec fn branch_passes(
   step = steps.get(at) else return false
   can_follow(state, step, variant, allows_suspect, key)
     and passes(state, steps, variant, uses_waivers, allows_suspect, at + 1, far_item(step, key))
+}
+
+// A waiver doesn't count at step `at` while its link reaches an item that has the required values,
+// and at which the next step has a gap.
+pub spec fn waiver_counts(
+  state: State,
+  steps: [Step],
+  variant: Name,
+  uses_waivers: Bool,
+  at: Int,
+  key: LinkKey,
+) -> Bool {
+  decreases (max(steps.size - at, 0), 0)
+
+  step = steps.get(at) else return false
+  uses_waivers
+    and has_waiver(state, key, variant)
+    and not (can_follow(state, step, variant, true, key)
+      and has_gap(state, steps, variant, uses_waivers, at + 1, far_item(step, key)))
+}
+
+// Step `at` has `every`, and an uncovered branch at this item with no waiver that counts.
+pub spec fn has_gap(
+  state: State,
+  steps: [Step],
+  variant: Name,
+  uses_waivers: Bool,
+  at: Int,
+  id: Name,
+) -> Bool {
+  decreases (max(steps.size - at, 0), 1)
+
+  step = steps.get(at) else return false
+  step.every and any key: LinkKey {
+    near_item(step, key) == id
+      and is_branch(state, step, variant, key)
+      and not branch_passes(state, steps, variant, uses_waivers, true, at, key)
+      and not waiver_counts(state, steps, variant, uses_waivers, at, key)
+  }
 }
 
 pub spec fn has_status(
@@ -137,14 +175,19 @@ pub spec fn is_open_at(state: State, steps: [Step], variant: Name, at: Int, key:
     and not branch_passes(state, steps, variant, true, false, at, key)
 }
 
-pub spec fn is_open_along(state: State, steps: [Step], variant: Name, key: LinkKey) -> Bool {
-  any at in 0..steps.size { is_open_at(state, steps, variant, at, key) }
+pub spec fn is_held_at(state: State, steps: [Step], variant: Name, at: Int, key: LinkKey) -> Bool {
+  is_open_at(state, steps, variant, at, key)
+    and not waiver_counts(state, steps, variant, true, at, key)
 }
 
-// The link is open in the variant, by any chain, and has no active waiver there.
+pub spec fn is_held_along(state: State, steps: [Step], variant: Name, key: LinkKey) -> Bool {
+  any at in 0..steps.size { is_held_at(state, steps, variant, at, key) }
+}
+
+// The link is open in the variant at a step of some chain, and has no waiver that counts there.
 pub spec fn is_held(state: State, key: LinkKey, variant: Name) -> Bool {
-  not has_waiver(state, key, variant) and any name: Name {
-    state.model.chains.row(name) is some(chain) and is_open_along(state, chain.steps, variant, key)
+  any name: Name {
+    state.model.chains.row(name) is some(chain) and is_held_along(state, chain.steps, variant, key)
   }
 }
 
@@ -244,6 +287,48 @@ pub proof fn covered_hides_no_failure(state: State, steps: [Step], variant: Name
   require every step in steps { step.every }
   require passes(state, steps, variant, true, false, 0, id)
   claim failures_are_waived(state, steps, variant, 0, id)
+
+  covered_is_enough(state, steps, variant, 0, id)
+  no_gap_hides_no_failure(state, steps, variant, 0, id)
+}
+
+proof fn covered_is_enough(state: State, steps: [Step], variant: Name, at: Int, id: Name) {
+  require 0 <= at <= steps.size and passes(state, steps, variant, true, false, at, id)
+  claim passes(state, steps, variant, true, true, at, id)
+  decreases steps.size - at
+
+  if at < steps.size {
+    prove every far: Name {
+      if passes(state, steps, variant, true, false, at + 1, far) {
+        passes(state, steps, variant, true, true, at + 1, far)
+      }
+    } by {
+      covered_is_enough(state, steps, variant, at + 1, far)
+    }
+  }
+}
+
+proof fn no_gap_hides_no_failure(state: State, steps: [Step], variant: Name, at: Int, id: Name) {
+  require every step in steps { step.every }
+  require 0 <= at <= steps.size and not has_gap(state, steps, variant, true, at, id)
+  claim failures_are_waived(state, steps, variant, at, id)
+  decreases steps.size - at
+
+  if at < steps.size {
+    prove every far: Name {
+      if not has_gap(state, steps, variant, true, at + 1, far) {
+        failures_are_waived(state, steps, variant, at + 1, far)
+      }
+    } by {
+      no_gap_hides_no_failure(state, steps, variant, at + 1, far)
+    }
+
+    prove every far: Name {
+      if passes(state, steps, variant, true, true, at + 1, far) {
+        not has_gap(state, steps, variant, true, at + 1, far)
+      }
+    }
+  }
 }
 
 // Rule 13. Other variants' waivers make no difference.
@@ -261,23 +346,41 @@ pub proof fn waivers_stay_in_their_variant(
   }
 
   require 0 <= at <= steps.size
-  claim every allows_suspect: Bool {
-    passes(one, steps, variant, true, allows_suspect, at, id)
-      == passes(other, steps, variant, true, allows_suspect, at, id)
-  }
-
+  claim are_graded_alike(one, other, steps, variant, at, id)
   decreases steps.size - at
 
   if at < steps.size {
-    prove every far: Name {
-      every allows_suspect: Bool {
-        passes(one, steps, variant, true, allows_suspect, at + 1, far)
-          == passes(other, steps, variant, true, allows_suspect, at + 1, far)
-      }
-    } by {
+    prove every far: Name { are_graded_alike(one, other, steps, variant, at + 1, far) } by {
       waivers_stay_in_their_variant(one, other, steps, variant, at + 1, far)
     }
+
+    prove every key: LinkKey {
+      waiver_counts(one, steps, variant, true, at, key)
+        == waiver_counts(other, steps, variant, true, at, key)
+    }
+
+    prove every key: LinkKey {
+      every allows_suspect: Bool {
+        branch_passes(one, steps, variant, true, allows_suspect, at, key)
+          == branch_passes(other, steps, variant, true, allows_suspect, at, key)
+      }
+    }
   }
+}
+
+pub spec fn are_graded_alike(
+  one: State,
+  other: State,
+  steps: [Step],
+  variant: Name,
+  at: Int,
+  id: Name,
+) -> Bool {
+  has_gap(one, steps, variant, true, at, id) == has_gap(other, steps, variant, true, at, id)
+    and every allows_suspect: Bool {
+      passes(one, steps, variant, true, allows_suspect, at, id)
+        == passes(other, steps, variant, true, allows_suspect, at, id)
+    }
 }
 
 // Rule 6. With no stop on any of its chains, the item at the end of `path` is covered from there

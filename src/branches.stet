@@ -1,8 +1,8 @@
 // Grades an item by its branches, for the chains in which some step needs every one of them.
 import server/http
 import ./branch_rules {
-  bears_out_status, branch_passes, is_held, is_open_along, is_open_at, has_status, has_waiver,
-  is_branch, near_item, is_right_grade, passes, waivers_never_worsen,
+  bears_out_status, branch_passes, is_held, is_held_along, is_held_at, has_gap, has_status,
+  has_waiver, is_branch, near_item, is_right_grade, passes, waiver_counts, waivers_never_worsen,
 }
 import ./coverage { Grade, Status }
 import ./link { LinkKey }
@@ -16,9 +16,14 @@ import ./waiver { WaiverKey }
 // later step of a chain.
 pub const route_options = http.Options { cpu: 30s }
 
-// The statuses that have been worked out, by the number of steps taken and the item reached. With
+// How an item fares over the remaining steps. It has a gap if the first of those has `every`, and
+// an uncovered branch with no waiver that counts. A waiver of a link to the item then doesn't
+// count.
+pub data Standing { status: Status, has_gap: Bool = false }
+
+// The standings that have been worked out, by the number of steps taken and the item reached. With
 // these, each step looks at a link once, however many chains pass through it.
-pub type Known = Map<(Int, Name), Status>
+pub type Known = Map<(Int, Name), Standing>
 
 pub spec fn is_right(
   known: Known,
@@ -29,8 +34,9 @@ pub spec fn is_right(
 ) -> Bool {
   every at: Int {
     every id: Name {
-      if known.get((at, id)) is some(status) {
-        has_status(state, steps, variant, uses_waivers, at, id, status)
+      if known.get((at, id)) is some(standing) {
+        has_status(state, steps, variant, uses_waivers, at, id, standing.status)
+          and standing.has_gap == has_gap(state, steps, variant, uses_waivers, at, id)
       }
     }
   }
@@ -63,9 +69,9 @@ fn links_from(state: State, step: Step, id: Name) -> List<LinkKey> {
     .filter(key => key.link_type == step.link and key.ends_along(step).0 == id)
 }
 
-// The item's status over the steps from `at` on. Leaving out an uncovered branch can't change which
-// is best, so waivers matter only to a step with `every`.
-fn item_status(
+// The item's standing over the steps from `at` on. Leaving out an uncovered branch can't change
+// which is best, so waivers matter only to a step with `every`.
+fn item_standing(
   state: State,
   steps: [Step],
   variant: Name,
@@ -73,16 +79,17 @@ fn item_status(
   at: Int,
   id: Name,
   edit known: Known,
-) -> Status {
+) -> Standing {
   require 0 <= at <= steps.size
   proved require is_right(known, state, steps, variant, uses_waivers)
   claim is_right(known, state, steps, variant, uses_waivers)
-  claim has_status(state, steps, variant, uses_waivers, at, id, result)
+  claim has_status(state, steps, variant, uses_waivers, at, id, result.status)
+  claim result.has_gap == has_gap(state, steps, variant, uses_waivers, at, id)
   claim terminates
   decreases (steps.size - at, 1)
 
-  if at == steps.size { return :covered }
-  if known.get((at, id)) is some(status) { return status }
+  if at == steps.size { return Standing { status: :covered } }
+  if known.get((at, id)) is some(standing) { return standing }
 
   step = steps[at]
   var best = Status.uncovered, worst = Status.covered
@@ -99,31 +106,34 @@ fn item_status(
       is_enough(worst, allows_suspect) == every earlier in keys[..done] {
         not is_branch(state, step, variant, earlier)
           or branch_passes(state, steps, variant, uses_waivers, allows_suspect, at, earlier)
-          or (uses_waivers
-            and has_waiver(state, earlier, variant)
+          or (waiver_counts(state, steps, variant, uses_waivers, at, earlier)
             and not branch_passes(state, steps, variant, uses_waivers, true, at, earlier))
       }
     }
 
     // allow(deep-input): a chain has at most 10 steps.
-    branch = branch_status(state, steps, variant, uses_waivers, at, key, edit known) else continue
-    if branch == :uncovered and uses_waivers and is_waived(state, key, variant) { continue }
+    branch = branch_standing(state, steps, variant, uses_waivers, at, key, edit known) else continue
+    can_waive = uses_waivers and branch.status == :uncovered and not branch.has_gap
+    if can_waive and is_waived(state, key, variant) { continue }
 
-    best = better(best, branch)
-    worst = worse(worst, branch)
+    best = better(best, branch.status)
+    worst = worse(worst, branch.status)
     is_settled = if step.every { worst == :uncovered } else { best == :covered }
     if is_settled { break }
   }
 
   // With no branch left, it's `best` that is uncovered.
   status = if step.every { worse(best, worst) } else { best }
-  known[(at, id)] = status
-  status
+  standing = Standing { status, has_gap: step.every and worst == :uncovered }
+  prove standing.has_gap == has_gap(state, steps, variant, uses_waivers, at, id)
+  prove has_status(state, steps, variant, uses_waivers, at, id, status)
+  known[(at, id)] = standing
+  standing
 }
 
-// The status of the branch that step `at` has along this link. There's none if the item that it
+// The standing of the branch that step `at` has along this link. There's none if the item that it
 // reaches doesn't apply to the variant.
-fn branch_status(
+fn branch_standing(
   state: State,
   steps: [Step],
   variant: Name,
@@ -131,16 +141,21 @@ fn branch_status(
   at: Int,
   key: LinkKey,
   edit known: Known,
-) -> Status? {
+) -> Standing? {
   require 0 <= at < steps.size
   proved require is_right(known, state, steps, variant, uses_waivers)
   claim is_right(known, state, steps, variant, uses_waivers)
   claim if key.link_type == steps[at].link and state.links.row(key) is not none {
     (result is not none) == is_branch(state, steps[at], variant, key)
       and every allows_suspect: Bool {
-        is_enough(result else :uncovered, allows_suspect)
+        is_enough(result?.status else :uncovered, allows_suspect)
           == branch_passes(state, steps, variant, uses_waivers, allows_suspect, at, key)
       }
+  }
+
+  claim if is_branch(state, steps[at], variant, key) and result is some(branch) {
+    waiver_counts(state, steps, variant, uses_waivers, at, key)
+      == (uses_waivers and has_waiver(state, key, variant) and not branch.has_gap)
   }
 
   decreases (steps.size - at, 0)
@@ -152,11 +167,11 @@ fn branch_status(
     found => (found.applies_to(variant), found.meets(step.requires)),
   ) else panic("a linked item can't be deleted")
   if not applies { return none }
-  if not meets { return :uncovered }
+  if not meets { return Standing { status: :uncovered } }
 
-  onward = item_status(state, steps, variant, uses_waivers, at + 1, far, edit known)
+  onward = item_standing(state, steps, variant, uses_waivers, at + 1, far, edit known)
   if state.links.read(key, stored => stored.is_suspect()) == true {
-    worse(onward, :suspect)
+    Standing { ..onward, status: worse(onward.status, :suspect) }
   } else {
     onward
   }
@@ -168,12 +183,12 @@ pub fn grade(state: State, steps: [Step], variant: Name, ids: [Name]) -> List<Gr
 
   var known = Known(), known_unwaived = Known(), grades = List<Grade>()
   for id in ids {
-    status = item_status(state, steps, variant, true, 0, id, edit known)
+    status = item_standing(state, steps, variant, true, 0, id, edit known).status
 
     // Waivers never make a status worse, so one that differs without them is worse.
     proof waivers_never_worsen(state, steps, variant, false, 0, id)
     waived = status != :uncovered
-      and status != item_status(state, steps, variant, false, 0, id, edit known_unwaived)
+      and status != item_standing(state, steps, variant, false, 0, id, edit known_unwaived).status
     grades.push(Grade { id, status, waived })
   }
 
@@ -193,7 +208,9 @@ pub fn evidence_from(
   claim is_right(known, state, steps, variant, true)
   claim bears_out_status(state, steps, variant, start, result)
 
-  if item_status(state, steps, variant, true, 0, start, edit known) == :uncovered { return none }
+  if item_standing(state, steps, variant, true, 0, start, edit known).status == :uncovered {
+    return none
+  }
 
   var path: List<Name> = [start]
   spec is_covered = passes(state, steps, variant, true, false, 0, start)
@@ -240,9 +257,9 @@ fn next_item(
       == passes(state, steps, variant, true, allows_suspect, at, id)
   }
 
-  status = item_status(state, steps, variant, true, at, id, edit known)
+  status = item_standing(state, steps, variant, true, at, id, edit known).status
   for key in links_from(state, steps[at], id) {
-    if branch_status(state, steps, variant, true, at, key, edit known) == status {
+    if branch_standing(state, steps, variant, true, at, key, edit known)?.status == status {
       return key.ends_along(steps[at]).1
     }
   }
@@ -259,7 +276,7 @@ pub fn check_can_take(state: State, keys: [LinkKey], variants: [Name]) {
   if find_unwaived(state, keys, variants) is some(key) { fail refusal.open_branch(key.path()) }
 }
 
-// One of these links that's open in one of these variants, and has no active waiver there.
+// One of these links that's open in one of these variants, and has no waiver that counts there.
 pub fn find_unwaived(state: State, keys: [LinkKey], variants: [Name]) -> LinkKey? {
   claim if result is some(key) {
     keys.has(key) and any variant in variants { is_held(state, key, variant) }
@@ -286,47 +303,47 @@ pub fn find_unwaived(state: State, keys: [LinkKey], variants: [Name]) -> LinkKey
 }
 
 spec fn all_are_free(state: State, steps: [Step], variant: Name, keys: [LinkKey]) -> Bool {
-  every key in keys {
-    has_waiver(state, key, variant) or not is_open_along(state, steps, variant, key)
-  }
+  every key in keys { not is_held_along(state, steps, variant, key) }
 }
 
 fn find_unwaived_in(state: State, steps: [Step], variant: Name, keys: [LinkKey]) -> LinkKey? {
   claim if result is some(key) {
-    keys.has(key)
-      and not has_waiver(state, key, variant)
-      and is_open_along(state, steps, variant, key)
+    keys.has(key) and is_held_along(state, steps, variant, key)
   } else {
     all_are_free(state, steps, variant, keys)
   }
 
   var known = Known()
   for key in keys {
-    if not is_waived(state, key, variant) and is_open_in(state, steps, variant, key, edit known) {
-      return key
-    }
+    if is_held_in(state, steps, variant, key, edit known) { return key }
   }
 
   none
 }
 
-// Whether the link is a branch, not covered, of one of these steps that has `every`.
-fn is_open_in(state: State, steps: [Step], variant: Name, key: LinkKey, edit known: Known) -> Bool {
+// Whether the link is a branch, not covered, of one of these steps that has `every`, and has no
+// waiver that counts at that step.
+fn is_held_in(state: State, steps: [Step], variant: Name, key: LinkKey, edit known: Known) -> Bool {
   proved require is_right(known, state, steps, variant, true)
   claim is_right(known, state, steps, variant, true)
-  claim result == is_open_along(state, steps, variant, key)
+  claim result == is_held_along(state, steps, variant, key)
 
   if not state.links.has(key) { return false }
 
+  waived = is_waived(state, key, variant)
   for at, step in steps {
-    invariant every earlier in 0..at { not is_open_at(state, steps, variant, earlier, key) }
+    invariant every earlier in 0..at { not is_held_at(state, steps, variant, earlier, key) }
 
     if not step.every or step.link != key.link_type { continue }
 
+    // There can be no gap, so this saves following the rest of the chain.
+    if waived and steps.get(at + 1)?.every != true { continue }
+
     (near, _) = key.ends_along(step)
     if state.items.read(near, found => found.applies_to(variant)) == true
-        and branch_status(state, steps, variant, true, at, key, edit known) is some(status)
-        and status != :covered {
+        and branch_standing(state, steps, variant, true, at, key, edit known) is some(branch)
+        and branch.status != :covered
+        and (branch.has_gap or not waived) {
       return true
     }
   }

@@ -423,19 +423,21 @@ test "a failure counts until it's fixed or waived" {
   })
 }
 
-test "a waived branch is left out only while it's uncovered, whatever changes further along" {
+test "a waived branch is left out only while it's uncovered, and hides no failure" {
   with_server(() => {
     team = set_up_cases()
     add(team, "R-2", "requirement", "['home']", `{'text':'Stop the flow'}`)
     connect(team, "leads-to", "N-1", "R-2")
     connect(team, "verifies", "T-1", "R-2")
     expect waive(team.reviewer, Ask { path: leading }).status() == 201
-    expect need(team) == "covered waived N-1 R-2 T-1"
+    expect need(team) == "uncovered"
 
     team.set_field("T-2", "result", "pass")
     team.set_field("R-1", "text", "Alarm in 30 s")
     expect need(team) == "suspect N-1 R-1 T-1"
     team.set_field("T-2", "result", "fail")
+    expect need(team) == "uncovered"
+    for path in [passing, failing] { expect team.reviewer.delete(path).status() == 204 }
     expect need(team) == "covered waived N-1 R-2 T-1" and listed(team) == ["active"]
   })
 }

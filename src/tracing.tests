@@ -79,6 +79,7 @@ fn Plain.chains(self, steps: [Step], variant: Name, start: Name) -> (List<PlainC
   (chains, stops)
 }
 
+// It's `waived` if it has a waiver that counts.
 data PlainBranch { far: Name, status: Status, waived: Bool }
 
 // The branches of the first step at `here`.
@@ -91,8 +92,16 @@ fn Plain.branches(self, steps: [Step], variant: Name, here: Name) -> List<PlainB
 
     var status = @status(steps[1..], variant, far)
     if joined.suspect and status == :covered { status = :suspect }
-    if not step.requires.is_empty() and found.result != "pass" { status = :uncovered }
-    PlainBranch { far, status, waived: joined.waived_in.has(variant) }
+    has_values = step.requires.is_empty() or found.result == "pass"
+    if not has_values { status = :uncovered }
+
+    var waived = joined.waived_in.has(variant)
+    if waived and has_values and steps.size > 1 and steps[1].every {
+      waived =
+        @branches(steps[1..], variant, far).all(next => next.status != :uncovered or next.waived)
+    }
+
+    PlainBranch { far, status, waived }
   })
 }
 
@@ -105,14 +114,15 @@ fn Plain.status(self, steps: [Step], variant: Name, here: Name) -> Status {
   (if step.every { statuses.last() } else { statuses.first() }) else :uncovered
 }
 
-fn Plain.is_open(self, steps: [Step], variant: Name, joined: PlainLink) -> Bool {
+// Whether the link is open at a step where it has no waiver that counts.
+fn Plain.is_held(self, steps: [Step], variant: Name, joined: PlainLink) -> Bool {
   for at, step in steps {
     (near, far) = if step.backward { (joined.to, joined.from) } else { (joined.from, joined.to) }
     if step.every
         and step.link == joined.kind
         and @applies(near, variant)
         and @branches(steps[at..], variant, near)
-          .any(branch => branch.far == far and branch.status != :covered) {
+          .any(branch => branch.far == far and branch.status != :covered and not branch.waived) {
       return true
     }
   }
@@ -281,7 +291,7 @@ fn compare_branches(
   steps = chain.steps
   for joined in plain.links {
     expect (branches.find_unwaived(state, [joined.key()], [variant]) is not none)
-      == (plain.is_open(steps, variant, joined) and not joined.waived_in.has(variant))
+      == plain.is_held(steps, variant, joined)
   }
 
   grades = coverage.grade_items(state, chain, variant)
@@ -343,8 +353,10 @@ test "suspicion, grades and traces agree with a plain model" (seed: u32) {
 test "branches, waivers and open links agree with a plain model" (seed: u32) {
   set_time_limit(120s)
   play(seed, (rng, state, plain, chain, variant) => {
-    strict = stricter(edit rng, chain)
-    compare_branches(edit rng, state, plain, strict, variant)
+    strictest = Chain { ..chain, steps: chain.steps.map(step => Step { ..step, every: true }) }
+    for strict in [stricter(edit rng, chain), strictest] {
+      compare_branches(edit rng, state, plain, strict, variant)
+    }
   })
 }
 

@@ -34,6 +34,7 @@ pub spec fn gives_rightly(before: State, after: State) -> Bool {
   every id: Text {
     if before.waivers.row(id) is none and after.waivers.row(id) is some(given) {
       is_held(before, given.key.link, given.key.variant)
+        and before.active_waivers.row(given.key) is none
         and before.items.row(given.key.link.from)?.revision == given.revisions.from
         and before.items.row(given.key.link.to)?.revision == given.revisions.to
         and after.active_waivers.row(given.key) == id
@@ -76,8 +77,8 @@ pub spec fn ends_rightly(before: State, after: State, may_withdraw: Bool) -> Boo
   }
 }
 
-// Rule 14. An open link with no waiver stays in its variant, unless it's suspect and a reviewer
-// removes it.
+// Rule 14. An open link with no waiver that counts stays in its variant, unless it's suspect and a
+// reviewer removes it.
 pub spec fn keeps_open_branches(before: State, after: State, by_reviewer: Bool) -> Bool {
   every key: LinkKey {
     every variant: Name {
