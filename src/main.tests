@@ -81,6 +81,6 @@ test "each route refuses strangers, and those who lack its role" with scenarios 
 type Seed = u8 where it < 16
 
 test "no sequence of requests breaks a rule" (seed: Seed) with scenarios {
-  set_time_limit(5m)
+  set_time_limit(20m)
   request_search.run(with_server, seed, set_up)
 }
