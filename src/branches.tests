@@ -612,3 +612,19 @@ test "a waiver doesn't hide what fails later behind another that doesn't count" 
     expect blocker(team.engineer.delete(untested)) == untested
   })
 }
+
+test "a waiver doesn't outlast another failed run" {
+  with_server(() => {
+    team = set_up_strict_tour()
+    add_test(team, "T-2", "fail", "R-1")
+    expect waive(team.reviewer).status() == 201
+    team.set_field("R-1", "owner", "Ann")
+    team.set_field("T-2", "result", "fail")
+    expect team.engineer.patch("/items/T-2", `{"variants":["home","icu"]}`).status() == 200
+    expect listed(team) == ["active"] and need(team) == "covered waived N-1 R-1 T-1"
+
+    run = each(`"2"`, "null")
+    expect team.engineer.patch("/items/T-2", quoted("\{'fields':\{'run':{run}}}")).status() == 200
+    expect listed(team) == ["ended"] and need(team) == "uncovered"
+  })
+}
