@@ -51,23 +51,31 @@ pub spec fn is_required(definitions: Model, key: LinkKey, id: Name, field: Name)
   }
 }
 
-spec fn has_required_edit(before: State, after: State, key: LinkKey, id: Name) -> Bool {
-  was = before.items.row(id) else return false
-  now = after.items.row(id) else return false
-  any field: Name {
-    is_required(before.model, key, id, field)
-      and was.content.fields.get(field) != now.content.fields.get(field)
+// Whether some step along the link's type requires anything of the link's item `id`.
+pub spec fn is_judged(definitions: Model, key: LinkKey, id: Name) -> Bool {
+  any name: Name {
+    definitions.chains.row(name) is some(chain) and any step in chain.steps {
+      step.link == key.link_type and far_item(step, key) == id and not step.requires.is_empty()
+    }
   }
 }
 
-// A waiver ends if its link goes or turns suspect, an item leaves its variant, or a required field
-// changes. Otherwise it stays, unless it may be withdrawn.
+spec fn has_judged_edit(before: State, after: State, key: LinkKey, id: Name) -> Bool {
+  was = before.items.row(id) else return false
+  now = after.items.row(id) else return false
+  is_judged(before.model, key, id) and any field: Name {
+    was.content.fields.get(field) != now.content.fields.get(field)
+  }
+}
+
+// A waiver ends if its link goes or turns suspect, an item leaves its variant, or any field changes
+// in an item that a step judges. Otherwise it stays, unless it may be withdrawn.
 pub spec fn ends_rightly(before: State, after: State, may_withdraw: Bool) -> Bool {
   every key: WaiverKey {
     if before.active_waivers.row(key) is some(id) {
       if not can_be_active(after, key)
-          or has_required_edit(before, after, key.link, key.link.from)
-          or has_required_edit(before, after, key.link, key.link.to) {
+          or has_judged_edit(before, after, key.link, key.link.from)
+          or has_judged_edit(before, after, key.link, key.link.to) {
         after.active_waivers.row(key) is none
       } else {
         after.active_waivers.row(key) == id
