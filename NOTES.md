@@ -53,9 +53,9 @@
   Whether it counts is decided step by step. A link is held by `open_branch` if any step of any chain
   finds it open with no waiver that counts, even if the waiver counts at another.
 - A waiver ends when its link is removed or turns suspect, either item leaves its variant, or an edit
-  changes a field that a step along its link type `requires` of that item. That's any step of any
-  chain as it's defined at the time of the edit, with or without `every`, which reaches that end of
-  the link. Confirming a link or changing the model ends none.
+  changes any field of an item that a step along its link type `requires` anything of. That's any step
+  of any chain as it's defined at the time of the edit, with or without `every`, which reaches that end
+  of the link. Confirming a link, adding a variant or changing the model ends none.
 - An edit that doesn't fit the model gets its 400 before any 409 `open_branch`.
 - An item may appear twice in a chain, so one that goes along a link type and back again is complete
   with a single link.

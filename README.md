@@ -147,7 +147,8 @@ A waiver ends for good when:
 - a reviewer withdraws it;
 - its link is removed or turns suspect;
 - either item leaves the variant; or
-- an edit changes a field that any step along its link type `requires` of that item.
+- an edit changes any field of an item that a step along its link type `requires` anything of. So
+  another failed run ends it, as long as the run changes some field of the test.
 
 Nothing else ends it, even a change further along the chain. Ended waivers are kept like history, and
 block nothing.
@@ -254,9 +255,9 @@ documented, and says nothing of a request that panics, or runs out of time or me
   that by a link, no item's history shows it.
 - Only a reviewer gives a waiver, and only for a link that's current, open in that variant and without
   an active waiver there, at its items' present revisions. What was given is never changed or removed (15).
-- A waiver ends when its link is removed or turns suspect, either item leaves the variant, or a field
-  that a step along its link type `requires` of either item changes. Otherwise only a reviewer can end
-  it (15). It's never active again (13). That withdrawing a waiver does end it is only tested.
+- A waiver ends when its link is removed or turns suspect, either item leaves the variant, or any field
+  changes in an item that a step along its link type `requires` anything of. Otherwise only a reviewer
+  can end it (15). It's never active again (13). That withdrawing a waiver does end it is only tested.
 
 These are about what's saved. They trust the login to say who is calling, and a server that refused
 every write would keep them too. Several of the proofs show that a new server's data is sound, and that

@@ -211,7 +211,8 @@ test "an edit ends just the waivers that relied on what it changed, for good" {
   (id, change, undo, expected) = each(
     ("T-2", `{"fields":{"result":"pass"}}`, `{"fields":{"result":"fail"}}`, "ended ended active"),
     ("T-2", `{"fields":{"result":null}}`, `{"fields":{"result":"fail"}}`, "ended ended active"),
-    ("T-2", `{"fields":{"result":"fail","text":"Again"}}`, `{}`, "active active active"),
+    ("T-2", `{"fields":{"result":"fail","text":"Again"}}`, `{}`, "ended ended active"),
+    ("T-2", `{"fields":{"result":"fail"}}`, `{}`, "active active active"),
     ("T-2", `{"variants":["icu"]}`, `{"variants":["home","icu"]}`, "ended active active"),
     ("T-1", `{"fields":{"result":"fail"}}`, `{}`, "active active active"),
     (
@@ -245,29 +246,27 @@ test "an edit ends just the waivers that relied on what it changed, for good" {
   })
 }
 
-test "a field ends a waiver if any chain now requires it of that end of the link" {
+test "an edit ends a waiver if any chain now requires anything of that end of the link" {
   with_server(() => {
     team = set_up_cases()
     expect waive(team.reviewer).status() == 201
 
-    // These require text of a requirement, and an owner along another link type.
-    for (name, body) in [
-      ("forward", `{"start":"test","steps":[{"link":"verifies","requires":{"text":"x"}}]}`),
-      ("owned", `{"start":"need","steps":[{"link":"leads-to","requires":{"owner":"Ann"}}]}`),
-    ] {
-      expect team.regulatory.put("/chains/{name}", body).status() == 200
-    }
-
-    team.set_field("T-2", "text", "Again")
+    // This requires an owner of a requirement, but along another link type.
+    owned = `{"start":"need","steps":[{"link":"leads-to","requires":{"owner":"Ann"}}]}`
+    expect team.regulatory.put("/chains/owned", owned).status() == 200
     team.set_field("R-1", "owner", "Ann")
-    expect confirm_at(team.reviewer, failing, 2, 2).status() == 200
+    expect confirm_at(team.reviewer, failing, 1, 2).status() == 200
+
+    // Along the link's own type, something is now required of the requirement and not of the test.
     for name in ["loose", "mixed", "strict", "verified"] {
       expect team.regulatory.delete("/chains/{name}").status() == 204
     }
 
+    field = each("text", "owner")
+    forward = "\{'start':'test','steps':[\{'link':'verifies','requires':\{'{field}':'x'}}]}"
+    expect team.regulatory.put("/chains/forward", quoted(forward)).status() == 200
+    team.set_field("T-2", "text", "Again")
     team.set_field("T-2", "result", "pass")
-    owned = `{"start":"test","steps":[{"link":"verifies","requires":{"owner":"Ann"}}]}`
-    expect team.regulatory.put("/chains/owned", owned).status() == 200
     expect listed(team) == ["active"]
     team.set_field("R-1", "owner", "Bo")
     expect listed(team) == ["ended"]

@@ -70,6 +70,7 @@ pub fn Content.check_field(self, definition: ItemType, name: Name) {
 // The fields whose values differ, including any that has gained or lost its value.
 pub fn changed_fields(before: Values, after: Values) -> List<Name> {
   claim every name: Name { result.has(name) == (before.get(name) != after.get(name)) }
+  claim result.is_empty() or any name: Name { before.get(name) != after.get(name) }
 
   (before.keys() + after.keys()).filter(name => before.get(name) != after.get(name))
 }

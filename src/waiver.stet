@@ -3,7 +3,7 @@ import ./item { Content, Stamp }
 import ./link { LinkKey, Revisions }
 import ./model { Chain, End, Model, Name }
 import ./state { ActiveWaivers, Links }
-import ./waiver_rules { is_required }
+import ./waiver_rules { is_judged }
 
 // A link has at most one active waiver in each variant.
 pub data WaiverKey { link: LinkKey, variant: Name }
@@ -56,7 +56,7 @@ pub fn end_for_edit(
 
   if keys.is_empty() { return }
 
-  required = ends_requiring(definitions, changed)
+  judged = judged_ends(definitions)
   for done, key in keys {
     invariant every other: WaiverKey {
       active.row(other)
@@ -69,9 +69,10 @@ pub fn end_for_edit(
     }
 
     link = key.link
+    judges_item = End.all.any(end => link.item_at(end) == id and judged.has((link.link_type, end)))
     if not content.variants.has(key.variant)
         or links.read(link, stored => stored.is_suspect()) == true
-        or End.all.any(end => link.item_at(end) == id and required.has((link.link_type, end))) {
+        or (judges_item and not changed.is_empty()) {
       active.remove(key)
     }
   }
@@ -88,23 +89,21 @@ spec fn is_ended_by(
   (key.link.from == id or key.link.to == id)
     and (not content.variants.has(key.variant)
       or (links.row(key.link) is some(stored) and stored.is_suspect())
-      or any field in changed { is_required(definitions, key.link, id, field) })
+      or (is_judged(definitions, key.link, id) and not changed.is_empty()))
 }
 
-spec fn requires_at(chain: Chain, fields: [Name], link_type: Name, end: End) -> Bool {
+spec fn requires_at(chain: Chain, link_type: Name, end: End) -> Bool {
   any step in chain.steps {
-    step.link == link_type
-      and step.backward == (end == :from)
-      and any field in fields { step.requires.has(field) }
+    step.link == link_type and step.backward == (end == :from) and not step.requires.is_empty()
   }
 }
 
-// The link types along which some step requires one of these fields, each with the end it reaches.
-fn ends_requiring(definitions: Model, fields: [Name]) -> Set<(Name, End)> {
+// The link types along which some step requires anything, each with the end that it reaches.
+fn judged_ends(definitions: Model) -> Set<(Name, End)> {
   claim every link_type: Name {
     every end: End {
       result.has((link_type, end)) == any name: Name {
-        definitions.chains.row(name) is some(chain) and requires_at(chain, fields, link_type, end)
+        definitions.chains.row(name) is some(chain) and requires_at(chain, link_type, end)
       }
     }
   }
@@ -115,24 +114,24 @@ fn ends_requiring(definitions: Model, fields: [Name]) -> Set<(Name, End)> {
     invariant every link_type: Name {
       every end: End {
         ends.has((link_type, end))
-          == any (_, earlier) in chains[..done] { requires_at(earlier, fields, link_type, end) }
+          == any (_, earlier) in chains[..done] { requires_at(earlier, link_type, end) }
       }
     }
 
-    ends.extend(chain_ends_requiring(chain, fields))
+    ends.extend(ends_judged_by(chain))
   }
 
   ends
 }
 
-fn chain_ends_requiring(chain: Chain, fields: [Name]) -> List<(Name, End)> {
+fn ends_judged_by(chain: Chain) -> List<(Name, End)> {
   claim every link_type: Name {
     every end: End {
-      result.has((link_type, end)) == requires_at(chain, fields, link_type, end)
+      result.has((link_type, end)) == requires_at(chain, link_type, end)
     }
   }
 
   chain.steps
-    .filter(step => fields.any(name => step.requires.has(name)))
+    .filter(step => not step.requires.is_empty())
     .map(step => (step.link, if step.backward { End.from } else { End.to }))
 }

@@ -42,15 +42,6 @@ pub spec fn gives_rightly(before: State, after: State) -> Bool {
   }
 }
 
-// Whether some step along the link's type requires this field of the link's item `id`.
-pub spec fn is_required(definitions: Model, key: LinkKey, id: Name, field: Name) -> Bool {
-  any name: Name {
-    definitions.chains.row(name) is some(chain) and any step in chain.steps {
-      step.link == key.link_type and far_item(step, key) == id and step.requires.has(field)
-    }
-  }
-}
-
 // Whether some step along the link's type requires anything of the link's item `id`.
 pub spec fn is_judged(definitions: Model, key: LinkKey, id: Name) -> Bool {
   any name: Name {
