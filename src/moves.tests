@@ -1,7 +1,9 @@
 // Moving an item's links to its replacement, on the model in README.md's tour.
 import tasks
 import server/scenarios { Reply, TestClient, kill, start, wait }
-import ./scenes { Rerun, Team, confirm_at, hire, move_links, quoted, set_up_team, with_server }
+import ./scenes {
+  Rerun, Team, confirm_at, hire, move_links, quoted, set_up_strict_tour, set_up_team, with_server,
+}
 
 with scenarios
 
@@ -352,5 +354,38 @@ test "whatever fails, a move happens whole or not at all" {
     is_saved = links(team) == moved_links
     if reply.end is :status(200) { expect is_saved }
     expect is_saved or snapshot(team) == at_first
+  })
+}
+
+fn need_status(team: Team) -> Text {
+  team.reviewer.get("/coverage/strict/home").text_at("rows.0.status")
+}
+
+test "a move doesn't clear suspicion, whoever makes it" {
+  with_server(() => {
+    team = set_up_strict_tour()
+    both = hire(team.admin, "bo", "engineer")
+    id = both.get("/me").text_at("id")
+    expect team.admin.patch("/people/{id}", `{"roles":["engineer","reviewer"]}`).status() == 200
+    team.add_with("R-2", "requirement", `{'text':'Alarm in 60 s'}`)
+    team.set_field("N-1", "text", "Warn of any blockage")
+
+    suspect = "409 suspect_link links/leads-to/N-1/R-1"
+    for client in [both, team.engineer] {
+      expect refusal(move_links(client, "R-1", "R-2")) == suspect
+    }
+
+    expect move_links(team.reviewer, "R-1", "R-2").status() == 403
+    expect need_status(team) == "suspect"
+
+    team.add_with("T-2", "test", `{'result':'fail'}`)
+    expect team.try_link("verifies", "T-2", "R-1").status() == 201
+    expect refusal(move_links(team.engineer, "R-1", "R-2")) == suspect
+    expect confirm_at(team.reviewer, "/links/leads-to/N-1/R-1", 2, 1).status() == 200
+    expect refusal(move_links(team.engineer, "R-1", "R-2"))
+      == "409 open_branch links/verifies/T-2/R-1"
+
+    team.set_field("T-2", "result", "pass")
+    expect move_links(team.engineer, "R-1", "R-2").body == `{"moved":3,"merged":0}`
   })
 }
