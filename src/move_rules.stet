@@ -4,6 +4,7 @@ import ./link { Changes, LinkKey }
 import ./model { End, Name }
 import ./relink_rules { is_newly_made, is_right_start, needs_review, waits_for_values }
 import ./state { State }
+import ./suspicion_rules { unreviewed }
 
 // The link exists, and joins the item to one that isn't its replacement.
 pub spec fn leaves(before: State, id: Name, replacement: Name, key: LinkKey) -> Bool {
@@ -11,6 +12,15 @@ pub spec fn leaves(before: State, id: Name, replacement: Name, key: LinkKey) -> 
     and (key.from == id or key.to == id)
     and key.from != replacement
     and key.to != replacement
+}
+
+// Rule 4. No link that goes has an unreviewed change, whether it would be moved or merged.
+pub spec fn takes_no_suspicion(before: State, id: Name, replacement: Name) -> Bool {
+  every key: LinkKey {
+    if leaves(before, id, replacement, key) {
+      every end: End { unreviewed(before, key, end) is none }
+    }
+  }
 }
 
 // The link with each of the two items in the other's place.

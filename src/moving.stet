@@ -24,6 +24,7 @@ pub fn leaving_links(state: State, id: Name, replacement: Name) -> List<LinkKey>
 }
 
 pub fn move_links(edit state: State, id: Name, replacement: Name, made: Stamp) -> Counts {
+  proved require move_rules.takes_no_suspicion(state, id, replacement)
   spec leaving = leaving_links(old state, id, replacement)
   claim succeeds
   claim have_given_way(old state, state, leaving, id, replacement, made)
