@@ -1,10 +1,7 @@
 # Notes
 
 ## Open questions for the owner
-- Should a move be able to carry a suspect or an open link over to the replacement? The ticket moves
-  "each link", but rules 4 and 14 don't let an engineer remove those, and it doesn't lift them. So the
-  whole move is refused, as removing that link would be, until a reviewer has dealt with it. That's so
-  even if the replacement has the link already, or its new link would be open too.
+None.
 
 ## Rules that must always hold
 1. A chain counts only if every link in it is current, and every item in it applies to the same
@@ -60,10 +57,11 @@
 - An item may appear twice in a chain, so one that goes along a link type and back again is complete
   with a single link.
 - A link that has never existed starts current.
-- A move removes links and makes others, under the rules for doing that by hand. So only an engineer
-  who is also a reviewer can move a suspect link, an old link's waivers end and don't pass to the new
-  one, and a new link that was removed before may start suspect.
-- A move's 404 and 400 come before any refusal over one of its links. Then a suspect link's 403 comes
+- A move is refused whole if a link that would go is suspect, or is open with no waiver that counts.
+  That's so even if the caller is also a reviewer, or the replacement has the link already.
+- In a move, an old link's waivers end and don't pass to the new one, and a new link that was removed
+  before is made again, as it would be by hand.
+- A move's 404 and 400 come before any refusal over one of its links. Then 409 `suspect_link` comes
   before 409 `open_branch`, and the quotas come last.
 - Changing an item's variants casts no suspicion, so a passing test counts for a new variant at once.
 - Giving a watched field a value, or clearing it, is a change. Saving the same content isn't.

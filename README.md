@@ -185,8 +185,8 @@ A move happens whole or not at all. These refuse it, in this order:
 | 403 `needs_role` | the caller isn't an engineer |
 | 404 | the old item is unknown or deleted |
 | 400 `invalid` | the `replacement` is unknown, deleted, of another item type or the old item itself |
-| 403 `needs_role` | a link that would go is suspect, and the caller isn't also a reviewer. `GET /links?item=R-1&status=suspect` lists the item's suspect links |
-| 409 `open_branch` | a current link that would go is open in a variant, with no waiver there |
+| 409 `suspect_link` | a link that would go is suspect, even if the caller is also a reviewer. `field` names one, and `GET /links?item=R-1&status=suspect` lists the item's |
+| 409 `open_branch` | a link that would go is open in a variant, with no waiver that counts there |
 | 409 | it would leave more than 5,000 links on the replacement |
 
 As when that's done by hand, an old link's waivers end and don't pass to the new one, and a new link
@@ -211,7 +211,7 @@ All but `/login` and `/healthz` need the bearer token from a login.
 | `PATCH /items/:id` | engineer | any of `variants`, `fields` (null clears one), and the `revision` that it must still have |
 | `GET /items`, `/items/:id`, `/items/:id/history` | any | `?item_type=&variant=` on the list |
 | `POST /links` | engineer | `link_type`, `from`, `to` |
-| `POST /items/:id/move-links` | engineer, and reviewer too if a link is suspect | `replacement` |
+| `POST /items/:id/move-links` | engineer | `replacement` |
 | `GET /links`, `/links/:link_type/:from/:to` | any | `?status=suspect&item=&link_type=` on the list |
 | `DELETE /links/:link_type/:from/:to` | engineer, or reviewer if it's suspect | |
 | `POST /links/:link_type/:from/:to/confirm` | reviewer | `revisions`, as the link showed them |

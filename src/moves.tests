@@ -162,8 +162,8 @@ test "a suspect link stops an engineer's move, whether it would move or merge" {
     expect confirm_at(team.reviewer, "/links/verifies/{first}/R-1", 1, 3).status() == 200
 
     at_first = snapshot(team)
-    reply = move_links(team.engineer, "R-1", "R-2")
-    expect reply.status() == 403 and reply.text_at("error") == "needs_role"
+    expect refusal(move_links(team.engineer, "R-1", "R-2"))
+      == "409 suspect_link links/verifies/{last}/R-1"
     expect move_links(team.engineer, "R-1", "R-9").status() == 400
     expect snapshot(team) == at_first
 
@@ -194,30 +194,33 @@ test "an open link stops a move, whether it would move or merge" {
 
     expect snapshot(team) == at_first
     team.set_field("N-1", "text", "second")
-    expect move_links(team.engineer, "R-1", "R-2").status() == 403
+    expect refusal(move_links(team.engineer, "R-1", "R-2"))
+      == "409 suspect_link links/leads-to/N-1/R-1"
   })
 }
 
-test "an engineer who is also a reviewer moves suspect links, but no current one that's open" {
+test "an engineer who is also a reviewer moves no link that's open or suspect" {
   with_server(() => {
     team = set_up_cases()
     id = team.engineer.get("/me").text_at("id")
     expect team.admin.patch("/people/{id}", `{"roles":["engineer","reviewer"]}`).status() == 200
     need_every_test(team)
     team.set_field("T-1", "result", "fail")
-    team.set_field("N-1", "text", "second")
     expect refusal(move_links(team.engineer, "R-1", "R-2"))
       == "409 open_branch links/verifies/T-1/R-1"
 
-    team.set_field("R-1", "text", "third")
-    expect move_links(team.engineer, "R-1", "R-2").body == `{"moved":3,"merged":1}`
-    expect links(team, "status=current") == moved_links
-
-    // What was unreviewed is still owed a review, if the links come back.
     team.set_field("T-1", "result", "pass")
-    expect move_links(team.engineer, "R-2", "R-1").body == `{"moved":4,"merged":0}`
-    expect links(team, "status=suspect")
-      == ["leads-to/N-1/R-1", "verifies/T-1/R-1", "verifies/T-2/R-1"]
+    team.set_field("R-1", "text", "third")
+    for from in ["T-1", "T-2"] {
+      path = "links/verifies/{from}/R-1"
+      expect refusal(move_links(team.engineer, "R-1", "R-2")) == "409 suspect_link {path}"
+      expect team.engineer.delete("/{path}").status() == 204
+    }
+
+    // What was unreviewed is still owed a review, if a move brings the link back.
+    expect move_links(team.engineer, "R-1", "R-2").body == `{"moved":2,"merged":0}`
+    expect move_links(team.engineer, "R-2", "R-1").body == `{"moved":3,"merged":0}`
+    expect links(team, "status=suspect") == ["verifies/T-2/R-1"]
   })
 }
 
@@ -340,7 +343,7 @@ test "an edit that races with a move leaves the old link or the new one suspect"
     )
 
     expect (status, links(team, "status=suspect").join(" ")) is (200, "leads-to/N-1/R-2")
-      | (403, "leads-to/N-1/R-1")
+      | (409, "leads-to/N-1/R-1")
   })
 }
 
@@ -383,7 +386,7 @@ test "a move doesn't clear suspicion, whoever makes it" {
     expect refusal(move_links(team.engineer, "R-1", "R-2")) == suspect
     expect confirm_at(team.reviewer, "/links/leads-to/N-1/R-1", 2, 1).status() == 200
     expect refusal(move_links(team.engineer, "R-1", "R-2"))
-      == "409 open_branch links/verifies/T-2/R-1"
+      == "409 open_branch links/leads-to/N-1/R-1"
 
     team.set_field("T-2", "result", "pass")
     expect move_links(team.engineer, "R-1", "R-2").body == `{"moved":3,"merged":0}`

@@ -18,3 +18,8 @@ pub fn open_branch(path: Str) -> error.Error {
     path,
   )
 }
+
+// The change would take away the link at `path`, which waits for a review.
+pub fn suspect_link(path: Str) -> error.Error {
+  error.with_field(error.conflict("has to be reviewed first", code: "suspect_link"), path)
+}

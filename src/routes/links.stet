@@ -3,7 +3,6 @@ import error
 import format
 import json { Json }
 import server/http { Created, Request, Response, SignedIn }
-import server/saved_state { Tx }
 import server/verbs { Verbs }
 import ../access
 import ../branch_rules { applies, is_held }
@@ -11,6 +10,7 @@ import ../branches
 import ../item { Stamp }
 import ../link { Changes, Link, LinkKey, Revisions, changes_of }
 import ../model { End, Name }
+import ../move_rules
 import ../moving
 import ../refusal
 import ../state { database, State }
@@ -192,38 +192,6 @@ fn create(caller: SignedIn<Text>, request: Request, new: NewLink) -> Response {
   })
 }
 
-// Fails unless these links of the item `id` exist, and the caller may remove them all. A reviewer
-// may remove a suspect link even if it's open.
-fn check_can_remove(state: State, tx: Tx, id: Name, keys: [LinkKey]) {
-  claim if succeeds {
-    every key in keys {
-      state.links.row(key) is some(stored)
-        and if stored.is_suspect() {
-          access.acts_as(state, tx, :reviewer)
-        } else {
-          access.acts_as(state, tx, :engineer) and every variant: Name {
-            if applies(state, id, variant) { not is_held(state, key, variant) }
-          }
-        }
-    }
-  }
-
-  var current = List<LinkKey>()
-  for done, key in keys {
-    invariant every earlier in keys[..done] {
-      state.links.row(earlier) is some(found) and (found.is_suspect() or current.has(earlier))
-    }
-
-    stored = error.found(state.links.get(key))
-    access.permit(state, tx, access.role_to_remove(stored))
-    if not stored.is_suspect() { current.push(key) }
-  }
-
-  if not current.is_empty() {
-    branches.check_can_take(state, current, state.linked_item(id).content.variants)
-  }
-}
-
 fn delete(
   caller: SignedIn<Text>,
   request: Request,
@@ -233,7 +201,14 @@ fn delete(
 ) -> Response {
   database.write(request, caller, (state, tx) => {
     key = LinkKey { link_type, from, to }
-    check_can_remove(state, tx, from, [key])
+    stored = error.found(state.links.get(key))
+    access.permit(state, tx, access.role_to_remove(stored))
+
+    // A reviewer may remove a suspect link even if it's open.
+    if not stored.is_suspect() {
+      branches.check_can_take(state, [key], state.linked_item(from).content.variants)
+    }
+
     state.remove_link(key)
     http.empty(204)
   })
@@ -258,13 +233,33 @@ fn Move.replacement_for(self, state: State, id: Name) -> Name {
   replacement
 }
 
+// The links are all judged before any goes, since removing one can change whether another is open.
+fn check_can_move(state: State, id: Name, replacement: Name) {
+  claim if succeeds {
+    move_rules.takes_no_suspicion(state, id, replacement) and every key: LinkKey {
+      every variant: Name {
+        if move_rules.leaves(state, id, replacement, key) and applies(state, id, variant) {
+          not is_held(state, key, variant)
+        }
+      }
+    }
+  }
+
+  keys = moving.leaving_links(state, id, replacement)
+  for key in keys {
+    if state.links.read(key, stored => stored.is_suspect()) == true {
+      fail refusal.suspect_link(key.path())
+    }
+  }
+
+  branches.check_can_take(state, keys, state.linked_item(id).content.variants)
+}
+
 fn move_links(caller: SignedIn<Text>, request: Request, id: Name, move: Move) -> Response {
   database.write(request, caller, (state, tx) => {
     access.permit(state, tx, :engineer)
     replacement = move.replacement_for(state, id)
-
-    // They're all judged before any goes, since removing one can change whether another is open.
-    check_can_remove(state, tx, id, moving.leaving_links(state, id, replacement))
+    check_can_move(state, id, replacement)
     http.json_of(200, moving.move_links(edit state, id, replacement, access.stamp(tx)))
   })
 }
