@@ -186,6 +186,12 @@ pub spec fn is_held_along(state: State, steps: [Step], variant: Name, key: LinkK
 
 // The link is open in the variant at a step of some chain, and has no waiver that counts there.
 pub spec fn is_held(state: State, key: LinkKey, variant: Name) -> Bool {
+  claim if result {
+    state.links.row(key) is not none
+      and applies(state, key.from, variant)
+      and applies(state, key.to, variant)
+  }
+
   any name: Name {
     state.model.chains.row(name) is some(chain) and is_held_along(state, chain.steps, variant, key)
   }
