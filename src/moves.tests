@@ -392,3 +392,67 @@ test "a move doesn't clear suspicion, whoever makes it" {
     expect move_links(team.engineer, "R-1", "R-2").body == `{"moved":3,"merged":0}`
   })
 }
+
+const moved_test = "/links/verifies/T-1/R-2"
+
+// The link's changes, with single quotes in place of double ones.
+fn changes(team: Team, path: Str = moved_test) -> Text {
+  team.reviewer.get(path).json_at("changes").replace("\"", "'")
+}
+
+fn expect_new_wording(team: Team, text: Str) {
+  expect links(team, "status=suspect") == ["verifies/T-1/R-2"] and need_status(team) == "suspect"
+  expect changes(team) == "[\{'item':'R-2','field':'text','was':'Alarm in 60 s','now':'{text}'}]"
+}
+
+test "a move gets no new wording past review" {
+  with_server(() => {
+    team = set_up_strict_tour()
+    team.add_with("R-2", "requirement", `{'text':'Alarm in 5 s'}`)
+    expect move_links(team.engineer, "R-1", "R-2").body == `{"moved":2,"merged":0}`
+    expect_new_wording(team, "Alarm in 5 s")
+
+    team.set_field("R-1", "text", "Superseded")
+    expect team.engineer.delete("/items/R-1").status() == 204
+    kill()
+    start([])
+    expect_new_wording(team, "Alarm in 5 s")
+
+    expect team.engineer.delete(moved_test).status() == 403
+    expect team.reviewer.delete(moved_test).status() == 204
+    expect team.try_link("verifies", "T-1", "R-2").status() == 201
+    expect_new_wording(team, "Alarm in 5 s")
+
+    team.set_field("R-2", "text", "Alarm in 4 s")
+    expect_new_wording(team, "Alarm in 4 s")
+    expect confirm_at(team.reviewer, moved_test, 1, 1).status() == 409
+    expect confirm_at(team.reviewer, moved_test, 1, 2).status() == 200
+    expect need_status(team) == "covered"
+
+    // Once it's confirmed, the old item no longer comes into it.
+    team.set_field("R-2", "text", "Alarm in 3 s")
+    expect changes(team)
+      == `[{'item':'R-2','field':'text','was':'Alarm in 4 s','now':'Alarm in 3 s'}]`
+  })
+}
+
+test "a link stays current if it has the same wording, is merged or is made again" {
+  with_server(() => {
+    team = set_up_strict_tour()
+    team.add_with("R-2", "requirement", `{'text':'Alarm in 60 s','owner':'Ann'}`)
+    team.add_with("R-3", "requirement", `{'text':'Alarm in 5 s'}`)
+    for (id, replacement, counts) in [
+      ("R-1", "R-2", `{"moved":2,"merged":0}`),
+      ("R-2", "R-3", `{"moved":1,"merged":1}`),
+      ("R-3", "R-1", `{"moved":2,"merged":0}`),
+    ] {
+      if id == "R-2" {
+        expect team.try_link("verifies", "T-1", "R-3").status() == 201
+      }
+
+      expect move_links(team.engineer, id, replacement).body == counts
+      expect links(team).size == 2 and links(team, "status=current").size == 2
+      expect need_status(team) == "covered"
+    }
+  })
+}
