@@ -33,6 +33,8 @@ None.
 18. A move changes no item, and no existing link that the old item wasn't part of.
 19. In a chain with `every` on each step, a covered row reaches no failed test whose own link isn't
     waived.
+20. A link that a move makes for the first time is current only if the old link was, with the same
+    watched values.
 
 ## Other rules
 - Everyone who is signed in can read the model, items, links and tables.

@@ -2,8 +2,9 @@
 import ./item { Stamp }
 import ./link { Changes, LinkKey }
 import ./model { End, Name }
-import ./relink_rules { is_newly_made, is_right_start, needs_review, waits_for_values }
+import ./relink_rules { is_newly_made, is_right_start, needs_review, value_now, waits_for_values }
 import ./state { State }
+import ./suspicion { item_of, watched_at }
 import ./suspicion_rules { unreviewed }
 
 // The link exists, and joins the item to one that isn't its replacement.
@@ -98,6 +99,36 @@ pub spec fn spares_the_rest(before: State, after: State, id: Name) -> Bool {
   changes_only_links(before, after) and every key: LinkKey {
     if before.links.row(key) is not none and key.from != id and key.to != id {
       after.links.row(key) == before.links.row(key)
+    }
+  }
+}
+
+// The link as it would be with the item `id` at this end.
+pub spec fn with_item(key: LinkKey, end: End, id: Name) -> LinkKey {
+  swapped(key, id, item_of(key, end))
+}
+
+// The change makes this link for the first time, and removes the one that had `id` at this end.
+pub spec fn takes_over(before: State, after: State, key: LinkKey, end: End, id: Name) -> Bool {
+  before.links.row(key) is none
+    and before.removed_links.row(key) is none
+    and after.links.row(key) is not none
+    and before.links.row(with_item(key, end, id)) is not none
+    and after.links.row(with_item(key, end, id)) is none
+}
+
+// Rule 20, which is the harm, for any change that puts one link in another's place.
+pub spec fn skips_no_review(before: State, after: State) -> Bool {
+  every key: LinkKey {
+    every end: End {
+      every id: Name {
+        if takes_over(before, after, key, end, id) and unreviewed(after, key, end) is none {
+          (every side: End { unreviewed(before, with_item(key, end, id), side) is none })
+            and every name in watched_at(after.model, key, end) {
+              value_now(after, item_of(key, end), name) == value_now(before, id, name)
+            }
+        }
+      }
     }
   }
 }

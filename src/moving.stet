@@ -44,6 +44,7 @@ pub fn move_links(edit state: State, id: Name, replacement: Name, made: Stamp) -
     }
   }
 
+  claim move_rules.skips_no_review(old state, state)
   claim relink_rules.remembers_removals(old state, state)
   claim every key: WaiverKey {
     state.active_waivers.row(key)

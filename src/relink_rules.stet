@@ -11,7 +11,7 @@ spec fn revision_of(removed: RemovedLink, end: End) -> Int {
   if end == :from { removed.revisions.from } else { removed.revisions.to }
 }
 
-spec fn value_now(state: State, id: Name, name: Name) -> Value? {
+pub spec fn value_now(state: State, id: Name, name: Name) -> Value? {
   (try state.items.row(id)).content.fields.get(name)
 }
 

@@ -9,6 +9,7 @@ import ./consistency
 import ./item { Content, Item, Revision, Stamp }
 import ./link { Changes, Link, LinkKey, RemovedLink, Revisions }
 import ./model { End, Model, Name }
+import ./move_rules
 import ./relink_rules
 import ./suspicion
 import ./suspicion_rules
@@ -527,6 +528,7 @@ pub State is saved_state.Stored {
       proved require suspicion_rules.marks_nothing_else(before, after)
       proved require relink_rules.remembers_removals(before, after)
       proved require relink_rules.marks_new_links(before, after)
+      proved require move_rules.skips_no_review(before, after)
       proved require if suspicion_rules.marks_fit(before) {
         suspicion_rules.keeps_unreviewed_changes(before, after, is_reviewer)
       }
