@@ -58,7 +58,9 @@ None.
 - An edit that doesn't fit the model gets its 400 before any 409 `open_branch`.
 - An item may appear twice in a chain, so one that goes along a link type and back again is complete
   with a single link.
-- A link that has never existed starts current.
+- A link that has never existed starts current if it's made by hand. If a move makes it, it starts
+  suspect exactly if a field that it watches at the replaced end differs between the two items. It's
+  then confirmed at any revision of the replacement from the last edit of those fields on.
 - A move is refused whole if a link that would go is suspect, or is open with no waiver that counts.
   That's so even if the caller is also a reviewer, or the replacement has the link already.
 - In a move, an old link's waivers end and don't pass to the new one, and a new link that was removed

@@ -190,7 +190,13 @@ A move happens whole or not at all. These refuse it, in this order:
 | 409 | it would leave more than 5,000 links on the replacement |
 
 As when that's done by hand, an old link's waivers end and don't pass to the new one, and a new link
-that was removed before is made again, so it may start suspect. Any other new link starts current.
+that was removed before is made again, so it may start suspect.
+
+A new link that has never existed starts suspect exactly if a field that it watches at the replaced end
+differs between the two items. Gaining or losing a value counts. So above, both tests' links to R-2 are
+suspect. Such a link's `changes` list those fields under the replacement's id. Until it's confirmed, each
+`was` at that end is the old item's value at the move. Otherwise it's like any suspect link. The two
+items aren't compared for a link that's merged, made again or made by hand.
 
 Other writes wait for a move. One of 5,000 links takes about 0.2 s, or about 1 s between items of the
 largest size, besides the time to tell whether they're open. Ending 200,000 waivers takes about 3 s.

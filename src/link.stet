@@ -33,7 +33,14 @@ pub fn LinkKey.ends_along(self, step: Step) -> (Name, Name) {
 // The unreviewed edits to the watched fields of one of a link's items. The first and the latest of
 // them made these revisions of that item. If they began while the link was removed, the first is
 // the revision after its removal.
-pub data Changes { first_revision: Int, latest_revision: Int, fields: List<Name> }
+pub data Changes {
+  first_revision: Int,
+  latest_revision: Int,
+  fields: List<Name>,
+  // If they began with a move, the item that the link was moved from. The old values are then that
+  // item's, and `first_revision` is one past the revision that it had.
+  replaced: Name? = none,
+}
 
 pub data Link {
   made: Stamp,
@@ -60,6 +67,7 @@ pub spec fn changes_of(stored: Link, end: End) -> Changes? {
 pub spec fn adds_edit(before: Changes?, after: Changes?, fields: [Name], revision: Int) -> Bool {
   now = after else return false
   now.first_revision == (before?.first_revision else revision)
+    and now.replaced == before?.replaced
     and now.latest_revision == revision
     and every name: Name {
       now.fields.has(name) == (fields.has(name) or (before is some(was) and was.fields.has(name)))

@@ -1,11 +1,13 @@
 // What moving the links of the item `id` has to do. These call none of the code that they judge.
 import ./item { Stamp }
-import ./link { Changes, LinkKey }
+import ./link { Changes, Link, LinkKey, changes_of }
 import ./model { End, Name }
-import ./relink_rules { is_newly_made, is_right_start, needs_review, value_now, waits_for_values }
+import ./relink_rules {
+  is_newly_made, is_right_start, needs_review, past_fits, value_now, waits_for_values,
+}
 import ./state { State }
 import ./suspicion { item_of, watched_at }
-import ./suspicion_rules { unreviewed }
+import ./suspicion_rules { lists, unreviewed }
 
 // The link exists, and joins the item to one that isn't its replacement.
 pub spec fn leaves(before: State, id: Name, replacement: Name, key: LinkKey) -> Bool {
@@ -33,6 +35,62 @@ pub spec fn swapped(key: LinkKey, a: Name, b: Name) -> LinkKey {
   }
 }
 
+// `changes` has just the watched fields that differ between the item at this end and the item `id`,
+// and goes back to that one's present revision.
+pub spec fn is_right_takeover(
+  state: State,
+  key: LinkKey,
+  end: End,
+  id: Name,
+  changes: Changes?,
+) -> Bool {
+  (every name: Name {
+    lists(changes, name)
+      == (watched_at(state.model, key, end).has(name)
+        and value_now(state, id, name) != value_now(state, item_of(key, end), name))
+  })
+    and if changes is some(found) {
+      not found.fields.is_empty()
+        and found.replaced == id
+        and state.items.row(id) is some(replaced)
+        and found.first_revision == replaced.revision + 1
+    }
+}
+
+// How an end of a link starts, if a move makes it and it has never existed.
+pub spec fn is_right_first_start(
+  state: State,
+  key: LinkKey,
+  end: End,
+  id: Name,
+  replacement: Name,
+  changes: Changes?,
+) -> Bool {
+  if item_of(key, end) != replacement { return changes is none }
+
+  is_right_takeover(state, key, end, id, changes)
+    and if past_fits(state) and changes is some(found) { waits_for_values(state, key, end, found) }
+}
+
+// The link has this maker and no confirmation. If it's made again, it starts as it would by hand.
+pub spec fn is_made_by_move(
+  state: State,
+  key: LinkKey,
+  created: Link,
+  id: Name,
+  replacement: Name,
+  made: Stamp,
+) -> Bool {
+  if state.removed_links.row(key) is not none { return is_newly_made(state, key, created, made) }
+
+  created.made == made
+    and created.confirmed is none
+    and created.reviewed is none
+    and every end: End {
+      is_right_first_start(state, key, end, id, replacement, changes_of(created, end))
+    }
+}
+
 // Each link in `gone` has given way to the replacement's, which is new unless it was there already.
 // Every other link is as it was.
 pub spec fn have_given_way(
@@ -47,7 +105,8 @@ pub spec fn have_given_way(
     if gone.has(key) {
       after.links.row(key) is none
     } else if before.links.row(key) is none and gone.has(swapped(key, id, replacement)) {
-      after.links.row(key) is some(created) and is_newly_made(before, key, created, made)
+      after.links.row(key) is some(created)
+        and is_made_by_move(before, key, created, id, replacement, made)
     } else {
       after.links.row(key) == before.links.row(key)
     }
@@ -80,12 +139,14 @@ pub spec fn changes_only_links(before: State, after: State) -> Bool {
 }
 
 // How a link starts doesn't depend on the other links that have come or gone.
-pub proof fn starts_alike(before: State, after: State, key: LinkKey) {
+pub proof fn starts_alike(before: State, after: State, key: LinkKey, id: Name) {
   require changes_only_links(before, after)
   claim if after.removed_links.row(key) == before.removed_links.row(key) {
     needs_review(after, key) == needs_review(before, key) and every end: End {
       (every changes: Changes? {
         is_right_start(after, key, end, changes) == is_right_start(before, key, end, changes)
+          and is_right_takeover(after, key, end, id, changes)
+            == is_right_takeover(before, key, end, id, changes)
       })
         and every changes: Changes {
           waits_for_values(after, key, end, changes) == waits_for_values(before, key, end, changes)
@@ -115,6 +176,19 @@ pub spec fn takes_over(before: State, after: State, key: LinkKey, end: End, id: 
     and after.links.row(key) is not none
     and before.links.row(with_item(key, end, id)) is not none
     and after.links.row(with_item(key, end, id)) is none
+}
+
+// Where a link takes over from another, it starts with just the watched fields that differ.
+pub spec fn marks_takeovers(before: State, after: State) -> Bool {
+  every key: LinkKey {
+    every end: End {
+      every id: Name {
+        if takes_over(before, after, key, end, id) {
+          is_right_takeover(before, key, end, id, unreviewed(after, key, end))
+        }
+      }
+    }
+  }
 }
 
 // Rule 20, which is the harm, for any change that puts one link in another's place.

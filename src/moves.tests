@@ -284,7 +284,8 @@ test "the links that stay stop no move, even if they're suspect and open" {
     team.set_field("R-2", "text", "third")
     kept = links(team, "item=R-2").map(path => (path, team.reviewer.get("/links/{path}").body))
     expect move_links(team.engineer, "R-1", "R-2").body == `{"moved":3,"merged":1}`
-    expect links(team, "status=suspect") == ["refines/R-2/R-1", "verifies/T-2/R-2"]
+    expect links(team, "status=suspect")
+      == ["refines/R-2/R-1", "verifies/T-1/R-2", "verifies/T-2/R-2"]
     for (path, body) in kept { expect team.reviewer.get("/links/{path}").body == body }
   })
 }
@@ -454,5 +455,82 @@ test "a link stays current if it has the same wording, is merged or is made agai
       expect links(team).size == 2 and links(team, "status=current").size == 2
       expect need_status(team) == "covered"
     }
+  })
+}
+
+fn watch(team: Team, link_type: Str, from: Str, watches: Str) {
+  body = quoted("\{'from':'{from}','to':'requirement','watches':{watches}}")
+  expect team.regulatory.put("/link-types/{link_type}", body).status() == 200
+}
+
+test "a moved link is suspect exactly if it watches a value that differs at the replaced end" {
+  end = each("from", "to")
+  (was, now) = (each("null", "'Ann'"), each("null", "'Ann'", "'Bo'"))
+  with_server(() => {
+    team = set_up_team()
+    watch(team, "refines", "requirement", "\{'{end}':['owner','text','owner']}")
+    for (id, owner) in [("R-1", was), ("R-2", now), ("R-3", "'Cy'")] {
+      team.add_item(id, "requirement")
+      expect team.engineer.patch("/items/{id}", quoted("\{'fields':\{'owner':{owner}}}")).status()
+        == 200
+    }
+
+    for (from, to) in [("R-1", "R-3"), ("R-3", "R-1")] {
+      expect team.try_link("refines", from, to).status() == 201
+    }
+
+    expect move_links(team.engineer, "R-1", "R-2").body == `{"moved":2,"merged":0}`
+    change = "[\{'item':'R-2','field':'owner','was':{was},'now':{now}}]"
+    for (replaced_end, ends) in [("from", "R-2/R-3"), ("to", "R-3/R-2")] {
+      expect changes(team, "/links/refines/{ends}")
+        == if replaced_end == end and was != now { change } else { "[]" }
+    }
+  })
+}
+
+test "a moved link waits for the last edit of each watched field that differs, and no other" {
+  with_server(() => {
+    team = set_up_strict_tour()
+    team.add_with("R-2", "requirement", `{'text':'Draft'}`)
+    team.set_field("R-2", "text", "Alarm in 5 s")
+    team.set_field("R-2", "owner", "Ann")
+    expect move_links(team.engineer, "R-1", "R-2").status() == 200
+
+    watch(team, "verifies", "test", each(`{'to':['text']}`, `{}`))
+    expect confirm_at(team.reviewer, moved_test, 1, 1).status() == 409
+    expect confirm_at(team.reviewer, moved_test, 1, 2).status() == 200
+  })
+}
+
+test "until a moved link is confirmed, every old value at the replaced end is the old item's" {
+  with_server(() => {
+    team = set_up_strict_tour()
+    team.set_field("R-1", "owner", "Ann")
+    team.add_with("R-2", "requirement", `{'text':'Alarm in 5 s','owner':'Bo'}`)
+    expect move_links(team.engineer, "R-1", "R-2").status() == 200
+
+    watch(team, "verifies", "test", `{'from':['run'],'to':['owner']}`)
+    for id in ["R-1", "R-2"] { team.set_field(id, "owner", "Cy") }
+    team.set_field("T-1", "run", "2")
+    expect changes(team)
+      == `[{'item':'T-1','field':'run','was':null,'now':'2'},`
+        + `{'item':'R-2','field':'text','was':'Alarm in 60 s','now':'Alarm in 5 s'},`
+        + `{'item':'R-2','field':'owner','was':'Ann','now':'Cy'}]`
+  })
+}
+
+test "new wording that races with a move is reviewed, whichever comes first" (_: Rerun) {
+  with_server(() => {
+    team = set_up_strict_tour()
+    team.add_with("R-2", "requirement", `{'text':'Alarm in 60 s'}`)
+    _ = simulate(
+      only: [],
+      () => tasks.all(
+        () => move_links(team.engineer, "R-1", "R-2"),
+        () => team.set_field("R-2", "text", "Alarm in 5 s"),
+      ),
+    )
+
+    expect_new_wording(team, "Alarm in 5 s")
   })
 }

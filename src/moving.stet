@@ -1,11 +1,16 @@
 // Moves an item's links to the item that replaces it.
 import json { Json }
 import ./item { Stamp }
-import ./link { LinkKey, changes_of }
+import ./link { Changes, Link, LinkKey, changes_of }
 import ./model { End, Name }
-import ./move_rules { changes_only_links, have_given_way, leaves, swapped }
-import ./relink_rules { is_newly_made }
+import ./move_rules {
+  changes_only_links, have_given_way, is_made_by_move, leaves, swapped, takes_over,
+}
+import ./relink_rules {
+  is_right_start, is_settled_at, needs_review, past_fits, value_now, waits_for_values,
+}
 import ./state { State }
+import ./suspicion { watched_at }
 import ./waiver { WaiverKey }
 
 // `moved` links gave way to a new one, and `merged` links to one that the replacement had already.
@@ -37,13 +42,17 @@ pub fn move_links(edit state: State, id: Name, replacement: Name, made: Stamp) -
   }
 
   // These are what `State.rules` needs of a move.
-  claim if relink_rules.past_fits(old state) { relink_rules.new_links_wait(old state, state) }
+  claim if past_fits(old state) { relink_rules.new_links_wait(old state, state) }
   claim every key: LinkKey {
     if (old state).links.row(key) is none and state.links.row(key) is some(created) {
-      created.is_suspect() == relink_rules.needs_review(state, key)
+      created.is_suspect() == needs_review(state, key) or any end: End {
+        changes_of(created, end)?.replaced == id and takes_over(old state, state, key, end, id)
+      }
     }
   }
 
+  claim relink_rules.marks_new_links(old state, state)
+  claim move_rules.marks_takeovers(old state, state)
   claim move_rules.skips_no_review(old state, state)
   claim relink_rules.remembers_removals(old state, state)
   claim every key: WaiverKey {
@@ -67,42 +76,159 @@ pub fn move_links(edit state: State, id: Name, replacement: Name, made: Stamp) -
   prove missing.size == keys.count(key => state.links.row(swapped(key, id, replacement)) is none)
 
   // The quotas are checked as the change is saved, so they apply only to what's left after both.
-  add_links(edit state, missing, made)
+  add_links(edit state, missing, id, replacement, made)
   remove_links(edit state, keys)
+  prove have_given_way(old state, state, keys, id, replacement, made)
+  prove every key: LinkKey {
+    every end: End {
+      every other: Name {
+        takes_over(old state, state, key, end, other)
+          == (missing.has(key)
+            and (old state).removed_links.row(key) is none
+            and other == id
+            and key.item_at(end) == replacement)
+      }
+    }
+  }
+
   prove every key: LinkKey {
     if (old state).links.row(key) is none and state.links.row(key) is some(created) {
-      created.is_suspect() == relink_rules.needs_review(state, key) and every end: End {
-        if relink_rules.past_fits(old state) and changes_of(created, end) is some(changes) {
-          relink_rules.waits_for_values(state, key, end, changes)
-        }
+      needs_review(state, key) == needs_review(old state, key) and every end: End {
+        is_right_start(state, key, end, changes_of(created, end))
+            == is_right_start(old state, key, end, changes_of(created, end))
+          and if past_fits(old state) and changes_of(created, end) is some(changes) {
+            waits_for_values(state, key, end, changes)
+          }
       }
     }
   } by {
-    move_rules.starts_alike(old state, state, key)
+    move_rules.starts_alike(old state, state, key, id)
   }
 
   Counts { moved: missing.size, merged: keys.size - missing.size }
 }
 
-fn add_links(edit state: State, keys: [LinkKey], made: Stamp) {
-  claim are_added(old state, state, keys, made)
+fn add_links(edit state: State, keys: [LinkKey], id: Name, replacement: Name, made: Stamp) {
+  claim are_added(old state, state, keys, id, replacement, made)
 
+  compared = compare(state, id, replacement)
   for done, key in keys {
-    invariant are_added(old state, state, keys[..done], made)
+    invariant are_added(old state, state, keys[..done], id, replacement, made)
 
-    proof move_rules.starts_alike(old state, state, key)
-    _ = state.add_link(key, made)
+    proof move_rules.starts_alike(old state, state, key, id)
+    if state.removed_links.has(key) {
+      _ = state.add_link(key, made)
+    } else {
+      state.links.insert(key, compared.first_link(state, key, made))
+    }
   }
 }
 
-spec fn are_added(before: State, after: State, keys: [LinkKey], made: Stamp) -> Bool {
+spec fn are_added(
+  before: State,
+  after: State,
+  keys: [LinkKey],
+  id: Name,
+  replacement: Name,
+  made: Stamp,
+) -> Bool {
   identical(after, State { ..before, links: after.links }) and every key: LinkKey {
     if keys.has(key) {
-      after.links.row(key) is some(created) and is_newly_made(before, key, created, made)
+      after.links.row(key) is some(created)
+        and is_made_by_move(before, key, created, id, replacement, made)
     } else {
       after.links.row(key) == before.links.row(key)
     }
   }
+}
+
+// How the replacement differs from the item `id` at `revision`. Items can be large, so a move works
+// this out once for all of its links.
+data Comparison {
+  id: Name,
+  revision: Int,
+  replacement: Name,
+  // Each field that differs, and the replacement's revision from which it has had its value.
+  differing: Map<Name, Int>,
+}
+
+spec fn Comparison.is_right(self, state: State) -> Bool {
+  state.items.row(@id)?.revision == @revision and every name: Name {
+    @differing.has(name) == (value_now(state, @id, name) != value_now(state, @replacement, name))
+      and if past_fits(state) and @differing.get(name) is some(since) {
+        is_settled_at(state, @replacement, name, since)
+      }
+  }
+}
+
+fn compare(state: State, id: Name, replacement: Name) -> Comparison {
+  claim result.id == id and result.replacement == replacement and result.is_right(state)
+
+  (was, now) = (state.linked_item(id), state.linked_item(replacement))
+  names = item.changed_fields(was.content.fields, now.content.fields)
+  var differing = Map<Name, Int>()
+  for done, name in names {
+    invariant every other: Name {
+      differing.has(other) == names[..done].has(other)
+        and if past_fits(state) and differing.get(other) is some(since) {
+          is_settled_at(state, replacement, other, since)
+        }
+    }
+
+    differing[name] = revision_of_value(state, replacement, name)
+  }
+
+  Comparison { id, revision: was.revision, replacement, differing }
+}
+
+// The revision that gave the field its present value. If that edit is older than `last_edits`, this
+// is the present revision, which certainly has the value.
+fn revision_of_value(state: State, id: Name, name: Name) -> Int {
+  claim if past_fits(state) { is_settled_at(state, id, name, result) }
+
+  if state.last_edits.get((id, name)) is some(edited) { return edited }
+
+  (first, now) = (state.content_at(id, 1), state.linked_item(id))
+  if first.fields.get(name) == now.content.fields.get(name) { 1 } else { now.revision }
+}
+
+// A link that has never existed is suspect if it watches a field that differs.
+fn Comparison.first_link(self, state: State, key: LinkKey, made: Stamp) -> Link {
+  proved require @is_right(state) and state.removed_links.row(key) is none
+  claim is_made_by_move(state, key, result, @id, @replacement, made)
+
+  Link {
+    made,
+    from_changes: @changes_at(state, key, :from),
+    to_changes: @changes_at(state, key, :to),
+  }
+}
+
+fn Comparison.changes_at(self, state: State, key: LinkKey, end: End) -> Changes? {
+  proved require @is_right(state) and state.removed_links.row(key) is none
+  claim move_rules.is_right_first_start(state, key, end, @id, @replacement, result)
+
+  if key.item_at(end) != @replacement { return none }
+
+  link_type = state.model.link_types.get(key.link_type) else panic("a link's type has to exist")
+  fields = Set.of(link_type.watches.at(end)).keys().filter(name => @differing.has(name))
+  prove every name: Name {
+    fields.has(name) == (watched_at(state.model, key, end).has(name) and @differing.has(name))
+  }
+
+  if fields.is_empty() { return none }
+
+  latest_revision = @latest_of(fields)
+  Changes { first_revision: @revision + 1, latest_revision, fields, replaced: @id }
+}
+
+fn Comparison.latest_of(self, fields: [Name]) -> Int {
+  require not fields.is_empty()
+  claim any name in fields { @differing.get(name) == result }
+  claim every name in fields { @differing.get(name) is some(since) and since <= result }
+
+  revisions = fields.map(name => @differing.get(name) else panic("the field differs"))
+  revisions.max() else panic("there's a field")
 }
 
 fn remove_links(edit state: State, keys: [LinkKey]) {

@@ -3,6 +3,7 @@
 import ./item { Stamp, Value }
 import ./link { Changes, Link, LinkKey, RemovedLink, changes_of }
 import ./model { End, Name }
+import ./move_rules { takes_over }
 import ./state { State }
 import ./suspicion { item_of, watched_at }
 import ./suspicion_rules { lists, unreviewed }
@@ -56,20 +57,25 @@ pub spec fn is_right_start(state: State, key: LinkKey, end: End, changes: Change
   })
     and match (was, changes) {
       (none, none) => true
-      (none, some(now)) =>
-        not now.fields.is_empty() and now.first_revision == revision_of(removed, end) + 1
+      (none, some(now)) => not now.fields.is_empty()
+        and now.first_revision == revision_of(removed, end) + 1
+        and now.replaced is none
       (some(_), none) => false
       (some(earlier), some(now)) => now.first_revision == earlier.first_revision
+        and now.replaced == earlier.replaced
         and now.latest_revision >= earlier.latest_revision
     }
 }
 
 // Rules 10 and 11. A link starts with just the changes that need a review, and no confirmation.
+// move_rules.stet says which those are at an end where it takes over from another link.
 pub spec fn marks_new_links(before: State, after: State) -> Bool {
   every key: LinkKey {
     if before.links.row(key) is none and after.links.row(key) is some(made) {
-      made.confirmed is none
-        and every end: End { is_right_start(after, key, end, changes_of(made, end)) }
+      made.confirmed is none and every end: End {
+        is_right_start(after, key, end, changes_of(made, end))
+          or any id: Name { takes_over(before, after, key, end, id) }
+      }
     }
   }
 }
@@ -91,19 +97,29 @@ spec fn is_same_since(state: State, id: Name, name: Name, revision: Int) -> Bool
   }
 }
 
+// The revision exists. If the field's last edit is known, it has had its present value since then.
+pub spec fn is_settled_at(state: State, id: Name, name: Name, revision: Int) -> Bool {
+  has_reached(state, id, revision)
+    and if state.last_edits.row((id, name)) is not none { is_same_since(state, id, name, revision) }
+}
+
 // The changes wait for a revision that exists. No revision which would clear them lacks the present
-// value of a field that differs since the removal.
+// value of a field that differs since the removal. With no removal, the same goes for each field
+// that they list, if its last edit is known.
 pub spec fn waits_for_values(state: State, key: LinkKey, end: End, changes: Changes) -> Bool {
-  removed = state.removed_links.row(key) else return false
   id = item_of(key, end)
   has_reached(state, id, changes.latest_revision) and every name: Name {
-    if differs(state, key, removed, end, name) {
-      is_same_since(state, id, name, changes.latest_revision)
+    is_awaited = if state.removed_links.row(key) is some(removed) {
+      differs(state, key, removed, end, name)
+    } else {
+      changes.fields.has(name) and state.last_edits.row((id, name)) is not none
     }
+
+    if is_awaited { is_same_since(state, id, name, changes.latest_revision) }
   }
 }
 
-// Rule 4, for what changed while a link was removed.
+// Rule 4, for what changed while a link was removed, or as it was moved.
 pub spec fn new_links_wait(before: State, after: State) -> Bool {
   every key: LinkKey {
     every end: End {
@@ -151,6 +167,7 @@ pub spec fn past_fits(state: State) -> Bool {
   (every id: Name {
     if state.items.row(id) is some(found) {
       state.history.row((id, 1)) is not none
+        and found.revision >= 1
         and state.history.row((id, found.revision))?.content == found.content
     }
   })

@@ -306,6 +306,16 @@ fn State.is_owed_review(self, key: LinkKey) -> Bool {
 
 fn is_suspect(row: Link?) -> Bool { row is some(stored) and stored.is_suspect() }
 
+// Whether the link's changes go back to an item whose own link is removed by the same change.
+fn is_suspect_by_move(before: State, after: State, key: LinkKey, row: Link?) -> Bool {
+  stored = row else return false
+  End.all.any(end => {
+    replaced = stored.changes_at(end)?.replaced else return false
+    gone = key.replacing(key.item_at(end), replaced)
+    before.links.has(gone) and not after.links.has(gone)
+  })
+}
+
 // Whether a field that the link watches has a different value in the two states.
 fn has_watched_edit(before: State, after: State, key: LinkKey) -> Bool {
   claim if identical(before.model, after.model) {
@@ -445,7 +455,9 @@ pub State is saved_state.Stored {
     proved require kept_is_remembered
 
     starts_rightly = links.all_changes(before.links, (key, old_link, new_link) => {
-      old_link is not none or is_suspect(new_link) == after.is_owed_review(key)
+      old_link is not none
+        or is_suspect_by_move(before, after, key, new_link)
+        or is_suspect(new_link) == after.is_owed_review(key)
     })
 
     kept_starts_rightly =
@@ -528,6 +540,7 @@ pub State is saved_state.Stored {
       proved require suspicion_rules.marks_nothing_else(before, after)
       proved require relink_rules.remembers_removals(before, after)
       proved require relink_rules.marks_new_links(before, after)
+      proved require move_rules.marks_takeovers(before, after)
       proved require move_rules.skips_no_review(before, after)
       proved require if suspicion_rules.marks_fit(before) {
         suspicion_rules.keeps_unreviewed_changes(before, after, is_reviewer)

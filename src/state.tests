@@ -2,6 +2,7 @@
 // would notice if a rule were weakened or removed.
 
 import ./model { Chain, ItemType, LinkType, Step, Variant, Watches }
+import ./moving
 
 const signed = Stamp { by: "ann", at: Moment.epoch() }
 
@@ -268,6 +269,33 @@ test "a link that's owed no review can't start suspect" {
       _ = state.links.update(refines, stored => stored.mark(:from, 1, ["text"]))
     }).contains("owed a review")
   }
+}
+
+const moved = LinkKey { ..refines, from: "N3" }
+
+// N3 can replace N1, and has had other text since its second revision.
+fn with_replacement() -> State {
+  var state = with_link()
+  add_need(edit state, "N3")
+  state.revise_item("N3", saying("second"), signed)
+  state
+}
+
+fn move_link(edit state: State) { _ = moving.move_links(edit state, "N1", "N3", signed) }
+
+test "a link is suspect for a move only if the old one goes" {
+  expect broken_rule(with_replacement(), "engineer", state => move_link(edit state)) == ""
+  expect broken_rule(with_replacement(), "engineer", state => {
+    move_link(edit state)
+    connect(edit state, refines)
+  }).contains("owed a review")
+}
+
+test "a moved link waits for an edit from before edits were recorded" {
+  var state = with_replacement()
+  state.last_edits.remove(("N3", "text"))
+  move_link(edit state)
+  expect state.links.get(moved)?.from_changes?.latest_revision == 2
 }
 
 test "an item has at most 5,000 links" {

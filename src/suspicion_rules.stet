@@ -68,6 +68,7 @@ pub proof fn new_state_has_no_marks() { claim marks_fit(State {}) }
 
 spec fn includes(now: Changes, was: Changes) -> Bool {
   now.first_revision == was.first_revision
+    and now.replaced == was.replaced
     and now.latest_revision >= was.latest_revision
     and every name in was.fields { now.fields.has(name) }
 }

@@ -90,7 +90,7 @@ fn list(_: SignedIn<Text>, request: Request, filter: Filter, wanted: Paging) -> 
 }
 
 // `was` is the value before the first unreviewed edit to this item, or at the link's removal if
-// that came first. No value is null.
+// that came first. If a move made this end suspect, it's the old item's. No value is null.
 data FieldChange { item: Name, field: Name, was: Text?, now: Text? }
 FieldChange is Json { writes_null = true }
 
@@ -102,7 +102,7 @@ data LinkDetail is Json {
 }
 
 fn field_changes(state: State, id: Name, changes: Changes) -> List<FieldChange> {
-  earlier = state.content_at(id, changes.first_revision - 1)
+  earlier = state.content_at(changes.replaced else id, changes.first_revision - 1)
   current = state.linked_item(id).content
   changes.fields.map(field => FieldChange {
     item: id,
@@ -114,7 +114,8 @@ fn field_changes(state: State, id: Name, changes: Changes) -> List<FieldChange> 
 
 // `shown` has each of these fields, with its value before the first of the edits and its value now.
 spec fn shows_changes(shown: [FieldChange], state: State, id: Name, changes: Changes) -> Bool {
-  earlier = state.history.row((id, changes.first_revision - 1))?.content else return false
+  earlier = state.history.row((changes.replaced else id, changes.first_revision - 1))?.content
+    else return false
   current = state.items.row(id) else return false
   every name in changes.fields {
     any change in shown {
