@@ -1,0 +1,77 @@
+// The list of removed links, on the model in README.md's tour.
+import server/scenarios { Reply, kill, start }
+import ./scenes { Team, confirm_at, move_links, set_up_strict_tour, with_server }
+
+with scenarios
+
+// Each removal on a page, as in "verifies/T-1/R-1 current confirmed eng".
+fn summaries(page: Reply) -> List<Text> {
+  List.filled_by(page.int_at("removals.size"), at => {
+    [link_type, from, to, status, by] = ["link_type", "from", "to", "status", "removed.by"].map(
+      field => page.text_at("removals.{at}.{field}")
+    ) else panic("there are five")
+    confirmed = if page.json_at("removals.{at}").contains("confirmed") { " confirmed" } else { "" }
+    "{link_type}/{from}/{to} {status}{confirmed} {by}"
+  })
+}
+
+fn entries(page: Reply, list: Str) -> List<Text> {
+  List.filled_by(page.int_at("{list}.size"), at => page.json_at("{list}.{at}"))
+}
+
+// The JSON of every removal that matches the query, read two at a time.
+fn removals(team: Team, query: Str = "") -> List<Text> {
+  var found = List<Text>(), cursor = ""
+  loop {
+    page = team.regulatory.get("/removals?limit=2&cursor={cursor}&{query}")
+    expect page.int_at("removals.size") <= 2
+    found.append(entries(page, "removals"))
+    if not page.body.contains(`"next"`) { return found }
+    cursor = page.text_at("next")
+  }
+}
+
+test "a reviewer can read every removal, even of a deleted item's links" {
+  with_server(() => {
+    team = set_up_strict_tour()
+    Team { engineer, reviewer, .. } = team
+    expect reviewer.get("/removals").body == `{"removals":[]}`
+
+    (leading, verifying) = ("/links/leads-to/N-1/R-2", "/links/verifies/T-1/R-2")
+    team.add_item("R-2", "requirement")
+    expect team.try_link("leads-to", "N-1", "R-2").status() == 201
+    expect team.try_link("verifies", "T-1", "R-2").status() == 201
+    expect confirm_at(reviewer, verifying, 1, 1).status() == 200
+    for path in [leading, verifying] { expect engineer.delete(path).status() == 204 }
+    expect team.try_link("verifies", "T-1", "R-2").status() == 201
+    for path in [verifying, "/items/R-2"] { expect engineer.delete(path).status() == 204 }
+
+    by_hand: List<Text> = [
+      "leads-to/N-1/R-2 current eng",
+      "verifies/T-1/R-2 current confirmed eng",
+      "verifies/T-1/R-2 current eng",
+    ]
+
+    for (query, count) in [("", 3), ("item=R-2", 3), ("item=N-1", 1), ("item=R-1", 0)] {
+      expect summaries(reviewer.get("/removals?{query}")) == by_hand[..count]
+    }
+
+    for id in ["R-9", "r-2", "not+a+name"] {
+      reply = reviewer.get("/removals?item={id}")
+      expect reply.status() == 400
+      expect reply.text_at("error") == "invalid" and reply.text_at("field") == "item"
+    }
+
+    team.add_with("T-2", "test", `{'result':'pass'}`)
+    expect move_links(engineer, "T-1", "T-2").status() == 200
+    team.set_field("R-1", "text", "Alarm in 30 s")
+    expect reviewer.delete("/links/verifies/T-2/R-1").status() == 204
+    shown = reviewer.get("/removals")
+    expect summaries(shown)
+      == by_hand + ["verifies/T-1/R-1 current eng", "verifies/T-2/R-1 suspect rev"]
+
+    kill()
+    start([])
+    expect removals(team) == entries(shown, "removals")
+  })
+}
