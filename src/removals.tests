@@ -1,5 +1,5 @@
 // The list of removed links, on the model in README.md's tour.
-import server/scenarios { Reply, kill, start }
+import server/scenarios { Reply, kill, start, wait }
 import ./scenes { Team, confirm_at, move_links, set_up_strict_tour, with_server }
 
 with scenarios
@@ -73,5 +73,104 @@ test "a reviewer can read every removal, even of a deleted item's links" {
     kill()
     start([])
     expect removals(team) == entries(shown, "removals")
+  })
+}
+
+table Kind    | prefix: Str {
+  need        | "N"
+  requirement | "R"
+  trial       | "T"
+}
+
+// There are two items of each kind.
+type Number = Int where 1 <= it <= 2
+
+// A link to a requirement, from a need or a test.
+data Ends { is_test: Bool, from: Number, to: Number }
+
+fn Ends.parts(self) -> (Text, Text, Text) {
+  if @is_test { ("verifies", "T-{@from}", "R-{@to}") } else { ("leads-to", "N-{@from}", "R-{@to}") }
+}
+
+fn Ends.path(self) -> Text {
+  (link_type, from, to) = @parts()
+  "/links/{link_type}/{from}/{to}"
+}
+
+// Many of these are refused, which has to add no removal.
+type Action =
+  | link(Ends)
+  | unlink(Ends)
+  | unlink_as_reviewer(Ends)
+  | confirm(Ends)
+  | move(Kind, Number)  // to the other item of that kind
+  | reword(Number)
+  | crash
+
+type Actions = List<Action> where it.size <= 24
+
+fn act(team: Team, action: Action) {
+  match action {
+    :link(ends) => {
+      (link_type, from, to) = ends.parts()
+      _ = team.try_link(link_type, from, to)
+    }
+    :unlink(ends) => _ = team.engineer.delete(ends.path())
+    :unlink_as_reviewer(ends) => _ = team.reviewer.delete(ends.path())
+    :confirm(ends) => {
+      revision = team.reviewer.get("/items/R-{ends.to}").int_at("revision")
+      _ = confirm_at(team.reviewer, ends.path(), 1, revision)
+    }
+    :move(kind, n) => _ = move_links(team.engineer, "{kind.prefix}-{n}", "{kind.prefix}-{3 - n}")
+    :reword(n) => team.set_field("R-{n}", "text", "Reworded at {Clock.now()}")
+    :crash => {
+      kill()
+      start([])
+    }
+  }
+}
+
+// The start of a link's JSON, which has its type and its items.
+fn ends_of(link: Str) -> Str { link.cut_text(`"status"`).0 }
+
+test "the removals are exactly the links that have left the list of links" (actions: Actions) {
+  set_time_limit(120s)
+  with_server(() => {
+    team = set_up_strict_tour()
+    for (id, item_type) in [("N-2", "need"), ("R-2", "requirement")] {
+      team.add_item(id, item_type)
+    }
+
+    team.add_with("T-2", "test", `{'result':'pass'}`)
+    expect team.regulatory.delete("/chains/strict").status() == 204
+
+    var kept = List<Text>()
+    for action in actions {
+      wait(1m)
+      were = entries(team.reviewer.get("/links"), "links")
+      act(team, action)
+      are = entries(team.reviewer.get("/links"), "links")
+
+      page = team.reviewer.get("/removals")
+      shown = entries(page, "removals")
+      expect shown.first_items(kept.size) == kept
+
+      var gone = List<Text>()
+      for at in kept.size..shown.size {
+        stamp = "removals.{at}.removed"
+        expect page.text_at("{stamp}.by")
+          == if action is :unlink_as_reviewer(_) { "rev" } else { "eng" }
+        expect page.is_time_near("{stamp}.at", 0s)
+        gone.push(shown[at].replace(",\"removed\":{page.json_at(stamp)}", ""))
+      }
+
+      expect gone.sorted()
+        == were.filter(was => not are.any(now => ends_of(now) == ends_of(was))).sorted()
+      kept = shown
+    }
+
+    for id in ["N-1", "R-1", "R-2", "T-2"] {
+      expect removals(team, "item={id}") == kept.filter(entry => entry.contains("\"{id}\""))
+    }
   })
 }
