@@ -35,6 +35,7 @@ None.
     waived.
 20. A link that a move makes for the first time is current only if the old link was, with the same
     watched values.
+21. Every removal of a link since the server began to list them can still be read, unchanged.
 
 ## Other rules
 - Everyone who is signed in can read the model, items, links and tables.
@@ -75,8 +76,9 @@ None.
   even if the link is current. It isn't held up by later edits to other fields.
 - An item can't be linked to itself, or deleted while it has links. A deleted item keeps its history,
   and its id can't be used again.
-- Only items have a history. A link shows who made it and who last confirmed it. Its last removal
-  is kept for good, even if its link type is deleted and defined again.
+- Only items have a history. A link shows who made it and who last confirmed it. Its removals
+  are kept for good, even if its link type is deleted and defined again. A link that a move merges is
+  listed among them too.
 - A change to the model is refused with 409 if an item, a link or another definition would no longer fit.
 - Each page of a table is worked out afresh, so an edit between two pages can change the totals.
 - A row lists its first 1,000 stops, and says if it has more. Chains that meet are traced as one.
@@ -84,6 +86,6 @@ None.
   kind. An item type has up to 50 fields, a field 100 choices, and a chain 10 steps. An item's values
   take up to 100,000 bytes, a title, choice or required value 200, and a request 256 KiB.
   A waiver's reason takes up to 2,000 bytes.
-- History, removed links and ended waivers have no quota, and are limited by the disk and not by
+- History, removals and ended waivers have no quota, and are limited by the disk and not by
   memory. Writes get 507 when the disk is full, or when the items, links and active waivers that exist
   now fill the memory.

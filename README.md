@@ -103,8 +103,8 @@ such step, an engineer can't remove it or take that variant from either item. Th
 `open_branch`, whose `field` names the link. A reviewer still removes suspect links.
 
 Each request is judged by the data before it. So an engineer can set a failed test to "pass", remove or
-move its link, and set it back to "fail". No table then shows that failure, and the test's history is
-the only record of the two edits.
+move its link, and set it back to "fail". No table then shows that failure. The test's history has the
+two edits, and `GET /removals` has the link.
 
 To tell whether a link is open, the server follows the rest of each such chain in each variant, while
 other writes wait. That usually takes a millisecond. At the quotas, a ten-step chain that leads from
@@ -162,8 +162,13 @@ a value counts. From then on it's like any other link.
 Its `changes` list the fields that were unreviewed and those that differ. `was` is from before the
 item's first unreviewed edit, or if it had none, from the removal.
 
-A removed link is in no list, table or quota, and blocks no deletion or change to the model. Links that
-were removed before the server began to keep removals count as never made.
+A removed link is in no table or quota, and no list but the one below. It blocks no deletion or change
+to the model. Links that were removed before the server began to remember them count as never made.
+
+## Reading removals
+`GET /removals` lists every removal of a link, by hand or by a move, oldest first. Each shows the link as
+`GET /links` last did, and `removed`, which says who and when. `?item=` keeps those of one item, even a
+deleted one. They're kept like history. The list begins with the first build that had this route.
 
 ## Moving an item's links
 When an item is superseded, an engineer moves all of its links in one call. To go on with the tour:
@@ -221,17 +226,19 @@ All but `/login` and `/healthz` need the bearer token from a login.
 | `GET /links`, `/links/:link_type/:from/:to` | any | `?status=suspect&item=&link_type=` on the list |
 | `DELETE /links/:link_type/:from/:to` | engineer, or reviewer if it's suspect | |
 | `POST /links/:link_type/:from/:to/confirm` | reviewer | `revisions`, as the link showed them |
+| `GET /removals` | any | `?item=` |
 | `POST /waivers` | reviewer | `link_type`, `from`, `to`, `variant`, `reason`, `revisions` |
 | `DELETE /waivers/:id` | reviewer | It gets 409 if the waiver has ended |
 | `GET /waivers` | any | `?status=&variant=`. It lists `active` and `ended` ones, oldest first |
 | `GET /coverage/:chain/:variant` | any | `?status=`, which doesn't change the totals |
 
-Lists of items, revisions, links, waivers and rows take `limit` (up to 500) and `cursor`, which is the last
-page's `next`. A page may be short, so read on until there's no `next`. An error has an `error` code
-and a `message`, and its `field` names the bad input, or what relies on the thing being changed.
+Lists of items, revisions, links, removals, waivers and rows take `limit` (up to 500) and `cursor`, which
+is the last page's `next`. A page may be short, so read on until there's no `next`. An error has an `error`
+code and a `message`, and its `field` names the bad input, or what relies on the thing being changed.
 
 A `link_type`, `item`, `item_type` or `variant` filter gets 400 `invalid` if nothing of that kind has
-its name. A deleted item counts as no item. A real name that matches nothing gives an empty list.
+its name. A deleted item counts as no item, except in `/removals`. A real name that matches nothing
+gives an empty list.
 
 ## What's proved, and what's tested
 The numbers are those of the rules in NOTES.md. Every proof takes the store's tables to work as

@@ -109,6 +109,9 @@ pub fn Revisions.at(self, end: End) -> Int {
 // A link as it stood when it was removed, and the revisions that its items had then.
 pub data RemovedLink { link: Link, revisions: Revisions }
 
+// An entry in the list of removals: a link as it stood, and who removed it and when.
+pub data Removal { key: LinkKey, link: Link, removed: Stamp }
+
 // Makes the link current on a reviewer's word. Returns false if a watched field has changed since
 // the revisions that they saw.
 pub fn Link.confirm(edit self, seen: Revisions, by: Stamp) -> Bool {

@@ -134,6 +134,7 @@ pub spec fn changes_only_links(before: State, after: State) -> Bool {
     ..before,
     links: after.links,
     removed_links: after.removed_links,
+    removals: after.removals,
     active_waivers: after.active_waivers,
   })
 }

@@ -53,10 +53,12 @@ fn links(team: Team, query: Str = "") -> List<Text> {
   })
 }
 
-// All the items, links and waivers, with their makers and times.
+// All the items, links, waivers and removals, with their makers and times.
 fn snapshot(team: Team) -> Text {
-  ["/items", "/links", "/waivers"].map(path => team.reviewer.get(path).body).join("\n")
+  ["/items", "/links", "/waivers", "/removals"].map(path => team.reviewer.get(path).body).join("\n")
 }
+
+fn removal_count(team: Team) -> Int { team.reviewer.get("/removals").int_at("removals.size") }
 
 // A refusal's status, code and field, as in "400 invalid replacement".
 fn refusal(reply: Reply) -> Text {
@@ -357,7 +359,7 @@ test "whatever fails, a move happens whole or not at all" {
 
     is_saved = links(team) == moved_links
     if reply.end is :status(200) { expect is_saved }
-    expect is_saved or snapshot(team) == at_first
+    expect if is_saved { removal_count(team) == 4 } else { snapshot(team) == at_first }
   })
 }
 
@@ -388,9 +390,11 @@ test "a move doesn't clear suspicion, whoever makes it" {
     expect confirm_at(team.reviewer, "/links/leads-to/N-1/R-1", 2, 1).status() == 200
     expect refusal(move_links(team.engineer, "R-1", "R-2"))
       == "409 open_branch links/leads-to/N-1/R-1"
+    expect removal_count(team) == 0
 
     team.set_field("T-2", "result", "pass")
     expect move_links(team.engineer, "R-1", "R-2").body == `{"moved":3,"merged":0}`
+    expect removal_count(team) == 3
   })
 }
 

@@ -9,6 +9,7 @@ import ./move_rules {
 import ./relink_rules {
   is_right_start, is_settled_at, needs_review, past_fits, value_now, waits_for_values,
 }
+import ./removal_rules
 import ./state { State }
 import ./suspicion { watched_at }
 import ./waiver { WaiverKey }
@@ -55,6 +56,7 @@ pub fn move_links(edit state: State, id: Name, replacement: Name, made: Stamp) -
   claim move_rules.marks_takeovers(old state, state)
   claim move_rules.skips_no_review(old state, state)
   claim relink_rules.remembers_removals(old state, state)
+  claim removal_rules.lists_removals(old state, state)
   claim every key: WaiverKey {
     state.active_waivers.row(key)
       == if leaving.has(key.link) { none } else { (old state).active_waivers.row(key) }
@@ -77,7 +79,7 @@ pub fn move_links(edit state: State, id: Name, replacement: Name, made: Stamp) -
 
   // The quotas are checked as the change is saved, so they apply only to what's left after both.
   add_links(edit state, missing, id, replacement, made)
-  remove_links(edit state, keys)
+  remove_links(edit state, keys, made)
   prove have_given_way(old state, state, keys, id, replacement, made)
   prove every key: LinkKey {
     every end: End {
@@ -231,17 +233,19 @@ fn Comparison.latest_of(self, fields: [Name]) -> Int {
   revisions.max() else panic("there's a field")
 }
 
-fn remove_links(edit state: State, keys: [LinkKey]) {
+fn remove_links(edit state: State, keys: [LinkKey], removed: Stamp) {
   proved require every at in 0..keys.size {
     state.links.row(keys[at]) is not none and not keys[..at].has(keys[at])
   }
 
   claim succeeds and are_removed(old state, state, keys)
+  claim removal_rules.lists_removals(old state, state)
 
   for done, key in keys {
     invariant are_removed(old state, state, keys[..done])
+    invariant removal_rules.lists_removals(old state, state)
 
-    state.remove_link(key)
+    state.remove_link(key, removed)
   }
 }
 

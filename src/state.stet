@@ -7,10 +7,11 @@ import server/store
 import ./access { Role }
 import ./consistency
 import ./item { Content, Item, Revision, Stamp }
-import ./link { Changes, Link, LinkKey, RemovedLink, Revisions }
+import ./link { Changes, Link, LinkKey, Removal, RemovedLink, Revisions }
 import ./model { End, Model, Name }
 import ./move_rules
 import ./relink_rules
+import ./removal_rules
 import ./suspicion
 import ./suspicion_rules
 import ./waiver { Waiver, WaiverKey }
@@ -43,6 +44,15 @@ pub type Links = store.Table<LinkKey, Link, store.InMemory, LinkIndexes>
 // By item and field, the revision that last changed it. It has no edits from before removed links
 // were kept.
 pub type LastEdits = store.Table<(Name, Name), Int, store.OnDisk>
+
+pub data RemovalIndexes { item: store.Index<Name> }
+
+pub RemovalIndexes is store.Indexes<Int, Removal> {
+  fn add_keys(edit self, _number: Int, removal: Removal) {
+    @item.add(removal.key.from)
+    @item.add(removal.key.to)
+  }
+}
 
 pub data WaiverIndexes { variant: store.Index<Name> }
 
@@ -78,6 +88,8 @@ pub type State {
   pub links: Links = store.Table(),
   // Each link's last removal, even if it has been made again since.
   pub removed_links: store.Table<LinkKey, RemovedLink, store.OnDisk> = store.Table(),
+  // Every removal of a link since this table was added, numbered in order from 0.
+  pub removals: store.Table<Int, Removal, store.OnDisk, RemovalIndexes> = store.Table(),
   // Every waiver ever given, by id. Later ones have greater ids.
   pub waivers: store.Table<Text, Waiver, store.OnDisk, WaiverIndexes> = store.Table(),
   pub active_waivers: ActiveWaivers = store.Table(),
@@ -260,9 +272,12 @@ fn State.last_edit_of(self, id: Name, names: [Name]) -> Int {
   revisions.max() else panic("there's a name")
 }
 
-pub fn State.remove_link(edit self, key: LinkKey) {
+pub fn State.remove_link(edit self, key: LinkKey, removed: Stamp) {
+  claim removal_rules.lists_removals(old self, self)
+
   stored = error.found(@links.get(key))
   @removed_links.put(key, RemovedLink { link: stored, revisions: @current_revisions(key) })
+  @removals.insert(@removals.size(), Removal { key, link: stored, removed })
   @links.remove(key)
   waiver.end_for_link(edit @active_waivers, key)
 }
@@ -360,6 +375,7 @@ pub State is saved_state.Stored {
       last_edits: _,
       links,
       removed_links,
+      removals,
       waivers,
       active_waivers,
     } = after
@@ -454,6 +470,12 @@ pub State is saved_state.Stored {
     kept_is_remembered = tx.keeps_rule("a removed link is kept as it stood", is_remembered)
     proved require kept_is_remembered
 
+    kept_removals = tx.keeps_rule(
+      "a removal is never rewritten",
+      removals.all_old_rows(before.removals, _ => false),
+    )
+    proved require kept_removals
+
     starts_rightly = links.all_changes(before.links, (key, old_link, new_link) => {
       old_link is not none
         or is_suspect_by_move(before, after, key, new_link)
@@ -539,6 +561,7 @@ pub State is saved_state.Stored {
       proved require suspicion_rules.marks_watched_edits(before, after)
       proved require suspicion_rules.marks_nothing_else(before, after)
       proved require relink_rules.remembers_removals(before, after)
+      proved require removal_rules.lists_removals(before, after)
       proved require relink_rules.marks_new_links(before, after)
       proved require move_rules.marks_takeovers(before, after)
       proved require move_rules.skips_no_review(before, after)

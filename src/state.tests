@@ -169,11 +169,11 @@ test "an item's type never changes" {
 }
 
 test "only engineers remove a current link" {
-  expect broken_rule(with_link(), "engineer", state => state.remove_link(refines)) == ""
+  expect broken_rule(with_link(), "engineer", state => state.remove_link(refines, signed)) == ""
   expect broken_rule(
     with_link(),
     each("regulatory", "reviewer", "admin"),
-    state => state.remove_link(refines),
+    state => state.remove_link(refines, signed),
   ).contains("only engineers")
 }
 
@@ -213,11 +213,12 @@ test "only a reviewer lifts suspicion" {
   before = with_suspect_link()
   other = each("engineer", "regulatory", "admin")
   expect broken_rule(before, "reviewer", state => clear_at(edit state, 2)) == ""
-  expect broken_rule(before, "reviewer", state => state.remove_link(refines)) == ""
+  expect broken_rule(before, "reviewer", state => state.remove_link(refines, signed)) == ""
   expect broken_rule(before, other, state => clear_at(edit state, 2)).contains("only a reviewer")
   expect broken_rule(before, other, state => connect(edit state, refines))
     .contains("only a reviewer")
-  expect broken_rule(before, other, state => state.remove_link(refines)).contains("only a reviewer")
+  expect broken_rule(before, other, state => state.remove_link(refines, signed))
+    .contains("only a reviewer")
 }
 
 test "a confirmation clears only what the reviewer saw" {
@@ -244,14 +245,24 @@ test "a removed link is kept as it stood" {
     .contains("is kept")
   expect broken_rule(with_suspect_link(), "reviewer", state => {
     connect(edit state, refines)
-    state.remove_link(refines)
+    state.remove_link(refines, signed)
   }).contains("is kept")
+}
+
+test "a removal is never rewritten" {
+  var before = with_link()
+  before.remove_link(refines, signed)
+  expect broken_rule(before, "engineer", state => state.removals.remove(0))
+    .contains("a removal is never")
+  expect broken_rule(before, "engineer", state => {
+    _ = state.removals.update(0, removal => { removal.removed.by = "bo" })
+  }).contains("a removal is never")
 }
 
 test "a link that's owed a review can't come back current" {
   var suspect = with_suspect_link(), edited = with_link()
-  suspect.remove_link(refines)
-  edited.remove_link(refines)
+  suspect.remove_link(refines, signed)
+  edited.remove_link(refines, signed)
   edited.revise_item("N1", saying("second"), signed)
   for before in [suspect, edited] {
     expect broken_rule(before, "engineer", state => { _ = state.add_link(refines, signed) }) == ""
@@ -262,7 +273,7 @@ test "a link that's owed a review can't come back current" {
 
 test "a link that's owed no review can't start suspect" {
   var removed = with_link()
-  removed.remove_link(refines)
+  removed.remove_link(refines, signed)
   for before in [with_needs(), removed] {
     expect broken_rule(before, "engineer", state => {
       connect(edit state, refines)

@@ -121,3 +121,22 @@ pub fn check_history(api: web.Client, id: Str, count: Int, is_right: fn(Revision
 
   if seen != count { panic("{id} has {seen} revisions, and not {count}") }
 }
+
+pub data Removal { from: Text, to: Text, status: Text }
+data Removals is Json { removals: List<Removal>, next: Text? }
+
+// Reads the removals of an item, or all of them if `id` is empty. There have to be `count`.
+pub fn check_removals(api: web.Client, id: Str, count: Int, is_right: fn(Int, Removal) -> Bool) {
+  var cursor = "", seen = 0
+  loop {
+    page = api.get_json<Removals>("/removals?item={id}&limit=500&cursor={cursor}")
+    for removal in page.removals {
+      if not is_right(seen, removal) { panic("removal {seen} is wrong") }
+      seen += 1
+    }
+
+    cursor = page.next else break
+  }
+
+  if seen != count { panic("{seen} removals read back, and not {count}") }
+}

@@ -4,7 +4,8 @@ import exec
 import json { Json }
 import web
 import ./driver {
-  add_test, check_history, define_test_type, in_parallel, log_in, send, set_field, start, waive,
+  add_test, check_history, check_removals, define_test_type, in_parallel, log_in, send, set_field,
+  start, waive,
 }
 
 // The server asks for eight times the size of its program. About 75 MB of this is free for rows.
@@ -73,6 +74,29 @@ fn for_each_pair(ids: [Text], f: fn(Str, Str)) {
   })
 }
 
+const removed_by_hand = 16 * 32 * 31
+const spoke_count = 500
+const move_count = 300
+
+// The ids are as long as they can be.
+fn hub(n: Int) -> Text { "hub{(n % 2).zero_pad(61)}" }
+
+// The same links go back and forth between two items.
+fn move_links(api: web.Client) {
+  link_type = "a".repeat(64)
+  send(api, "PUT", "/link-types/{link_type}", `{'from':'test','to':'test','watches':{}}`, 200)
+  for n in 0..2 { add_test(api, hub(n), "a") }
+  in_parallel(spoke_count, n => {
+    id = n.zero_pad(64)
+    add_test(api, id, "a")
+    send(api, "POST", "/links", "\{'link_type':'{link_type}','from':'{id}','to':'{hub(0)}'}", 201)
+  })
+
+  for n in 0..move_count {
+    send(api, "POST", "/items/{hub(n)}/move-links", "\{'replacement':'{hub(n + 1)}'}", 200)
+  }
+}
+
 const reason = "a".repeat(2_000)
 const waiver_count = 50_000
 
@@ -116,6 +140,7 @@ fn main() {
   change_variants(api)
   delete_items(api)
   remove_links(api)
+  move_links(api)
   end_waivers(api)
 
   _ = exec.stop(server, :kill, 0s)
@@ -128,6 +153,11 @@ fn main() {
   for n in 0..rounds {
     check_history(api, "deleted{n}", 2, entry => has_protocol(entry) == (entry.revision == 1))
   }
+
+  check_removals(api, "", removed_by_hand + move_count * spoke_count, (n, removal) => {
+    if n < removed_by_hand { return removal.status == "suspect" }
+    removal.status == "current" and removal.to == hub((n - removed_by_hand) / spoke_count)
+  })
 
   check_waivers(api)
   set_field(api, "edited", "result", "fail")

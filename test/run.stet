@@ -3,7 +3,7 @@
 import exec
 import json { Json }
 import web
-import ./driver { in_parallel, log_in, send, set_field, start, timed, waive }
+import ./driver { check_removals, in_parallel, log_in, send, set_field, start, timed, waive }
 
 // With as many tests, and four links to each requirement, these fill both quotas.
 const need_count = 5_000
@@ -124,6 +124,19 @@ fn check_moves(api: web.Client) {
     merged: 0,
   }))
 
+  // The two needs' texts differ, so the links can't move again until they're confirmed.
+  check_table(api, suspect: 1)
+  send(api, "POST", "/items/{spare}/move-links", `{'replacement':'N0'}`, 409)
+  in_parallel(5_000, n => {
+    send(
+      api,
+      "POST",
+      "/links/leads-to/{spare}/R{n}/confirm",
+      `{'revisions':{'from':1,'to':1}}`,
+      200,
+    )
+  })
+
   // The two needs have 5,001 links between them, but the move leaves 5,000.
   send(api, "DELETE", "/links/verifies/T0/R0", "", 204)
   add_link(api, "leads-to", "N0", "R0")
@@ -195,6 +208,10 @@ fn main() {
   _ = exec.stop(server, :kill, 0s)
   timed("restarting", () => { server = start() })
   check_table(api, suspect: 1)
+  timed("reading an item's removals", () => {
+    check_removals(api, "N0", 5_000, (_, removal) => removal.from == "N0")
+  })
+
   check_every_branch(api)
   if exec.stop(server, :term, 20s) is not :exited(0) { panic("the server didn't stop cleanly") }
 }

@@ -8,7 +8,7 @@ import ../access
 import ../branch_rules { applies, is_held }
 import ../branches
 import ../item { Stamp }
-import ../link { Changes, Link, LinkKey, Revisions, changes_of }
+import ../link { Changes, Link, LinkKey, Removal, Revisions, changes_of }
 import ../model { End, Name }
 import ../move_rules
 import ../moving
@@ -27,6 +27,7 @@ pub fn add_routes(edit router: http.Router<Text>) {
   })
 
   router.write("POST /links/:link_type/:from/:to/confirm", confirm)
+  router.read("GET /removals", list_removals)
 }
 
 type Status = current | suspect
@@ -210,7 +211,7 @@ fn delete(
       branches.check_can_take(state, [key], state.linked_item(from).content.variants)
     }
 
-    state.remove_link(key)
+    state.remove_link(key, access.stamp(tx))
     http.empty(204)
   })
 }
@@ -296,5 +297,40 @@ fn confirm(
 
     state.links.put(key, stored)
     http.json_of(200, detail(state, key))
+  })
+}
+
+data RemovalView is Json { link: format.Flat<LinkView>, removed: Stamp }
+
+fn removal_view(removal: Removal) -> RemovalView {
+  RemovalView { link: format.Flat(view(removal.key, removal.link)), removed: removal.removed }
+}
+
+// Like a move's replacement, this isn't a Name.
+data RemovalFilter is http.Query { item: Text? }
+data Removals is Json { removals: List<RemovalView>, next: Text? }
+
+// The id of an item that exists, or has been deleted.
+fn used_id(state: State, text: Str) -> Name {
+  if Name.of(text) is some(id) and state.history.has((id, 1)) { return id }
+  fail refusal.invalid("item", "has never been an item")
+}
+
+fn list_removals(
+  _: SignedIn<Text>,
+  request: Request,
+  filter: RemovalFilter,
+  wanted: Paging,
+) -> Removals {
+  database.read(request, state => {
+    page = if filter.item is some(text) {
+      state.removals
+        .all_with_key(it => it.item, used_id(state, text))
+        .page(wanted.cursor, wanted.limit, (_, removal) => removal_view(removal))
+    } else {
+      state.removals.all().page(wanted.cursor, wanted.limit, (_, removal) => removal_view(removal))
+    }
+
+    Removals { removals: page.items, next: page.next }
   })
 }
