@@ -45,7 +45,7 @@ data Person is Json { id: Text }
 // Logs in as the admin, who takes every role.
 pub fn log_in() -> web.Client {
   url = settings.url("URL") else panic("URL isn't set")
-  var api = web.Client { site: web.site(url) }
+  var api = web.Client { site: web.site(url), timeout: 30s }  // the server's own limit
   token = api.post_json<Session>("/login", json.encode(Login { name: "admin", password })).token
   api.auth = web.bearer_from_secret(copy token, url)
   id = api.get_json<Person>("/me").id
