@@ -16,7 +16,7 @@ It listens on 127.0.0.1:8080 (`HOST`, `PORT`), and keeps its data in data/ (`DAT
 one maker's model. If it's reached by a domain name, list that in `HOSTS`.
 
 The model, items and links are held in memory (`STET_MEMORY`), along with which waivers are active.
-History, removed links and the waivers themselves are read from the disk, where each revision has the
+History, removals and the waivers themselves are read from the disk, where each revision has the
 whole item, and up to 350 MB more is held in reserve. The first start on data whose history was in
 memory moves it, and going back to such a build then takes a backup.
 
@@ -203,7 +203,7 @@ suspect. Such a link's `changes` list those fields under the replacement's id. U
 `was` at that end is the old item's value at the move. Otherwise it's like any suspect link. The two
 items aren't compared for a link that's merged, made again or made by hand.
 
-Other writes wait for a move. One of 5,000 links takes about 0.2 s, or about 1 s between items of the
+Other writes wait for a move. One of 5,000 links takes about 0.3 s, or about 1 s between items of the
 largest size, besides the time to tell whether they're open. Ending 200,000 waivers takes about 3 s.
 
 ## Routes
@@ -249,8 +249,11 @@ documented, and says nothing of a request that panics, or runs out of time or me
   makes an existing link suspect, or adds to that list (3).
 - An unreviewed change stays on its link, whatever is edited later, until a reviewer removes the link
   or confirms it at a revision that exists and has that change (4).
-- A link is made with no confirmation. It starts current if it has never existed, even when a move
-  makes it.
+- A link is made with no confirmation. If it has never existed, it starts current, unless it takes the
+  place of a link that the same request removes, as in a move. It then lists exactly the watched fields
+  that differ at the replaced end, and is current only if there are none and the old link was (20).
+- Each link that goes is added to the removals as it stood, and nothing else is. No removal is ever
+  changed or dropped (21).
 - A removed link comes back current exactly if it left current and its watched values are the same.
   Otherwise it lists the fields that were unreviewed when it left, and the watched ones that now differ
   (10, 11). Confirming a revision from before they got those values doesn't clear it (4).
@@ -262,10 +265,10 @@ documented, and says nothing of a request that panics, or runs out of time or me
   Every link joins two different items of the types that it allows. Every link type and chain names
   only types, fields and values that exist, and a chain's steps join up (8).
 - Every change to an item is in its history, which is never rewritten (9).
-- While a link is open in a variant and isn't waived there, neither of its items can leave that variant.
-  Nor can the link be removed, except by a reviewer if it's suspect (14). An engineer can still cover
-  the branch for a moment, by an edit or by linking a passing test, and remove it then. If they did
-  that by a link, no item's history shows it.
+- While a link is open in a variant with no waiver that counts, neither of its items can leave that
+  variant. Nor can the link be removed, except by a reviewer if it's suspect (14). An engineer can still
+  cover the branch for a moment, by an edit or by linking a passing test, and remove it then. It's then
+  among the removals.
 - Only a reviewer gives a waiver, and only for a link that's current, open in that variant and without
   an active waiver there, at its items' present revisions. What was given is never changed or removed (15).
 - A waiver ends when its link is removed or turns suspect, either item leaves the variant, or any field
@@ -280,13 +283,15 @@ each change keeps it so. Nothing rechecks the data that's already on disk.
 - In a chain without `every`, an item is graded covered exactly if it has a complete chain of current
   links within the variant, and suspect exactly if it has a complete chain but none of current links (1).
 - In any chain, an item has the status that its branches give it. An `every` step is covered exactly if
-  it has a covered branch, and each other one is covered, or uncovered and waived in that variant (12).
+  it has a covered branch, and each other one is covered, or uncovered with a waiver that counts (12).
+- With `every` on each step, wherever a covered item's chains get to one that lacks a required value,
+  such as a failed test, the link to that one is itself waived (19). Chains go no further than that item.
 - Whatever is waived, a covered item has a complete chain of current links, and a suspect one has a
   complete chain. So it isn't covered if the variant has no item with the values that the last step
   requires. Other variants' waivers make no difference to a status (1, 13).
 - A row is `waived` exactly if its status would be worse with no waivers, and that total counts those.
-- The check for `open_branch` refuses exactly if a link that it's asked about is open and isn't waived,
-  in a variant that it's asked about.
+- The check for `open_branch` refuses exactly if a link that it's asked about is open at a step where
+  it has no waiver that counts, in a variant that it's asked about.
 - Each item of the starting type and the variant is graded once, and no other is. Each total counts
   the items with that status, and the three add up to the number that were graded (5).
 - A row has `evidence` exactly if it isn't uncovered. That's a complete chain from its item, and all
@@ -297,13 +302,14 @@ each change keeps it so. Nothing rechecks the data that's already on disk.
   `next`. The data may change before the next page is read.
 - A suspect link shows its items' present revisions, and each unreviewed field with its old and present
   values (4). The old one is from before that item's first unreviewed edit, or from the link's removal
-  if that came first.
+  if that came first. At an end that a move made suspect, it's the old item's at the move.
 - A confirmation is judged by the revisions that the reviewer sent. It either makes the link current
   or changes nothing. It changes nothing if the link has an unreviewed edit later than those (4).
 - An edit sets or clears the fields that it names, and leaves the others as they were.
 - After a move, every other item that was linked to the old one is linked to the replacement in the
   same way (17). The old item keeps just its links with the replacement, as they were. No item or
   history changes, nor any existing link that the old item wasn't part of (18).
+- No move is begun while a link that would go is suspect, even one that would be merged (4).
 - A move makes just the links that the replacement lacked, and counts those as `moved`, and the rest
   of the ones that went as `merged`. It ends the waivers of the links that went, and no others. It can
   still be refused as it's saved, as by a quota, and that it then changes nothing is only tested (16).
@@ -316,14 +322,18 @@ The quotas on items, links and definitions are only checked, and not proved. The
 - Who may change what, except who may withdraw a waiver, which is only proved.
 - History is kept, an item keeps its type, and links join existing items of the allowed types.
 - A watched edit makes an existing link suspect, and nothing else does.
-- A removed link is remembered, and a new one starts suspect exactly if it needs a review.
+- A removed link is remembered, and a new one starts suspect exactly if it needs a review. For one that
+  a move makes for the first time, the check is just that it's suspect only if the old link goes.
+- A removal is never rewritten.
 - A confirmation's revisions have the present watched values, and the changes that it clears.
 - A waiver is never rewritten, and becomes active only as it's given.
 
 ### Only tested
 - That a valid request is accepted, and which error an invalid one gets. That includes a confirmation
-  of a link that was made again, if only other fields were edited after the revisions that it names.
+  of a link that was moved or made again, if only other fields were edited after the revisions that it
+  names.
 - Logins, which admin can disable whom, and the names and times in a history, on a link or on a waiver.
+- That each removal is listed just once and in order, with who removed the link and when.
 - That a waiver is for the link, variant, reason and revisions that were sent, and that a withdrawal
   ends the one that it names, and no other.
 - The `status` that a reply shows for a link or a waiver.
@@ -333,8 +343,8 @@ The quotas on items, links and definitions are only checked, and not proved. The
 - That a row lists no stop twice, and says that it has more only if it does. Grades, evidence, stops
   and open links are also compared with a plain model on random graphs, and edits and reviews with
   another over HTTP.
-- A page's size, the lists of items, revisions, links and waivers, their filters, and the limit on an
-  item's size.
+- A page's size, the lists of items, revisions, links, removals and waivers, their filters, and the limit
+  on an item's size.
 - Races, crashes and disk faults, in simulations. test/run.stet fills the built server to its quotas
   and kills it.
 - That the past doesn't fill the memory, and reads back after a crash (9). test/past.stet tries that
