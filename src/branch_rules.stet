@@ -328,12 +328,6 @@ proof fn no_gap_hides_no_failure(state: State, steps: [Step], variant: Name, at:
     } by {
       no_gap_hides_no_failure(state, steps, variant, at + 1, far)
     }
-
-    prove every far: Name {
-      if passes(state, steps, variant, true, true, at + 1, far) {
-        not has_gap(state, steps, variant, true, at + 1, far)
-      }
-    }
   }
 }
 

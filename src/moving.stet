@@ -68,30 +68,13 @@ pub fn move_links(edit state: State, id: Name, replacement: Name, made: Stamp) -
     .map(key => key.replacing(id, replacement))
 
   prove every key: LinkKey {
-    swapped(swapped(key, id, replacement), id, replacement) == key
-  }
-
-  prove every key: LinkKey {
     missing.has(key) == (state.links.row(key) is none and keys.has(swapped(key, id, replacement)))
   }
-
-  prove missing.size == keys.count(key => state.links.row(swapped(key, id, replacement)) is none)
 
   // The quotas are checked as the change is saved, so they apply only to what's left after both.
   add_links(edit state, missing, id, replacement, made)
   remove_links(edit state, keys, made)
   prove have_given_way(old state, state, keys, id, replacement, made)
-  prove every key: LinkKey {
-    every end: End {
-      every other: Name {
-        takes_over(old state, state, key, end, other)
-          == (missing.has(key)
-            and (old state).removed_links.row(key) is none
-            and other == id
-            and key.item_at(end) == replacement)
-      }
-    }
-  }
 
   prove every key: LinkKey {
     if (old state).links.row(key) is none and state.links.row(key) is some(created) {
@@ -243,6 +226,8 @@ fn remove_links(edit state: State, keys: [LinkKey], removed: Stamp) {
 
   for done, key in keys {
     invariant are_removed(old state, state, keys[..done])
+
+    // Each removal lists its own link, and keeps those before it.
     invariant removal_rules.lists_removals(old state, state)
 
     state.remove_link(key, removed)
