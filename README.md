@@ -332,6 +332,8 @@ The quotas on items, links and definitions are only checked, and not proved. The
 - That a valid request is accepted, and which error an invalid one gets. That includes a confirmation
   of a link that was moved or made again, if only other fields were edited after the revisions that it
   names.
+- Which revision of the replacement a moved link waits for, if a field that differs was never edited,
+  or only before the server began to remember removed links.
 - Logins, which admin can disable whom, and the names and times in a history, on a link or on a waiver.
 - That each removal is listed just once and in order, with who removed the link and when.
 - That a waiver is for the link, variant, reason and revisions that were sent, and that a withdrawal
