@@ -190,7 +190,7 @@ A move happens whole or not at all. These refuse it, in this order:
 | 403 `needs_role` | the caller isn't an engineer |
 | 404 | the old item is unknown or deleted |
 | 400 `invalid` | the `replacement` is unknown, deleted, of another item type or the old item itself |
-| 409 `suspect_link` | a link that would go is suspect, even if the caller is also a reviewer. `field` names one, and `GET /links?item=R-1&status=suspect` lists the item's |
+| 409 `suspect_link` | a link that would go is suspect, even if the caller is also a reviewer or the link would be merged. `field` names one, and `GET /links?item=R-1&status=suspect` lists the item's |
 | 409 `open_branch` | a link that would go is open in a variant, with no waiver that counts there |
 | 409 | it would leave more than 5,000 links on the replacement |
 
@@ -251,12 +251,12 @@ documented, and says nothing of a request that panics, or runs out of time or me
   or confirms it at a revision that exists and has that change (4).
 - A link is made with no confirmation. If it has never existed, it starts current, unless it takes the
   place of a link that the same request removes, as in a move. It then lists exactly the watched fields
-  that differ at the replaced end, and is current only if there are none and the old link was (20).
+  that differ at the replaced end, and is current only if there are none and the old link was (4).
 - Each link that goes is added to the removals as it stood, and nothing else is. No removal is ever
-  changed or dropped (21).
+  changed or dropped (9).
 - A removed link comes back current exactly if it left current and its watched values are the same.
   Otherwise it lists the fields that were unreviewed when it left, and the watched ones that now differ
-  (10, 11). Confirming a revision from before they got those values doesn't clear it (4).
+  (3, 4). Confirming a revision from before they got those values doesn't clear it (4).
 - Only a reviewer confirms a link, even a current one, and only if each watched field still has the
   value that it had in the revisions which they name (4).
 - Only regulatory staff change the model. Only engineers write items, make links and remove current
@@ -266,14 +266,14 @@ documented, and says nothing of a request that panics, or runs out of time or me
   only types, fields and values that exist, and a chain's steps join up (8).
 - Every change to an item is in its history, which is never rewritten (9).
 - While a link is open in a variant with no waiver that counts, neither of its items can leave that
-  variant. Nor can the link be removed, except by a reviewer if it's suspect (14). An engineer can still
+  variant. Nor can the link be removed, except by a reviewer if it's suspect (12). An engineer can still
   cover the branch for a moment, by an edit or by linking a passing test, and remove it then. It's then
   among the removals.
 - Only a reviewer gives a waiver, and only for a link that's current, open in that variant and without
-  an active waiver there, at its items' present revisions. What was given is never changed or removed (15).
+  an active waiver there, at its items' present revisions. What was given is never changed or removed (7, 9).
 - A waiver ends when its link is removed or turns suspect, either item leaves the variant, or any field
   changes in an item that a step along its link type `requires` anything of. Otherwise only a reviewer
-  can end it (15). It's never active again (13). That withdrawing a waiver does end it is only tested.
+  can end it (7). It's never active again (11). That withdrawing a waiver does end it is only tested.
 
 These are about what's saved. They trust the login to say who is calling, and a server that refused
 every write would keep them too. Several of the proofs show that a new server's data is sound, and that
@@ -283,12 +283,12 @@ each change keeps it so. Nothing rechecks the data that's already on disk.
 - In a chain without `every`, an item is graded covered exactly if it has a complete chain of current
   links within the variant, and suspect exactly if it has a complete chain but none of current links (1).
 - In any chain, an item has the status that its branches give it. An `every` step is covered exactly if
-  it has a covered branch, and each other one is covered, or uncovered with a waiver that counts (12).
+  it has a covered branch, and each other one is covered, or uncovered with a waiver that counts (10).
 - With `every` on each step, wherever a covered item's chains get to one that lacks a required value,
-  such as a failed test, the link to that one is itself waived (19). Chains go no further than that item.
+  such as a failed test, the link to that one is itself waived (10). Chains go no further than that item.
 - Whatever is waived, a covered item has a complete chain of current links, and a suspect one has a
   complete chain. So it isn't covered if the variant has no item with the values that the last step
-  requires. Other variants' waivers make no difference to a status (1, 13).
+  requires. Other variants' waivers make no difference to a status (1, 11).
 - A row is `waived` exactly if its status would be worse with no waivers, and that total counts those.
 - The check for `open_branch` refuses exactly if a link that it's asked about is open at a step where
   it has no waiver that counts, in a variant that it's asked about.
@@ -307,12 +307,12 @@ each change keeps it so. Nothing rechecks the data that's already on disk.
   or changes nothing. It changes nothing if the link has an unreviewed edit later than those (4).
 - An edit sets or clears the fields that it names, and leaves the others as they were.
 - After a move, every other item that was linked to the old one is linked to the replacement in the
-  same way (17). The old item keeps just its links with the replacement, as they were. No item or
-  history changes, nor any existing link that the old item wasn't part of (18).
+  same way (13). The old item keeps just its links with the replacement, as they were. No item or
+  history changes, nor any existing link that the old item wasn't part of (13).
 - No move is begun while a link that would go is suspect, even one that would be merged (4).
 - A move makes just the links that the replacement lacked, and counts those as `moved`, and the rest
   of the ones that went as `merged`. It ends the waivers of the links that went, and no others. It can
-  still be refused as it's saved, as by a quota, and that it then changes nothing is only tested (16).
+  still be refused as it's saved, as by a quota, and that it then changes nothing is only tested (13).
 
 These stop at the functions' answers. It's only tested that a route reads the request rightly, gives
 them the chain, items or edit that it names, and saves or sends what they return.
@@ -340,7 +340,7 @@ The quotas on items, links and definitions are only checked, and not proved. The
   ends the one that it names, and no other.
 - The `status` that a reply shows for a link or a waiver.
 - That a move is saved whole or not at all, even if it's over a quota, the disk fails or the server
-  crashes (16). It's one change to the store.
+  crashes (13). It's one change to the store.
 - That no reply gives away another person's password or roles, unless it's to the admin.
 - That a row lists no stop twice, and says that it has more only if it does. Grades, evidence, stops
   and open links are also compared with a plain model on random graphs, and edits and reviews with

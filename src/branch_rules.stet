@@ -223,7 +223,7 @@ pub proof fn waivers_never_worsen(
   }
 }
 
-// Rules 1 and 13. Whatever is waived, a covered item has a complete chain of current links, and a
+// Rules 1 and 11. Whatever is waived, a covered item has a complete chain of current links, and a
 // suspect one has a complete chain. With no `every`, that's all that it takes.
 pub proof fn status_rests_on_a_chain(
   state: State,
@@ -288,7 +288,7 @@ pub spec fn failures_are_waived(
   }
 }
 
-// Rule 19, which is the harm, however waivers are counted.
+// The harm in rule 10, however waivers are counted.
 pub proof fn covered_hides_no_failure(state: State, steps: [Step], variant: Name, id: Name) {
   require every step in steps { step.every }
   require passes(state, steps, variant, true, false, 0, id)
@@ -331,7 +331,7 @@ proof fn no_gap_hides_no_failure(state: State, steps: [Step], variant: Name, at:
   }
 }
 
-// Rule 13. Other variants' waivers make no difference.
+// Rule 11. Other variants' waivers make no difference.
 pub proof fn waivers_stay_in_their_variant(
   one: State,
   other: State,

@@ -113,7 +113,7 @@ pub spec fn have_given_way(
   }
 }
 
-// Rule 17. Every other item that was linked to the old one is linked to the replacement in the
+// Rule 13. Every other item that was linked to the old one is linked to the replacement in the
 // same way.
 pub spec fn loses_no_link(before: State, after: State, id: Name, replacement: Name) -> Bool {
   every key: LinkKey {
@@ -156,7 +156,7 @@ pub proof fn starts_alike(before: State, after: State, key: LinkKey, id: Name) {
   }
 }
 
-// Rule 18. No item changes, and no existing link that the old item wasn't part of.
+// Rule 13. No item changes, and no existing link that the old item wasn't part of.
 pub spec fn spares_the_rest(before: State, after: State, id: Name) -> Bool {
   changes_only_links(before, after) and every key: LinkKey {
     if before.links.row(key) is not none and key.from != id and key.to != id {
@@ -192,7 +192,7 @@ pub spec fn marks_takeovers(before: State, after: State) -> Bool {
   }
 }
 
-// Rule 20, which is the harm, for any change that puts one link in another's place.
+// The harm in rule 4, for any change that puts one link in another's place.
 pub spec fn skips_no_review(before: State, after: State) -> Bool {
   every key: LinkKey {
     every end: End {

@@ -67,7 +67,7 @@ pub spec fn is_right_start(state: State, key: LinkKey, end: End, changes: Change
     }
 }
 
-// Rules 10 and 11. A link starts with just the changes that need a review, and no confirmation.
+// Rules 3 and 4. A link starts with just the changes that need a review, and no confirmation.
 // move_rules.stet says which those are at an end where it takes over from another link.
 pub spec fn marks_new_links(before: State, after: State) -> Bool {
   every key: LinkKey {

@@ -3,7 +3,7 @@
 import ./link { LinkKey }
 import ./state { State }
 
-// Rule 21. The list keeps what it had, and gains just the links that have gone, as they stood.
+// Rule 9. The list keeps what it had, and gains just the links that have gone, as they stood.
 pub spec fn lists_removals(before: State, after: State) -> Bool {
   (every number: Int {
     if before.removals.row(number) is not none {
