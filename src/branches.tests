@@ -2,8 +2,7 @@
 import tasks
 import server/scenarios { Reply, TestClient, kill, start }
 import ./scenes {
-  Rerun, Team, confirm_at, hire, move_links, quoted, refused, set_up_strict_tour, set_up_team,
-  with_server,
+  Rerun, Team, confirm_at, hire, move_links, quoted, refused, set_up_tour, with_server,
 }
 
 with scenarios
@@ -12,38 +11,19 @@ const leading = "/links/leads-to/N-1/R-1"
 const passing = "/links/verifies/T-1/R-1"
 const failing = "/links/verifies/T-2/R-1"
 
-fn add(team: Team, id: Str, item_type: Str, variants: Str, fields: Str) {
-  body = "\{'id':'{id}','item_type':'{item_type}','variants':{variants},'fields':{fields}}"
-  expect team.engineer.post("/items", quoted(body)).status() == 201
-}
-
-fn connect(team: Team, link_type: Str, from: Str, to: Str) {
-  expect team.try_link(link_type, from, to).text_at("status") == "current"
-}
-
-// N-1 leads to R-1, which T-1 passes and T-2 fails, for both `home` and `icu`.
-fn set_up_cases() -> Team {
-  team = set_up_team()
-  regulatory = team.regulatory
-  leads_to = `{"from":"need","to":"requirement","watches":{"from":["text"]}}`
-  expect regulatory.put("/link-types/leads-to", leads_to).status() == 200
-  expect regulatory.put("/variants/icu", `{"title":"ICU pump"}`).status() == 200
-
-  every = ",'every':true"
-  for (name, first, second) in [("loose", "", ""), ("mixed", "", every), ("strict", every, every)] {
-    verified = "\{'link':'verifies','backward':true,'requires':\{'result':'pass'}{second}}"
-    body = "\{'start':'need','steps':[\{'link':'leads-to'{first}},{verified}]}"
-    expect regulatory.put("/chains/{name}", quoted(body)).status() == 200
+// The tour for both `home` and `icu`, in which T-2 also verifies R-1, and fails. Besides `strict`,
+// the chain `mixed` has `every` on its last step, and `loose` on neither.
+fn set_up_failure() -> Team {
+  both = "['home','icu']"
+  team = set_up_tour(variants: both)
+  for (name, every) in [("loose", ""), ("mixed", ",'every':true")] {
+    verified = "\{'link':'verifies','backward':true,'requires':\{'result':'pass'}{every}}"
+    body = "\{'start':'need','steps':[\{'link':'leads-to'},{verified}]}"
+    expect team.regulatory.put("/chains/{name}", quoted(body)).status() == 200
   }
 
-  both = "['home','icu']"
-  add(team, "N-1", "need", both, `{'text':'Warn of a blockage'}`)
-  add(team, "R-1", "requirement", both, `{'text':'Alarm in 60 s'}`)
-  add(team, "T-1", "test", both, `{'result':'pass'}`)
-  add(team, "T-2", "test", both, `{'result':'fail'}`)
-  connect(team, "leads-to", "N-1", "R-1")
-  connect(team, "verifies", "T-1", "R-1")
-  connect(team, "verifies", "T-2", "R-1")
+  team.add_item("T-2", "test", `{'result':'fail'}`, both)
+  team.connect("verifies", "T-2", "R-1")
   team
 }
 
@@ -68,7 +48,7 @@ const failed_stop =
 
 test "one failed test leaves a need uncovered, if its step needs every branch" {
   with_server(() => {
-    team = set_up_cases()
+    team = set_up_failure()
     shown = team.engineer.get("/model")
     for (name, flags) in [
       ("loose", "false false"),
@@ -90,7 +70,7 @@ test "one failed test leaves a need uncovered, if its step needs every branch" {
 
 test "a suspect row's evidence has a suspect link, even beside a chain of current ones" {
   with_server(() => {
-    team = set_up_cases()
+    team = set_up_failure()
     team.set_field("T-2", "result", "pass")
     team.set_field("R-1", "text", "Alarm in 30 s")
     expect confirm_at(team.reviewer, passing, 1, 2).status() == 200
@@ -134,7 +114,7 @@ fn listed(team: Team, field: Str = "status", query: Str = "") -> List<Text> {
 
 test "only a reviewer waives a link, if it's current, open and as they saw it" {
   with_server(() => {
-    team = set_up_cases()
+    team = set_up_failure()
     reviewer = team.reviewer
     for other in [team.engineer, team.regulatory, team.admin] {
       expect waive(other).status() == 403
@@ -176,7 +156,7 @@ test "only a reviewer waives a link, if it's current, open and as they saw it" {
 
 test "waivers are listed oldest first, by variant and status, and withdrawn one by one" {
   with_server(() => {
-    team = set_up_cases()
+    team = set_up_failure()
     reviewer = team.reviewer
     first = waive(reviewer).text_at("id")
     second = waive(reviewer, Ask { variant: "icu" }).text_at("id")
@@ -232,7 +212,7 @@ test "an edit ends just the waivers that relied on what it changed, for good" {
   )
 
   with_server(() => {
-    team = set_up_cases()
+    team = set_up_failure()
     for ask in [Ask {}, Ask { path: leading, variant: "icu" }] {
       expect waive(team.reviewer, ask).status() == 201
     }
@@ -248,7 +228,7 @@ test "an edit ends just the waivers that relied on what it changed, for good" {
 
 test "an edit ends a waiver if any chain now requires anything of that end of the link" {
   with_server(() => {
-    team = set_up_cases()
+    team = set_up_failure()
     expect waive(team.reviewer).status() == 201
 
     // This requires an owner of a requirement, but along another link type.
@@ -275,7 +255,7 @@ test "an edit ends a waiver if any chain now requires anything of that end of th
 
 test "removing a link ends its waivers, which are kept and block nothing" {
   with_server(() => {
-    team = set_up_cases()
+    team = set_up_failure()
     expect waive(team.reviewer, Ask { path: leading }).status() == 201
     for variant in ["home", "icu"] { expect waive(team.reviewer, Ask { variant }).status() == 201 }
     expect team.engineer.delete(failing).status() == 204
@@ -372,14 +352,14 @@ fn change_the_requirement(team: Team) {
 fn remove_the_pass(team: Team) {
   expect team.engineer.delete(passing).status() == 204
   expect need(team) == "uncovered" and listed(team) == ["ended", "ended", "active"]
-  connect(team, "verifies", "T-1", "R-1")
+  team.connect("verifies", "T-1", "R-1")
   expect need(team) == "covered waived N-1 R-1 T-1"
 }
 
 fn add_a_requirement(team: Team) {
   path = "/links/leads-to/N-1/R-2"
-  add(team, "R-2", "requirement", "['home']", `{'text':'Stop the flow'}`)
-  connect(team, "leads-to", "N-1", "R-2")
+  team.add_item("R-2", "requirement", `{'text':'Stop the flow'}`)
+  team.connect("leads-to", "N-1", "R-2")
   expect need(team) == "uncovered"
   expect page(team).json_at("rows.0.stops")
     == "[{failed_stop}," + `{"path":["N-1","R-2"],"link_type":"verifies","reason":"no_link"}]`
@@ -389,15 +369,15 @@ fn add_a_requirement(team: Team) {
   expect waive(team.reviewer, Ask { path }).status() == 201
   expect need(team) == "covered waived N-1 R-1 T-1"
   expect team.engineer.delete(path).status() == 204
-  connect(team, "leads-to", "N-1", "R-2")
+  team.connect("leads-to", "N-1", "R-2")
   expect listed(team) == ["ended", "ended", "active", "ended"] and need(team) == "uncovered"
 }
 
 fn withdraw_the_waiver(team: Team) {
   path = "/waivers/{listed(team, "id")[2]}"
   for status in [204, 409] { expect team.reviewer.delete(path).status() == status }
-  add(team, "T-3", "test", "['home']", `{'result':'pass'}`)
-  connect(team, "verifies", "T-3", "R-2")
+  team.add_item("T-3", "test", `{'result':'pass'}`)
+  team.connect("verifies", "T-3", "R-2")
   expect need(team) == "uncovered" and need(team, "mixed/home") == "covered N-1 R-2 T-3"
 
   expect listed(team) == ["ended", "ended", "ended", "ended"]
@@ -411,7 +391,7 @@ fn withdraw_the_waiver(team: Team) {
 
 test "a failure counts until it's fixed or waived" {
   with_server(() => {
-    team = set_up_cases()
+    team = set_up_failure()
     try_to_hide_the_failure(team)
     waive_the_failure(team)
     change_the_result(team)
@@ -424,10 +404,10 @@ test "a failure counts until it's fixed or waived" {
 
 test "a waived branch is left out only while it's uncovered, and hides no failure" {
   with_server(() => {
-    team = set_up_cases()
-    add(team, "R-2", "requirement", "['home']", `{'text':'Stop the flow'}`)
-    connect(team, "leads-to", "N-1", "R-2")
-    connect(team, "verifies", "T-1", "R-2")
+    team = set_up_failure()
+    team.add_item("R-2", "requirement", `{'text':'Stop the flow'}`)
+    team.connect("leads-to", "N-1", "R-2")
+    team.connect("verifies", "T-1", "R-2")
     expect waive(team.reviewer, Ask { path: leading }).status() == 201
     expect need(team) == "uncovered"
 
@@ -443,7 +423,7 @@ test "a waived branch is left out only while it's uncovered, and hides no failur
 
 test "an open link is held even if no row reaches it, and only a reviewer removes a suspect one" {
   with_server(() => {
-    team = set_up_cases()
+    team = set_up_failure()
     Team { regulatory, engineer, reviewer, .. } = team
     expect regulatory.delete("/chains/strict").status() == 204
     expect engineer.delete(leading).status() == 204
@@ -466,7 +446,7 @@ test "an open link is held even if no row reaches it, and only a reviewer remove
 
 test "a variant that only one of a link's items has holds nothing" {
   with_server(() => {
-    team = set_up_cases()
+    team = set_up_failure()
     for id in ["T-2", "R-1"] {
       for variants in [`["clinic","home","icu"]`, `["home","icu"]`] {
         expect team.engineer.patch("/items/{id}", "\{\"variants\":{variants}}").status() == 200
@@ -478,7 +458,7 @@ test "a variant that only one of a link's items has holds nothing" {
 test "whatever fails, an edit and the end of its waiver are saved together" {
   set_time_limit(120s)
   with_server(() => {
-    team = set_up_cases()
+    team = set_up_failure()
     expect waive(team.reviewer).status() == 201
     reply = simulate(() => team.engineer.patch("/items/T-2", `{"fields":{"result":null}}`))
 
@@ -493,7 +473,7 @@ const at_first = Ask { revisions: `{"from":1,"to":1}` }
 
 test "waivers that race with an edit and each other leave none active" (_: Rerun) {
   with_server(() => {
-    team = set_up_cases()
+    team = set_up_failure()
     (first, second, _) = simulate(
       only: [],
       () => tasks.all(
@@ -511,7 +491,7 @@ test "waivers that race with an edit and each other leave none active" (_: Rerun
 
 test "a removal that races with a withdrawal works only if it comes first" (_: Rerun) {
   with_server(() => {
-    team = set_up_cases()
+    team = set_up_failure()
     id = waive(team.reviewer, at_first).text_at("id")
     expect waive(team.reviewer, Ask { ..at_first, variant: "icu" }).status() == 201
     statuses = simulate(
@@ -532,19 +512,19 @@ const every_test = `{'link':'verifies','backward':true,'requires':{'result':'pas
 
 // N-1 also leads to R-2, which has no test, and that link is waived.
 fn waive_an_untested_requirement(team: Team) {
-  team.add_with("R-2", "requirement", `{'text':'Stop the flow'}`)
-  connect(team, "leads-to", "N-1", "R-2")
+  team.add_item("R-2", "requirement", `{'text':'Stop the flow'}`)
+  team.connect("leads-to", "N-1", "R-2")
   expect waive(team.reviewer, Ask { path: untested, reason: "Not tested yet" }).status() == 201
 }
 
 fn add_test(team: Team, id: Str, result: Str, requirement: Str) {
-  team.add_with(id, "test", "\{'result':'{result}','run':'1'}")
-  connect(team, "verifies", id, requirement)
+  team.add_item(id, "test", "\{'result':'{result}','run':'1'}")
+  team.connect("verifies", id, requirement)
 }
 
 test "a waiver doesn't hide a test that fails later" {
   with_server(() => {
-    team = set_up_strict_tour()
+    team = set_up_tour()
     waive_an_untested_requirement(team)
     expect need(team) == "covered waived N-1 R-1 T-1"
 
@@ -566,7 +546,7 @@ test "a waiver doesn't hide a test that fails later" {
 
 test "a waiver accepts what fails later only where the next step has no `every`" {
   with_server(() => {
-    team = set_up_strict_tour()
+    team = set_up_tour()
     steps = `{'link':'leads-to','every':true},` + every_test.replace(",'every':true", "")
     body = quoted("\{'start':'need','steps':[{steps}]}")
     expect team.regulatory.put("/chains/first", body).status() == 200
@@ -584,7 +564,7 @@ test "a waiver accepts what fails later only where the next step has no `every`"
 
 test "a waiver doesn't hide what fails later behind another that doesn't count" {
   with_server(() => {
-    team = set_up_strict_tour()
+    team = set_up_tour()
     steps = `{'link':'leads-to','every':true},{'link':'needs','every':true},` + every_test
     for (path, body) in [
       ("/link-types/needs", quoted(`{'from':'requirement','to':'requirement','watches':{}}`)),
@@ -594,10 +574,10 @@ test "a waiver doesn't hide what fails later behind another that doesn't count" 
     }
 
     for n in 2..=4 { team.add_item("R-{n}", "requirement") }
-    connect(team, "needs", "R-1", "R-3")
-    connect(team, "verifies", "T-1", "R-3")
-    connect(team, "leads-to", "N-1", "R-2")
-    connect(team, "needs", "R-2", "R-4")
+    team.connect("needs", "R-1", "R-3")
+    team.connect("verifies", "T-1", "R-3")
+    team.connect("leads-to", "N-1", "R-2")
+    team.connect("needs", "R-2", "R-4")
     add_test(team, "T-2", "fail", "R-4")
 
     expect waive(team.reviewer, Ask { path: untested }).status() == 201
@@ -614,7 +594,7 @@ test "a waiver doesn't hide what fails later behind another that doesn't count" 
 
 test "a waiver doesn't outlast another failed run" {
   with_server(() => {
-    team = set_up_strict_tour()
+    team = set_up_tour()
     add_test(team, "T-2", "fail", "R-1")
     expect waive(team.reviewer).status() == 201
     team.set_field("R-1", "owner", "Ann")

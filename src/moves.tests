@@ -2,40 +2,28 @@
 import tasks
 import server/scenarios { Reply, TestClient, kill, start, wait }
 import ./scenes {
-  Rerun, Team, confirm_at, hire, move_links, quoted, set_up_strict_tour, set_up_team, with_server,
+  Rerun, Team, confirm_at, hire, move_links, quoted, set_up_tour, set_up_team, with_server,
 }
 
 with scenarios
 
-// N-1 leads to R-1, which T-1 and T-2 verify, and R-2 and R-3 refine. T-2 also verifies R-2.
-fn set_up_cases() -> Team {
-  team = set_up_team()
-  for (path, body) in [
-    ("/variants/icu", `{"title":"ICU pump"}`),
-    ("/link-types/leads-to", `{"from":"need","to":"requirement","watches":{"from":["text"]}}`),
-    ("/link-types/refines", `{"from":"requirement","to":"requirement","watches":{}}`),
-  ] {
-    expect team.regulatory.put(path, body).status() == 200
-  }
+// The tour without `strict`. T-2 also verifies R-1, and R-2 and R-3 refine it. R-2 has R-1's text,
+// and T-2 verifies that too. N-2 is like N-1, but for `icu`.
+fn set_up_replacement() -> Team {
+  team = set_up_tour(has_strict: false)
+  refines = `{"from":"requirement","to":"requirement","watches":{}}`
+  expect team.regulatory.put("/link-types/refines", refines).status() == 200
 
-  team.add_item("N-1", "need")
-  for_icu = `{"id":"N-2","item_type":"need","variants":["icu"],"fields":{"text":"first"}}`
-  expect team.engineer.post("/items", for_icu).status() == 201
-  for n in 1..=3 {
+  team.add_item("N-2", "need", `{'text':'Warn of a blockage'}`, "['icu']")
+  for n in 2..=3 {
     team.add_item("R-{n}", "requirement")
     team.add_item("T-{n}", "test")
   }
 
-  for (link_type, from, to) in [
-    ("leads-to", "N-1", "R-1"),
-    ("verifies", "T-1", "R-1"),
-    ("verifies", "T-2", "R-1"),
-    ("verifies", "T-2", "R-2"),
-    ("refines", "R-2", "R-1"),
-    ("refines", "R-3", "R-1"),
-  ] {
-    expect team.try_link(link_type, from, to).status() == 201
-  }
+  team.connect("verifies", "T-2", "R-1")
+  team.connect("verifies", "T-2", "R-2")
+  team.connect("refines", "R-2", "R-1")
+  team.connect("refines", "R-3", "R-1")
 
   for id in ["R-1", "R-2"] { team.set_field(id, "text", "second") }
   for ends in ["T-1/R-1", "T-2/R-1", "T-2/R-2"] {
@@ -75,7 +63,7 @@ const moved_links: List<Text> = [
 
 test "an engineer moves an item's links to its replacement" {
   with_server(() => {
-    team = set_up_cases()
+    team = set_up_replacement()
     reviewer = team.reviewer
     bo = hire(team.admin, "bo", "engineer")
     wait(1m)
@@ -158,7 +146,7 @@ test "an engineer moves an item's links to its replacement" {
 
 test "a suspect link stops an engineer's move, whether it would move or merge" {
   with_server(() => {
-    team = set_up_cases()
+    team = set_up_replacement()
     (first, last) = each(("T-1", "T-2"), ("T-2", "T-1"))
     team.set_field("R-1", "text", "third")
     expect confirm_at(team.reviewer, "/links/verifies/{first}/R-1", 1, 3).status() == 200
@@ -183,7 +171,7 @@ fn need_every_test(team: Team) {
 
 test "an open link stops a move, whether it would move or merge" {
   with_server(() => {
-    team = set_up_cases()
+    team = set_up_replacement()
     need_every_test(team)
     failed = each("T-1", "T-2")
     team.set_field(failed, "result", "fail")
@@ -203,7 +191,7 @@ test "an open link stops a move, whether it would move or merge" {
 
 test "an engineer who is also a reviewer moves no link that's open or suspect" {
   with_server(() => {
-    team = set_up_cases()
+    team = set_up_replacement()
     id = team.engineer.get("/me").text_at("id")
     expect team.admin.patch("/people/{id}", `{"roles":["engineer","reviewer"]}`).status() == 200
     need_every_test(team)
@@ -236,7 +224,7 @@ fn waive(team: Team, link_type: Str, from: Str, to: Str) {
 
 test "a waived link moves without its waiver, and the replacement keeps its own" {
   with_server(() => {
-    team = set_up_cases()
+    team = set_up_replacement()
     need_every_test(team)
     for id in ["T-1", "T-2"] {
       team.set_field(id, "result", "fail")
@@ -255,7 +243,7 @@ test "a waived link moves without its waiver, and the replacement keeps its own"
 
 test "a link that's waived in one variant and open in another stops a move" {
   with_server(() => {
-    team = set_up_cases()
+    team = set_up_replacement()
     need_every_test(team)
     team.set_field("T-1", "result", "fail")
     for id in ["T-1", "R-1"] {
@@ -270,7 +258,7 @@ test "a link that's waived in one variant and open in another stops a move" {
 
 test "the links that stay stop no move, even if they're suspect and open" {
   with_server(() => {
-    team = set_up_cases()
+    team = set_up_replacement()
     need_every_test(team)
     for (path, body) in [
       (
@@ -294,7 +282,7 @@ test "the links that stay stop no move, even if they're suspect and open" {
 
 test "moving links away and back gets no edit past a reviewer" {
   with_server(() => {
-    team = set_up_cases()
+    team = set_up_replacement()
     field = each("text", "owner")
     expect move_links(team.engineer, "R-1", "R-2").status() == 200
     team.set_field("R-1", field, "third")
@@ -313,7 +301,7 @@ test "moving links away and back gets no edit past a reviewer" {
 
 test "of two moves at the same time, one gets all of the links" (_: Rerun) {
   with_server(() => {
-    team = set_up_cases()
+    team = set_up_replacement()
     replies = simulate(
       only: [],
       () => tasks.all(
@@ -336,7 +324,7 @@ test "of two moves at the same time, one gets all of the links" (_: Rerun) {
 
 test "an edit that races with a move leaves the old link or the new one suspect" (_: Rerun) {
   with_server(() => {
-    team = set_up_cases()
+    team = set_up_replacement()
     (status, _) = simulate(
       only: [],
       () => tasks.all(
@@ -353,7 +341,7 @@ test "an edit that races with a move leaves the old link or the new one suspect"
 test "whatever fails, a move happens whole or not at all" {
   set_time_limit(120s)
   with_server(() => {
-    team = set_up_cases()
+    team = set_up_replacement()
     at_first = snapshot(team)
     reply = simulate(() => move_links(team.engineer, "R-1", "R-2"))
 
@@ -369,11 +357,11 @@ fn need_status(team: Team) -> Text {
 
 test "a move doesn't clear suspicion, whoever makes it" {
   with_server(() => {
-    team = set_up_strict_tour()
+    team = set_up_tour()
     both = hire(team.admin, "bo", "engineer")
     id = both.get("/me").text_at("id")
     expect team.admin.patch("/people/{id}", `{"roles":["engineer","reviewer"]}`).status() == 200
-    team.add_with("R-2", "requirement", `{'text':'Alarm in 60 s'}`)
+    team.add_item("R-2", "requirement", `{'text':'Alarm in 60 s'}`)
     team.set_field("N-1", "text", "Warn of any blockage")
 
     suspect = "409 suspect_link links/leads-to/N-1/R-1"
@@ -384,7 +372,7 @@ test "a move doesn't clear suspicion, whoever makes it" {
     expect move_links(team.reviewer, "R-1", "R-2").status() == 403
     expect need_status(team) == "suspect"
 
-    team.add_with("T-2", "test", `{'result':'fail'}`)
+    team.add_item("T-2", "test", `{'result':'fail'}`)
     expect team.try_link("verifies", "T-2", "R-1").status() == 201
     expect refusal(move_links(team.engineer, "R-1", "R-2")) == suspect
     expect confirm_at(team.reviewer, "/links/leads-to/N-1/R-1", 2, 1).status() == 200
@@ -412,8 +400,8 @@ fn expect_new_wording(team: Team, text: Str) {
 
 test "a move gets no new wording past review" {
   with_server(() => {
-    team = set_up_strict_tour()
-    team.add_with("R-2", "requirement", `{'text':'Alarm in 5 s'}`)
+    team = set_up_tour()
+    team.add_item("R-2", "requirement", `{'text':'Alarm in 5 s'}`)
     expect move_links(team.engineer, "R-1", "R-2").body == `{"moved":2,"merged":0}`
     expect_new_wording(team, "Alarm in 5 s")
 
@@ -443,9 +431,9 @@ test "a move gets no new wording past review" {
 
 test "a link stays current if it has the same wording, is merged or is made again" {
   with_server(() => {
-    team = set_up_strict_tour()
-    team.add_with("R-2", "requirement", `{'text':'Alarm in 60 s','owner':'Ann'}`)
-    team.add_with("R-3", "requirement", `{'text':'Alarm in 5 s'}`)
+    team = set_up_tour()
+    team.add_item("R-2", "requirement", `{'text':'Alarm in 60 s','owner':'Ann'}`)
+    team.add_item("R-3", "requirement", `{'text':'Alarm in 5 s'}`)
     for (id, replacement, counts) in [
       ("R-1", "R-2", `{"moved":2,"merged":0}`),
       ("R-2", "R-3", `{"moved":1,"merged":1}`),
@@ -494,8 +482,8 @@ test "a moved link is suspect exactly if it watches a value that differs at the 
 
 test "a moved link waits for the last edit of each watched field that differs, and no other" {
   with_server(() => {
-    team = set_up_strict_tour()
-    team.add_with("R-2", "requirement", `{'text':'Draft'}`)
+    team = set_up_tour()
+    team.add_item("R-2", "requirement", `{'text':'Draft'}`)
     team.set_field("R-2", "text", "Alarm in 5 s")
     team.set_field("R-2", "owner", "Ann")
     expect move_links(team.engineer, "R-1", "R-2").status() == 200
@@ -508,9 +496,9 @@ test "a moved link waits for the last edit of each watched field that differs, a
 
 test "until a moved link is confirmed, every old value at the replaced end is the old item's" {
   with_server(() => {
-    team = set_up_strict_tour()
+    team = set_up_tour()
     team.set_field("R-1", "owner", "Ann")
-    team.add_with("R-2", "requirement", `{'text':'Alarm in 5 s','owner':'Bo'}`)
+    team.add_item("R-2", "requirement", `{'text':'Alarm in 5 s','owner':'Bo'}`)
     expect move_links(team.engineer, "R-1", "R-2").status() == 200
 
     watch(team, "verifies", "test", `{'from':['run'],'to':['owner']}`)
@@ -525,8 +513,8 @@ test "until a moved link is confirmed, every old value at the replaced end is th
 
 test "new wording that races with a move is reviewed, whichever comes first" (_: Rerun) {
   with_server(() => {
-    team = set_up_strict_tour()
-    team.add_with("R-2", "requirement", `{'text':'Alarm in 60 s'}`)
+    team = set_up_tour()
+    team.add_item("R-2", "requirement", `{'text':'Alarm in 60 s'}`)
     _ = simulate(
       only: [],
       () => tasks.all(

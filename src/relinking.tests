@@ -1,25 +1,11 @@
 // Links that are removed and made again, on the model in README.md's tour.
 import tasks
 import server/scenarios { kill, start }
-import ./scenes { Rerun, Team, confirm_at, hire, set_up_team, with_server }
+import ./scenes { Rerun, Team, confirm_at, hire, set_up_tour, with_server }
 
 with scenarios
 
 const link_path = "/links/verifies/T-1/R-1"
-
-fn set_up_tour() -> Team {
-  team = set_up_team()
-  leads_to = `{"from":"need","to":"requirement","watches":{"from":["text"]}}`
-  expect team.regulatory.put("/link-types/leads-to", leads_to).status() == 200
-  team.add_item("N-1", "need")
-  team.add_item("T-1", "test")
-  requirement =
-    `{"id":"R-1","item_type":"requirement","variants":["home"],"fields":{"text":"Alarm in 60 s"}}`
-  expect team.engineer.post("/items", requirement).status() == 201
-  expect team.try_link("leads-to", "N-1", "R-1").status() == 201
-  expect make_link(team) == "current"
-  team
-}
 
 // Returns the status that the link starts with.
 fn make_link(team: Team) -> Text {
@@ -39,7 +25,7 @@ fn need_status(team: Team) -> Text {
 
 test "a link that's made again waits for a review of what changed" {
   with_server(() => {
-    team = set_up_tour()
+    team = set_up_tour(has_strict: false)
     Team { regulatory, engineer, reviewer, .. } = team
 
     // A watched field is edited while the link is away.
@@ -115,7 +101,7 @@ test "a link that's made again waits for a review of what changed" {
 
 test "a removed link blocks no change to the model, and outlasts its link type" {
   with_server(() => {
-    team = set_up_tour()
+    team = set_up_tour(has_strict: false)
     expect team.engineer.delete(link_path).status() == 204
     for path in ["/chains/verified", "/link-types/verifies"] {
       expect team.regulatory.delete(path).status() == 204
@@ -136,7 +122,7 @@ test "a removed link blocks no change to the model, and outlasts its link type" 
 
 test "an edit that races with removing a link and making it again leaves it suspect" (_: Rerun) {
   with_server(() => {
-    team = set_up_tour()
+    team = set_up_tour(has_strict: false)
     _ = simulate(
       only: [],
       () => tasks.all(
@@ -155,7 +141,7 @@ test "an edit that races with removing a link and making it again leaves it susp
 test "whatever fails, a suspect link that's removed is remembered" {
   set_time_limit(120s)
   with_server(() => {
-    team = set_up_tour()
+    team = set_up_tour(has_strict: false)
     team.set_field("R-1", "text", "Alarm in 30 s")
     _ = simulate(() => team.reviewer.delete(link_path))
 

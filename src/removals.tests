@@ -1,6 +1,6 @@
 // The list of removed links, on the model in README.md's tour.
 import server/scenarios { Reply, kill, start, wait }
-import ./scenes { Team, confirm_at, move_links, set_up_strict_tour, with_server }
+import ./scenes { Team, confirm_at, move_links, set_up_tour, with_server }
 
 with scenarios
 
@@ -33,7 +33,7 @@ fn removals(team: Team, query: Str = "") -> List<Text> {
 
 test "a reviewer can read every removal, even of a deleted item's links" {
   with_server(() => {
-    team = set_up_strict_tour()
+    team = set_up_tour()
     Team { engineer, reviewer, .. } = team
     expect reviewer.get("/removals").body == `{"removals":[]}`
 
@@ -62,7 +62,7 @@ test "a reviewer can read every removal, even of a deleted item's links" {
       expect reply.text_at("error") == "invalid" and reply.text_at("field") == "item"
     }
 
-    team.add_with("T-2", "test", `{'result':'pass'}`)
+    team.add_item("T-2", "test", `{'result':'pass'}`)
     expect move_links(engineer, "T-1", "T-2").status() == 200
     team.set_field("R-1", "text", "Alarm in 30 s")
     expect reviewer.delete("/links/verifies/T-2/R-1").status() == 204
@@ -136,13 +136,12 @@ fn ends_of(link: Str) -> Str { link.cut_text(`"status"`).0 }
 test "the removals are exactly the links that have left the list of links" (actions: Actions) {
   set_time_limit(120s)
   with_server(() => {
-    team = set_up_strict_tour()
+    team = set_up_tour(has_strict: false)
     for (id, item_type) in [("N-2", "need"), ("R-2", "requirement")] {
       team.add_item(id, item_type)
     }
 
-    team.add_with("T-2", "test", `{'result':'pass'}`)
-    expect team.regulatory.delete("/chains/strict").status() == 204
+    team.add_item("T-2", "test", `{'result':'pass'}`)
 
     var kept = List<Text>()
     for action in actions {

@@ -41,11 +41,11 @@ pub data Team {
   reviewer: TestClient,
 }
 
-// Hires one person for each role, and has regulatory staff define an infusion pump's model.
-pub fn set_up_team(prefix: Str = "") -> Team {
+// Hires one person for each role, and has regulatory staff put each of the definitions at its path.
+pub fn set_up_team(prefix: Str = "", definitions: [(Text, Text)] = pump_model) -> Team {
   admin = log_in("admin")
   regulatory = hire(admin, "{prefix}reg", "regulatory")
-  for (path, body) in pump_model { expect regulatory.put(path, body).status() == 200 }
+  for (path, body) in definitions { expect regulatory.put(path, body).status() == 200 }
 
   Team {
     admin,
@@ -55,6 +55,7 @@ pub fn set_up_team(prefix: Str = "") -> Team {
   }
 }
 
+// Here `leads-to` watches both of its ends, so one edit can mark links of two types.
 const pump_model: List<(Text, Text)> = [
   ("/variants/home", `{"title":"Home pump"}`),
   ("/variants/clinic", `{"title":"Clinic pump"}`),
@@ -72,13 +73,54 @@ const pump_model: List<(Text, Text)> = [
   ),
 ]
 
+// The model in README.md's tour, with two more variants and two more fields in a test.
+const tour_model: List<(Text, Text)> = [
+  ("/variants/home", `{"title":"Home pump"}`),
+  ("/variants/clinic", `{"title":"Clinic pump"}`),
+  ("/variants/icu", `{"title":"ICU pump"}`),
+  ("/item-types/need", `{"fields":{"text":{"required":true}}}`),
+  ("/item-types/requirement", `{"fields":{"text":{"required":true},"owner":{}}}`),
+  ("/item-types/test", `{"fields":{"result":{"choices":["pass","fail"]},"text":{},"run":{}}}`),
+  ("/link-types/leads-to", `{"from":"need","to":"requirement","watches":{"from":["text"]}}`),
+  ("/link-types/verifies", `{"from":"test","to":"requirement","watches":{"to":["text"]}}`),
+  (
+    "/chains/verified",
+    `{"start":"need","steps":[{"link":"leads-to"},{"link":"verifies","backward":true,"requires":{"result":"pass"}}]}`,
+  ),
+]
+
+const strict_chain = `{"start":"need","steps":[{"link":"leads-to","every":true},{"link":"verifies","backward":true,"requires":{"result":"pass"},"every":true}]}`
+
+// README.md's tour before any edit. N-1 leads to R-1, which T-1 verifies. Without the chain
+// `strict`, no link is ever open.
+pub fn set_up_tour(has_strict: Bool = true, variants: Str = "['home']") -> Team {
+  team = set_up_team(definitions: tour_model)
+  if has_strict {
+    expect team.regulatory.put("/chains/strict", strict_chain).status() == 200
+  }
+
+  team.add_item("N-1", "need", `{'text':'Warn of a blockage'}`, variants)
+  team.add_item("R-1", "requirement", `{'text':'Alarm in 60 s'}`, variants)
+  team.add_item("T-1", "test", `{'result':'pass'}`, variants)
+  team.connect("leads-to", "N-1", "R-1")
+  team.connect("verifies", "T-1", "R-1")
+  team
+}
+
 // A refusal's status and the field that it names, as in "400 steps[0].link".
 pub fn refused(reply: Reply) -> Text { "{reply.status()} {reply.text_at("field")}" }
 
-// Adds an item for the home pump. A test starts with a passing result.
-pub fn Team.add_item(self, id: Str, item_type: Str) {
-  result = if item_type == "test" { ",'result':'pass'" } else { "" }
-  body = "\{'id':'{id}','item_type':'{item_type}','variants':['home'],'fields':\{'text':'first'{result}}}"
+// Unless `fields` are given, the item's text is "first", and a test has a passing result.
+pub fn Team.add_item(
+  self,
+  id: Str,
+  item_type: Str,
+  fields: Str? = none,
+  variants: Str = "['home']",
+) {
+  usual = if item_type == "test" { `{'text':'first','result':'pass'}` } else { `{'text':'first'}` }
+  body =
+    "\{'id':'{id}','item_type':'{item_type}','variants':{variants},'fields':{fields else usual}}"
   expect @engineer.post("/items", quoted(body)).status() == 201
 }
 
@@ -91,13 +133,20 @@ pub fn Team.try_link(self, link_type: Str, from: Str, to: Str) -> Reply {
   @engineer.post("/links", quoted("\{'link_type':'{link_type}','from':'{from}','to':'{to}'}"))
 }
 
+// Makes a link, which has to start current and unconfirmed.
+pub fn Team.connect(self, link_type: Str, from: Str, to: Str) {
+  reply = @try_link(link_type, from, to)
+  expect reply.status() == 201 and reply.text_at("status") == "current"
+  expect not reply.contains("confirmed")
+}
+
 // Adds the need {prefix}N, which leads to the requirement {prefix}R, which {prefix}T verifies.
 pub fn Team.add_chain(self, prefix: Str = "") {
   @add_item("{prefix}N", "need")
   @add_item("{prefix}R", "requirement")
   @add_item("{prefix}T", "test")
-  expect @try_link("leads-to", "{prefix}N", "{prefix}R").status() == 201
-  expect @try_link("verifies", "{prefix}T", "{prefix}R").status() == 201
+  @connect("leads-to", "{prefix}N", "{prefix}R")
+  @connect("verifies", "{prefix}T", "{prefix}R")
 }
 
 // The statuses of the two links that `add_chain` makes, as in "current suspect".
@@ -112,33 +161,4 @@ pub fn confirm_at(client: TestClient, path: Str, from: Int, to: Int) -> Reply {
 
 pub fn move_links(client: TestClient, id: Str, replacement: Str) -> Reply {
   client.post("/items/{id}/move-links", quoted("\{'replacement':'{replacement}'}"))
-}
-
-// Adds an item for the home pump, with fields such as `{'result':'fail'}`.
-pub fn Team.add_with(self, id: Str, item_type: Str, fields: Str) {
-  body = "\{'id':'{id}','item_type':'{item_type}','variants':['home'],'fields':{fields}}"
-  expect @engineer.post("/items", quoted(body)).status() == 201
-}
-
-// README.md's tour before any edit, with its `strict` chain, the variant `icu` and a test's `run`.
-pub fn set_up_strict_tour() -> Team {
-  team = set_up_team()
-  for (path, body) in [
-    ("/variants/icu", `{"title":"ICU pump"}`),
-    ("/item-types/test", `{"fields":{"result":{"choices":["pass","fail"]},"run":{}}}`),
-    ("/link-types/leads-to", `{"from":"need","to":"requirement","watches":{"from":["text"]}}`),
-    (
-      "/chains/strict",
-      `{"start":"need","steps":[{"link":"leads-to","every":true},{"link":"verifies","backward":true,"requires":{"result":"pass"},"every":true}]}`,
-    ),
-  ] {
-    expect team.regulatory.put(path, body).status() == 200
-  }
-
-  team.add_with("N-1", "need", `{'text':'Warn of a blockage'}`)
-  team.add_with("R-1", "requirement", `{'text':'Alarm in 60 s'}`)
-  team.add_with("T-1", "test", `{'result':'pass'}`)
-  expect team.try_link("leads-to", "N-1", "R-1").status() == 201
-  expect team.try_link("verifies", "T-1", "R-1").status() == 201
-  team
 }
