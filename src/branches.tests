@@ -2,7 +2,7 @@
 import tasks
 import server/scenarios { Reply, TestClient, kill, start }
 import ./scenes {
-  Rerun, Team, confirm_at, hire, move_links, quoted, refused, set_up_tour, with_server,
+  Rerun, Team, confirm_at, hire, move_links, quoted, refused, set_up_tour, waive, with_server,
 }
 
 with scenarios
@@ -10,6 +10,8 @@ with scenarios
 const leading = "/links/leads-to/N-1/R-1"
 const passing = "/links/verifies/T-1/R-1"
 const failing = "/links/verifies/T-2/R-1"
+
+const unedited = `{"from":1,"to":1}`
 
 // The tour for both `home` and `icu`, in which T-2 also verifies R-1, and fails. Besides `strict`,
 // the chain `mixed` has `every` on its last step, and `loose` on neither.
@@ -27,11 +29,9 @@ fn set_up_failure() -> Team {
   team
 }
 
-fn page(team: Team, path: Str = "strict/home") -> Reply { team.reviewer.get("/coverage/{path}") }
-
 // N-1's status and evidence, as in "covered N-1 R-1 T-1" or "suspect waived N-1 R-1 T-1".
 fn need(team: Team, path: Str = "strict/home") -> Text {
-  shown = page(team, path)
+  shown = team.coverage(path)
   var words: List<Text> = [shown.text_at("rows.0.status")]
   if shown.json_at("rows.0.waived") != "false" { words.push("waived") }
   if shown.contains(`"evidence"`) {
@@ -59,11 +59,11 @@ test "one failed test leaves a need uncovered, if its step needs every branch" {
     }
 
     expect need(team) == "uncovered"
-    expect page(team).json_at("totals")
+    expect team.coverage("strict/home").json_at("totals")
       == `{"total":1,"covered":0,"suspect":0,"uncovered":1,"waived":0}`
     expect need(team, "loose/home") == "covered N-1 R-1 T-1"
     for path in ["strict/home", "loose/home"] {
-      expect page(team, path).json_at("rows.0.stops") == "[{failed_stop}]"
+      expect team.coverage(path).json_at("rows.0.stops") == "[{failed_stop}]"
     }
   })
 }
@@ -80,22 +80,6 @@ test "a suspect row's evidence has a suspect link, even beside a chain of curren
     expect confirm_at(team.reviewer, failing, 2, 2).status() == 200
     expect need(team) == "covered N-1 R-1 T-1"
   })
-}
-
-// A request for a waiver. Its revisions are the present ones, unless it gives others.
-data Ask {
-  path: Text = failing,
-  variant: Text = "home",
-  reason: Text = "The rig was faulty",
-  revisions: Text? = none,
-}
-
-fn waive(client: TestClient, ask: Ask = Ask {}) -> Reply {
-  [_, _, link_type, from, to] = ask.path.split('/').list() else panic("not a link's path")
-  revisions = ask.revisions else client.get(ask.path).json_at("revisions")
-  link = "'link_type':'{link_type}','from':'{from}','to':'{to}'"
-  body = "\{{link},'variant':'{ask.variant}','reason':'{ask.reason}','revisions':{revisions}}"
-  client.post("/waivers", quoted(body))
 }
 
 // A refusal's status and code, as in "409 stale".
@@ -117,40 +101,39 @@ test "only a reviewer waives a link, if it's current, open and as they saw it" {
     team = set_up_failure()
     reviewer = team.reviewer
     for other in [team.engineer, team.regulatory, team.admin] {
-      expect waive(other).status() == 403
+      expect waive(other, failing).status() == 403
     }
 
     for reason in ["", " ", "a".repeat(2_001), "é".repeat(1_001)] {
-      expect refused(waive(reviewer, Ask { reason })) == "400 reason"
+      expect refused(waive(reviewer, failing, reason: reason)) == "400 reason"
     }
 
-    first = `{"from":1,"to":1}`
-    expect refused(waive(reviewer, Ask { variant: "hom" })) == "400 variant"
+    expect refused(waive(reviewer, failing, "hom")) == "400 variant"
     for path in ["/links/verifies/R-1/T-2", "/links/verifies/T-9/R-1", "/links/checks/T-2/R-1"] {
-      expect code_of(waive(reviewer, Ask { path, revisions: first })) == "400 invalid"
+      expect code_of(waive(reviewer, path, revisions: unedited)) == "400 invalid"
     }
 
-    expect code_of(waive(reviewer, Ask { path: passing })) == "409 not_open"
-    expect code_of(waive(reviewer, Ask { variant: "clinic" })) == "409 not_open"
+    expect code_of(waive(reviewer, passing)) == "409 not_open"
+    expect code_of(waive(reviewer, failing, "clinic")) == "409 not_open"
     team.set_field("R-1", "owner", "Ann")
-    for revisions in [first, `{"from":2,"to":2}`, `{"from":0,"to":2}`] {
-      expect code_of(waive(reviewer, Ask { revisions })) == "409 stale"
+    for revisions in [unedited, `{"from":2,"to":2}`, `{"from":0,"to":2}`] {
+      expect code_of(waive(reviewer, failing, revisions: revisions)) == "409 stale"
     }
 
     team.set_field("R-1", "text", "Alarm in 30 s")
-    expect code_of(waive(reviewer)) == "409 suspect_link"
+    expect code_of(waive(reviewer, failing)) == "409 suspect_link"
     expect confirm_at(reviewer, failing, 1, 3).status() == 200
     expect listed(team).is_empty()
 
     reason = "a".repeat(2_000)
-    given = waive(reviewer, Ask { reason })
+    given = waive(reviewer, failing, reason: reason)
     expect given.status() == 201
       and team.regulatory.get("/waivers").json_at("waivers.0") == given.body
     fields = ["link_type", "from", "to", "variant", "reason", "made.by", "status"]
     expect fields.map(field => given.text_at(field)).join(" ")
       == "verifies T-2 R-1 home {reason} rev active"
     expect given.json_at("revisions") == `{"from":1,"to":3}` and given.is_time_near("made.at", 0s)
-    expect code_of(waive(reviewer)) == "409 taken"
+    expect code_of(waive(reviewer, failing)) == "409 taken"
   })
 }
 
@@ -158,14 +141,14 @@ test "waivers are listed oldest first, by variant and status, and withdrawn one 
   with_server(() => {
     team = set_up_failure()
     reviewer = team.reviewer
-    first = waive(reviewer).text_at("id")
-    second = waive(reviewer, Ask { variant: "icu" }).text_at("id")
+    first = waive(reviewer, failing).text_at("id")
+    second = waive(reviewer, failing, "icu").text_at("id")
     expect team.engineer.delete("/waivers/{first}").status() == 403
     expect reviewer.delete("/waivers/nothing").status() == 404
     expect reviewer.delete("/waivers/{first}").status() == 204
 
     // The ended one doesn't stand for the one that takes its place.
-    third = waive(reviewer).text_at("id")
+    third = waive(reviewer, failing).text_at("id")
     expect code_of(reviewer.delete("/waivers/{first}")) == "409 ended"
     expect listed(team) == ["ended", "active", "active"]
 
@@ -213,11 +196,10 @@ test "an edit ends just the waivers that relied on what it changed, for good" {
 
   with_server(() => {
     team = set_up_failure()
-    for ask in [Ask {}, Ask { path: leading, variant: "icu" }] {
-      expect waive(team.reviewer, ask).status() == 201
+    for (path, variant) in [(failing, "home"), (leading, "icu"), (failing, "icu")] {
+      expect waive(team.reviewer, path, variant).status() == 201
     }
 
-    expect waive(team.reviewer, Ask { variant: "icu" }).status() == 201
     for body in [change, undo] {
       expect team.engineer.patch("/items/{id}", body).status() == 200
       [home, upper, icu] = listed(team) else panic("three were given")
@@ -229,7 +211,7 @@ test "an edit ends just the waivers that relied on what it changed, for good" {
 test "an edit ends a waiver if any chain now requires anything of that end of the link" {
   with_server(() => {
     team = set_up_failure()
-    expect waive(team.reviewer).status() == 201
+    expect waive(team.reviewer, failing).status() == 201
 
     // This requires an owner of a requirement, but along another link type.
     owned = `{"start":"need","steps":[{"link":"leads-to","requires":{"owner":"Ann"}}]}`
@@ -256,8 +238,11 @@ test "an edit ends a waiver if any chain now requires anything of that end of th
 test "removing a link ends its waivers, which are kept and block nothing" {
   with_server(() => {
     team = set_up_failure()
-    expect waive(team.reviewer, Ask { path: leading }).status() == 201
-    for variant in ["home", "icu"] { expect waive(team.reviewer, Ask { variant }).status() == 201 }
+    expect waive(team.reviewer, leading).status() == 201
+    for variant in ["home", "icu"] {
+      expect waive(team.reviewer, failing, variant).status() == 201
+    }
+
     expect team.engineer.delete(failing).status() == 204
     expect listed(team) == ["active", "ended", "ended"]
 
@@ -303,7 +288,7 @@ fn try_to_hide_the_failure(team: Team) {
 
 // The reviewer waives the failed test, which covers the need in that variant alone.
 fn waive_the_failure(team: Team) {
-  given = waive(team.reviewer)
+  given = waive(team.reviewer, failing)
   expect given.status() == 201 and given.text_at("status") == "active"
   for round in 0..2 {
     if round == 1 {
@@ -311,10 +296,10 @@ fn waive_the_failure(team: Team) {
       start([])
     }
 
-    expect waive(team.reviewer).status() == 409
+    expect waive(team.reviewer, failing).status() == 409
     expect need(team) == "covered waived N-1 R-1 T-1"
-    expect page(team).json_at("rows.0.stops") == "[{failed_stop}]"
-    expect page(team).json_at("totals")
+    expect team.coverage("strict/home").json_at("rows.0.stops") == "[{failed_stop}]"
+    expect team.coverage("strict/home").json_at("totals")
       == `{"total":1,"covered":1,"suspect":0,"uncovered":0,"waived":1}`
     expect need(team, "loose/home") == "covered N-1 R-1 T-1"
     expect need(team, "strict/icu") == "uncovered"
@@ -329,8 +314,8 @@ fn change_the_result(team: Team) {
   expect listed(team) == ["ended"] and need(team) == "covered N-1 R-1 T-1"
   team.set_field("T-2", "result", "fail")
   expect need(team) == "uncovered"
-  expect waive(team.reviewer, Ask { revisions: `{"from":1,"to":1}` }).status() == 409
-  expect waive(team.reviewer, Ask { revisions: `{"from":3,"to":2}` }).status() == 201
+  expect waive(team.reviewer, failing, revisions: unedited).status() == 409
+  expect waive(team.reviewer, failing, revisions: `{"from":3,"to":2}`).status() == 201
   expect need(team) == "covered waived N-1 R-1 T-1"
 }
 
@@ -339,10 +324,10 @@ fn change_the_requirement(team: Team) {
   team.set_field("R-1", "text", "Alarm in 30 s")
   for path in [passing, failing] { expect reviewer.get(path).text_at("status") == "suspect" }
   expect listed(team) == ["ended", "ended"] and need(team) == "uncovered"
-  expect waive(reviewer).status() == 409
+  expect waive(reviewer, failing).status() == 409
   expect confirm_at(reviewer, failing, 3, 3).status() == 200
   expect need(team) == "uncovered"
-  expect waive(reviewer).status() == 201
+  expect waive(reviewer, failing).status() == 201
   expect need(team) == "suspect waived N-1 R-1 T-1"
   expect confirm_at(reviewer, passing, 1, 3).status() == 200
   expect need(team) == "covered waived N-1 R-1 T-1"
@@ -361,12 +346,12 @@ fn add_a_requirement(team: Team) {
   team.add_item("R-2", "requirement", `{'text':'Stop the flow'}`)
   team.connect("leads-to", "N-1", "R-2")
   expect need(team) == "uncovered"
-  expect page(team).json_at("rows.0.stops")
+  expect team.coverage("strict/home").json_at("rows.0.stops")
     == "[{failed_stop}," + `{"path":["N-1","R-2"],"link_type":"verifies","reason":"no_link"}]`
   expect need(team, "mixed/home") == "covered waived N-1 R-1 T-1"
 
   expect blocker(team.engineer.delete(path)) == path
-  expect waive(team.reviewer, Ask { path }).status() == 201
+  expect waive(team.reviewer, path).status() == 201
   expect need(team) == "covered waived N-1 R-1 T-1"
   expect team.engineer.delete(path).status() == 204
   team.connect("leads-to", "N-1", "R-2")
@@ -408,7 +393,7 @@ test "a waived branch is left out only while it's uncovered, and hides no failur
     team.add_item("R-2", "requirement", `{'text':'Stop the flow'}`)
     team.connect("leads-to", "N-1", "R-2")
     team.connect("verifies", "T-1", "R-2")
-    expect waive(team.reviewer, Ask { path: leading }).status() == 201
+    expect waive(team.reviewer, leading).status() == 201
     expect need(team) == "uncovered"
 
     team.set_field("T-2", "result", "pass")
@@ -459,7 +444,7 @@ test "whatever fails, an edit and the end of its waiver are saved together" {
   set_time_limit(120s)
   with_server(() => {
     team = set_up_failure()
-    expect waive(team.reviewer).status() == 201
+    expect waive(team.reviewer, failing).status() == 201
     reply = simulate(() => team.engineer.patch("/items/T-2", `{"fields":{"result":null}}`))
 
     is_saved = team.reviewer.get("/items/T-2").int_at("revision") == 2
@@ -469,16 +454,14 @@ test "whatever fails, an edit and the end of its waiver are saved together" {
   })
 }
 
-const at_first = Ask { revisions: `{"from":1,"to":1}` }
-
 test "waivers that race with an edit and each other leave none active" (_: Rerun) {
   with_server(() => {
     team = set_up_failure()
     (first, second, _) = simulate(
       only: [],
       () => tasks.all(
-        () => waive(team.reviewer, at_first).status(),
-        () => waive(team.reviewer, at_first).status(),
+        () => waive(team.reviewer, failing, revisions: unedited).status(),
+        () => waive(team.reviewer, failing, revisions: unedited).status(),
         () => team.set_field("R-1", "text", "Alarm in 30 s"),
       ),
     )
@@ -492,8 +475,8 @@ test "waivers that race with an edit and each other leave none active" (_: Rerun
 test "a removal that races with a withdrawal works only if it comes first" (_: Rerun) {
   with_server(() => {
     team = set_up_failure()
-    id = waive(team.reviewer, at_first).text_at("id")
-    expect waive(team.reviewer, Ask { ..at_first, variant: "icu" }).status() == 201
+    id = waive(team.reviewer, failing, revisions: unedited).text_at("id")
+    expect waive(team.reviewer, failing, "icu", revisions: unedited).status() == 201
     statuses = simulate(
       only: [],
       () => tasks.all(
@@ -514,7 +497,7 @@ const every_test = `{'link':'verifies','backward':true,'requires':{'result':'pas
 fn waive_an_untested_requirement(team: Team) {
   team.add_item("R-2", "requirement", `{'text':'Stop the flow'}`)
   team.connect("leads-to", "N-1", "R-2")
-  expect waive(team.reviewer, Ask { path: untested, reason: "Not tested yet" }).status() == 201
+  expect waive(team.reviewer, untested, reason: "Not tested yet").status() == 201
 }
 
 fn add_test(team: Team, id: Str, result: Str, requirement: Str) {
@@ -530,15 +513,16 @@ test "a waiver doesn't hide a test that fails later" {
 
     add_test(team, "T-2", "fail", "R-2")
     expect need(team) == "uncovered"
-    expect page(team).json_at("rows.0.stops") == "[{failed_stop.replace("R-1", "R-2")}]"
+    expect team.coverage("strict/home").json_at("rows.0.stops")
+      == "[{failed_stop.replace("R-1", "R-2")}]"
     expect listed(team) == ["active"]
-    expect code_of(waive(team.reviewer, Ask { path: untested })) == "409 taken"
+    expect code_of(waive(team.reviewer, untested)) == "409 taken"
     expect blocker(team.engineer.delete(untested)) == untested
     expect blocker(team.engineer.patch("/items/N-1", `{"variants":["icu"]}`)) == untested
     team.add_item("N-2", "need")
     expect blocker(move_links(team.engineer, "N-1", "N-2")) == untested
 
-    expect waive(team.reviewer, Ask { path: failed_later }).status() == 201
+    expect waive(team.reviewer, failed_later).status() == 201
     expect need(team) == "covered waived N-1 R-1 T-1"
     expect team.engineer.delete(untested).status() == 204
   })
@@ -557,7 +541,7 @@ test "a waiver accepts what fails later only where the next step has no `every`"
 
     add_test(team, "T-3", "pass", "R-2")
     expect need(team, "first/home") == "covered N-1 R-1 T-1" and need(team) == "uncovered"
-    expect waive(team.reviewer, Ask { path: failed_later }).status() == 201
+    expect waive(team.reviewer, failed_later).status() == 201
     expect need(team) == "covered waived N-1 R-1 T-1"
   })
 }
@@ -580,10 +564,10 @@ test "a waiver doesn't hide what fails later behind another that doesn't count" 
     team.connect("needs", "R-2", "R-4")
     add_test(team, "T-2", "fail", "R-4")
 
-    expect waive(team.reviewer, Ask { path: untested }).status() == 201
-    second = waive(team.reviewer, Ask { path: "/links/needs/R-2/R-4" }).text_at("id")
+    expect waive(team.reviewer, untested).status() == 201
+    second = waive(team.reviewer, "/links/needs/R-2/R-4").text_at("id")
     expect need(team, "deep/home") == "uncovered"
-    expect waive(team.reviewer, Ask { path: "/links/verifies/T-2/R-4" }).status() == 201
+    expect waive(team.reviewer, "/links/verifies/T-2/R-4").status() == 201
     expect need(team, "deep/home") == "covered waived N-1 R-1 R-3 T-1"
 
     expect team.reviewer.delete("/waivers/{second}").status() == 204
@@ -596,7 +580,7 @@ test "a waiver doesn't outlast another failed run" {
   with_server(() => {
     team = set_up_tour()
     add_test(team, "T-2", "fail", "R-1")
-    expect waive(team.reviewer).status() == 201
+    expect waive(team.reviewer, failing).status() == 201
     team.set_field("R-1", "owner", "Ann")
     team.set_field("T-2", "result", "fail")
     expect team.engineer.patch("/items/T-2", `{"variants":["home","icu"]}`).status() == 200

@@ -2,7 +2,7 @@
 import tasks
 import server/scenarios { Reply, TestClient, kill, start, wait }
 import ./scenes {
-  Rerun, Team, confirm_at, hire, move_links, quoted, set_up_tour, set_up_team, with_server,
+  Rerun, Team, confirm_at, hire, move_links, quoted, set_up_tour, set_up_team, waive, with_server,
 }
 
 with scenarios
@@ -214,24 +214,16 @@ test "an engineer who is also a reviewer moves no link that's open or suspect" {
   })
 }
 
-// Waives the link for `home`, at its items' present revisions.
-fn waive(team: Team, link_type: Str, from: Str, to: Str) {
-  revisions = team.reviewer.get("/links/{link_type}/{from}/{to}").json_at("revisions")
-  link = "'link_type':'{link_type}','from':'{from}','to':'{to}'"
-  body = quoted("\{{link},'variant':'home','reason':'The rig was faulty','revisions':{revisions}}")
-  expect team.reviewer.post("/waivers", body).status() == 201
-}
-
 test "a waived link moves without its waiver, and the replacement keeps its own" {
   with_server(() => {
     team = set_up_replacement()
     need_every_test(team)
     for id in ["T-1", "T-2"] {
       team.set_field(id, "result", "fail")
-      waive(team, "verifies", id, "R-1")
+      expect waive(team.reviewer, "/links/verifies/{id}/R-1").status() == 201
     }
 
-    waive(team, "verifies", "T-2", "R-2")
+    expect waive(team.reviewer, "/links/verifies/T-2/R-2").status() == 201
     expect move_links(team.engineer, "R-1", "R-2").body == `{"moved":3,"merged":1}`
     shown = team.reviewer.get("/waivers")
     expect List.filled_by(shown.int_at("waivers.size"), at => shown.text_at("waivers.{at}.status"))
@@ -250,7 +242,7 @@ test "a link that's waived in one variant and open in another stops a move" {
       expect team.engineer.patch("/items/{id}", `{"variants":["home","icu"]}`).status() == 200
     }
 
-    waive(team, "verifies", "T-1", "R-1")
+    expect waive(team.reviewer, "/links/verifies/T-1/R-1").status() == 201
     expect refusal(move_links(team.engineer, "R-1", "R-2"))
       == "409 open_branch links/verifies/T-1/R-1"
   })
@@ -351,10 +343,6 @@ test "whatever fails, a move happens whole or not at all" {
   })
 }
 
-fn need_status(team: Team) -> Text {
-  team.reviewer.get("/coverage/strict/home").text_at("rows.0.status")
-}
-
 test "a move doesn't clear suspicion, whoever makes it" {
   with_server(() => {
     team = set_up_tour()
@@ -370,7 +358,7 @@ test "a move doesn't clear suspicion, whoever makes it" {
     }
 
     expect move_links(team.reviewer, "R-1", "R-2").status() == 403
-    expect need_status(team) == "suspect"
+    expect team.need_status("strict/home") == "suspect"
 
     team.add_item("T-2", "test", `{'result':'fail'}`)
     expect team.try_link("verifies", "T-2", "R-1").status() == 201
@@ -388,14 +376,11 @@ test "a move doesn't clear suspicion, whoever makes it" {
 
 const moved_test = "/links/verifies/T-1/R-2"
 
-// The link's changes, with single quotes in place of double ones.
-fn changes(team: Team, path: Str = moved_test) -> Text {
-  team.reviewer.get(path).json_at("changes").replace("\"", "'")
-}
-
 fn expect_new_wording(team: Team, text: Str) {
-  expect links(team, "status=suspect") == ["verifies/T-1/R-2"] and need_status(team) == "suspect"
-  expect changes(team) == "[\{'item':'R-2','field':'text','was':'Alarm in 60 s','now':'{text}'}]"
+  expect links(team, "status=suspect") == ["verifies/T-1/R-2"]
+    and team.need_status("strict/home") == "suspect"
+  expect team.changes(moved_test)
+    == "[\{'item':'R-2','field':'text','was':'Alarm in 60 s','now':'{text}'}]"
 }
 
 test "a move gets no new wording past review" {
@@ -420,11 +405,11 @@ test "a move gets no new wording past review" {
     expect_new_wording(team, "Alarm in 4 s")
     expect confirm_at(team.reviewer, moved_test, 1, 1).status() == 409
     expect confirm_at(team.reviewer, moved_test, 1, 2).status() == 200
-    expect need_status(team) == "covered"
+    expect team.need_status("strict/home") == "covered"
 
     // Once it's confirmed, the old item no longer comes into it.
     team.set_field("R-2", "text", "Alarm in 3 s")
-    expect changes(team)
+    expect team.changes(moved_test)
       == `[{'item':'R-2','field':'text','was':'Alarm in 4 s','now':'Alarm in 3 s'}]`
   })
 }
@@ -445,7 +430,7 @@ test "a link stays current if it has the same wording, is merged or is made agai
 
       expect move_links(team.engineer, id, replacement).body == counts
       expect links(team).size == 2 and links(team, "status=current").size == 2
-      expect need_status(team) == "covered"
+      expect team.need_status("strict/home") == "covered"
     }
   })
 }
@@ -474,7 +459,7 @@ test "a moved link is suspect exactly if it watches a value that differs at the 
     expect move_links(team.engineer, "R-1", "R-2").body == `{"moved":2,"merged":0}`
     change = "[\{'item':'R-2','field':'owner','was':{was},'now':{now}}]"
     for (replaced_end, ends) in [("from", "R-2/R-3"), ("to", "R-3/R-2")] {
-      expect changes(team, "/links/refines/{ends}")
+      expect team.changes("/links/refines/{ends}")
         == if replaced_end == end and was != now { change } else { "[]" }
     }
   })
@@ -504,7 +489,7 @@ test "until a moved link is confirmed, every old value at the replaced end is th
     watch(team, "verifies", "test", `{'from':['run'],'to':['owner']}`)
     for id in ["R-1", "R-2"] { team.set_field(id, "owner", "Cy") }
     team.set_field("T-1", "run", "2")
-    expect changes(team)
+    expect team.changes(moved_test)
       == `[{'item':'T-1','field':'run','was':null,'now':'2'},`
         + `{'item':'R-2','field':'text','was':'Alarm in 60 s','now':'Alarm in 5 s'},`
         + `{'item':'R-2','field':'owner','was':'Ann','now':'Cy'}]`

@@ -14,15 +14,6 @@ fn make_link(team: Team) -> Text {
   reply.text_at("status")
 }
 
-// The link's changes, with single quotes in place of double ones.
-fn changes(team: Team) -> Text {
-  team.reviewer.get(link_path).json_at("changes").replace("\"", "'")
-}
-
-fn need_status(team: Team) -> Text {
-  team.reviewer.get("/coverage/verified/home").text_at("rows.0.status")
-}
-
 test "a link that's made again waits for a review of what changed" {
   with_server(() => {
     team = set_up_tour(has_strict: false)
@@ -33,24 +24,24 @@ test "a link that's made again waits for a review of what changed" {
     team.set_field("R-1", "text", "Alarm in 30 s")
     expect make_link(team) == "suspect"
     expect reviewer.get(link_path).json_at("revisions") == `{"from":1,"to":2}`
-    expect changes(team)
+    expect team.changes(link_path)
       == `[{'item':'R-1','field':'text','was':'Alarm in 60 s','now':'Alarm in 30 s'}]`
     expect reviewer.get("/coverage/verified/home").json_at("totals")
       == `{"total":1,"covered":0,"suspect":1,"uncovered":0,"waived":0}`
     expect engineer.delete(link_path).status() == 403
     expect confirm_at(reviewer, link_path, 1, 1).status() == 409
     expect confirm_at(reviewer, link_path, 1, 2).status() == 200
-    expect need_status(team) == "covered"
+    expect team.need_status() == "covered"
 
     // It's removed while it's suspect, twice, and the edit is undone.
     team.set_field("R-1", "text", "Alarm in 10 s")
     expect reviewer.delete(link_path).status() == 204
-    expect need_status(team) == "uncovered"
+    expect team.need_status() == "uncovered"
     expect make_link(team) == "suspect"
     expect reviewer.delete(link_path).status() == 204
     team.set_field("R-1", "text", "Alarm in 30 s")
     expect make_link(team) == "suspect"
-    expect changes(team)
+    expect team.changes(link_path)
       == `[{'item':'R-1','field':'text','was':'Alarm in 30 s','now':'Alarm in 30 s'}]`
     expect confirm_at(reviewer, link_path, 1, 3).status() == 409
     expect confirm_at(reviewer, link_path, 1, 4).status() == 200
@@ -60,8 +51,8 @@ test "a link that's made again waits for a review of what changed" {
     team.set_field("R-1", "owner", "Ann")
     for text in ["Draft", "Alarm in 30 s"] { team.set_field("R-1", "text", text) }
     expect make_link(team) == "current"
-    expect changes(team) == "[]" and not reviewer.get(link_path).contains("confirmed")
-    expect need_status(team) == "covered"
+    expect team.changes(link_path) == "[]" and not reviewer.get(link_path).contains("confirmed")
+    expect team.need_status() == "covered"
 
     // The field that changed only comes to be watched afterward.
     expect engineer.delete(link_path).status() == 204
@@ -71,13 +62,13 @@ test "a link that's made again waits for a review of what changed" {
     kill()
     start([])
     expect make_link(team) == "suspect"
-    expect changes(team) == `[{'item':'T-1','field':'result','was':'pass','now':'fail'}]`
-    expect need_status(team) == "uncovered"
+    expect team.changes(link_path) == `[{'item':'T-1','field':'result','was':'pass','now':'fail'}]`
+    expect team.need_status() == "uncovered"
 
     // A link that has never existed starts current, and once removed is in nobody's way.
     team.add_item("T-2", "test")
     expect team.try_link("verifies", "T-2", "R-1").text_at("status") == "current"
-    expect need_status(team) == "covered"
+    expect team.need_status() == "covered"
     expect engineer.delete("/links/verifies/T-2/R-1").status() == 204
     expect reviewer.get("/links?item=T-2").body == `{"links":[]}`
     expect engineer.delete("/items/T-2").status() == 204
@@ -116,7 +107,7 @@ test "a removed link blocks no change to the model, and outlasts its link type" 
     expect team.try_link("checks", "T-1", "R-1").text_at("status") == "current"
     expect make_link(Team { ..team, engineer: hire(team.admin, "bo", "engineer") }) == "suspect"
     expect team.reviewer.get(link_path).text_at("made.by") == "bo"
-    expect changes(team) == `[{'item':'R-1','field':'owner','was':null,'now':'Ann'}]`
+    expect team.changes(link_path) == `[{'item':'R-1','field':'owner','was':null,'now':'Ann'}]`
   })
 }
 
@@ -133,7 +124,7 @@ test "an edit that races with removing a link and making it again leaves it susp
     )
 
     _ = team.try_link("verifies", "T-1", "R-1")  // The removal may have come last.
-    expect changes(team)
+    expect team.changes(link_path)
       == `[{'item':'R-1','field':'text','was':'Alarm in 60 s','now':'Alarm in 30 s'}]`
   })
 }
@@ -146,6 +137,6 @@ test "whatever fails, a suspect link that's removed is remembered" {
     _ = simulate(() => team.reviewer.delete(link_path))
 
     _ = team.try_link("verifies", "T-1", "R-1")
-    expect need_status(team) == "suspect"
+    expect team.need_status() == "suspect"
   })
 }

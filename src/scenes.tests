@@ -162,3 +162,31 @@ pub fn confirm_at(client: TestClient, path: Str, from: Int, to: Int) -> Reply {
 pub fn move_links(client: TestClient, id: Str, replacement: Str) -> Reply {
   client.post("/items/{id}/move-links", quoted("\{'replacement':'{replacement}'}"))
 }
+
+// A page of the table that `name` gives the chain and variant of, as in "strict/home".
+pub fn Team.coverage(self, name: Str) -> Reply { @reviewer.get("/coverage/{name}") }
+
+// The status of the table's first row.
+pub fn Team.need_status(self, name: Str = "verified/home") -> Text {
+  @coverage(name).text_at("rows.0.status")
+}
+
+// The link's changes, with single quotes in place of double ones.
+pub fn Team.changes(self, path: Str) -> Text {
+  @reviewer.get(path).json_at("changes").replace("\"", "'")
+}
+
+// Asks for a waiver of the link at `path`, at its items' present revisions unless others are given.
+pub fn waive(
+  client: TestClient,
+  path: Str,
+  variant: Str = "home",
+  reason: Str = "The rig was faulty",
+  revisions: Text? = none,
+) -> Reply {
+  [_, _, link_type, from, to] = path.split('/').list() else panic("not a link's path")
+  seen = revisions else client.get(path).json_at("revisions")
+  link = "'link_type':'{link_type}','from':'{from}','to':'{to}'"
+  body = "\{{link},'variant':'{variant}','reason':'{reason}','revisions':{seen}}"
+  client.post("/waivers", quoted(body))
+}

@@ -4,10 +4,6 @@ import ../scenes { Rerun, Team, confirm_at, set_up_team, with_server }
 
 with scenarios
 
-fn status_of_need(team: Team, variant: Str = "home") -> Text {
-  team.reviewer.get("/coverage/verified/{variant}").text_at("rows.0.status")
-}
-
 fn set_variants(team: Team, id: Str, variants: Str) {
   expect team.engineer.patch("/items/{id}", "\{\"variants\":{variants}}").status() == 200
 }
@@ -16,22 +12,22 @@ test "a need is covered only by current links that end at a passing test" {
   with_server(() => {
     team = set_up_team()
     team.add_chain()
-    expect status_of_need(team) == "covered"
+    expect team.need_status() == "covered"
 
     team.set_field("R", "owner", "Ann")
-    expect status_of_need(team) == "covered"
+    expect team.need_status() == "covered"
 
     team.set_field("R", "text", "second")
-    expect status_of_need(team) == "suspect"
+    expect team.need_status() == "suspect"
     _ = confirm_at(team.reviewer, "/links/leads-to/N/R", 1, 3)
     kill()
     start([])
-    expect status_of_need(team) == "suspect"
+    expect team.need_status() == "suspect"
     _ = confirm_at(team.reviewer, "/links/verifies/T/R", 1, 3)
-    expect status_of_need(team) == "covered"
+    expect team.need_status() == "covered"
 
     team.set_field("T", "result", "fail")
-    expect status_of_need(team) == "uncovered"
+    expect team.need_status() == "uncovered"
   })
 }
 
@@ -43,15 +39,15 @@ test "every item of a chain has to apply to the same variant" {
     // Each link's two items share a variant, but all three don't.
     set_variants(team, "R", `["home","clinic"]`)
     set_variants(team, "T", `["clinic"]`)
-    expect status_of_need(team, "home") == "uncovered"
+    expect team.need_status("verified/home") == "uncovered"
     expect team.reviewer.get("/coverage/verified/clinic").int_at("totals.total") == 0
 
     set_variants(team, "N", `["home","clinic"]`)
-    expect status_of_need(team, "home") == "uncovered"
-      and status_of_need(team, "clinic") == "covered"
+    expect team.need_status("verified/home") == "uncovered"
+      and team.need_status("verified/clinic") == "covered"
 
     set_variants(team, "R", `["home"]`)
-    expect status_of_need(team, "clinic") == "uncovered"
+    expect team.need_status("verified/clinic") == "uncovered"
   })
 }
 
@@ -124,7 +120,7 @@ test "a covered row still shows its incomplete chains, but not other variants' l
     }
 
     set_variants(team, "R3", `["clinic"]`)
-    expect status_of_need(team) == "covered"
+    expect team.need_status() == "covered"
     expect stops_of_need(team) == `[{"path":["N","R2"],"link_type":"verifies","reason":"no_link"}]`
   })
 }
@@ -146,6 +142,6 @@ test "a table that's read during two edits shows the data of one moment" (_: Rer
     expect page.int_at("totals.{status}") == 1 and page.int_at("totals.total") == 1
     expect page.contains(`"evidence"`) == (status != "uncovered")
     expect (page.int_at("rows.0.stops.size") == 0) == (status == "covered")
-    expect status_of_need(team) == "uncovered"
+    expect team.need_status() == "uncovered"
   })
 }
