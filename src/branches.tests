@@ -2,7 +2,7 @@
 import tasks
 import server/scenarios { Reply, TestClient, kill, start }
 import ./scenes {
-  Rerun, Team, confirm_at, hire, move_links, quoted, refused, set_up_tour, waive, with_server,
+  Rerun, Team, confirm_at, hire, move_links, quoted, refusal, set_up_tour, waive, with_server,
 }
 
 with scenarios
@@ -82,9 +82,6 @@ test "a suspect row's evidence has a suspect link, even beside a chain of curren
   })
 }
 
-// A refusal's status and code, as in "409 stale".
-fn code_of(reply: Reply) -> Text { "{reply.status()} {reply.text_at("error")}" }
-
 // One field of each waiver in a list, read a waiver at a time.
 fn listed(team: Team, field: Str = "status", query: Str = "") -> List<Text> {
   var found = List<Text>(), cursor = ""
@@ -105,23 +102,23 @@ test "only a reviewer waives a link, if it's current, open and as they saw it" {
     }
 
     for reason in ["", " ", "a".repeat(2_001), "é".repeat(1_001)] {
-      expect refused(waive(reviewer, failing, reason: reason)) == "400 reason"
+      expect refusal(waive(reviewer, failing, reason: reason)) == "400 bad_request reason"
     }
 
-    expect refused(waive(reviewer, failing, "hom")) == "400 variant"
+    expect refusal(waive(reviewer, failing, "hom")) == "400 invalid variant"
     for path in ["/links/verifies/R-1/T-2", "/links/verifies/T-9/R-1", "/links/checks/T-2/R-1"] {
-      expect code_of(waive(reviewer, path, revisions: unedited)) == "400 invalid"
+      expect refusal(waive(reviewer, path, revisions: unedited)) == "400 invalid link_type"
     }
 
-    expect code_of(waive(reviewer, passing)) == "409 not_open"
-    expect code_of(waive(reviewer, failing, "clinic")) == "409 not_open"
+    expect refusal(waive(reviewer, passing)) == "409 not_open"
+    expect refusal(waive(reviewer, failing, "clinic")) == "409 not_open"
     team.set_field("R-1", "owner", "Ann")
     for revisions in [unedited, `{"from":2,"to":2}`, `{"from":0,"to":2}`] {
-      expect code_of(waive(reviewer, failing, revisions: revisions)) == "409 stale"
+      expect refusal(waive(reviewer, failing, revisions: revisions)) == "409 stale"
     }
 
     team.set_field("R-1", "text", "Alarm in 30 s")
-    expect code_of(waive(reviewer, failing)) == "409 suspect_link"
+    expect refusal(waive(reviewer, failing)) == "409 suspect_link"
     expect confirm_at(reviewer, failing, 1, 3).status() == 200
     expect listed(team).is_empty()
 
@@ -133,7 +130,7 @@ test "only a reviewer waives a link, if it's current, open and as they saw it" {
     expect fields.map(field => given.text_at(field)).join(" ")
       == "verifies T-2 R-1 home {reason} rev active"
     expect given.json_at("revisions") == `{"from":1,"to":3}` and given.is_time_near("made.at", 0s)
-    expect code_of(waive(reviewer, failing)) == "409 taken"
+    expect refusal(waive(reviewer, failing)) == "409 taken"
   })
 }
 
@@ -149,7 +146,7 @@ test "waivers are listed oldest first, by variant and status, and withdrawn one 
 
     // The ended one doesn't stand for the one that takes its place.
     third = waive(reviewer, failing).text_at("id")
-    expect code_of(reviewer.delete("/waivers/{first}")) == "409 ended"
+    expect refusal(reviewer.delete("/waivers/{first}")) == "409 ended"
     expect listed(team) == ["ended", "active", "active"]
 
     cases: List<(Text, List<Text>)> = [
@@ -165,7 +162,7 @@ test "waivers are listed oldest first, by variant and status, and withdrawn one 
 
     for (query, ids) in cases { expect listed(team, "id", query) == ids }
     for query in ["variant=hom", "variant=hom&status=active"] {
-      expect code_of(reviewer.get("/waivers?{query}")) == "400 invalid"
+      expect refusal(reviewer.get("/waivers?{query}")) == "400 invalid variant"
     }
   })
 }
@@ -269,8 +266,9 @@ test "removing a link ends its waivers, which are kept and block nothing" {
 
 // The path of the open link that a request was refused for.
 fn blocker(reply: Reply) -> Text {
-  expect code_of(reply) == "409 open_branch"
-  "/{reply.text_at("field")}"
+  field = reply.text_at("field")
+  expect refusal(reply) == "409 open_branch {field}"
+  "/{field}"
 }
 
 fn try_to_hide_the_failure(team: Team) {
@@ -371,7 +369,7 @@ fn withdraw_the_waiver(team: Team) {
     expect team.engineer.get("/waivers?{query}").body == `{"waivers":[]}`
   }
 
-  expect code_of(team.engineer.get("/waivers?variant=hom")) == "400 invalid"
+  expect refusal(team.engineer.get("/waivers?variant=hom")) == "400 invalid variant"
 }
 
 test "a failure counts until it's fixed or waived" {
@@ -516,7 +514,7 @@ test "a waiver doesn't hide a test that fails later" {
     expect team.coverage("strict/home").json_at("rows.0.stops")
       == "[{failed_stop.replace("R-1", "R-2")}]"
     expect listed(team) == ["active"]
-    expect code_of(waive(team.reviewer, untested)) == "409 taken"
+    expect refusal(waive(team.reviewer, untested)) == "409 taken"
     expect blocker(team.engineer.delete(untested)) == untested
     expect blocker(team.engineer.patch("/items/N-1", `{"variants":["icu"]}`)) == untested
     team.add_item("N-2", "need")

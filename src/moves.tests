@@ -2,7 +2,8 @@
 import tasks
 import server/scenarios { Reply, TestClient, kill, start, wait }
 import ./scenes {
-  Rerun, Team, confirm_at, hire, move_links, quoted, set_up_tour, set_up_team, waive, with_server,
+  Rerun, Team, confirm_at, hire, move_links, quoted, refusal, set_up_tour, set_up_team, waive,
+  with_server,
 }
 
 with scenarios
@@ -47,11 +48,6 @@ fn snapshot(team: Team) -> Text {
 }
 
 fn removal_count(team: Team) -> Int { team.reviewer.get("/removals").int_at("removals.size") }
-
-// A refusal's status, code and field, as in "400 invalid replacement".
-fn refusal(reply: Reply) -> Text {
-  "{reply.status()} {reply.text_at("error")} {reply.text_at("field")}"
-}
 
 const moved_links: List<Text> = [
   "leads-to/N-1/R-2",

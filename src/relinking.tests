@@ -1,7 +1,7 @@
 // Links that are removed and made again, on the model in README.md's tour.
 import tasks
 import server/scenarios { kill, start }
-import ./scenes { Rerun, Team, confirm_at, hire, set_up_tour, with_server }
+import ./scenes { Rerun, Team, confirm_at, hire, refusal, set_up_tour, with_server }
 
 with scenarios
 
@@ -80,9 +80,7 @@ test "a link that's made again waits for a review of what changed" {
       ("/items?item_type=nead", "item_type"),
       ("/items?variant=hom", "variant"),
     ] {
-      reply = reviewer.get(path)
-      expect reply.status() == 400
-      expect reply.text_at("error") == "invalid" and reply.text_at("field") == field
+      expect refusal(reviewer.get(path)) == "400 invalid {field}"
     }
 
     expect reviewer.get("/links?link_type=leads-to&status=suspect").body == `{"links":[]}`

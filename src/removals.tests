@@ -1,6 +1,6 @@
 // The list of removed links, on the model in README.md's tour.
 import server/scenarios { Reply, kill, start, wait }
-import ./scenes { Team, confirm_at, move_links, set_up_tour, with_server }
+import ./scenes { Team, confirm_at, move_links, refusal, set_up_tour, with_server }
 
 with scenarios
 
@@ -57,9 +57,7 @@ test "a reviewer can read every removal, even of a deleted item's links" {
     }
 
     for id in ["R-9", "r-2", "not+a+name"] {
-      reply = reviewer.get("/removals?item={id}")
-      expect reply.status() == 400
-      expect reply.text_at("error") == "invalid" and reply.text_at("field") == "item"
+      expect refusal(reviewer.get("/removals?item={id}")) == "400 invalid item"
     }
 
     team.add_item("T-2", "test", `{'result':'pass'}`)

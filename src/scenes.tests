@@ -107,8 +107,12 @@ pub fn set_up_tour(has_strict: Bool = true, variants: Str = "['home']") -> Team 
   team
 }
 
-// A refusal's status and the field that it names, as in "400 steps[0].link".
-pub fn refused(reply: Reply) -> Text { "{reply.status()} {reply.text_at("field")}" }
+// A refusal's status, its code and any field that it names, as in "400 invalid steps[0].link" or
+// "409 stale".
+pub fn refusal(reply: Reply) -> Text {
+  field = if reply.body.contains(`"field":`) { " {reply.text_at("field")}" } else { "" }
+  "{reply.status()} {reply.text_at("error")}{field}"
+}
 
 // Unless `fields` are given, the item's text is "first", and a test has a passing result.
 pub fn Team.add_item(

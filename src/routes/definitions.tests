@@ -1,5 +1,5 @@
 import server/scenarios { kill, start }
-import ../scenes { quoted, refused, set_up_team, with_server }
+import ../scenes { quoted, refusal, set_up_team, with_server }
 
 with scenarios
 
@@ -37,13 +37,16 @@ test "a link type can only join known types, and watch fields that they have" {
   with_server(() => {
     regulatory = set_up_team().regulatory
     for (body, expected) in [
-      (`{"from":"risk","to":"test","watches":{}}`, "400 from"),
-      (`{"from":"need","to":"risk","watches":{}}`, "400 to"),
-      (`{"from":"need","to":"test","watches":{"from":["result"]}}`, "400 watches.from[0]"),
-      (`{"from":"need","to":"test","watches":{"to":["result","owner"]}}`, "400 watches.to[1]"),
-      (`{"from":"need","to":"test"}`, "400 watches"),
+      (`{"from":"risk","to":"test","watches":{}}`, "400 invalid from"),
+      (`{"from":"need","to":"risk","watches":{}}`, "400 invalid to"),
+      (`{"from":"need","to":"test","watches":{"from":["result"]}}`, "400 invalid watches.from[0]"),
+      (
+        `{"from":"need","to":"test","watches":{"to":["result","owner"]}}`,
+        "400 invalid watches.to[1]",
+      ),
+      (`{"from":"need","to":"test"}`, "400 bad_request watches"),
     ] {
-      expect refused(regulatory.put("/link-types/new", body)) == expected
+      expect refusal(regulatory.put("/link-types/new", body)) == expected
     }
   })
 }
@@ -52,20 +55,24 @@ test "a chain's steps have to join up, and require only values that are possible
   with_server(() => {
     regulatory = set_up_team().regulatory
     for (start_type, steps, expected) in [
-      ("risk", `{"link":"leads-to"}`, "400 start"),
-      ("need", "", "400 steps"),
-      ("need", `{"link":"mitigates"}`, "400 steps[0].link"),
-      ("need", `{"link":"leads-to","backward":true}`, "400 steps[0].link"),
-      ("need", `{"link":"leads-to"},{"link":"verifies"}`, "400 steps[1].link"),
-      ("need", `{"link":"leads-to","requires":{"result":"pass"}}`, "400 steps[0].requires.result"),
+      ("risk", `{"link":"leads-to"}`, "400 invalid start"),
+      ("need", "", "400 bad_request steps"),
+      ("need", `{"link":"mitigates"}`, "400 invalid steps[0].link"),
+      ("need", `{"link":"leads-to","backward":true}`, "400 invalid steps[0].link"),
+      ("need", `{"link":"leads-to"},{"link":"verifies"}`, "400 invalid steps[1].link"),
+      (
+        "need",
+        `{"link":"leads-to","requires":{"result":"pass"}}`,
+        "400 invalid steps[0].requires.result",
+      ),
       (
         "requirement",
         `{"link":"verifies","backward":true,"requires":{"result":"ok"}}`,
-        "400 steps[0].requires.result",
+        "400 invalid steps[0].requires.result",
       ),
     ] {
       body = quoted("\{'start':'{start_type}','steps':[{steps}]}")
-      expect refused(regulatory.put("/chains/new", body)) == expected
+      expect refusal(regulatory.put("/chains/new", body)) == expected
     }
   })
 }
@@ -74,14 +81,15 @@ test "a definition can't be changed from under one that relies on it" {
   with_server(() => {
     regulatory = set_up_team().regulatory
     original = regulatory.get("/model").body
-    expect refused(regulatory.delete("/item-types/need")) == "409 link-types/leads-to"
-    expect refused(regulatory.put("/item-types/need", `{"fields":{}}`)) == "409 link-types/leads-to"
-    expect refused(regulatory.put("/item-types/test", `{"fields":{"result":{"choices":["ok"]}}}`))
-      == "409 chains/verified"
-    expect refused(regulatory.delete("/link-types/verifies")) == "409 chains/verified"
-    expect refused(
+    expect refusal(regulatory.delete("/item-types/need")) == "409 in_use link-types/leads-to"
+    expect refusal(regulatory.put("/item-types/need", `{"fields":{}}`))
+      == "409 in_use link-types/leads-to"
+    expect refusal(regulatory.put("/item-types/test", `{"fields":{"result":{"choices":["ok"]}}}`))
+      == "409 in_use chains/verified"
+    expect refusal(regulatory.delete("/link-types/verifies")) == "409 in_use chains/verified"
+    expect refusal(
       regulatory.put("/link-types/verifies", `{"from":"test","to":"need","watches":{}}`)
-    ) == "409 chains/verified"
+    ) == "409 in_use chains/verified"
     expect regulatory.get("/model").body == original
 
     for path in ["/chains/verified", "/link-types/verifies", "/item-types/test"] {
@@ -96,14 +104,14 @@ test "a definition can't be changed from under an item" {
     regulatory = team.regulatory
     team.add_item("N1", "need")
     team.set_field("N1", "owner", "Ann")
-    expect refused(regulatory.delete("/variants/home")) == "409 items/N1"
-    expect refused(regulatory.delete("/item-types/need")) == "409 items/N1"
+    expect refusal(regulatory.delete("/variants/home")) == "409 in_use items/N1"
+    expect refusal(regulatory.delete("/item-types/need")) == "409 in_use items/N1"
     for body in [
       `{"fields":{"text":{}}}`,
       `{"fields":{"text":{},"owner":{"choices":["Bo"]}}}`,
       `{"fields":{"text":{},"owner":{},"source":{"required":true}}}`,
     ] {
-      expect refused(regulatory.put("/item-types/need", body)) == "409 items/N1"
+      expect refusal(regulatory.put("/item-types/need", body)) == "409 in_use items/N1"
     }
 
     fitting = `{"fields":{"text":{},"owner":{"required":true,"choices":["Ann"]},"source":{}}}`

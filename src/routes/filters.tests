@@ -1,6 +1,6 @@
 // An empty list has to mean that nothing matches, and never that the caller named the wrong thing.
 import server/scenarios
-import ../scenes { set_up_team, with_server }
+import ../scenes { refusal, set_up_team, with_server }
 
 // There's a "spare" one of each kind, which nothing uses, and a "gone" one, which was deleted.
 const filters: List<(Text, Text, List<Text>)> = [
@@ -38,8 +38,7 @@ test "a list takes a filter exactly if it names something of its kind" with scen
           continue
         }
 
-        expect reply.status() == 400
-        expect reply.text_at("error") == "invalid" and reply.text_at("field") == field
+        expect refusal(reply) == "400 invalid {field}"
 
         // It's still refused if another filter leaves no row to try it on.
         for (_, other, _) in filters.filter(filter => filter.0 == list and filter.1 != field) {

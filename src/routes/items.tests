@@ -1,6 +1,6 @@
 import tasks
 import server/scenarios
-import ../scenes { Rerun, quoted, refused, set_up_team, with_server }
+import ../scenes { Rerun, quoted, refusal, set_up_team, with_server }
 
 with scenarios
 
@@ -38,25 +38,32 @@ test "an item has to fit the model" {
   with_server(() => {
     team = set_up_team()
     for (rest, expected) in [
-      (`"item_type":"risk","variants":["home"]`, "400 item_type"),
-      (`"item_type":"test","variants":[]`, "400 variants"),
-      (`"item_type":"test","variants":["home","mars"]`, "400 variants"),
-      (`"item_type":"need","variants":["home"]`, "400 fields.text"),
-      (`"item_type":"test","variants":["home"],"fields":{"owner":"Ann"}`, "400 fields.owner"),
-      (`"item_type":"test","variants":["home"],"fields":{"result":"Pass"}`, "400 fields.result"),
+      (`"item_type":"risk","variants":["home"]`, "400 invalid item_type"),
+      (`"item_type":"test","variants":[]`, "400 invalid variants"),
+      (`"item_type":"test","variants":["home","mars"]`, "400 invalid variants"),
+      (`"item_type":"need","variants":["home"]`, "400 invalid fields.text"),
+      (
+        `"item_type":"test","variants":["home"],"fields":{"owner":"Ann"}`,
+        "400 invalid fields.owner",
+      ),
+      (
+        `"item_type":"test","variants":["home"],"fields":{"result":"Pass"}`,
+        "400 invalid fields.result",
+      ),
     ] {
-      expect refused(team.engineer.post("/items", quoted("\{'id':'X',{rest}}"))) == expected
+      expect refusal(team.engineer.post("/items", quoted("\{'id':'X',{rest}}"))) == expected
     }
 
     team.add_item("N1", "need")
-    expect refused(team.engineer.patch("/items/N1", `{"fields":{"text":null}}`))
-      == "400 fields.text"
-    expect refused(team.engineer.patch("/items/N1", `{"fields":{"onwer":null}}`))
-      == "400 fields.onwer"
+    expect refusal(team.engineer.patch("/items/N1", `{"fields":{"text":null}}`))
+      == "400 invalid fields.text"
+    expect refusal(team.engineer.patch("/items/N1", `{"fields":{"onwer":null}}`))
+      == "400 invalid fields.onwer"
     expect team.engineer.patch("/items/N1", `{"fields":{"text":" "}}`).status() == 400
 
     team.set_field("N1", "text", "a".repeat(100_000))
-    expect refused(team.engineer.patch("/items/N1", `{"fields":{"owner":"A"}}`)) == "400 fields"
+    expect refusal(team.engineer.patch("/items/N1", `{"fields":{"owner":"A"}}`))
+      == "400 invalid fields"
   })
 }
 

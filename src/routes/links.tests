@@ -1,6 +1,6 @@
 import tasks
 import server/scenarios
-import ../scenes { Rerun, confirm_at, hire, refused, set_up_team, with_server }
+import ../scenes { Rerun, confirm_at, hire, refusal, set_up_team, with_server }
 
 with scenarios
 
@@ -8,14 +8,14 @@ test "engineers connect items, as the link types allow" {
   with_server(() => {
     team = set_up_team()
     team.add_chain()
-    expect refused(team.try_link("mitigates", "N", "R")) == "400 link_type"
-    expect refused(team.try_link("leads-to", "R", "N")) == "400 from"
-    expect refused(team.try_link("leads-to", "N", "T")) == "400 to"
-    expect refused(team.try_link("leads-to", "N", "R2")) == "400 to"
+    expect refusal(team.try_link("mitigates", "N", "R")) == "400 invalid link_type"
+    expect refusal(team.try_link("leads-to", "R", "N")) == "400 invalid from"
+    expect refusal(team.try_link("leads-to", "N", "T")) == "400 invalid to"
+    expect refusal(team.try_link("leads-to", "N", "R2")) == "400 invalid to"
     expect team.try_link("leads-to", "N", "R").status() == 409
 
     _ = team.regulatory.put("/link-types/refines", `{"from":"need","to":"need","watches":{}}`)
-    expect refused(team.try_link("refines", "N", "N")) == "400 to"
+    expect refusal(team.try_link("refines", "N", "N")) == "400 invalid to"
 
     expect team.reviewer.get("/links/leads-to/N/R").text_at("made.by") == "eng"
     expect team.reviewer.get("/links?item=R").int_at("links.size") == 2
@@ -30,10 +30,11 @@ test "nothing that a link relies on can be removed until the link is" {
     team.add_chain()
     _ = team.regulatory.delete("/chains/verified")
     reversed = `{"from":"requirement","to":"test","watches":{}}`
-    expect refused(team.engineer.delete("/items/T")) == "409 links/verifies/T/R"
-    expect refused(team.regulatory.delete("/link-types/verifies")) == "409 links/verifies/T/R"
-    expect refused(team.regulatory.put("/link-types/verifies", reversed))
-      == "409 links/verifies/T/R"
+    expect refusal(team.engineer.delete("/items/T")) == "409 in_use links/verifies/T/R"
+    expect refusal(team.regulatory.delete("/link-types/verifies"))
+      == "409 in_use links/verifies/T/R"
+    expect refusal(team.regulatory.put("/link-types/verifies", reversed))
+      == "409 in_use links/verifies/T/R"
 
     expect team.engineer.delete("/links/verifies/T/R").status() == 204
     expect team.engineer.delete("/items/T").status() == 204
