@@ -2,7 +2,8 @@
 import tasks
 import server/scenarios { Reply, TestClient, kill, start }
 import ./scenes {
-  Rerun, Team, confirm_at, hire, move_links, quoted, refusal, set_up_tour, waive, with_server,
+  Rerun, Team, confirm_at, hire, move_links, quoted, read_pages, refusal, set_up_tour, waive,
+  with_server,
 }
 
 with scenarios
@@ -84,13 +85,9 @@ test "a suspect row's evidence has a suspect link, even beside a chain of curren
 
 // One field of each waiver in a list, read a waiver at a time.
 fn listed(team: Team, field: Str = "status", query: Str = "") -> List<Text> {
-  var found = List<Text>(), cursor = ""
-  loop {
-    shown = team.engineer.get("/waivers?limit=1&cursor={cursor}&{query}")
-    if shown.int_at("waivers.size") == 1 { found.push(shown.text_at("waivers.0.{field}")) }
-    if not shown.body.contains(`"next"`) { return found }
-    cursor = shown.text_at("next")
-  }
+  read_pages(team.engineer, "waivers", query, limit: 1)
+    .filter(page => page.int_at("waivers.size") == 1)
+    .map(page => page.text_at("waivers.0.{field}"))
 }
 
 test "only a reviewer waives a link, if it's current, open and as they saw it" {

@@ -1,6 +1,6 @@
 // The list of removed links, on the model in README.md's tour.
 import server/scenarios { Reply, kill, start, wait }
-import ./scenes { Team, confirm_at, move_links, refusal, set_up_tour, with_server }
+import ./scenes { Team, confirm_at, move_links, read_pages, refusal, set_up_tour, with_server }
 
 with scenarios
 
@@ -21,14 +21,8 @@ fn entries(page: Reply, list: Str) -> List<Text> {
 
 // The JSON of every removal that matches the query, read two at a time.
 fn removals(team: Team, query: Str = "") -> List<Text> {
-  var found = List<Text>(), cursor = ""
-  loop {
-    page = team.regulatory.get("/removals?limit=2&cursor={cursor}&{query}")
-    expect page.int_at("removals.size") <= 2
-    found.append(entries(page, "removals"))
-    if not page.body.contains(`"next"`) { return found }
-    cursor = page.text_at("next")
-  }
+  read_pages(team.regulatory, "removals", query, limit: 2)
+    .flat_map(page => entries(page, "removals"))
 }
 
 test "a reviewer can read every removal, even of a deleted item's links" {

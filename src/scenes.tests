@@ -194,3 +194,15 @@ pub fn waive(
   body = "\{{link},'variant':'{variant}','reason':'{reason}','revisions':{seen}}"
   client.post("/waivers", quoted(body))
 }
+
+// Reads all of a list such as "waivers". No page may have more than `limit` entries.
+pub fn read_pages(client: TestClient, list: Str, query: Str, limit: Int) -> List<Reply> {
+  var pages = List<Reply>(), cursor = ""
+  loop {
+    page = client.get("/{list}?limit={limit}&cursor={cursor}&{query}")
+    expect page.int_at("{list}.size") <= limit
+    pages.push(page)
+    if not page.body.contains(`"next"`) { return pages }
+    cursor = page.text_at("next")
+  }
+}

@@ -1,5 +1,6 @@
 // Helpers for the scripts that drive the built server.
 import exec
+import format
 import json { Json }
 import settings
 import tasks
@@ -103,40 +104,47 @@ pub fn waive(
   api.post_json<Waiver>("/waivers", body.finish()).id catch e { panic("{from} wasn't waived: {e}") }
 }
 
+data Paged<T> { page: format.Flat<T>, next: Text? }
+Paged<T: Json> is Json
+
+// Calls `visit` with each page of the list at `path`, which has to end in a query.
+pub fn for_each_page<T: Json + Owned>(api: web.Client, path: Url, visit: fn(T)) {
+  var cursor = ""
+  loop {
+    reply = api.get_json<Paged<T>>("{path}&cursor={cursor}")
+    visit(reply.page.value)
+    cursor = reply.next else break
+  }
+}
+
 pub data Revision { revision: Int, fields: Map<Text, Text> = Map() }
-data History is Json { revisions: List<Revision>, next: Text? }
+data History is Json { revisions: List<Revision> }
 
 // Reads an item's whole history, which has to have `count` revisions, in order and each right.
 pub fn check_history(api: web.Client, id: Str, count: Int, is_right: fn(Revision) -> Bool) {
-  var cursor = "", seen = 0
-  loop {
-    page = api.get_json<History>("/items/{id}/history?limit=500&cursor={cursor}")
+  var seen = 0
+  for_each_page<History>(api, "/items/{id}/history?limit=500", page => {
     for entry in page.revisions {
       seen += 1
       if entry.revision != seen or not is_right(entry) { panic("{id}'s revision {seen} is wrong") }
     }
-
-    cursor = page.next else break
-  }
+  })
 
   if seen != count { panic("{id} has {seen} revisions, and not {count}") }
 }
 
 pub data Removal { from: Text, to: Text, status: Text }
-data Removals is Json { removals: List<Removal>, next: Text? }
+data Removals is Json { removals: List<Removal> }
 
 // Reads the removals of an item, or all of them if `id` is empty. There have to be `count`.
 pub fn check_removals(api: web.Client, id: Str, count: Int, is_right: fn(Int, Removal) -> Bool) {
-  var cursor = "", seen = 0
-  loop {
-    page = api.get_json<Removals>("/removals?item={id}&limit=500&cursor={cursor}")
+  var seen = 0
+  for_each_page<Removals>(api, "/removals?item={id}&limit=500", page => {
     for removal in page.removals {
       if not is_right(seen, removal) { panic("removal {seen} is wrong") }
       seen += 1
     }
-
-    cursor = page.next else break
-  }
+  })
 
   if seen != count { panic("{seen} removals read back, and not {count}") }
 }

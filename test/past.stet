@@ -4,8 +4,8 @@ import exec
 import json { Json }
 import web
 import ./driver {
-  add_test, check_history, check_removals, define_test_type, in_parallel, log_in, send, set_field,
-  start, waive,
+  add_test, check_history, check_removals, define_test_type, for_each_page, in_parallel, log_in,
+  send, set_field, start, waive,
 }
 
 // The server asks for eight times the size of its program. About 75 MB of this is free for rows.
@@ -117,15 +117,13 @@ fn end_waivers(api: web.Client) {
 }
 
 data Waiver { reason: Text, status: Text }
-data Waivers is Json { waivers: List<Waiver>, next: Text? }
+data Waivers is Json { waivers: List<Waiver> }
 
 fn check_waivers(api: web.Client) {
-  var cursor = "", seen = 0
-  loop {
-    page = api.get_json<Waivers>("/waivers?limit=500&cursor={cursor}")
+  var seen = 0
+  for_each_page<Waivers>(api, "/waivers?limit=500", page => {
     seen += page.waivers.count(given => given == Waiver { reason, status: "ended" })
-    cursor = page.next else break
-  }
+  })
 
   if seen != waiver_count { panic("{seen} waivers read back, and not {waiver_count}") }
 }

@@ -3,7 +3,9 @@
 import exec
 import json { Json }
 import web
-import ./driver { check_removals, in_parallel, log_in, send, set_field, start, timed, waive }
+import ./driver {
+  check_removals, for_each_page, in_parallel, log_in, send, set_field, start, timed, waive,
+}
 
 // With as many tests, and four links to each requirement, these fill both quotas.
 const need_count = 5_000
@@ -83,7 +85,7 @@ fn fill(api: web.Client) {
 
 data Totals is Json { total: Int, covered: Int, suspect: Int, uncovered: Int, waived: Int }
 data Row is Json { item: Text }
-data Page is Json { totals: Totals, rows: List<Row>, next: Text? }
+data Page is Json { totals: Totals, rows: List<Row> }
 
 // Reads a whole table, whose pages have to have each need once.
 fn check_table(
@@ -95,13 +97,11 @@ fn check_table(
 ) {
   covered = need_count - uncovered - suspect
   expected = Totals { total: need_count, covered, suspect, uncovered, waived }
-  var cursor = "", listed = List<Text>()
-  loop {
-    page = api.get_json<Page>("/coverage/{chain}/home?limit=500&cursor={cursor}")
+  var listed = List<Text>()
+  for_each_page<Page>(api, "/coverage/{chain}/home?limit=500", page => {
     if page.totals != expected { panic("wrong totals: {page.totals}") }
     listed.append(page.rows.map(row => row.item))
-    cursor = page.next else break
-  }
+  })
 
   if listed.size != need_count or Set.of(listed).size != need_count { panic("wrong rows") }
 }
