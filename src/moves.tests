@@ -57,6 +57,29 @@ const moved_links: List<Text> = [
   "verifies/T-2/R-2",
 ]
 
+const moved_test = "/links/verifies/T-1/R-2"
+
+// Makes the link of each test that's failed or suspect an open one.
+fn need_every_test(team: Team) {
+  step = `{'link':'verifies','backward':true,'requires':{'result':'pass'},'every':true}`
+  body = quoted("\{'start':'requirement','steps':[{step}]}")
+  expect team.regulatory.put("/chains/strict", body).status() == 200
+}
+
+fn watch(team: Team, link_type: Str, from: Str, watches: Str) {
+  body = quoted("\{'from':'{from}','to':'requirement','watches':{watches}}")
+  expect team.regulatory.put("/link-types/{link_type}", body).status() == 200
+}
+
+fn expect_new_wording(team: Team, text: Str) {
+  expect links(team, "status=suspect") == ["verifies/T-1/R-2"]
+    and team.need_status("strict/home") == "suspect"
+  expect team.changes(moved_test)
+    == "[\{'item':'R-2','field':'text','was':'Alarm in 60 s','now':'{text}'}]"
+}
+
+// What a move does, whole or not at all.
+
 test "an engineer moves an item's links to its replacement" {
   with_server(() => {
     team = set_up_replacement()
@@ -140,76 +163,6 @@ test "an engineer moves an item's links to its replacement" {
   })
 }
 
-test "a suspect link stops an engineer's move, whether it would move or merge" {
-  with_server(() => {
-    team = set_up_replacement()
-    (first, last) = each(("T-1", "T-2"), ("T-2", "T-1"))
-    team.set_field("R-1", "text", "third")
-    expect confirm_at(team.reviewer, "/links/verifies/{first}/R-1", 1, 3).status() == 200
-
-    at_first = snapshot(team)
-    expect refusal(move_links(team.engineer, "R-1", "R-2"))
-      == "409 suspect_link links/verifies/{last}/R-1"
-    expect move_links(team.engineer, "R-1", "R-9").status() == 400
-    expect snapshot(team) == at_first
-
-    expect confirm_at(team.reviewer, "/links/verifies/{last}/R-1", 1, 3).status() == 200
-    expect move_links(team.engineer, "R-1", "R-2").body == `{"moved":3,"merged":1}`
-  })
-}
-
-// Makes the link of each test that's failed or suspect an open one.
-fn need_every_test(team: Team) {
-  step = `{'link':'verifies','backward':true,'requires':{'result':'pass'},'every':true}`
-  body = quoted("\{'start':'requirement','steps':[{step}]}")
-  expect team.regulatory.put("/chains/strict", body).status() == 200
-}
-
-test "an open link stops a move, whether it would move or merge" {
-  with_server(() => {
-    team = set_up_replacement()
-    need_every_test(team)
-    failed = each("T-1", "T-2")
-    team.set_field(failed, "result", "fail")
-
-    at_first = snapshot(team)
-    for (id, replacement) in [("R-1", "R-2"), (failed, "T-3")] {
-      expect refusal(move_links(team.engineer, id, replacement))
-        == "409 open_branch links/verifies/{failed}/R-1"
-    }
-
-    expect snapshot(team) == at_first
-    team.set_field("N-1", "text", "second")
-    expect refusal(move_links(team.engineer, "R-1", "R-2"))
-      == "409 suspect_link links/leads-to/N-1/R-1"
-  })
-}
-
-test "an engineer who is also a reviewer moves no link that's open or suspect" {
-  with_server(() => {
-    team = set_up_replacement()
-    id = team.engineer.get("/me").text_at("id")
-    expect team.admin.patch("/people/{id}", `{"roles":["engineer","reviewer"]}`).status() == 200
-    need_every_test(team)
-    team.set_field("T-1", "result", "fail")
-    expect refusal(move_links(team.engineer, "R-1", "R-2"))
-      == "409 open_branch links/verifies/T-1/R-1"
-
-    team.set_field("T-1", "result", "pass")
-    team.set_field("R-1", "text", "third")
-    for from in ["T-1", "T-2"] {
-      path = "links/verifies/{from}/R-1"
-      expect refusal(move_links(team.engineer, "R-1", "R-2")) == "409 suspect_link {path}"
-      expect team.engineer.delete("/{path}").status() == 204
-    }
-
-    // What was unreviewed is still owed a review, if a move brings the link back.
-    expect move_links(team.engineer, "R-1", "R-2").body == `{"moved":2,"merged":0}`
-    expect move_links(team.engineer, "R-2", "R-1").body == `{"moved":3,"merged":0}`
-    expect links(team, "status=suspect") == ["verifies/T-2/R-1"]
-  })
-}
-
 test "a waived link moves without its waiver, and the replacement keeps its own" {
   with_server(() => {
     team = set_up_replacement()
@@ -226,64 +179,6 @@ test "a waived link moves without its waiver, and the replacement keeps its own"
       == ["ended", "ended", "active"]
     expect refusal(move_links(team.engineer, "R-2", "R-1"))
       == "409 open_branch links/verifies/T-1/R-2"
-  })
-}
-
-test "a link that's waived in one variant and open in another stops a move" {
-  with_server(() => {
-    team = set_up_replacement()
-    need_every_test(team)
-    team.set_field("T-1", "result", "fail")
-    for id in ["T-1", "R-1"] {
-      expect team.engineer.patch("/items/{id}", `{"variants":["home","icu"]}`).status() == 200
-    }
-
-    expect waive(team.reviewer, "/links/verifies/T-1/R-1").status() == 201
-    expect refusal(move_links(team.engineer, "R-1", "R-2"))
-      == "409 open_branch links/verifies/T-1/R-1"
-  })
-}
-
-test "the links that stay stop no move, even if they're suspect and open" {
-  with_server(() => {
-    team = set_up_replacement()
-    need_every_test(team)
-    for (path, body) in [
-      (
-        "/link-types/refines",
-        `{"from":"requirement","to":"requirement","watches":{"from":["text"]}}`,
-      ),
-      ("/chains/refined", `{"start":"requirement","steps":[{"link":"refines","every":true}]}`),
-    ] {
-      expect team.regulatory.put(path, body).status() == 200
-    }
-
-    expect team.try_link("refines", "R-1", "R-2").status() == 201
-    team.set_field("R-2", "text", "third")
-    kept = links(team, "item=R-2").map(path => (path, team.reviewer.get("/links/{path}").body))
-    expect move_links(team.engineer, "R-1", "R-2").body == `{"moved":3,"merged":1}`
-    expect links(team, "status=suspect")
-      == ["refines/R-2/R-1", "verifies/T-1/R-2", "verifies/T-2/R-2"]
-    for (path, body) in kept { expect team.reviewer.get("/links/{path}").body == body }
-  })
-}
-
-test "moving links away and back gets no edit past a reviewer" {
-  with_server(() => {
-    team = set_up_replacement()
-    field = each("text", "owner")
-    expect move_links(team.engineer, "R-1", "R-2").status() == 200
-    team.set_field("R-1", field, "third")
-    expect move_links(team.engineer, "R-2", "R-1").body == `{"moved":4,"merged":0}`
-
-    shown = team.reviewer.get("/links/verifies/T-1/R-1")
-    expect not shown.contains("confirmed")
-    expect shown.json_at("changes")
-      == if field == "text" {
-        `[{"item":"R-1","field":"text","was":"second","now":"third"}]`
-      } else {
-        "[]"
-      }
   })
 }
 
@@ -310,22 +205,6 @@ test "of two moves at the same time, one gets all of the links" (_: Rerun) {
   })
 }
 
-test "an edit that races with a move leaves the old link or the new one suspect" (_: Rerun) {
-  with_server(() => {
-    team = set_up_replacement()
-    (status, _) = simulate(
-      only: [],
-      () => tasks.all(
-        () => move_links(team.engineer, "R-1", "R-2").status(),
-        () => team.set_field("N-1", "text", "second"),
-      ),
-    )
-
-    expect (status, links(team, "status=suspect").join(" ")) is (200, "leads-to/N-1/R-2")
-      | (409, "leads-to/N-1/R-1")
-  })
-}
-
 test "whatever fails, a move happens whole or not at all" {
   set_time_limit(120s)
   with_server(() => {
@@ -336,6 +215,26 @@ test "whatever fails, a move happens whole or not at all" {
     is_saved = links(team) == moved_links
     if reply.end is :status(200) { expect is_saved }
     expect if is_saved { removal_count(team) == 4 } else { snapshot(team) == at_first }
+  })
+}
+
+// The links that stop a move.
+
+test "a suspect link stops an engineer's move, whether it would move or merge" {
+  with_server(() => {
+    team = set_up_replacement()
+    (first, last) = each(("T-1", "T-2"), ("T-2", "T-1"))
+    team.set_field("R-1", "text", "third")
+    expect confirm_at(team.reviewer, "/links/verifies/{first}/R-1", 1, 3).status() == 200
+
+    at_first = snapshot(team)
+    expect refusal(move_links(team.engineer, "R-1", "R-2"))
+      == "409 suspect_link links/verifies/{last}/R-1"
+    expect move_links(team.engineer, "R-1", "R-9").status() == 400
+    expect snapshot(team) == at_first
+
+    expect confirm_at(team.reviewer, "/links/verifies/{last}/R-1", 1, 3).status() == 200
+    expect move_links(team.engineer, "R-1", "R-2").body == `{"moved":3,"merged":1}`
   })
 }
 
@@ -370,14 +269,107 @@ test "a move doesn't clear suspicion, whoever makes it" {
   })
 }
 
-const moved_test = "/links/verifies/T-1/R-2"
+test "an edit that races with a move leaves the old link or the new one suspect" (_: Rerun) {
+  with_server(() => {
+    team = set_up_replacement()
+    (status, _) = simulate(
+      only: [],
+      () => tasks.all(
+        () => move_links(team.engineer, "R-1", "R-2").status(),
+        () => team.set_field("N-1", "text", "second"),
+      ),
+    )
 
-fn expect_new_wording(team: Team, text: Str) {
-  expect links(team, "status=suspect") == ["verifies/T-1/R-2"]
-    and team.need_status("strict/home") == "suspect"
-  expect team.changes(moved_test)
-    == "[\{'item':'R-2','field':'text','was':'Alarm in 60 s','now':'{text}'}]"
+    expect (status, links(team, "status=suspect").join(" ")) is (200, "leads-to/N-1/R-2")
+      | (409, "leads-to/N-1/R-1")
+  })
 }
+
+test "an open link stops a move, whether it would move or merge" {
+  with_server(() => {
+    team = set_up_replacement()
+    need_every_test(team)
+    failed = each("T-1", "T-2")
+    team.set_field(failed, "result", "fail")
+
+    at_first = snapshot(team)
+    for (id, replacement) in [("R-1", "R-2"), (failed, "T-3")] {
+      expect refusal(move_links(team.engineer, id, replacement))
+        == "409 open_branch links/verifies/{failed}/R-1"
+    }
+
+    expect snapshot(team) == at_first
+    team.set_field("N-1", "text", "second")
+    expect refusal(move_links(team.engineer, "R-1", "R-2"))
+      == "409 suspect_link links/leads-to/N-1/R-1"
+  })
+}
+
+test "a link that's waived in one variant and open in another stops a move" {
+  with_server(() => {
+    team = set_up_replacement()
+    need_every_test(team)
+    team.set_field("T-1", "result", "fail")
+    for id in ["T-1", "R-1"] {
+      expect team.engineer.patch("/items/{id}", `{"variants":["home","icu"]}`).status() == 200
+    }
+
+    expect waive(team.reviewer, "/links/verifies/T-1/R-1").status() == 201
+    expect refusal(move_links(team.engineer, "R-1", "R-2"))
+      == "409 open_branch links/verifies/T-1/R-1"
+  })
+}
+
+test "an engineer who is also a reviewer moves no link that's open or suspect" {
+  with_server(() => {
+    team = set_up_replacement()
+    id = team.engineer.get("/me").text_at("id")
+    expect team.admin.patch("/people/{id}", `{"roles":["engineer","reviewer"]}`).status() == 200
+    need_every_test(team)
+    team.set_field("T-1", "result", "fail")
+    expect refusal(move_links(team.engineer, "R-1", "R-2"))
+      == "409 open_branch links/verifies/T-1/R-1"
+
+    team.set_field("T-1", "result", "pass")
+    team.set_field("R-1", "text", "third")
+    for from in ["T-1", "T-2"] {
+      path = "links/verifies/{from}/R-1"
+      expect refusal(move_links(team.engineer, "R-1", "R-2")) == "409 suspect_link {path}"
+      expect team.engineer.delete("/{path}").status() == 204
+    }
+
+    // What was unreviewed is still owed a review, if a move brings the link back.
+    expect move_links(team.engineer, "R-1", "R-2").body == `{"moved":2,"merged":0}`
+    expect move_links(team.engineer, "R-2", "R-1").body == `{"moved":3,"merged":0}`
+    expect links(team, "status=suspect") == ["verifies/T-2/R-1"]
+  })
+}
+
+test "the links that stay stop no move, even if they're suspect and open" {
+  with_server(() => {
+    team = set_up_replacement()
+    need_every_test(team)
+    for (path, body) in [
+      (
+        "/link-types/refines",
+        `{"from":"requirement","to":"requirement","watches":{"from":["text"]}}`,
+      ),
+      ("/chains/refined", `{"start":"requirement","steps":[{"link":"refines","every":true}]}`),
+    ] {
+      expect team.regulatory.put(path, body).status() == 200
+    }
+
+    expect team.try_link("refines", "R-1", "R-2").status() == 201
+    team.set_field("R-2", "text", "third")
+    kept = links(team, "item=R-2").map(path => (path, team.reviewer.get("/links/{path}").body))
+    expect move_links(team.engineer, "R-1", "R-2").body == `{"moved":3,"merged":1}`
+    expect links(team, "status=suspect")
+      == ["refines/R-2/R-1", "verifies/T-1/R-2", "verifies/T-2/R-2"]
+    for (path, body) in kept { expect team.reviewer.get("/links/{path}").body == body }
+  })
+}
+
+// How a moved link starts.
 
 test "a move gets no new wording past review" {
   with_server(() => {
@@ -410,30 +402,20 @@ test "a move gets no new wording past review" {
   })
 }
 
-test "a link stays current if it has the same wording, is merged or is made again" {
+test "new wording that races with a move is reviewed, whichever comes first" (_: Rerun) {
   with_server(() => {
     team = set_up_tour()
-    team.add_item("R-2", "requirement", `{'text':'Alarm in 60 s','owner':'Ann'}`)
-    team.add_item("R-3", "requirement", `{'text':'Alarm in 5 s'}`)
-    for (id, replacement, counts) in [
-      ("R-1", "R-2", `{"moved":2,"merged":0}`),
-      ("R-2", "R-3", `{"moved":1,"merged":1}`),
-      ("R-3", "R-1", `{"moved":2,"merged":0}`),
-    ] {
-      if id == "R-2" {
-        expect team.try_link("verifies", "T-1", "R-3").status() == 201
-      }
+    team.add_item("R-2", "requirement", `{'text':'Alarm in 60 s'}`)
+    _ = simulate(
+      only: [],
+      () => tasks.all(
+        () => move_links(team.engineer, "R-1", "R-2"),
+        () => team.set_field("R-2", "text", "Alarm in 5 s"),
+      ),
+    )
 
-      expect move_links(team.engineer, id, replacement).body == counts
-      expect links(team).size == 2 and links(team, "status=current").size == 2
-      expect team.need_status("strict/home") == "covered"
-    }
+    expect_new_wording(team, "Alarm in 5 s")
   })
-}
-
-fn watch(team: Team, link_type: Str, from: Str, watches: Str) {
-  body = quoted("\{'from':'{from}','to':'requirement','watches':{watches}}")
-  expect team.regulatory.put("/link-types/{link_type}", body).status() == 200
 }
 
 test "a moved link is suspect exactly if it watches a value that differs at the replaced end" {
@@ -458,6 +440,46 @@ test "a moved link is suspect exactly if it watches a value that differs at the 
       expect team.changes("/links/refines/{ends}")
         == if replaced_end == end and was != now { change } else { "[]" }
     }
+  })
+}
+
+test "a link stays current if it has the same wording, is merged or is made again" {
+  with_server(() => {
+    team = set_up_tour()
+    team.add_item("R-2", "requirement", `{'text':'Alarm in 60 s','owner':'Ann'}`)
+    team.add_item("R-3", "requirement", `{'text':'Alarm in 5 s'}`)
+    for (id, replacement, counts) in [
+      ("R-1", "R-2", `{"moved":2,"merged":0}`),
+      ("R-2", "R-3", `{"moved":1,"merged":1}`),
+      ("R-3", "R-1", `{"moved":2,"merged":0}`),
+    ] {
+      if id == "R-2" {
+        expect team.try_link("verifies", "T-1", "R-3").status() == 201
+      }
+
+      expect move_links(team.engineer, id, replacement).body == counts
+      expect links(team).size == 2 and links(team, "status=current").size == 2
+      expect team.need_status("strict/home") == "covered"
+    }
+  })
+}
+
+test "moving links away and back gets no edit past a reviewer" {
+  with_server(() => {
+    team = set_up_replacement()
+    field = each("text", "owner")
+    expect move_links(team.engineer, "R-1", "R-2").status() == 200
+    team.set_field("R-1", field, "third")
+    expect move_links(team.engineer, "R-2", "R-1").body == `{"moved":4,"merged":0}`
+
+    shown = team.reviewer.get("/links/verifies/T-1/R-1")
+    expect not shown.contains("confirmed")
+    expect shown.json_at("changes")
+      == if field == "text" {
+        `[{"item":"R-1","field":"text","was":"second","now":"third"}]`
+      } else {
+        "[]"
+      }
   })
 }
 
@@ -489,21 +511,5 @@ test "until a moved link is confirmed, every old value at the replaced end is th
       == `[{'item':'T-1','field':'run','was':null,'now':'2'},`
         + `{'item':'R-2','field':'text','was':'Alarm in 60 s','now':'Alarm in 5 s'},`
         + `{'item':'R-2','field':'owner','was':'Ann','now':'Cy'}]`
-  })
-}
-
-test "new wording that races with a move is reviewed, whichever comes first" (_: Rerun) {
-  with_server(() => {
-    team = set_up_tour()
-    team.add_item("R-2", "requirement", `{'text':'Alarm in 60 s'}`)
-    _ = simulate(
-      only: [],
-      () => tasks.all(
-        () => move_links(team.engineer, "R-1", "R-2"),
-        () => team.set_field("R-2", "text", "Alarm in 5 s"),
-      ),
-    )
-
-    expect_new_wording(team, "Alarm in 5 s")
   })
 }
