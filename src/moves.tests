@@ -418,6 +418,31 @@ test "new wording that races with a move is reviewed, whichever comes first" (_:
   })
 }
 
+test "a link that a move made suspect moves again only once it's confirmed" {
+  with_server(() => {
+    team = set_up_tour()
+    team.add_item("R-2", "requirement", `{'text':'Alarm in 5 s'}`)
+    team.add_item("R-3", "requirement", `{'text':'Alarm in 2 s'}`)
+    expect move_links(team.engineer, "R-1", "R-2").status() == 200
+    expect refusal(move_links(team.engineer, "R-2", "R-3"))
+      == "409 suspect_link links/verifies/T-1/R-2"
+
+    expect confirm_at(team.reviewer, moved_test, 1, 1).status() == 200
+    expect move_links(team.engineer, "R-2", "R-3").body == `{"moved":2,"merged":0}`
+    expect team.need_status("strict/home") == "suspect"
+    expect team.changes("/links/verifies/T-1/R-3")
+      == `[{'item':'R-3','field':'text','was':'Alarm in 5 s','now':'Alarm in 2 s'}]`
+
+    page = team.reviewer.get("/removals?item=T-1")
+    expect page.int_at("removals.size") == 2
+    for at, to in ["R-1", "R-2"] {
+      expect page.text_at("removals.{at}.to") == to
+        and page.text_at("removals.{at}.status") == "current"
+      expect page.json_at("removals.{at}").contains("confirmed") == (to == "R-2")
+    }
+  })
+}
+
 test "a moved link is suspect exactly if it watches a value that differs at the replaced end" {
   end = each("from", "to")
   (was, now) = (each("null", "'Ann'"), each("null", "'Ann'", "'Bo'"))
@@ -480,6 +505,22 @@ test "moving links away and back gets no edit past a reviewer" {
       } else {
         "[]"
       }
+  })
+}
+
+test "a link that a move makes again is compared with its removal, and not with the old item" {
+  with_server(() => {
+    team = set_up_tour()
+    team.add_item("R-2", "requirement", `{'text':'Alarm in 5 s'}`)
+    team.connect("verifies", "T-1", "R-2")
+    expect team.engineer.delete(moved_test).status() == 204
+    team.set_field("R-2", "text", "Alarm in 60 s")
+
+    expect move_links(team.engineer, "R-1", "R-2").body == `{"moved":2,"merged":0}`
+    expect links(team, "status=suspect") == ["verifies/T-1/R-2"]
+    expect team.need_status("strict/home") == "suspect"
+    expect team.changes(moved_test)
+      == `[{'item':'R-2','field':'text','was':'Alarm in 5 s','now':'Alarm in 60 s'}]`
   })
 }
 

@@ -68,6 +68,27 @@ test "a reviewer can read every removal, even of a deleted item's links" {
   })
 }
 
+test "a removal outlasts its link type, its item and that item's type" {
+  with_server(() => {
+    team = set_up_tour()
+    expect team.engineer.delete("/links/verifies/T-1/R-1").status() == 204
+    shown = team.reviewer.get("/removals")
+    expect summaries(shown) == ["verifies/T-1/R-1 current eng"]
+
+    for path in ["/chains/verified", "/chains/strict", "/link-types/verifies"] {
+      expect team.regulatory.delete(path).status() == 204
+    }
+
+    expect team.engineer.delete("/items/T-1").status() == 204
+    expect team.regulatory.delete("/item-types/test").status() == 204
+    kill()
+    start([])
+    for query in ["", "?item=T-1"] {
+      expect team.reviewer.get("/removals{query}").body == shown.body
+    }
+  })
+}
+
 table Kind    | prefix: Str {
   need        | "N"
   requirement | "R"

@@ -172,6 +172,35 @@ test "a waiver doesn't hide a test that fails later" {
   })
 }
 
+test "a test that fails later stops a waiver from counting only in its own variant" {
+  with_server(() => {
+    both = "['home','icu']"
+    team = set_up_tour(variants: both)
+    team.add_item("R-2", "requirement", variants: both)
+    team.connect("leads-to", "N-1", "R-2")
+    for variant in ["home", "icu"] {
+      expect waive(team.reviewer, untested, variant).status() == 201
+    }
+
+    team.add_item("T-2", "test", `{'result':'fail'}`, "['icu']")
+    team.connect("verifies", "T-2", "R-2")
+
+    for (name, row, reason) in [
+      ("strict/home", "covered waived N-1 R-1 T-1", "other_variant"),
+      ("strict/icu", "uncovered", "condition_not_met"),
+    ] {
+      stop =
+        "\{'path':['N-1','R-2'],'link_type':'verifies','reason':'{reason}','linked_item':'T-2'}"
+      expect need(team, name) == row
+        and team.coverage(name).json_at("rows.0.stops") == quoted("[{stop}]")
+    }
+
+    expect blocker(team.engineer.patch("/items/N-1", `{"variants":["home"]}`)) == untested
+    expect team.engineer.patch("/items/N-1", `{"variants":["icu"]}`).status() == 200
+    expect listed(team, "variant") == ["home", "icu"] and listed(team) == ["ended", "active"]
+  })
+}
+
 test "a waiver accepts what fails later only where the next step has no `every`" {
   with_server(() => {
     team = set_up_tour()

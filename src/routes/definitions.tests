@@ -1,5 +1,5 @@
 import server/scenarios { kill, start }
-import ../scenes { quoted, refusal, set_up_team, with_server }
+import ../scenes { quoted, refusal, set_up_team, set_up_tour, with_server }
 
 with scenarios
 
@@ -30,6 +30,31 @@ test "a malformed definition is refused" {
     expect regulatory.put("/item-types/risk", `{"fields":{"":{}}}`).status() == 400
     expect regulatory.put("/item-types/risk", `{"fields":{"text":{"requried":true}}}`).status()
       == 400
+  })
+}
+
+test "a definition may reach each limit on its size, but not pass it" {
+  with_server(() => {
+    team = set_up_tour()
+    for (extra, status) in [(0, 200), (1, 400)] {
+      fields = List.filled_by(50 + extra, n => "'f{n}':\{}").join(",")
+      choices = List.filled_by(100 + extra, n => "'c{n}'").join(",")
+      steps =
+        List.filled_by(10 + extra, n => "\{'link':'leads-to','backward':{n % 2 == 1}}").join(",")
+      for (path, body) in [
+        ("/variants/long", "\{'title':'{"a".repeat(200 + extra)}'}"),
+        ("/item-types/wide", "\{'fields':\{{fields}}}"),
+        ("/item-types/choosy", "\{'fields':\{'level':\{'choices':[{choices}]}}}"),
+        ("/chains/long", "\{'start':'need','steps':[{steps}]}"),
+      ] {
+        expect team.regulatory.put(path, quoted(body)).status() == status
+      }
+    }
+
+    // The longest chain goes back and forth along one link.
+    by_turns = List.filled_by(11, n => if n % 2 == 0 { "'N-1'" } else { "'R-1'" }).join(",")
+    expect team.need_status("long/home") == "covered"
+    expect team.coverage("long/home").json_at("rows.0.evidence") == quoted("[{by_turns}]")
   })
 }
 

@@ -1,6 +1,6 @@
 import tasks
 import server/scenarios
-import ../scenes { Rerun, quoted, refusal, set_up_team, with_server }
+import ../scenes { Rerun, quoted, refusal, set_up_team, set_up_tour, with_server }
 
 with scenarios
 
@@ -64,6 +64,17 @@ test "an item has to fit the model" {
     team.set_field("N1", "text", "a".repeat(100_000))
     expect refusal(team.engineer.patch("/items/N1", `{"fields":{"owner":"A"}}`))
       == "400 invalid fields"
+  })
+}
+
+test "an id has up to 64 ASCII characters, begins with a letter or digit, and has a case" {
+  with_server(() => {
+    team = set_up_tour()
+    for id in ["a".repeat(64), "t-1"] { team.add_item(id, "test") }
+    for id in ["a".repeat(65), "-a", "é"] {
+      body = quoted("\{'id':'{id}','item_type':'test','variants':['home']}")
+      expect refusal(team.engineer.post("/items", body)) == "400 bad_request id"
+    }
   })
 }
 
