@@ -1,5 +1,6 @@
 // A link between two items, and the suspicion that edits cast on it.
 import json { Json }
+import server/store
 import ./item { Stamp }
 import ./model { End, Name, Step }
 
@@ -30,16 +31,34 @@ pub fn LinkKey.ends_along(self, step: Step) -> (Name, Name) {
   if step.backward { (@to, @from) } else { (@from, @to) }
 }
 
-// The unreviewed edits to the watched fields of one of a link's items. The first and the latest of
-// them made these revisions of that item. If they began while the link was removed, the first is
-// the revision after its removal.
-pub data Changes {
-  first_revision: Int,
-  latest_revision: Int,
-  fields: List<Name>,
-  // If they began with a move, the item that the link was moved from. The old values are then that
-  // item's, and `first_revision` is one past the revision that it had.
+// Where the old values of a link's unreviewed fields come from. It's a revision of the link's own
+// item, or of the item that this one `replaced` in a move.
+pub data Baseline { revision: Int, replaced: Name? = none }
+
+// What a reviewer has yet to see at one end of a link: the watched fields that have changed since a
+// baseline. Confirming `latest_revision` of the link's item, or a later one, clears them.
+pub type Changes {
+  after_baseline: Int,
+  pub latest_revision: Int,
+  pub fields: List<Name>,
   replaced: Name? = none,
+}
+
+// Saved links have always held one more than the baseline's revision. Only the three functions
+// below know that.
+pub Changes is store.Row { after_baseline as "first_revision" }
+
+pub fn Changes.new(baseline: Baseline, latest_revision: Int) -> Changes {
+  Baseline { revision, replaced } = baseline
+  Changes { after_baseline: revision + 1, latest_revision, fields: [], replaced }
+}
+
+pub fn Changes.baseline(self) -> Baseline {
+  Baseline { revision: @after_baseline - 1, replaced: @replaced }
+}
+
+pub spec fn baseline_of(changes: Changes) -> (Int, Name?) {
+  (changes.after_baseline - 1, changes.replaced)
 }
 
 pub data Link {
@@ -66,15 +85,15 @@ pub spec fn changes_of(stored: Link, end: End) -> Changes? {
 // `after` has the unreviewed edits in `before`, and one more, which changed `fields` at `revision`.
 pub spec fn adds_edit(before: Changes?, after: Changes?, fields: [Name], revision: Int) -> Bool {
   now = after else return false
-  now.first_revision == (before?.first_revision else revision)
-    and now.replaced == before?.replaced
+  baseline_of(now) == (if before is some(was) { baseline_of(was) } else { (revision - 1, none) })
     and now.latest_revision == revision
     and every name: Name {
       now.fields.has(name) == (fields.has(name) or (before is some(was) and was.fields.has(name)))
     }
 }
 
-// Records that `revision` of the item at one end changed these watched fields.
+// Records that `revision` of the item at one end changed these watched fields. If that end was
+// current, its baseline is the revision before.
 pub fn Link.mark(edit self, end: End, revision: Int, fields: [Name]) {
   claim adds_edit(changes_of(old self, end), changes_of(self, end), fields, revision)
   claim every other: End {
@@ -88,8 +107,7 @@ pub fn Link.mark(edit self, end: End, revision: Int, fields: [Name]) {
     :to => @to_changes
   }
 
-  var changes = slot
-    else Changes { first_revision: revision, latest_revision: revision, fields: [] }
+  var changes = slot else Changes(Baseline { revision: revision - 1 }, revision)
   changes.latest_revision = revision
   for name in fields { changes.fields.push_unique(name) }
   slot = changes

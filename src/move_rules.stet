@@ -1,6 +1,6 @@
 // What moving the links of the item `id` has to do. These call none of the code that they judge.
 import ./item { Stamp }
-import ./link { Changes, Link, LinkKey, changes_of }
+import ./link { Changes, Link, LinkKey, baseline_of, changes_of }
 import ./model { End, Name }
 import ./relink_rules {
   is_newly_made, is_right_start, needs_review, past_fits, value_now, waits_for_values,
@@ -51,9 +51,8 @@ pub spec fn is_right_takeover(
   })
     and if changes is some(found) {
       not found.fields.is_empty()
-        and found.replaced == id
         and state.items.row(id) is some(replaced)
-        and found.first_revision == replaced.revision + 1
+        and baseline_of(found) == (replaced.revision, some(id))
     }
 }
 

@@ -1,7 +1,7 @@
 // Moves an item's links to the item that replaces it.
 import json { Json }
 import ./item { Stamp }
-import ./link { Changes, Link, LinkKey, changes_of }
+import ./link { Baseline, Changes, Link, LinkKey, baseline_of, changes_of }
 import ./model { End, Name }
 import ./move_rules {
   changes_only_links, have_given_way, is_made_by_move, leaves, swapped, takes_over,
@@ -47,7 +47,9 @@ pub fn move_links(edit state: State, id: Name, replacement: Name, made: Stamp) -
   claim every key: LinkKey {
     if (old state).links.row(key) is none and state.links.row(key) is some(created) {
       created.is_suspect() == needs_review(state, key) or any end: End {
-        changes_of(created, end)?.replaced == id and takes_over(old state, state, key, end, id)
+        changes_of(created, end) is some(changes)
+          and baseline_of(changes).1 == id
+          and takes_over(old state, state, key, end, id)
       }
     }
   }
@@ -203,8 +205,9 @@ fn Comparison.changes_at(self, state: State, key: LinkKey, end: End) -> Changes?
 
   if fields.is_empty() { return none }
 
-  latest_revision = @latest_of(fields)
-  Changes { first_revision: @revision + 1, latest_revision, fields, replaced: @id }
+  var changes = Changes(Baseline { revision: @revision, replaced: @id }, @latest_of(fields))
+  changes.fields = fields
+  changes
 }
 
 fn Comparison.latest_of(self, fields: [Name]) -> Int {

@@ -1,7 +1,7 @@
 // What any change to the stored data has to do when it removes a link or makes one. `State.rules`
 // has these proved for every route. They call none of the code that they judge.
 import ./item { Stamp, Value }
-import ./link { Changes, Link, LinkKey, RemovedLink, changes_of }
+import ./link { Changes, Link, LinkKey, RemovedLink, baseline_of, changes_of }
 import ./model { End, Name }
 import ./move_rules { takes_over }
 import ./state { State }
@@ -57,13 +57,11 @@ pub spec fn is_right_start(state: State, key: LinkKey, end: End, changes: Change
   })
     and match (was, changes) {
       (none, none) => true
-      (none, some(now)) => not now.fields.is_empty()
-        and now.first_revision == revision_of(removed, end) + 1
-        and now.replaced is none
+      (none, some(now)) =>
+        not now.fields.is_empty() and baseline_of(now) == (revision_of(removed, end), none)
       (some(_), none) => false
-      (some(earlier), some(now)) => now.first_revision == earlier.first_revision
-        and now.replaced == earlier.replaced
-        and now.latest_revision >= earlier.latest_revision
+      (some(earlier), some(now)) =>
+        baseline_of(now) == baseline_of(earlier) and now.latest_revision >= earlier.latest_revision
     }
 }
 

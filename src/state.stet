@@ -7,7 +7,7 @@ import server/store
 import ./access { Role }
 import ./consistency
 import ./item { Content, Item, Revision, Stamp }
-import ./link { Changes, Link, LinkKey, Removal, RemovedLink, Revisions }
+import ./link { Baseline, Changes, Link, LinkKey, Removal, RemovedLink, Revisions }
 import ./model { End, Model, Name }
 import ./move_rules
 import ./relink_rules
@@ -244,8 +244,7 @@ fn State.starting_changes(self, key: LinkKey, end: End) -> Changes? {
   // This isn't the item's revision, since later edits to other fields mustn't hold up a
   // confirmation.
   edited = @last_edit_of(id, differing)
-  var changes = unreviewed
-    else Changes { first_revision: removed_at + 1, latest_revision: edited, fields: [] }
+  var changes = unreviewed else Changes(Baseline { revision: removed_at }, edited)
   changes.latest_revision = max(changes.latest_revision, edited)
   for done, name in differing {
     invariant every other: Name {
@@ -325,7 +324,7 @@ fn is_suspect(row: Link?) -> Bool { row is some(stored) and stored.is_suspect() 
 fn is_suspect_by_move(before: State, after: State, key: LinkKey, row: Link?) -> Bool {
   stored = row else return false
   End.all.any(end => {
-    replaced = stored.changes_at(end)?.replaced else return false
+    replaced = stored.changes_at(end)?.baseline().replaced else return false
     gone = key.replacing(key.item_at(end), replaced)
     before.links.has(gone) and not after.links.has(gone)
   })

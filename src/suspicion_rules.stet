@@ -1,6 +1,6 @@
 // What any change to the stored data may do to a link's suspicion. `State.rules` has these proved
 // for every route. They go field by field, which would be too slow to check as a change is saved.
-import ./link { Changes, LinkKey, changes_of }
+import ./link { Changes, LinkKey, baseline_of, changes_of }
 import ./model { End, Name }
 import ./state { State }
 import ./suspicion { item_of, watched_at }
@@ -67,8 +67,7 @@ pub spec fn marks_fit(state: State) -> Bool {
 pub proof fn new_state_has_no_marks() { claim marks_fit(State {}) }
 
 spec fn includes(now: Changes, was: Changes) -> Bool {
-  now.first_revision == was.first_revision
-    and now.replaced == was.replaced
+  baseline_of(now) == baseline_of(was)
     and now.latest_revision >= was.latest_revision
     and every name in was.fields { now.fields.has(name) }
 }

@@ -8,7 +8,7 @@ import ../access
 import ../branch_rules { applies, is_held }
 import ../branches
 import ../item { Stamp }
-import ../link { Changes, Link, LinkKey, Removal, Revisions, changes_of }
+import ../link { Changes, Link, LinkKey, Removal, Revisions, baseline_of, changes_of }
 import ../model { End, Name }
 import ../move_rules
 import ../moving
@@ -90,8 +90,7 @@ fn list(_: SignedIn<Text>, request: Request, filter: Filter, wanted: Paging) -> 
   })
 }
 
-// `was` is the value before the first unreviewed edit to this item, or at the link's removal if
-// that came first. If a move made this end suspect, it's the old item's. No value is null.
+// `was` is the value at the baseline of the link's changes. A field with no value has null.
 data FieldChange { item: Name, field: Name, was: Text?, now: Text? }
 FieldChange is Json { writes_null = true }
 
@@ -103,7 +102,8 @@ data LinkDetail is Json {
 }
 
 fn field_changes(state: State, id: Name, changes: Changes) -> List<FieldChange> {
-  earlier = state.content_at(changes.replaced else id, changes.first_revision - 1)
+  baseline = changes.baseline()
+  earlier = state.content_at(baseline.replaced else id, baseline.revision)
   current = state.linked_item(id).content
   changes.fields.map(field => FieldChange {
     item: id,
@@ -113,10 +113,10 @@ fn field_changes(state: State, id: Name, changes: Changes) -> List<FieldChange> 
   })
 }
 
-// `shown` has each of these fields, with its value before the first of the edits and its value now.
+// `shown` has each of these fields, with its value at the baseline and its value now.
 spec fn shows_changes(shown: [FieldChange], state: State, id: Name, changes: Changes) -> Bool {
-  earlier = state.history.row((changes.replaced else id, changes.first_revision - 1))?.content
-    else return false
+  (revision, replaced) = baseline_of(changes)
+  earlier = state.history.row((replaced else id, revision))?.content else return false
   current = state.items.row(id) else return false
   every name in changes.fields {
     any change in shown {
