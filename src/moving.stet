@@ -10,6 +10,7 @@ import ./relink_rules {
   is_right_start, is_settled_at, needs_review, past_fits, value_now, waits_for_values,
 }
 import ./removal_rules
+import ./starting { Takeover }
 import ./state { State }
 import ./suspicion { watched_at }
 import ./waiver { WaiverKey }
@@ -98,16 +99,12 @@ pub fn move_links(edit state: State, id: Name, replacement: Name, made: Stamp) -
 fn add_links(edit state: State, keys: [LinkKey], id: Name, replacement: Name, made: Stamp) {
   claim are_added(old state, state, keys, id, replacement, made)
 
-  compared = compare(state, id, replacement)
+  takeover = some(Takeover(state, id, replacement))
   for done, key in keys {
     invariant are_added(old state, state, keys[..done], id, replacement, made)
 
     proof move_rules.starts_alike(old state, state, key, id)
-    if state.removed_links.has(key) {
-      _ = state.add_link(key, made)
-    } else {
-      state.links.insert(key, compared.first_link(state, key, made))
-    }
+    state.add_link(key, made, takeover)
   }
 }
 
@@ -127,96 +124,6 @@ spec fn are_added(
       after.links.row(key) == before.links.row(key)
     }
   }
-}
-
-// How the replacement differs from the item `id` at `revision`. Items can be large, so a move works
-// this out once for all of its links.
-data Comparison {
-  id: Name,
-  revision: Int,
-  replacement: Name,
-  // Each field that differs, and the replacement's revision from which it has had its value.
-  differing: Map<Name, Int>,
-}
-
-spec fn Comparison.is_right(self, state: State) -> Bool {
-  state.items.row(@id)?.revision == @revision and every name: Name {
-    @differing.has(name) == (value_now(state, @id, name) != value_now(state, @replacement, name))
-      and if past_fits(state) and @differing.get(name) is some(since) {
-        is_settled_at(state, @replacement, name, since)
-      }
-  }
-}
-
-fn compare(state: State, id: Name, replacement: Name) -> Comparison {
-  claim result.id == id and result.replacement == replacement and result.is_right(state)
-
-  (was, now) = (state.linked_item(id), state.linked_item(replacement))
-  names = item.changed_fields(was.content.fields, now.content.fields)
-  var differing = Map<Name, Int>()
-  for done, name in names {
-    invariant every other: Name {
-      differing.has(other) == names[..done].has(other)
-        and if past_fits(state) and differing.get(other) is some(since) {
-          is_settled_at(state, replacement, other, since)
-        }
-    }
-
-    differing[name] = revision_of_value(state, replacement, name)
-  }
-
-  Comparison { id, revision: was.revision, replacement, differing }
-}
-
-// The revision that gave the field its present value. If that edit is older than `last_edits`, this
-// is the present revision, which certainly has the value.
-fn revision_of_value(state: State, id: Name, name: Name) -> Int {
-  claim if past_fits(state) { is_settled_at(state, id, name, result) }
-
-  if state.last_edits.get((id, name)) is some(edited) { return edited }
-
-  (first, now) = (state.content_at(id, 1), state.linked_item(id))
-  if first.fields.get(name) == now.content.fields.get(name) { 1 } else { now.revision }
-}
-
-// A link that has never existed is suspect if it watches a field that differs.
-fn Comparison.first_link(self, state: State, key: LinkKey, made: Stamp) -> Link {
-  proved require @is_right(state) and state.removed_links.row(key) is none
-  claim is_made_by_move(state, key, result, @id, @replacement, made)
-
-  Link {
-    made,
-    from_changes: @changes_at(state, key, :from),
-    to_changes: @changes_at(state, key, :to),
-  }
-}
-
-fn Comparison.changes_at(self, state: State, key: LinkKey, end: End) -> Changes? {
-  proved require @is_right(state) and state.removed_links.row(key) is none
-  claim move_rules.is_right_first_start(state, key, end, @id, @replacement, result)
-
-  if key.item_at(end) != @replacement { return none }
-
-  link_type = state.model.link_types.get(key.link_type) else panic("a link's type has to exist")
-  fields = Set.of(link_type.watches.at(end)).keys().filter(name => @differing.has(name))
-  prove every name: Name {
-    fields.has(name) == (watched_at(state.model, key, end).has(name) and @differing.has(name))
-  }
-
-  if fields.is_empty() { return none }
-
-  var changes = Changes(Baseline { revision: @revision, replaced: @id }, @latest_of(fields))
-  changes.fields = fields
-  changes
-}
-
-fn Comparison.latest_of(self, fields: [Name]) -> Int {
-  require not fields.is_empty()
-  claim any name in fields { @differing.get(name) == result }
-  claim every name in fields { @differing.get(name) is some(since) and since <= result }
-
-  revisions = fields.map(name => @differing.get(name) else panic("the field differs"))
-  revisions.max() else panic("there's a field")
 }
 
 fn remove_links(edit state: State, keys: [LinkKey], removed: Stamp) {

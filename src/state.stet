@@ -12,6 +12,7 @@ import ./model { End, Model, Name }
 import ./move_rules
 import ./relink_rules
 import ./removal_rules
+import ./starting { Takeover }
 import ./suspicion
 import ./suspicion_rules
 import ./waiver { Waiver, WaiverKey }
@@ -203,72 +204,14 @@ pub fn State.content_at(self, id: Name, revision: Int) -> Content {
   @history.get((id, revision))?.content else panic("history has every revision")
 }
 
-// Makes a link, which starts suspect if it was removed before and now needs a review.
-pub fn State.add_link(edit self, key: LinkKey, made: Stamp) -> Link {
-  claim relink_rules.is_newly_made(old self, key, result, made)
-  claim @links.row(key) == result and @links.differs_only_at((old self).links, key)
+// Makes a link, by hand or as part of a move. starting.stet says whether it starts suspect.
+pub fn State.add_link(edit self, key: LinkKey, made: Stamp, takeover: Takeover? = none) {
+  proved require if takeover is some(move) { move.is_right(self) }
+  claim @links.row(key) is some(created)
+    and starting.starts_rightly(old self, key, created, made, takeover)
+  claim @links.differs_only_at((old self).links, key)
 
-  created = Link {
-    made,
-    from_changes: @starting_changes(key, :from),
-    to_changes: @starting_changes(key, :to),
-  }
-
-  @links.insert(key, created)
-  created
-}
-
-// What was unreviewed at this end when the link was last removed, and the watched fields that
-// differ since then.
-fn State.starting_changes(self, key: LinkKey, end: End) -> Changes? {
-  claim relink_rules.is_right_start(self, key, end, result)
-  claim if relink_rules.past_fits(self) and result is some(changes) {
-    relink_rules.waits_for_values(self, key, end, changes)
-  }
-
-  claim if @removed_links.row(key) is some(last) { relink_rules.can_compare(self, key, last, end) }
-
-  removed = try @removed_links.get(key)
-  link_type = @model.link_types.get(key.link_type) else panic("a link's type has to exist")
-  (id, removed_at) = (key.item_at(end), removed.revisions.at(end))
-  (was, now) = (@content_at(id, removed_at), @linked_item(id).content)
-
-  unreviewed = removed.link.changes_at(end)
-  differing = link_type.watches.at(end).filter(name => was.fields.get(name) != now.fields.get(name))
-  prove every name: Name {
-    differing.has(name) == relink_rules.differs(self, key, removed, end, name)
-  }
-
-  if differing.is_empty() { return unreviewed }
-
-  // This isn't the item's revision, since later edits to other fields mustn't hold up a
-  // confirmation.
-  edited = @last_edit_of(id, differing)
-  var changes = unreviewed else Changes(Baseline { revision: removed_at }, edited)
-  changes.latest_revision = max(changes.latest_revision, edited)
-  for done, name in differing {
-    invariant every other: Name {
-      changes.fields.has(other)
-        == (suspicion_rules.lists(removed.link.changes_at(end), other)
-          or differing[..done].has(other))
-    }
-
-    changes.fields.push_unique(name)
-  }
-
-  changes
-}
-
-// The last revision that changed any of these fields, each of which is in `last_edits`.
-fn State.last_edit_of(self, id: Name, names: [Name]) -> Int {
-  require not names.is_empty()
-  claim any name in names { @last_edits.row((id, name)) == result }
-  claim every name in names {
-    @last_edits.row((id, name)) is some(edited) and edited <= result
-  }
-
-  revisions = names.map(name => @last_edits.get((id, name)) else panic("the edit was recorded"))
-  revisions.max() else panic("there's a name")
+  @links.insert(key, starting.new_link(self, key, made, takeover))
 }
 
 pub fn State.remove_link(edit self, key: LinkKey, removed: Stamp) {

@@ -265,7 +265,7 @@ test "a link that's owed a review can't come back current" {
   edited.remove_link(refines, signed)
   edited.revise_item("N1", saying("second"), signed)
   for before in [suspect, edited] {
-    expect broken_rule(before, "engineer", state => { _ = state.add_link(refines, signed) }) == ""
+    expect broken_rule(before, "engineer", state => state.add_link(refines, signed)) == ""
     expect broken_rule(before, "engineer", state => connect(edit state, refines))
       .contains("owed a review")
   }

@@ -189,8 +189,8 @@ fn create(caller: SignedIn<Text>, request: Request, new: NewLink) -> Response {
       fail error.conflict("those items are already linked", code: "taken")
     }
 
-    created = state.add_link(key, access.stamp(tx))
-    Created(view(key, created)).respond()
+    state.add_link(key, access.stamp(tx))
+    Created(view(key, error.found(state.links.get(key)))).respond()
   })
 }
 
