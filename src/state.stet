@@ -263,8 +263,8 @@ fn State.is_owed_review(self, key: LinkKey) -> Bool {
 
 fn is_suspect(row: Link?) -> Bool { row is some(stored) and stored.is_suspect() }
 
-// Whether the link's changes go back to an item whose own link is removed by the same change.
-fn is_suspect_by_move(before: State, after: State, key: LinkKey, row: Link?) -> Bool {
+// Whether the link's baseline is another item, whose own link is removed by the same change.
+fn replaces_link(before: State, after: State, key: LinkKey, row: Link?) -> Bool {
   stored = row else return false
   End.all.any(end => {
     replaced = stored.changes_at(end)?.baseline().replaced else return false
@@ -418,15 +418,24 @@ pub State is saved_state.Stored {
     )
     proved require kept_removals
 
-    starts_rightly = links.all_changes(before.links, (key, old_link, new_link) => {
-      old_link is not none
-        or is_suspect_by_move(before, after, key, new_link)
-        or is_suspect(new_link) == after.is_owed_review(key)
+    starts_suspect = links.all_changes(before.links, (key, old_link, new_link) => {
+      old_link is not none or is_suspect(new_link) or not after.is_owed_review(key)
     })
 
-    kept_starts_rightly =
-      tx.keeps_rule("a link starts suspect exactly if it's owed a review", starts_rightly)
-    proved require kept_starts_rightly
+    kept_starts_suspect =
+      tx.keeps_rule("a link that's owed a review starts suspect", starts_suspect)
+    proved require kept_starts_suspect
+
+    has_cause = links.all_changes(before.links, (key, old_link, new_link) => {
+      old_link is not none
+        or not is_suspect(new_link)
+        or replaces_link(before, after, key, new_link)
+        or after.is_owed_review(key)
+    })
+
+    kept_has_cause =
+      tx.keeps_rule("a link starts suspect only if it's owed a review or replaces one", has_cause)
+    proved require kept_has_cause
 
     only_watched = links.all_changes(before.links, (key, old_link, new_link) => {
       old_link is none

@@ -267,7 +267,7 @@ test "a link that's owed a review can't come back current" {
   for before in [suspect, edited] {
     expect broken_rule(before, "engineer", state => state.add_link(refines, signed)) == ""
     expect broken_rule(before, "engineer", state => connect(edit state, refines))
-      .contains("owed a review")
+      .contains("owed a review starts suspect")
   }
 }
 
@@ -278,7 +278,7 @@ test "a link that's owed no review can't start suspect" {
     expect broken_rule(before, "engineer", state => {
       connect(edit state, refines)
       _ = state.links.update(refines, stored => stored.mark(:from, 1, ["text"]))
-    }).contains("owed a review")
+    }).contains("starts suspect only if")
   }
 }
 
@@ -299,7 +299,7 @@ test "a link is suspect for a move only if the old one goes" {
   expect broken_rule(with_replacement(), "engineer", state => {
     move_link(edit state)
     connect(edit state, refines)
-  }).contains("owed a review")
+  }).contains("starts suspect only if")
 }
 
 test "a moved link waits for an edit from before edits were recorded" {
