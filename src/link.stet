@@ -124,8 +124,9 @@ pub fn Revisions.at(self, end: End) -> Int {
   }
 }
 
-// A link as it stood when it was removed, and the revisions that its items had then.
-pub data RemovedLink { link: Link, revisions: Revisions }
+// What it takes to make a removed link again: the link as it stood, and the revisions that its
+// items had then.
+pub data RelinkRecord { link: Link, revisions: Revisions }
 
 // An entry in the list of removals: a link as it stood, and who removed it and when.
 pub data Removal { key: LinkKey, link: Link, removed: Stamp }

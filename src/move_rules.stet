@@ -80,7 +80,7 @@ pub spec fn is_made_by_move(
   replacement: Name,
   made: Stamp,
 ) -> Bool {
-  if state.removed_links.row(key) is not none { return is_newly_made(state, key, created, made) }
+  if state.relink_records.row(key) is not none { return is_newly_made(state, key, created, made) }
 
   created.made == made
     and created.confirmed is none
@@ -127,12 +127,12 @@ pub spec fn loses_no_link(before: State, after: State, id: Name, replacement: Na
   }
 }
 
-// Nothing differs but the links, what's kept of removed ones, and which waivers are active.
+// Nothing differs but the links, their records and removals, and which waivers are active.
 pub spec fn changes_only_links(before: State, after: State) -> Bool {
   identical(after, State {
     ..before,
     links: after.links,
-    removed_links: after.removed_links,
+    relink_records: after.relink_records,
     removals: after.removals,
     active_waivers: after.active_waivers,
   })
@@ -141,7 +141,7 @@ pub spec fn changes_only_links(before: State, after: State) -> Bool {
 // How a link starts doesn't depend on the other links that have come or gone.
 pub proof fn starts_alike(before: State, after: State, key: LinkKey, id: Name) {
   require changes_only_links(before, after)
-  claim if after.removed_links.row(key) == before.removed_links.row(key) {
+  claim if after.relink_records.row(key) == before.relink_records.row(key) {
     needs_review(after, key) == needs_review(before, key) and every end: End {
       (every changes: Changes? {
         is_right_start(after, key, end, changes) == is_right_start(before, key, end, changes)
@@ -172,7 +172,7 @@ pub spec fn with_item(key: LinkKey, end: End, id: Name) -> LinkKey {
 // The change makes this link for the first time, and removes the one that had `id` at this end.
 pub spec fn takes_over(before: State, after: State, key: LinkKey, end: End, id: Name) -> Bool {
   before.links.row(key) is none
-    and before.removed_links.row(key) is none
+    and before.relink_records.row(key) is none
     and after.links.row(key) is not none
     and before.links.row(with_item(key, end, id)) is not none
     and after.links.row(with_item(key, end, id)) is none

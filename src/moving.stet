@@ -58,7 +58,7 @@ pub fn move_links(edit state: State, id: Name, replacement: Name, made: Stamp) -
   claim relink_rules.marks_new_links(old state, state)
   claim move_rules.marks_takeovers(old state, state)
   claim move_rules.skips_no_review(old state, state)
-  claim relink_rules.remembers_removals(old state, state)
+  claim relink_rules.keeps_relink_records(old state, state)
   claim removal_rules.lists_removals(old state, state)
   claim every key: WaiverKey {
     state.active_waivers.row(key)
@@ -146,7 +146,7 @@ fn remove_links(edit state: State, keys: [LinkKey], removed: Stamp) {
 
 spec fn are_removed(before: State, after: State, keys: [LinkKey]) -> Bool {
   changes_only_links(before, after)
-    and relink_rules.remembers_removals(before, after)
+    and relink_rules.keeps_relink_records(before, after)
     and (every key: LinkKey {
       after.links.row(key) == if keys.has(key) { none } else { before.links.row(key) }
     })

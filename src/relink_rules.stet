@@ -1,14 +1,14 @@
 // What any change to the stored data has to do when it removes a link or makes one. `State.rules`
 // has these proved for every route. They call none of the code that they judge.
 import ./item { Stamp, Value }
-import ./link { Changes, Link, LinkKey, RemovedLink, baseline_of, changes_of }
+import ./link { Changes, Link, LinkKey, RelinkRecord, baseline_of, changes_of }
 import ./model { End, Name }
 import ./move_rules { takes_over }
 import ./state { State }
 import ./suspicion { item_of, watched_at }
 import ./suspicion_rules { lists, unreviewed }
 
-spec fn revision_of(removed: RemovedLink, end: End) -> Int {
+spec fn revision_of(removed: RelinkRecord, end: End) -> Int {
   if end == :from { removed.revisions.from } else { removed.revisions.to }
 }
 
@@ -20,16 +20,16 @@ spec fn value_at(state: State, id: Name, revision: Int, name: Name) -> Value? {
   (try state.history.row((id, revision))?.content).fields.get(name)
 }
 
-// A link that's removed is kept as it stood, and nothing else touches what's kept.
-pub spec fn remembers_removals(before: State, after: State) -> Bool {
+// A link that's removed gets a record of how it stood, and nothing else touches those records.
+pub spec fn keeps_relink_records(before: State, after: State) -> Bool {
   every key: LinkKey {
     if before.links.row(key) is some(was) and after.links.row(key) is none {
-      after.removed_links.row(key) is some(removed)
+      after.relink_records.row(key) is some(removed)
         and removed.link == was
         and before.items.row(key.from)?.revision == removed.revisions.from
         and before.items.row(key.to)?.revision == removed.revisions.to
     } else {
-      after.removed_links.row(key) == before.removed_links.row(key)
+      after.relink_records.row(key) == before.relink_records.row(key)
     }
   }
 }
@@ -38,7 +38,7 @@ pub spec fn remembers_removals(before: State, after: State) -> Bool {
 pub spec fn differs(
   state: State,
   key: LinkKey,
-  removed: RemovedLink,
+  removed: RelinkRecord,
   end: End,
   name: Name,
 ) -> Bool {
@@ -50,7 +50,7 @@ pub spec fn differs(
 // `changes` has the fields that were unreviewed at the link's last removal and those that differ
 // since, and no others. It goes back to the first unreviewed edit, or else to the removal.
 pub spec fn is_right_start(state: State, key: LinkKey, end: End, changes: Changes?) -> Bool {
-  removed = state.removed_links.row(key) else return changes is none
+  removed = state.relink_records.row(key) else return changes is none
   was = changes_of(removed.link, end)
   (every name: Name {
     lists(changes, name) == (lists(was, name) or differs(state, key, removed, end, name))
@@ -107,7 +107,7 @@ pub spec fn is_settled_at(state: State, id: Name, name: Name, revision: Int) -> 
 pub spec fn waits_for_values(state: State, key: LinkKey, end: End, changes: Changes) -> Bool {
   id = item_of(key, end)
   has_reached(state, id, changes.latest_revision) and every name: Name {
-    is_awaited = if state.removed_links.row(key) is some(removed) {
+    is_awaited = if state.relink_records.row(key) is some(removed) {
       differs(state, key, removed, end, name)
     } else {
       changes.fields.has(name) and state.last_edits.row((id, name)) is not none
@@ -129,7 +129,7 @@ pub spec fn new_links_wait(before: State, after: State) -> Bool {
 }
 
 // The link's type exists, and so does the item at this end, both now and as it was at the removal.
-pub spec fn can_compare(state: State, key: LinkKey, removed: RemovedLink, end: End) -> Bool {
+pub spec fn can_compare(state: State, key: LinkKey, removed: RelinkRecord, end: End) -> Bool {
   id = item_of(key, end)
   state.model.link_types.row(key.link_type) is not none
     and state.items.row(id) is not none
@@ -138,7 +138,7 @@ pub spec fn can_compare(state: State, key: LinkKey, removed: RemovedLink, end: E
 
 // The link has been removed, and was suspect then or isn't known to have the same watched values.
 pub spec fn needs_review(state: State, key: LinkKey) -> Bool {
-  removed = state.removed_links.row(key) else return false
+  removed = state.relink_records.row(key) else return false
   any end: End {
     changes_of(removed.link, end) is not none
       or not can_compare(state, key, removed, end)
@@ -171,7 +171,7 @@ pub spec fn past_fits(state: State) -> Bool {
   })
     and (every key: LinkKey {
       every end: End {
-        if state.removed_links.row(key) is some(removed)
+        if state.relink_records.row(key) is some(removed)
             and changes_of(removed.link, end) is some(changes) {
           has_reached(state, item_of(key, end), changes.latest_revision)
         }
@@ -199,9 +199,9 @@ pub proof fn relinking_skips_no_review(
 ) {
   require linked.links.row(key) is not none and unlinked.links.row(key) is none
   require away.links.row(key) is none and back.links.row(key) is not none
-  require past_fits(linked) and remembers_removals(linked, unlinked)
-  require away.removed_links.row(key) == unlinked.removed_links.row(key)
-  require remembers_removals(away, back) and marks_new_links(away, back)
+  require past_fits(linked) and keeps_relink_records(linked, unlinked)
+  require away.relink_records.row(key) == unlinked.relink_records.row(key)
+  require keeps_relink_records(away, back) and marks_new_links(away, back)
   require every at: (Name, Int) {
     if linked.history.row(at) is not none { back.history.row(at) == linked.history.row(at) }
   }
@@ -215,7 +215,7 @@ pub proof fn relinking_skips_no_review(
       })
   }
 
-  removed = back.removed_links.row(key) else return
+  removed = back.relink_records.row(key) else return
   prove every end: End {
     every name: Name {
       value_at(back, item_of(key, end), revision_of(removed, end), name)

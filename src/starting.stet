@@ -1,7 +1,7 @@
 // How a new link starts. `State.add_link` makes every link by `new_link`, whether it's made by hand
 // or by a move.
 import ./item { Stamp }
-import ./link { Baseline, Changes, Link, LinkKey, RemovedLink, baseline_of }
+import ./link { Baseline, Changes, Link, LinkKey, RelinkRecord, baseline_of }
 import ./model { End, LinkType, Name }
 import ./move_rules { is_made_by_move, is_right_first_start }
 import ./relink_rules {
@@ -21,7 +21,7 @@ pub fn new_link(state: State, key: LinkKey, made: Stamp, takeover: Takeover?) ->
   proved require if takeover is some(move) { move.is_right(state) }
   claim starts_rightly(state, key, result, made, takeover)
 
-  if state.removed_links.get(key) is some(removed) {
+  if state.relink_records.get(key) is some(removed) {
     Link {
       made,
       from_changes: changes_since_removal(state, key, :from, removed),
@@ -108,8 +108,8 @@ fn link_type_of(state: State, key: LinkKey) -> LinkType {
   state.model.link_types.get(key.link_type) else panic("a link's type has to exist")
 }
 
-fn changes_since_removal(state: State, key: LinkKey, end: End, removed: RemovedLink) -> Changes? {
-  proved require state.removed_links.row(key) == removed
+fn changes_since_removal(state: State, key: LinkKey, end: End, removed: RelinkRecord) -> Changes? {
+  proved require state.relink_records.row(key) == removed
   claim is_right_start(state, key, end, result) and can_compare(state, key, removed, end)
   claim if past_fits(state) and result is some(changes) {
     waits_for_values(state, key, end, changes)
@@ -187,7 +187,7 @@ fn revision_of_value(state: State, id: Name, name: Name) -> Int {
 }
 
 fn changes_since_takeover(state: State, key: LinkKey, end: End, move: Takeover) -> Changes? {
-  proved require move.is_right(state) and state.removed_links.row(key) is none
+  proved require move.is_right(state) and state.relink_records.row(key) is none
   claim is_right_first_start(state, key, end, move.id, move.replacement, result)
 
   if key.item_at(end) != move.replacement { return none }

@@ -8,7 +8,7 @@ import server/store
 import ./access { Role }
 import ./consistency
 import ./item { Content, Item, Revision, Stamp }
-import ./link { Baseline, Changes, Link, LinkKey, Removal, RemovedLink, Revisions }
+import ./link { Baseline, Changes, Link, LinkKey, Removal, RelinkRecord, Revisions }
 import ./model { End, Model, Name }
 import ./move_rules
 import ./relink_rules
@@ -21,8 +21,8 @@ import ./waiver_rules
 
 pub type Links = store.Table<LinkKey, Link, store.InMemory, LinkIndexes>
 
-// By item and field, the revision that last changed it. It has no edits from before removed links
-// were kept.
+// By item and field, the revision that last changed it. It has no edits from before
+// `relink_records` were kept.
 pub type LastEdits = store.Table<(Name, Name), Int, store.OnDisk>
 
 // The id of each waiver that hasn't ended. A waiver is ended by removing its row here.
@@ -36,16 +36,17 @@ pub type State {
   pub history: store.Table<(Name, Int), Revision, store.OnDisk> = store.Table(),
   pub last_edits: LastEdits = store.Table(),
   pub links: Links = store.Table(),
-  // Each link's last removal, even if it has been made again since.
-  pub removed_links: store.Table<LinkKey, RemovedLink, store.OnDisk> = store.Table(),
-  // Every removal of a link since this table was added, numbered in order from 0.
+  // For each link that has ever been removed, what decides how it starts if it's made again. A
+  // later removal replaces the record, and no route lists these.
+  pub relink_records: store.Table<LinkKey, RelinkRecord, store.OnDisk> = store.Table(),
+  // What `GET /removals` lists: every removal since this table was added, numbered in order from 0.
   pub removals: store.Table<Int, Removal, store.OnDisk, RemovalIndexes> = store.Table(),
   // Every waiver ever given, by id. Later ones have greater ids.
   pub waivers: store.Table<Text, Waiver, store.OnDisk, WaiverIndexes> = store.Table(),
   pub active_waivers: ActiveWaivers = store.Table(),
 }
 
-pub State is store.Tables
+pub State is store.Tables { relink_records as "removed_links" }
 
 pub const database = saved_state.Database<State>.new()
 

@@ -15,7 +15,7 @@ pub fn State.remove_link(edit self, key: LinkKey, removed: Stamp) {
   claim removal_rules.lists_removals(old self, self)
 
   stored = error.found(@links.get(key))
-  @removed_links.put(key, RemovedLink { link: stored, revisions: @current_revisions(key) })
+  @relink_records.put(key, RelinkRecord { link: stored, revisions: @current_revisions(key) })
   @removals.insert(@removals.size(), Removal { key, link: stored, removed })
   @links.remove(key)
   waiver.end_for_link(edit @active_waivers, key)

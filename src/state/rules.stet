@@ -17,7 +17,7 @@ pub State is saved_state.Stored {
       history: _,
       last_edits: _,
       links: _,
-      removed_links: _,
+      relink_records: _,
       removals: _,
       waivers: _,
       active_waivers: _,
@@ -54,7 +54,7 @@ pub State is saved_state.Stored {
       }
 
       // What's kept of the past is right.
-      proved require relink_rules.remembers_removals(before, after)
+      proved require relink_rules.keeps_relink_records(before, after)
       proved require removal_rules.lists_removals(before, after)
       proved require if relink_rules.past_fits(before) and suspicion_rules.marks_fit(before) {
         relink_rules.past_fits(after) and suspicion_rules.marks_fit(after)
@@ -141,7 +141,7 @@ fn check_items(before: State, after: State, edit tx: Tx) {
 
 // A link fits the model for as long as it exists, and is kept once it's removed.
 fn check_links(before: State, after: State, edit tx: Tx) {
-  State { model: definitions, items, links, removed_links, removals, .. } = after
+  State { model: definitions, items, links, relink_records, removals, .. } = after
 
   is_allowed = links.all_changes(
     before.links,
@@ -163,12 +163,12 @@ fn check_links(before: State, after: State, edit tx: Tx) {
     proved require if consistency.links_fit(before) { links_allowed }
   }
 
-  is_remembered = links.all_changes(before.links, (key, old_link, new_link) => {
-    new_link is not none or removed_links.get(key)?.link == old_link
+  is_on_record = links.all_changes(before.links, (key, old_link, new_link) => {
+    new_link is not none or relink_records.get(key)?.link == old_link
   })
 
-  kept_is_remembered = tx.keeps_rule("a removed link is kept as it stood", is_remembered)
-  proved require kept_is_remembered
+  kept_is_on_record = tx.keeps_rule("a removed link is kept as it stood", is_on_record)
+  proved require kept_is_on_record
 
   kept_removals = tx.keeps_rule(
     "a removal is never rewritten",
@@ -211,7 +211,7 @@ fn is_suspect(row: Link?) -> Bool { row is some(stored) and stored.is_suspect() 
 fn State.is_owed_review(self, key: LinkKey) -> Bool {
   claim result == relink_rules.needs_review(self, key)
 
-  removed = @removed_links.get(key) else return false
+  removed = @relink_records.get(key) else return false
   removed.link.is_suspect() or not @is_as_seen(key, removed.revisions)
 }
 
