@@ -98,8 +98,8 @@ remaining steps, but is at best suspect if its link is. A step gives its best br
 its row, and its links are all current exactly if the row is covered. Stops are the same either way.
 
 A link is *open* in a variant if both its items apply to that variant and it's a branch, not covered,
-of an `every` step in any chain, even if no row reaches it. Unless it has a waiver that counts at each
-such step, an engineer can't remove it or take that variant from either item. That gets 409
+of an `every` step in any chain, even if no row reaches it. It's *held* unless it has a waiver that counts at each
+such step. An engineer can't remove a held link, or take that variant from either item. That gets 409
 `open_branch`, whose `field` names the link. A reviewer still removes suspect links.
 
 Each request is judged by the data before it. So an engineer can set a failed test to "pass", remove or

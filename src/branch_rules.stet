@@ -1,5 +1,5 @@
-// What a status means once steps may have `every`, and when a link is open. These call none of the
-// code that they judge.
+// What a status means once steps may have `every`, and when a link is open or held. These call none
+// of the code that they judge.
 import ./coverage { Grade, Status, can_follow, has_chain }
 import ./link { LinkKey }
 import ./model { Name, Step }
@@ -175,6 +175,14 @@ pub spec fn is_open_at(state: State, steps: [Step], variant: Name, at: Int, key:
     and not branch_passes(state, steps, variant, true, false, at, key)
 }
 
+pub spec fn is_open_in_some_chain(state: State, key: LinkKey, variant: Name) -> Bool {
+  any name: Name {
+    state.model.chains.row(name) is some(chain)
+      and any at in 0..chain.steps.size { is_open_at(state, chain.steps, variant, at, key) }
+  }
+}
+
+// The link is open at step `at`, and has no waiver that counts there.
 pub spec fn is_held_at(state: State, steps: [Step], variant: Name, at: Int, key: LinkKey) -> Bool {
   is_open_at(state, steps, variant, at, key)
     and not waiver_counts(state, steps, variant, true, at, key)
@@ -184,7 +192,7 @@ pub spec fn is_held_along(state: State, steps: [Step], variant: Name, key: LinkK
   any at in 0..steps.size { is_held_at(state, steps, variant, at, key) }
 }
 
-// The link is open in the variant at a step of some chain, and has no waiver that counts there.
+// The link is held in the variant, at a step of some chain.
 pub spec fn is_held(state: State, key: LinkKey, variant: Name) -> Bool {
   claim if result {
     state.links.row(key) is not none

@@ -1,8 +1,12 @@
 // Grades an item by its branches, for the chains in which some step needs every one of them.
+//
+// A link is open if it's a branch of such a step, and isn't covered. It's held if it's open and has
+// no waiver that counts. So a held link may have an active waiver.
 import server/http
 import ./branch_rules {
   bears_out_status, branch_passes, is_held, is_held_along, is_held_at, has_gap, has_status,
-  has_waiver, is_branch, near_item, is_right_grade, passes, waiver_counts, waivers_never_worsen,
+  has_waiver, is_branch, is_open_in_some_chain, near_item, is_right_grade, passes, waiver_counts,
+  waivers_never_worsen,
 }
 import ./coverage { Grade, Status }
 import ./link { LinkKey }
@@ -181,14 +185,15 @@ pub fn grade(state: State, steps: [Step], variant: Name, ids: [Name]) -> List<Gr
   claim result.size == ids.size and every i in 0..ids.size { result[i].id == ids[i] }
   claim every graded in result { is_right_grade(state, steps, variant, graded) }
 
-  var known = Known(), known_unwaived = Known(), grades = List<Grade>()
+  var known = Known(), known_without_waivers = Known(), grades = List<Grade>()
   for id in ids {
     status = item_standing(state, steps, variant, true, 0, id, edit known).status
 
     // Waivers never make a status worse, so one that differs without them is worse.
     proof waivers_never_worsen(state, steps, variant, false, 0, id)
     waived = status != :uncovered
-      and status != item_standing(state, steps, variant, false, 0, id, edit known_unwaived).status
+      and status
+        != item_standing(state, steps, variant, false, 0, id, edit known_without_waivers).status
     grades.push(Grade { id, status, waived })
   }
 
@@ -267,17 +272,27 @@ fn next_item(
   panic("an item that isn't uncovered has the status of one of its branches")
 }
 
-// Fails unless an engineer may take these links out of these variants.
+// Fails if one of these links is held in one of these variants, so that an engineer can't take it
+// out.
 pub fn check_can_take(state: State, keys: [LinkKey], variants: [Name]) {
   claim succeeds == every key in keys {
     every variant in variants { not is_held(state, key, variant) }
   }
 
-  if find_unwaived(state, keys, variants) is some(key) { fail refusal.open_branch(key.path()) }
+  if find_held(state, keys, variants) is some(key) { fail refusal.open_branch(key.path()) }
 }
 
-// One of these links that's open in one of these variants, and has no waiver that counts there.
-pub fn find_unwaived(state: State, keys: [LinkKey], variants: [Name]) -> LinkKey? {
+// Whether a link with no active waiver is open. For such a link, that's the same as being held.
+pub fn is_open(state: State, key: LinkKey, variant: Name) -> Bool {
+  proved require not has_waiver(state, key, variant)
+  claim result == is_open_in_some_chain(state, key, variant)
+    and result == is_held(state, key, variant)
+
+  find_held(state, [key], [variant]) is not none
+}
+
+// One of these links that's held in one of these variants.
+pub fn find_held(state: State, keys: [LinkKey], variants: [Name]) -> LinkKey? {
   claim if result is some(key) {
     keys.has(key) and any variant in variants { is_held(state, key, variant) }
   } else {
@@ -289,28 +304,28 @@ pub fn find_unwaived(state: State, keys: [LinkKey], variants: [Name]) -> LinkKey
   chains = state.model.chains.all().to_list()
   for done, (_, chain) in chains {
     invariant every (_, earlier) in chains[..done] {
-      every variant in variants { all_are_free(state, earlier.steps, variant, keys) }
+      every variant in variants { none_is_held(state, earlier.steps, variant, keys) }
     }
 
     if not chain.has_every_step() { continue }
 
     for variant in variants {
-      if find_unwaived_in(state, chain.steps, variant, keys) is some(key) { return key }
+      if find_held_in(state, chain.steps, variant, keys) is some(key) { return key }
     }
   }
 
   none
 }
 
-spec fn all_are_free(state: State, steps: [Step], variant: Name, keys: [LinkKey]) -> Bool {
+spec fn none_is_held(state: State, steps: [Step], variant: Name, keys: [LinkKey]) -> Bool {
   every key in keys { not is_held_along(state, steps, variant, key) }
 }
 
-fn find_unwaived_in(state: State, steps: [Step], variant: Name, keys: [LinkKey]) -> LinkKey? {
+fn find_held_in(state: State, steps: [Step], variant: Name, keys: [LinkKey]) -> LinkKey? {
   claim if result is some(key) {
     keys.has(key) and is_held_along(state, steps, variant, key)
   } else {
-    all_are_free(state, steps, variant, keys)
+    none_is_held(state, steps, variant, keys)
   }
 
   var known = Known()
@@ -321,8 +336,7 @@ fn find_unwaived_in(state: State, steps: [Step], variant: Name, keys: [LinkKey])
   none
 }
 
-// Whether the link is a branch, not covered, of one of these steps that has `every`, and has no
-// waiver that counts at that step.
+// Whether the link is held at one of these steps.
 fn is_held_in(state: State, steps: [Step], variant: Name, key: LinkKey, edit known: Known) -> Bool {
   proved require is_right(known, state, steps, variant, true)
   claim is_right(known, state, steps, variant, true)

@@ -11,7 +11,7 @@ pub fn in_use(user: Str) -> error.Error {
   error.with_field(error.conflict("relies on what this would change", code: "in_use"), user)
 }
 
-// The change would take away the link at `path`, which is open and has no waiver that counts.
+// The change would take away the link at `path`, which is held: open, with no waiver that counts.
 pub fn open_branch(path: Str) -> error.Error {
   error.with_field(
     error.conflict("is an open branch with no waiver that counts", code: "open_branch"),

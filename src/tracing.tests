@@ -273,11 +273,11 @@ fn compare_tables(state: State, plain: Plain, chain: Chain, variant: Name) {
 fn compare_branches(
   edit rng: random.Rng,
   bare: State,
-  unwaived: Plain,
+  without_waivers: Plain,
   chain: Chain,
   variant: Name,
 ) {
-  var state = copy bare, plain = copy unwaived
+  var state = copy bare, plain = copy without_waivers
   state.model.chains.put("strict", chain)
   for edit joined in plain.links {
     for name in ["home", "clinic"] {
@@ -290,7 +290,7 @@ fn compare_branches(
 
   steps = chain.steps
   for joined in plain.links {
-    expect (branches.find_unwaived(state, [joined.key()], [variant]) is not none)
+    expect (branches.find_held(state, [joined.key()], [variant]) is not none)
       == plain.is_held(steps, variant, joined)
   }
 
@@ -302,7 +302,7 @@ fn compare_branches(
   for grade in grades {
     expect grade.status == plain.status(steps, variant, grade.id)
     expect grade.waived
-      == (badness(unwaived.status(steps, variant, grade.id)) > badness(grade.status))
+      == (badness(without_waivers.status(steps, variant, grade.id)) > badness(grade.status))
 
     stops = trace_item(state, steps, variant, grade.id).stops
     expect grade.status == :covered or not stops.is_empty()

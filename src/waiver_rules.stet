@@ -76,7 +76,7 @@ pub spec fn ends_rightly(before: State, after: State, may_withdraw: Bool) -> Boo
   }
 }
 
-// Rule 12. An open link with no waiver that counts stays in its variant, unless it's suspect and a
+// Rule 12. A held link stays in its variant, unless it's suspect and a
 // reviewer removes it.
 pub spec fn keeps_open_branches(before: State, after: State, by_reviewer: Bool) -> Bool {
   every key: LinkKey {

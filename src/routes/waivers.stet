@@ -106,7 +106,7 @@ fn check_can_waive(state: State, key: WaiverKey, seen: Revisions) {
     fail error.conflict("those aren't the items' present revisions", code: "stale")
   }
 
-  if branches.find_unwaived(state, [key.link], [key.variant]) is none {
+  if not branches.is_open(state, key.link, key.variant) {
     fail error.conflict("the link isn't open in that variant", code: "not_open")
   }
 }
