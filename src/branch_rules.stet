@@ -1,6 +1,7 @@
 // What a status means once steps may have `every`, and when a link is open or held. These call none
 // of the code that they judge.
-import ./coverage { Grade, Status, can_follow, has_chain }
+import ./branches { WaiverUse }
+import ./coverage { AllowedLinks, Grade, Status, can_follow, has_chain }
 import ./link { LinkKey }
 import ./model { Name, Step }
 import ./state { State }
@@ -30,13 +31,13 @@ pub spec fn is_branch(state: State, step: Step, variant: Name, key: LinkKey) -> 
     and applies(state, far_item(step, key), variant)
 }
 
-// Whether the item is covered over the steps from `at` on, or at least suspect if that's allowed.
+// Whether the item is covered over the steps from `at` on, or with `any_links`, at least suspect.
 pub spec fn passes(
   state: State,
   steps: [Step],
   variant: Name,
-  uses_waivers: Bool,
-  allows_suspect: Bool,
+  waivers: WaiverUse,
+  allowed: AllowedLinks,
   at: Int,
   id: Name,
 ) -> Bool {
@@ -44,14 +45,13 @@ pub spec fn passes(
 
   step = steps.get(at) else return true
   (any key: LinkKey {
-    near_item(step, key) == id
-      and branch_passes(state, steps, variant, uses_waivers, allows_suspect, at, key)
+    near_item(step, key) == id and branch_passes(state, steps, variant, waivers, allowed, at, key)
   })
     and (not step.every or every key: LinkKey {
       if near_item(step, key) == id and is_branch(state, step, variant, key) {
-        branch_passes(state, steps, variant, uses_waivers, allows_suspect, at, key)
-          or (waiver_counts(state, steps, variant, uses_waivers, at, key)
-            and not branch_passes(state, steps, variant, uses_waivers, true, at, key))
+        branch_passes(state, steps, variant, waivers, allowed, at, key)
+          or (waiver_counts(state, steps, variant, waivers, at, key)
+            and not branch_passes(state, steps, variant, waivers, :any_links, at, key))
       }
     })
 }
@@ -61,16 +61,16 @@ pub spec fn branch_passes(
   state: State,
   steps: [Step],
   variant: Name,
-  uses_waivers: Bool,
-  allows_suspect: Bool,
+  waivers: WaiverUse,
+  allowed: AllowedLinks,
   at: Int,
   key: LinkKey,
 ) -> Bool {
   decreases (max(steps.size - at, 0), 0)
 
   step = steps.get(at) else return false
-  can_follow(state, step, variant, allows_suspect, key)
-    and passes(state, steps, variant, uses_waivers, allows_suspect, at + 1, far_item(step, key))
+  can_follow(state, step, variant, allowed, key)
+    and passes(state, steps, variant, waivers, allowed, at + 1, far_item(step, key))
 }
 
 // A waiver doesn't count at step `at` while its link reaches an item that has the required values,
@@ -79,17 +79,17 @@ pub spec fn waiver_counts(
   state: State,
   steps: [Step],
   variant: Name,
-  uses_waivers: Bool,
+  waivers: WaiverUse,
   at: Int,
   key: LinkKey,
 ) -> Bool {
   decreases (max(steps.size - at, 0), 0)
 
   step = steps.get(at) else return false
-  uses_waivers
+  waivers == :with_waivers
     and has_waiver(state, key, variant)
-    and not (can_follow(state, step, variant, true, key)
-      and has_gap(state, steps, variant, uses_waivers, at + 1, far_item(step, key)))
+    and not (can_follow(state, step, variant, :any_links, key)
+      and has_gap(state, steps, variant, waivers, at + 1, far_item(step, key)))
 }
 
 // Step `at` has `every`, and an uncovered branch at this item with no waiver that counts.
@@ -97,7 +97,7 @@ pub spec fn has_gap(
   state: State,
   steps: [Step],
   variant: Name,
-  uses_waivers: Bool,
+  waivers: WaiverUse,
   at: Int,
   id: Name,
 ) -> Bool {
@@ -107,8 +107,8 @@ pub spec fn has_gap(
   step.every and any key: LinkKey {
     near_item(step, key) == id
       and is_branch(state, step, variant, key)
-      and not branch_passes(state, steps, variant, uses_waivers, true, at, key)
-      and not waiver_counts(state, steps, variant, uses_waivers, at, key)
+      and not branch_passes(state, steps, variant, waivers, :any_links, at, key)
+      and not waiver_counts(state, steps, variant, waivers, at, key)
   }
 }
 
@@ -116,25 +116,25 @@ pub spec fn has_status(
   state: State,
   steps: [Step],
   variant: Name,
-  uses_waivers: Bool,
+  waivers: WaiverUse,
   at: Int,
   id: Name,
   status: Status,
 ) -> Bool {
-  (status == :covered) == passes(state, steps, variant, uses_waivers, false, at, id)
-    and (status != :uncovered) == passes(state, steps, variant, uses_waivers, true, at, id)
+  (status == :covered) == passes(state, steps, variant, waivers, :current_links, at, id)
+    and (status != :uncovered) == passes(state, steps, variant, waivers, :any_links, at, id)
 }
 
 // Whether the item's status would be worse with no waivers.
 pub spec fn needs_waivers(state: State, steps: [Step], variant: Name, id: Name) -> Bool {
-  any allows_suspect: Bool {
-    passes(state, steps, variant, true, allows_suspect, 0, id)
-      and not passes(state, steps, variant, false, allows_suspect, 0, id)
+  any allowed: AllowedLinks {
+    passes(state, steps, variant, :with_waivers, allowed, 0, id)
+      and not passes(state, steps, variant, :without_waivers, allowed, 0, id)
   }
 }
 
 pub spec fn is_right_grade(state: State, steps: [Step], variant: Name, grade: Grade) -> Bool {
-  has_status(state, steps, variant, true, 0, grade.id, grade.status)
+  has_status(state, steps, variant, :with_waivers, 0, grade.id, grade.status)
     and grade.waived == needs_waivers(state, steps, variant, grade.id)
 }
 
@@ -147,19 +147,19 @@ pub spec fn bears_out_status(
   start: Name,
   evidence: List<Name>?,
 ) -> Bool {
-  path = evidence else return not passes(state, steps, variant, true, true, 0, start)
-  is_covered = passes(state, steps, variant, true, false, 0, start)
-  passes(state, steps, variant, true, true, 0, start)
+  path = evidence else return not passes(state, steps, variant, :with_waivers, :any_links, 0, start)
+  is_covered = passes(state, steps, variant, :with_waivers, :current_links, 0, start)
+  passes(state, steps, variant, :with_waivers, :any_links, 0, start)
     and path.size == steps.size + 1
-    and is_path(state, steps, variant, true, start, path)
-    and is_path(state, steps, variant, false, start, path) == is_covered
+    and is_path(state, steps, variant, :any_links, start, path)
+    and is_path(state, steps, variant, :current_links, start, path) == is_covered
     and every at in 0..steps.size {
       branch_passes(
         state,
         steps,
         variant,
-        true,
-        not is_covered,
+        :with_waivers,
+        if is_covered { :current_links } else { :any_links },
         at,
         key_along(steps[at], path[at], path[at + 1]),
       )
@@ -172,7 +172,7 @@ pub spec fn is_open_at(state: State, steps: [Step], variant: Name, at: Int, key:
   step.every
     and applies(state, near_item(step, key), variant)
     and is_branch(state, step, variant, key)
-    and not branch_passes(state, steps, variant, true, false, at, key)
+    and not branch_passes(state, steps, variant, :with_waivers, :current_links, at, key)
 }
 
 pub spec fn is_open_in_some_chain(state: State, key: LinkKey, variant: Name) -> Bool {
@@ -185,7 +185,7 @@ pub spec fn is_open_in_some_chain(state: State, key: LinkKey, variant: Name) -> 
 // The link is open at step `at`, and has no waiver that counts there.
 pub spec fn is_held_at(state: State, steps: [Step], variant: Name, at: Int, key: LinkKey) -> Bool {
   is_open_at(state, steps, variant, at, key)
-    and not waiver_counts(state, steps, variant, true, at, key)
+    and not waiver_counts(state, steps, variant, :with_waivers, at, key)
 }
 
 pub spec fn is_held_along(state: State, steps: [Step], variant: Name, key: LinkKey) -> Bool {
@@ -209,24 +209,24 @@ pub proof fn waivers_never_worsen(
   state: State,
   steps: [Step],
   variant: Name,
-  allows_suspect: Bool,
+  allowed: AllowedLinks,
   at: Int,
   id: Name,
 ) {
   require 0 <= at <= steps.size
-  claim if passes(state, steps, variant, false, allows_suspect, at, id) {
-    passes(state, steps, variant, true, allows_suspect, at, id)
+  claim if passes(state, steps, variant, :without_waivers, allowed, at, id) {
+    passes(state, steps, variant, :with_waivers, allowed, at, id)
   }
 
   decreases steps.size - at
 
   if at < steps.size {
     prove every far: Name {
-      if passes(state, steps, variant, false, allows_suspect, at + 1, far) {
-        passes(state, steps, variant, true, allows_suspect, at + 1, far)
+      if passes(state, steps, variant, :without_waivers, allowed, at + 1, far) {
+        passes(state, steps, variant, :with_waivers, allowed, at + 1, far)
       }
     } by {
-      waivers_never_worsen(state, steps, variant, allows_suspect, at + 1, far)
+      waivers_never_worsen(state, steps, variant, allowed, at + 1, far)
     }
   }
 }
@@ -237,20 +237,20 @@ pub proof fn status_rests_on_a_chain(
   state: State,
   steps: [Step],
   variant: Name,
-  uses_waivers: Bool,
-  allows_suspect: Bool,
+  waivers: WaiverUse,
+  allowed: AllowedLinks,
   at: Int,
   id: Name,
 ) {
   require 0 <= at <= steps.size
-  claim agrees_with_chain(state, steps, variant, uses_waivers, allows_suspect, at, id)
+  claim agrees_with_chain(state, steps, variant, waivers, allowed, at, id)
   decreases steps.size - at
 
   if at < steps.size {
     prove every far: Name {
-      agrees_with_chain(state, steps, variant, uses_waivers, allows_suspect, at + 1, far)
+      agrees_with_chain(state, steps, variant, waivers, allowed, at + 1, far)
     } by {
-      status_rests_on_a_chain(state, steps, variant, uses_waivers, allows_suspect, at + 1, far)
+      status_rests_on_a_chain(state, steps, variant, waivers, allowed, at + 1, far)
     }
   }
 }
@@ -259,17 +259,16 @@ pub spec fn agrees_with_chain(
   state: State,
   steps: [Step],
   variant: Name,
-  uses_waivers: Bool,
-  allows_suspect: Bool,
+  waivers: WaiverUse,
+  allowed: AllowedLinks,
   at: Size,
   id: Name,
 ) -> Bool {
   at <= steps.size
-    and if passes(state, steps, variant, uses_waivers, allows_suspect, at, id) {
-      has_chain(state, steps[at..], variant, allows_suspect, id)
+    and if passes(state, steps, variant, waivers, allowed, at, id) {
+      has_chain(state, steps[at..], variant, allowed, id)
     } else {
-      not has_chain(state, steps[at..], variant, allows_suspect, id)
-        or any step in steps { step.every }
+      not has_chain(state, steps[at..], variant, allowed, id) or any step in steps { step.every }
     }
 }
 
@@ -287,7 +286,7 @@ pub spec fn failures_are_waived(
   step = steps.get(at) else return true
   every key: LinkKey {
     if near_item(step, key) == id and is_branch(state, step, variant, key) {
-      if can_follow(state, step, variant, true, key) {
+      if can_follow(state, step, variant, :any_links, key) {
         failures_are_waived(state, steps, variant, at + 1, far_item(step, key))
       } else {
         has_waiver(state, key, variant)
@@ -299,7 +298,7 @@ pub spec fn failures_are_waived(
 // The harm in rule 10, however waivers are counted.
 pub proof fn covered_hides_no_failure(state: State, steps: [Step], variant: Name, id: Name) {
   require every step in steps { step.every }
-  require passes(state, steps, variant, true, false, 0, id)
+  require passes(state, steps, variant, :with_waivers, :current_links, 0, id)
   claim failures_are_waived(state, steps, variant, 0, id)
 
   covered_is_enough(state, steps, variant, 0, id)
@@ -307,14 +306,15 @@ pub proof fn covered_hides_no_failure(state: State, steps: [Step], variant: Name
 }
 
 proof fn covered_is_enough(state: State, steps: [Step], variant: Name, at: Int, id: Name) {
-  require 0 <= at <= steps.size and passes(state, steps, variant, true, false, at, id)
-  claim passes(state, steps, variant, true, true, at, id)
+  require 0 <= at <= steps.size
+    and passes(state, steps, variant, :with_waivers, :current_links, at, id)
+  claim passes(state, steps, variant, :with_waivers, :any_links, at, id)
   decreases steps.size - at
 
   if at < steps.size {
     prove every far: Name {
-      if passes(state, steps, variant, true, false, at + 1, far) {
-        passes(state, steps, variant, true, true, at + 1, far)
+      if passes(state, steps, variant, :with_waivers, :current_links, at + 1, far) {
+        passes(state, steps, variant, :with_waivers, :any_links, at + 1, far)
       }
     } by {
       covered_is_enough(state, steps, variant, at + 1, far)
@@ -324,13 +324,13 @@ proof fn covered_is_enough(state: State, steps: [Step], variant: Name, at: Int, 
 
 proof fn no_gap_hides_no_failure(state: State, steps: [Step], variant: Name, at: Int, id: Name) {
   require every step in steps { step.every }
-  require 0 <= at <= steps.size and not has_gap(state, steps, variant, true, at, id)
+  require 0 <= at <= steps.size and not has_gap(state, steps, variant, :with_waivers, at, id)
   claim failures_are_waived(state, steps, variant, at, id)
   decreases steps.size - at
 
   if at < steps.size {
     prove every far: Name {
-      if not has_gap(state, steps, variant, true, at + 1, far) {
+      if not has_gap(state, steps, variant, :with_waivers, at + 1, far) {
         failures_are_waived(state, steps, variant, at + 1, far)
       }
     } by {
@@ -363,14 +363,14 @@ pub proof fn waivers_stay_in_their_variant(
     }
 
     prove every key: LinkKey {
-      waiver_counts(one, steps, variant, true, at, key)
-        == waiver_counts(other, steps, variant, true, at, key)
+      waiver_counts(one, steps, variant, :with_waivers, at, key)
+        == waiver_counts(other, steps, variant, :with_waivers, at, key)
     }
 
     prove every key: LinkKey {
-      every allows_suspect: Bool {
-        branch_passes(one, steps, variant, true, allows_suspect, at, key)
-          == branch_passes(other, steps, variant, true, allows_suspect, at, key)
+      every allowed: AllowedLinks {
+        branch_passes(one, steps, variant, :with_waivers, allowed, at, key)
+          == branch_passes(other, steps, variant, :with_waivers, allowed, at, key)
       }
     }
   }
@@ -384,10 +384,11 @@ pub spec fn are_graded_alike(
   at: Int,
   id: Name,
 ) -> Bool {
-  has_gap(one, steps, variant, true, at, id) == has_gap(other, steps, variant, true, at, id)
-    and every allows_suspect: Bool {
-      passes(one, steps, variant, true, allows_suspect, at, id)
-        == passes(other, steps, variant, true, allows_suspect, at, id)
+  has_gap(one, steps, variant, :with_waivers, at, id)
+      == has_gap(other, steps, variant, :with_waivers, at, id)
+    and every allowed: AllowedLinks {
+      passes(one, steps, variant, :with_waivers, allowed, at, id)
+        == passes(other, steps, variant, :with_waivers, allowed, at, id)
     }
 }
 
@@ -401,8 +402,16 @@ pub proof fn no_stop_means_covered(
   path: List<Name>,
 ) {
   require steps.size <= 10 and has_every_stop(state, steps, variant, start, [])
-  require is_path(state, steps, variant, true, start, path)
-  claim passes(state, steps, variant, true, false, path.size - 1, path[path.size - 1])
+  require is_path(state, steps, variant, :any_links, start, path)
+  claim passes(
+    state,
+    steps,
+    variant,
+    :with_waivers,
+    :current_links,
+    path.size - 1,
+    path[path.size - 1],
+  )
   decreases steps.size + 1 - path.size
 
   at = path.size - 1
@@ -411,7 +420,7 @@ pub proof fn no_stop_means_covered(
     tracing.no_stop_means_step(state, step, variant, at, id)
     prove every key: LinkKey {
       if near_item(step, key) == id and is_branch(state, step, variant, key) {
-        branch_passes(state, steps, variant, true, false, at, key)
+        branch_passes(state, steps, variant, :with_waivers, :current_links, at, key)
       }
     } by {
       far = far_item(step, key)

@@ -8,7 +8,7 @@ import ./branch_rules {
   has_waiver, is_branch, is_open_in_some_chain, near_item, is_right_grade, passes, waiver_counts,
   waivers_never_worsen,
 }
-import ./coverage { Grade, Status }
+import ./coverage { AllowedLinks, Grade, Status }
 import ./link { LinkKey }
 import ./model { Name, Step }
 import ./refusal
@@ -19,6 +19,9 @@ import ./waiver { WaiverKey }
 // For the routes that ask whether a link is open, which can take a pass over the links for each
 // later step of a chain.
 pub const route_options = http.Options { cpu: 30s }
+
+// A row is graded both ways, to tell whether it's `waived`.
+pub type WaiverUse = with_waivers | without_waivers
 
 // How an item fares over the remaining steps. It has a gap if the first of those has `every`, and
 // an uncovered branch with no waiver that counts. A waiver of a link to the item then doesn't
@@ -34,20 +37,20 @@ pub spec fn is_right(
   state: State,
   steps: [Step],
   variant: Name,
-  uses_waivers: Bool,
+  waivers: WaiverUse,
 ) -> Bool {
   every at: Int {
     every id: Name {
       if known.get((at, id)) is some(standing) {
-        has_status(state, steps, variant, uses_waivers, at, id, standing.status)
-          and standing.has_gap == has_gap(state, steps, variant, uses_waivers, at, id)
+        has_status(state, steps, variant, waivers, at, id, standing.status)
+          and standing.has_gap == has_gap(state, steps, variant, waivers, at, id)
       }
     }
   }
 }
 
-spec fn is_enough(status: Status, allows_suspect: Bool) -> Bool {
-  status == :covered or (allows_suspect and status == :suspect)
+spec fn is_enough(status: Status, allowed: AllowedLinks) -> Bool {
+  status == :covered or (allowed == :any_links and status == :suspect)
 }
 
 fn better(a: Status, b: Status) -> Status {
@@ -79,16 +82,16 @@ fn item_standing(
   state: State,
   steps: [Step],
   variant: Name,
-  uses_waivers: Bool,
+  waivers: WaiverUse,
   at: Int,
   id: Name,
   edit known: Known,
 ) -> Standing {
   require 0 <= at <= steps.size
-  proved require is_right(known, state, steps, variant, uses_waivers)
-  claim is_right(known, state, steps, variant, uses_waivers)
-  claim has_status(state, steps, variant, uses_waivers, at, id, result.status)
-  claim result.has_gap == has_gap(state, steps, variant, uses_waivers, at, id)
+  proved require is_right(known, state, steps, variant, waivers)
+  claim is_right(known, state, steps, variant, waivers)
+  claim has_status(state, steps, variant, waivers, at, id, result.status)
+  claim result.has_gap == has_gap(state, steps, variant, waivers, at, id)
   claim terminates
   decreases (steps.size - at, 1)
 
@@ -99,25 +102,25 @@ fn item_standing(
   var best = Status.uncovered, worst = Status.covered
   keys = links_from(state, step, id)
   for done, key in keys {
-    invariant is_right(known, state, steps, variant, uses_waivers)
-    invariant every allows_suspect: Bool {
-      is_enough(best, allows_suspect) == any earlier in keys[..done] {
-        branch_passes(state, steps, variant, uses_waivers, allows_suspect, at, earlier)
+    invariant is_right(known, state, steps, variant, waivers)
+    invariant every allowed: AllowedLinks {
+      is_enough(best, allowed) == any earlier in keys[..done] {
+        branch_passes(state, steps, variant, waivers, allowed, at, earlier)
       }
     }
 
-    invariant every allows_suspect: Bool {
-      is_enough(worst, allows_suspect) == every earlier in keys[..done] {
+    invariant every allowed: AllowedLinks {
+      is_enough(worst, allowed) == every earlier in keys[..done] {
         not is_branch(state, step, variant, earlier)
-          or branch_passes(state, steps, variant, uses_waivers, allows_suspect, at, earlier)
-          or (waiver_counts(state, steps, variant, uses_waivers, at, earlier)
-            and not branch_passes(state, steps, variant, uses_waivers, true, at, earlier))
+          or branch_passes(state, steps, variant, waivers, allowed, at, earlier)
+          or (waiver_counts(state, steps, variant, waivers, at, earlier)
+            and not branch_passes(state, steps, variant, waivers, :any_links, at, earlier))
       }
     }
 
     // allow(deep-input): a chain has at most 10 steps.
-    branch = branch_standing(state, steps, variant, uses_waivers, at, key, edit known) else continue
-    can_waive = uses_waivers and branch.status == :uncovered and not branch.has_gap
+    branch = branch_standing(state, steps, variant, waivers, at, key, edit known) else continue
+    can_waive = waivers == :with_waivers and branch.status == :uncovered and not branch.has_gap
     if can_waive and is_waived(state, key, variant) { continue }
 
     best = better(best, branch.status)
@@ -129,8 +132,8 @@ fn item_standing(
   // With no branch left, it's `best` that is uncovered.
   status = if step.every { worse(best, worst) } else { best }
   standing = Standing { status, has_gap: step.every and worst == :uncovered }
-  prove standing.has_gap == has_gap(state, steps, variant, uses_waivers, at, id)
-  prove has_status(state, steps, variant, uses_waivers, at, id, status)
+  prove standing.has_gap == has_gap(state, steps, variant, waivers, at, id)
+  prove has_status(state, steps, variant, waivers, at, id, status)
   known[(at, id)] = standing
   standing
 }
@@ -141,25 +144,25 @@ fn branch_standing(
   state: State,
   steps: [Step],
   variant: Name,
-  uses_waivers: Bool,
+  waivers: WaiverUse,
   at: Int,
   key: LinkKey,
   edit known: Known,
 ) -> Standing? {
   require 0 <= at < steps.size
-  proved require is_right(known, state, steps, variant, uses_waivers)
-  claim is_right(known, state, steps, variant, uses_waivers)
+  proved require is_right(known, state, steps, variant, waivers)
+  claim is_right(known, state, steps, variant, waivers)
   claim if key.link_type == steps[at].link and state.links.row(key) is not none {
     (result is not none) == is_branch(state, steps[at], variant, key)
-      and every allows_suspect: Bool {
-        is_enough(result?.status else :uncovered, allows_suspect)
-          == branch_passes(state, steps, variant, uses_waivers, allows_suspect, at, key)
+      and every allowed: AllowedLinks {
+        is_enough(result?.status else :uncovered, allowed)
+          == branch_passes(state, steps, variant, waivers, allowed, at, key)
       }
   }
 
   claim if is_branch(state, steps[at], variant, key) and result is some(branch) {
-    waiver_counts(state, steps, variant, uses_waivers, at, key)
-      == (uses_waivers and has_waiver(state, key, variant) and not branch.has_gap)
+    waiver_counts(state, steps, variant, waivers, at, key)
+      == (waivers == :with_waivers and has_waiver(state, key, variant) and not branch.has_gap)
   }
 
   decreases (steps.size - at, 0)
@@ -173,7 +176,7 @@ fn branch_standing(
   if not applies { return none }
   if not meets { return Standing { status: :uncovered } }
 
-  onward = item_standing(state, steps, variant, uses_waivers, at + 1, far, edit known)
+  onward = item_standing(state, steps, variant, waivers, at + 1, far, edit known)
   if state.links.read(key, stored => stored.is_suspect()) == true {
     Standing { ..onward, status: worse(onward.status, :suspect) }
   } else {
@@ -187,13 +190,17 @@ pub fn grade(state: State, steps: [Step], variant: Name, ids: [Name]) -> List<Gr
 
   var known = Known(), known_without_waivers = Known(), grades = List<Grade>()
   for id in ids {
-    status = item_standing(state, steps, variant, true, 0, id, edit known).status
+    status = item_standing(state, steps, variant, :with_waivers, 0, id, edit known).status
 
     // Waivers never make a status worse, so one that differs without them is worse.
-    proof waivers_never_worsen(state, steps, variant, false, 0, id)
-    waived = status != :uncovered
-      and status
-        != item_standing(state, steps, variant, false, 0, id, edit known_without_waivers).status
+    proof waivers_never_worsen(state, steps, variant, :current_links, 0, id)
+    var waived = false
+    if status != :uncovered {
+      bare =
+        item_standing(state, steps, variant, :without_waivers, 0, id, edit known_without_waivers)
+      waived = bare.status != status
+    }
+
     grades.push(Grade { id, status, waived })
   }
 
@@ -209,32 +216,32 @@ pub fn evidence_from(
   start: Name,
   edit known: Known,
 ) -> List<Name>? {
-  proved require is_right(known, state, steps, variant, true)
-  claim is_right(known, state, steps, variant, true)
+  proved require is_right(known, state, steps, variant, :with_waivers)
+  claim is_right(known, state, steps, variant, :with_waivers)
   claim bears_out_status(state, steps, variant, start, result)
 
-  if item_standing(state, steps, variant, true, 0, start, edit known).status == :uncovered {
-    return none
-  }
+  standing = item_standing(state, steps, variant, :with_waivers, 0, start, edit known)
+  if standing.status == :uncovered { return none }
 
   var path: List<Name> = [start]
-  spec is_covered = passes(state, steps, variant, true, false, 0, start)
+  spec is_covered = passes(state, steps, variant, :with_waivers, :current_links, 0, start)
   for at in 0..steps.size {
     invariant path.size == at + 1 and path[0] == start
-    invariant passes(state, steps, variant, true, true, at, path[at])
+    invariant passes(state, steps, variant, :with_waivers, :any_links, at, path[at])
     invariant is_covered
-      == (passes(state, steps, variant, true, false, at, path[at]) and every i in 0..at {
-        can_step(state, steps[i], variant, false, path[i], path[i + 1])
-      })
+      == (passes(state, steps, variant, :with_waivers, :current_links, at, path[at])
+        and every i in 0..at {
+          can_step(state, steps[i], variant, :current_links, path[i], path[i + 1])
+        })
 
     invariant every i in 0..at {
-      can_step(state, steps[i], variant, true, path[i], path[i + 1])
+      can_step(state, steps[i], variant, :any_links, path[i], path[i + 1])
         and branch_passes(
           state,
           steps,
           variant,
-          true,
-          not is_covered,
+          :with_waivers,
+          if is_covered { :current_links } else { :any_links },
           i,
           key_along(steps[i], path[i], path[i + 1]),
         )
@@ -255,18 +262,24 @@ fn next_item(
   edit known: Known,
 ) -> Name {
   require 0 <= at < steps.size
-  proved require is_right(known, state, steps, variant, true)
-  claim is_right(known, state, steps, variant, true)
-  claim every allows_suspect: Bool {
-    branch_passes(state, steps, variant, true, allows_suspect, at, key_along(steps[at], id, result))
-      == passes(state, steps, variant, true, allows_suspect, at, id)
+  proved require is_right(known, state, steps, variant, :with_waivers)
+  claim is_right(known, state, steps, variant, :with_waivers)
+  claim every allowed: AllowedLinks {
+    branch_passes(
+      state,
+      steps,
+      variant,
+      :with_waivers,
+      allowed,
+      at,
+      key_along(steps[at], id, result),
+    ) == passes(state, steps, variant, :with_waivers, allowed, at, id)
   }
 
-  status = item_standing(state, steps, variant, true, at, id, edit known).status
+  status = item_standing(state, steps, variant, :with_waivers, at, id, edit known).status
   for key in links_from(state, steps[at], id) {
-    if branch_standing(state, steps, variant, true, at, key, edit known)?.status == status {
-      return key.ends_along(steps[at]).1
-    }
+    branch = branch_standing(state, steps, variant, :with_waivers, at, key, edit known)
+    if branch?.status == status { return key.ends_along(steps[at]).1 }
   }
 
   panic("an item that isn't uncovered has the status of one of its branches")
@@ -338,8 +351,8 @@ fn find_held_in(state: State, steps: [Step], variant: Name, keys: [LinkKey]) -> 
 
 // Whether the link is held at one of these steps.
 fn is_held_in(state: State, steps: [Step], variant: Name, key: LinkKey, edit known: Known) -> Bool {
-  proved require is_right(known, state, steps, variant, true)
-  claim is_right(known, state, steps, variant, true)
+  proved require is_right(known, state, steps, variant, :with_waivers)
+  claim is_right(known, state, steps, variant, :with_waivers)
   claim result == is_held_along(state, steps, variant, key)
 
   if not state.links.has(key) { return false }
@@ -355,7 +368,8 @@ fn is_held_in(state: State, steps: [Step], variant: Name, key: LinkKey, edit kno
 
     (near, _) = key.ends_along(step)
     if state.items.read(near, found => found.applies_to(variant)) == true
-        and branch_standing(state, steps, variant, true, at, key, edit known) is some(branch)
+        and branch_standing(state, steps, variant, :with_waivers, at, key, edit known)
+          is some(branch)
         and branch.status != :covered
         and (branch.has_gap or not waived) {
       return true

@@ -14,24 +14,28 @@ pub Status is Json
 // It's `waived` if its status would be worse with no waivers.
 pub data Grade { id: Name, status: Status, waived: Bool = false }
 
+// Whether a chain has to keep to current links, as a covered item's does, or may take suspect ones
+// too.
+pub type AllowedLinks = current_links | any_links
+
 // What the claims mean by a complete chain. These call none of the code that they judge, so keep
 // them apart from it.
 pub spec fn has_chain(
   state: State,
   steps: [Step],
   variant: Name,
-  allows_suspect: Bool,
+  allowed: AllowedLinks,
   id: Name,
 ) -> Bool {
   step = steps.first() else return true
   any key: LinkKey {
-    can_follow(state, step, variant, allows_suspect, key)
+    can_follow(state, step, variant, allowed, key)
       and (if step.backward { key.to } else { key.from }) == id
       and has_chain(
         state,
         steps[1..],
         variant,
-        allows_suspect,
+        allowed,
         if step.backward { key.from } else { key.to },
       )
   }
@@ -41,26 +45,26 @@ pub spec fn can_follow(
   state: State,
   step: Step,
   variant: Name,
-  allows_suspect: Bool,
+  allowed: AllowedLinks,
   key: LinkKey,
 ) -> Bool {
   stored = state.links.row(key) else return false
   reached = state.items.row(if step.backward { key.from } else { key.to }) else return false
   key.link_type == step.link
-    and (allows_suspect or (stored.from_changes is none and stored.to_changes is none))
+    and (allowed == :any_links or (stored.from_changes is none and stored.to_changes is none))
     and reached.content.variants.has(variant)
     and every name, value in step.requires { reached.content.fields.get(name) == value }
 }
 
 pub proof fn current_chain_is_complete(state: State, steps: [Step], variant: Name, id: Name) {
-  claim if has_chain(state, steps, variant, false, id) {
-    has_chain(state, steps, variant, true, id)
+  claim if has_chain(state, steps, variant, :current_links, id) {
+    has_chain(state, steps, variant, :any_links, id)
   }
 
   if steps.size > 0 {
     prove every next: Name {
-      if has_chain(state, steps[1..], variant, false, next) {
-        has_chain(state, steps[1..], variant, true, next)
+      if has_chain(state, steps[1..], variant, :current_links, next) {
+        has_chain(state, steps[1..], variant, :any_links, next)
       }
     } by {
       current_chain_is_complete(state, steps[1..], variant, next)
@@ -76,10 +80,12 @@ pub proof fn no_chain_without_evidence(state: State, steps: [Step], variant: Nam
     not is_evidence(state, steps[steps.size - 1], variant, other)
   }
 
-  claim not has_chain(state, steps, variant, false, id)
+  claim not has_chain(state, steps, variant, :current_links, id)
 
   if steps.size > 1 {
-    prove every next: Name { not has_chain(state, steps[1..], variant, false, next) } by {
+    prove every next: Name {
+      not has_chain(state, steps[1..], variant, :current_links, next)
+    } by {
       no_chain_without_evidence(state, steps[1..], variant, next)
     }
   }
@@ -102,13 +108,13 @@ pub fn grade_items(state: State, chain: Chain, variant: Name) -> List<Grade> {
   claim every grade in result { is_right_grade(state, chain.steps, variant, grade) }
 
   claim chain.has_every_step() or every grade in result {
-    (grade.status == :covered) == has_chain(state, chain.steps, variant, false, grade.id)
+    (grade.status == :covered) == has_chain(state, chain.steps, variant, :current_links, grade.id)
   }
 
   claim chain.has_every_step() or every grade in result {
     (grade.status == :suspect)
-      == (has_chain(state, chain.steps, variant, true, grade.id)
-        and not has_chain(state, chain.steps, variant, false, grade.id))
+      == (has_chain(state, chain.steps, variant, :any_links, grade.id)
+        and not has_chain(state, chain.steps, variant, :current_links, grade.id))
   }
 
   // No item is left out of the table or counted twice, and they come in order.
@@ -124,18 +130,27 @@ pub fn grade_items(state: State, chain: Chain, variant: Name) -> List<Grade> {
   if chain.has_every_step() { return branches.grade(state, chain.steps, variant, ids) }
 
   // One complete chain is enough, and sets of items find that faster.
-  by_current_links = complete_from(state, chain.steps, variant, allows_suspect: false)
-  by_any_links = complete_from(state, chain.steps, variant, allows_suspect: true)
+  by_current_links = complete_from(state, chain.steps, variant, :current_links)
+  by_any_links = complete_from(state, chain.steps, variant, :any_links)
 
   prove every id: Name {
-    every uses_waivers: Bool {
-      passes(state, chain.steps, variant, uses_waivers, false, 0, id) == by_current_links.has(id)
-        and passes(state, chain.steps, variant, uses_waivers, true, 0, id)
+    every waivers: branches.WaiverUse {
+      passes(state, chain.steps, variant, waivers, :current_links, 0, id)
+          == by_current_links.has(id)
+        and passes(state, chain.steps, variant, waivers, :any_links, 0, id)
           == (by_current_links.has(id) or by_any_links.has(id))
     }
   } by {
-    branch_rules.status_rests_on_a_chain(state, chain.steps, variant, uses_waivers, false, 0, id)
-    branch_rules.status_rests_on_a_chain(state, chain.steps, variant, uses_waivers, true, 0, id)
+    branch_rules.status_rests_on_a_chain(
+      state,
+      chain.steps,
+      variant,
+      waivers,
+      :current_links,
+      0,
+      id,
+    )
+    branch_rules.status_rests_on_a_chain(state, chain.steps, variant, waivers, :any_links, 0, id)
     current_chain_is_complete(state, chain.steps, variant, id)
   }
 
@@ -160,11 +175,11 @@ fn is_listed(state: State, chain: Chain, variant: Name, id: Name) -> Bool {
 
 // Returns the items from which all of `steps` can be followed. It works back from the last step,
 // so each step looks at a link once, however many chains pass through it.
-fn complete_from(state: State, steps: [Step], variant: Name, allows_suspect: Bool) -> Set<Name> {
+fn complete_from(state: State, steps: [Step], variant: Name, allowed: AllowedLinks) -> Set<Name> {
   require not steps.is_empty()
   claim terminates
   claim every id: Name {
-    result.has(id) == has_chain(state, steps, variant, allows_suspect, id)
+    result.has(id) == has_chain(state, steps, variant, allowed, id)
   }
 
   step = steps[0]
@@ -173,25 +188,25 @@ fn complete_from(state: State, steps: [Step], variant: Name, allows_suspect: Boo
     Set<Name>()
   } else {
     // allow(deep-input): a chain has at most 10 steps.
-    complete_from(state, steps[1..], variant, allows_suspect)
+    complete_from(state, steps[1..], variant, allowed)
   }
 
   var starts = Set<Name>()
   keys = state.links.all_with_key(it => it.link_type, step.link).keys()
   prove every key in keys { key.link_type == step.link }
   prove every key: LinkKey {
-    if can_follow(state, step, variant, allows_suspect, key) { keys.has(key) }
+    if can_follow(state, step, variant, allowed, key) { keys.has(key) }
   }
 
   for done, key in keys {
-    invariant every id in starts { has_chain(state, steps, variant, allows_suspect, id) }
+    invariant every id in starts { has_chain(state, steps, variant, allowed, id) }
     invariant every earlier in keys[..done] {
-      if can_follow(state, step, variant, allows_suspect, earlier)
+      if can_follow(state, step, variant, allowed, earlier)
           and has_chain(
             state,
             steps[1..],
             variant,
-            allows_suspect,
+            allowed,
             if step.backward { earlier.from } else { earlier.to },
           ) {
         starts.has(if step.backward { earlier.to } else { earlier.from })
@@ -200,19 +215,17 @@ fn complete_from(state: State, steps: [Step], variant: Name, allows_suspect: Boo
 
     (near, far) = key.ends_along(step)
     if starts.has(near) or (not is_last and not onward.has(far)) { continue }
-    if is_usable(state, step, variant, allows_suspect, key) { starts.add(near) }
+    if is_usable(state, step, variant, allowed, key) { starts.add(near) }
   }
 
   starts
 }
 
-fn is_usable(state: State, step: Step, variant: Name, allows_suspect: Bool, key: LinkKey) -> Bool {
-  claim if key.link_type == step.link {
-    result == can_follow(state, step, variant, allows_suspect, key)
-  }
+fn is_usable(state: State, step: Step, variant: Name, allowed: AllowedLinks, key: LinkKey) -> Bool {
+  claim if key.link_type == step.link { result == can_follow(state, step, variant, allowed, key) }
 
   (_, far) = key.ends_along(step)
-  state.links.read(key, stored => allows_suspect or not stored.is_suspect()) == true
+  state.links.read(key, stored => allowed == :any_links or not stored.is_suspect()) == true
     and state.items.read(far, found => found.applies_to(variant) and found.meets(step.requires))
       == true
 }

@@ -1,6 +1,6 @@
 // What a row's evidence and stops have to be, in the terms that define its status. These call none
 // of the code that they judge.
-import ./coverage { can_follow, has_chain }
+import ./coverage { AllowedLinks, can_follow, has_chain }
 import ./link { LinkKey }
 import ./model { Name, Step }
 import ./state { State }
@@ -19,11 +19,11 @@ pub spec fn can_step(
   state: State,
   step: Step,
   variant: Name,
-  allows_suspect: Bool,
+  allowed: AllowedLinks,
   near: Name,
   far: Name,
 ) -> Bool {
-  can_follow(state, step, variant, allows_suspect, key_along(step, near, far))
+  can_follow(state, step, variant, allowed, key_along(step, near, far))
 }
 
 // `path` is the items of a chain from `start`, which has taken some or all of the steps.
@@ -31,12 +31,12 @@ pub spec fn is_path(
   state: State,
   steps: [Step],
   variant: Name,
-  allows_suspect: Bool,
+  allowed: AllowedLinks,
   start: Name,
   path: [Name],
 ) -> Bool {
   1 <= path.size <= steps.size + 1 and path[0] == start and every i in 0..path.size - 1 {
-    can_step(state, steps[i], variant, allows_suspect, path[i], path[i + 1])
+    can_step(state, steps[i], variant, allowed, path[i], path[i + 1])
   }
 }
 
@@ -49,12 +49,12 @@ pub spec fn is_right_evidence(
   start: Name,
   evidence: List<Name>?,
 ) -> Bool {
-  path = evidence else return not has_chain(state, steps, variant, true, start)
-  has_chain(state, steps, variant, true, start)
+  path = evidence else return not has_chain(state, steps, variant, :any_links, start)
+  has_chain(state, steps, variant, :any_links, start)
     and path.size == steps.size + 1
-    and is_path(state, steps, variant, true, start, path)
-    and is_path(state, steps, variant, false, start, path)
-      == has_chain(state, steps, variant, false, start)
+    and is_path(state, steps, variant, :any_links, start, path)
+    and is_path(state, steps, variant, :current_links, start, path)
+      == has_chain(state, steps, variant, :current_links, start)
 }
 
 spec fn is_linked(state: State, step: Step, near: Name, far: Name) -> Bool {
@@ -82,9 +82,9 @@ pub spec fn stops_at(
       not (is_linked(state, step, near, other) and has_variant(state, other, variant))
     }
     :condition_not_met =>
-      has_variant(state, far, variant) and not can_step(state, step, variant, true, near, far)
-    :suspect_link => can_step(state, step, variant, true, near, far)
-      and not can_step(state, step, variant, false, near, far)
+      has_variant(state, far, variant) and not can_step(state, step, variant, :any_links, near, far)
+    :suspect_link => can_step(state, step, variant, :any_links, near, far)
+      and not can_step(state, step, variant, :current_links, near, far)
   }
 }
 
@@ -98,7 +98,7 @@ pub spec fn is_true_stop(
 ) -> Bool {
   taken = stop.path.size - 1
   step = steps.get(taken) else return false
-  is_path(state, steps, variant, true, start, stop.path)
+  is_path(state, steps, variant, :any_links, start, stop.path)
     and stop.link_type == step.link
     and stops_at(state, step, variant, stop.path[taken], stop.reason, stop.linked_item)
 }
@@ -145,7 +145,7 @@ pub spec fn has_every_stop(
   stops: [Stop],
 ) -> Bool {
   every path: List<Name> {
-    if is_path(state, steps, variant, true, start, path) and path.size <= steps.size {
+    if is_path(state, steps, variant, :any_links, start, path) and path.size <= steps.size {
       has_stops_at(state, steps[path.size - 1], variant, stops, path.size - 1, path[path.size - 1])
     }
   }

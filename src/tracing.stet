@@ -2,7 +2,7 @@
 part tracing_proof
 
 import json { Json }
-import ./coverage { has_chain }
+import ./coverage { AllowedLinks, has_chain }
 import ./model { Name, Step }
 import ./state { State }
 import ./trace_rules {
@@ -47,7 +47,7 @@ pub fn trace_item(state: State, steps: [Step], variant: Name, start: Name) -> Tr
 
   // The harm, whatever counts as a stop: an item is never left short of covered with no reason
   // given.
-  claim has_chain(state, steps, variant, false, start) or not result.stops.is_empty()
+  claim has_chain(state, steps, variant, :current_links, start) or not result.stops.is_empty()
 
   // `reached[n]` has the items that chains get to in n steps.
   var reached: List<Arrivals> = [
@@ -71,7 +71,16 @@ pub fn trace_item(state: State, steps: [Step], variant: Name, start: Name) -> Tr
       earlier.has(stop) or is_true_stop(state, steps, variant, start, stop)
     } by {
       if not earlier.has(stop) {
-        way_back_is_path(state, steps, variant, true, start, reached, stop.path[at], stop.path)
+        way_back_is_path(
+          state,
+          steps,
+          variant,
+          :any_links,
+          start,
+          reached,
+          stop.path[at],
+          stop.path,
+        )
       }
     }
 
@@ -89,7 +98,7 @@ pub fn trace_item(state: State, steps: [Step], variant: Name, start: Name) -> Tr
     search_finds_every_stop(state, steps, variant, start, reached, found.stops)
   }
 
-  prove if found.stops.is_empty() { has_chain(state, steps, variant, false, start) } by {
+  prove if found.stops.is_empty() { has_chain(state, steps, variant, :current_links, start) } by {
     no_stop_means_chain(state, steps, variant, start, reached, 0, start)
   }
 

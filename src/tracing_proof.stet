@@ -23,8 +23,8 @@ spec fn lists_hops(state: State, step: Step, variant: Name, near: Name, hops: [H
 }
 
 // Whether a chain gets to the item, by current links alone unless suspect ones are allowed.
-spec fn gets_to(arrivals: Arrivals, allows_suspect: Bool, id: Name) -> Bool {
-  arrivals.get(id) is some(arrival) and (allows_suspect or arrival.is_current)
+spec fn gets_to(arrivals: Arrivals, allowed: AllowedLinks, id: Name) -> Bool {
+  arrivals.get(id) is some(arrival) and (allowed == :any_links or arrival.is_current)
 }
 
 // `after` has all that `before` has, what the hops from `near` lead to, and nothing else.
@@ -36,13 +36,17 @@ spec fn adds_arrivals(
   hops: [Hop],
 ) -> Bool {
   (every far: Name {
-    every allows_suspect: Bool {
-      if gets_to(before, allows_suspect, far) { gets_to(after, allows_suspect, far) }
+    every allowed: AllowedLinks {
+      if gets_to(before, allowed, far) { gets_to(after, allowed, far) }
     }
   })
     and (every hop in hops {
       if hop.has_variant and hop.meets_conditions {
-        gets_to(after, not was_current or hop.is_suspect, hop.to)
+        gets_to(
+          after,
+          if was_current and not hop.is_suspect { :current_links } else { :any_links },
+          hop.to,
+        )
       }
     })
     and every far: Name {
@@ -63,9 +67,10 @@ spec fn is_sound(state: State, step: Step, variant: Name, from: Arrivals, next: 
     if next.get(far) is some(arrival) {
       arrival.previous is some(near)
         and from.has(near)
-        and can_step(state, step, variant, true, near, far)
+        and can_step(state, step, variant, :any_links, near, far)
         and (if arrival.is_current {
-          gets_to(from, false, near) and can_step(state, step, variant, false, near, far)
+          gets_to(from, :current_links, near)
+            and can_step(state, step, variant, :current_links, near, far)
         })
     }
   }
@@ -81,10 +86,9 @@ spec fn is_followed(
   near: Name,
 ) -> Bool {
   every far: Name {
-    every allows_suspect: Bool {
-      if gets_to(from, allows_suspect, near)
-          and can_step(state, step, variant, allows_suspect, near, far) {
-        gets_to(next, allows_suspect, far)
+    every allowed: AllowedLinks {
+      if gets_to(from, allowed, near) and can_step(state, step, variant, allowed, near, far) {
+        gets_to(next, allowed, far)
       }
     }
   }
@@ -104,7 +108,7 @@ spec fn is_search(
   reached: [Arrivals],
 ) -> Bool {
   1 <= reached.size <= steps.size + 1
-    and gets_to(reached[0], false, start)
+    and gets_to(reached[0], :current_links, start)
     and (every id: Name {
       if reached[0].has(id) { id == start }
     })
@@ -124,15 +128,15 @@ proof fn way_back_is_path(
   state: State,
   steps: [Step],
   variant: Name,
-  allows_suspect: Bool,
+  allowed: AllowedLinks,
   start: Name,
   reached: [Arrivals],
   id: Name,
   path: [Name],
 ) {
   require is_search(state, steps, variant, start, reached), is_way_back(reached, id, path)
-  require gets_to(reached[reached.size - 1], allows_suspect, id)
-  claim is_path(state, steps, variant, allows_suspect, start, path)
+  require gets_to(reached[reached.size - 1], allowed, id)
+  claim is_path(state, steps, variant, allowed, start, path)
 
   last = path.size - 1
   if last > 0 {
@@ -140,7 +144,7 @@ proof fn way_back_is_path(
       state,
       steps,
       variant,
-      allows_suspect,
+      allowed,
       start,
       reached[..last],
       path[last - 1],
@@ -153,15 +157,15 @@ proof fn whole_path_is_chain(
   state: State,
   steps: [Step],
   variant: Name,
-  allows_suspect: Bool,
+  allowed: AllowedLinks,
   start: Name,
   path: [Name],
 ) {
-  require is_path(state, steps, variant, allows_suspect, start, path), path.size == steps.size + 1
-  claim has_chain(state, steps, variant, allows_suspect, start)
+  require is_path(state, steps, variant, allowed, start, path), path.size == steps.size + 1
+  claim has_chain(state, steps, variant, allowed, start)
 
   if steps.size > 0 {
-    whole_path_is_chain(state, steps[1..], variant, allows_suspect, path[1], path[1..])
+    whole_path_is_chain(state, steps[1..], variant, allowed, path[1], path[1..])
   }
 }
 
@@ -170,25 +174,25 @@ proof fn chain_is_found(
   state: State,
   steps: [Step],
   variant: Name,
-  allows_suspect: Bool,
+  allowed: AllowedLinks,
   start: Name,
   reached: [Arrivals],
   n: Int,
   id: Name,
 ) {
   require is_search(state, steps, variant, start, reached), reached.size == steps.size + 1
-  require 0 <= n <= steps.size, gets_to(reached[n], allows_suspect, id)
-  require every end: Name { not gets_to(reached[steps.size], allows_suspect, end) }
-  claim not has_chain(state, steps[n..], variant, allows_suspect, id)
+  require 0 <= n <= steps.size, gets_to(reached[n], allowed, id)
+  require every end: Name { not gets_to(reached[steps.size], allowed, end) }
+  claim not has_chain(state, steps[n..], variant, allowed, id)
   decreases steps.size - n
 
   if n < steps.size {
     prove every far: Name {
-      if can_step(state, steps[n], variant, allows_suspect, id, far) {
-        not has_chain(state, steps[n..][1..], variant, allows_suspect, far)
+      if can_step(state, steps[n], variant, allowed, id, far) {
+        not has_chain(state, steps[n..][1..], variant, allowed, far)
       }
     } by {
-      chain_is_found(state, steps, variant, allows_suspect, start, reached, n + 1, far)
+      chain_is_found(state, steps, variant, allowed, start, reached, n + 1, far)
     }
   }
 }
@@ -196,7 +200,7 @@ proof fn chain_is_found(
 spec fn is_best(arrivals: Arrivals, best: Name?) -> Bool {
   id = best else return every other: Name { not arrivals.has(other) }
   arrivals.has(id) and every other: Name {
-    if gets_to(arrivals, false, other) { gets_to(arrivals, false, id) }
+    if gets_to(arrivals, :current_links, other) { gets_to(arrivals, :current_links, id) }
   }
 }
 
@@ -220,19 +224,19 @@ proof fn best_way_back_is_evidence(
   claim is_right_evidence(state, steps, variant, start, evidence)
 
   if best is some(id) and evidence is some(path) {
-    way_back_is_path(state, steps, variant, true, start, reached, id, path)
-    whole_path_is_chain(state, steps, variant, true, start, path)
-    if gets_to(reached[steps.size], false, id) {
-      way_back_is_path(state, steps, variant, false, start, reached, id, path)
+    way_back_is_path(state, steps, variant, :any_links, start, reached, id, path)
+    whole_path_is_chain(state, steps, variant, :any_links, start, path)
+    if gets_to(reached[steps.size], :current_links, id) {
+      way_back_is_path(state, steps, variant, :current_links, start, reached, id, path)
     } else {
-      chain_is_found(state, steps, variant, false, start, reached, 0, start)
+      chain_is_found(state, steps, variant, :current_links, start, reached, 0, start)
     }
 
-    if is_path(state, steps, variant, false, start, path) {
-      whole_path_is_chain(state, steps, variant, false, start, path)
+    if is_path(state, steps, variant, :current_links, start, path) {
+      whole_path_is_chain(state, steps, variant, :current_links, start, path)
     }
   } else {
-    chain_is_found(state, steps, variant, true, start, reached, 0, start)
+    chain_is_found(state, steps, variant, :any_links, start, reached, 0, start)
   }
 }
 
@@ -312,13 +316,13 @@ proof fn path_is_reached(
   n: Int,
 ) {
   require is_search(state, steps, variant, start, reached), reached.size == steps.size + 1
-  require is_path(state, steps, variant, true, start, path), 0 <= n < path.size
+  require is_path(state, steps, variant, :any_links, start, path), 0 <= n < path.size
   claim reached[n].has(path[n])
 
   if n > 0 {
     path_is_reached(state, steps, variant, start, reached, path, n - 1)
     prove is_followed(state, steps[n - 1], variant, reached[n - 1], reached[n], path[n - 1])
-    prove gets_to(reached[n], true, path[n])
+    prove gets_to(reached[n], :any_links, path[n])
   }
 }
 
@@ -335,7 +339,7 @@ proof fn search_finds_every_stop(
   claim has_every_stop(state, steps, variant, start, stops)
 
   prove every path: List<Name> {
-    if is_path(state, steps, variant, true, start, path) {
+    if is_path(state, steps, variant, :any_links, start, path) {
       reached[path.size - 1].has(path[path.size - 1])
     }
   } by {
@@ -346,7 +350,7 @@ proof fn search_finds_every_stop(
 // With nothing to hold it up, a chain can take the step by a current link.
 pub proof fn no_stop_means_step(state: State, step: Step, variant: Name, taken: Int, near: Name) {
   require has_stops_at(state, step, variant, [], taken, near)
-  claim any far: Name { can_step(state, step, variant, false, near, far) }
+  claim any far: Name { can_step(state, step, variant, :current_links, near, far) }
 
   prove not stops_at(state, step, variant, near, :no_link, none)
   prove every far: Name {
@@ -368,15 +372,15 @@ proof fn no_stop_means_chain(
   require is_search(state, steps, variant, start, reached), reached.size == steps.size + 1
   require has_stops_before(state, steps, variant, reached, [], steps.size)
   require 0 <= n <= steps.size, reached[n].has(id)
-  claim has_chain(state, steps[n..], variant, false, id)
+  claim has_chain(state, steps[n..], variant, :current_links, id)
   decreases steps.size - n
 
   if n < steps.size {
     no_stop_means_step(state, steps[n], variant, n, id)
     prove is_followed(state, steps[n], variant, reached[n], reached[n + 1], id)
     prove every far: Name {
-      if can_step(state, steps[n], variant, false, id, far) {
-        has_chain(state, steps[n..][1..], variant, false, far)
+      if can_step(state, steps[n], variant, :current_links, id, far) {
+        has_chain(state, steps[n..][1..], variant, :current_links, far)
       }
     } by {
       no_stop_means_chain(state, steps, variant, start, reached, n + 1, far)

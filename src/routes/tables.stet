@@ -54,13 +54,17 @@ fn show(
 data Page { totals: Totals, rows: List<Row>, next: Text? }
 
 spec fn status_of(state: State, chain: Chain, variant: Name, id: Name) -> Status {
-  if passes(state, chain.steps, variant, true, false, 0, id) { return :covered }
-  if passes(state, chain.steps, variant, true, true, 0, id) { :suspect } else { :uncovered }
+  if passes(state, chain.steps, variant, :with_waivers, :current_links, 0, id) { return :covered }
+  if passes(state, chain.steps, variant, :with_waivers, :any_links, 0, id) {
+    :suspect
+  } else {
+    :uncovered
+  }
 }
 
 spec fn best_chain_status(state: State, chain: Chain, variant: Name, id: Name) -> Status {
-  if has_chain(state, chain.steps, variant, false, id) { return :covered }
-  if has_chain(state, chain.steps, variant, true, id) { :suspect } else { :uncovered }
+  if has_chain(state, chain.steps, variant, :current_links, id) { return :covered }
+  if has_chain(state, chain.steps, variant, :any_links, id) { :suspect } else { :uncovered }
 }
 
 // The row's status is right, and its evidence and its stops both bear that out.
@@ -76,7 +80,8 @@ spec fn is_right_row(state: State, chain: Chain, variant: Name, row: Row) -> Boo
     })
     and (status == :uncovered) == (evidence is none)
     and (status == :covered)
-      == (evidence is some(path) and is_path(state, chain.steps, variant, false, item, path))
+      == (evidence is some(path)
+        and is_path(state, chain.steps, variant, :current_links, item, path))
     and (status == :covered or not stops.is_empty())
     and (every stop in stops { is_true_stop(state, chain.steps, variant, item, stop) })
     and if has_more_stops {

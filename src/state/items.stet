@@ -36,11 +36,12 @@ pub fn State.revise_item(edit self, id: Name, content: Content, made: Stamp) {
   claim if relink_rules.past_fits(old self) { relink_rules.past_fits(self) }
   claim if suspicion_rules.marks_fit(old self) {
     suspicion_rules.marks_fit(self)
-      and suspicion_rules.keeps_unreviewed_changes(old self, self, false)
+      and suspicion_rules.keeps_unreviewed_changes(old self, self, by_reviewer: false)
   }
 
   claim if waiver_rules.waivers_fit(old self) {
-    waiver_rules.waivers_fit(self) and waiver_rules.ends_rightly(old self, self, false)
+    waiver_rules.waivers_fit(self)
+      and waiver_rules.ends_rightly(old self, self, may_withdraw: false)
   }
 
   claim every key: WaiverKey {
