@@ -1,25 +1,14 @@
 // What a status means once steps may have `every`, and when a link is open or held. These call none
 // of the code that they judge.
 import ./branches { WaiverUse }
-import ./coverage { AllowedLinks, Grade, Status, can_follow, has_chain }
+import ./coverage { AllowedLinks, Grade, Status }
 import ./link { LinkKey }
 import ./model { Name, Step }
 import ./state { State }
-import ./trace_rules { has_every_stop, has_stops_at, is_path, key_along, stops_at }
+import ./terms { applies, can_follow, far_item, has_chain, key_along, near_item }
+import ./trace_rules { has_every_stop, is_path, stops_at }
 import ./tracing
 import ./waiver { WaiverKey }
-
-pub spec fn near_item(step: Step, key: LinkKey) -> Name {
-  if step.backward { key.to } else { key.from }
-}
-
-pub spec fn far_item(step: Step, key: LinkKey) -> Name {
-  if step.backward { key.from } else { key.to }
-}
-
-pub spec fn applies(state: State, id: Name, variant: Name) -> Bool {
-  state.items.row(id) is some(found) and found.content.variants.has(variant)
-}
 
 pub spec fn has_waiver(state: State, key: LinkKey, variant: Name) -> Bool {
   state.active_waivers.row(WaiverKey { link: key, variant }) is not none

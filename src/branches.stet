@@ -5,7 +5,7 @@
 import server/http
 import ./branch_rules {
   bears_out_status, branch_passes, is_held, is_held_along, is_held_at, has_gap, has_status,
-  has_waiver, is_branch, is_open_in_some_chain, near_item, is_right_grade, passes, waiver_counts,
+  has_waiver, is_branch, is_open_in_some_chain, is_right_grade, passes, waiver_counts,
   waivers_never_worsen,
 }
 import ./coverage { AllowedLinks, Grade, Status }
@@ -13,7 +13,8 @@ import ./link { LinkKey }
 import ./model { Name, Step }
 import ./refusal
 import ./state { State }
-import ./trace_rules { can_step, key_along }
+import ./terms { key_along, near_item }
+import ./trace_rules { can_step }
 import ./waiver { WaiverKey }
 
 // For the routes that ask whether a link is open, which can take a pass over the links for each

@@ -2,7 +2,7 @@
 // has it proved that no route changes that. These call none of the code that they judge.
 import ./item { Content }
 import ./link { LinkKey }
-import ./model { Chain, ItemType, LinkType, Model, Name, Step }
+import ./model { Chain, ItemType, LinkType, Model, Name }
 import ./state { State }
 
 // Both of the link's items exist, and its type allows a link between theirs.

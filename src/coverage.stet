@@ -2,9 +2,10 @@
 import json { Json }
 import ./branch_rules { is_right_grade, passes }
 import ./branches
-import ./link { Link, LinkKey }
+import ./link { LinkKey }
 import ./model { Chain, Name, Step }
 import ./state { State }
+import ./terms { can_follow, has_chain }
 
 // An item is covered if it has a complete chain of current links, and suspect if each of its
 // complete chains has a suspect link. A step with `every` asks for more (branches.stet).
@@ -17,44 +18,6 @@ pub data Grade { id: Name, status: Status, waived: Bool = false }
 // Whether a chain has to keep to current links, as a covered item's does, or may take suspect ones
 // too.
 pub type AllowedLinks = current_links | any_links
-
-// What the claims mean by a complete chain. These call none of the code that they judge, so keep
-// them apart from it.
-pub spec fn has_chain(
-  state: State,
-  steps: [Step],
-  variant: Name,
-  allowed: AllowedLinks,
-  id: Name,
-) -> Bool {
-  step = steps.first() else return true
-  any key: LinkKey {
-    can_follow(state, step, variant, allowed, key)
-      and (if step.backward { key.to } else { key.from }) == id
-      and has_chain(
-        state,
-        steps[1..],
-        variant,
-        allowed,
-        if step.backward { key.from } else { key.to },
-      )
-  }
-}
-
-pub spec fn can_follow(
-  state: State,
-  step: Step,
-  variant: Name,
-  allowed: AllowedLinks,
-  key: LinkKey,
-) -> Bool {
-  stored = state.links.row(key) else return false
-  reached = state.items.row(if step.backward { key.from } else { key.to }) else return false
-  key.link_type == step.link
-    and (allowed == :any_links or (stored.from_changes is none and stored.to_changes is none))
-    and reached.content.variants.has(variant)
-    and every name, value in step.requires { reached.content.fields.get(name) == value }
-}
 
 pub proof fn current_chain_is_complete(state: State, steps: [Step], variant: Name, id: Name) {
   claim if has_chain(state, steps, variant, :current_links, id) {

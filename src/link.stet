@@ -3,6 +3,7 @@ import json { Json }
 import server/store
 import ./item { Stamp }
 import ./model { End, Name, Step }
+import ./terms { changes_of }
 
 // Two items can have only one link of each type in each direction.
 pub data LinkKey { link_type: Name, from: Name, to: Name }
@@ -76,10 +77,6 @@ pub fn Link.changes_at(self, end: End) -> Changes? {
     :from => @from_changes
     :to => @to_changes
   }
-}
-
-pub spec fn changes_of(stored: Link, end: End) -> Changes? {
-  if end == :from { stored.from_changes } else { stored.to_changes }
 }
 
 // `after` has the unreviewed edits in `before`, and one more, which changed `fields` at `revision`.

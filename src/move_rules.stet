@@ -1,13 +1,10 @@
 // What moving the links of the item `id` has to do. These call none of the code that they judge.
 import ./item { Stamp }
-import ./link { Changes, Link, LinkKey, baseline_of, changes_of }
+import ./link { Changes, Link, LinkKey, baseline_of }
 import ./model { End, Name }
-import ./relink_rules {
-  is_newly_made, is_right_start, needs_review, past_fits, value_now, waits_for_values,
-}
+import ./relink_rules { is_newly_made, is_right_start, needs_review, past_fits, waits_for_values }
 import ./state { State }
-import ./suspicion { item_of, watched_at }
-import ./suspicion_rules { lists, unreviewed }
+import ./terms { changes_of, item_of, lists, unreviewed, value_now, watched_at }
 
 // The link exists, and joins the item to one that isn't its replacement.
 pub spec fn leaves(before: State, id: Name, replacement: Name, key: LinkKey) -> Bool {

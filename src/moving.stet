@@ -1,18 +1,16 @@
 // Moves an item's links to the item that replaces it.
 import json { Json }
 import ./item { Stamp }
-import ./link { Baseline, Changes, Link, LinkKey, baseline_of, changes_of }
+import ./link { LinkKey, baseline_of }
 import ./model { End, Name }
 import ./move_rules {
   changes_only_links, have_given_way, is_made_by_move, leaves, swapped, takes_over,
 }
-import ./relink_rules {
-  is_right_start, is_settled_at, needs_review, past_fits, value_now, waits_for_values,
-}
+import ./relink_rules { is_right_start, needs_review, past_fits, waits_for_values }
 import ./removal_rules
 import ./starting { Takeover }
 import ./state { State }
-import ./suspicion { watched_at }
+import ./terms { changes_of }
 import ./waiver { WaiverKey }
 
 // `moved` links gave way to a new one, and `merged` links to one that the replacement had already.

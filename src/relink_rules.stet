@@ -1,19 +1,14 @@
 // What any change to the stored data has to do when it removes a link or makes one. `State.rules`
 // has these proved for every route. They call none of the code that they judge.
 import ./item { Stamp, Value }
-import ./link { Changes, Link, LinkKey, RelinkRecord, baseline_of, changes_of }
+import ./link { Changes, Link, LinkKey, RelinkRecord, baseline_of }
 import ./model { End, Name }
 import ./move_rules { takes_over }
 import ./state { State }
-import ./suspicion { item_of, watched_at }
-import ./suspicion_rules { lists, unreviewed }
+import ./terms { changes_of, item_of, lists, unreviewed, value_now, watched_at }
 
 spec fn revision_of(removed: RelinkRecord, end: End) -> Int {
   if end == :from { removed.revisions.from } else { removed.revisions.to }
-}
-
-pub spec fn value_now(state: State, id: Name, name: Name) -> Value? {
-  (try state.items.row(id)).content.fields.get(name)
 }
 
 spec fn value_at(state: State, id: Name, revision: Int, name: Name) -> Value? {

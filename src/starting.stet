@@ -5,12 +5,10 @@ import ./link { Baseline, Changes, Link, LinkKey, RelinkRecord, baseline_of }
 import ./model { End, LinkType, Name }
 import ./move_rules { is_made_by_move, is_right_first_start }
 import ./relink_rules {
-  can_compare, differs, is_newly_made, is_right_start, is_settled_at, past_fits, value_now,
-  waits_for_values,
+  can_compare, differs, is_newly_made, is_right_start, is_settled_at, past_fits, waits_for_values,
 }
 import ./state { State }
-import ./suspicion { watched_at }
-import ./suspicion_rules { lists }
+import ./terms { lists, value_now }
 
 // Each end of the link is compared with a baseline, and starts suspect if a watched field differs.
 // - If the link was removed before, the baseline is the item at that removal. But an end that was

@@ -8,7 +8,7 @@ import server/store
 import ./access { Role }
 import ./consistency
 import ./item { Content, Item, Revision, Stamp }
-import ./link { Baseline, Changes, Link, LinkKey, Removal, RelinkRecord, Revisions }
+import ./link { Link, LinkKey, Removal, RelinkRecord, Revisions }
 import ./model { End, Model, Name }
 import ./move_rules
 import ./relink_rules

@@ -1,18 +1,10 @@
 // Which links an edit casts suspicion on. The spec functions say what that means, for the claims
 // here and on `State.revise_item`. They call none of the code that they judge.
 import ./item { Content }
-import ./link { Link, LinkKey, adds_edit, changes_of }
+import ./link { Link, LinkKey, adds_edit }
 import ./model { End, Model, Name }
 import ./state { Links }
-
-pub spec fn item_of(key: LinkKey, end: End) -> Name {
-  if end == :from { key.from } else { key.to }
-}
-
-pub spec fn watched_at(definitions: Model, key: LinkKey, end: End) -> [Name] {
-  link_type = definitions.link_types.row(key.link_type) else return []
-  if end == :from { link_type.watches.from } else { link_type.watches.to }
-}
+import ./terms { changes_of, item_of, watched_at }
 
 // The fields that the link watches at this end, and that an edit of the item `id` changes.
 pub spec fn edited_fields(

@@ -1,17 +1,9 @@
 // What any change to the stored data may do to a link's suspicion. `State.rules` has these proved
 // for every route. They go field by field, which would be too slow to check as a change is saved.
-import ./link { Changes, LinkKey, baseline_of, changes_of }
+import ./link { Changes, LinkKey, baseline_of }
 import ./model { End, Name }
 import ./state { State }
-import ./suspicion { item_of, watched_at }
-
-pub spec fn unreviewed(state: State, key: LinkKey, end: End) -> Changes? {
-  changes_of(try state.links.row(key), end)
-}
-
-pub spec fn lists(changes: Changes?, name: Name) -> Bool {
-  changes is some(found) and found.fields.has(name)
-}
+import ./terms { item_of, lists, unreviewed, watched_at }
 
 // Whether the link watches this field at this end, and its value differs in the two states.
 pub spec fn is_edited(before: State, after: State, key: LinkKey, end: End, name: Name) -> Bool {

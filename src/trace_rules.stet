@@ -1,19 +1,10 @@
 // What a row's evidence and stops have to be, in the terms that define its status. These call none
 // of the code that they judge.
-import ./coverage { AllowedLinks, can_follow, has_chain }
-import ./link { LinkKey }
+import ./coverage { AllowedLinks }
 import ./model { Name, Step }
 import ./state { State }
+import ./terms { applies, can_follow, has_chain, key_along }
 import ./tracing { Reason, Stop }
-
-// The link by which the step would go from one item to another.
-pub spec fn key_along(step: Step, near: Name, far: Name) -> LinkKey {
-  if step.backward {
-    LinkKey { link_type: step.link, from: far, to: near }
-  } else {
-    LinkKey { link_type: step.link, from: near, to: far }
-  }
-}
 
 pub spec fn can_step(
   state: State,
@@ -61,10 +52,6 @@ spec fn is_linked(state: State, step: Step, near: Name, far: Name) -> Bool {
   state.links.row(key_along(step, near, far)) is not none and state.items.row(far) is not none
 }
 
-spec fn has_variant(state: State, id: Name, variant: Name) -> Bool {
-  state.items.row(id) is some(found) and found.content.variants.has(variant)
-}
-
 // Whether this is a reason that a chain which has got to `near` can't take the step as it should.
 pub spec fn stops_at(
   state: State,
@@ -79,10 +66,10 @@ pub spec fn stops_at(
   is_linked(state, step, near, far) and match reason {
     :no_link => false
     :other_variant => every other: Name {
-      not (is_linked(state, step, near, other) and has_variant(state, other, variant))
+      not (is_linked(state, step, near, other) and applies(state, other, variant))
     }
     :condition_not_met =>
-      has_variant(state, far, variant) and not can_step(state, step, variant, :any_links, near, far)
+      applies(state, far, variant) and not can_step(state, step, variant, :any_links, near, far)
     :suspect_link => can_step(state, step, variant, :any_links, near, far)
       and not can_step(state, step, variant, :current_links, near, far)
   }

@@ -2,12 +2,13 @@
 part tracing_proof
 
 import json { Json }
-import ./coverage { AllowedLinks, has_chain }
+import ./coverage { AllowedLinks }
 import ./model { Name, Step }
 import ./state { State }
+import ./terms { has_chain, key_along }
 import ./trace_rules {
   can_step, has_every_stop, has_stop, has_stops_at, is_path, is_right_evidence, is_true_stop,
-  key_along, stops_at,
+  stops_at,
 }
 
 pub type Reason =

@@ -1,9 +1,10 @@
 // What any change to the stored data may do to waivers and to open links. `State.rules` has these
 // proved for every route. They call none of the code that they judge.
-import ./branch_rules { applies, far_item, is_held }
+import ./branch_rules { is_held }
 import ./link { LinkKey }
 import ./model { Model, Name }
 import ./state { State }
+import ./terms { applies, far_item }
 import ./waiver { WaiverKey }
 
 spec fn is_current(state: State, key: LinkKey) -> Bool {

@@ -5,16 +5,16 @@ import json { Json }
 import server/http { Created, Request, Response, SignedIn }
 import server/verbs { Verbs }
 import ../access
-import ../branch_rules { applies, is_held }
+import ../branch_rules { is_held }
 import ../branches
 import ../item { Stamp }
-import ../link { Changes, Link, LinkKey, Removal, Revisions, baseline_of, changes_of }
+import ../link { Changes, Link, LinkKey, Removal, Revisions, baseline_of }
 import ../model { End, Name }
 import ../move_rules
 import ../moving
 import ../refusal
 import ../state { database, State }
-import ../suspicion { item_of }
+import ../terms { applies, changes_of, item_of }
 import ./paging { Paging }
 
 pub fn add_routes(edit router: http.Router<Text>) {

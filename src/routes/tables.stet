@@ -5,9 +5,10 @@ import server/http { Request, SignedIn }
 import server/verbs { Verbs }
 import ../branch_rules { bears_out_status, needs_waivers, passes }
 import ../branches
-import ../coverage { Status, Totals, belongs_in_table, has_chain }
+import ../coverage { Status, Totals, belongs_in_table }
 import ../model { Chain, Name }
 import ../state { database, State }
+import ../terms { has_chain }
 import ../trace_rules { has_every_stop, is_path, is_right_evidence, is_true_stop }
 import ../tracing { Stop }
 import ./paging { Paging }
