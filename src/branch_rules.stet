@@ -156,7 +156,7 @@ pub spec fn bears_out_status(
 }
 
 // Step `at` has `every`, and the link is a branch of it that isn't covered.
-pub spec fn is_open_at(state: State, steps: [Step], variant: Name, at: Int, key: LinkKey) -> Bool {
+spec fn is_open_at(state: State, steps: [Step], variant: Name, at: Int, key: LinkKey) -> Bool {
   step = steps.get(at) else return false
   step.every
     and applies(state, near_item(step, key), variant)
@@ -244,7 +244,7 @@ pub proof fn status_rests_on_a_chain(
   }
 }
 
-pub spec fn agrees_with_chain(
+spec fn agrees_with_chain(
   state: State,
   steps: [Step],
   variant: Name,
@@ -263,13 +263,7 @@ pub spec fn agrees_with_chain(
 
 // Wherever a chain from this item gets to one that lacks a required value, such as a failed test,
 // the link to that one is itself waived.
-pub spec fn failures_are_waived(
-  state: State,
-  steps: [Step],
-  variant: Name,
-  at: Int,
-  id: Name,
-) -> Bool {
+spec fn failures_are_waived(state: State, steps: [Step], variant: Name, at: Int, id: Name) -> Bool {
   decreases max(steps.size - at, 0)
 
   step = steps.get(at) else return true
@@ -365,7 +359,7 @@ pub proof fn waivers_stay_in_their_variant(
   }
 }
 
-pub spec fn are_graded_alike(
+spec fn are_graded_alike(
   one: State,
   other: State,
   steps: [Step],

@@ -27,13 +27,13 @@ pub type WaiverUse = with_waivers | without_waivers
 // How an item fares over the remaining steps. It has a gap if the first of those has `every`, and
 // an uncovered branch with no waiver that counts. A waiver of a link to the item then doesn't
 // count.
-pub data Standing { status: Status, has_gap: Bool = false }
+data Standing { status: Status, has_gap: Bool = false }
 
 // The standings that have been worked out, by the number of steps taken and the item reached. With
 // these, each step looks at a link once, however many chains pass through it.
 pub type Known = Map<(Int, Name), Standing>
 
-pub spec fn is_right(
+spec fn is_right(
   known: Known,
   state: State,
   steps: [Step],

@@ -19,7 +19,7 @@ pub spec fn links_fit(state: State) -> Bool {
   }
 }
 
-pub spec fn allows_value(definition: ItemType, name: Name, value: Str) -> Bool {
+spec fn allows_value(definition: ItemType, name: Name, value: Str) -> Bool {
   field = definition.fields.get(name) else return false
   field.choices.is_empty() or any choice in field.choices { choice == value }
 }

@@ -18,29 +18,29 @@ fn is_name(text: Str) -> Bool {
     and text.bytes.all(c => name_chars.has(c))
 }
 
-pub type Title = Text
+type Title = Text
   where it.size <= 200 and not it.is_blank(), "must be 1 to 200 bytes, and not blank"
 
 pub data Variant { title: Title }
 pub Variant is Json
 
-pub const max_fields = 50
+const max_fields = 50
 
-pub type Choices = List<Title> where it.size <= 100
+type Choices = List<Title> where it.size <= 100
 
 // A field with no choices takes any text.
 pub data Field { required: Bool = false, choices: Choices = [] }
 
-pub fn Field.allows(self, value: Str) -> Bool {
+fn Field.allows(self, value: Str) -> Bool {
   @choices.is_empty() or @choices.any(choice => choice == value)
 }
 
-pub type Fields = Map<Name, Field> where it.size <= max_fields
+type Fields = Map<Name, Field> where it.size <= max_fields
 
 pub data ItemType { fields: Fields }
 pub ItemType is Json
 
-pub type FieldNames = List<Name> where it.size <= max_fields
+type FieldNames = List<Name> where it.size <= max_fields
 
 // The fields that matter to a link, at each of its ends.
 pub data Watches { from: FieldNames = [], to: FieldNames = [] }
@@ -71,7 +71,7 @@ pub data Step {
   every: Bool = false,
 }
 
-pub type Steps = List<Step> where 1 <= it.size <= 10
+type Steps = List<Step> where 1 <= it.size <= 10
 
 // The evidence that every item of the type `start` has to lead to.
 pub data Chain { start: Name, steps: Steps }
@@ -84,7 +84,7 @@ pub fn Chain.has_every_step(self) -> Bool {
 }
 
 // The most definitions of each kind.
-pub const max_definitions = 200
+const max_definitions = 200
 
 pub type Model {
   pub variants: store.Table<Name, Variant> = store.Table(),

@@ -34,7 +34,7 @@ pub spec fn swapped(key: LinkKey, a: Name, b: Name) -> LinkKey {
 
 // `changes` has just the watched fields that differ between the item at this end and the item `id`,
 // and goes back to that one's present revision.
-pub spec fn is_right_takeover(
+spec fn is_right_takeover(
   state: State,
   key: LinkKey,
   end: End,
@@ -162,7 +162,7 @@ pub spec fn spares_the_rest(before: State, after: State, id: Name) -> Bool {
 }
 
 // The link as it would be with the item `id` at this end.
-pub spec fn with_item(key: LinkKey, end: End, id: Name) -> LinkKey {
+spec fn with_item(key: LinkKey, end: End, id: Name) -> LinkKey {
   swapped(key, id, item_of(key, end))
 }
 

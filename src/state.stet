@@ -23,7 +23,7 @@ pub type Links = store.Table<LinkKey, Link, store.InMemory, LinkIndexes>
 
 // By item and field, the revision that last changed it. It has no edits from before
 // `relink_records` were kept.
-pub type LastEdits = store.Table<(Name, Name), Int, store.OnDisk>
+type LastEdits = store.Table<(Name, Name), Int, store.OnDisk>
 
 // The id of each waiver that hasn't ended. A waiver is ended by removing its row here.
 pub type ActiveWaivers = store.Table<WaiverKey, Text, store.InMemory, ActiveIndexes>

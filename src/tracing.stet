@@ -22,7 +22,7 @@ pub type Reason =
 pub data Stop { path: List<Name>, link_type: Name, reason: Reason, linked_item: Name? }
 pub Stop is Json
 
-pub const max_stops = 1_000
+const max_stops = 1_000
 
 pub data Trace {
   evidence: List<Name>? = none,  // a complete chain, with no suspect link if there is such a one
