@@ -4,11 +4,13 @@ import json { Json }
 import server/http { Created, Request, Response, SignedIn }
 import server/verbs { Verbs }
 import ../access
+import ../branch_rules { is_held }
 import ../branches
 import ../item { Content, Item, Value, Values }
+import ../link { LinkKey }
 import ../model { Model, Name }
 import ../refusal
-import ../state { database }
+import ../state { database, State }
 import ./paging { Paging }
 
 pub fn add_routes(edit router: http.Router<Text>) {
@@ -109,6 +111,25 @@ fn Edit.applied_to(self, content: Content) -> Content {
   Content(@variants else content.variants, fields)
 }
 
+// Fails if the item would leave a variant in which one of its links is held.
+fn check_can_leave_variants(state: State, id: Name, current: Item, content: Content) {
+  proved require state.items.row(id)?.content == current.content
+  claim if succeeds {
+    every key: LinkKey {
+      every variant: Name {
+        if is_held(state, key, variant) and (key.from == id or key.to == id) {
+          content.variants.has(variant)
+        }
+      }
+    }
+  }
+
+  lost = current.content.variants.filter(name => not content.variants.has(name))
+  if not lost.is_empty() {
+    branches.check_can_take(state, state.links.all_with_key(it => it.item, id).keys(), lost)
+  }
+}
+
 fn update(caller: SignedIn<Text>, request: Request, id: Name, change: Edit) -> Response {
   database.write(request, caller, (state, tx) => {
     access.permit(state, tx, :engineer)
@@ -123,10 +144,7 @@ fn update(caller: SignedIn<Text>, request: Request, id: Name, change: Edit) -> R
 
     content = change.applied_to(current.content)
     content.check(state.model, current.item_type)
-    lost = current.content.variants.filter(name => not content.variants.has(name))
-    if not lost.is_empty() {
-      branches.check_can_take(state, state.links.all_with_key(it => it.item, id).keys(), lost)
-    }
+    check_can_leave_variants(state, id, current, content)
 
     state.revise_item(id, content, access.stamp(tx))
     http.json_of(200, view(id, error.found(state.items.get(id))))
