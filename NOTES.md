@@ -33,8 +33,6 @@ None.
     that the old item wasn't part of.
 
 ## Other rules
-- A person can hold several roles, and one who is both engineer and reviewer can confirm their own edit.
-- The admin sets first and forgotten passwords, and so could log in as anyone.
 - Accounts are disabled, and never deleted.
 - Names and ids have 1 to 64 ASCII letters, digits or `-_.`, and begin with a letter or digit. Case
   matters in them, and in values. A path with any other name gets 404.
@@ -44,21 +42,19 @@ None.
 - An item can't be linked to itself, or deleted while it has links. A deleted item keeps its history,
   and its id can't be used again.
 - Giving a watched field a value, or clearing it, is a change. Saving the same content isn't.
-- Changing an item's variants casts no suspicion, so a passing test counts for a new variant at once.
+- Changing an item's variants casts no suspicion.
 - Undoing an edit doesn't lift suspicion. Changing what a link type watches neither lifts nor casts it
   on the links that exist.
 - A confirmation gets 409 if a field that the link now watches differs from what the reviewer saw,
   even if the link is current. It isn't held up by later edits to other fields.
 - A link that a move made suspect can be confirmed at any revision of the replacement from the last edit
   of the differing fields on.
-- Only items have a history. A link shows who made it and who last confirmed it.
+- A link shows who made it and who last confirmed it.
 - A link's removals are kept even if its link type is deleted and defined again.
 - An item may appear twice in a chain, so one that goes along a link type and back again is complete
   with a single link.
-- Each page of a table is worked out afresh, so an edit between two pages can change the totals.
 - In a row's stops, chains that meet are traced as one.
 - Whether a link is open depends on the waivers further along the chain, as a row's status does.
-- A waiver belongs to a link and a variant, and so applies in every chain, even one that's defined later.
 - The step by which an edit ends a waiver can be in any chain as it's defined at the time of the edit,
   with or without `every`. It has to reach the edited item's end of the link.
 - The quotas are 50,000 items, 200,000 links, 5,000 links on one item, and 200 definitions of each

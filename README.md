@@ -1,30 +1,28 @@
 # Traceability Model Builder
 
-An HTTP service that shows whether each design need of a medical device leads to the evidence that
-it requires. Regulatory staff define item types, allowed links and required chains. Engineers write
-and connect items for several product variants. An edit marks the links that watch what it changed
-as suspect, and reviewers get a coverage table that shows where each incomplete chain stops.
+A maker of medical devices has to show that each design need leads to a requirement and a passing test.
+This HTTP service keeps that evidence, and shows where it's missing or out of date.
 
-NOTES.md has the rules.
+- **Regulatory staff** define the *model*: the product variants, the types of item, the links that are
+  allowed, the fields that each link *watches*, and the *chains* of links that have to exist.
+- **Engineers** write items and link them. When they edit a watched field, its link turns *suspect*.
+- **Reviewers** confirm suspect links, which makes them *current* again. They read a *coverage table*,
+  which shows whether each need has its evidence, and where each incomplete chain stops.
 
 ## Running it
+Build the server, and start it with a name and a password for its first admin.
 
-    stet build
-    ADMIN_NAME=admin ADMIN_PASSWORD='a long password' tmp/main
+```sh
+stet build
+ADMIN_NAME=admin ADMIN_PASSWORD='a long password' tmp/main
+```
 
-It listens on 127.0.0.1:8080 (`HOST`, `PORT`), and keeps its data in data/ (`DATA`). One server holds
-one maker's model. If it's reached by a domain name, list that in `HOSTS`.
-
-The model, items and links are held in memory (`STET_MEMORY`), along with which waivers are active.
-History, removals and the waivers themselves are read from the disk, where each revision has the
-whole item, and up to 350 MB more is held in reserve. The first start on data whose history was in
-memory moves it, and going back to such a build then takes a backup.
-
-To replace an admin, start the server with a new `ADMIN_NAME` and `ADMIN_PASSWORD`. The new admin can
-disable any earlier one, or set their password. No admin can do either to a later one.
+It listens on 127.0.0.1:8080, and keeps its data in the folder data/.
 
 ## A tour
-The admin logs in. Here they take every role, though they'd usually add people instead.
+Run this in another terminal, on a new server. It links a need to a requirement and a test, edits the
+requirement, and reviews the link that the edit made suspect. The admin takes every role here, though
+they'd usually add people instead.
 
 ```sh
 url=127.0.0.1:8080
@@ -69,6 +67,80 @@ The first of those two tables is:
    "has_more_stops":false}]}
 ```
 
+N-1 is suspect because the test passed before the requirement's text changed. In the second table, a
+reviewer has confirmed that the test still applies, so N-1 is covered and has no stops.
+
+## What's proved, and what's only tested
+A rule that's *proved* has been shown by the compiler to hold for all data. That's of two kinds:
+- **Proved for every route** means that no request can save data that breaks the rule, even by a route
+  that's added later.
+- **Proved of the calculation** means that the function which works out the answer is right. It's only
+  tested that the route gives it what the request names, and sends or saves what it returns.
+
+These are the rules that must always hold. NOTES.md has their full wording, under the same numbers.
+
+| | Rule | How sure it is |
+|-|-|-|
+| 1 | A chain counts only if its links are current, and its items apply to one variant and have the required values. | Proved of the calculation |
+| 2 | Changing a watched field makes its link suspect. | Proved for every route |
+| 3 | Changing any other field doesn't, even while the link is removed. | Proved for every route |
+| 4 | A link stays suspect until a reviewer removes it or confirms revisions that have the change. Making it again or moving it is no way round that. | Proved for every route, but for one case of a moved link (below) |
+| 5 | Covered, suspect and uncovered items add up to the total. | Proved of the calculation |
+| 6 | Every item that isn't covered shows where its chains stop. | Proved of the calculation |
+| 7 | Only regulatory staff change the model, only engineers write and connect items, and only reviewers give or withdraw waivers. | Proved for every route. The login is only tested |
+| 8 | Every item, link, link type and chain fits the model. | Proved for every route |
+| 9 | Every revision, waiver and removal of a link is kept, unchanged. | Proved for every route. Reading them back is only tested |
+| 10 | A step that needs every branch is covered only if one is covered, and the rest are covered or have a waiver that counts. | Proved of the calculation |
+| 11 | A waiver is never evidence, and counts only in its own variant. | Proved of the calculation |
+| | A waiver never lifts suspicion, or comes back once it has ended. | Proved for every route |
+| 12 | No engineer's request takes away an open branch that has no waiver that counts. | Proved for every route |
+| 13 | A move gives the replacement the old item's links, and changes no item or other link. | Proved of the calculation |
+| | A move is saved whole or not at all. | Only tested |
+
+These are only tested:
+- A valid request is accepted, and an invalid one gets the right error. A server that refused every
+  write would keep all the rules that are proved for every route.
+- Logins work, and each admin can disable just the right people. No reply gives away another person's
+  password or roles, unless it's to the admin.
+- The names and times on revisions, links, waivers and removals are right, and so is the `status` that a
+  reply shows for a link or a waiver.
+- A waiver is for the link, variant, reason and revisions that were sent, and a withdrawal ends the one
+  that it names, and no other.
+- A moved link waits for the right revision of the replacement, in the case that a field which differs
+  was never edited, or only before the server began to remember removed links.
+- The lists, their filters and their pages are right. Each removal is listed once and in order. A row
+  lists no stop twice, and says that it has more only if it does.
+- The quotas and the limit on an item's size are enforced, and the past doesn't fill the memory.
+- Races, crashes and disk faults break none of the rules.
+
+Every proof takes the store to work as documented, and says nothing of a request that panics, or runs out
+of time or memory. Several show that a new server's data is sound and that each change keeps it so, and
+nothing rechecks the data that's already on disk. [The last section](#the-proofs-and-tests-in-detail) has
+the details.
+
+## Limits that you should know
+- **Some changes need no review.** Adding a variant to a need, its requirement and its test covers the
+  need for that variant at once. A link stays current if a field was edited before its type began to watch
+  it. A link that's first made by hand starts current, even to an item that replaces another.
+- **A failure can leave a table without a waiver.** An engineer can cover a branch for a moment, by an edit
+  or by linking a passing test, and remove it then. A reviewer can remove a failed test's link while it's
+  suspect. Both show in `GET /removals`, with no reason.
+- **So can a need.** An engineer can delete a need that has no links, or take its variant away. Only its
+  history shows that, and no list has deleted items.
+- **A waiver applies in every chain,** even one that's defined later. It outlasts another failed run if
+  that changes no field of the test.
+- **A name doesn't prove a second person.** Someone who is both engineer and reviewer can confirm their own
+  edit. The admin sets first and forgotten passwords, and so could log in as anyone.
+- **Only items have a history.** A `PUT` replaces a whole definition, including all that a link type
+  watched, and no route shows the old one. A link shows only its last confirmation.
+- **A row lists only its first 1,000 stops,** which may leave out the one that makes it uncovered.
+- **Large data is slow.** Each page of a table is worked out afresh, so use `limit=500`, and expect an edit
+  between two pages to change the totals. Near the quotas, a table with `every` can take minutes to read,
+  and a page of a ten-step chain can get 504. With hundreds of variants or a million active waivers, a
+  move, a removal or an edit can get 503 or 413, and then changes nothing.
+- **Damage on disk can go unnoticed.** Damaged history gets 500 only when it's read, and a journal that has
+  been cut short is taken for a crash. Keep backups, by stopping the server and copying its data folder.
+
 ## The coverage table
 It has a row for each item that has the chain's `start` type and applies to the variant. Unless a step
 has `every` (below), the statuses are these.
@@ -98,9 +170,9 @@ remaining steps, but is at best suspect if its link is. A step gives its best br
 its row, and its links are all current exactly if the row is covered. Stops are the same either way.
 
 A link is *open* in a variant if both its items apply to that variant and it's a branch, not covered,
-of an `every` step in any chain, even if no row reaches it. It's *held* unless it has a waiver that counts at each
-such step. An engineer can't remove a held link, or take that variant from either item. That gets 409
-`open_branch`, whose `field` names the link. A reviewer still removes suspect links.
+of an `every` step in any chain, even if no row reaches it. An open link is *held*, unless it has a waiver
+that counts at each such step. An engineer can't remove a held link, or take that variant from either of
+its items. That gets 409 `open_branch`, whose `field` names the link. A reviewer still removes suspect links.
 
 Each request is judged by the data before it. So an engineer can set a failed test to "pass", remove or
 move its link, and set it back to "fail". No table then shows that failure. The test's history has the
@@ -183,7 +255,8 @@ old item's place. That's `moved` if it's new, and then has the caller as its mak
 It's `merged` if the replacement had it already, and then stays as it is. A link between the two items
 stays too, and isn't counted. No item changes, and the two needn't have the same variants or values.
 
-A move happens whole or not at all. These refuse it, in this order:
+A move happens whole or not at all. Under `every`, a requirement that failed can't have its links moved
+until a reviewer waives them. These refuse a move, in this order:
 
 | Reply | If |
 |-|-|
@@ -191,7 +264,7 @@ A move happens whole or not at all. These refuse it, in this order:
 | 404 | the old item is unknown or deleted |
 | 400 `invalid` | the `replacement` is unknown, deleted, of another item type or the old item itself |
 | 409 `suspect_link` | a link that would go is suspect, even if the caller is also a reviewer or the link would be merged. `field` names one, and `GET /links?item=R-1&status=suspect` lists the item's |
-| 409 `open_branch` | a link that would go is open in a variant, with no waiver that counts there |
+| 409 `open_branch` | a link that would go is held in a variant, even if it would be merged |
 | 409 | it would leave more than 5,000 links on the replacement |
 
 As when that's done by hand, an old link's waivers end and don't pass to the new one, and a new link
@@ -240,114 +313,104 @@ A `link_type`, `item`, `item_type` or `variant` filter gets 400 `invalid` if not
 its name. A deleted item counts as no item, except in `/removals`. A real name that matches nothing
 gives an empty list.
 
-## What's proved, and what's tested
-The numbers are those of the rules in NOTES.md. Every proof takes the store's tables to work as
-documented, and says nothing of a request that panics, or runs out of time or memory.
+## Operating a server
+One server holds one maker's model. `HOST` and `PORT` say where it listens, and `DATA` names its data
+folder. If it's reached by a domain name, list that in `HOSTS`. NOTES.md gives the quotas.
 
-### Proved for every route, including any that's added later
-- Changing a watched field makes the link suspect, and lists that field as unreviewed (2). Nothing else
-  makes an existing link suspect, or adds to that list (3).
-- An unreviewed change stays on its link, whatever is edited later, until a reviewer removes the link
-  or confirms it at a revision that exists and has that change (4).
-- A link is made with no confirmation. If it has never existed, it starts current, unless it takes the
-  place of a link that the same request removes, as in a move. It then lists exactly the watched fields
-  that differ at the replaced end, and is current only if there are none and the old link was (4).
-- Each link that goes is added to the removals as it stood, and nothing else is. No removal is ever
-  changed or dropped (9).
+The model, items and links are held in memory (`STET_MEMORY`), along with which waivers are active.
+History, removals and the waivers themselves are read from the disk, where each revision has the
+whole item, and up to 350 MB more is held in reserve. The first start on data whose history was in
+memory moves it, and going back to such a build then takes a backup.
+
+To replace an admin, start the server with a new `ADMIN_NAME` and `ADMIN_PASSWORD`. The new admin can
+disable any earlier one, or set their password. No admin can do either to a later one.
+
+## The proofs and tests in detail
+`stet prove` checks the proofs, and `stet test --scripts` runs the tests.
+
+### Roles, the model and the past
+It's proved for every route that:
+- Each role is needed as rule 7 says. Only an engineer removes a current link, only a reviewer confirms a
+  link, even a current one, and only an admin gives out roles.
+- Every item fits its type, which never changes, and has at least one variant, all of which exist. Every
+  link joins two different items of the types that it allows. Link types and chains name only types,
+  fields and values that exist, and a chain's steps join up.
+- Every change to an item is in its history. Each link that goes is added to the removals as it stood, and
+  nothing else is. No revision, removal or waiver is ever changed or dropped.
+
+It's proved of the calculation that an edit sets or clears the fields that it names, and no others.
+
+### Suspicion
+It's proved for every route that:
+- A change to a watched field is listed on the link as unreviewed. Nothing else adds to an existing link's
+  list, or makes it suspect.
+- An unreviewed change stays on its link, whatever is edited later, until a reviewer removes the link or
+  confirms it at a revision that exists and has that change. Each watched field must also still have the
+  value that it had in the revisions which they name.
+- A new link has no confirmation. If it has never existed, it starts current, unless it takes the place of
+  a link that the same request removes. It then lists exactly the watched fields that differ at the
+  replaced end, and is current only if there are none and the old link was.
 - A removed link comes back current exactly if it left current and its watched values are the same.
-  Otherwise it lists the fields that were unreviewed when it left, and the watched ones that now differ
-  (3, 4). Confirming a revision from before they got those values doesn't clear it (4).
-- Only a reviewer confirms a link, even a current one, and only if each watched field still has the
-  value that it had in the revisions which they name (4).
-- Only regulatory staff change the model. Only engineers write items, make links and remove current
-  ones (7). Only an admin gives out roles.
-- Every item fits its type and has at least one variant, all of which exist. Its type never changes.
-  Every link joins two different items of the types that it allows. Every link type and chain names
-  only types, fields and values that exist, and a chain's steps join up (8).
-- Every change to an item is in its history, which is never rewritten (9).
-- While a link is open in a variant with no waiver that counts, neither of its items can leave that
-  variant. Nor can the link be removed, except by a reviewer if it's suspect (12). An engineer can still
-  cover the branch for a moment, by an edit or by linking a passing test, and remove it then. It's then
-  among the removals.
-- Only a reviewer gives a waiver, and only for a link that's current, open in that variant and without
-  an active waiver there, at its items' present revisions. What was given is never changed or removed (7, 9).
-- A waiver ends when its link is removed or turns suspect, either item leaves the variant, or any field
-  changes in an item that a step along its link type `requires` anything of. Otherwise only a reviewer
-  can end it (7). It's never active again (11). That withdrawing a waiver does end it is only tested.
+  Otherwise it lists the fields that were unreviewed and the watched ones that now differ, and confirming a
+  revision from before they got those values doesn't clear it.
 
-These are about what's saved. They trust the login to say who is calling, and a server that refused
-every write would keep them too. Several of the proofs show that a new server's data is sound, and that
-each change keeps it so. Nothing rechecks the data that's already on disk.
+It's proved of the calculation that a suspect link shows its items' present revisions, and each unreviewed
+field's old and present values. The old one is from before that item's first unreviewed edit, or from the
+link's removal if that came first. At an end that a move made suspect, it's the old item's at the move.
+A confirmation is judged by the revisions that the reviewer sent. It makes the link current, or changes
+nothing if the link has an unreviewed edit later than those. It's only tested that later edits to other
+fields don't hold up the confirmation of a link that was moved or made again.
 
-### Proved of the functions that work out a reply or an edit
-- In a chain without `every`, an item is graded covered exactly if it has a complete chain of current
-  links within the variant, and suspect exactly if it has a complete chain but none of current links (1).
-- In any chain, an item has the status that its branches give it. An `every` step is covered exactly if
-  it has a covered branch, and each other one is covered, or uncovered with a waiver that counts (10).
-- With `every` on each step, wherever a covered item's chains get to one that lacks a required value,
-  such as a failed test, the link to that one is itself waived (10). Chains go no further than that item.
+### Tables
+It's proved of the calculation that:
+- Each item of the starting type and the variant is graded once, and no other is. It has the status that
+  this page defines, with or without `every`, and each total counts the right items.
 - Whatever is waived, a covered item has a complete chain of current links, and a suspect one has a
-  complete chain. So it isn't covered if the variant has no item with the values that the last step
-  requires. Other variants' waivers make no difference to a status (1, 11).
-- A row is `waived` exactly if its status would be worse with no waivers, and that total counts those.
-- The check for `open_branch` refuses exactly if a link that it's asked about is open at a step where
-  it has no waiver that counts, in a variant that it's asked about.
-- Each item of the starting type and the variant is graded once, and no other is. Each total counts
-  the items with that status, and the three add up to the number that were graded (5).
-- A row has `evidence` exactly if it isn't uncovered. That's a complete chain from its item, and all
-  of its links are current exactly if the row is covered. It takes no branch that's worse than the row.
-- A row that isn't covered has at least one stop. Each stop has a real path and a true reason, and
-  none is missing unless the row has 1,000 and says that it has more (6).
-- A page of a table has each row that was asked for, once and in order, from its cursor up to its
-  `next`. The data may change before the next page is read.
-- A suspect link shows its items' present revisions, and each unreviewed field with its old and present
-  values (4). The old one is from before that item's first unreviewed edit, or from the link's removal
-  if that came first. At an end that a move made suspect, it's the old item's at the move.
-- A confirmation is judged by the revisions that the reviewer sent. It either makes the link current
-  or changes nothing. It changes nothing if the link has an unreviewed edit later than those (4).
-- An edit sets or clears the fields that it names, and leaves the others as they were.
-- After a move, every other item that was linked to the old one is linked to the replacement in the
-  same way (13). The old item keeps just its links with the replacement, as they were. No item or
-  history changes, nor any existing link that the old item wasn't part of (13).
-- No move is begun while a link that would go is suspect, even one that would be merged (4).
-- A move makes just the links that the replacement lacked, and counts those as `moved`, and the rest
-  of the ones that went as `merged`. It ends the waivers of the links that went, and no others. It can
-  still be refused as it's saved, as by a quota, and that it then changes nothing is only tested (13).
+  complete chain. So nothing is covered in a variant that has no item with the last step's required values.
+- With `every` on each step, wherever a covered item's chains get to an item that lacks a required value,
+  the link to that item is itself waived. Chains go no further than that item.
+- A row is `waived` exactly if its status would be worse with no waivers.
+- A row has `evidence` exactly if it isn't uncovered. That's a complete chain which takes no branch that's
+  worse than the row, and all of its links are current exactly if the row is covered.
+- A row that isn't covered has a stop. Each stop has a real path and a true reason, and none is missing
+  unless the row has 1,000 and says that it has more.
+- A page has each row that was asked for, once and in order, from its cursor up to its `next`.
 
-These stop at the functions' answers. It's only tested that a route reads the request rightly, gives
-them the chain, items or edit that it names, and saves or sends what they return.
+### Waivers and held links
+It's proved for every route that:
+- Neither item of a held link can leave the variant. Nor can the link be removed, except by a reviewer if
+  it's suspect.
+- A waiver is given only for a link that's current, open in that variant and without an active waiver
+  there, at its items' present revisions.
+- A waiver ends whenever its link or its items change in one of the ways that are listed under "Waivers".
+  Otherwise only a reviewer can end it.
 
-### Checked at run time, on every change that's saved
-The quotas on items, links and definitions are only checked, and not proved. These are both:
-- Who may change what, except who may withdraw a waiver, which is only proved.
+It's proved of the calculation that the check for `open_branch` refuses exactly if a link that it's asked
+about is held in a variant that it's asked about.
+
+### Moves
+It's proved of the calculation that:
+- No move is begun while a link that would go is suspect, even one that would be merged.
+- A move makes just the links that the replacement lacked, and counts those as `moved`, and the rest of the
+  ones that went as `merged`. The old item keeps just its links with the replacement, as they were.
+- It ends the waivers of the links that went, and no others, and changes no item or history.
+
+A move is one change to the store. It's only tested that it changes nothing if it's over a quota, and that
+it's never half saved if the disk fails or the server crashes.
+
+### Checks as the server runs
+The server checks each change before it's saved, in case a route has a bug. The quotas on items, links and
+definitions are only checked. These are checked as well as proved:
+- Each change is made by someone with the right role. Who may withdraw a waiver is only proved.
 - History is kept, an item keeps its type, and links join existing items of the allowed types.
 - A watched edit makes an existing link suspect, and nothing else does.
-- A removed link is remembered, and a new one starts suspect exactly if it needs a review. For one that
-  a move makes for the first time, the check is just that it's suspect only if the old link goes.
-- A removal is never rewritten.
+- A removed link is remembered, and starts suspect again if it needs a review. No other new link starts
+  suspect, unless it takes the place of one that goes.
 - A confirmation's revisions have the present watched values, and the changes that it clears.
-- A waiver is never rewritten, and becomes active only as it's given.
+- No removal or waiver is rewritten, and a waiver becomes active only as it's given.
 
-### Only tested
-- That a valid request is accepted, and which error an invalid one gets. That includes a confirmation
-  of a link that was moved or made again, if only other fields were edited after the revisions that it
-  names.
-- Which revision of the replacement a moved link waits for, if a field that differs was never edited,
-  or only before the server began to remember removed links.
-- Logins, which admin can disable whom, and the names and times in a history, on a link or on a waiver.
-- That each removal is listed just once and in order, with who removed the link and when.
-- That a waiver is for the link, variant, reason and revisions that were sent, and that a withdrawal
-  ends the one that it names, and no other.
-- The `status` that a reply shows for a link or a waiver.
-- That a move is saved whole or not at all, even if it's over a quota, the disk fails or the server
-  crashes (13). It's one change to the store.
-- That no reply gives away another person's password or roles, unless it's to the admin.
-- That a row lists no stop twice, and says that it has more only if it does. Grades, evidence, stops
-  and open links are also compared with a plain model on random graphs, and edits and reviews with
-  another over HTTP.
-- A page's size, the lists of items, revisions, links, removals and waivers, their filters, and the limit
-  on an item's size.
-- Races, crashes and disk faults, in simulations. test/run.stet fills the built server to its quotas
-  and kills it.
-- That the past doesn't fill the memory, and reads back after a crash (9). test/past.stet tries that
-  on a small server, and `slow/run.sh`, which the gate doesn't run, on one with 512 MB.
+### Tests
+Grades, evidence, stops and held links are compared with a plain model on random graphs, and edits and
+reviews with another over HTTP. Simulations try races, crashes and disk faults. test/run.stet fills the
+built server to its quotas and kills it. test/past.stet tests that the past doesn't fill a small server's
+memory, and reads back after a crash. `slow/run.sh`, which the gate doesn't run, does that with 512 MB.
