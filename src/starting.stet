@@ -82,14 +82,7 @@ fn Comparison.added_to(self, unreviewed: Changes?, watched: [Name]) -> Changes? 
   edited = @latest_of(fields)
   var changes = unreviewed else Changes(@baseline, edited)
   changes.latest_revision = max(changes.latest_revision, edited)
-  for done, name in fields {
-    invariant every other: Name {
-      changes.fields.has(other) == (lists(unreviewed, other) or fields[..done].has(other))
-    }
-
-    changes.fields.push_unique(name)
-  }
-
+  changes.fields = Set.of(changes.fields + fields).keys()
   changes
 }
 
