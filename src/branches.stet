@@ -103,7 +103,6 @@ fn item_standing(
   var best = Status.uncovered, worst = Status.covered
   keys = links_from(state, step, id)
   for done, key in keys {
-    invariant is_right(known, state, steps, variant, waivers)
     invariant every allowed: AllowedLinks {
       is_enough(best, allowed) == any earlier in keys[..done] {
         branch_passes(state, steps, variant, waivers, allowed, at, earlier)

@@ -183,9 +183,7 @@ pub fn Model.check_references(self) {
   }
 
   chains = @chains.all().to_list()
-  for done, (name, chain) in chains {
-    invariant every (_, earlier) in chains[..done] { consistency.chain_fits(self, earlier) }
-
+  for (name, chain) in chains {
     @check_chain(chain) catch _ { fail refusal.in_use("chains/{name}") }
   }
 }

@@ -322,7 +322,6 @@ proof fn path_is_reached(
   if n > 0 {
     path_is_reached(state, steps, variant, start, reached, path, n - 1)
     prove is_followed(state, steps[n - 1], variant, reached[n - 1], reached[n], path[n - 1])
-    prove gets_to(reached[n], :any_links, path[n])
   }
 }
 
